@@ -1,0 +1,91 @@
+// Checks a sensor's readings, and splits them into vertical and sideways acceleration.
+
+// One reading along the sensor's own axes, in m/s², with gravity included. The sensor may be
+// mounted at any angle.
+pub data Sample { x: F32, y: F32, z: F32 }
+
+// The samples from `start` up to `end`, which is left out.
+pub data Span { start: Size, end: Size } where start <= end
+
+// Why a recording can't be used.
+pub type BadRecording =
+  // The sample rate is outside 10 to 100,000 a second.
+  | bad_rate
+  | no_samples
+  // The sample at this index is infinite or not a number.
+  | bad_sample(Size)
+  // The mean reading has this size, which is too far from gravity's.
+  | no_gravity(F64)
+
+// Anything slower can't show a jolt, and no accelerometer of this kind is faster.
+const min_rate = 10
+const max_rate = 100_000
+
+// This allows for a cheap sensor's offset. It refuses readings in g or ft/s², and those with
+// gravity taken out, since every height would be wrong.
+const min_gravity = 8.0
+const max_gravity = 12.0
+
+BadRecording is Shown {
+  fn text(self) -> Text {
+    match self {
+      :bad_rate => "the sample rate must be from {min_rate} to {max_rate} a second"
+      :no_samples => "there are no samples"
+      :bad_sample(index) => "the sample at index {index} isn't finite"
+      :no_gravity(size) => "the mean reading is {size.to_fixed(2)}, but must be gravity in m/s²"
+    }
+  }
+}
+
+pub data Vector { x: F64, y: F64, z: F64 }
+
+fn Sample.vector(self) -> Vector { Vector { x: @x, y: @y, z: @z } }
+fn Sample.is_finite(self) -> Bool { @x.is_finite() and @y.is_finite() and @z.is_finite() }
+
+fn Vector.plus(self, other: Vector) -> Vector {
+  Vector { x: @x + other.x, y: @y + other.y, z: @z + other.z }
+}
+
+fn Vector.times(self, factor: F64) -> Vector {
+  Vector { x: @x * factor, y: @y * factor, z: @z * factor }
+}
+
+fn Vector.dot(self, other: Vector) -> F64 { @x * other.x + @y * other.y + @z * other.z }
+fn Vector.length(self) -> F64 { @dot(self).sqrt() }
+
+pub fn mean(samples: [Sample]) -> Vector {
+  var total = Vector { x: 0.0, y: 0.0, z: 0.0 }
+  for sample in samples { total = total.plus(sample.vector()) }
+  total.times(1.0 / F64(samples.size))
+}
+
+// What a recording shows about the sensor that made it.
+pub type Sensor {
+  // Samples a second.
+  pub readonly rate: F64,
+  // The unit vector that points up the shaft.
+  up: Vector,
+}
+
+pub fn Sensor.new(samples: [Sample], rate: F64) -> Sensor fails BadRecording {
+  if not F64(min_rate) <= rate <= F64(max_rate) { fail :bad_rate }
+  if samples.is_empty() { fail :no_samples }
+  if samples.find_where(sample => not sample.is_finite()) is some(index) { fail :bad_sample(index) }
+
+  // The car slows down as much as it speeds up, so only gravity is left in the mean.
+  gravity = mean(samples)
+  size = gravity.length()
+  if not min_gravity <= size <= max_gravity { fail :no_gravity(size) }
+  Sensor { rate, up: gravity.times(1.0 / size) }
+}
+
+// Returns the upward acceleration, which still includes gravity and the sensor's offset.
+pub fn Sensor.vertical(self, sample: Sample) -> F64 { sample.vector().dot(@up) }
+
+pub fn Sensor.mean_vertical(self, samples: [Sample]) -> F64 { mean(samples).dot(@up) }
+
+// Returns how far a sample is from the `usual` reading, across the shaft.
+pub fn Sensor.sideways(self, sample: Sample, usual: Vector) -> F64 {
+  change = sample.vector().plus(usual.times(-1.0))
+  change.plus(@up.times(-change.dot(@up))).length()
+}
