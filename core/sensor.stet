@@ -7,6 +7,8 @@ pub data Sample { x: F32, y: F32, z: F32 }
 // The samples from `start` up to `end`, which is left out.
 pub data Span { start: Size, end: Size } where start <= end
 
+pub fn Span.size(self) -> Size { @end - @start }
+
 // Why a recording can't be used.
 pub type BadRecording =
   // The sample rate is outside 10 to 100,000 a second.
@@ -77,6 +79,12 @@ pub fn Sensor.new(samples: [Sample], rate: F64) -> Sensor fails BadRecording {
   size = gravity.length()
   if not min_gravity <= size <= max_gravity { fail :no_gravity(size) }
   Sensor { rate, up: gravity.times(1.0 / size) }
+}
+
+pub fn Sensor.seconds(self, sample_count: Int) -> F64 { F64(sample_count) / @rate }
+
+pub fn Sensor.samples_in(self, seconds: F64) -> Int {
+  (seconds * @rate).round().to_int() else panic("the rate was checked, and the time is short")
 }
 
 // Returns the upward acceleration, which still includes gravity and the sensor's offset.

@@ -1,0 +1,57 @@
+// Gives a rough speed for each quarter of a second, and follows what the sensor reads for gravity,
+// which changes slowly through the day.
+
+import ./sensor { Sample, Sensor }
+
+const block_seconds = 0.25
+
+// Two minutes is long enough for the car to spend most of it at a steady speed, or to slow down
+// about as much as it speeds up. It's too short for the sensor to warm up much.
+const window_blocks = 480
+
+pub type Blocks {
+  // The number of samples in each block. The last one may have fewer.
+  pub readonly size: Size,
+  // The speed that the car has gained by the start of each block, and by the end of the last. This
+  // drifts, so only the difference between two that are close together means anything.
+  pub readonly speeds: List<F64>,
+  // What the sensor reads at a steady speed, in each window.
+  gravity: List<F64>,
+} where size > 0
+
+pub fn Blocks.new(sensor: Sensor, samples: [Sample]) -> Blocks {
+  size = sensor.samples_in(block_seconds)
+  means = samples.chunks(size).map(block => sensor.mean_vertical(block))
+
+  // The last window reaches back, so that it's as long as the others.
+  gravity = List.filled_by(means.size.ceil_div(window_blocks), window => {
+    median(means.first_items((window + 1) * window_blocks).last_items(window_blocks))
+  })
+
+  var speed = 0.0, mean_speeds = List<F64>()
+  for at in 0..means.size {
+    block = samples.chunk_up_to(at, size)
+    var total = 0.0
+    for sample in block {
+      speed += (sensor.vertical(sample) - gravity[at / window_blocks]) / sensor.rate
+      total += speed
+    }
+
+    mean_speeds.push(total / F64(block.size))
+  }
+
+  // The speed at one instant would catch a bouncing car at any point in its swing, so each of these
+  // is the mean over the blocks on either side.
+  speeds = List.filled_by(means.size + 1, at => {
+    (mean_speeds[max(at - 1, 0)] + mean_speeds[min(at, means.size - 1)]) / 2.0
+  })
+
+  Blocks { size, speeds, gravity }
+}
+
+pub fn Blocks.count(self) -> Int { @speeds.size - 1 }
+
+// Returns the vertical reading that means no acceleration, around the sample at `index`.
+pub fn Blocks.gravity_at(self, index: Size) -> F64 { @gravity[index / @size / window_blocks] }
+
+fn median(values: [F64]) -> F64 { values.sorted()[values.size / 2] }

@@ -1,0 +1,76 @@
+// Finds the stretches in which the car keeps its speed. An accelerometer reads the same at rest as
+// it does at a cruise, so these are of both kinds.
+
+import ./blocks { Blocks }
+import ./sensor { Sensor, Span }
+
+// A block is unsteady if the speed changes by `min_change` m/s within `reach` blocks of it.
+const reach = 2
+const min_change = 0.075
+
+// A drive starts and ends more gently than that, so a push takes in this many more blocks.
+const margin = 2
+
+// A bounce or a shudder changes neither the speed by `min_change`, nor the height by this.
+const min_meters = 0.3
+
+// `speed` is what the pushes since the start of the recording add up to.
+pub data Stretch { span: Span, speed: F64 }
+
+pub data Outline { stretches: List<Stretch>, final_speed: F64, sample_count: Size }
+
+// Returns the steady stretches that last at least `min_seconds`, in order.
+pub fn outline(sensor: Sensor, blocks: Blocks, sample_count: Size, min_seconds: F64) -> Outline {
+  pushes = unsteady_runs(blocks).filter(run => is_push(sensor, blocks, run))
+
+  // Speed that's gained in a steady stretch is only drift, so it's left out.
+  var stretches = List<Stretch>(), drift = 0.0
+  for calm in gaps(pushes, blocks.count()) {
+    span = Span { start: calm.start * blocks.size, end: min(calm.end * blocks.size, sample_count) }
+    if sensor.seconds(span.size()) < min_seconds { continue }
+    stretches.push(Stretch { span, speed: blocks.speeds[calm.start] - drift })
+    drift += blocks.speeds[calm.end] - blocks.speeds[calm.start]
+  }
+
+  Outline { stretches, final_speed: blocks.speeds[blocks.count()] - drift, sample_count }
+}
+
+// Returns the parts of `0..size` that `spans` leave out. They have to be in order.
+pub fn gaps(spans: [Span], size: Size) -> List<Span> {
+  var found = List<Span>(), start = 0
+  for span in spans {
+    if start < span.start { found.push(Span { start, end: span.start }) }
+    start = span.end
+  }
+
+  if start < size { found.push(Span { start, end: size }) }
+  found
+}
+
+// These spans count blocks, and not samples.
+fn unsteady_runs(blocks: Blocks) -> List<Span> {
+  count = blocks.count()
+  var runs = List<Span>()
+  for at in 0..count {
+    change = blocks.speeds[min(at + 1 + reach, count)] - blocks.speeds[max(at - reach, 0)]
+    if change.abs() < min_change { continue }
+
+    run = Span { start: max(at - margin, 0), end: min(at + 1 + margin, count) }
+    if edit runs.last() is some(last) and last.end >= run.start {
+      last.end = run.end
+    } else {
+      runs.push(run)
+    }
+  }
+
+  runs
+}
+
+// A hop to the next floor may be a single run that ends at the speed it began with, so this looks
+// at the distance too.
+fn is_push(sensor: Sensor, blocks: Blocks, run: Span) -> Bool {
+  before = blocks.speeds[run.start]
+  speeds = blocks.speeds[run.start..run.end]
+  meters = speeds.sum(speed => speed - before) * sensor.seconds(blocks.size)
+  (blocks.speeds[run.end] - before).abs() >= min_change or meters.abs() >= min_meters
+}
