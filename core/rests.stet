@@ -1,0 +1,74 @@
+// Decides which steady stretches are rests, and which are cruises.
+//
+// The pushes between two rests add up to nothing. So of all the ways to choose rests, this takes
+// the one that leaves the least speed unexplained. Choosing over the whole recording lets it begin
+// in the middle of a trip, and lets one bad reading spoil only the trip that it's in.
+
+import ./sensor { Sensor, Span }
+import ./steady { Outline, Stretch }
+
+// Costs are in m/s. With this reward for each rest, a stretch that's slower than about half of it
+// counts as one, and the creep of a car that's leveling doesn't.
+const rest_reward = 0.15
+
+// One bad reading costs no more than this, however large it is. Otherwise it would pay to spread it
+// over several trips, by calling their cruises rests.
+const max_unexplained = 3.0 * rest_reward
+
+// A recording may well begin or end while the car is moving, so that costs less.
+const cut_off_weight = 0.5
+
+// Such a piece of a trip has at most a cruise and a creep.
+const max_cut_off_stretches = 2
+
+// This is only enough to settle a close choice, in favor of less travel.
+const cost_per_meter = 0.0005
+
+// No trip takes longer than this, even at an inspector's speed.
+const max_trip_seconds = 600.0
+
+// The cheapest way to explain the recording up to a stretch, if that stretch is a rest.
+data Choice { cost: F64, previous_rest: Size? }
+
+// Returns the rests in order. There's at least one, unless no stretch is steady.
+pub fn find(sensor: Sensor, outline: Outline) -> List<Span> {
+  stretches = outline.stretches
+  var choices = List<Choice>()
+  for at, stretch in stretches {
+    head_cost = cut_off_cost(sensor, stretch, stretches[..at], 0.0)
+    var best = Choice { cost: head_cost, previous_rest: none }
+    for from in reverse 0..at {
+      rest = stretches[from]
+      cost = choices[from].cost + trip_cost(sensor, rest, stretches[from + 1..at], stretch.speed)
+      if cost < best.cost { best = Choice { cost, previous_rest: from } }
+      if sensor.seconds(stretch.span.start - rest.span.start) > max_trip_seconds { break }
+    }
+
+    choices.push(Choice { ..best, cost: best.cost - rest_reward })
+  }
+
+  totals = List.filled_by(choices.size, at => {
+    choices[at].cost + cut_off_cost(sensor, stretches[at], stretches[at + 1..], outline.final_speed)
+  })
+
+  var rests = List<Span>(), next: Size? = totals.find_min_by(total => total)
+  while next is some(at) {
+    rests.push(stretches[at].span)
+    next = choices[at].previous_rest
+  }
+
+  rests.reversed()
+}
+
+// The cost of going from `rest`, through `cruises`, to another rest whose speed is `end_speed`.
+fn trip_cost(sensor: Sensor, rest: Stretch, cruises: [Stretch], end_speed: F64) -> F64 {
+  meters =
+    cruises.sum(cruise => (cruise.speed - rest.speed).abs() * sensor.seconds(cruise.span.size()))
+  min((end_speed - rest.speed).abs(), max_unexplained) + meters * cost_per_meter
+}
+
+// The cost of the piece of a trip between `rest` and one edge of the recording.
+fn cut_off_cost(sensor: Sensor, rest: Stretch, cruises: [Stretch], edge_speed: F64) -> F64 {
+  if cruises.size > max_cut_off_stretches { return F64.infinity() }
+  cut_off_weight * trip_cost(sensor, rest, cruises, edge_speed)
+}

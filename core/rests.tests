@@ -1,0 +1,66 @@
+import ./blocks { Blocks }
+import ./lift { Lift }
+import ./steady
+
+// Returns the rests that are found in part of a recording, having checked that the car is still in
+// each of them.
+fn checked_rests(car: Lift, start: Size = 0, dropped_at_end: Size = 0) -> List<Span> {
+  samples = car.samples[start..car.samples.size - dropped_at_end]
+  sensor = Sensor(samples, lift.rate)
+  rests = find(sensor, steady.outline(sensor, Blocks(sensor, samples), samples.size, 2.0))
+  for rest in rests {
+    expect car.speeds[start..][rest.start..rest.end].all(speed => speed.abs() < 0.02)
+  }
+
+  rests
+}
+
+test "a cruise isn't a rest, even if it's longer than both" {
+  var car = Lift { ..Lift(), top_speed: each(0.3, 1.0, 2.5) }
+  car.wait(4.0)
+  car.go(each(60.0, -60.0))
+  car.wait(4.0)
+  expect checked_rests(car).size == 2
+}
+
+test "a recording may begin at any point in a trip" {
+  var car = Lift()
+  car.visit([4, 8, 11])
+  expect checked_rests(car, start: lift.ticks(each(0.0, 1.5, 3.0, 4.0, 9.0))).size == 3
+}
+
+test "a recording may end at any point in a trip" {
+  var car = Lift()
+  car.wait(8.0)
+  car.visit([3, 6])
+  car.go(30.0)
+  expect checked_rests(car, dropped_at_end: lift.ticks(each(0.0, 1.5, 3.0, 4.0, 9.0))).size == 3
+}
+
+test "a car that creeps up to the floor isn't yet at rest" {
+  var car = Lift()
+  car.wait(8.0)
+  car.push(1.0, 2.0)
+  car.wait(6.0)
+  car.push(-0.85, 2.0)
+  car.wait(5.0)
+  car.push(-0.15, 0.5)
+  car.wait(8.0)
+  expect checked_rests(car).size == 2
+}
+
+test "a bad reading in one trip doesn't upset the rests around it" {
+  var car = Lift()
+  car.wait(8.0)
+  car.visit([5, 11, 0, 6])
+  car.samples[lift.ticks(each(30.0, 35.0, 60.0))].z += F32(each(20.0, -20.0, 200.0, -200.0))
+  expect checked_rests(car).size == 5
+}
+
+test "a car that's parked for longer than any trip has one long rest" {
+  var car = Lift()
+  car.visit([5])
+  car.wait(700.0)
+  car.visit([9])
+  expect checked_rests(car).size == 2
+}
