@@ -15,8 +15,9 @@ const rest_reward = 0.15
 // over several trips, by calling their cruises rests.
 const max_unexplained = 3.0 * rest_reward
 
-// A recording may well begin or end while the car is moving, so that costs less.
-const cut_off_weight = 0.5
+// A recording may well begin or end while the car is moving, so that costs less. Doing both has to
+// be cheaper than one bad reading.
+const cut_off_weight = 0.25
 
 // Such a piece of a trip has at most a cruise and a creep.
 const max_cut_off_stretches = 2
@@ -69,6 +70,7 @@ fn trip_cost(sensor: Sensor, rest: Stretch, cruises: [Stretch], end_speed: F64) 
 
 // The cost of the piece of a trip between `rest` and one edge of the recording.
 fn cut_off_cost(sensor: Sensor, rest: Stretch, cruises: [Stretch], edge_speed: F64) -> F64 {
-  if cruises.size > max_cut_off_stretches { return F64.infinity() }
+  seconds = cruises.sum(cruise => sensor.seconds(cruise.span.size()))
+  if cruises.size > max_cut_off_stretches or seconds > max_trip_seconds { return F64.infinity() }
   cut_off_weight * trip_cost(sensor, rest, cruises, edge_speed)
 }

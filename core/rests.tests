@@ -64,3 +64,11 @@ test "a car that's parked for longer than any trip has one long rest" {
   car.visit([9])
   expect checked_rests(car).size == 2
 }
+
+test "a long wait is a rest, even if a bad reading spoils the first trip" {
+  var car = Lift()
+  car.wait(700.0)
+  car.visit([5, 0])
+  car.samples[lift.ticks(701.0)].z += 30.0
+  expect checked_rests(car).size == 3
+}
