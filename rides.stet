@@ -17,7 +17,7 @@ pub type Trip = motion.Movement
 pub data Options {
   // A stop that's shorter than this is part of a trip.
   min_rest_seconds: F64 = 2.0,
-} where min_rest_seconds >= 1.0, "the shortest rest must be at least 1 second"
+} where min_rest_seconds >= 1.0
 
 // Rests and trips are each in order of time, and together they cover every sample once.
 pub data Report { rests: List<Span>, trips: List<Trip> }

@@ -1,0 +1,3 @@
+module elevator
+
+go 1.22

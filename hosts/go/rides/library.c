@@ -1,0 +1,2 @@
+#include "lib/rides_rt.c"
+#include "lib/rides_try.c"

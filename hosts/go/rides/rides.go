@@ -1,0 +1,128 @@
+// Package rides works out an elevator's rides from the readings of an accelerometer on its floor.
+// Lengths are in meters, times are in seconds, and up is positive.
+//
+// This file only carries values to and from the Stet library, which has to be built into lib/ first.
+package rides
+
+// #cgo LDFLAGS: ${SRCDIR}/lib/librides.a
+// #include <stdlib.h>
+// #include "lib/rides.h"
+import "C"
+
+import (
+	_ "embed"
+	"errors"
+	"runtime"
+	"unsafe"
+)
+
+// Go's cache doesn't look at an archive in LDFLAGS, so this makes it notice a new build.
+//
+//go:embed lib/librides.a
+var _ string
+
+// Sample is one reading along the sensor's own axes, in m/s², with gravity included.
+type Sample struct{ X, Y, Z float32 }
+
+// The library reads samples where they lie, so this fails to compile if the two sizes differ.
+var _ [unsafe.Sizeof(Sample{})]byte = [C.sizeof_rides_Sample]byte{}
+
+// Options tunes the analysis. Start from DefaultOptions, since the zero value is refused.
+type Options struct {
+	MinRestSeconds float64 // A shorter stop is part of a trip.
+}
+
+// Span is the samples from Start up to End, which is left out.
+type Span struct{ Start, End int }
+
+// Trip is a movement between two rests, or between a rest and an edge of the recording.
+type Trip struct {
+	Span
+	Rise float64 // Meters gained, as measured.
+}
+
+// Report has the rests and the trips in order of time. Together they cover every sample once.
+type Report struct {
+	Rests []Span
+	Trips []Trip
+}
+
+// DefaultOptions suits a passenger elevator.
+func DefaultOptions() Options {
+	options := C.rides_default_options()
+	return Options{
+		MinRestSeconds: float64(options.min_rest_seconds),
+	}
+}
+
+func (options Options) toC() C.rides_Options {
+	return C.rides_Options{
+		min_rest_seconds: C.double(options.MinRestSeconds),
+	}
+}
+
+// Analyze takes evenly spaced samples, of which there are rate a second. It writes the car's speed
+// and height at each one, so those slices must be as long as samples. It leaves them alone if it
+// refuses its input. Any number of goroutines may call it at once, each with its own two slices.
+func Analyze(samples []Sample, rate float64, options Options, speeds, heights []float64) (Report, error) {
+	// The reason why a call stopped belongs to its thread.
+	runtime.LockOSThread()
+	defer runtime.UnlockOSThread()
+
+	// The library keeps pointers to its heap, so that lives in C's memory. The result goes with it.
+	heap := (*C.rides_Heap)(C.calloc(1, C.sizeof_rides_Heap))
+	if heap == nil {
+		return Report{}, errors.New("out of memory")
+	}
+	defer C.free(unsafe.Pointer(heap))
+	defer C.rides_free_heap(heap)
+
+	input := C.rides_SampleSlice{
+		data: (*C.rides_Sample)(unsafe.Pointer(unsafe.SliceData(samples))),
+		size: C.size_t(len(samples)),
+	}
+	settings := options.toC()
+	var result C.rides_ReportOrProblem
+	status := C.rides_try_analyze(heap, input, C.double(rate), &settings, output(speeds), output(heights), &result)
+	if status != C.rides_RETURNED {
+		return Report{}, whyStopped()
+	}
+	if result.kind != C.rides_ReportOrProblem_ok {
+		return Report{}, describe(heap, (*C.rides_Problem)(unsafe.Pointer(&result.anon0)))
+	}
+
+	report := (*C.rides_Report)(unsafe.Pointer(&result.anon0))
+	return Report{
+		Rests: convert(report.rests.data, report.rests.size, toSpan),
+		Trips: convert(report.trips.data, report.trips.size, toTrip),
+	}, nil
+}
+
+func output(values []float64) C.rides_MutableF64Slice {
+	return C.rides_MutableF64Slice{data: (*C.double)(unsafe.SliceData(values)), size: C.size_t(len(values))}
+}
+
+func whyStopped() error { return errors.New(C.GoString(C.rides_stopped())) }
+
+func describe(heap *C.rides_Heap, problem *C.rides_Problem) error {
+	var text C.rides_Text
+	if C.rides_try_describe(heap, problem, &text) != C.rides_RETURNED {
+		return whyStopped()
+	}
+	return errors.New(C.GoStringN(text.data, C.int(text.size)))
+}
+
+// convert copies one of the library's lists into Go's memory.
+func convert[From, To any](data *From, size C.size_t, each func(From) To) []To {
+	items := make([]To, size)
+	for i, item := range unsafe.Slice(data, size) {
+		items[i] = each(item)
+	}
+	return items
+}
+
+func toSpan(span C.rides_Span) Span { return Span{int(span.start), int(span.end)} }
+
+func toTrip(trip C.rides_Movement) Trip {
+	return Trip{Span: toSpan(trip.span), Rise: float64(trip.rise)}
+}
