@@ -1,0 +1,90 @@
+// Matches trips to floors. A trip's rise seldom says which floors it joined, since most are evenly
+// spaced. But each trip begins where the last one ended, and none leaves the shaft.
+
+import ./motion { Movement }
+
+// A trip's two floors, as indexes into the floor heights.
+pub data Leg { from: Size, to: Size }
+
+pub type Placement =
+  | assigned(Leg)
+  // The rest of these leave the trip unassigned.
+  // The recording begins or ends during it.
+  | cut_off
+  // So much speed was left over at its stop that its rise can't be trusted.
+  | too_much_drift
+  // No two floors are as far apart as it traveled.
+  | no_spacing
+  // It fits in more than one place in the shaft.
+  | ambiguous
+  // It's among trips that can't all be right.
+  | contradicted
+
+// A rise may be off by `meters` plus `share` of itself.
+pub data Tolerance { meters: F64, share: F64, max_drift: F64 }
+
+// Returns a placement for each movement. They have to be a recording's movements, in order.
+pub fn place(movements: [Movement], floors: [F64], tolerance: Tolerance) -> List<Placement> {
+  legs = movements.map(movement => matching_legs(movement, floors, tolerance))
+
+  // A wrong rise may go unnoticed until the car seems to leave the shaft, some trips later. Reading
+  // from the start blames a trip that's too late, and reading from the end one that's too early.
+  // The two readings disagree about the trips in between, so none of those is assigned.
+  var from_start = copy legs, from_end = copy legs
+  follow_forward(edit from_start)
+  follow_backward(edit from_start)
+  follow_backward(edit from_end)
+  follow_forward(edit from_end)
+
+  List.filled_by(movements.size, at => {
+    distrust(movements[at], tolerance) else decide(legs[at], from_start[at], from_end[at])
+  })
+}
+
+fn distrust(movement: Movement, tolerance: Tolerance) -> Placement? {
+  drift = movement.drift else return Placement.cut_off
+  if drift.abs() <= tolerance.max_drift { none } else { Placement.too_much_drift }
+}
+
+fn decide(legs: [Leg], from_start: [Leg], from_end: [Leg]) -> Placement {
+  if legs.is_empty() { return :no_spacing }
+  if not from_start.any(leg => from_end.has(leg)) { return :contradicted }
+  if from_start.size == 1 and from_end.size == 1 { :assigned(from_start[0]) } else { :ambiguous }
+}
+
+fn matching_legs(movement: Movement, floors: [F64], tolerance: Tolerance) -> List<Leg> {
+  var legs = List<Leg>()
+  if distrust(movement, tolerance) is not none { return legs }
+  for from in 0..floors.size {
+    for to in 0..floors.size {
+      if is_match(movement.rise, floors[to] - floors[from], tolerance) {
+        legs.push(Leg { from, to })
+      }
+    }
+  }
+
+  legs
+}
+
+// A rise that could be no movement at all matches nothing.
+fn is_match(rise: F64, spacing: F64, tolerance: Tolerance) -> Bool {
+  slack = tolerance.meters + tolerance.share * rise.abs()
+  rise.abs() > slack and (spacing - rise).abs() <= slack
+}
+
+// Keeps the legs that begin where the trip before could have ended. After a trip with no legs, the
+// car could be anywhere.
+fn follow_forward(edit legs: [List<Leg>]) {
+  for at in 1..legs.size {
+    ends = Set.of(legs[at - 1].map(leg => leg.to))
+    if not ends.is_empty() { legs[at].retain(leg => ends.has(leg.from)) }
+  }
+}
+
+// Keeps the legs that end where the next trip could have begun.
+fn follow_backward(edit legs: [List<Leg>]) {
+  for at in reverse 1..legs.size {
+    starts = Set.of(legs[at].map(leg => leg.from))
+    if not starts.is_empty() { legs[at - 1].retain(leg => starts.has(leg.to)) }
+  }
+}

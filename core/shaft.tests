@@ -1,0 +1,85 @@
+import ./sensor { Span }
+
+const even: List<F64> = [0.0, 3.0, 6.0, 9.0, 12.0]
+const tolerance = Tolerance { meters: 0.3, share: 0.02, max_drift: 0.2 }
+
+fn movement(rise: F64, drift: F64? = 0.0) -> Movement {
+  Movement { span: Span { start: 0, end: 1 }, rise, drift }
+}
+
+fn placed(rises: [F64], floors: [F64] = even) -> List<Placement> {
+  place(rises.map(rise => movement(rise)), floors, tolerance)
+}
+
+fn leg(from: Size, to: Size) -> Placement { :assigned(Leg { from, to }) }
+
+test "trips that reach both ends of the shaft are placed, and so are their neighbors" {
+  expect placed([3.1, -6.0, 11.8, -2.9]) == [leg(1, 2), leg(2, 0), leg(0, 4), leg(4, 3)]
+}
+
+test "a tall lobby places a trip by itself" {
+  expect placed([7.0, 3.0], [0.0, 4.0, 7.0, 10.0, 13.0]) == [leg(0, 2), leg(2, 3)]
+}
+
+test "trips that could be anywhere aren't placed" {
+  expect placed([3.0, 3.0, -6.0]) == [:ambiguous, :ambiguous, :ambiguous]
+}
+
+test "a trip that matches no spacing is unassigned, and the car's floor is lost after it" {
+  expect placed([12.0, each(-4.5, 0.0, -15.0), -3.0]) == [leg(0, 4), :no_spacing, :ambiguous]
+}
+
+test "the tolerance grows with the trip" {
+  expect placed([12.5, -11.5, 12.6]) == [leg(0, 4), leg(4, 0), :no_spacing]
+  expect placed([12.0, -3.5]) == [leg(0, 4), :no_spacing]
+}
+
+test "a trip that's cut off or drifts is unassigned, however well it matches" {
+  movements = [movement(12.0, none), movement(-12.0, -0.3), movement(12.0, 0.2)]
+  expect place(movements, even, tolerance) == [:cut_off, :too_much_drift, leg(0, 4)]
+}
+
+test "when a trip goes missing, all that it could have misplaced are unassigned" {
+  // The car really went from floor 3 to floor 2 after the second trip.
+  placements = placed([12.0, -3.0, -3.0, 9.0, -12.0, 3.0])
+  expect placements[..4].all(placement => placement is :contradicted)
+  expect placements[4..] == [leg(4, 0), leg(0, 1)]
+}
+
+expect placed([]) == []
+
+type Floor = Int where 0 <= it <= 4
+type Route = List<Floor> where it.size <= 12
+
+fn stops_of(route: Route) -> List<Int> {
+  var stops: List<Int> = route.map(floor => Int(floor))
+  stops.dedup()
+  stops
+}
+
+fn rises_of(stops: [Int]) -> List<F64> {
+  List.filled_by(max(stops.size - 1, 0), at => even[stops[at + 1]] - even[stops[at]])
+}
+
+test "with even floors, a route is placed exactly when it visits the top and the bottom" (
+  route: Route,
+) {
+  stops = stops_of(route)
+  for at, placement in placed(rises_of(stops)) {
+    expect placement
+      == if stops.has(0) and stops.has(4) { leg(stops[at], stops[at + 1]) } else { :ambiguous }
+  }
+}
+
+test "one wrong rise between two known floors never puts a trip in the wrong place" (route: Route) {
+  stops = stops_of([0, 4] + route.first_items(8) + [0, 4])
+  for wrong in 1..stops.size - 2 {
+    for error in [-6.0, -3.0, 1.5, 3.0, 6.0] {
+      var rises = rises_of(stops)
+      rises[wrong] += error
+      for at, placement in placed(rises) {
+        if placement is :assigned(_) { expect placement == leg(stops[at], stops[at + 1]) }
+      }
+    }
+  }
+}
