@@ -4,26 +4,46 @@
 pub module
 
 import ./core/blocks { Blocks }
-import ./core/motion
+import ./core/motion { Movement }
 import ./core/rests
 import ./core/sensor { Sensor }
+import ./core/shaft { Tolerance }
 import ./core/steady
+import ./core/trips
 
 pub type BadRecording = sensor.BadRecording
 pub type Sample = sensor.Sample
 pub type Span = sensor.Span
-pub type Trip = motion.Movement
+pub type Leg = shaft.Leg
+pub type Placement = shaft.Placement
+pub type Trip = trips.Trip
+
+// This is above any building on any mountain, and refuses most heights that are in millimeters.
+const max_floor_height = 10_000.0
 
 pub data Options {
   // A stop that's shorter than this is part of a trip.
   min_rest_seconds: F64 = 2.0,
-} where min_rest_seconds >= 1.0
+  // A trip matches two floors if its rise is off by at most these meters, plus this share of
+  // itself.
+  tolerance_meters: F64 = 0.3,
+  tolerance_share: F64 = 0.02,
+  // A trip is unassigned if more speed than this was left over at its stop.
+  max_drift: F64 = 0.2,
+}
+  where min_rest_seconds >= 1.0,
+    tolerance_meters >= 0.0,
+    0.0 <= tolerance_share < 1.0,
+    max_drift >= 0.0
 
 // Rests and trips are each in order of time, and together they cover every sample once.
 pub data Report { rests: List<Span>, trips: List<Trip> }
 
 pub type Problem =
   | bad_recording(BadRecording)
+  | too_few_floors
+  // The floor at this index is out of range, or isn't above the one before it.
+  | bad_floor(Size)
   // `speeds` or `heights` doesn't have one item for each sample.
   | wrong_array_size
   // The car is never still for long enough, so its speed can't be known.
@@ -33,6 +53,8 @@ Problem is Shown {
   fn text(self) -> Text {
     match self {
       :bad_recording(reason) => "{reason}"
+      :too_few_floors => "there must be at least two floors"
+      :bad_floor(index) => "the floor at index {index} must be above the one before, and within {max_floor_height} m of 0"
       :wrong_array_size => "the speed and height arrays must each have one item for each sample"
       :no_rest => "the car is never at rest"
     }
@@ -43,27 +65,42 @@ export fn default_options() -> Options { Options {} }
 
 export fn describe(problem: Problem) -> Text { "{problem}" }
 
-// Analyzes evenly spaced samples, of which there are `rate` a second. Writes the car's speed and
-// height at each one.
+// Analyzes evenly spaced samples, of which there are `rate` a second, and writes the car's speed
+// and height at each one. `floors` has the height of each floor, from the lowest up.
 export fn analyze(
   samples: [Sample],
   rate: F64,
+  floors: [F64],
   options: Options,
   edit speeds: [F64],
   edit heights: [F64],
 ) -> Report fails Problem {
   if speeds.size != samples.size or heights.size != samples.size { fail :wrong_array_size }
+  check_floors(floors)
   device = Sensor(samples, rate) catch reason { fail :bad_recording(reason) }
   blocks = Blocks(device, samples)
   stops = rests.find(device, steady.outline(device, blocks, samples.size, options.min_rest_seconds))
   if stops.is_empty() { fail :no_rest }
 
-  var trips = List<Trip>()
+  var movements = List<Movement>()
   for span in steady.gaps(stops, samples.size) {
-    trips.push(motion.measure(device, blocks, samples, span, edit speeds))
+    movements.push(motion.measure(device, blocks, samples, span, edit speeds))
   }
 
+  placed = trips.place(movements, floors, options.tolerance())
+  trips.write_heights(device, placed, floors, edit speeds, edit heights)
   for stop in stops { speeds[stop.start..stop.end].fill(0.0) }
-  motion.climb(device, 0.0, speeds, edit heights)
-  Report { rests: stops, trips }
+  Report { rests: stops, trips: placed }
+}
+
+fn check_floors(floors: [F64]) fails Problem {
+  if floors.size < 2 { fail :too_few_floors }
+  for at, height in floors {
+    is_in_order = at == 0 or floors[at - 1] < height
+    if not (is_in_order and height.abs() <= max_floor_height) { fail :bad_floor(at) }
+  }
+}
+
+fn Options.tolerance(self) -> Tolerance {
+  Tolerance { meters: @tolerance_meters, share: @tolerance_share, max_drift: @max_drift }
 }

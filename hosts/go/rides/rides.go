@@ -29,16 +29,42 @@ var _ [unsafe.Sizeof(Sample{})]byte = [C.sizeof_rides_Sample]byte{}
 
 // Options tunes the analysis. Start from DefaultOptions, since the zero value is refused.
 type Options struct {
-	MinRestSeconds float64 // A shorter stop is part of a trip.
+	MinRestSeconds  float64 // A shorter stop is part of a trip.
+	ToleranceMeters float64 // A trip's rise may be off by this much,
+	ToleranceShare  float64 // plus this share of itself.
+	MaxDrift        float64 // A trip is unassigned if more speed than this was left over at its stop.
 }
 
 // Span is the samples from Start up to End, which is left out.
 type Span struct{ Start, End int }
 
+// Placement says that a trip was matched to floors, or why it wasn't.
+type Placement string
+
+const (
+	Assigned     Placement = "assigned"
+	CutOff       Placement = "cut off"          // The recording begins or ends during it.
+	TooMuchDrift Placement = "too much drift"   // Its rise can't be trusted.
+	NoSpacing    Placement = "no floor spacing" // No two floors are as far apart as it traveled.
+	Ambiguous    Placement = "ambiguous"        // It fits in more than one place in the shaft.
+	Contradicted Placement = "contradicted"     // It's among trips that can't all be right.
+)
+
+var placements = map[C.uint8_t]Placement{
+	C.rides_Placement_assigned:       Assigned,
+	C.rides_Placement_cut_off:        CutOff,
+	C.rides_Placement_too_much_drift: TooMuchDrift,
+	C.rides_Placement_no_spacing:     NoSpacing,
+	C.rides_Placement_ambiguous:      Ambiguous,
+	C.rides_Placement_contradicted:   Contradicted,
+}
+
 // Trip is a movement between two rests, or between a rest and an edge of the recording.
 type Trip struct {
 	Span
-	Rise float64 // Meters gained, as measured.
+	Rise      float64 // Meters gained, as measured.
+	Placement Placement
+	From, To  int // Indexes into the floors, or -1 if the trip is unassigned.
 }
 
 // Report has the rests and the trips in order of time. Together they cover every sample once.
@@ -51,20 +77,27 @@ type Report struct {
 func DefaultOptions() Options {
 	options := C.rides_default_options()
 	return Options{
-		MinRestSeconds: float64(options.min_rest_seconds),
+		MinRestSeconds:  float64(options.min_rest_seconds),
+		ToleranceMeters: float64(options.tolerance_meters),
+		ToleranceShare:  float64(options.tolerance_share),
+		MaxDrift:        float64(options.max_drift),
 	}
 }
 
 func (options Options) toC() C.rides_Options {
 	return C.rides_Options{
 		min_rest_seconds: C.double(options.MinRestSeconds),
+		tolerance_meters: C.double(options.ToleranceMeters),
+		tolerance_share:  C.double(options.ToleranceShare),
+		max_drift:        C.double(options.MaxDrift),
 	}
 }
 
-// Analyze takes evenly spaced samples, of which there are rate a second. It writes the car's speed
-// and height at each one, so those slices must be as long as samples. It leaves them alone if it
-// refuses its input. Any number of goroutines may call it at once, each with its own two slices.
-func Analyze(samples []Sample, rate float64, options Options, speeds, heights []float64) (Report, error) {
+// Analyze takes evenly spaced samples, of which there are rate a second, and the height of each
+// floor from the lowest up. It writes the car's speed and height at each sample, so those slices
+// must be as long as samples. It leaves them alone if it refuses its input. Any number of goroutines
+// may call it at once, each with its own two slices.
+func Analyze(samples []Sample, rate float64, floors []float64, options Options, speeds, heights []float64) (Report, error) {
 	// The reason why a call stopped belongs to its thread.
 	runtime.LockOSThread()
 	defer runtime.UnlockOSThread()
@@ -81,9 +114,10 @@ func Analyze(samples []Sample, rate float64, options Options, speeds, heights []
 		data: (*C.rides_Sample)(unsafe.Pointer(unsafe.SliceData(samples))),
 		size: C.size_t(len(samples)),
 	}
+	shaft := C.rides_F64Slice{data: (*C.double)(unsafe.SliceData(floors)), size: C.size_t(len(floors))}
 	settings := options.toC()
 	var result C.rides_ReportOrProblem
-	status := C.rides_try_analyze(heap, input, C.double(rate), &settings, output(speeds), output(heights), &result)
+	status := C.rides_try_analyze(heap, input, C.double(rate), shaft, &settings, output(speeds), output(heights), &result)
 	if status != C.rides_RETURNED {
 		return Report{}, whyStopped()
 	}
@@ -123,6 +157,11 @@ func convert[From, To any](data *From, size C.size_t, each func(From) To) []To {
 
 func toSpan(span C.rides_Span) Span { return Span{int(span.start), int(span.end)} }
 
-func toTrip(trip C.rides_Movement) Trip {
-	return Trip{Span: toSpan(trip.span), Rise: float64(trip.rise)}
+func toTrip(trip C.rides_Trip) Trip {
+	from, to := -1, -1
+	if trip.placement.kind == C.rides_Placement_assigned {
+		leg := (*C.rides_Leg)(unsafe.Pointer(&trip.placement.anon0))
+		from, to = int(leg.from), int(leg.to)
+	}
+	return Trip{toSpan(trip.span), float64(trip.rise), placements[trip.placement.kind], from, to}
 }

@@ -31,15 +31,33 @@ func dirty(size int) []float64 {
 func TestOneTrip(t *testing.T) {
 	samples := oneTrip()
 	speeds, heights := dirty(len(samples)), dirty(len(samples))
-	report, err := rides.Analyze(samples, 100, rides.DefaultOptions(), speeds, heights)
+	report, err := rides.Analyze(samples, 100, []float64{-4, 0, 3, 6}, rides.DefaultOptions(), speeds, heights)
 	if err != nil {
 		t.Fatal(err)
 	}
 	if len(report.Rests) != 2 || len(report.Trips) != 1 || math.Abs(report.Trips[0].Rise-6) > 0.001 {
 		t.Fatalf("got %+v", report)
 	}
+	if trip := report.Trips[0]; trip.Placement != rides.Assigned || trip.From != 1 || trip.To != 3 {
+		t.Errorf("got %+v", trip)
+	}
 	if speeds[0] != 0 || math.Abs(speeds[800]-1) > 0.001 || math.Abs(heights[1699]-6) > 0.001 {
 		t.Errorf("got speeds %v and %v, and height %v", speeds[0], speeds[800], heights[1699])
+	}
+}
+
+func TestUnassignedTrip(t *testing.T) {
+	for want, floors := range map[rides.Placement][]float64{
+		rides.NoSpacing: {0, 4, 8},
+		rides.Ambiguous: {0, 3, 6, 9},
+	} {
+		report, err := rides.Analyze(oneTrip(), 100, floors, rides.DefaultOptions(), dirty(1700), dirty(1700))
+		if err != nil {
+			t.Fatal(err)
+		}
+		if trip := report.Trips[0]; trip.Placement != want || trip.From != -1 || trip.To != -1 {
+			t.Errorf("wanted %s, got %+v", want, trip)
+		}
 	}
 }
 
@@ -47,6 +65,7 @@ func TestRefusals(t *testing.T) {
 	type call struct {
 		samples         []rides.Sample
 		rate            float64
+		floors          []float64
 		options         rides.Options
 		speeds, heights []float64
 	}
@@ -56,11 +75,13 @@ func TestRefusals(t *testing.T) {
 		"index 3 isn't finite":     func(c *call) { c.samples[3].Y = float32(math.NaN()) },
 		"one item for each sample": func(c *call) { c.heights = c.heights[1:] },
 		"min_rest_seconds >= 1":    func(c *call) { c.options.MinRestSeconds = 0 },
+		"two floors":               func(c *call) { c.floors = nil },
+		"floor at index 1":         func(c *call) { c.floors[1] = -1 },
 		"overlap":                  func(c *call) { c.heights = c.speeds },
 	} {
-		c := call{oneTrip(), 100, rides.DefaultOptions(), dirty(1700), dirty(1700)}
+		c := call{oneTrip(), 100, []float64{0, 6}, rides.DefaultOptions(), dirty(1700), dirty(1700)}
 		spoil(&c)
-		_, err := rides.Analyze(c.samples, c.rate, c.options, c.speeds, c.heights)
+		_, err := rides.Analyze(c.samples, c.rate, c.floors, c.options, c.speeds, c.heights)
 		if err == nil || !strings.Contains(err.Error(), message) {
 			t.Errorf("wanted %q, got %v", message, err)
 		}
