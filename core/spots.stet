@@ -1,0 +1,91 @@
+// Ranks the heights at which jolts keep recurring.
+
+import ./jolts { Jolt, Pass }
+
+// The shaft is examined at heights that are this far apart.
+pub const step = 0.1
+
+pub data Criteria { radius: F64, min_trips: Int, min_share: F64 }
+
+pub data RoughSpot {
+  // Where the jolts are centered.
+  height: F64,
+  // Jolts recur within the radius of every height from `low` to `high`.
+  low: F64,
+  high: F64,
+  // The trips that were jolted within the radius of `height`, as indexes, in order.
+  trips: List<Size>,
+  // How many assigned trips came that close, whether or not they were jolted.
+  passes: Size,
+  // The mean of each of those trips' hardest jolt there, in m/s².
+  strength: F64,
+}
+
+// Returns the spots from `bottom` to `top`. Those that jolted the most trips come first, and then
+// the strongest. Neighboring heights that are all rough make one spot.
+pub fn find(passes: [Pass], bottom: F64, top: F64, criteria: Criteria) -> List<RoughSpot> {
+  steps = ((top - bottom) / step).ceil().to_int() else panic("the floors' heights were checked")
+  var spots = List<RoughSpot>(), is_in_spot = false
+  for at in 0..steps + 1 {
+    here = examine(passes, bottom + F64(at) * step, criteria.radius)
+    is_rough = criteria.is_met_by(here)
+    if is_rough and is_in_spot {
+      spots[spots.size - 1] = joined(passes, spots[spots.size - 1], here, criteria.radius)
+    } else if is_rough {
+      spots.push(here)
+    }
+
+    is_in_spot = is_rough
+  }
+
+  spots.sort_by(spot => (-spot.trips.size, -spot.strength))
+  spots
+}
+
+fn Criteria.is_met_by(self, spot: RoughSpot) -> Bool {
+  spot.trips.size >= @min_trips and F64(spot.trips.size) / F64(spot.passes) >= @min_share
+}
+
+// Gathers the evidence at one height. A trip counts once, however often it was jolted.
+fn examine(passes: [Pass], height: F64, radius: F64) -> RoughSpot {
+  var trips = List<Size>(), total = 0.0
+  for pass in passes {
+    if hardest_jolt(pass, height, radius) is some(strength) {
+      trips.push(pass.trip)
+      total += strength
+    }
+  }
+
+  RoughSpot {
+    height,
+    low: height,
+    high: height,
+    passes: passes.count(
+      pass => pass.lowest - height <= radius and height - pass.highest <= radius
+    ),
+    strength: if trips.is_empty() { 0.0 } else { total / F64(trips.size) },
+    trips,
+  }
+}
+
+fn hardest_jolt(pass: Pass, height: F64, radius: F64) -> F64? {
+  var hardest: F64? = none
+  for jolt in pass.jolts {
+    if (jolt.height - height).abs() <= radius { hardest = max(hardest else 0.0, jolt.strength) }
+  }
+
+  hardest
+}
+
+// Extends a spot upward, and centers it on the better of the two heights.
+fn joined(passes: [Pass], below: RoughSpot, above: RoughSpot, radius: F64) -> RoughSpot {
+  is_better = focus(passes, above.height, radius) > focus(passes, below.height, radius)
+  RoughSpot { ..if is_better { above } else { below }, low: below.low, high: above.high }
+}
+
+// This is greatest where hard jolts are close on every side.
+fn focus(passes: [Pass], height: F64, radius: F64) -> F64 {
+  passes.sum(pass => {
+    pass.jolts.sum(jolt => jolt.strength * max(radius - (jolt.height - height).abs(), 0.0))
+  })
+}
