@@ -4,10 +4,12 @@
 pub module
 
 import ./core/blocks { Blocks }
+import ./core/jolts
 import ./core/motion { Movement }
 import ./core/rests
 import ./core/sensor { Sensor }
 import ./core/shaft { Tolerance }
+import ./core/spots { Criteria }
 import ./core/steady
 import ./core/trips
 
@@ -17,6 +19,7 @@ pub type Span = sensor.Span
 pub type Leg = shaft.Leg
 pub type Placement = shaft.Placement
 pub type Trip = trips.Trip
+pub type RoughSpot = spots.RoughSpot
 
 // This is above any building on any mountain, and refuses most heights that are in millimeters.
 const max_floor_height = 10_000.0
@@ -30,14 +33,26 @@ pub data Options {
   tolerance_share: F64 = 0.02,
   // A trip is unassigned if more speed than this was left over at its stop.
   max_drift: F64 = 0.2,
+  // Sideways acceleration of at least this many m/s² is a jolt.
+  min_jolt: F64 = 0.3,
+  // A height is a rough spot if this many separate trips were jolted within `spot_radius` of it,
+  // and they're at least `min_share` of the assigned trips that came that close.
+  min_trips: Int = 3,
+  min_share: F64 = 0.2,
+  spot_radius: F64 = 0.5,
 }
   where min_rest_seconds >= 1.0,
     tolerance_meters >= 0.0,
     0.0 <= tolerance_share < 1.0,
-    max_drift >= 0.0
+    max_drift >= 0.0,
+    min_jolt > 0.0,
+    min_trips >= 1,
+    0.0 <= min_share <= 1.0,
+    spot_radius >= 0.1
 
-// Rests and trips are each in order of time, and together they cover every sample once.
-pub data Report { rests: List<Span>, trips: List<Trip> }
+// Rests and trips are each in order of time, and together they cover every sample once. The spot
+// that jolted the most trips comes first.
+pub data Report { rests: List<Span>, trips: List<Trip>, rough_spots: List<RoughSpot> }
 
 pub type Problem =
   | bad_recording(BadRecording)
@@ -90,7 +105,10 @@ export fn analyze(
   placed = trips.place(movements, floors, options.tolerance())
   trips.write_heights(device, placed, floors, edit speeds, edit heights)
   for stop in stops { speeds[stop.start..stop.end].fill(0.0) }
-  Report { rests: stops, trips: placed }
+
+  passes = jolts.passes(device, samples, placed, speeds, heights, options.min_jolt)
+  rough_spots = spots.find(passes, floors[0], floors[floors.size - 1], options.criteria())
+  Report { rests: stops, trips: placed, rough_spots }
 }
 
 fn check_floors(floors: [F64]) fails Problem {
@@ -103,4 +121,8 @@ fn check_floors(floors: [F64]) fails Problem {
 
 fn Options.tolerance(self) -> Tolerance {
   Tolerance { meters: @tolerance_meters, share: @tolerance_share, max_drift: @max_drift }
+}
+
+fn Options.criteria(self) -> Criteria {
+  Criteria { radius: @spot_radius, min_trips: @min_trips, min_share: @min_share }
 }

@@ -1,4 +1,5 @@
-import ./core/lift { Lift }
+import random
+import ./core/lift { Fault, Lift }
 
 data Run { report: Report, speeds: List<F64>, heights: List<F64> }
 
@@ -86,6 +87,78 @@ test "a trip with a bad reading is unassigned" {
   car.visit([5, 0, 2])
   car.samples[lift.ticks(35.0)].z += 30.0
   expect placements(run(car.samples)) == [leg(0, 5), :too_much_drift, leg(0, 2)]
+}
+
+// The rail is bent a little above the sixth floor.
+fn shuddering_lift() -> Lift {
+  Lift { ..lift_at_lobby(), faults: [Fault { low: 18.9, high: 19.1, strength: 0.8 }] }
+}
+
+test "a bent rail is located, on the way up and on the way down" {
+  var car = shuddering_lift()
+  car.visit([11, 2, 0, 7, 6, 0])
+  spots = run(car.samples).report.rough_spots
+  expect spots.size == 1
+  expect spots[0].height.is_near(19.0, 0.15) and spots[0].strength.is_near(0.8, 0.05)
+  expect spots[0].trips == [0, 1, 3, 4] and spots[0].passes == 4
+
+  expect run(car.samples, Options { min_trips: 4 }).report.rough_spots.size == 1
+  expect run(car.samples, Options { min_trips: 5 }).report.rough_spots.is_empty()
+  expect run(car.samples, Options { min_jolt: 1.0 }).report.rough_spots.is_empty()
+}
+
+test "a trip that matches no spacing doesn't make up the count, though it felt the fault" {
+  var car = shuddering_lift()
+  car.visit([11, 0])
+  car.go(lift.block[7] + 1.0)
+  car.wait(8.0)
+  expect placements(run(car.samples))[2] == :no_spacing
+  expect run(car.samples).report.rough_spots.is_empty()
+  expect run(car.samples, Options { min_trips: 2 }).report.rough_spots[0].trips == [0, 1]
+}
+
+test "a stall that happens to match a spacing is caught by where the trip began" {
+  var car = shuddering_lift()
+  car.visit([11, 0, 3, 0])
+  car.go(lift.block[9] + 1.4)  // This is nearly as far as from floor 1 to floor 11.
+  car.wait(8.0)
+  found = run(car.samples)
+  expect placements(found)[4] == :contradicted
+  expect found.report.rough_spots.is_empty()
+}
+
+test "trips that can't be placed in the shaft locate nothing" {
+  var car = Lift { ..Lift(lift.block[5]), faults: shuddering_lift().faults }
+  car.wait(8.0)
+  car.visit([8, 5, 8, 5])
+  found = run(car.samples, Options { min_trips: 1 })
+  expect placements(found) == [:ambiguous, :ambiguous, :ambiguous, :ambiguous]
+  expect found.report.rough_spots.is_empty()
+}
+
+type Floor = Int where 0 <= it <= 11
+type Route = List<Floor> where it.size <= 5
+
+test "on any route, the report agrees with what the car really did" (route: Route, seed: u8) {
+  // One long trip could fit in two places, so the first goes the whole way up.
+  var stops: List<Int> = [0, 11]
+  for floor in route { stops.push(floor) }
+  stops.dedup()
+  var car = Lift { ..shuddering_lift(), rng: random.new(seed) }
+  car.visit(stops[1..])
+  found = run(car.samples, Options { min_trips: 2 })
+
+  expect found.report.trips.size == stops.size - 1
+  var crossings = List<Size>()
+  for at in 0..stops.size - 1 {
+    expect found.report.trips[at].placement == leg(stops[at], stops[at + 1])
+    if (stops[at] <= 6) != (stops[at + 1] <= 6) { crossings.push(at) }
+  }
+
+  expect is_close(found.heights, car.heights, 0.1)
+  spots = found.report.rough_spots
+  expect spots.size == Int(crossings.size >= 2)
+  expect spots.all(spot => spot.trips == crossings and spot.height.is_near(19.0, 0.15))
 }
 
 test "floors have to go up" {

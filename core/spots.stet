@@ -3,7 +3,7 @@
 import ./jolts { Jolt, Pass }
 
 // The shaft is examined at heights that are this far apart.
-pub const step = 0.1
+const step = 0.1
 
 pub data Criteria { radius: F64, min_trips: Int, min_share: F64 }
 

@@ -33,6 +33,10 @@ type Options struct {
 	ToleranceMeters float64 // A trip's rise may be off by this much,
 	ToleranceShare  float64 // plus this share of itself.
 	MaxDrift        float64 // A trip is unassigned if more speed than this was left over at its stop.
+	MinJolt         float64 // Sideways acceleration of at least this many m/s² is a jolt.
+	MinTrips        int     // A rough spot has to jolt this many separate trips,
+	MinShare        float64 // and this share of the assigned trips that pass it.
+	SpotRadius      float64 // Jolts count toward a spot if they're this close to it.
 }
 
 // Span is the samples from Start up to End, which is left out.
@@ -67,10 +71,20 @@ type Trip struct {
 	From, To  int // Indexes into the floors, or -1 if the trip is unassigned.
 }
 
+// RoughSpot is a place in the shaft where jolts keep recurring.
+type RoughSpot struct {
+	Height    float64 // Where the jolts are centered.
+	Low, High float64 // Jolts recur within SpotRadius of every height between these.
+	Trips     []int   // The trips that were jolted within SpotRadius of Height, as indexes.
+	Passes    int     // How many assigned trips came that close, jolted or not.
+	Strength  float64 // The mean of each jolted trip's hardest jolt there, in m/s².
+}
+
 // Report has the rests and the trips in order of time. Together they cover every sample once.
 type Report struct {
-	Rests []Span
-	Trips []Trip
+	Rests      []Span
+	Trips      []Trip
+	RoughSpots []RoughSpot // The one that jolted the most trips comes first.
 }
 
 // DefaultOptions suits a passenger elevator.
@@ -81,6 +95,10 @@ func DefaultOptions() Options {
 		ToleranceMeters: float64(options.tolerance_meters),
 		ToleranceShare:  float64(options.tolerance_share),
 		MaxDrift:        float64(options.max_drift),
+		MinJolt:         float64(options.min_jolt),
+		MinTrips:        int(options.min_trips),
+		MinShare:        float64(options.min_share),
+		SpotRadius:      float64(options.spot_radius),
 	}
 }
 
@@ -90,6 +108,10 @@ func (options Options) toC() C.rides_Options {
 		tolerance_meters: C.double(options.ToleranceMeters),
 		tolerance_share:  C.double(options.ToleranceShare),
 		max_drift:        C.double(options.MaxDrift),
+		min_jolt:         C.double(options.MinJolt),
+		min_trips:        C.int64_t(options.MinTrips),
+		min_share:        C.double(options.MinShare),
+		spot_radius:      C.double(options.SpotRadius),
 	}
 }
 
@@ -127,8 +149,9 @@ func Analyze(samples []Sample, rate float64, floors []float64, options Options, 
 
 	report := (*C.rides_Report)(unsafe.Pointer(&result.anon0))
 	return Report{
-		Rests: convert(report.rests.data, report.rests.size, toSpan),
-		Trips: convert(report.trips.data, report.trips.size, toTrip),
+		Rests:      convert(report.rests.data, report.rests.size, toSpan),
+		Trips:      convert(report.trips.data, report.trips.size, toTrip),
+		RoughSpots: convert(report.rough_spots.data, report.rough_spots.size, toRoughSpot),
 	}, nil
 }
 
@@ -164,4 +187,15 @@ func toTrip(trip C.rides_Trip) Trip {
 		from, to = int(leg.from), int(leg.to)
 	}
 	return Trip{toSpan(trip.span), float64(trip.rise), placements[trip.placement.kind], from, to}
+}
+
+func toRoughSpot(spot C.rides_RoughSpot) RoughSpot {
+	return RoughSpot{
+		Height:   float64(spot.height),
+		Low:      float64(spot.low),
+		High:     float64(spot.high),
+		Trips:    convert(spot.trips.data, spot.trips.size, func(index C.int64_t) int { return int(index) }),
+		Passes:   int(spot.passes),
+		Strength: float64(spot.strength),
+	}
 }

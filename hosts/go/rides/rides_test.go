@@ -46,6 +46,23 @@ func TestOneTrip(t *testing.T) {
 	}
 }
 
+func TestRoughSpot(t *testing.T) {
+	samples := oneTrip()
+	samples[850].X = 0.8 // The car is 3 m up.
+	options := rides.DefaultOptions()
+	options.MinTrips = 1
+	report, err := rides.Analyze(samples, 100, []float64{10, 16}, options, dirty(1700), dirty(1700))
+	if err != nil || len(report.RoughSpots) != 1 {
+		t.Fatalf("got %+v and %v", report, err)
+	}
+	spot := report.RoughSpots[0]
+	near := func(a, b float64) bool { return math.Abs(a-b) < 0.01 }
+	if !near(spot.Height, 13) || !near(spot.Low, 12.6) || !near(spot.High, 13.5) ||
+		!near(spot.Strength, 0.8) || !slices.Equal(spot.Trips, []int{0}) || spot.Passes != 1 {
+		t.Errorf("got %+v", spot)
+	}
+}
+
 func TestUnassignedTrip(t *testing.T) {
 	for want, floors := range map[rides.Placement][]float64{
 		rides.NoSpacing: {0, 4, 8},
@@ -77,6 +94,7 @@ func TestRefusals(t *testing.T) {
 		"min_rest_seconds >= 1":    func(c *call) { c.options.MinRestSeconds = 0 },
 		"two floors":               func(c *call) { c.floors = nil },
 		"floor at index 1":         func(c *call) { c.floors[1] = -1 },
+		"min_trips >= 1":           func(c *call) { c.options.MinTrips = 0 },
 		"overlap":                  func(c *call) { c.heights = c.speeds },
 	} {
 		c := call{oneTrip(), 100, []float64{0, 6}, rides.DefaultOptions(), dirty(1700), dirty(1700)}
