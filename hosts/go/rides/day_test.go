@@ -1,0 +1,143 @@
+package rides_test
+
+import (
+	"math"
+	"reflect"
+	"slices"
+	"sync"
+	"testing"
+	"time"
+
+	"elevator/rides"
+	"elevator/simulate"
+)
+
+type analysis struct {
+	rides.Report
+	speeds, heights []float64
+}
+
+func analyze(t *testing.T, elevator simulate.Elevator, samples []rides.Sample) analysis {
+	speeds, heights := dirty(len(samples)), dirty(len(samples))
+	start := time.Now()
+	report, err := rides.Analyze(samples, elevator.Rate, elevator.Floors, rides.DefaultOptions(), speeds, heights)
+	if err != nil {
+		t.Error(err)
+	}
+	t.Logf("%d samples took %v", len(samples), time.Since(start))
+	return analysis{report, speeds, heights}
+}
+
+// checkRests fails unless the speed is zero in each rest, and the car really was still.
+func checkRests(t *testing.T, truth simulate.Recording, found analysis) {
+	for _, rest := range found.Rests {
+		for i := rest.Start; i < rest.End; i++ {
+			if found.speeds[i] != 0 || math.Abs(truth.Speeds[i]) > 0.05 {
+				t.Fatalf("at %d in the rest %v, speed is %v, and really %v", i, rest, found.speeds[i], truth.Speeds[i])
+			}
+		}
+	}
+}
+
+// checkTrips fails if a trip is given the wrong floors, or less than the share are assigned.
+func checkTrips(t *testing.T, truth simulate.Recording, found analysis, share float64) {
+	counts := map[rides.Placement]int{}
+	for _, trip := range found.Trips {
+		counts[trip.Placement]++
+		if trip.Placement == rides.Assigned && !slices.ContainsFunc(truth.Trips, func(real simulate.Trip) bool {
+			return trip.Start <= real.Middle && real.Middle < trip.End && real.From == trip.From && real.To == trip.To
+		}) {
+			t.Errorf("the car never made the trip %+v", trip)
+		}
+	}
+	t.Logf("%d trips: %v", len(truth.Trips), counts)
+	if float64(counts[rides.Assigned]) < share*float64(len(truth.Trips)) {
+		t.Error("too few trips were assigned")
+	}
+}
+
+// checkSpots fails unless the spots are the faults, in order, and only assigned trips support them.
+func checkSpots(t *testing.T, faults []simulate.Fault, found analysis) {
+	if len(found.RoughSpots) != len(faults) {
+		t.Fatalf("got %d spots for the faults %v", len(found.RoughSpots), faults)
+	}
+	for i, spot := range found.RoughSpots {
+		if math.Abs(spot.Height-faults[i].Height) > 0.3 {
+			t.Errorf("the fault at %v m was put at %v m", faults[i].Height, spot.Height)
+		}
+		for _, index := range spot.Trips {
+			if found.Trips[index].Placement != rides.Assigned {
+				t.Errorf("the spot at %v m relies on the trip %+v", spot.Height, found.Trips[index])
+			}
+		}
+	}
+}
+
+func TestWholeDay(t *testing.T) {
+	elevator := simulate.Estate()
+	truth := elevator.Record(24, 1)
+	found := analyze(t, elevator, truth.Samples)
+	checkRests(t, truth, found)
+	checkTrips(t, truth, found, 1)
+	checkSpots(t, elevator.Faults, found)
+	for i := range truth.Samples {
+		if math.Abs(found.speeds[i]-truth.Speeds[i]) > 0.06 || math.Abs(found.heights[i]-truth.Heights[i]) > 0.25 {
+			t.Fatalf("at %d, got %v m/s and %v m for %v m/s and %v m",
+				i, found.speeds[i], found.heights[i], truth.Speeds[i], truth.Heights[i])
+		}
+	}
+}
+
+func TestOtherElevators(t *testing.T) {
+	for name, change := range map[string]func(*simulate.Elevator){
+		"no faults":    func(e *simulate.Elevator) { e.Faults = nil },
+		"even floors":  func(e *simulate.Elevator) { e.Floors = simulate.Floors(16, 2.8, 2.8) },
+		"never idle":   func(e *simulate.Elevator) { e.MeanIdle = 0 },
+		"slow car":     func(e *simulate.Elevator) { e.TopSpeed = 0.6 },
+		"slow sensor":  func(e *simulate.Elevator) { e.Rate, e.Noise = 25, 0.01 },
+		"fast sensor":  func(e *simulate.Elevator) { e.Rate, e.Noise = 1000, 0.04 },
+		"noisy sensor": func(e *simulate.Elevator) { e.Noise = 0.05 },
+	} {
+		t.Run(name, func(t *testing.T) {
+			elevator := simulate.Estate()
+			change(&elevator)
+			truth := elevator.Record(1, 2)
+			found := analyze(t, elevator, truth.Samples)
+			checkRests(t, truth, found)
+			checkTrips(t, truth, found, 0.9)
+			checkSpots(t, elevator.Faults, found)
+		})
+	}
+}
+
+func TestBadReadings(t *testing.T) {
+	elevator := simulate.Estate()
+	truth := elevator.Record(8, 3)
+	for i := 5; i < len(truth.Trips); i += 20 {
+		truth.Samples[truth.Trips[i].Middle].Z += []float32{40, -80, 300}[i%3]
+	}
+	found := analyze(t, elevator, truth.Samples)
+	checkRests(t, truth, found)
+	checkTrips(t, truth, found, 0.9)
+	checkSpots(t, elevator.Faults, found)
+}
+
+func TestGoroutinesShareSamples(t *testing.T) {
+	elevator := simulate.Estate()
+	samples := elevator.Record(0.5, 4).Samples
+	want := analyze(t, elevator, samples)
+	var group sync.WaitGroup
+	for range 8 {
+		group.Add(1)
+		go func() {
+			defer group.Done()
+			if _, err := rides.Analyze(nil, 100, nil, rides.Options{}, nil, nil); err == nil {
+				t.Error("the zero options were accepted")
+			}
+			if !reflect.DeepEqual(analyze(t, elevator, samples), want) {
+				t.Error("the answer changed")
+			}
+		}()
+	}
+	group.Wait()
+}
