@@ -23,10 +23,41 @@ pub type Placement =
 // A rise may be off by `meters` plus `share` of itself.
 pub data Tolerance { meters: F64, share: F64, max_drift: F64 }
 
+// Over less travel than this, noise would hide the sensor's gain.
+const min_meters_for_gain = 100.0
+
 // Returns a placement for each movement. They have to be a recording's movements, in order.
 pub fn place(movements: [Movement], floors: [F64], tolerance: Tolerance) -> List<Placement> {
-  legs = movements.map(movement => matching_legs(movement, floors, tolerance))
+  var legs = movements.map(movement => matching_legs(movement, floors, tolerance))
+  placements = follow(movements, legs, tolerance)
 
+  // In a tower, the tolerance on a long trip is more than a floor. Most of it allows for a sensor
+  // that reads high or low, and the trips that were assigned show by how much this one does.
+  gain = measure_gain(movements, placements, floors) else return placements
+  tighter = Tolerance { ..tolerance, share: tolerance.share / 2.0 }
+  for at, placement in placements {
+    if placement is not :ambiguous { continue }
+    rise = movements[at].rise / gain
+    legs[at].retain(leg => is_match(rise, floors[leg.to] - floors[leg.from], tighter))
+  }
+
+  follow(movements, legs, tolerance)
+}
+
+// Returns the meters that the sensor reports for each real one, if enough trips were assigned.
+fn measure_gain(movements: [Movement], placements: [Placement], floors: [F64]) -> F64? {
+  var measured = 0.0, real = 0.0
+  for at, placement in placements {
+    :assigned(leg) = placement else continue
+    measured += movements[at].rise.abs()
+    real += (floors[leg.to] - floors[leg.from]).abs()
+  }
+
+  if real >= min_meters_for_gain { measured / real } else { none }
+}
+
+// Chooses among each movement's `legs`, by where its neighbors begin and end.
+fn follow(movements: [Movement], legs: [List<Leg>], tolerance: Tolerance) -> List<Placement> {
   // A wrong rise may go unnoticed until the car seems to leave the shaft, some trips later. Reading
   // from the start blames a trip that's too late, and reading from the end one that's too early.
   // The two readings disagree about the trips in between, so none of those is assigned.

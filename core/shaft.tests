@@ -46,6 +46,13 @@ test "when a trip goes missing, all that it could have misplaced are unassigned"
   expect placements[4..] == [leg(4, 0), leg(0, 1)]
 }
 
+test "a tower's long trips are placed, once shorter ones have shown the sensor's gain" {
+  tower = List.filled_by(50, i => if i == 0 { 0.0 } else { 1.5 + 3.0 * F64(i) })
+  rises = [16.5, -16.5, 31.5, -31.5, 19.5, -19.5, 121.5, -121.5].map(rise => rise * 1.015)
+  expect placed(rises, tower)[6..] == [leg(0, 40), leg(40, 0)]
+  expect placed(rises[4..], tower)[2..] == [:ambiguous, :ambiguous]
+}
+
 expect placed([]) == []
 
 type Floor = Int where 0 <= it <= 4

@@ -93,6 +93,7 @@ func TestOtherElevators(t *testing.T) {
 		"no faults":    func(e *simulate.Elevator) { e.Faults = nil },
 		"even floors":  func(e *simulate.Elevator) { e.Floors = simulate.Floors(16, 2.8, 2.8) },
 		"never idle":   func(e *simulate.Elevator) { e.MeanIdle = 0 },
+		"tower":        func(e *simulate.Elevator) { e.Floors, e.TopSpeed = simulate.Floors(50, 5, 2.8), 3.5 },
 		"slow car":     func(e *simulate.Elevator) { e.TopSpeed = 0.6 },
 		"slow sensor":  func(e *simulate.Elevator) { e.Rate, e.Noise = 25, 0.01 },
 		"fast sensor":  func(e *simulate.Elevator) { e.Rate, e.Noise = 1000, 0.04 },
