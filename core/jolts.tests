@@ -41,7 +41,8 @@ test "only assigned trips have passes" {
     :no_spacing,
     :ambiguous,
     :contradicted,
+    :poor_fit,
     assigned,
   ]
-  expect passes_of(car, placements).map(pass => pass.trip) == [2, 6]
+  expect passes_of(car, placements).map(pass => pass.trip) == [2, 7]
 }

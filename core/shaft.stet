@@ -19,6 +19,8 @@ pub type Placement =
   | ambiguous
   // It's among trips that can't all be right.
   | contradicted
+  // It fits, but so many of the other trips don't that the floors or the sensor must be wrong.
+  | poor_fit
 
 // A rise may be off by `meters` plus `share` of itself.
 pub data Tolerance { meters: F64, share: F64, max_drift: F64 }
@@ -26,8 +28,24 @@ pub data Tolerance { meters: F64, share: F64, max_drift: F64 }
 // Over less travel than this, noise would hide the sensor's gain.
 const min_meters_for_gain = 100.0
 
+// A few trips that don't fit may be stalls, or a mechanic's work. With this many, if they're also
+// over a fifth of the trips that were measured well, the rest may fit only by chance.
+const many_misfits = 10
+
 // Returns a placement for each movement. They have to be a recording's movements, in order.
 pub fn place(movements: [Movement], floors: [F64], tolerance: Tolerance) -> List<Placement> {
+  placements = match_floors(movements, floors, tolerance)
+  misfits = placements.count(placement => placement is :no_spacing | :contradicted)
+  measured = placements.count(placement => placement is not :cut_off | :too_much_drift)
+  if misfits < many_misfits or misfits * 5 <= measured { return placements }
+  placements.map(placement => if placement is :assigned(_) {
+    Placement.poor_fit
+  } else {
+    placement
+  })
+}
+
+fn match_floors(movements: [Movement], floors: [F64], tolerance: Tolerance) -> List<Placement> {
   var legs = movements.map(movement => matching_legs(movement, floors, tolerance))
   placements = follow(movements, legs, tolerance)
 

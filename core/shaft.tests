@@ -53,6 +53,14 @@ test "a tower's long trips are placed, once shorter ones have shown the sensor's
   expect placed(rises[4..], tower)[2..] == [:ambiguous, :ambiguous]
 }
 
+test "no trip is assigned once ten, and over a fifth, don't fit" {
+  round_trip: List<F64> = [12.0, -12.0]
+  expect placed(round_trip + List.filled(9, 1.5))[0] == leg(0, 4)
+  expect placed(round_trip + List.filled(10, 1.5))[..3] == [:poor_fit, :poor_fit, :no_spacing]
+  expect placed(round_trip.repeat(20) + List.filled(10, 1.5))[0] == leg(0, 4)
+  expect placed(round_trip.repeat(20) + List.filled(11, 1.5))[0] == :poor_fit
+}
+
 expect placed([]) == []
 
 type Floor = Int where 0 <= it <= 4

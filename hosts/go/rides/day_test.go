@@ -18,9 +18,13 @@ type analysis struct {
 }
 
 func analyze(t *testing.T, elevator simulate.Elevator, samples []rides.Sample) analysis {
+	return analyzeWith(t, elevator, samples, rides.DefaultOptions())
+}
+
+func analyzeWith(t *testing.T, elevator simulate.Elevator, samples []rides.Sample, options rides.Options) analysis {
 	speeds, heights := dirty(len(samples)), dirty(len(samples))
 	start := time.Now()
-	report, err := rides.Analyze(samples, elevator.Rate, elevator.Floors, rides.DefaultOptions(), speeds, heights)
+	report, err := rides.Analyze(samples, elevator.Rate, elevator.Floors, options, speeds, heights)
 	if err != nil {
 		t.Error(err)
 	}
@@ -119,6 +123,33 @@ func TestBadReadings(t *testing.T) {
 	}
 	found := analyze(t, elevator, truth.Samples)
 	checkRests(t, truth, found)
+	checkTrips(t, truth, found, 0.9)
+	checkSpots(t, elevator.Faults, found)
+}
+
+func TestWrongFloorsLocateNothing(t *testing.T) {
+	elevator := simulate.Estate()
+	truth := elevator.Record(8, 5)
+	elevator.Floors = simulate.Floors(16, 3.6, 3)
+	found := analyze(t, elevator, truth.Samples)
+	checkTrips(t, truth, found, 0)
+	checkSpots(t, nil, found)
+	if !slices.ContainsFunc(found.Trips, func(trip rides.Trip) bool { return trip.Placement == rides.PoorFit }) {
+		t.Error("no trip says why")
+	}
+}
+
+func TestUncalibratedSensorNeedsMoreTolerance(t *testing.T) {
+	elevator := simulate.Estate()
+	elevator.Gain = 0.96
+	truth := elevator.Record(8, 5)
+	found := analyze(t, elevator, truth.Samples)
+	checkTrips(t, truth, found, 0)
+	checkSpots(t, nil, found)
+
+	options := rides.DefaultOptions()
+	options.ToleranceShare = 0.05
+	found = analyzeWith(t, elevator, truth.Samples, options)
 	checkTrips(t, truth, found, 0.9)
 	checkSpots(t, elevator.Faults, found)
 }

@@ -52,6 +52,7 @@ const (
 	NoSpacing    Placement = "no floor spacing" // No two floors are as far apart as it traveled.
 	Ambiguous    Placement = "ambiguous"        // It fits in more than one place in the shaft.
 	Contradicted Placement = "contradicted"     // It's among trips that can't all be right.
+	PoorFit      Placement = "poor fit"         // So many others don't fit that the floors or the sensor must be wrong.
 )
 
 var placements = map[C.uint8_t]Placement{
@@ -61,6 +62,7 @@ var placements = map[C.uint8_t]Placement{
 	C.rides_Placement_no_spacing:     NoSpacing,
 	C.rides_Placement_ambiguous:      Ambiguous,
 	C.rides_Placement_contradicted:   Contradicted,
+	C.rides_Placement_poor_fit:       PoorFit,
 }
 
 // Trip is a movement between two rests, or between a rest and an edge of the recording.
