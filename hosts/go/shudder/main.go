@@ -1,0 +1,125 @@
+// Shudder says where in its shaft an elevator shudders.
+//
+//	shudder -rate 100 -floors 0,3.6,6.4,9.2 < samples.csv
+//	shudder -demo
+//
+// Each line of the input is one sample, as x,y,z in m/s².
+package main
+
+import (
+	"encoding/csv"
+	"errors"
+	"flag"
+	"fmt"
+	"io"
+	"os"
+	"slices"
+	"strconv"
+	"strings"
+
+	"elevator/rides"
+	"elevator/simulate"
+)
+
+func main() {
+	if err := run(os.Args[1:], os.Stdin, os.Stdout); err != nil {
+		fmt.Fprintln(os.Stderr, "shudder:", err)
+		os.Exit(1)
+	}
+}
+
+func run(args []string, in io.Reader, out io.Writer) error {
+	options := rides.DefaultOptions()
+	flags := flag.NewFlagSet("shudder", flag.ExitOnError)
+	demo := flags.Bool("demo", false, "analyze a simulated day")
+	rate := flags.Float64("rate", 0, "samples a second")
+	floorList := flags.String("floors", "", "each floor's height in meters, from the lowest up, with commas between")
+	flags.IntVar(&options.MinTrips, "trips", options.MinTrips, "how many separate trips a rough spot must jolt")
+	flags.Parse(args)
+	if flags.NArg() > 0 || !*demo && *floorList == "" {
+		return errors.New("pass -demo, or else -rate and -floors with the samples on standard input")
+	}
+
+	if *demo {
+		elevator := simulate.Estate()
+		return analyze(out, elevator.Record(24, 1).Samples, elevator.Rate, elevator.Floors, options)
+	}
+	floors, err := parseNumbers(strings.Split(*floorList, ","))
+	if err != nil {
+		return fmt.Errorf("-floors: %w", err)
+	}
+	samples, err := readSamples(in)
+	if err != nil {
+		return err
+	}
+	return analyze(out, samples, *rate, floors, options)
+}
+
+func parseNumbers(fields []string) ([]float64, error) {
+	numbers := make([]float64, len(fields))
+	for i, field := range fields {
+		number, err := strconv.ParseFloat(strings.TrimSpace(field), 64)
+		if err != nil {
+			return nil, fmt.Errorf("%q isn't a number", field)
+		}
+		numbers[i] = number
+	}
+	return numbers, nil
+}
+
+func readSamples(in io.Reader) ([]rides.Sample, error) {
+	reader := csv.NewReader(in)
+	reader.FieldsPerRecord, reader.ReuseRecord = 3, true
+	var samples []rides.Sample
+	for {
+		fields, err := reader.Read()
+		if err == io.EOF {
+			return samples, nil
+		} else if err != nil {
+			return nil, err
+		}
+		axes, err := parseNumbers(fields)
+		if err != nil {
+			line, _ := reader.FieldPos(0)
+			return nil, fmt.Errorf("line %d: %w", line, err)
+		}
+		samples = append(samples, rides.Sample{X: float32(axes[0]), Y: float32(axes[1]), Z: float32(axes[2])})
+	}
+}
+
+func analyze(out io.Writer, samples []rides.Sample, rate float64, floors []float64, options rides.Options) error {
+	speeds, heights := make([]float64, len(samples)), make([]float64, len(samples))
+	report, err := rides.Analyze(samples, rate, floors, options, speeds, heights)
+	if err != nil {
+		return err
+	}
+
+	counts := map[rides.Placement]int{}
+	var placements []rides.Placement
+	for _, trip := range report.Trips {
+		if counts[trip.Placement]++; counts[trip.Placement] == 1 {
+			placements = append(placements, trip.Placement)
+		}
+	}
+	slices.Sort(placements)
+	fmt.Fprintf(out, "Trips: %d\n", len(report.Trips))
+	for _, placement := range placements {
+		fmt.Fprintf(out, "  %s: %d\n", placement, counts[placement])
+	}
+
+	fmt.Fprintf(out, "Rough spots: %d\n", len(report.RoughSpots))
+	for _, spot := range report.RoughSpots {
+		fmt.Fprintf(out, "  %.1f m (%.1f to %.1f), %s: %d of %d trips, %.2f m/s²\n",
+			spot.Height, spot.Low, spot.High, landmark(floors, spot.Height), len(spot.Trips), spot.Passes, spot.Strength)
+	}
+	return nil
+}
+
+// landmark counts floors from 1, as they are in Singapore.
+func landmark(floors []float64, height float64) string {
+	below := 0
+	for below+1 < len(floors) && floors[below+1] <= height {
+		below++
+	}
+	return fmt.Sprintf("%.1f m above floor %d", height-floors[below], below+1)
+}
