@@ -90,6 +90,27 @@ export fn analyze(
   edit speeds: [F64],
   edit heights: [F64],
 ) -> Report fails Problem {
+  // Speed is exactly zero during every detected rest.
+  claim if succeeds {
+    every rest in result.rests {
+      rest.end <= speeds.size and every at in rest.start..rest.end { speeds[at] == 0.0 }
+    }
+  }
+
+  // A trip is assigned only to two floors that are as far apart as it traveled.
+  claim if succeeds {
+    every trip in result.trips {
+      if trip.placement is :assigned(leg) {
+        shaft.fits(leg, trip.rise, floors, options.tolerance_meters, options.tolerance_share)
+      }
+    }
+  }
+
+  // Input that's refused leaves the arrays as they were.
+  claim if fails {
+    identical(speeds, old speeds) and identical(heights, old heights)
+  }
+
   if speeds.size != samples.size or heights.size != samples.size { fail :wrong_array_size }
   check_floors(floors)
   device = Sensor(samples, rate) catch reason { fail :bad_recording(reason) }
@@ -104,7 +125,7 @@ export fn analyze(
 
   placed = trips.place(movements, floors, options.tolerance())
   trips.write_heights(device, placed, floors, edit speeds, edit heights)
-  for stop in stops { speeds[stop.start..stop.end].fill(0.0) }
+  motion.stand_still(stops, edit speeds)
 
   passes = jolts.passes(device, samples, placed, speeds, heights, options.min_jolt)
   rough_spots = spots.find(passes, floors[0], floors[floors.size - 1], options.criteria())

@@ -40,6 +40,14 @@ pub fn measure(
   Movement { span, rise, drift: if is_whole { gained } else { none } }
 }
 
+pub fn stand_still(rests: [Span], edit speeds: [F64]) {
+  claim every rest in rests {
+    rest.end <= speeds.size and every at in rest.start..rest.end { speeds[at] == 0.0 }
+  }
+
+  for rest in rests { speeds[rest.start..rest.end].fill(0.0) }
+}
+
 // Writes the height after each of `speeds`, for a car that begins at `start`.
 pub fn climb(sensor: Sensor, start: F64, speeds: [F64], edit heights: [F64]) {
   require heights.size == speeds.size

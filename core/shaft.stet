@@ -25,6 +25,13 @@ pub type Placement =
 // A rise may be off by `meters` plus `share` of itself.
 pub data Tolerance { meters: F64, share: F64, max_drift: F64 }
 
+// Says that `leg` joins two of the floors, and that `rise` is their spacing, within the tolerance.
+pub spec fn fits(leg: Leg, rise: F64, floors: [F64], meters: F64, share: F64) -> Bool {
+  leg.from < floors.size
+    and leg.to < floors.size
+    and (floors[leg.to] - floors[leg.from] - rise).abs() <= meters + share * rise.abs()
+}
+
 // Over less travel than this, noise would hide the sensor's gain.
 const min_meters_for_gain = 100.0
 
@@ -34,6 +41,13 @@ const many_misfits = 10
 
 // Returns a placement for each movement. They have to be a recording's movements, in order.
 pub fn place(movements: [Movement], floors: [F64], tolerance: Tolerance) -> List<Placement> {
+  claim result.size == movements.size
+  claim every at in 0..movements.size {
+    if result[at] is :assigned(leg) {
+      fits(leg, movements[at].rise, floors, tolerance.meters, tolerance.share)
+    }
+  }
+
   placements = match_floors(movements, floors, tolerance)
   misfits = placements.count(placement => placement is :no_spacing | :contradicted)
   measured = placements.count(placement => placement is not :cut_off | :too_much_drift)
@@ -46,6 +60,13 @@ pub fn place(movements: [Movement], floors: [F64], tolerance: Tolerance) -> List
 }
 
 fn match_floors(movements: [Movement], floors: [F64], tolerance: Tolerance) -> List<Placement> {
+  claim result.size == movements.size
+  claim every at in 0..movements.size {
+    if result[at] is :assigned(leg) {
+      fits(leg, movements[at].rise, floors, tolerance.meters, tolerance.share)
+    }
+  }
+
   var legs = movements.map(movement => matching_legs(movement, floors, tolerance))
   placements = follow(movements, legs, tolerance)
 
@@ -76,6 +97,12 @@ fn measure_gain(movements: [Movement], placements: [Placement], floors: [F64]) -
 
 // Chooses among each movement's `legs`, by where its neighbors begin and end.
 fn follow(movements: [Movement], legs: [List<Leg>], tolerance: Tolerance) -> List<Placement> {
+  require legs.size == movements.size
+  claim result.size == movements.size
+  claim every at in 0..movements.size {
+    if result[at] is :assigned(leg) { legs[at].has(leg) }
+  }
+
   // A wrong rise may go unnoticed until the car seems to leave the shaft, some trips later. Reading
   // from the start blames a trip that's too late, and reading from the end one that's too early.
   // The two readings disagree about the trips in between, so none of those is assigned.
@@ -102,6 +129,10 @@ fn decide(legs: [Leg], from_start: [Leg], from_end: [Leg]) -> Placement {
 }
 
 fn matching_legs(movement: Movement, floors: [F64], tolerance: Tolerance) -> List<Leg> {
+  claim every leg in result {
+    fits(leg, movement.rise, floors, tolerance.meters, tolerance.share)
+  }
+
   var legs = List<Leg>()
   if distrust(movement, tolerance) is not none { return legs }
   for from in 0..floors.size {
@@ -124,6 +155,10 @@ fn is_match(rise: F64, spacing: F64, tolerance: Tolerance) -> Bool {
 // Keeps the legs that begin where the trip before could have ended. After a trip with no legs, the
 // car could be anywhere.
 fn follow_forward(edit legs: [List<Leg>]) {
+  claim every at in 0..legs.size {
+    every leg in legs[at] { (old legs)[at].has(leg) }
+  }
+
   for at in 1..legs.size {
     ends = Set.of(legs[at - 1].map(leg => leg.to))
     if not ends.is_empty() { legs[at].retain(leg => ends.has(leg.from)) }
@@ -132,6 +167,10 @@ fn follow_forward(edit legs: [List<Leg>]) {
 
 // Keeps the legs that end where the next trip could have begun.
 fn follow_backward(edit legs: [List<Leg>]) {
+  claim every at in 0..legs.size {
+    every leg in legs[at] { (old legs)[at].has(leg) }
+  }
+
   for at in reverse 1..legs.size {
     starts = Set.of(legs[at].map(leg => leg.from))
     if not starts.is_empty() { legs[at - 1].retain(leg => starts.has(leg.to)) }

@@ -13,6 +13,12 @@ pub data Trip {
 }
 
 pub fn place(movements: [Movement], floors: [F64], tolerance: Tolerance) -> List<Trip> {
+  claim every trip in result {
+    if trip.placement is :assigned(leg) {
+      shaft.fits(leg, trip.rise, floors, tolerance.meters, tolerance.share)
+    }
+  }
+
   placements = shaft.place(movements, floors, tolerance)
   List.filled_by(movements.size, at => {
     Trip { span: movements[at].span, rise: movements[at].rise, placement: placements[at] }
