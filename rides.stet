@@ -106,6 +106,32 @@ export fn analyze(
     }
   }
 
+  // A rough spot lists the required number of trips, with none twice, and all of them assigned.
+  claim if succeeds {
+    every spot in result.rough_spots {
+      spot.trips.size >= options.min_trips
+        and spots.is_increasing(spot.trips)
+        and every index in spot.trips {
+          index < result.trips.size and result.trips[index].placement is :assigned(_)
+        }
+    }
+  }
+
+  // Each of those trips was jolted there.
+  claim if succeeds {
+    every spot in result.rough_spots {
+      every index in spot.trips {
+        index < result.trips.size
+          and any at in result.trips[index].span.start..result.trips[index].span.end {
+            at < samples.size
+              and (heights[at] - spot.height).abs() <= options.spot_radius
+              and jolts.strength_at(Sensor(samples, rate), samples, result.trips[index].span, at)
+                >= options.min_jolt
+          }
+      }
+    }
+  }
+
   // Input that's refused leaves the arrays as they were.
   claim if fails {
     identical(speeds, old speeds) and identical(heights, old heights)

@@ -1,6 +1,6 @@
 // Finds the sideways jolts in each assigned trip. Nothing else goes into locating a fault.
 
-import ./sensor { Sample, Sensor, mean }
+import ./sensor { Sample, Sensor, Span, mean }
 import ./trips { Trip }
 
 // A car that's slower than this is at a landing, where doors and brakes jolt it on every trip.
@@ -15,6 +15,30 @@ pub data Jolt { height: F64, strength: F64 }
 // The heights that an assigned trip went through, and what it felt there.
 pub data Pass { trip: Size, lowest: F64, highest: F64, jolts: List<Jolt> }
 
+// The sideways acceleration of the sample `at`, in the trip that takes up `span`.
+pub spec fn strength_at(sensor: Sensor, samples: [Sample], span: Span, at: Int) -> F64 {
+  if span.end <= samples.size and 0 <= at < samples.size {
+    sensor.sideways(samples[at], mean(samples[span.start..span.end]))
+  } else {
+    0.0
+  }
+}
+
+spec fn was_felt(
+  jolt: Jolt,
+  sensor: Sensor,
+  samples: [Sample],
+  span: Span,
+  heights: [F64],
+  min_strength: F64,
+) -> Bool {
+  any at in span.start..span.end {
+    at < heights.size
+      and identical(heights[at], jolt.height)
+      and strength_at(sensor, samples, span, at) >= min_strength
+  }
+}
+
 // Returns a pass for each assigned trip, in order.
 pub fn passes(
   sensor: Sensor,
@@ -25,17 +49,27 @@ pub fn passes(
   min_strength: F64,
 ) -> List<Pass> {
   require speeds.size == samples.size, heights.size == samples.size
+  claim every i in 0..result.size {
+    every j in 0..i { result[j].trip < result[i].trip }
+  }
+
+  claim every pass in result {
+    pass.trip < trips.size
+      and trips[pass.trip].placement is :assigned(_)
+      and every jolt in pass.jolts {
+        was_felt(jolt, sensor, samples, trips[pass.trip].span, heights, min_strength)
+      }
+  }
 
   var found = List<Pass>()
   for index, trip in trips {
     if trip.placement is not :assigned(_) { continue }
-    (start, end) = (trip.span.start, trip.span.end)
-    route = heights[start..end]
+    route = heights[trip.span.start..trip.span.end]
     found.push(Pass {
       trip: index,
       lowest: route.min() else panic("a trip has samples"),
       highest: route.max() else panic("a trip has samples"),
-      jolts: find(sensor, samples[start..end], speeds[start..end], route, min_strength),
+      jolts: find(sensor, samples, trip.span, speeds, heights, min_strength),
     })
   }
 
@@ -45,18 +79,20 @@ pub fn passes(
 fn find(
   sensor: Sensor,
   samples: [Sample],
+  span: Span,
   speeds: [F64],
   heights: [F64],
   min_strength: F64,
 ) -> List<Jolt> {
   require speeds.size == samples.size, heights.size == samples.size
+  claim every jolt in result { was_felt(jolt, sensor, samples, span, heights, min_strength) }
 
   // Each trip has its own usual reading, since a load tilts the car.
-  usual = mean(samples)
+  usual = mean(samples[span.start..span.end])
   var jolts = List<Jolt>(), began_at = 0.0
-  for at, sample in samples {
-    jolt = Jolt { height: heights[at], strength: sensor.sideways(sample, usual) }
-    if jolt.strength < min_strength or speeds[at].abs() < min_speed { continue }
+  for at in span.start..span.end {
+    jolt = Jolt { height: heights[at], strength: sensor.sideways(samples[at], usual) }
+    if not (jolt.strength >= min_strength and speeds[at].abs() >= min_speed) { continue }
 
     if edit jolts.last() is some(last) and (jolt.height - began_at).abs() < spacing {
       if jolt.strength > last.strength { last = jolt }

@@ -21,9 +21,35 @@ pub data RoughSpot {
   strength: F64,
 }
 
+pub spec fn is_increasing(trips: [Size]) -> Bool {
+  every i in 0..trips.size {
+    every j in 0..i { trips[j] < trips[i] }
+  }
+}
+
+spec fn is_in_order(passes: [Pass]) -> Bool {
+  every i in 0..passes.size {
+    every j in 0..i { passes[j].trip < passes[i].trip }
+  }
+}
+
+// Says that the trips are separate ones, and that each has a jolt within `radius` of `height`.
+spec fn all_jolted(trips: [Size], passes: [Pass], height: F64, radius: F64) -> Bool {
+  (not is_in_order(passes) or is_increasing(trips)) and every trip in trips {
+    any pass in passes {
+      pass.trip == trip and any jolt in pass.jolts { (jolt.height - height).abs() <= radius }
+    }
+  }
+}
+
 // Returns the spots from `bottom` to `top`. Those that jolted the most trips come first, and then
 // the strongest. Neighboring heights that are all rough make one spot.
 pub fn find(passes: [Pass], bottom: F64, top: F64, criteria: Criteria) -> List<RoughSpot> {
+  claim every spot in result {
+    spot.trips.size >= criteria.min_trips
+      and all_jolted(spot.trips, passes, spot.height, criteria.radius)
+  }
+
   steps = ((top - bottom) / step).ceil().to_int() else panic("the floors' heights were checked")
   var spots = List<RoughSpot>(), is_in_spot = false
   for at in 0..steps + 1 {
@@ -48,6 +74,8 @@ fn Criteria.is_met_by(self, spot: RoughSpot) -> Bool {
 
 // Gathers the evidence at one height. A trip counts once, however often it was jolted.
 fn examine(passes: [Pass], height: F64, radius: F64) -> RoughSpot {
+  claim all_jolted(result.trips, passes, result.height, radius)
+
   var trips = List<Size>(), total = 0.0
   for pass in passes {
     if hardest_jolt(pass, height, radius) is some(strength) {
@@ -69,6 +97,10 @@ fn examine(passes: [Pass], height: F64, radius: F64) -> RoughSpot {
 }
 
 fn hardest_jolt(pass: Pass, height: F64, radius: F64) -> F64? {
+  claim if result is not none {
+    any jolt in pass.jolts { (jolt.height - height).abs() <= radius }
+  }
+
   var hardest: F64? = none
   for jolt in pass.jolts {
     if (jolt.height - height).abs() <= radius { hardest = max(hardest else 0.0, jolt.strength) }
