@@ -106,6 +106,13 @@ export fn analyze(
     }
   }
 
+  // An assigned trip begins at the floor where the one before it ended, if that's assigned too.
+  claim if succeeds {
+    every at in 1..result.trips.size {
+      shaft.joins(result.trips[at - 1].placement, result.trips[at].placement)
+    }
+  }
+
   // A rough spot lists the required number of trips, with none twice, and all of them assigned.
   claim if succeeds {
     every spot in result.rough_spots {

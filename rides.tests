@@ -161,6 +161,46 @@ test "on any route, the report agrees with what the car really did" (route: Rout
   expect spots.all(spot => spot.trips == crossings and spot.height.is_near(19.0, 0.15))
 }
 
+type Event = wait(u8) | push(i8) | shake(u8) | glitch(i16)
+type Events = List<Event> where it.size <= 12
+
+test "whatever the car does, each sample is in one rest or trip, and gets finite answers" (
+  events: Events,
+) {
+  // This is longer than the events can spend speeding up, as it would be in any day's recording.
+  var car = Lift()
+  car.wait(40.0)
+  for event in events {
+    match event {
+      :wait(tenths) => car.wait(F64(tenths) / 10.0)
+      :push(change) => car.push(F64(change) / 100.0, 2.0)
+      :shake(strength) => car.shake(1.0, F64(strength) / 10.0)
+      :glitch(size) => car.samples[car.samples.size - 1].x += F32(size) / 200.0
+    }
+  }
+
+  found = run(car.samples, Options { min_trips: 1 })
+  spans = found.report.rests + found.report.trips.map(trip => trip.span)
+  var covered = 0
+  for span in spans.sorted_by(span => span.start) {
+    expect span.start == covered and span.end > covered
+    covered = span.end
+  }
+
+  expect covered == car.samples.size
+  expect found.speeds.all(speed => speed.is_finite())
+  expect found.heights.all(height => height.is_finite())
+  for rest in found.report.rests {
+    expect found.heights[rest.start..rest.end].all(height => height == found.heights[rest.start])
+  }
+}
+
+test "a few seconds that are mostly spent speeding up don't show what rest looks like" {
+  var car = lift_at_lobby()
+  for change in [-0.37, -0.78, -0.23, -0.72, -0.55, -0.24] { car.push(change, 2.0) }
+  expect run(car.samples) fails :no_rest
+}
+
 test "floors have to go up" {
   expect check_floors([0.0]) fails :too_few_floors
   expect check_floors([0.0, each(0.0, -3.0, 12_000.0, F64.nan())]) fails :bad_floor(1)

@@ -32,6 +32,15 @@ pub spec fn fits(leg: Leg, rise: F64, floors: [F64], meters: F64, share: F64) ->
     and (floors[leg.to] - floors[leg.from] - rise).abs() <= meters + share * rise.abs()
 }
 
+// Says that the car doesn't change floors while it rests between two trips.
+pub spec fn joins(before: Placement, after: Placement) -> Bool {
+  if before is :assigned(first) and after is :assigned(second) {
+    first.to == second.from
+  } else {
+    true
+  }
+}
+
 // Over less travel than this, noise would hide the sensor's gain.
 const min_meters_for_gain = 100.0
 
@@ -42,6 +51,7 @@ const many_misfits = 10
 // Returns a placement for each movement. They have to be a recording's movements, in order.
 pub fn place(movements: [Movement], floors: [F64], tolerance: Tolerance) -> List<Placement> {
   claim result.size == movements.size
+  claim every at in 1..result.size { joins(result[at - 1], result[at]) }
   claim every at in 0..movements.size {
     if result[at] is :assigned(leg) {
       fits(leg, movements[at].rise, floors, tolerance.meters, tolerance.share)
@@ -61,6 +71,7 @@ pub fn place(movements: [Movement], floors: [F64], tolerance: Tolerance) -> List
 
 fn match_floors(movements: [Movement], floors: [F64], tolerance: Tolerance) -> List<Placement> {
   claim result.size == movements.size
+  claim every at in 1..result.size { joins(result[at - 1], result[at]) }
   claim every at in 0..movements.size {
     if result[at] is :assigned(leg) {
       fits(leg, movements[at].rise, floors, tolerance.meters, tolerance.share)
@@ -99,6 +110,7 @@ fn measure_gain(movements: [Movement], placements: [Placement], floors: [F64]) -
 fn follow(movements: [Movement], legs: [List<Leg>], tolerance: Tolerance) -> List<Placement> {
   require legs.size == movements.size
   claim result.size == movements.size
+  claim every at in 1..result.size { joins(result[at - 1], result[at]) }
   claim every at in 0..movements.size {
     if result[at] is :assigned(leg) { legs[at].has(leg) }
   }
@@ -167,12 +179,23 @@ fn follow_forward(edit legs: [List<Leg>]) {
 
 // Keeps the legs that end where the next trip could have begun.
 fn follow_backward(edit legs: [List<Leg>]) {
+  claim every at in 1..legs.size { leads_to(legs[at - 1], legs[at]) }
   claim every at in 0..legs.size {
     every leg in legs[at] { (old legs)[at].has(leg) }
   }
 
   for at in reverse 1..legs.size {
+    invariant every done in at..legs.size {
+      if done > 0 { leads_to(legs[done - 1], legs[done]) }
+    }
+
     starts = Set.of(legs[at].map(leg => leg.from))
     if not starts.is_empty() { legs[at - 1].retain(leg => starts.has(leg.to)) }
+  }
+}
+
+spec fn leads_to(legs: [Leg], next_legs: [Leg]) -> Bool {
+  next_legs.size == 0 or every leg in legs {
+    any next in next_legs { next.from == leg.to }
   }
 }

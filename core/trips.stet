@@ -13,6 +13,7 @@ pub data Trip {
 }
 
 pub fn place(movements: [Movement], floors: [F64], tolerance: Tolerance) -> List<Trip> {
+  claim every at in 1..result.size { shaft.joins(result[at - 1].placement, result[at].placement) }
   claim every trip in result {
     if trip.placement is :assigned(leg) {
       shaft.fits(leg, trip.rise, floors, tolerance.meters, tolerance.share)
