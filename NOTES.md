@@ -4,6 +4,7 @@
 - **What makes one rough spot worse than another?** The spec only says that they're ranked. The spot that jolted the most trips comes first, and the harder jolt breaks a tie. That favors the busy lower floors, so each spot also says how many trips passed it and how hard it jolts.
 - **Is a count of trips enough?** In a thousand trips, passengers bump the car three times at nearly every height. So a spot must also jolt a share of the trips that pass it. A caller can set that share to 0.
 - **What is the height during an unassigned trip?** It's carried on from the last known floor, and is only an estimate. It's never used to locate a fault.
+- **What does the real sensor look like?** No recording came with the spec. The defaults come from simulated elevators, so try them on a real day, and `MinJolt` first.
 
 ## Rules that must always hold
 1. Speed is exactly zero during every detected rest.
@@ -12,3 +13,17 @@
 4. A reported rough spot appears on the required number of separate trips.
 5. A car that's cruising at a steady speed isn't taken to be at rest.
 6. Input that's refused leaves the caller's arrays as they were.
+
+## Other rules
+- A rest begins about half a second after the car stops, and ends about as long before it starts. People who bounce the car don't end it.
+- Acceleration under about 0.06 m/s² isn't seen as a start or a stop, and a creep under about 0.08 m/s counts as rest. No cruise is taken to last over ten minutes.
+- Gravity is the median reading over two minutes. So a clip of a few seconds that's mostly spent speeding up one way can't be read: it's refused if no rest shows, and otherwise its rests may be wrong.
+- A short clip that begins and ends in a cruise, with every trip going the same way, reads the same as one with its rests and cruises swapped. One long wait or change of direction settles that.
+- An assigned trip's speeds and heights are scaled so that it ends exactly at its floor. Its `Rise` stays as measured.
+- A movement that's within the tolerance of zero matches no spacing.
+- After an unassigned trip the car's floor is unknown, until the later trips place themselves. The height may jump at the start of the rest where that happens.
+- Before the first assigned trip, heights are worked back from it. If no trip is assigned, they begin at the lowest floor's.
+- Once 100 m of travel is assigned, ambiguous trips are tried again, with the sensor's measured gain taken out and half the tolerance's share.
+- Jolts are ignored while the car is slower than 0.1 m/s, since doors and brakes cause those.
+- The shaft is examined every 0.1 m, from the lowest floor to the highest. Neighboring heights that are all rough make one spot, so two faults that are less than about 1.5 m apart are reported as one.
+- The sample rate must be from 10 to 100,000 a second, and there must be at least two floors, each within 10,000 m of zero. The mean reading must be from 8 to 12 m/s², which catches the wrong units.

@@ -6,9 +6,9 @@ import ./motion { Movement }
 // A trip's two floors, as indexes into the floor heights.
 pub data Leg { from: Size, to: Size }
 
+// A trip's floors, or why it's left unassigned.
 pub type Placement =
   | assigned(Leg)
-  // The rest of these leave the trip unassigned.
   // The recording begins or ends during it.
   | cut_off
   // So much speed was left over at its stop that its rise can't be trusted.
