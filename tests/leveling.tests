@@ -1,0 +1,137 @@
+// Cars that level, as a caller sees them. The readings are flawless, and every push is even.
+
+import rides { Leg, Options, Placement, Report, Sample }
+
+const rate = 100.0
+
+fn floor_height(floor: Int) -> F64 {
+  if floor == 0 { 0.0 } else { 0.8 + 2.8 * F64(floor) }
+}
+
+fn ticks(seconds: F64) -> Int { (seconds * rate).round().to_int() else panic("too long") }
+
+data Car {
+  floor_count: Size = 13,
+  bump: F64? = none,
+  crawl_speed: F64 = 0.05,
+  crawl_seconds: F64 = 2.0,
+  stand_seconds: F64 = 10.0,
+  height: F64 = 0.0,
+  speed: F64 = 0.0,
+  // The bump is felt until there are this many samples.
+  jolted_until: Size = 0,
+  samples: List<Sample> = [],
+  // The sample that's halfway through each leveling.
+  mid_crawls: List<Size> = [],
+}
+
+fn Car.push(edit self, change: F64, seconds: F64) {
+  for _ in 0..ticks(seconds) {
+    before = @height
+    @speed += change / seconds / rate
+    @height += @speed / rate
+    if @bump is some(bump) and (before < bump) != (@height < bump) {
+      @jolted_until = @samples.size + 5
+    }
+
+    x: F32 = if @samples.size < @jolted_until { 0.8 } else { 0.0 }
+    @samples.push(Sample { x, y: 0.0, z: F32(9.8 + change / seconds) })
+  }
+}
+
+fn Car.go(edit self, target: F64) {
+  if @samples.is_empty() { @push(0.0, 60.0) }
+
+  top = (target - @height).sign()
+  crawl = top * @crawl_speed
+  cruise_seconds = (target - @height).abs() - 2.0 - @crawl_speed * (1.25 + @crawl_seconds)
+  @push(top, 2.0)
+  @push(0.0, cruise_seconds)
+  @push(crawl - top, 2.0)
+  @mid_crawls.push(@samples.size + ticks(@crawl_seconds / 2.0))
+  @push(0.0, @crawl_seconds)
+  @push(-crawl, 0.5)
+  @push(0.0, @stand_seconds)
+}
+
+data Run { report: Report, speeds: List<F64> }
+
+fn Car.analyze(self) -> Run {
+  floors = List.filled_by(@floor_count, floor => floor_height(floor))
+  var speeds = List.filled(@samples.size, F64.nan()), heights = copy speeds
+  report = rides.analyze(@samples, rate, floors, Options {}, edit speeds, edit heights)
+  for rest in report.rests {
+    expect speeds[rest.start..rest.end].all(speed => speed == 0.0)
+  }
+
+  Run { report, speeds }
+}
+
+// The route begins at floor 0, which is where the car is.
+fn Car.ride(edit self, route: [Size]) -> Run {
+  for floor in route[1..] { @go(floor_height(floor)) }
+  @analyze()
+}
+
+fn expect_route(report: Report, route: [Size]) {
+  expect report.trips.size == route.size - 1 and report.rests.size == route.size
+  for at, trip in report.trips {
+    (from, to) = (route[at], route[at + 1])
+    expect trip.placement == Placement.assigned(Leg { from, to })
+    expect trip.rise.is_near(floor_height(to) - floor_height(from), 0.15)
+  }
+}
+
+fn expect_spot(report: Report, height: F64, trips: [Size]) {
+  expect report.rough_spots.size == 1
+  expect report.rough_spots[0].height.is_near(height, 0.2)
+  expect report.rough_spots[0].trips == trips
+}
+
+test "leveling is part of the trip, at any speed that a car levels at" {
+  (crawl_speed, crawl_seconds) =
+    each((0.05, 2.0), (0.03, 2.0), (0.04, 3.0), (0.06, 1.0), (0.07, 5.0), (0.1, 2.0), (0.3, 2.0))
+  var car = Car { bump: 19.0, crawl_speed, crawl_seconds }
+  route: List<Size> = [0, 12, 0, 8, 0, 5, 0]
+  found = car.ride(route)
+  expect_route(found.report, route)
+  expect_spot(found.report, 19.0, [0, 1, 2, 3])
+  for trip, at in car.mid_crawls {
+    expect not found.report.rests.any(rest => rest.start <= at < rest.end)
+    expect found.speeds[at].is_near(if trip % 2 == 0 { crawl_speed } else { -crawl_speed }, 0.02)
+  }
+}
+
+test "leveling doesn't take a floor off a long trip" {
+  var car = Car { floor_count: 25, bump: 60.0 }
+  route: List<Size> = [0, 24, 0, 24, 0]
+  report = car.ride(route).report
+  expect_route(report, route)
+  expect_spot(report, 60.0, [0, 1, 2, 3])
+}
+
+test "leveling doesn't place a trip that fits in more than one place" {
+  var car = Car { floor_count: 25, bump: 50.0, crawl_speed: 0.07 }
+  report = car.ride([0, 20, 0, 20, 0]).report
+  expect report.trips.size == 4 and report.rough_spots.is_empty()
+  expect report.trips.all(trip => trip.placement is :ambiguous)
+  expect report.trips.all(trip => trip.rise.abs().is_near(56.8, 0.15))
+}
+
+test "a car that levels to a stop between floors matches no spacing" {
+  var car = Car { bump: 10.0 }
+  for height in [floor_height(12), 0.0, 13.0] { car.go(height) }
+  report = car.analyze().report
+  expect report.trips.map(trip => trip.placement)
+    == [:assigned(Leg { from: 0, to: 12 }), :assigned(Leg { from: 12, to: 0 }), :no_spacing]
+  expect report.trips[2].rise.is_near(13.0, 0.15)
+  expect report.rough_spots.is_empty()
+}
+
+test "short stands and hops to the next floor survive leveling" {
+  var car = Car { stand_seconds: 4.0 }
+  route: List<Size> = [0, 12, 11, 10, 11, 0]
+  report = car.ride(route).report
+  expect_route(report, route)
+  expect report.rough_spots.is_empty()
+}
