@@ -1,5 +1,5 @@
 import random
-import ./core/lift { Fault, Lift }
+import ./core/lift { Fault, Leveling, Lift }
 
 data Run { report: Report, speeds: List<F64>, heights: List<F64> }
 
@@ -159,6 +159,64 @@ test "on any route, the report agrees with what the car really did" (route: Rout
   spots = found.report.rough_spots
   expect spots.size == Int(crossings.size >= 2)
   expect spots.all(spot => spot.trips == crossings and spot.height.is_near(19.0, 0.15))
+}
+
+// These are in hundredths of a m/s, and tenths of a second.
+type CrawlSpeed = Int where 3 <= it <= 30
+type CrawlTime = Int where 0 <= it <= 50
+
+// People step in and bounce the car at each floor. The first trip goes the whole way up.
+fn tour(take car: Lift, route: Route, bounce: F64) -> Lift {
+  var stops: List<Int> = [11]
+  for floor in route { stops.push(floor) }
+  stops.dedup()
+  for floor in stops {
+    car.go(lift.block[floor])
+    car.wait(2.0)
+    car.shake(2.0, bounce)
+    car.wait(3.0)
+  }
+
+  car
+}
+
+// A bounce is the only movement in a rest, and is at most 0.012 m.
+fn expect_true_motion(found: Run, car: Lift) {
+  for rest in found.report.rests {
+    height = car.heights[rest.start]
+    expect car.speeds[rest.start].abs() < 0.01
+    expect car.heights[rest.start..rest.end].all(other => other.is_near(height, 0.015))
+  }
+
+  for trip in found.report.trips {
+    Span { start, end } = trip.span
+    expect is_close(found.speeds[start..end], car.speeds[start..end], 0.02)
+  }
+
+  expect is_close(found.heights, car.heights, 0.15)
+}
+
+test "however a car levels, it gets the floors and spots of one that brakes straight to a stop" (
+  speed: CrawlSpeed,
+  time: CrawlTime,
+  route: Route,
+  bounce: u8,
+  seed: u8,
+) {
+  car = Lift { ..shuddering_lift(), rng: random.new(seed) }
+  leveling = Leveling { speed: F64(speed) / 100.0, seconds: F64(time) / 10.0 }
+  straight = tour(car, route, F64(bounce) / 128.0)
+  leveled = tour(Lift { ..car, leveling }, route, F64(bounce) / 128.0)
+  wanted = run(straight.samples, Options { min_trips: 1 })
+  found = run(leveled.samples, Options { min_trips: 1 })
+
+  expect_true_motion(wanted, straight)
+  expect_true_motion(found, leveled)
+  expect placements(found) == placements(wanted)
+  expect placements(found).all(placement => placement is :assigned(_))
+  [wanted_spot] = wanted.report.rough_spots else panic("there's one fault")
+  [spot] = found.report.rough_spots else panic("there's one fault")
+  expect spot.trips == wanted_spot.trips and spot.height.is_near(wanted_spot.height, 0.15)
 }
 
 type Event = wait(u8) | push(i8) | shake(u8) | glitch(i16)

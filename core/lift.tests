@@ -12,11 +12,15 @@ pub const block: List<F64> = List.filled_by(12, i => if i == 0 { 0.0 } else { 0.
 // A stretch of rail that shakes the car sideways.
 pub data Fault { low: F64, high: F64, strength: F64 }
 
+// The crawl with which a car ends each trip.
+pub data Leveling { speed: F64, seconds: F64 }
+
 pub data Lift {
   rng: random.Rng,
   height: F64,
   speed: F64 = 0.0,
   top_speed: F64 = 1.5,
+  leveling: Leveling? = none,
   faults: List<Fault> = [],
   // The sensor's flaws. Its offset grows by `warming` each second, and its tilt is in radians.
   noise: F64 = 0.01,
@@ -76,13 +80,19 @@ pub fn Lift.shake(edit self, seconds: F64, strength: F64) {
 
 // Goes to a height and stops there.
 pub fn Lift.go(edit self, target: F64) {
-  rise = target - @height
   ramp = 3.0
+  stop = 0.5
+  leveling = @leveling else Leveling { speed: 0.0, seconds: 0.0 }
+  crawl = leveling.speed * (target - @height).sign()
+  rise = target - @height - crawl * (ramp / 2.0 + leveling.seconds + stop / 2.0)
   cruise = max((rise.abs() / @top_speed - ramp).ceil(), 0.0)
   speed = rise / (ramp + cruise)
   @push(speed, ramp)
   @wait(cruise)
-  @push(-speed, ramp)
+  @push(crawl - speed, ramp)
+  if @leveling is none { return }
+  @wait(leveling.seconds)
+  @push(-crawl, stop)
 }
 
 // Goes to each of the block's floors in turn, and waits there.

@@ -1,6 +1,7 @@
 package rides_test
 
 import (
+	"fmt"
 	"math"
 	"reflect"
 	"slices"
@@ -77,6 +78,16 @@ func checkSpots(t *testing.T, faults []simulate.Fault, found analysis) {
 	}
 }
 
+// checkMotion fails if a speed or a height is far from the truth.
+func checkMotion(t *testing.T, truth simulate.Recording, found analysis) {
+	for i := range truth.Samples {
+		if math.Abs(found.speeds[i]-truth.Speeds[i]) > 0.06 || math.Abs(found.heights[i]-truth.Heights[i]) > 0.25 {
+			t.Fatalf("at %d, got %v m/s and %v m for %v m/s and %v m",
+				i, found.speeds[i], found.heights[i], truth.Speeds[i], truth.Heights[i])
+		}
+	}
+}
+
 func TestWholeDay(t *testing.T) {
 	elevator := simulate.Estate()
 	truth := elevator.Record(24, 1)
@@ -84,11 +95,28 @@ func TestWholeDay(t *testing.T) {
 	checkRests(t, truth, found)
 	checkTrips(t, truth, found, 1)
 	checkSpots(t, elevator.Faults, found)
-	for i := range truth.Samples {
-		if math.Abs(found.speeds[i]-truth.Speeds[i]) > 0.06 || math.Abs(found.heights[i]-truth.Heights[i]) > 0.25 {
-			t.Fatalf("at %d, got %v m/s and %v m for %v m/s and %v m",
-				i, found.speeds[i], found.heights[i], truth.Speeds[i], truth.Heights[i])
-		}
+	checkMotion(t, truth, found)
+}
+
+func TestLeveling(t *testing.T) {
+	for leveling, hours := range map[simulate.Leveling]float64{
+		{Speed: 0.05, Seconds: 2}: 24,
+		{Speed: 0.03, Seconds: 1}: 8,
+		{Speed: 0.03, Seconds: 5}: 8,
+		{Speed: 0.08, Seconds: 5}: 8,
+		{Speed: 0.14, Seconds: 4}: 8,
+		{Speed: 0.3, Seconds: 5}:  8,
+	} {
+		t.Run(fmt.Sprint(leveling), func(t *testing.T) {
+			elevator := simulate.Estate()
+			elevator.Leveling = leveling
+			truth := elevator.Record(hours, 6)
+			found := analyze(t, elevator, truth.Samples)
+			checkTrips(t, truth, found, 1)
+			checkSpots(t, elevator.Faults, found)
+			checkRests(t, truth, found)
+			checkMotion(t, truth, found)
+		})
 	}
 }
 

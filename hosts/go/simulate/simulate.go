@@ -11,11 +11,15 @@ import (
 // Fault is a bump in the rail, which sets the car ringing sideways.
 type Fault struct{ Height, Strength float64 }
 
+// Leveling is the crawl with which a car ends each trip. With none, it brakes straight to a stop.
+type Leveling struct{ Speed, Seconds float64 }
+
 // Elevator describes the building, the car and its sensor.
 type Elevator struct {
 	Floors   []float64
 	Faults   []Fault
 	TopSpeed float64
+	Leveling Leveling
 	MeanIdle float64 // The mean seconds that the car waits after its doors close, in the daytime.
 	Rate     float64
 	Noise    float64
@@ -102,12 +106,20 @@ func (c *car) stand() {
 }
 
 func (c *car) travel(rise float64) {
+	const stop = 0.5
 	ramp := math.Ceil(min(c.TopSpeed/0.6, math.Sqrt(math.Abs(rise)/0.6)))
+	crawl := math.Copysign(c.Leveling.Speed, rise)
+	rise -= crawl * (ramp/2 + c.Leveling.Seconds + stop/2)
 	cruise := max(math.Ceil(math.Abs(rise)/c.TopSpeed-ramp), 0)
 	speed := rise / (ramp + cruise)
 	c.push(speed, ramp)
 	c.push(0, cruise)
-	c.push(-speed, ramp)
+	c.push(crawl-speed, ramp)
+	if crawl != 0 {
+		c.push(0, c.Leveling.Seconds)
+		c.push(-crawl, stop)
+		c.speed = 0 // Pushes of different lengths don't cancel exactly.
+	}
 }
 
 func (c *car) push(change, seconds float64) {
