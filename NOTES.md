@@ -13,10 +13,12 @@
 4. A reported rough spot appears on the required number of separate trips.
 5. A car that's cruising at a steady speed isn't taken to be at rest.
 6. Input that's refused leaves the caller's arrays as they were.
+7. Leveling at 0.03 to 0.3 m/s, for up to 5 seconds, neither loses a trip nor moves a rough spot.
 
 ## Other rules
 - A rest begins about half a second after the car stops, and ends about as long before it starts. People who bounce the car don't end it.
-- Acceleration under about 0.06 m/s² isn't seen as a start or a stop, and a creep under about 0.08 m/s counts as rest. No cruise is taken to last over ten minutes.
+- Acceleration under about 0.06 m/s² isn't seen as a start or a stop, unless it ends a crawl. No cruise is taken to last over ten minutes.
+- A creep under about 0.08 m/s counts as rest, unless it comes straight after braking. So a car that stops, and then moves a little to meet its floor, stays at rest.
 - Gravity is the median reading over two minutes. So a clip of a few seconds that's mostly spent speeding up one way can't be read: it's refused if no rest shows, and otherwise its rests may be wrong.
 - A short clip that begins and ends in a cruise, with every trip going the same way, reads the same as one with its rests and cruises swapped. One long wait or change of direction settles that.
 - An assigned trip's speeds and heights are scaled so that it ends exactly at its floor. Its `Rise` stays as measured.

@@ -9,12 +9,19 @@ const block_seconds = 0.25
 // about as much as it speeds up. It's too short for the sensor to warm up much.
 const window_blocks = 480
 
+// The lowest and the highest speed over some time.
+pub data Range { low: F64, high: F64 }
+
+pub fn Range.width(self) -> F64 { @high - @low }
+
 pub type Blocks {
   // The number of samples in each block. The last one may have fewer.
   pub readonly size: Size,
   // The speed that the car has gained by the start of each block, and by the end of the last. This
   // drifts, so only the difference between two that are close together means anything.
   pub readonly speeds: List<F64>,
+  // How far that speed swings within each block. Unlike `speeds`, this shows a bounce.
+  pub readonly ranges: List<Range>,
   // What the sensor reads at a steady speed, in each window.
   gravity: List<F64>,
 } where size > 0
@@ -28,16 +35,19 @@ pub fn Blocks.new(sensor: Sensor, samples: [Sample]) -> Blocks {
     median(means.first_items((window + 1) * window_blocks).last_items(window_blocks))
   })
 
-  var speed = 0.0, mean_speeds = List<F64>()
+  var speed = 0.0, mean_speeds = List<F64>(), ranges = List<Range>()
   for at in 0..means.size {
     block = samples.chunk_up_to(at, size)
-    var total = 0.0
+    var total = 0.0, low = speed, high = speed
     for sample in block {
       speed += (sensor.vertical(sample) - gravity[at / window_blocks]) / sensor.rate
       total += speed
+      if speed < low { low = speed }
+      if speed > high { high = speed }
     }
 
     mean_speeds.push(total / F64(block.size))
+    ranges.push(Range { low, high })
   }
 
   // The speed at one instant would catch a bouncing car at any point in its swing, so each of these
@@ -46,10 +56,22 @@ pub fn Blocks.new(sensor: Sensor, samples: [Sample]) -> Blocks {
     (mean_speeds[max(at - 1, 0)] + mean_speeds[min(at, means.size - 1)]) / 2.0
   })
 
-  Blocks { size, speeds, gravity }
+  Blocks { size, speeds, ranges, gravity }
 }
 
 pub fn Blocks.count(self) -> Int { @speeds.size - 1 }
+
+// Returns the range of speeds in the blocks from `start` up to `end`.
+pub fn Blocks.range(self, start: Size, end: Size) -> Range {
+  require start < end <= @ranges.size
+
+  var all = @ranges[start]
+  for range in @ranges[start..end] {
+    all = Range { low: min(all.low, range.low), high: max(all.high, range.high) }
+  }
+
+  all
+}
 
 // Returns the vertical reading that means no acceleration, around the sample at `index`.
 pub fn Blocks.gravity_at(self, index: Size) -> F64 { @gravity[index / @size / window_blocks] }

@@ -2,6 +2,7 @@
 // it does at a cruise, so these are of both kinds.
 
 import ./blocks { Blocks }
+import ./leveling
 import ./sensor { Sensor, Span }
 
 // A block is unsteady if the speed changes by `min_change` m/s within `reach` blocks of it.
@@ -19,13 +20,15 @@ pub data Stretch { span: Span, speed: F64 }
 
 pub data Outline { stretches: List<Stretch>, final_speed: F64, sample_count: Size }
 
-// Returns the steady stretches that last at least `min_seconds`, in order.
+// Returns the steady stretches that last at least `min_seconds`, in order. A slow crawl up to a
+// floor is part of the push before it.
 pub fn outline(sensor: Sensor, blocks: Blocks, sample_count: Size, min_seconds: F64) -> Outline {
   pushes = unsteady_runs(blocks).filter(run => is_push(sensor, blocks, run))
 
   // Speed that's gained in a steady stretch is only drift, so it's left out.
   var stretches = List<Stretch>(), drift = 0.0
-  for calm in gaps(pushes, blocks.count()) {
+  for gap in gaps(pushes, blocks.count()) {
+    calm = leveling.after_crawl(blocks, gap) else continue
     span = Span { start: calm.start * blocks.size, end: min(calm.end * blocks.size, sample_count) }
     if sensor.seconds(span.size()) < min_seconds { continue }
     stretches.push(Stretch { span, speed: blocks.speeds[calm.start] - drift })

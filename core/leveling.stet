@@ -1,0 +1,78 @@
+// Finds where a car that levels really stops. The stop from a slow crawl is no bigger than a
+// bounce, and may be too small to be a push. So it's looked for only just after the car has braked.
+//
+// Times here count blocks, of which there are four a second.
+
+import ./blocks { Blocks }
+import ./sensor { Span }
+
+// A crawl that's slower than this is lost in the noise.
+const min_crawl = 0.018
+
+// From any faster, the stop is a push, and choosing the rests tells the crawl from them.
+const max_slow_crawl = 0.14
+
+// These are how long braking, a crawl and its stop may take.
+const braking_blocks = 12
+const crawl_blocks = 22
+const stop_blocks = 4
+
+// A speed has to last this long before a stop, and this long after it.
+const moving_blocks = 4
+const still_blocks = 2
+
+// A bad reading changes the speed within one block, and a stop doesn't. But noise blurs that, so a
+// change that's smaller than this is let through.
+const min_jump = 0.035
+
+// A lasting change of speed, which is over by the block `at`.
+data Step { at: Size, lost: F64 }
+
+// Returns the part of a gap between pushes that's left once the car has finished leveling.
+pub fn after_crawl(blocks: Blocks, gap: Span) -> Span? {
+  braking = blocks.speeds[max(gap.start - braking_blocks, 0)] - blocks.speeds[gap.start]
+
+  // A recording may begin too late to show the braking.
+  if gap.start > 0 and braking.abs() <= max_slow_crawl { return gap }
+
+  stop = find_stop(blocks, slow_span(blocks, gap.start), braking) else return gap
+  if stop < gap.end { Span { start: stop, end: gap.end } } else { none }
+}
+
+// Returns the blocks from `start` in which the car stays near that speed. They may run on past the
+// next push, which could be the stop. They're enough for a crawl, and for a second one after it.
+fn slow_span(blocks: Blocks, start: Size) -> Span {
+  speeds = blocks.speeds[start..blocks.count()].first_items(2 * crawl_blocks)
+  size = speeds.find_where(speed => (speed - speeds[0]).abs() > max_slow_crawl) else speeds.size
+  Span { start, end: start + size }
+}
+
+// A stop is a step that carries the braking on. If there's a step the other way too, the car only
+// moved a little after it had stopped.
+fn find_stop(blocks: Blocks, slow: Span, braking: F64) -> Size? {
+  // A short crawl's stop begins inside the push's margin. Any earlier, it would be the braking.
+  first = max(slow.start + stop_blocks / 2, stop_blocks + 1)
+  var steps = List<Step>()
+  for at in first..=slow.end - still_blocks {
+    if step_before(blocks, at) is some(step) { steps.push(step) }
+  }
+
+  stop = try steps.last_where(step => step.at <= slow.start + crawl_blocks + stop_blocks)
+  is_stop = stop.lost * braking >= 0.0 and steps.all(step => step.lost * stop.lost > 0.0)
+  if is_stop { stop.at } else { none }
+}
+
+// A bouncing car keeps passing through the speed that it had. So this compares the nearest edges of
+// the speeds on each side, where their means would be fooled.
+fn step_before(blocks: Blocks, at: Size) -> Step? {
+  start = at - stop_blocks
+  before = blocks.range(max(start - moving_blocks, 0), start)
+  after = blocks.range(at, at + still_blocks)
+  size = max(before.low - after.high, after.low - before.high)
+  if size < min_crawl or after.width() > size / 2.0 { return none }
+  if blocks.ranges[start..at].any(range => range.width() > max(0.9 * size, min_jump)) {
+    return none
+  }
+
+  Step { at, lost: if before.low > after.high { size } else { -size } }
+}

@@ -1,0 +1,70 @@
+import math { tau }
+import ./lift { Leveling, Lift }
+import ./sensor { Sensor }
+import ./steady
+
+// The car has only just stopped.
+fn arrival(leveling: Leveling?, rise: F64) -> Lift {
+  var car = Lift { ..Lift(), leveling }
+  car.wait(20.0)
+  car.go(rise)
+  car
+}
+
+// Returns how many seconds after the sample `stop` the last steady stretch begins.
+fn delay(car: Lift, stop: Size) -> F64 {
+  sensor = Sensor(car.samples, lift.rate)
+  outline = steady.outline(sensor, Blocks(sensor, car.samples), car.samples.size, 2.0)
+  last = outline.stretches.last() else panic("the car ends by standing")
+  expect last.span.end == car.samples.size
+  sensor.seconds(last.span.start - stop)
+}
+
+test "a rest begins soon after the stop from a crawl" {
+  leveling = Leveling { speed: each(0.03, 0.075, 0.14), seconds: each(0.3, 1.0, 5.0) }
+  var car = arrival(leveling, each(12.0, -12.0))
+  stop = car.samples.size
+  car.wait(8.0)
+  expect 0.0 <= delay(car, stop) <= 1.0
+}
+
+test "a recording may begin during a crawl" {
+  var car = arrival(Leveling { speed: 0.05, seconds: 5.0 }, each(12.0, -12.0))
+  car.samples = car.samples.last_items(lift.ticks(4.0))
+  car.wait(8.0)
+  expect 0.0 <= delay(car, lift.ticks(4.0)) <= 1.0
+}
+
+test "a bounce isn't a crawl, even if it swings to one side" {
+  var car = arrival(none, 12.0)
+  stop = car.samples.size
+  car.wait(12.0)
+  (hertz, swing) = (each(1.0, 2.0, 4.0), each(0.035, -0.035))
+  start = stop + lift.ticks(each(1.0, 3.0))
+  for i in 0..lift.ticks(3.0) {
+    phase = tau * hertz * (F64(i) + 0.5) / lift.rate
+    car.samples[start + i].z += F32(swing * tau * hertz * phase.sin())
+  }
+
+  expect delay(car, stop) <= 1.0
+}
+
+test "a bad reading isn't a stop" {
+  var car = arrival(none, 12.0)
+  stop = car.samples.size
+  car.wait(12.0)
+  car.samples[stop + lift.ticks(3.0)].z += F32(each(3.0, -3.0))
+  expect delay(car, stop) <= 1.0
+}
+
+test "a car that stops, and then moves a little to meet its floor, wasn't crawling" {
+  var car = arrival(none, 12.0)
+  stop = car.samples.size
+  speed = each(0.04, -0.04)
+  car.wait(each(2.0, 4.5))
+  car.push(speed, 0.5)
+  car.wait(2.0)
+  car.push(-speed, 0.5)
+  car.wait(8.0)
+  expect delay(car, stop) <= 1.0
+}
