@@ -16,7 +16,7 @@
 7. Leveling at 0.03 to 0.3 m/s, for up to 5 seconds, neither loses a trip nor moves a rough spot.
 
 ## Other rules
-- A rest begins about half a second after the car stops, and ends about as long before it starts. People who bounce the car don't end it.
+- A rest begins about half a second after the car stops, and ends about as long before it starts. People who bounce the car don't end it. If they're bouncing it as it stops from a slow crawl, the rest begins once they've finished.
 - Acceleration under about 0.06 m/s² isn't seen as a start or a stop, unless it ends a crawl. No cruise is taken to last over ten minutes.
 - A creep under about 0.08 m/s counts as rest, unless it comes straight after braking. So a car that stops, and then moves a little to meet its floor, stays at rest.
 - Gravity is the median reading over two minutes. So a clip of a few seconds that's mostly spent speeding up one way can't be read: it's refused if no rest shows, and otherwise its rests may be wrong.

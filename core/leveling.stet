@@ -6,11 +6,18 @@
 import ./blocks { Blocks }
 import ./sensor { Span }
 
-// A crawl that's slower than this is lost in the noise.
+// A crawl that's slower than this is lost in the noise. Seconds of shaking gather more of it.
 const min_crawl = 0.018
+const min_hidden_crawl = 0.024
 
 // From any faster, the stop is a push, and choosing the rests tells the crawl from them.
 const max_slow_crawl = 0.14
+
+// This is the fastest that a car levels, and some more for noise.
+pub const max_crawl = 0.35
+
+// The speed of a car that nobody is shaking stays within this for half a second.
+const max_wobble = 0.01
 
 // These are how long braking, a crawl and its stop may take.
 const braking_blocks = 12
@@ -29,13 +36,16 @@ const min_jump = 0.035
 data Step { at: Size, lost: F64 }
 
 // Returns the part of a gap between pushes that's left once the car has finished leveling.
-pub fn after_crawl(blocks: Blocks, gap: Span) -> Span? {
+// `leftover` is how much faster it's going, as the gap begins, than it was at its last rest.
+pub fn after_crawl(blocks: Blocks, gap: Span, leftover: F64) -> Span? {
   braking = blocks.speeds[max(gap.start - braking_blocks, 0)] - blocks.speeds[gap.start]
 
   // A recording may begin too late to show the braking.
   if gap.start > 0 and braking.abs() <= max_slow_crawl { return gap }
 
-  stop = find_stop(blocks, slow_span(blocks, gap.start), braking) else return gap
+  slow = slow_span(blocks, gap.start)
+  crawl = if leftover * braking > 0.0 { leftover } else { 0.0 }
+  stop = find_stop(blocks, slow, braking) else find_hidden_stop(blocks, slow, crawl) else return gap
   if stop < gap.end { Span { start: stop, end: gap.end } } else { none }
 }
 
@@ -60,6 +70,23 @@ fn find_stop(blocks: Blocks, slow: Span, braking: F64) -> Size? {
   stop = try steps.last_where(step => step.at <= slow.start + crawl_blocks + stop_blocks)
   is_stop = stop.lost * braking >= 0.0 and steps.all(step => step.lost * stop.lost > 0.0)
   if is_stop { stop.at } else { none }
+}
+
+// A stop that's abrupt, or that people shake, looks just like a bad reading. It's believed if the
+// speed that's lost from one quiet moment to the next is about what the braking left over.
+fn find_hidden_stop(blocks: Blocks, slow: Span, crawl: F64) -> Size? {
+  if crawl.abs() < min_crawl { return none }
+
+  var quiet = slow.start
+  for at in slow.start + 1..slow.end {
+    if blocks.range(at - 1, at + 1).width() > max_wobble { continue }
+    lost = blocks.speeds[quiet] - blocks.speeds[at]
+    if lost.abs() >= min_hidden_crawl and 0.5 <= lost / crawl <= 2.0 { return at }
+    if at > slow.start + crawl_blocks { break }
+    quiet = at
+  }
+
+  none
 }
 
 // A bouncing car keeps passing through the speed that it had. So this compares the nearest edges of

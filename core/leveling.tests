@@ -28,6 +28,26 @@ test "a rest begins soon after the stop from a crawl" {
   expect 0.0 <= delay(car, stop) <= 1.0
 }
 
+test "a stop is found, though it's abrupt" {
+  var car = arrival(Leveling { speed: 0.06, seconds: 3.0 }, each(12.0, -12.0))
+
+  // This takes back the half second of stopping, and does it faster.
+  car.samples.truncate(car.samples.size - lift.ticks(0.5))
+  car.push(-car.speeds[car.samples.size - 1], each(0.04, 0.1))
+  stop = car.samples.size
+  car.wait(8.0)
+  expect 0.0 <= delay(car, stop) <= 1.0
+}
+
+test "if people bounce the car as it stops, its rest begins once they've finished" {
+  var car =
+    arrival(Leveling { speed: each(0.04, 0.06), seconds: each(2.0, 5.0) }, each(12.0, -12.0))
+  car.shake(3.0, 1.0)
+  stop = car.samples.size
+  car.wait(8.0)
+  expect 0.0 <= delay(car, stop) <= 1.0
+}
+
 test "a recording may begin during a crawl" {
   var car = arrival(Leveling { speed: 0.05, seconds: 5.0 }, each(12.0, -12.0))
   car.samples = car.samples.last_items(lift.ticks(4.0))

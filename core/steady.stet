@@ -28,7 +28,8 @@ pub fn outline(sensor: Sensor, blocks: Blocks, sample_count: Size, min_seconds: 
   // Speed that's gained in a steady stretch is only drift, so it's left out.
   var stretches = List<Stretch>(), drift = 0.0
   for gap in gaps(pushes, blocks.count()) {
-    calm = leveling.after_crawl(blocks, gap) else continue
+    leftover = leftover_speed(stretches, blocks.speeds[gap.start] - drift)
+    calm = leveling.after_crawl(blocks, gap, leftover) else continue
     span = Span { start: calm.start * blocks.size, end: min(calm.end * blocks.size, sample_count) }
     if sensor.seconds(span.size()) < min_seconds { continue }
     stretches.push(Stretch { span, speed: blocks.speeds[calm.start] - drift })
@@ -36,6 +37,13 @@ pub fn outline(sensor: Sensor, blocks: Blocks, sample_count: Size, min_seconds: 
   }
 
   Outline { stretches, final_speed: blocks.speeds[blocks.count()] - drift, sample_count }
+}
+
+// Returns how much faster `speed` is than the car's last rest, if it's slow enough to be a crawl.
+// The rests aren't known yet, but a cruise is much faster, and a trip has few of those.
+fn leftover_speed(stretches: [Stretch], speed: F64) -> F64 {
+  changes = stretches.last_items(3).map(stretch => speed - stretch.speed)
+  changes.last_where(change => change.abs() <= leveling.max_crawl) else 0.0
 }
 
 // Returns the parts of `0..size` that `spans` leave out. They have to be in order.
