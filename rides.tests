@@ -219,6 +219,12 @@ test "however a car levels, it gets the floors and spots of one that brakes stra
   expect spot.trips == wanted_spot.trips and spot.height.is_near(wanted_spot.height, 0.15)
 }
 
+test "a hop that's hardly faster than its crawl is still a trip" {
+  var car = Lift { ..lift_at_lobby(), leveling: Leveling { speed: 0.27, seconds: 4.5 } }
+  car.visit([11, 10, 11])
+  expect placements(run(car.samples)) == [leg(0, 11), leg(11, 10), leg(10, 11)]
+}
+
 type Event = wait(u8) | push(i8) | shake(u8) | glitch(i16)
 type Events = List<Event> where it.size <= 12
 
