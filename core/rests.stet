@@ -65,7 +65,12 @@ pub fn find(sensor: Sensor, outline: Outline) -> List<Span> {
 fn trip_cost(sensor: Sensor, rest: Stretch, cruises: [Stretch], end_speed: F64) -> F64 {
   meters =
     cruises.sum(cruise => (cruise.speed - rest.speed).abs() * sensor.seconds(cruise.span.size()))
-  min((end_speed - rest.speed).abs(), max_unexplained) + meters * cost_per_meter
+
+  // A car may ease from its last cruise into a crawl so gently that it's taken for drift.
+  change = end_speed - rest.speed
+  eased = cruises.last()?.gained else 0.0
+  unexplained = min(change.abs(), (change + eased).abs())
+  min(unexplained, max_unexplained) + meters * cost_per_meter
 }
 
 // The cost of the piece of a trip between `rest` and one edge of the recording.

@@ -15,8 +15,9 @@ const margin = 2
 // A bounce or a shudder changes neither the speed by `min_change`, nor the height by this.
 const min_meters = 0.3
 
-// `speed` is what the pushes since the start of the recording add up to.
-pub data Stretch { span: Span, speed: F64 }
+// `speed` is what the pushes since the start of the recording add up to. That leaves out what's
+// `gained` within each stretch.
+pub data Stretch { span: Span, speed: F64, gained: F64 }
 
 pub data Outline { stretches: List<Stretch>, final_speed: F64, sample_count: Size }
 
@@ -25,15 +26,16 @@ pub data Outline { stretches: List<Stretch>, final_speed: F64, sample_count: Siz
 pub fn outline(sensor: Sensor, blocks: Blocks, sample_count: Size, min_seconds: F64) -> Outline {
   pushes = unsteady_runs(blocks).filter(run => is_push(sensor, blocks, run))
 
-  // Speed that's gained in a steady stretch is only drift, so it's left out.
+  // Speed that's gained in a steady stretch is nearly always drift, so it's left out.
   var stretches = List<Stretch>(), drift = 0.0
   for gap in gaps(pushes, blocks.count()) {
     leftover = leftover_speed(stretches, blocks.speeds[gap.start] - drift)
     calm = leveling.after_crawl(blocks, gap, leftover) else continue
     span = Span { start: calm.start * blocks.size, end: min(calm.end * blocks.size, sample_count) }
     if sensor.seconds(span.size()) < min_seconds { continue }
-    stretches.push(Stretch { span, speed: blocks.speeds[calm.start] - drift })
-    drift += blocks.speeds[calm.end] - blocks.speeds[calm.start]
+    gained = blocks.speeds[calm.end] - blocks.speeds[calm.start]
+    stretches.push(Stretch { span, speed: blocks.speeds[calm.start] - drift, gained })
+    drift += gained
   }
 
   Outline { stretches, final_speed: blocks.speeds[blocks.count()] - drift, sample_count }
