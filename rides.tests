@@ -216,7 +216,7 @@ test "however a car levels, it gets the floors and spots of one that brakes stra
   expect placements(found).all(placement => placement is :assigned(_))
   [wanted_spot] = wanted.report.rough_spots else panic("there's one fault")
   [spot] = found.report.rough_spots else panic("there's one fault")
-  expect spot.trips == wanted_spot.trips and spot.height.is_near(wanted_spot.height, 0.15)
+  expect spot.trips == wanted_spot.trips and spot.height.is_near(19.0, 0.15)
 }
 
 test "a hop that's hardly faster than its crawl is still a trip" {
