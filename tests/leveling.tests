@@ -135,3 +135,10 @@ test "short stands and hops to the next floor survive leveling" {
   expect_route(report, route)
   expect report.rough_spots.is_empty()
 }
+
+test "a short stand survives the sharp stop from a fast crawl" {
+  var car = Car { stand_seconds: 4.0, crawl_speed: 0.3 }
+  car.push(0.0, 60.19)
+  route: List<Size> = [0, 12, 0]
+  expect_route(car.ride(route).report, route)
+}
