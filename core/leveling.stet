@@ -35,9 +35,12 @@ const min_jump = 0.035
 // A lasting change of speed, which is over by the block `at`.
 data Step { at: Size, lost: F64 }
 
-// Returns the part of a gap between pushes that's left once the car has finished leveling.
+// Moves the start of a gap between pushes to where the car has finished leveling. Returns none if
+// that leaves nothing.
 // `leftover` is how much faster it's going, as the gap begins, than it was at its last rest.
 pub fn after_crawl(blocks: Blocks, gap: Span, leftover: F64) -> Span? {
+  if follows_sharp_stop(blocks, gap) { return Span { ..gap, start: gap.start - 1 } }
+
   braking = blocks.speeds[max(gap.start - braking_blocks, 0)] - blocks.speeds[gap.start]
 
   // A recording may begin too late to show the braking.
@@ -47,6 +50,17 @@ pub fn after_crawl(blocks: Blocks, gap: Span, leftover: F64) -> Span? {
   crawl = if leftover * braking > 0.0 { leftover } else { 0.0 }
   stop = find_stop(blocks, slow, braking) else find_hidden_stop(blocks, slow, crawl) else return gap
   if stop < gap.end { Span { start: stop, end: gap.end } } else { none }
+}
+
+// The stop from a fast crawl is a push. But it's sharper than what came before it, and has no
+// gentle ending for the push's margin to cover. A short stand can't spare that time.
+fn follows_sharp_stop(blocks: Blocks, gap: Span) -> Bool {
+  if gap.start < 2 * stop_blocks { return false }
+  recent = blocks.ranges[gap.start - 2 * stop_blocks..gap.start]
+  crawl = blocks.speeds[gap.start - stop_blocks - still_blocks] - blocks.speeds[gap.start]
+  max_slow_crawl < crawl.abs() <= max_crawl
+    and recent.any(range => range.width() > 1.5 * recent[0].width())
+    and blocks.range(gap.start - still_blocks, gap.start).width() <= max_wobble
 }
 
 // Returns the blocks from `start` in which the car stays near that speed. They may run on past the

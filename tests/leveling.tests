@@ -146,7 +146,13 @@ test "a short stand survives the sharp stop from a fast crawl" {
 // Samples are judged 25 at a time, so this tries each way that a stop can fall among them.
 test "a stand of four seconds is a rest, whatever the crawl and whenever it ends" {
   crawl_speed = each(0.0, 0.03, 0.07, 0.1, 0.2, 0.3)
-  var car = Car { floor_count: 3, stand_seconds: 4.0, crawl_speed, crawl_seconds: each(1.0, 5.0) }
+  var car = Car {
+    floor_count: 3,
+    stand_seconds: 4.0,
+    crawl_speed,
+    crawl_seconds: each(0.2, 1.0, 5.0),
+  }
+
   car.push(0.0, 20.0 + F64(each(0..25)) / rate)
   route: List<Size> = [0, 2, 0]
   expect_route(car.ride(route).report, route)
