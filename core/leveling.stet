@@ -32,6 +32,9 @@ const still_blocks = 2
 // change that's smaller than this is let through.
 const min_jump = 0.035
 
+// A sensor doesn't drift by this much while a car slows to a crawl and levels.
+const min_easing = 0.05
+
 // A lasting change of speed, which is over by the block `at`.
 data Step { at: Size, lost: F64 }
 
@@ -50,6 +53,14 @@ pub fn after_crawl(blocks: Blocks, gap: Span, leftover: F64) -> Span? {
   crawl = if leftover * braking > 0.0 { leftover } else { 0.0 }
   stop = find_stop(blocks, slow, braking) else find_hidden_stop(blocks, slow, crawl) else return gap
   if stop < gap.end { Span { start: stop, end: gap.end } } else { none }
+}
+
+// Returns the speed that was gained at the end of a steady stretch, where a car may slow to a crawl
+// too gently for a push. It's zero if drift could explain it.
+pub fn easing(blocks: Blocks, calm: Span) -> F64 {
+  start = max(calm.start, calm.end - crawl_blocks - braking_blocks)
+  gained = blocks.speeds[calm.end] - blocks.speeds[start]
+  if gained.abs() >= min_easing { gained } else { 0.0 }
 }
 
 // The stop from a fast crawl is a push. But it's sharper than what came before it, and has no

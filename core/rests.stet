@@ -68,7 +68,7 @@ fn trip_cost(sensor: Sensor, rest: Stretch, cruises: [Stretch], end_speed: F64) 
 
   // A car may ease from its last cruise into a crawl so gently that it's taken for drift.
   change = end_speed - rest.speed
-  eased = cruises.last()?.gained else 0.0
+  eased = cruises.last()?.eased else 0.0
   unexplained = min(change.abs(), (change + eased).abs())
   min(unexplained, max_unexplained) + meters * cost_per_meter
 }

@@ -1,5 +1,5 @@
 import ./blocks { Blocks }
-import ./lift { Lift }
+import ./lift { Leveling, Lift }
 import ./steady
 
 // Returns the rests that are found in part of a recording, having checked that the car is still in
@@ -47,6 +47,17 @@ test "a car that creeps up to the floor isn't yet at rest" {
   car.push(-0.15, 0.5)
   car.wait(8.0)
   expect checked_rests(car).size == 2
+}
+
+test "drift in a long cruise doesn't make a rest of the crawl after it" {
+  leveling = Leveling { speed: 0.1, seconds: 10.0 }
+  var car = Lift { ..Lift(), top_speed: 0.6, leveling, warming: each(0.00005, -0.00005) }
+  car.wait(each(10.0, 30.0, 50.0, 70.0))
+  car.go(60.0)
+  car.wait(8.0)
+  car.go(0.0)
+  car.wait(8.0)
+  expect checked_rests(car).size == 3
 }
 
 test "a bad reading in one trip doesn't upset the rests around it" {

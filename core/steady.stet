@@ -15,9 +15,9 @@ const margin = 2
 // A bounce or a shudder changes neither the speed by `min_change`, nor the height by this.
 const min_meters = 0.3
 
-// `speed` is what the pushes since the start of the recording add up to. That leaves out what's
-// `gained` within each stretch.
-pub data Stretch { span: Span, speed: F64, gained: F64 }
+// `speed` is what the pushes since the start of the recording add up to. `eased` is a change of
+// speed near the stretch's end that was too gentle for a push, but may be real.
+pub data Stretch { span: Span, speed: F64, eased: F64 }
 
 pub data Outline { stretches: List<Stretch>, final_speed: F64, sample_count: Size }
 
@@ -33,9 +33,9 @@ pub fn outline(sensor: Sensor, blocks: Blocks, sample_count: Size, min_seconds: 
     calm = leveling.after_crawl(blocks, gap, leftover) else continue
     span = Span { start: calm.start * blocks.size, end: min(calm.end * blocks.size, sample_count) }
     if sensor.seconds(span.size()) < min_seconds { continue }
-    gained = blocks.speeds[calm.end] - blocks.speeds[calm.start]
-    stretches.push(Stretch { span, speed: blocks.speeds[calm.start] - drift, gained })
-    drift += gained
+    eased = leveling.easing(blocks, calm)
+    stretches.push(Stretch { span, speed: blocks.speeds[calm.start] - drift, eased })
+    drift += blocks.speeds[calm.end] - blocks.speeds[calm.start]
   }
 
   Outline { stretches, final_speed: blocks.speeds[blocks.count()] - drift, sample_count }
