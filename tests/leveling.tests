@@ -157,3 +157,10 @@ test "a stand of four seconds is a rest, whatever the crawl and whenever it ends
   route: List<Size> = [0, 2, 0]
   expect_route(car.ride(route).report, route)
 }
+
+test "a trip that's still leveling when the recording ends is cut off" {
+  var car = Car { floor_count: 25, crawl_seconds: 5.0, crawl_speed: 0.07 }
+  for floor in [24, 0, 24] { car.go(floor_height(floor)) }
+  car.samples.truncate(car.mid_crawls[2] + ticks(2.0))
+  expect car.analyze().report.trips[2].placement is :cut_off
+}
