@@ -164,3 +164,15 @@ test "a trip that's still leveling when the recording ends is cut off" {
   car.samples.truncate(car.mid_crawls[2] + ticks(2.0))
   expect car.analyze().report.trips[2].placement is :cut_off
 }
+
+test "wherever the recording ends, the last trip doesn't get the wrong floor" {
+  crawl_speed = each(0.03, 0.04, 0.05, 0.1, 0.15, 0.3)
+  var car = Car { floor_count: 25, crawl_seconds: 5.0, crawl_speed }
+  for floor in [24, 0, 24] { car.go(floor_height(floor)) }
+  car.samples.truncate(car.mid_crawls[2] + ticks(F64(each(-6..16)) / 2.0))
+  placement = car.analyze().report.trips[2].placement
+  expect placement is not :assigned(_) or placement == :assigned(Leg { from: 0, to: 24 })
+
+  // By then it has stood for four seconds.
+  if car.samples.size >= car.mid_crawls[2] + ticks(7.0) { expect placement is :assigned(_) }
+}
