@@ -10,6 +10,9 @@ import ./sensor { Span }
 const min_crawl = 0.018
 const min_hidden_crawl = 0.024
 
+// With no stop to see, there's only the speed that's left over, which is rougher still.
+const min_cut_off_crawl = 0.04
+
 // From any faster, the stop is a push, and choosing the rests tells the crawl from them.
 const max_slow_crawl = 0.14
 
@@ -51,8 +54,9 @@ pub fn after_crawl(blocks: Blocks, gap: Span, leftover: F64) -> Span? {
 
   slow = slow_span(blocks, gap.start)
   crawl = if leftover * braking > 0.0 { leftover } else { 0.0 }
-  stop = find_stop(blocks, slow, braking) else find_hidden_stop(blocks, slow, crawl) else return gap
-  if stop < gap.end { Span { start: stop, end: gap.end } } else { none }
+  stop = find_stop(blocks, slow, braking) else find_hidden_stop(blocks, slow, crawl)
+  start = stop else return if is_cut_off(blocks, gap, crawl) { none } else { gap }
+  if start < gap.end { Span { ..gap, start } } else { none }
 }
 
 // Returns the speed that was gained at the end of a steady stretch, where a car may slow to a crawl
@@ -127,4 +131,10 @@ fn step_before(blocks: Blocks, at: Size) -> Step? {
   }
 
   Step { at, lost: if before.low > after.high { size } else { -size } }
+}
+
+// Says that the recording ends before the stop from a crawl can show.
+fn is_cut_off(blocks: Blocks, gap: Span, crawl: F64) -> Bool {
+  blocks.count() - gap.start <= crawl_blocks + stop_blocks + still_blocks
+    and crawl.abs() >= min_cut_off_crawl
 }
