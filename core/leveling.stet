@@ -41,22 +41,24 @@ const min_easing = 0.05
 // A lasting change of speed, which is over by the block `at`.
 data Step { at: Size, lost: F64 }
 
-// Moves the start of a gap between pushes to where the car has finished leveling. Returns none if
-// that leaves nothing.
-// `leftover` is how much faster it's going, as the gap begins, than it was at its last rest.
+// Moves the start of a gap between pushes to where the car has finished leveling, and returns none
+// if that leaves nothing. The gap begins `leftover` faster than the car's last rest.
 pub fn after_crawl(blocks: Blocks, gap: Span, leftover: F64) -> Span? {
-  if follows_sharp_stop(blocks, gap) { return Span { ..gap, start: gap.start - 1 } }
-
   braking = blocks.speeds[max(gap.start - braking_blocks, 0)] - blocks.speeds[gap.start]
 
   // A recording may begin too late to show the braking.
-  if gap.start > 0 and braking.abs() <= max_slow_crawl { return gap }
+  if braking.abs() > max_slow_crawl or gap.start == 0 {
+    slow = slow_span(blocks, gap.start)
+    crawl = if leftover * braking > 0.0 { leftover } else { 0.0 }
+    stop = find_stop(blocks, slow, braking) else find_hidden_stop(blocks, slow, crawl)
+    if stop is some(start) {
+      return if start < gap.end { Span { ..gap, start } } else { none }
+    }
 
-  slow = slow_span(blocks, gap.start)
-  crawl = if leftover * braking > 0.0 { leftover } else { 0.0 }
-  stop = find_stop(blocks, slow, braking) else find_hidden_stop(blocks, slow, crawl)
-  start = stop else return if is_cut_off(blocks, gap, crawl) { none } else { gap }
-  if start < gap.end { Span { ..gap, start } } else { none }
+    if is_cut_off(blocks, gap, crawl) { return none }
+  }
+
+  if follows_sharp_stop(blocks, gap) { Span { ..gap, start: gap.start - 1 } } else { gap }
 }
 
 // Returns the speed that was gained at the end of a steady stretch, where a car may slow to a crawl

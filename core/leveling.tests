@@ -48,6 +48,19 @@ test "if people bounce the car as it stops, its rest begins once they've finishe
   expect 0.0 <= delay(car, stop) <= 1.0
 }
 
+test "brief, sharp braking may still be followed by a crawl" {
+  var car = Lift()
+  car.wait(20.0)
+  car.push(0.3, 2.0)
+  car.wait(10.0)
+  car.push(-0.25, 0.5)
+  car.wait(3.0)
+  car.push(-0.05, 0.5)
+  stop = car.samples.size
+  car.wait(8.0)
+  expect 0.0 <= delay(car, stop) <= 1.0
+}
+
 test "a recording may begin during a crawl" {
   var car = arrival(Leveling { speed: 0.05, seconds: 5.0 }, each(12.0, -12.0))
   car.samples = car.samples.last_items(lift.ticks(4.0))
