@@ -176,3 +176,8 @@ test "wherever the recording ends, the last trip doesn't get the wrong floor" {
   // By then it has stood for four seconds.
   if car.samples.size >= car.mid_crawls[2] + ticks(7.0) { expect placement is :assigned(_) }
 }
+
+test "a bump is felt by a car that crawls over it" {
+  var car = Car { bump: 34.25, crawl_seconds: 5.0 }
+  expect_spot(car.ride([0, 12, 0, 12]).report, 34.25, [0, 1, 2])
+}
