@@ -181,3 +181,21 @@ test "a bump is felt by a car that crawls over it" {
   var car = Car { bump: 34.25, crawl_seconds: 5.0 }
   expect_spot(car.ride([0, 12, 0, 12]).report, 34.25, [0, 1, 2])
 }
+
+test "near a landing, any leveling finds the spot that braking straight to a stop does" {
+  bump = floor_height(5) + each(0.05, 0.1, 0.2, 0.4) * each(1.0, -1.0)
+  route: List<Size> = [0, 12, 5, 12, 0, 5, 0, 5]
+  var straight = Car { bump, crawl_speed: 0.0, crawl_seconds: 0.0 }
+  var car = Car { bump, crawl_speed: each(0.03, 0.07, 0.1, 0.3), crawl_seconds: 5.0 }
+  expect_spot(car.ride(route).report, bump, straight.ride(route).report.rough_spots[0].trips)
+}
+
+test "doors that open while the car levels make no spot" {
+  var car = Car { crawl_speed: each(0.03, 0.07), crawl_seconds: 5.0 }
+  route: List<Size> = [0, 12, 0, 12, 0, 12, 0]
+  for floor in route[1..] { car.go(floor_height(floor)) }
+  for at in car.mid_crawls { car.samples[at].x = 0.8 }
+  report = car.analyze().report
+  expect_route(report, route)
+  expect report.rough_spots.is_empty()
+}
