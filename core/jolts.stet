@@ -6,11 +6,16 @@ import ./trips { Trip }
 // A car that's slower than this is at a landing, where doors and brakes jolt it on every trip.
 const min_speed = 0.1
 
+// But if it's between these many meters from where it stops, it's still crawling along the rail.
+const min_crawl_meters = 0.03
+const max_crawl_meters = 1.0
+
 // A shudder lasts for many samples, so only the hardest is kept in this many meters of travel.
 const spacing = 0.1
 
-// `strength` is the sideways acceleration, in m/s².
-pub data Jolt { height: F64, strength: F64 }
+// `strength` is the sideways acceleration, in m/s². One that's felt in a slow crawl may be the
+// rail, or doors that open early.
+pub data Jolt { height: F64, strength: F64, is_crawling: Bool = false }
 
 // The heights that an assigned trip went through, and what it felt there.
 pub data Pass { trip: Size, lowest: F64, highest: F64, jolts: List<Jolt> }
@@ -91,10 +96,16 @@ fn find(
   usual = mean(samples[span.start..span.end])
   var jolts = List<Jolt>(), began_at = 0.0
   for at in span.start..span.end {
-    jolt = Jolt { height: heights[at], strength: sensor.sideways(samples[at], usual) }
-    if not (jolt.strength >= min_strength and speeds[at].abs() >= min_speed) { continue }
+    strength = sensor.sideways(samples[at], usual)
+    if not (strength >= min_strength) { continue }
 
-    if edit jolts.last() is some(last) and (jolt.height - began_at).abs() < spacing {
+    is_crawling = speeds[at].abs() < min_speed
+    meters_left = (heights[span.end - 1] - heights[at]).abs()
+    if is_crawling and not min_crawl_meters <= meters_left <= max_crawl_meters { continue }
+
+    jolt = Jolt { height: heights[at], strength, is_crawling }
+    is_near = (jolt.height - began_at).abs() < spacing
+    if edit jolts.last() is some(last) and is_near and last.is_crawling == is_crawling {
       if jolt.strength > last.strength { last = jolt }
     } else {
       jolts.push(jolt)

@@ -54,7 +54,7 @@ pub fn find(passes: [Pass], bottom: F64, top: F64, criteria: Criteria) -> List<R
   var spots = List<RoughSpot>(), is_in_spot = false
   for at in 0..steps + 1 {
     here = examine(passes, bottom + F64(at) * step, criteria.radius)
-    is_rough = criteria.is_met_by(here)
+    is_rough = criteria.is_met_by(here) and is_felt_at_speed(passes, here, criteria)
     if is_rough and is_in_spot {
       spots[spots.size - 1] = joined(passes, spots[spots.size - 1], here, criteria.radius)
     } else if is_rough {
@@ -70,6 +70,19 @@ pub fn find(passes: [Pass], bottom: F64, top: F64, criteria: Criteria) -> List<R
 
 fn Criteria.is_met_by(self, spot: RoughSpot) -> Bool {
   spot.trips.size >= @min_trips and F64(spot.trips.size) / F64(spot.passes) >= @min_share
+}
+
+// Doors may jolt a crawling car at every landing, but the rail also jolts one that leaves or goes
+// by. So the share has to be met without the trips that were jolted only in a crawl.
+fn is_felt_at_speed(passes: [Pass], spot: RoughSpot, criteria: Criteria) -> Bool {
+  felt = passes.count(pass => {
+    pass.jolts.any(
+      jolt => (jolt.height - spot.height).abs() <= criteria.radius and not jolt.is_crawling
+    )
+  })
+
+  missed = spot.passes - spot.trips.size
+  felt > 0 and F64(felt) / F64(felt + missed) >= criteria.min_share
 }
 
 // Gathers the evidence at one height. A trip counts once, however often it was jolted.
@@ -115,9 +128,13 @@ fn joined(passes: [Pass], below: RoughSpot, above: RoughSpot, radius: F64) -> Ro
   RoughSpot { ..if is_better { above } else { below }, low: below.low, high: above.high }
 }
 
-// This is greatest where hard jolts are close on every side.
+// This is greatest where hard jolts are close on every side. A crawl's are left out, or doors could
+// pull a spot toward their landing.
 fn focus(passes: [Pass], height: F64, radius: F64) -> F64 {
   passes.sum(pass => {
-    pass.jolts.sum(jolt => jolt.strength * max(radius - (jolt.height - height).abs(), 0.0))
+    pass.jolts.sum(jolt => {
+      closeness = max(radius - (jolt.height - height).abs(), 0.0)
+      if jolt.is_crawling { 0.0 } else { jolt.strength * closeness }
+    })
   })
 }

@@ -190,12 +190,15 @@ test "near a landing, any leveling finds the spot that braking straight to a sto
   expect_spot(car.ride(route).report, bump, straight.ride(route).report.rough_spots[0].trips)
 }
 
-test "doors that open while the car levels make no spot" {
-  var car = Car { crawl_speed: each(0.03, 0.07), crawl_seconds: 5.0 }
+test "doors that open while the car levels neither make a spot nor move one" {
+  var car = Car { bump: each(none, 33.9), crawl_speed: each(0.03, 0.07), crawl_seconds: 5.0 }
   route: List<Size> = [0, 12, 0, 12, 0, 12, 0]
   for floor in route[1..] { car.go(floor_height(floor)) }
-  for at in car.mid_crawls { car.samples[at].x = 0.8 }
+  for at in car.mid_crawls { car.samples[at].x = 3.0 }
   report = car.analyze().report
   expect_route(report, route)
-  expect report.rough_spots.is_empty()
+  match car.bump {
+    some(bump) => expect_spot(report, bump, [0, 1, 2, 3, 4, 5])
+    none => expect report.rough_spots.is_empty()
+  }
 }
