@@ -65,6 +65,16 @@ Each trip is `Assigned`, or says why it isn't. Heights are only estimates outsid
 | `CutOff` | The recording begins or ends during it. |
 | `PoorFit` | At least ten trips, and over a fifth of those measured well, are `NoSpacing` or `Contradicted`, so none is trusted. Check the floor heights, and then `ToleranceShare`. |
 
+## Cars that level
+Many cars slow to a crawl, level with the landing, and then stop. The crawl is part of the trip: it counts in the rise, it shows in the speeds and heights, and the rest begins after it. A car that levels at **0.03 to 0.3 m/s, for up to 5 seconds,** gets the same floors and rough spots as one that brakes straight to a stop.
+
+A crawl can't be told from drift, and counts as rest, if it's:
+- slower than about 0.025 m/s,
+- slower than about 0.1 m/s, and longer than about 5.5 seconds, or
+- slower than about 0.05 m/s, and takes over a second to stop.
+
+The trip then comes out short, by the crawl's speed times about half the trip's time. It may be left unassigned, or be given the wrong floor. These limits are for noise of up to 0.02 m/s² at 100 samples a second. With 0.05, about one in fourteen crawls at 0.03 m/s is missed.
+
 ## What's proved
 These hold for every call that returns.
 - Speed is exactly zero throughout every reported rest.
@@ -77,6 +87,7 @@ The proofs would allow a library that found nothing. So these are tested, agains
 - Valid input is accepted, rests are found, and cruises aren't taken for them.
 - Speeds, heights and sideways accelerations are accurate. Over the demo's day, speeds are within 0.06 m/s and heights within 0.25 m.
 - Trips get the right floors, and those that can't be placed are left unassigned.
+- Leveling is found, within the limits above, and people who bounce a standing car aren't taken for it.
 - Faults are found and ranked, and `MinShare` keeps passengers' bumps from being reported.
 - The Go wrapper and the command.
 
@@ -86,7 +97,8 @@ Indexes and arithmetic are checked at run time. If a check fails, `Analyze` retu
 | Path | What it has |
 |-|-|
 | rides.stet | The interface, and the claims above |
-| core/ | The steps, in order: sensor, blocks, steady, rests, motion, shaft, trips, jolts and spots |
+| core/ | The steps, in order: sensor, blocks, steady (with leveling), rests, motion, shaft, trips, jolts and spots |
 | hosts/go/ | The wrapper in rides/, the command in shudder/, and a simulated elevator in simulate/ |
+| tests/leveling.tests | Cars that level, with flawless readings |
 | test/hosts.sh | Builds the library, and runs the Go tests |
 | NOTES.md | Open questions, and the finer rules |
