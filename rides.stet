@@ -90,6 +90,22 @@ export fn analyze(
   edit speeds: [F64],
   edit heights: [F64],
 ) -> Report fails Problem {
+  // Rests and trips are each in order of time, and every sample is in just one rest or one trip.
+  claim if succeeds {
+    sensor.are_in_order(result.rests, samples.size)
+      and sensor.are_in_order(result.trips.map(trip => trip.span), samples.size)
+      and every at in 0..samples.size {
+        (any rest in result.rests { rest.has(at) })
+          != any trip in result.trips { trip.span.has(at) }
+      }
+  }
+
+  // There's a rest, and none is too short.
+  claim if succeeds {
+    result.rests.size > 0
+      and every rest in result.rests { F64(rest.size()) / rate >= options.min_rest_seconds }
+  }
+
   // Speed is exactly zero during every detected rest.
   claim if succeeds {
     every rest in result.rests {

@@ -44,6 +44,8 @@ data Step { at: Size, lost: F64 }
 // Moves the start of a gap between pushes to where the car has finished leveling, and returns none
 // if that leaves nothing. The gap begins `leftover` faster than the car's last rest.
 pub fn after_crawl(blocks: Blocks, gap: Span, leftover: F64) -> Span? {
+  claim if result is some(calm) { calm.start >= gap.start - 1 and calm.end == gap.end }
+
   braking = blocks.speeds[max(gap.start - braking_blocks, 0)] - blocks.speeds[gap.start]
 
   // A recording may begin too late to show the braking.
@@ -91,6 +93,8 @@ fn slow_span(blocks: Blocks, start: Size) -> Span {
 // A stop is a step that carries the braking on. If there's a step the other way too, the car only
 // moved a little after it had stopped.
 fn find_stop(blocks: Blocks, slow: Span, braking: F64) -> Size? {
+  claim if result is some(stop) { stop > slow.start }
+
   // A short crawl's stop begins inside the push's margin. Any earlier, it would be the braking.
   first = max(slow.start + stop_blocks / 2, stop_blocks + 1)
   var steps = List<Step>()
@@ -106,6 +110,8 @@ fn find_stop(blocks: Blocks, slow: Span, braking: F64) -> Size? {
 // A stop that's abrupt, or that people shake, looks just like a bad reading. It's believed if the
 // speed that's lost from one quiet moment to the next is about what the braking left over.
 fn find_hidden_stop(blocks: Blocks, slow: Span, crawl: F64) -> Size? {
+  claim if result is some(stop) { stop > slow.start }
+
   if crawl.abs() < min_crawl { return none }
 
   var quiet = slow.start

@@ -21,6 +21,7 @@ pub fn measure(
   edit speeds: [F64],
 ) -> Movement {
   require span.start < span.end <= samples.size, speeds.size == samples.size
+  claim result.span == span
 
   mean = sensor.mean_vertical(samples[span.start..span.end])
   gravity = blocks.gravity_at(span.start + span.size() / 2)

@@ -4,7 +4,7 @@
 // the one that leaves the least speed unexplained. Choosing over the whole recording lets it begin
 // in the middle of a trip, and lets one bad reading spoil only the trip that it's in.
 
-import ./sensor { Sensor, Span }
+import ./sensor { Sensor, Span, are_in_order }
 import ./steady { Outline, Stretch }
 
 // Costs are in m/s. With this reward for each rest, a stretch that's slower than about half of it
@@ -33,9 +33,19 @@ data Choice { cost: F64, previous_rest: Size? }
 
 // Returns the rests in order. There's at least one, unless no stretch is steady.
 pub fn find(sensor: Sensor, outline: Outline) -> List<Span> {
+  proved require are_in_order(outline.stretches.map(stretch => stretch.span), outline.sample_count)
+  claim are_in_order(result, outline.sample_count)
+  claim every rest in result {
+    any stretch in outline.stretches { stretch.span == rest }
+  }
+
   stretches = outline.stretches
   var choices = List<Choice>()
   for at, stretch in stretches {
+    invariant every i in 0..choices.size {
+      if choices[i].previous_rest is some(from) { from < i }
+    }
+
     head_cost = cut_off_cost(sensor, stretch, stretches[..at], 0.0)
     var best = Choice { cost: head_cost, previous_rest: none }
     for from in reverse 0..at {
@@ -54,6 +64,15 @@ pub fn find(sensor: Sensor, outline: Outline) -> List<Span> {
 
   var rests = List<Span>(), next: Size? = totals.find_min_by(total => total)
   while next is some(at) {
+    // The rests are found from the last to the first.
+    invariant every i in 0..rests.size {
+      every j in 0..i { rests[i].end <= rests[j].start }
+    }
+
+    invariant if next is some(index) {
+      index < stretches.size and every rest in rests { stretches[index].span.end <= rest.start }
+    }
+
     rests.push(stretches[at].span)
     next = choices[at].previous_rest
   }

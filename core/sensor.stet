@@ -9,6 +9,15 @@ pub data Span { start: Size, end: Size } where start <= end
 
 pub fn Span.size(self) -> Size { @end - @start }
 
+pub spec fn Span.has(self, at: Int) -> Bool { @start <= at < @end }
+
+// Says that no span is empty or goes past `size`, and that each ends before the later ones begin.
+pub spec fn are_in_order(spans: [Span], size: Int) -> Bool {
+  every i in 0..spans.size {
+    spans[i].start < spans[i].end <= size and every j in 0..i { spans[j].end <= spans[i].start }
+  }
+}
+
 // Why a recording can't be used.
 pub type BadRecording =
   // The sample rate is outside 10 to 100,000 a second.
@@ -68,6 +77,7 @@ pub type Sensor {
   // The unit vector that points up the shaft.
   up: Vector,
 }
+  claim 10.0 <= @rate <= 100_000.0
 
 pub fn Sensor.new(samples: [Sample], rate: F64) -> Sensor fails BadRecording {
   if not F64(min_rate) <= rate <= F64(max_rate) { fail :bad_rate }

@@ -3,7 +3,7 @@
 
 import ./blocks { Blocks }
 import ./leveling
-import ./sensor { Sensor, Span }
+import ./sensor { Sensor, Span, are_in_order }
 
 // A block is unsteady if the speed changes by `min_change` m/s within `reach` blocks of it.
 const reach = 2
@@ -24,15 +24,26 @@ pub data Outline { stretches: List<Stretch>, final_speed: F64, sample_count: Siz
 // Returns the steady stretches that last at least `min_seconds`, in order. A slow crawl up to a
 // floor is part of the push before it.
 pub fn outline(sensor: Sensor, blocks: Blocks, sample_count: Size, min_seconds: F64) -> Outline {
+  proved require min_seconds >= 1.0
+  claim are_in_order(result.stretches.map(stretch => stretch.span), sample_count)
+  claim every stretch in result.stretches { sensor.seconds(stretch.span.size()) >= min_seconds }
+
   pushes = unsteady_runs(blocks).filter(run => is_push(sensor, blocks, run))
 
   // Speed that's gained in a steady stretch is nearly always drift, so it's left out.
   var stretches = List<Stretch>(), drift = 0.0
-  for gap in gaps(pushes, blocks.count()) {
+  between = gaps(pushes, blocks.count())
+  for at, gap in between {
+    invariant are_in_order(stretches.map(stretch => stretch.span), sample_count)
+    invariant every stretch in stretches {
+      at > 0 and stretch.span.end <= between[at - 1].end * blocks.size
+    }
+
     leftover = leftover_speed(stretches, blocks.speeds[gap.start] - drift)
     calm = leveling.after_crawl(blocks, gap, leftover) else continue
     span = Span { start: calm.start * blocks.size, end: min(calm.end * blocks.size, sample_count) }
     if sensor.seconds(span.size()) < min_seconds { continue }
+    prove span.size() > 0
     eased = leveling.easing(blocks, calm)
     stretches.push(Stretch { span, speed: blocks.speeds[calm.start] - drift, eased })
     drift += blocks.speeds[calm.end] - blocks.speeds[calm.start]
@@ -50,6 +61,20 @@ fn leftover_speed(stretches: [Stretch], speed: F64) -> F64 {
 
 // Returns the parts of `0..size` that `spans` leave out. They have to be in order.
 pub fn gaps(spans: [Span], size: Size) -> List<Span> {
+  proved require are_in_order(spans, size)
+  claim are_in_order(result, size)
+  claim every i in 0..result.size {
+    every j in 0..i { result[j].end < result[i].start }
+  }
+
+  claim every gap in result {
+    every span in spans { span.end <= gap.start or gap.end <= span.start }
+  }
+
+  claim every at in 0..size {
+    (any gap in result { gap.has(at) }) or any span in spans { span.has(at) }
+  }
+
   var found = List<Span>(), start = 0
   for span in spans {
     if start < span.start { found.push(Span { start, end: span.start }) }
@@ -62,6 +87,8 @@ pub fn gaps(spans: [Span], size: Size) -> List<Span> {
 
 // These spans count blocks, and not samples.
 fn unsteady_runs(blocks: Blocks) -> List<Span> {
+  claim are_in_order(result, blocks.count())
+
   count = blocks.count()
   var runs = List<Span>()
   for at in 0..count {

@@ -13,6 +13,8 @@ pub data Trip {
 }
 
 pub fn place(movements: [Movement], floors: [F64], tolerance: Tolerance) -> List<Trip> {
+  claim result.size == movements.size
+  claim every at in 0..result.size { result[at].span == movements[at].span }
   claim every at in 1..result.size { shaft.joins(result[at - 1].placement, result[at].placement) }
   claim every trip in result {
     if trip.placement is :assigned(leg) {
