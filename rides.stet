@@ -122,6 +122,23 @@ export fn analyze(
     }
   }
 
+  // A trip isn't assigned if the recording cuts it off, or if it has too much drift.
+  claim if succeeds {
+    every trip in result.trips {
+      if trip.placement is :assigned(_) {
+        0 < trip.span.start
+          and trip.span.end < samples.size
+          and motion.drift_of(
+            Sensor(samples, rate),
+            Blocks(Sensor(samples, rate), samples),
+            samples,
+            trip.span,
+          ) is some(drift)
+          and drift.abs() <= options.max_drift
+      }
+    }
+  }
+
   // An assigned trip begins at the floor where the one before it ended, if that's assigned too.
   claim if succeeds {
     every at in 1..result.trips.size {

@@ -12,6 +12,14 @@ pub data Movement {
   drift: F64?,
 }
 
+// The speed that the readings in `span` add up to, without gravity. It's none at a recording's
+// edge.
+pub spec fn drift_of(sensor: Sensor, blocks: Blocks, samples: [Sample], span: Span) -> F64? {
+  if span.start == 0 or span.end >= samples.size { return none }
+  gravity = blocks.gravity_at(span.start + span.size() / 2)
+  (sensor.mean_vertical(samples[span.start..span.end]) - gravity) * (F64(span.size()) / sensor.rate)
+}
+
 // Writes the speeds for `span`, which has a rest on each side that isn't an edge of the recording.
 pub fn measure(
   sensor: Sensor,
@@ -22,6 +30,7 @@ pub fn measure(
 ) -> Movement {
   require span.start < span.end <= samples.size, speeds.size == samples.size
   claim result.span == span
+  claim identical(result.drift, drift_of(sensor, blocks, samples, span))
 
   mean = sensor.mean_vertical(samples[span.start..span.end])
   gravity = blocks.gravity_at(span.start + span.size() / 2)

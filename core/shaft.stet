@@ -26,10 +26,19 @@ pub type Placement =
 pub data Tolerance { meters: F64, share: F64, max_drift: F64 }
 
 // Says that `leg` joins two of the floors, and that `rise` is their spacing, within the tolerance.
+// A rise that's within the tolerance of zero fits nowhere.
 pub spec fn fits(leg: Leg, rise: F64, floors: [F64], meters: F64, share: F64) -> Bool {
   leg.from < floors.size
     and leg.to < floors.size
     and (floors[leg.to] - floors[leg.from] - rise).abs() <= meters + share * rise.abs()
+    and rise.abs() > meters + share * rise.abs()
+}
+
+// Says that a movement was recorded from rest to rest, with little speed left over, and fits `leg`.
+pub spec fn could_be(leg: Leg, movement: Movement, floors: [F64], tolerance: Tolerance) -> Bool {
+  movement.drift is some(drift)
+    and drift.abs() <= tolerance.max_drift
+    and fits(leg, movement.rise, floors, tolerance.meters, tolerance.share)
 }
 
 // Says that the car doesn't change floors while it rests between two trips.
@@ -53,9 +62,7 @@ pub fn place(movements: [Movement], floors: [F64], tolerance: Tolerance) -> List
   claim result.size == movements.size
   claim every at in 1..result.size { joins(result[at - 1], result[at]) }
   claim every at in 0..movements.size {
-    if result[at] is :assigned(leg) {
-      fits(leg, movements[at].rise, floors, tolerance.meters, tolerance.share)
-    }
+    if result[at] is :assigned(leg) { could_be(leg, movements[at], floors, tolerance) }
   }
 
   placements = match_floors(movements, floors, tolerance)
@@ -73,9 +80,7 @@ fn match_floors(movements: [Movement], floors: [F64], tolerance: Tolerance) -> L
   claim result.size == movements.size
   claim every at in 1..result.size { joins(result[at - 1], result[at]) }
   claim every at in 0..movements.size {
-    if result[at] is :assigned(leg) {
-      fits(leg, movements[at].rise, floors, tolerance.meters, tolerance.share)
-    }
+    if result[at] is :assigned(leg) { could_be(leg, movements[at], floors, tolerance) }
   }
 
   var legs = movements.map(movement => matching_legs(movement, floors, tolerance))
@@ -141,9 +146,7 @@ fn decide(legs: [Leg], from_start: [Leg], from_end: [Leg]) -> Placement {
 }
 
 fn matching_legs(movement: Movement, floors: [F64], tolerance: Tolerance) -> List<Leg> {
-  claim every leg in result {
-    fits(leg, movement.rise, floors, tolerance.meters, tolerance.share)
-  }
+  claim every leg in result { could_be(leg, movement, floors, tolerance) }
 
   var legs = List<Leg>()
   if distrust(movement, tolerance) is not none { return legs }

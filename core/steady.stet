@@ -25,6 +25,7 @@ pub data Outline { stretches: List<Stretch>, final_speed: F64, sample_count: Siz
 // floor is part of the push before it.
 pub fn outline(sensor: Sensor, blocks: Blocks, sample_count: Size, min_seconds: F64) -> Outline {
   proved require min_seconds >= 1.0
+  claim result.sample_count == sample_count
   claim are_in_order(result.stretches.map(stretch => stretch.span), sample_count)
   claim every stretch in result.stretches { sensor.seconds(stretch.span.size()) >= min_seconds }
 

@@ -14,11 +14,14 @@ pub data Trip {
 
 pub fn place(movements: [Movement], floors: [F64], tolerance: Tolerance) -> List<Trip> {
   claim result.size == movements.size
-  claim every at in 0..result.size { result[at].span == movements[at].span }
+  claim every at in 0..result.size {
+    result[at].span == movements[at].span and identical(result[at].rise, movements[at].rise)
+  }
+
   claim every at in 1..result.size { shaft.joins(result[at - 1].placement, result[at].placement) }
-  claim every trip in result {
-    if trip.placement is :assigned(leg) {
-      shaft.fits(leg, trip.rise, floors, tolerance.meters, tolerance.share)
+  claim every at in 0..result.size {
+    if result[at].placement is :assigned(leg) {
+      shaft.could_be(leg, movements[at], floors, tolerance)
     }
   }
 
