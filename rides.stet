@@ -139,6 +139,25 @@ export fn analyze(
     }
   }
 
+  // A trip isn't assigned if the car could have made it between two other floors.
+  claim if succeeds {
+    shaft.leaves_no_doubt(
+      result.trips.map(trip => trip.placement),
+      trips.movements_of(
+        result.trips,
+        Sensor(samples, rate),
+        Blocks(Sensor(samples, rate), samples),
+        samples,
+      ),
+      floors,
+      Tolerance {
+        meters: options.tolerance_meters,
+        share: options.tolerance_share,
+        max_drift: options.max_drift,
+      },
+    )
+  }
+
   // An assigned trip begins at the floor where the one before it ended, if that's assigned too.
   claim if succeeds {
     every at in 1..result.trips.size {
@@ -190,6 +209,7 @@ export fn analyze(
   }
 
   placed = trips.place(movements, floors, options.tolerance())
+  prove identical(trips.movements_of(placed, device, blocks, samples), movements)
   trips.write_heights(device, placed, floors, edit speeds, edit heights)
   motion.stand_still(stops, edit speeds)
 

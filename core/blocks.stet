@@ -74,6 +74,15 @@ pub fn Blocks.range(self, start: Size, end: Size) -> Range {
 }
 
 // Returns the vertical reading that means no acceleration, around the sample at `index`.
-pub fn Blocks.gravity_at(self, index: Size) -> F64 { @gravity[index / @size / window_blocks] }
+pub fn Blocks.gravity_at(self, index: Size) -> F64 {
+  claim identical(result, @gravity_of(index))
+
+  @gravity[index / @size / window_blocks]
+}
+
+// This is the same for claims, which need an answer at any index.
+pub spec fn Blocks.gravity_of(self, index: Int) -> F64 {
+  @gravity.get(index / @size / window_blocks) else 0.0
+}
 
 fn median(values: [F64]) -> F64 { values.sorted()[values.size / 2] }

@@ -16,8 +16,9 @@ pub data Movement {
 // edge.
 pub spec fn drift_of(sensor: Sensor, blocks: Blocks, samples: [Sample], span: Span) -> F64? {
   if span.start == 0 or span.end >= samples.size { return none }
-  gravity = blocks.gravity_at(span.start + span.size() / 2)
-  (sensor.mean_vertical(samples[span.start..span.end]) - gravity) * (F64(span.size()) / sensor.rate)
+  size = span.end - span.start
+  gravity = blocks.gravity_of(span.start + size / 2)
+  (sensor.mean_vertical(samples[span.start..span.end]) - gravity) * (F64(size) / sensor.rate)
 }
 
 // Writes the speeds for `span`, which has a rest on each side that isn't an edge of the recording.

@@ -50,6 +50,89 @@ pub spec fn joins(before: Placement, after: Placement) -> Bool {
   }
 }
 
+// A guess at where the car went, in the movements from `start` up to `end`. The legs have the same
+// indexes as the movements do.
+data Itinerary { start: Size, end: Size, legs: List<Leg> }
+
+// Says that each of a route's legs begins where the one before it ended.
+spec fn Itinerary.is_joined(self, movement_count: Int) -> Bool {
+  @end <= movement_count
+    and @legs.size == movement_count
+    and every at in @start + 1..@end { @legs[at - 1].to == @legs[at].from }
+}
+
+// Says that the car could have taken a route. It runs between two points where the car's floor is
+// lost: an edge of the recording, or a movement that fits nowhere. If the sensor's `gain` is known,
+// each rise has to fit more closely too, with that taken out.
+spec fn Itinerary.is_possible(
+  self,
+  movements: [Movement],
+  floors: [F64],
+  tolerance: Tolerance,
+  gain: F64?,
+) -> Bool {
+  @is_joined(movements.size)
+    and @start <= @end
+    and (@start == 0 or fits_nowhere(movements[@start - 1], floors, tolerance))
+    and (@end == movements.size or fits_nowhere(movements[@end], floors, tolerance))
+    and every at in @start..@end {
+      could_be(@legs[at], movements[at], floors, tolerance)
+        and if gain is some(known) {
+          fits(
+            @legs[at],
+            movements[at].rise / known,
+            floors,
+            tolerance.meters,
+            tolerance.share / 2.0,
+          )
+        } else {
+          true
+        }
+    }
+}
+
+spec fn fits_nowhere(movement: Movement, floors: [F64], tolerance: Tolerance) -> Bool {
+  every leg: Leg { not could_be(leg, movement, floors, tolerance) }
+}
+
+// Says that no movement is assigned to one place, if the car could have made it in another.
+pub spec fn leaves_no_doubt(
+  placements: [Placement],
+  movements: [Movement],
+  floors: [F64],
+  tolerance: Tolerance,
+) -> Bool {
+  every route: Itinerary {
+    if route.is_possible(movements, floors, tolerance, gain_of(movements, floors, tolerance)) {
+      route.agrees_with(placements)
+    }
+  }
+}
+
+// Says that each of the route's movements is either given the route's leg, or left unassigned.
+spec fn Itinerary.agrees_with(self, placements: [Placement]) -> Bool {
+  every at in @start..@end {
+    at < placements.size
+      and at < @legs.size
+      and if placements[at] is :assigned(leg) { leg == @legs[at] } else { true }
+  }
+}
+
+// Says that the route can still be chosen from each movement's `legs`.
+spec fn Itinerary.is_among(self, legs: [List<Leg>]) -> Bool {
+  @is_joined(legs.size)
+    and @start <= @end
+    and (@start == 0 or legs[@start - 1].size == 0)
+    and (@end == legs.size or legs[@end].size == 0)
+    and every at in @start..@end { legs[at].has(@legs[at]) }
+}
+
+// The sensor's gain, as shown by the movements that can be placed without knowing it.
+spec fn gain_of(movements: [Movement], floors: [F64], tolerance: Tolerance) -> F64? {
+  legs = all_legs(movements, floors, tolerance)
+  measure_gain(movements, follow(movements, legs, tolerance), floors)
+}
+
 // Over less travel than this, noise would hide the sensor's gain.
 const min_meters_for_gain = 100.0
 
@@ -64,6 +147,8 @@ pub fn place(movements: [Movement], floors: [F64], tolerance: Tolerance) -> List
   claim every at in 0..movements.size {
     if result[at] is :assigned(leg) { could_be(leg, movements[at], floors, tolerance) }
   }
+
+  claim leaves_no_doubt(result, movements, floors, tolerance)
 
   placements = match_floors(movements, floors, tolerance)
   misfits = placements.count(placement => placement is :no_spacing | :contradicted)
@@ -83,7 +168,21 @@ fn match_floors(movements: [Movement], floors: [F64], tolerance: Tolerance) -> L
     if result[at] is :assigned(leg) { could_be(leg, movements[at], floors, tolerance) }
   }
 
-  var legs = movements.map(movement => matching_legs(movement, floors, tolerance))
+  claim leaves_no_doubt(result, movements, floors, tolerance)
+
+  var legs = all_legs(movements, floors, tolerance)
+  prove every at in 0..legs.size {
+    if legs[at].size > 0 { could_be(legs[at][0], movements[at], floors, tolerance) }
+  }
+
+  prove every at in 0..legs.size {
+    if fits_nowhere(movements[at], floors, tolerance) { legs[at].size == 0 }
+  }
+
+  prove every route: Itinerary {
+    if route.is_possible(movements, floors, tolerance, none) { route.is_among(legs) }
+  }
+
   placements = follow(movements, legs, tolerance)
 
   // In a tower, the tolerance on a long trip is more than a floor. Most of it allows for a sensor
@@ -91,6 +190,10 @@ fn match_floors(movements: [Movement], floors: [F64], tolerance: Tolerance) -> L
   gain = measure_gain(movements, placements, floors) else return placements
   tighter = Tolerance { ..tolerance, share: tolerance.share / 2.0 }
   for at, placement in placements {
+    invariant every route: Itinerary {
+      if route.is_possible(movements, floors, tolerance, gain) { route.is_among(legs) }
+    }
+
     if placement is not :ambiguous { continue }
     rise = movements[at].rise / gain
     legs[at].retain(leg => is_match(rise, floors[leg.to] - floors[leg.from], tighter))
@@ -120,6 +223,10 @@ fn follow(movements: [Movement], legs: [List<Leg>], tolerance: Tolerance) -> Lis
     if result[at] is :assigned(leg) { legs[at].has(leg) }
   }
 
+  claim every route: Itinerary {
+    if route.is_among(legs) { route.agrees_with(result) }
+  }
+
   // A wrong rise may go unnoticed until the car seems to leave the shaft, some trips later. Reading
   // from the start blames a trip that's too late, and reading from the end one that's too early.
   // The two readings disagree about the trips in between, so none of those is assigned.
@@ -145,13 +252,38 @@ fn decide(legs: [Leg], from_start: [Leg], from_end: [Leg]) -> Placement {
   if from_start.size == 1 and from_end.size == 1 { :assigned(from_start[0]) } else { :ambiguous }
 }
 
+fn all_legs(movements: [Movement], floors: [F64], tolerance: Tolerance) -> List<List<Leg>> {
+  claim result.size == movements.size
+  claim every at in 0..movements.size {
+    every leg: Leg {
+      result[at].has(leg) == could_be(leg, movements[at], floors, tolerance)
+    }
+  }
+
+  movements.map(movement => matching_legs(movement, floors, tolerance))
+}
+
 fn matching_legs(movement: Movement, floors: [F64], tolerance: Tolerance) -> List<Leg> {
   claim every leg in result { could_be(leg, movement, floors, tolerance) }
+  claim every leg: Leg {
+    if could_be(leg, movement, floors, tolerance) { result.has(leg) }
+  }
 
   var legs = List<Leg>()
   if distrust(movement, tolerance) is not none { return legs }
   for from in 0..floors.size {
+    invariant every leg: Leg {
+      if leg.from < from and could_be(leg, movement, floors, tolerance) { legs.has(leg) }
+    }
+
     for to in 0..floors.size {
+      invariant every leg: Leg {
+        if (leg.from < from or (leg.from == from and leg.to < to))
+            and could_be(leg, movement, floors, tolerance) {
+          legs.has(leg)
+        }
+      }
+
       if is_match(movement.rise, floors[to] - floors[from], tolerance) {
         legs.push(Leg { from, to })
       }
@@ -174,7 +306,15 @@ fn follow_forward(edit legs: [List<Leg>]) {
     every leg in legs[at] { (old legs)[at].has(leg) }
   }
 
+  claim every route: Itinerary {
+    if route.is_among(old legs) { route.is_among(legs) }
+  }
+
   for at in 1..legs.size {
+    invariant every route: Itinerary {
+      if route.is_among(old legs) { route.is_among(legs) }
+    }
+
     ends = Set.of(legs[at - 1].map(leg => leg.to))
     if not ends.is_empty() { legs[at].retain(leg => ends.has(leg.from)) }
   }
@@ -187,9 +327,17 @@ fn follow_backward(edit legs: [List<Leg>]) {
     every leg in legs[at] { (old legs)[at].has(leg) }
   }
 
+  claim every route: Itinerary {
+    if route.is_among(old legs) { route.is_among(legs) }
+  }
+
   for at in reverse 1..legs.size {
     invariant every done in at..legs.size {
       if done > 0 { leads_to(legs[done - 1], legs[done]) }
+    }
+
+    invariant every route: Itinerary {
+      if route.is_among(old legs) { route.is_among(legs) }
     }
 
     starts = Set.of(legs[at].map(leg => leg.from))

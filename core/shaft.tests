@@ -98,3 +98,77 @@ test "one wrong rise between two known floors never puts a trip in the wrong pla
     }
   }
 }
+
+// Floors are 1 to 3 m apart, and rises are in half meters, so a trip may fit two floors from one.
+type Spacing = Int where 1 <= it <= 3
+type Spacings = List<Spacing> where 1 <= it.size <= 4
+type HalfMeters = Int where -12 <= it <= 12
+type Rises = List<HalfMeters> where it.size <= 6
+
+// Lists every way to make the rises one after another, as the floors that the car stops at.
+fn every_route(rises: [F64], floors: [F64]) -> List<List<Int>> {
+  var routes: List<List<Int>> = List.filled_by(floors.size, floor => [floor].list())
+  for rise in rises {
+    var longer = List<List<Int>>()
+    for route in routes {
+      for to, height in floors {
+        error = height - floors[route[route.size - 1]] - rise
+        if rise.abs() > 0.6 and error.abs() <= 0.6 { longer.push(route + [to]) }
+      }
+    }
+
+    routes = longer
+  }
+
+  routes
+}
+
+test "a trip is assigned exactly when every route that fits gives it the same floors" (
+  spacings: Spacings,
+  halves: Rises,
+) {
+  floors = List.filled_by(spacings.size + 1, floor => F64(spacings[..floor].sum(it => Int(it))))
+  rises = halves.map(half => F64(half) / 2.0)
+  loose = Tolerance { ..tolerance, meters: 0.6, share: 0.0 }
+  found = place(rises.map(rise => movement(rise)), floors, loose)
+
+  var start = 0
+  for end in 0..=rises.size {
+    if end < rises.size {
+      if not every_route([rises[end]], floors).is_empty() { continue }
+      expect found[end] == :no_spacing
+    }
+
+    routes = every_route(rises[start..end], floors)
+    expect found[start..end].has(:contradicted) == routes.is_empty()
+    if routes.first() is some(first) {
+      for at, placement in found[start..end] {
+        is_sure = routes.all(route => route[at..at + 2] == first[at..at + 2])
+        expect placement == if is_sure { leg(first[at], first[at + 1]) } else { :ambiguous }
+      }
+    }
+
+    start = end + 1
+  }
+}
+
+type TowerFloor = Int where 1 <= it <= 49
+type TowerVisits = List<TowerFloor> where it.size <= 6
+type GainError = Int where -19 <= it <= 19  // This is in thousandths.
+
+test "in a tower, any gain that's within the tolerance is measured and taken out" (
+  visits: TowerVisits,
+  error: GainError,
+) {
+  tower = List.filled_by(50, i => if i == 0 { 0.0 } else { 1.5 + 3.0 * F64(i) })
+  var stops: List<Int> = [0, 7, 0, 8, 0, 6, 0]
+  for floor in visits { stops.extend([floor, 0]) }
+  gain = 1.0 + F64(error) / 1000.0
+  rises = List.filled_by(stops.size - 1, at => (tower[stops[at + 1]] - tower[stops[at]]) * gain)
+  for at, placement in placed(rises, tower) {
+    expect placement is not :assigned(_) or placement == leg(stops[at], stops[at + 1])
+
+    // On a longer trip, half the tolerance's share still can't tell the lobby from the next floor.
+    if rises[at].abs() < 115.0 { expect placement is :assigned(_) }
+  }
+}

@@ -1,7 +1,8 @@
 // Puts each movement in the shaft, and writes the car's height there.
 
+import ./blocks { Blocks }
 import ./motion { Movement }
-import ./sensor { Sensor, Span }
+import ./sensor { Sample, Sensor, Span }
 import ./shaft { Placement, Tolerance }
 
 // A movement between two rests, or between a rest and an edge of the recording.
@@ -10,6 +11,20 @@ pub data Trip {
   // Meters gained, as measured. It's negative on the way down.
   rise: F64,
   placement: Placement,
+}
+
+// What was measured of each trip, before it was placed.
+pub spec fn movements_of(
+  trips: [Trip],
+  sensor: Sensor,
+  blocks: Blocks,
+  samples: [Sample],
+) -> [Movement] {
+  trips.map(trip => Movement {
+    span: trip.span,
+    rise: trip.rise,
+    drift: motion.drift_of(sensor, blocks, samples, trip.span),
+  })
 }
 
 pub fn place(movements: [Movement], floors: [F64], tolerance: Tolerance) -> List<Trip> {
@@ -24,6 +39,8 @@ pub fn place(movements: [Movement], floors: [F64], tolerance: Tolerance) -> List
       shaft.could_be(leg, movements[at], floors, tolerance)
     }
   }
+
+  claim shaft.leaves_no_doubt(result.map(trip => trip.placement), movements, floors, tolerance)
 
   placements = shaft.place(movements, floors, tolerance)
   List.filled_by(movements.size, at => {
