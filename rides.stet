@@ -191,6 +191,18 @@ export fn analyze(
     }
   }
 
+  // A spot's `passes` counts the assigned trips that came near it, and it jolted its share of them.
+  claim if succeeds {
+    every spot in result.rough_spots {
+      spot.passes == result.trips.count(
+        trip => jolts.went_by(trip, heights, spot.height, options.spot_radius)
+      ) and F64(spot.trips.size) / F64(spot.passes) >= options.min_share
+    }
+  }
+
+  // The spot that jolted the most trips comes first, and the stronger one wins a tie.
+  claim if succeeds { spots.are_ranked(result.rough_spots) }
+
   // Input that's refused leaves the arrays as they were.
   claim if fails {
     identical(speeds, old speeds) and identical(heights, old heights)

@@ -15,10 +15,24 @@ const spacing = 0.1
 
 // `strength` is the sideways acceleration, in m/s². One that's felt in a slow crawl may be the
 // rail, or doors that open early.
-pub data Jolt { height: F64, strength: F64, is_crawling: Bool = false }
+pub data Jolt { height: F64, strength: F64, is_crawling: Bool = false } where strength >= 0.0
 
 // The heights that an assigned trip went through, and what it felt there.
 pub data Pass { trip: Size, lowest: F64, highest: F64, jolts: List<Jolt> }
+
+// Says that some of the heights from `lowest` to `highest` are within `radius` of `height`.
+pub spec fn reaches(lowest: F64, highest: F64, height: F64, radius: F64) -> Bool {
+  lowest - height <= radius and height - highest <= radius
+}
+
+// Says that a trip is assigned, and came within `radius` of `height`.
+pub spec fn went_by(trip: Trip, heights: [F64], height: F64, radius: F64) -> Bool {
+  trip.placement is :assigned(_)
+    and trip.span.end <= heights.size
+    and heights[trip.span.start..trip.span.end].min() is some(lowest)
+    and heights[trip.span.start..trip.span.end].max() is some(highest)
+    and reaches(lowest, highest, height, radius)
+}
 
 // The sideways acceleration of the sample `at`, in the trip that takes up `span`.
 pub spec fn strength_at(sensor: Sensor, samples: [Sample], span: Span, at: Int) -> F64 {
@@ -66,8 +80,18 @@ pub fn passes(
       }
   }
 
+  claim every height: F64, radius: F64 {
+    result.count(pass => reaches(pass.lowest, pass.highest, height, radius))
+      == trips.count(trip => went_by(trip, heights, height, radius))
+  }
+
   var found = List<Pass>()
   for index, trip in trips {
+    invariant every height: F64, radius: F64 {
+      found.count(pass => reaches(pass.lowest, pass.highest, height, radius))
+        == trips[..index].count(trip => went_by(trip, heights, height, radius))
+    }
+
     if trip.placement is not :assigned(_) { continue }
     route = heights[trip.span.start..trip.span.end]
     found.push(Pass {

@@ -1,6 +1,6 @@
 // Ranks the heights at which jolts keep recurring.
 
-import ./jolts { Jolt, Pass }
+import ./jolts { Jolt, Pass, reaches }
 
 // The shaft is examined at heights that are this far apart.
 const step = 0.1
@@ -42,6 +42,17 @@ spec fn all_jolted(trips: [Size], passes: [Pass], height: F64, radius: F64) -> B
   }
 }
 
+// Says that no spot comes after one that jolted fewer trips, or as many but less hard.
+pub spec fn are_ranked(spots: [RoughSpot]) -> Bool {
+  every i in 0..spots.size {
+    every j in 0..i {
+      spots[j].trips.size >= spots[i].trips.size
+        and not (spots[j].trips.size == spots[i].trips.size
+          and spots[j].strength < spots[i].strength)
+    }
+  }
+}
+
 // Returns the spots from `bottom` to `top`. Those that jolted the most trips come first, and then
 // the strongest. Neighboring heights that are all rough make one spot.
 pub fn find(passes: [Pass], bottom: F64, top: F64, criteria: Criteria) -> List<RoughSpot> {
@@ -50,9 +61,19 @@ pub fn find(passes: [Pass], bottom: F64, top: F64, criteria: Criteria) -> List<R
       and all_jolted(spot.trips, passes, spot.height, criteria.radius)
   }
 
+  claim every spot in result {
+    spot.passes
+        == passes.count(pass => reaches(pass.lowest, pass.highest, spot.height, criteria.radius))
+      and F64(spot.trips.size) / F64(spot.passes) >= criteria.min_share
+  }
+
+  claim are_ranked(result)
+
   steps = ((top - bottom) / step).ceil().to_int() else panic("the floors' heights were checked")
   var spots = List<RoughSpot>(), is_in_spot = false
   for at in 0..steps + 1 {
+    invariant every spot in spots { spot.strength >= 0.0 }
+
     here = examine(passes, bottom + F64(at) * step, criteria.radius)
     is_rough = criteria.is_met_by(here) and is_felt_at_speed(passes, here, criteria)
     if is_rough and is_in_spot {
@@ -87,10 +108,15 @@ fn is_felt_at_speed(passes: [Pass], spot: RoughSpot, criteria: Criteria) -> Bool
 
 // Gathers the evidence at one height. A trip counts once, however often it was jolted.
 fn examine(passes: [Pass], height: F64, radius: F64) -> RoughSpot {
+  claim identical(result.height, height)
+  claim result.strength >= 0.0  // A sort would put a NaN last, however many trips it had.
   claim all_jolted(result.trips, passes, result.height, radius)
+  claim result.passes == passes.count(pass => reaches(pass.lowest, pass.highest, height, radius))
 
   var trips = List<Size>(), total = 0.0
   for pass in passes {
+    invariant total >= 0.0
+
     if hardest_jolt(pass, height, radius) is some(strength) {
       trips.push(pass.trip)
       total += strength
@@ -113,6 +139,8 @@ fn hardest_jolt(pass: Pass, height: F64, radius: F64) -> F64? {
   claim if result is not none {
     any jolt in pass.jolts { (jolt.height - height).abs() <= radius }
   }
+
+  claim if result is some(strength) { strength >= 0.0 }
 
   var hardest: F64? = none
   for jolt in pass.jolts {
