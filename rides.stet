@@ -230,7 +230,15 @@ export fn analyze(
   Report { rests: stops, trips: placed, rough_spots }
 }
 
+spec fn are_valid(floors: [F64]) -> Bool {
+  floors.size >= 2
+    and (every height in floors { height.abs() <= 10_000.0 })
+    and every at in 1..floors.size { floors[at - 1] < floors[at] }
+}
+
 fn check_floors(floors: [F64]) fails Problem {
+  claim succeeds == are_valid(floors)
+
   if floors.size < 2 { fail :too_few_floors }
   for at, height in floors {
     is_in_order = at == 0 or floors[at - 1] < height

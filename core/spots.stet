@@ -42,6 +42,45 @@ spec fn all_jolted(trips: [Size], passes: [Pass], height: F64, radius: F64) -> B
   }
 }
 
+spec fn was_jolted(pass: Pass, height: F64, radius: F64) -> Bool {
+  any jolt in pass.jolts { (jolt.height - height).abs() <= radius }
+}
+
+spec fn was_jolted_at_speed(pass: Pass, height: F64, radius: F64) -> Bool {
+  any jolt in pass.jolts {
+    (jolt.height - height).abs() <= radius and not jolt.is_crawling
+  }
+}
+
+// Says that enough trips were jolted near `height`. They have to make up their share of those that
+// came near, both with and without the ones that were jolted only in a crawl.
+spec fn is_rough_at(passes: [Pass], height: F64, criteria: Criteria) -> Bool {
+  near = passes.count(pass => reaches(pass.lowest, pass.highest, height, criteria.radius))
+  jolted = passes.count(pass => was_jolted(pass, height, criteria.radius))
+  at_speed = passes.count(pass => was_jolted_at_speed(pass, height, criteria.radius))
+  jolted >= criteria.min_trips
+    and F64(jolted) / F64(near) >= criteria.min_share
+    and at_speed > 0
+    and F64(at_speed) / F64(at_speed + near - jolted) >= criteria.min_share
+}
+
+// Says that a height is rough only if it's in a spot, for the first `count` that are examined.
+spec fn miss_nothing(
+  spots: [RoughSpot],
+  passes: [Pass],
+  bottom: F64,
+  count: Int,
+  criteria: Criteria,
+) -> Bool {
+  every at in 0..count {
+    if is_rough_at(passes, examined(bottom, at), criteria) {
+      any spot in spots { spot.low <= examined(bottom, at) <= spot.high }
+    }
+  }
+}
+
+spec fn examined(bottom: F64, at: Int) -> F64 { bottom + F64(at) * 0.1 }
+
 // Says that no spot comes after one that jolted fewer trips, or as many but less hard.
 pub spec fn are_ranked(spots: [RoughSpot]) -> Bool {
   every i in 0..spots.size {
@@ -56,6 +95,7 @@ pub spec fn are_ranked(spots: [RoughSpot]) -> Bool {
 // Returns the spots from `bottom` to `top`. Those that jolted the most trips come first, and then
 // the strongest. Neighboring heights that are all rough make one spot.
 pub fn find(passes: [Pass], bottom: F64, top: F64, criteria: Criteria) -> List<RoughSpot> {
+  proved require bottom.abs() <= 10_000.0, top.abs() <= 10_000.0
   claim every spot in result {
     spot.trips.size >= criteria.min_trips
       and all_jolted(spot.trips, passes, spot.height, criteria.radius)
@@ -67,15 +107,29 @@ pub fn find(passes: [Pass], bottom: F64, top: F64, criteria: Criteria) -> List<R
       and F64(spot.trips.size) / F64(spot.passes) >= criteria.min_share
   }
 
+  claim every spot in result {
+    is_rough_at(passes, spot.height, criteria) and spot.low <= spot.height <= spot.high
+  }
+
+  claim if ((top - bottom) / 0.1).ceil().to_int() is some(steps) {
+    miss_nothing(result, passes, bottom, steps + 1, criteria)
+  }
+
   claim are_ranked(result)
 
   steps = ((top - bottom) / step).ceil().to_int() else panic("the floors' heights were checked")
+  prove steps <= 300_000
   var spots = List<RoughSpot>(), is_in_spot = false
   for at in 0..steps + 1 {
     invariant every spot in spots { spot.strength >= 0.0 }
+    invariant every spot in spots { is_rough_at(passes, spot.height, criteria) }
+    invariant every spot in spots { spot.low <= spot.height <= spot.high <= examined(bottom, at) }
+    invariant miss_nothing(spots, passes, bottom, at, criteria)
 
     here = examine(passes, bottom + F64(at) * step, criteria.radius)
     is_rough = criteria.is_met_by(here) and is_felt_at_speed(passes, here, criteria)
+    prove is_rough == is_rough_at(passes, here.height, criteria)
+    prove examined(bottom, at) <= examined(bottom, at + 1)
     if is_rough and is_in_spot {
       spots[spots.size - 1] = joined(passes, spots[spots.size - 1], here, criteria.radius)
     } else if is_rough {
@@ -109,6 +163,9 @@ fn is_felt_at_speed(passes: [Pass], spot: RoughSpot, criteria: Criteria) -> Bool
 // Gathers the evidence at one height. A trip counts once, however often it was jolted.
 fn examine(passes: [Pass], height: F64, radius: F64) -> RoughSpot {
   claim identical(result.height, height)
+    and identical(result.low, height)
+    and identical(result.high, height)
+  claim result.trips.size == passes.count(pass => was_jolted(pass, height, radius))
   claim result.strength >= 0.0  // A sort would put a NaN last, however many trips it had.
   claim all_jolted(result.trips, passes, result.height, radius)
   claim result.passes == passes.count(pass => reaches(pass.lowest, pass.highest, height, radius))
@@ -136,10 +193,7 @@ fn examine(passes: [Pass], height: F64, radius: F64) -> RoughSpot {
 }
 
 fn hardest_jolt(pass: Pass, height: F64, radius: F64) -> F64? {
-  claim if result is not none {
-    any jolt in pass.jolts { (jolt.height - height).abs() <= radius }
-  }
-
+  claim (result is not none) == was_jolted(pass, height, radius)
   claim if result is some(strength) { strength >= 0.0 }
 
   var hardest: F64? = none

@@ -64,3 +64,64 @@ test "spots are found at both ends of the shaft" {
 }
 
 expect spots_of([]).is_empty()
+
+// The plain version counts in tenths of a meter, in a shaft of 3 m. Jolts and the ends of trips lie
+// halfway between the heights that are examined, so no rounding can move one across the radius.
+type Tenth = Int where 0 <= it <= 29
+type Hardness = Int where 1 <= it <= 3
+data PlainJolt { tenth: Tenth, strength: Hardness, is_crawling: Bool }
+data PlainTrip { from: Tenth, to: Tenth, jolts: List<PlainJolt> } where jolts.size <= 5
+type PlainTrips = List<PlainTrip> where it.size <= 6
+
+fn meters(tenth: Int) -> F64 { F64(tenth) / 10.0 + 0.05 }
+fn PlainTrip.has(self, tenth: Int) -> Bool { min(@from, @to) <= tenth <= max(@from, @to) }
+
+fn PlainTrip.pass(self, trip: Size) -> Pass {
+  jolts = @jolts.filter(jolt => @has(jolt.tenth)).map(jolt => {
+    Jolt { height: meters(jolt.tenth), strength: F64(jolt.strength), is_crawling: jolt.is_crawling }
+  })
+
+  Pass { trip, lowest: meters(min(@from, @to)), highest: meters(max(@from, @to)), jolts }
+}
+
+// Returns what's reported at one height, if it's rough. The radius is 0.2 m.
+fn plain_spot(trips: [PlainTrip], tenth: Int, wanted: Criteria) -> RoughSpot? {
+  var jolted = List<Size>(), smooth = 0, at_speed = 0, total = 0
+  for index, trip in trips {
+    if not [-2, -1, 0, 1].any(offset => trip.has(tenth + offset)) { continue }
+    felt = trip.jolts.filter(jolt => trip.has(jolt.tenth) and tenth - 2 <= jolt.tenth <= tenth + 1)
+    if felt.is_empty() { smooth += 1 } else { jolted.push(index) }
+    if felt.any(jolt => not jolt.is_crawling) { at_speed += 1 }
+    total += felt.map(jolt => Int(jolt.strength)).max() else 0
+  }
+
+  if jolted.size < wanted.min_trips or at_speed == 0 { return none }
+  if F64(at_speed) < wanted.min_share * F64(at_speed + smooth) { return none }
+  height = F64(tenth) * 0.1
+  strength = F64(total) / F64(jolted.size)
+  RoughSpot {
+    height,
+    low: height,
+    high: height,
+    passes: jolted.size + smooth,
+    trips: jolted,
+    strength,
+  }
+}
+
+test "each run of rough heights is one spot, which reports what a plain version finds there" (
+  trips: PlainTrips,
+) {
+  wanted = Criteria { radius: 0.2, min_trips: each(1, 2), min_share: each(0.0, 0.5) }
+  spots = find(List.filled_by(trips.size, index => trips[index].pass(index)), 0.0, 3.0, wanted)
+  examined = List.filled_by(31, tenth => plain_spot(trips, tenth, wanted))
+  runs = examined.split_where(spot => spot is none).filter(run => not run.is_empty())
+
+  expect spots.size == runs.size
+  for at, spot in spots.sorted_by(spot => spot.low) {
+    run = runs[at].filter_map(here => here)
+    expect run.any(
+      here => spot == RoughSpot { ..here, low: run[0].low, high: run[run.size - 1].high }
+    )
+  }
+}
