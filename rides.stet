@@ -203,6 +203,13 @@ export fn analyze(
   // The spot that jolted the most trips comes first, and the stronger one wins a tie.
   claim if succeeds { spots.are_ranked(result.rough_spots) }
 
+  // Bad input is always refused. Good input is refused only if no rest is found in it.
+  claim (succeeds or fails :no_rest)
+    == (sensor.is_usable(samples, rate)
+      and are_valid(floors)
+      and speeds.size == samples.size
+      and heights.size == samples.size)
+
   // Input that's refused leaves the arrays as they were.
   claim if fails {
     identical(speeds, old speeds) and identical(heights, old heights)

@@ -79,7 +79,19 @@ pub type Sensor {
 }
   claim 10.0 <= @rate <= 100_000.0
 
+// Says that the rate is in range, and that the samples are finite and show gravity in m/s².
+pub spec fn is_usable(samples: [Sample], rate: F64) -> Bool {
+  10.0 <= rate <= 100_000.0
+    and samples.size > 0
+    and (every sample in samples {
+      sample.x.is_finite() and sample.y.is_finite() and sample.z.is_finite()
+    })
+    and 8.0 <= mean(samples).length() <= 12.0
+}
+
 pub fn Sensor.new(samples: [Sample], rate: F64) -> Sensor fails BadRecording {
+  claim succeeds == is_usable(samples, rate)
+
   if not F64(min_rate) <= rate <= F64(max_rate) { fail :bad_rate }
   if samples.is_empty() { fail :no_samples }
   if samples.find_where(sample => not sample.is_finite()) is some(index) { fail :bad_sample(index) }
