@@ -165,6 +165,37 @@ export fn analyze(
     }
   }
 
+  // The car is exactly at an assigned trip's floors, throughout the rests on each side of it.
+  claim if succeeds {
+    every trip in result.trips {
+      if trip.placement is :assigned(leg) {
+        every rest in result.rests {
+          (rest.end != trip.span.start
+              or trips.stays_at(floors[leg.from], rest.start, rest.end, heights))
+            and (rest.start != trip.span.end
+              or trips.stays_at(floors[leg.to], rest.start, rest.end, heights))
+        }
+      }
+    }
+  }
+
+  // During it, the heights add up its speeds from the first floor. Those speeds come from its own
+  // samples, and are scaled by the floors' spacing over its rise.
+  claim if succeeds {
+    every trip in result.trips {
+      if trip.placement is :assigned(leg) {
+        motion.climbs_from(floors[leg.from], trip.span, rate, speeds, heights)
+          and trips.follows_samples(
+            trip,
+            floors[leg.to] - floors[leg.from],
+            Sensor(samples, rate),
+            samples,
+            speeds,
+          )
+      }
+    }
+  }
+
   // A rough spot lists the required number of trips, with none twice, and all of them assigned.
   claim if succeeds {
     every spot in result.rough_spots {

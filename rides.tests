@@ -7,6 +7,13 @@ data Run { report: Report, speeds: List<F64>, heights: List<F64> }
 fn run(samples: [Sample], options: Options = Options {}) -> Run {
   var speeds = List.filled(samples.size, F64.nan()), heights = List.filled(samples.size, F64.nan())
   report = analyze(samples, lift.rate, lift.block, options, edit speeds, edit heights)
+
+  // The claims say how an assigned trip's heights are added up, but not how much rounding gathers.
+  for trip in report.trips {
+    :assigned(leg) = trip.placement else continue
+    expect heights[trip.span.end - 1].is_near(lift.block[leg.to], 1e-9)
+  }
+
   Run { report, speeds, heights }
 }
 

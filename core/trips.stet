@@ -2,7 +2,7 @@
 
 import ./blocks { Blocks }
 import ./motion { Movement }
-import ./sensor { Sample, Sensor, Span }
+import ./sensor { Sample, Sensor, Span, are_in_order }
 import ./shaft { Placement, Tolerance }
 
 // A movement between two rests, or between a rest and an edge of the recording.
@@ -48,6 +48,41 @@ pub fn place(movements: [Movement], floors: [F64], tolerance: Tolerance) -> List
   })
 }
 
+// Says that the car is at one height from the sample `start` up to `end`.
+pub spec fn stays_at(height: F64, start: Int, end: Int, heights: [F64]) -> Bool {
+  every at in start..end { 0 <= at < heights.size and identical(heights[at], height) }
+}
+
+// Says that a trip's rise is what its own samples add up to. So are its speeds, once they're scaled
+// from that rise to the `meters` between its floors.
+pub spec fn follows_samples(
+  trip: Trip,
+  meters: F64,
+  sensor: Sensor,
+  samples: [Sample],
+  speeds: [F64],
+) -> Bool {
+  Span { start, end } = trip.span
+  end <= samples.size
+    and end <= speeds.size
+    and identical(trip.rise, motion.rise_after(sensor, samples[start..end], end - start))
+    and every at in start..end {
+      identical(
+        speeds[at],
+        motion.speed_after(sensor, samples[start..end], at + 1 - start) * (meters / trip.rise),
+      )
+    }
+}
+
+// Says that a trip's speeds are the `measured` ones, scaled by how far it really went.
+spec fn is_scaled(trip: Trip, meters: F64, measured: [F64], speeds: [F64]) -> Bool {
+  every at in trip.span.start..trip.span.end {
+    at < speeds.size
+      and at < measured.size
+      and identical(speeds[at], measured[at] * (meters / trip.rise))
+  }
+}
+
 // Writes every height. An assigned trip runs from one floor's height to the other's, and its speeds
 // are scaled to agree. Any other carries on from where the car was.
 pub fn write_heights(
@@ -58,9 +93,80 @@ pub fn write_heights(
   edit heights: [F64],
 ) {
   require heights.size == speeds.size
+  proved require are_in_order(trips.map(trip => trip.span), speeds.size)
+  proved require every at in 1..trips.size {
+    shaft.joins(trips[at - 1].placement, trips[at].placement)
+  }
+
+  claim every i in 0..trips.size {
+    if trips[i].placement is :assigned(leg) {
+      leg.from < floors.size
+        and leg.to < floors.size
+        and stays_at(
+          floors[leg.from],
+          if i == 0 { 0 } else { trips[i - 1].span.end },
+          trips[i].span.start,
+          heights,
+        )
+        and motion.climbs_from(floors[leg.from], trips[i].span, sensor.rate, speeds, heights)
+        and is_scaled(trips[i], floors[leg.to] - floors[leg.from], old speeds, speeds)
+    }
+  }
+
+  claim every i in 0..trips.size {
+    if trips[i].placement is :assigned(leg) {
+      leg.to < floors.size
+        and stays_at(
+          floors[leg.to],
+          trips[i].span.end,
+          if i + 1 == trips.size { heights.size } else { trips[i + 1].span.start },
+          heights,
+        )
+    }
+  }
 
   var height = first_height(trips, floors), done = 0
-  for trip in trips {
+  for index, trip in trips {
+    invariant done == if index == 0 { 0 } else { trips[index - 1].span.end }
+    invariant every i in 0..index { trips[i].span.end <= done }
+    invariant every at in done..speeds.size { identical(speeds[at], (old speeds)[at]) }
+    invariant every i in 0..index {
+      if trips[i].placement is :assigned(leg) { leg.from < floors.size and leg.to < floors.size }
+    }
+
+    invariant if index > 0 and trips[index - 1].placement is :assigned(leg) {
+      identical(height, floors[leg.to])
+    }
+
+    invariant every i in 0..index {
+      if trips[i].placement is :assigned(leg) {
+        stays_at(
+          floors[leg.from],
+          if i == 0 { 0 } else { trips[i - 1].span.end },
+          trips[i].span.start,
+          heights,
+        )
+      }
+    }
+
+    invariant every i in 0..index {
+      if trips[i].placement is :assigned(leg) {
+        motion.climbs_from(floors[leg.from], trips[i].span, sensor.rate, speeds, heights)
+      }
+    }
+
+    invariant every i in 0..index {
+      if trips[i].placement is :assigned(leg) {
+        is_scaled(trips[i], floors[leg.to] - floors[leg.from], old speeds, speeds)
+      }
+    }
+
+    invariant every i in 0..index - 1 {
+      if trips[i].placement is :assigned(leg) {
+        stays_at(floors[leg.to], trips[i].span.end, trips[i + 1].span.start, heights)
+      }
+    }
+
     Span { start, end } = trip.span
     var end_height = height + trip.rise
     if trip.placement is :assigned(leg) {
