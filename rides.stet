@@ -215,8 +215,7 @@ export fn analyze(
           and any at in result.trips[index].span.start..result.trips[index].span.end {
             at < samples.size
               and (heights[at] - spot.height).abs() <= options.spot_radius
-              and jolts.strength_at(Sensor(samples, rate), samples, result.trips[index].span, at)
-                >= options.min_jolt
+              and jolts.strength_at(samples, result.trips[index].span, at) >= options.min_jolt
           }
       }
     }
@@ -263,7 +262,7 @@ export fn analyze(
   trips.write_heights(device, placed, floors, edit speeds, edit heights)
   motion.stand_still(stops, edit speeds)
 
-  passes = jolts.passes(device, samples, placed, speeds, heights, options.min_jolt)
+  passes = jolts.passes(samples, placed, speeds, heights, options.min_jolt)
   rough_spots = spots.find(passes, floors[0], floors[floors.size - 1], options.criteria())
   Report { rests: stops, trips: placed, rough_spots }
 }

@@ -124,6 +124,24 @@ test "a trip that matches no spacing doesn't make up the count, though it felt t
   expect run(car.samples, Options { min_trips: 2 }).report.rough_spots[0].trips == [0, 1]
 }
 
+// The car stalls between floors, and on the way there its sensor is knocked sideways for a second.
+fn with_stall(take car: Lift, knock: F64) -> Lift {
+  start = car.samples.size + lift.ticks(5.0)
+  car.go(lift.block[7] + 1.0)
+  car.wait(8.0)
+  for edit sample in car.samples[start..start + lift.ticks(1.0)] { sample.y += F32(knock) }
+  car
+}
+
+test "a knock in an unassigned trip doesn't make a rough spot of a smooth shaft" {
+  var car = lift_at_lobby()
+  car.visit([2, 0, 2, 0])
+  found = run(with_stall(car, each(0.0, 40.0, 150.0)).samples, Options { min_jolt: 0.1 })
+  expect placements(found)[..4] == [leg(0, 2), leg(2, 0), leg(0, 2), leg(2, 0)]
+  expect placements(found)[4..].all(placement => placement is not :assigned(_))
+  expect found.report.rough_spots.is_empty()
+}
+
 test "a stall that happens to match a spacing is caught by where the trip began" {
   var car = shuddering_lift()
   car.visit([11, 0, 3, 0])

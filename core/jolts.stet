@@ -1,6 +1,6 @@
 // Finds the sideways jolts in each assigned trip. Nothing else goes into locating a fault.
 
-import ./sensor { Sample, Sensor, Span, mean }
+import ./sensor { Sample, Span, mean, sideways }
 import ./trips { Trip }
 
 // A car that's slower than this is at a landing, where doors and brakes jolt it on every trip.
@@ -35,9 +35,9 @@ pub spec fn went_by(trip: Trip, heights: [F64], height: F64, radius: F64) -> Boo
 }
 
 // The sideways acceleration of the sample `at`, in the trip that takes up `span`.
-pub spec fn strength_at(sensor: Sensor, samples: [Sample], span: Span, at: Int) -> F64 {
+pub spec fn strength_at(samples: [Sample], span: Span, at: Int) -> F64 {
   if span.end <= samples.size and 0 <= at < samples.size {
-    sensor.sideways(samples[at], mean(samples[span.start..span.end]))
+    sideways(samples[at], mean(samples[span.start..span.end]).unit())
   } else {
     0.0
   }
@@ -45,7 +45,6 @@ pub spec fn strength_at(sensor: Sensor, samples: [Sample], span: Span, at: Int) 
 
 spec fn was_felt(
   jolt: Jolt,
-  sensor: Sensor,
   samples: [Sample],
   span: Span,
   heights: [F64],
@@ -54,13 +53,12 @@ spec fn was_felt(
   any at in span.start..span.end {
     at < heights.size
       and identical(heights[at], jolt.height)
-      and strength_at(sensor, samples, span, at) >= min_strength
+      and strength_at(samples, span, at) >= min_strength
   }
 }
 
 // Returns a pass for each assigned trip, in order.
 pub fn passes(
-  sensor: Sensor,
   samples: [Sample],
   trips: [Trip],
   speeds: [F64],
@@ -76,7 +74,7 @@ pub fn passes(
     pass.trip < trips.size
       and trips[pass.trip].placement is :assigned(_)
       and every jolt in pass.jolts {
-        was_felt(jolt, sensor, samples, trips[pass.trip].span, heights, min_strength)
+        was_felt(jolt, samples, trips[pass.trip].span, heights, min_strength)
       }
   }
 
@@ -98,7 +96,7 @@ pub fn passes(
       trip: index,
       lowest: route.min() else panic("a trip has samples"),
       highest: route.max() else panic("a trip has samples"),
-      jolts: find(sensor, samples, trip.span, speeds, heights, min_strength),
+      jolts: find(samples, trip.span, speeds, heights, min_strength),
     })
   }
 
@@ -106,7 +104,6 @@ pub fn passes(
 }
 
 fn find(
-  sensor: Sensor,
   samples: [Sample],
   span: Span,
   speeds: [F64],
@@ -114,13 +111,14 @@ fn find(
   min_strength: F64,
 ) -> List<Jolt> {
   require speeds.size == samples.size, heights.size == samples.size
-  claim every jolt in result { was_felt(jolt, sensor, samples, span, heights, min_strength) }
+  claim every jolt in result { was_felt(jolt, samples, span, heights, min_strength) }
 
-  // Each trip has its own usual reading, since a load tilts the car.
-  usual = mean(samples[span.start..span.end])
+  // Each trip has its own up. A load tilts the car, and another trip's bad readings would tilt the
+  // whole recording's mean, so that every start and stop read as a jolt.
+  up = mean(samples[span.start..span.end]).unit()
   var jolts = List<Jolt>(), began_at = 0.0
   for at in span.start..span.end {
-    strength = sensor.sideways(samples[at], usual)
+    strength = sideways(samples[at], up)
     if not (strength >= min_strength) { continue }
 
     is_crawling = speeds[at].abs() < min_speed

@@ -63,6 +63,7 @@ fn Vector.times(self, factor: F64) -> Vector {
 
 fn Vector.dot(self, other: Vector) -> F64 { @x * other.x + @y * other.y + @z * other.z }
 fn Vector.length(self) -> F64 { @dot(self).sqrt() }
+pub fn Vector.unit(self) -> Vector { @times(1.0 / @length()) }
 
 pub fn mean(samples: [Sample]) -> Vector {
   var total = Vector { x: 0.0, y: 0.0, z: 0.0 }
@@ -100,7 +101,7 @@ pub fn Sensor.new(samples: [Sample], rate: F64) -> Sensor fails BadRecording {
   gravity = mean(samples)
   size = gravity.length()
   if not min_gravity <= size <= max_gravity { fail :no_gravity(size) }
-  Sensor { rate, up: gravity.times(1.0 / size) }
+  Sensor { rate, up: gravity.unit() }
 }
 
 pub fn Sensor.seconds(self, sample_count: Int) -> F64 { F64(sample_count) / @rate }
@@ -114,8 +115,8 @@ pub fn Sensor.vertical(self, sample: Sample) -> F64 { sample.vector().dot(@up) }
 
 pub fn Sensor.mean_vertical(self, samples: [Sample]) -> F64 { mean(samples).dot(@up) }
 
-// Returns how far a sample is from the `usual` reading, across the shaft.
-pub fn Sensor.sideways(self, sample: Sample, usual: Vector) -> F64 {
-  change = sample.vector().plus(usual.times(-1.0))
-  change.plus(@up.times(-change.dot(@up))).length()
+// Returns the part of a sample that's across the shaft, given the unit vector that points `up` it.
+pub fn sideways(sample: Sample, up: Vector) -> F64 {
+  reading = sample.vector()
+  reading.plus(up.times(-reading.dot(up))).length()
 }

@@ -12,12 +12,11 @@ test "finds which way is up, however the sensor is mounted" {
   fastest = car.samples[lift.ticks(6.5)]
   expect sensor.vertical(car.samples[0]).is_near(9.78, 0.001)
   expect sensor.vertical(fastest).is_near(9.78 + 2.0 / 3.0, 0.001)
-  expect sensor.sideways(fastest, mean(car.samples)) < 0.001
+  expect sideways(fastest, mean(car.samples).unit()) < 0.001
 }
 
 test "sideways acceleration is measured in any direction across the shaft" {
-  sensor = Sensor([still], 100.0)
-  expect sensor.sideways(Sample { x: 0.3, y: -0.4, z: 11.0 }, mean([still])).is_near(0.5, 1e-6)
+  expect sideways(Sample { x: 0.3, y: -0.4, z: 11.0 }, mean([still]).unit()).is_near(0.5, 1e-6)
 }
 
 test "refuses a rate that's out of range" {
