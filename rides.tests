@@ -142,6 +142,23 @@ test "a knock in an unassigned trip doesn't make a rough spot of a smooth shaft"
   expect found.report.rough_spots.is_empty()
 }
 
+test "whatever an unassigned trip feels, the spots stay as they were" (knock: i8, seed: u8) {
+  var car = Lift { ..shuddering_lift(), rng: random.new(seed) }
+  car.visit([8, 0, 7, 0])
+  before = run(car.samples).report
+  [wanted] = before.rough_spots else panic("there's one fault")
+  found = run(with_stall(car, F64(knock)).samples)
+  [spot] = found.report.rough_spots else panic("there's one fault")
+
+  expect placements(found)[4..].all(placement => placement is not :assigned(_))
+  expect RoughSpot { ..spot, strength: wanted.strength } == wanted
+
+  // Gravity is judged from all the samples, so a rest's edge may move by a quarter of a second.
+  is_cut_alike =
+    before.trips.map(trip => trip.span) == found.report.trips[..4].map(trip => trip.span)
+  expect spot.strength.is_near(wanted.strength, if is_cut_alike { 0.0 } else { 0.001 })
+}
+
 test "a stall that happens to match a spacing is caught by where the trip began" {
   var car = shuddering_lift()
   car.visit([11, 0, 3, 0])

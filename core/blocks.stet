@@ -1,7 +1,7 @@
 // Gives a rough speed for each quarter of a second, and follows what the sensor reads for gravity,
 // which changes slowly through the day.
 
-import ./sensor { Sample, Sensor }
+import ./sensor { Sample, Sensor, median }
 
 const block_seconds = 0.25
 
@@ -84,5 +84,3 @@ pub fn Blocks.gravity_at(self, index: Size) -> F64 {
 pub spec fn Blocks.gravity_of(self, index: Int) -> F64 {
   @gravity.get(index / @size / window_blocks) else 0.0
 }
-
-fn median(values: [F64]) -> F64 { values.sorted()[values.size / 2] }

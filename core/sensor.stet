@@ -37,6 +37,9 @@ const max_rate = 100_000
 const min_gravity = 8.0
 const max_gravity = 12.0
 
+// This many samples show which way is up, to well within a thousandth of a radian.
+const max_picks = 4000
+
 BadRecording is Shown {
   fn text(self) -> Text {
     match self {
@@ -71,6 +74,8 @@ pub fn mean(samples: [Sample]) -> Vector {
   total.times(1.0 / F64(samples.size))
 }
 
+pub fn median(values: [F64]) -> F64 { values.sorted()[values.size / 2] }
+
 // What a recording shows about the sensor that made it.
 pub type Sensor {
   // Samples a second.
@@ -101,7 +106,23 @@ pub fn Sensor.new(samples: [Sample], rate: F64) -> Sensor fails BadRecording {
   gravity = mean(samples)
   size = gravity.length()
   if not min_gravity <= size <= max_gravity { fail :no_gravity(size) }
-  Sensor { rate, up: gravity.unit() }
+
+  // But one trip's bad readings can tilt the mean, and then every other trip would come out short.
+  usual = usual_reading(samples)
+  Sensor {
+    rate,
+    up: if min_gravity <= usual.length() <= max_gravity { usual.unit() } else { gravity.unit() },
+  }
+}
+
+// Returns the median of each axis, over samples from all through the recording.
+fn usual_reading(samples: [Sample]) -> Vector {
+  picks = samples.chunks(samples.size.ceil_div(max_picks)).map(chunk => chunk[0].vector())
+  Vector {
+    x: median(picks.map(pick => pick.x)),
+    y: median(picks.map(pick => pick.y)),
+    z: median(picks.map(pick => pick.z)),
+  }
 }
 
 pub fn Sensor.seconds(self, sample_count: Int) -> F64 { F64(sample_count) / @rate }

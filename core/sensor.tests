@@ -15,6 +15,17 @@ test "finds which way is up, however the sensor is mounted" {
   expect sideways(fastest, mean(car.samples).unit()) < 0.001
 }
 
+test "bad readings don't change which way is up" {
+  sensor = Sensor(List.filled(99, still) + [Sample { ..still, x: 400.0 }], 100.0)
+  expect sensor.vertical(Sample { x: 1.0, y: 0.0, z: 2.0 }).is_near(2.0, 1e-9)
+}
+
+test "if most readings are blank, the rest show which way is up" {
+  blank = Sample { x: 0.0, y: 0.0, z: 0.0 }
+  sensor = Sensor([blank, blank, Sample { ..blank, z: 30.0 }], 100.0)
+  expect sensor.vertical(still).is_near(9.8, 1e-6)
+}
+
 test "sideways acceleration is measured in any direction across the shaft" {
   expect sideways(Sample { x: 0.3, y: -0.4, z: 11.0 }, mean([still]).unit()).is_near(0.5, 1e-6)
 }
