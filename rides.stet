@@ -233,6 +233,20 @@ export fn analyze(
   // The spot that jolted the most trips comes first, and the stronger one wins a tie.
   claim if succeeds { spots.are_ranked(result.rough_spots) }
 
+  // The spots come from the passes alone. `jolts.only_assigned_trips_count` proves that nothing in
+  // a rest or an unassigned trip can change those.
+  claim if succeeds {
+    identical(
+      result.rough_spots,
+      spots.find(
+        jolts.passes(samples, result.trips, speeds, heights, options.min_jolt),
+        floors[0],
+        floors[floors.size - 1],
+        options.criteria(),
+      ),
+    )
+  }
+
   // Bad input is always refused. Good input is refused only if no rest is found in it.
   claim (succeeds or fails :no_rest)
     == (sensor.is_usable(samples, rate)

@@ -57,6 +57,13 @@ spec fn was_felt(
   }
 }
 
+// The indexes of the assigned trips, among the first `count`.
+spec fn assigned_before(trips: [Trip], count: Int) -> [Int] {
+  if not 0 < count <= trips.size { return [] }
+  earlier = assigned_before(trips, count - 1)
+  if trips[count - 1].placement is :assigned(_) { earlier + [count - 1] } else { earlier }
+}
+
 // Returns a pass for each assigned trip, in order.
 pub fn passes(
   samples: [Sample],
@@ -83,46 +90,75 @@ pub fn passes(
       == trips.count(trip => went_by(trip, heights, height, radius))
   }
 
+  claim result.map(pass => Int(pass.trip)) == assigned_before(trips, trips.size)
+  claim every pass in result {
+    pass.trip < trips.size
+      and trips[pass.trip].span is Span { start, end }
+      and end <= samples.size
+      and identical(
+        pass,
+        pass_of(
+          pass.trip,
+          samples[start..end],
+          speeds[start..end],
+          heights[start..end],
+          min_strength,
+        ),
+      )
+  }
+
   var found = List<Pass>()
   for index, trip in trips {
+    invariant found.map(pass => Int(pass.trip)) == assigned_before(trips, index)
     invariant every height: F64, radius: F64 {
       found.count(pass => reaches(pass.lowest, pass.highest, height, radius))
         == trips[..index].count(trip => went_by(trip, heights, height, radius))
     }
 
     if trip.placement is not :assigned(_) { continue }
-    route = heights[trip.span.start..trip.span.end]
-    found.push(Pass {
-      trip: index,
-      lowest: route.min() else panic("a trip has samples"),
-      highest: route.max() else panic("a trip has samples"),
-      jolts: find(samples, trip.span, speeds, heights, min_strength),
-    })
+    Span { start, end } = trip.span
+    found.push(
+      pass_of(index, samples[start..end], speeds[start..end], heights[start..end], min_strength)
+    )
   }
 
   found
 }
 
-fn find(
+// This is given only the trip's own samples, speeds and heights.
+fn pass_of(
+  trip: Size,
   samples: [Sample],
-  span: Span,
   speeds: [F64],
   heights: [F64],
   min_strength: F64,
-) -> List<Jolt> {
-  require speeds.size == samples.size, heights.size == samples.size
-  claim every jolt in result { was_felt(jolt, samples, span, heights, min_strength) }
+) -> Pass {
+  Pass {
+    trip,
+    lowest: heights.min() else panic("a trip has samples"),
+    highest: heights.max() else panic("a trip has samples"),
+    jolts: find(samples, speeds, heights, min_strength),
+  }
+}
 
-  // Each trip has its own up. A load tilts the car, and another trip's bad readings would tilt the
-  // whole recording's mean, so that every start and stop read as a jolt.
-  up = mean(samples[span.start..span.end]).unit()
+fn find(samples: [Sample], speeds: [F64], heights: [F64], min_strength: F64) -> List<Jolt> {
+  require speeds.size == samples.size, heights.size == samples.size
+  claim every jolt in result {
+    any at in 0..samples.size {
+      identical(heights[at], jolt.height)
+        and sideways(samples[at], mean(samples).unit()) >= min_strength
+    }
+  }
+
+  // Each trip has its own up, since a load tilts the car.
+  up = mean(samples).unit()
   var jolts = List<Jolt>(), began_at = 0.0
-  for at in span.start..span.end {
-    strength = sideways(samples[at], up)
+  for at, sample in samples {
+    strength = sideways(sample, up)
     if not (strength >= min_strength) { continue }
 
     is_crawling = speeds[at].abs() < min_speed
-    meters_left = (heights[span.end - 1] - heights[at]).abs()
+    meters_left = (heights[heights.size - 1] - heights[at]).abs()
     if is_crawling and not min_crawl_meters <= meters_left <= max_crawl_meters { continue }
 
     jolt = Jolt { height: heights[at], strength, is_crawling }
@@ -136,4 +172,44 @@ fn find(
   }
 
   jolts
+}
+
+// All that's known of a day, once its trips are placed.
+pub data Day { trips: List<Trip>, samples: List<Sample>, speeds: List<F64>, heights: List<F64> }
+  where speeds.size == samples.size, heights.size == samples.size
+
+// Two days that differ only in their rests and their unassigned trips have exactly the same passes.
+pub proof fn only_assigned_trips_count(a: Day, b: Day, min_strength: F64) {
+  require a.trips.size == b.trips.size
+  require every at in 0..a.trips.size {
+    if a.trips[at].placement is :assigned(_) or b.trips[at].placement is :assigned(_) {
+      identical(a.trips[at], b.trips[at]) and agree_in(a.trips[at].span, a, b)
+    }
+  }
+
+  claim if passes(a.samples, a.trips, a.speeds, a.heights, min_strength) returns first
+      and passes(b.samples, b.trips, b.speeds, b.heights, min_strength) returns second {
+    identical(first, second)
+  }
+
+  prove every count in 0..=a.trips.size {
+    assigned_before(a.trips, count) == assigned_before(b.trips, count)
+  }
+
+  if passes(a.samples, a.trips, a.speeds, a.heights, min_strength) returns first
+      and passes(b.samples, b.trips, b.speeds, b.heights, min_strength) returns second {
+    prove first.size == second.size
+    prove every at in 0..first.size { first[at].trip == second[at].trip }
+    prove every at in 0..first.size { identical(first[at], second[at]) }
+    prove identical(first, second)
+  }
+}
+
+spec fn agree_in(span: Span, a: Day, b: Day) -> Bool {
+  Span { start, end } = span
+  end <= a.samples.size
+    and end <= b.samples.size
+    and identical(a.samples[start..end], b.samples[start..end])
+    and identical(a.speeds[start..end], b.speeds[start..end])
+    and identical(a.heights[start..end], b.heights[start..end])
 }
