@@ -13,11 +13,12 @@ You need Stet, Go 1.22 or later, and a C compiler.
 
 That analyzes a simulated day, with bumps in the rail at 19.0 and 33.2 m:
 
-    Trips: 1613
-      assigned: 1613
+    Trips: 1620
+      assigned: 1619
+      cut off: 1
     Rough spots: 2
-      19.0 m (18.2 to 19.8), 1.4 m above floor 7: 945 of 945 trips, 0.89 m/s²
-      33.2 m (32.6 to 33.8), 1.6 m above floor 12: 510 of 511 trips, 0.50 m/s²
+      19.0 m (18.2 to 19.8), 1.4 m above floor 7: 928 of 928 trips, 0.90 m/s²
+      33.2 m (32.6 to 33.8), 1.6 m above floor 12: 506 of 506 trips, 0.50 m/s²
 
 For a recording of your own, with `x,y,z` on each line:
 

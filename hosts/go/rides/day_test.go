@@ -64,7 +64,7 @@ func checkTrips(t *testing.T, truth simulate.Recording, found analysis, share fl
 // checkSpots fails unless the spots are the faults, in order, and only assigned trips support them.
 func checkSpots(t *testing.T, faults []simulate.Fault, found analysis) {
 	if len(found.RoughSpots) != len(faults) {
-		t.Fatalf("got %d spots for the faults %v", len(found.RoughSpots), faults)
+		t.Fatalf("got the spots %+v for the faults %v", found.RoughSpots, faults)
 	}
 	for i, spot := range found.RoughSpots {
 		if math.Abs(spot.Height-faults[i].Height) > 0.3 {

@@ -16,14 +16,19 @@ type Leveling struct{ Speed, Seconds float64 }
 
 // Elevator describes the building, the car and its sensor.
 type Elevator struct {
-	Floors   []float64
-	Faults   []Fault
-	TopSpeed float64
-	Leveling Leveling
-	MeanIdle float64 // The mean seconds that the car waits after its doors close, in the daytime.
-	Rate     float64
-	Noise    float64
-	Gain     float64
+	Floors      []float64
+	Faults      []Fault
+	TopSpeed    float64
+	Start, Stop Ramp
+	Creep       Leveling // A crawl with which the car begins each trip.
+	Rollback    float64  // The car falls at up to this speed, between the brake lifting and the motor taking over.
+	Droop       float64  // A cruise loses this share of its speed by halfway, and then makes it up.
+	Spring      float64  // The car bounces on its ropes as it stops, at up to this speed.
+	Leveling    Leveling
+	MeanIdle    float64 // The mean seconds that the car waits after its doors close, in the daytime.
+	Rate        float64
+	Noise       float64
+	Gain        float64
 }
 
 // Trip is a journey between two floors. Middle is the index of a sample from halfway along it.
@@ -40,6 +45,7 @@ type Recording struct {
 func Estate() Elevator {
 	return Elevator{
 		Floors: Floors(16, 3.6, 2.8), Faults: []Fault{{19, 0.9}, {33.2, 0.5}},
+		Start: Ramp{Smooth, 0.6}, Stop: Ramp{Smooth, 0.6},
 		TopSpeed: 1.5, MeanIdle: 20, Rate: 100, Noise: 0.02, Gain: 1.01,
 	}
 }
@@ -57,6 +63,7 @@ type car struct {
 	Elevator
 	Recording
 	random        *rand.Rand
+	floor         int
 	speed, height float64
 	sway, bounce  ringing
 }
@@ -74,58 +81,91 @@ func (r *ringing) next(hertz, decay, step float64) float64 {
 func (e Elevator) Record(hours float64, seed uint64) Recording {
 	size := int(hours * 3600 * e.Rate)
 	c := car{Elevator: e, random: rand.New(rand.NewPCG(seed, 0))}
-	for floor := 0; len(c.Samples) < size; {
-		c.stand()
-		next := c.random.IntN(len(e.Floors))
-		if floor != 0 && c.random.IntN(2) == 0 {
-			next = 0
-		}
-		if next == floor {
-			continue
-		}
-		start := len(c.Samples)
-		c.travel(e.Floors[next] - c.height)
-		if len(c.Samples) < size {
-			c.Trips = append(c.Trips, Trip{floor, next, (start + len(c.Samples)) / 2})
-		}
-		floor = next
+	finished := 0
+	for len(c.Samples) < size {
+		finished = len(c.Trips)
+		c.answerCall()
 	}
-	return Recording{c.Samples[:size], c.Speeds[:size], c.Heights[:size], c.Trips}
+	return Recording{c.Samples[:size], c.Speeds[:size], c.Heights[:size], c.Trips[:finished]}
+}
+
+// RecordTrips runs the elevator from midnight, and stops once it has stood after the last trip.
+func (e Elevator) RecordTrips(count int, seed uint64) Recording {
+	c := car{Elevator: e, random: rand.New(rand.NewPCG(seed, 0))}
+	for len(c.Trips) < count {
+		c.answerCall()
+	}
+	c.stand()
+	return c.Recording
+}
+
+// answerCall waits for a call, which may be to the floor that the car is at.
+func (c *car) answerCall() {
+	c.stand()
+	next := c.random.IntN(len(c.Floors))
+	if c.floor != 0 && c.random.IntN(2) == 0 {
+		next = 0
+	}
+	if next == c.floor {
+		return
+	}
+	start := len(c.Samples)
+	c.travel(c.Floors[next])
+	c.Trips = append(c.Trips, Trip{c.floor, next, (start + len(c.Samples)) / 2})
+	c.floor = next
 }
 
 // stand opens the doors, lets people in, and waits for a call.
 func (c *car) stand() {
 	c.sway = ringing{strength: 0.6}
-	c.push(0, 2)
+	c.wait(2)
 	c.sway, c.bounce = ringing{strength: c.random.Float64()}, ringing{strength: c.random.Float64()}
 	idle := c.MeanIdle
 	if hour := float64(len(c.Samples)) / c.Rate / 3600; 1 < hour && hour < 5 {
 		idle *= 30
 	}
-	c.push(0, 4+idle*c.random.ExpFloat64())
+	c.wait(4 + idle*c.random.ExpFloat64())
 }
 
-func (c *car) travel(rise float64) {
+func (c *car) travel(target float64) {
 	const stop = 0.5
-	ramp := math.Ceil(min(c.TopSpeed/0.6, math.Sqrt(math.Abs(rise)/0.6)))
+	if c.Rollback != 0 {
+		c.push(-c.Rollback, 0.3, Smooth)
+		c.push(c.Rollback, 0.3, Smooth)
+	}
+	if c.Creep.Speed != 0 {
+		c.push(math.Copysign(c.Creep.Speed, target-c.height), stop, Smooth)
+		c.wait(c.Creep.Seconds)
+	}
+
+	// The car cruises at whatever speed brings it to its floor in a whole number of seconds.
+	rise, creep := target-c.height, c.speed
+	starting, stopping := c.Start.seconds(c.TopSpeed, rise), c.Stop.seconds(c.TopSpeed, rise)
+	early, late := starting*c.Start.Shape.mean(), stopping*c.Stop.Shape.mean()
 	crawl := math.Copysign(c.Leveling.Speed, rise)
-	rise -= crawl * (ramp/2 + c.Leveling.Seconds + stop/2)
-	cruise := max(math.Ceil(math.Abs(rise)/c.TopSpeed-ramp), 0)
-	speed := rise / (ramp + cruise)
-	c.push(speed, ramp)
-	c.push(0, cruise)
-	c.push(crawl-speed, ramp)
+	rise -= creep*(starting-early) + crawl*(late+c.Leveling.Seconds+stop/2)
+	ramps := early + stopping - late
+	cruise := max(math.Ceil(math.Abs(rise)/c.TopSpeed-ramps), 0)
+	speed := rise / (ramps + cruise*(1-c.Droop/2))
+
+	c.push(speed-creep, starting, c.Start.Shape)
+	c.push(speed*c.Droop, cruise, func(x float64) float64 { return (math.Cos(2*math.Pi*x) - 1) / 2 })
+	c.push(crawl-speed, stopping, c.Stop.Shape)
 	if crawl != 0 {
-		c.push(0, c.Leveling.Seconds)
-		c.push(-crawl, stop)
-		c.speed = 0 // Pushes of different lengths don't cancel exactly.
+		c.wait(c.Leveling.Seconds)
+		c.push(-crawl, stop, Smooth)
+	}
+	if c.Spring != 0 {
+		c.push(c.Spring, 2, func(x float64) float64 { return math.Sin(8*math.Pi*x) * math.Exp(-4*x) })
 	}
 }
 
-func (c *car) push(change, seconds float64) {
-	count := int(seconds * c.Rate)
-	for i := range count {
-		c.tick(change / seconds * math.Pi / 2 * math.Sin(math.Pi*(float64(i)+0.5)/float64(count)))
+func (c *car) wait(seconds float64) { c.push(0, seconds, Even) }
+
+func (c *car) push(change, seconds float64, shape Shape) {
+	count := math.Floor(seconds * c.Rate)
+	for i := 0.0; i < count; i++ {
+		c.tick(change * (shape((i+1)/count) - shape(i/count)) * c.Rate)
 	}
 }
 
