@@ -44,14 +44,19 @@ func checkRests(t *testing.T, truth simulate.Recording, found analysis) {
 	}
 }
 
+// isReal says that the car went between a trip's floors at that time.
+func isReal(truth simulate.Recording, trip rides.Trip) bool {
+	return slices.ContainsFunc(truth.Trips, func(real simulate.Trip) bool {
+		return trip.Start <= real.Middle && real.Middle < trip.End && real.From == trip.From && real.To == trip.To
+	})
+}
+
 // checkTrips fails if a trip is given the wrong floors, or less than the share are assigned.
 func checkTrips(t *testing.T, truth simulate.Recording, found analysis, share float64) {
 	counts := map[rides.Placement]int{}
 	for _, trip := range found.Trips {
 		counts[trip.Placement]++
-		if trip.Placement == rides.Assigned && !slices.ContainsFunc(truth.Trips, func(real simulate.Trip) bool {
-			return trip.Start <= real.Middle && real.Middle < trip.End && real.From == trip.From && real.To == trip.To
-		}) {
+		if trip.Placement == rides.Assigned && !isReal(truth, trip) {
 			t.Errorf("the car never made the trip %+v", trip)
 		}
 	}

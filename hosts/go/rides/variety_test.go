@@ -2,8 +2,11 @@ package rides_test
 
 import (
 	"fmt"
+	"math"
+	"slices"
 	"testing"
 
+	"elevator/rides"
 	"elevator/simulate"
 )
 
@@ -66,6 +69,76 @@ func TestOtherMotions(t *testing.T) {
 			t.Parallel()
 			elevator := busyEstate()
 			change(&elevator)
+			checkAll(t, elevator, elevator.RecordTrips(tripCount, 7))
+		})
+	}
+}
+
+// withFlaw runs a check on a car that brakes straight to a stop, and on one that levels.
+func withFlaw(t *testing.T, name string, flaw simulate.Flaw, check func(*testing.T, simulate.Elevator, simulate.Recording)) {
+	for _, leveling := range []simulate.Leveling{{}, {Speed: 0.05, Seconds: 2}} {
+		t.Run(fmt.Sprint(name, leveling), func(t *testing.T) {
+			t.Parallel()
+			elevator := busyEstate()
+			elevator.Leveling = leveling
+			truth := elevator.RecordTrips(tripCount, 7)
+			truth.Spoil(flaw, elevator.Rate, 1)
+			check(t, elevator, truth)
+		})
+	}
+}
+
+func TestMildFlawsChangeNothing(t *testing.T) {
+	for name, flaw := range map[string]simulate.Flaw{
+		"10 bits":        simulate.Coarse(0.04),
+		"bias":           simulate.Biased(1),
+		"wandering bias": simulate.Wandering(0.003, 100),
+		"fan":            simulate.Humming(0.1, 23),
+		"aliased hum":    simulate.Humming(0.02, 99.7),
+		"filter":         simulate.Sluggish(10),
+		"brief gaps":     simulate.Sticky(0.1, 30),
+	} {
+		withFlaw(t, name, flaw, checkAll)
+	}
+}
+
+// These lose some trips, and can put a few at the wrong floors, but the faults are still found.
+func TestBadFlawsDontMoveFaults(t *testing.T) {
+	for name, flaw := range map[string]simulate.Flaw{
+		"flicker":        simulate.Wandering(0.005, 10),
+		"wandering bias": simulate.Wandering(0.01, 100),
+		"spikes":         simulate.Spiky(5, 60),
+		"long gaps":      simulate.Sticky(0.5, 120),
+	} {
+		withFlaw(t, name, flaw, func(t *testing.T, elevator simulate.Elevator, truth simulate.Recording) {
+			found := analyze(t, elevator, truth.Samples)
+			if name == "spikes" {
+				// A sideways spike is a jolt, so by chance a few may make a lesser spot where few trips go.
+				found.RoughSpots = slices.DeleteFunc(found.RoughSpots, func(spot rides.RoughSpot) bool { return len(spot.Trips) <= 4 })
+			}
+			checkSpots(t, elevator.Faults, found)
+			right, wrong := 0, 0
+			for _, trip := range found.Trips {
+				if isReal(truth, trip) {
+					right++
+				} else if trip.Placement == rides.Assigned {
+					wrong++
+				}
+			}
+			if right < tripCount*3/4 || wrong > tripCount/50 {
+				t.Errorf("%d trips got the right floors, and %d the wrong ones", right, wrong)
+			}
+		})
+	}
+}
+
+// A quarter of a second isn't a whole number of samples at most of these rates.
+func TestOtherRates(t *testing.T) {
+	for _, rate := range []float64{10, 13, 26, 52, 104, 417} {
+		t.Run(fmt.Sprint(rate), func(t *testing.T) {
+			t.Parallel()
+			elevator := busyEstate()
+			elevator.Rate, elevator.Noise = rate, 0.002*math.Sqrt(rate)
 			checkAll(t, elevator, elevator.RecordTrips(tripCount, 7))
 		})
 	}
