@@ -19,7 +19,9 @@
 - A rest begins about half a second after the car stops, and ends about as long before it starts. People who bounce the car don't end it. If they're bouncing it as it stops from a slow crawl, the rest begins once they've finished.
 - Acceleration under about 0.06 m/s² isn't seen as a start or a stop, unless it ends a crawl. No cruise is taken to last over ten minutes.
 - A creep under about 0.08 m/s counts as rest, unless it comes straight after braking. So a car that stops, and then moves a little to meet its floor, stays at rest.
+- A gentle start, or a creep of up to about 2 seconds before one, isn't taken for the stop from the last trip's crawl, unless that trip's braking left such a speed over.
 - If the recording ends while the car is leveling at over about 0.04 m/s, that trip is cut off. A slower crawl there counts as rest.
+- If the first or the last trip drifts by 0.2 m/s or more, the rest between it and the recording's edge may be taken for a crawl, and that trip is then cut off.
 - Gravity is the median reading over two minutes. So a clip of a few seconds that's mostly spent speeding up one way can't be read: it's refused if no rest shows, and otherwise its rests may be wrong.
 - A short clip that begins and ends in a cruise, with every trip going the same way, reads the same as one with its rests and cruises swapped. One long wait or change of direction settles that.
 - An assigned trip's speeds and heights are scaled so that it ends exactly at its floor. Its `Rise` stays as measured.

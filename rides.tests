@@ -267,6 +267,20 @@ test "a hop that's hardly faster than its crawl is still a trip" {
   expect placements(run(car.samples)) == [leg(0, 11), leg(11, 10), leg(10, 11)]
 }
 
+test "a slow start after a short stand isn't taken for the last trip's stop" {
+  var car = lift_at_lobby()
+  car.go(lift.block[11])
+  car.wait(each(4.0, 5.0, 6.0))
+  creep = each(0.03, 0.05, 0.1)
+  car.push(-creep, 0.5)
+  car.wait(each(0.5, 1.0))
+  car.push(creep - 1.0, 2.0)
+  car.wait(car.height - lift.block[9] - 1.0)
+  car.push(1.0, 2.0)
+  car.wait(8.0)
+  expect placements(run(car.samples)) == [leg(0, 11), leg(11, 9)]
+}
+
 type Event = wait(u8) | push(i8) | shake(u8) | glitch(i16)
 type Events = List<Event> where it.size <= 12
 

@@ -27,6 +27,9 @@ const braking_blocks = 12
 const crawl_blocks = 22
 const stop_blocks = 4
 
+// A car may creep for this long as it sets off.
+const start_blocks = 14
+
 // A speed has to last this long before a stop, and this long after it.
 const moving_blocks = 4
 const still_blocks = 2
@@ -52,7 +55,7 @@ pub fn after_crawl(blocks: Blocks, gap: Span, leftover: F64) -> Span? {
   if braking.abs() > max_slow_crawl or gap.start == 0 {
     slow = slow_span(blocks, gap.start)
     crawl = if leftover * braking > 0.0 { leftover } else { 0.0 }
-    stop = find_stop(blocks, slow, braking) else find_hidden_stop(blocks, slow, crawl)
+    stop = find_stop(blocks, slow, braking, crawl) else find_hidden_stop(blocks, slow, crawl)
     if stop is some(start) {
       return if start < gap.end { Span { ..gap, start } } else { none }
     }
@@ -92,19 +95,30 @@ fn slow_span(blocks: Blocks, start: Size) -> Span {
 
 // A stop is a step that carries the braking on. If there's a step the other way too, the car only
 // moved a little after it had stopped.
-fn find_stop(blocks: Blocks, slow: Span, braking: F64) -> Size? {
+fn find_stop(blocks: Blocks, slow: Span, braking: F64, crawl: F64) -> Size? {
   claim if result is some(stop) { stop > slow.start }
 
   // A short crawl's stop begins inside the push's margin. Any earlier, it would be the braking.
   first = max(slow.start + stop_blocks / 2, stop_blocks + 1)
   var steps = List<Step>()
   for at in first..=slow.end - still_blocks {
+    invariant every step in steps { step.at > slow.start }
+
     if step_before(blocks, at) is some(step) { steps.push(step) }
   }
 
-  stop = try steps.last_where(step => step.at <= slow.start + crawl_blocks + stop_blocks)
+  // A step that may begin the next trip is believed only if the braking left that speed over.
+  timely = steps.filter(step => step.at <= slow.start + crawl_blocks + stop_blocks)
+  stop = try (timely.last_where(step => not may_be_start(blocks, slow, step))
+    else timely.last_where(step => crawl / step.lost >= 0.5))
   is_stop = stop.lost * braking >= 0.0 and steps.all(step => step.lost * stop.lost > 0.0)
   if is_stop { stop.at } else { none }
+}
+
+// Says that the car soon speeds up the way that `step` went, as it would if it had set off gently.
+fn may_be_start(blocks: Blocks, slow: Span, step: Step) -> Bool {
+  gained = blocks.speeds[slow.end] - blocks.speeds[slow.start]
+  slow.end - step.at < start_blocks and gained.abs() > max_slow_crawl and gained * step.lost < 0.0
 }
 
 // A stop that's abrupt, or that people shake, looks just like a bad reading. It's believed if the
@@ -129,6 +143,8 @@ fn find_hidden_stop(blocks: Blocks, slow: Span, crawl: F64) -> Size? {
 // A bouncing car keeps passing through the speed that it had. So this compares the nearest edges of
 // the speeds on each side, where their means would be fooled.
 fn step_before(blocks: Blocks, at: Size) -> Step? {
+  claim if result is some(step) { step.at == at }
+
   start = at - stop_blocks
   before = blocks.range(max(start - moving_blocks, 0), start)
   after = blocks.range(at, at + still_blocks)

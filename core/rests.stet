@@ -4,6 +4,7 @@
 // the one that leaves the least speed unexplained. Choosing over the whole recording lets it begin
 // in the middle of a trip, and lets one bad reading spoil only the trip that it's in.
 
+import ./leveling
 import ./sensor { Sensor, Span, are_in_order }
 import ./steady { Outline, Stretch }
 
@@ -14,6 +15,10 @@ const rest_reward = 0.15
 // One bad reading costs no more than this, however large it is. Otherwise it would pay to spread it
 // over several trips, by calling their cruises rests.
 const max_unexplained = 3.0 * rest_reward
+
+// A car doesn't crawl in the middle of a trip. Without this cost, if two trips in a row drifted
+// opposite ways, it would pay to call the rest between them a slow cruise.
+const lull_cost = 2.0 * rest_reward
 
 // A recording may well begin or end while the car is moving, so that costs less. Doing both has to
 // be cheaper than one bad reading.
@@ -89,7 +94,19 @@ fn trip_cost(sensor: Sensor, rest: Stretch, cruises: [Stretch], end_speed: F64) 
   change = end_speed - rest.speed
   eased = cruises.last()?.eased else 0.0
   unexplained = min(change.abs(), (change + eased).abs())
-  min(unexplained, max_unexplained) + meters * cost_per_meter
+  lull = if has_lull(rest, cruises) { lull_cost } else { 0.0 }
+  min(unexplained + lull, max_unexplained) + meters * cost_per_meter
+}
+
+// Says that the car would be no faster than a crawl for a while, between two real cruises.
+fn has_lull(rest: Stretch, cruises: [Stretch]) -> Bool {
+  first = cruises.find_where(cruise => not is_slow(rest, cruise)) else return false
+  last = cruises.find_last_where(cruise => not is_slow(rest, cruise)) else return false
+  cruises[first..last].any(cruise => is_slow(rest, cruise))
+}
+
+fn is_slow(rest: Stretch, cruise: Stretch) -> Bool {
+  (cruise.speed - rest.speed).abs() <= leveling.max_crawl
 }
 
 // The cost of the piece of a trip between `rest` and one edge of the recording.

@@ -68,6 +68,29 @@ test "a bad reading in one trip doesn't upset the rests around it" {
   expect checked_rests(car).size == 5
 }
 
+test "a rest between two trips that drift opposite ways isn't a slow cruise" {
+  var car = Lift()
+  car.wait(8.0)
+  car.visit([3])
+  drift = each(0.12, -0.12, 0.2)
+  for (floor, error) in [(7, drift), (each(0, 11), -drift)] {
+    start = car.samples.size
+    car.visit([floor])
+    car.samples[start + lift.ticks(1.5)].z += F32(error * lift.rate)
+  }
+
+  car.visit([3])
+  expect checked_rests(car).size == 5
+}
+
+test "a car may turn back without a rest, and its cruises still aren't rests" {
+  var car = Lift { ..Lift(), top_speed: each(0.4, 1.5) }
+  car.wait(8.0)
+  for height in [20.0, 5.0, 20.0, 0.0] { car.go(height) }
+  car.wait(8.0)
+  expect checked_rests(car).size == 2
+}
+
 test "a car that's parked for longer than any trip has one long rest" {
   var car = Lift()
   car.visit([5])

@@ -143,6 +143,16 @@ test "a short stand survives the sharp stop from a fast crawl" {
   expect_route(car.ride(route).report, route)
 }
 
+test "a short stand survives a gentle start the other way" {
+  var car = Car { stand_seconds: each(4.0, 5.0, 6.0), crawl_speed: each(0.0, 0.05, 0.3) }
+  car.go(floor_height(12))
+  car.push(-0.28, 3.5)
+  car.push(0.0, 8.0)
+  car.push(0.28, 0.5)
+  car.push(0.0, 10.0)
+  expect_route(car.analyze().report, [0, 12, 11])
+}
+
 // Samples are judged 25 at a time, so this tries each way that a stop can fall among them.
 test "a stand of four seconds is a rest, whatever the crawl and whenever it ends" {
   crawl_speed = each(0.0, 0.03, 0.07, 0.1, 0.2, 0.3)

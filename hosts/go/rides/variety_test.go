@@ -51,8 +51,14 @@ func TestShapesOfStartAndStop(t *testing.T) {
 
 func TestOtherMotions(t *testing.T) {
 	for name, change := range map[string]func(*simulate.Elevator){
-		"rolls back":   func(e *simulate.Elevator) { e.Rollback = 0.05 },
-		"slow start":   func(e *simulate.Elevator) { e.Creep = simulate.Leveling{Speed: 0.2, Seconds: 3} },
+		"rolls back":    func(e *simulate.Elevator) { e.Rollback = 0.05 },
+		"slow start":    func(e *simulate.Elevator) { e.Creep = simulate.Leveling{Speed: 0.2, Seconds: 3} },
+		"creeps off":    func(e *simulate.Elevator) { e.Creep = simulate.Leveling{Speed: 0.1, Seconds: 1} },
+		"barely creeps": func(e *simulate.Elevator) { e.Creep = simulate.Leveling{Speed: 0.03, Seconds: 0.5} },
+		"gentle hops": func(e *simulate.Elevator) {
+			e.Start = simulate.Ramp{Shape: simulate.Even, Acceleration: 0.3}
+			e.Stop, e.Leveling = e.Start, simulate.Leveling{Speed: 0.3, Seconds: 3}
+		},
 		"uneven speed": func(e *simulate.Elevator) { e.Droop = 0.2 },
 		"springy":      func(e *simulate.Elevator) { e.Spring = 0.05 },
 		"springy and leveling": func(e *simulate.Elevator) {
