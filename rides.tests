@@ -315,6 +315,58 @@ test "whatever the car does, each sample is in one rest or trip, and gets finite
   }
 }
 
+type Extreme = least | usual | most
+type Glitches = List<(u16, F32)> where it.size <= 3
+
+fn Extreme.of(self, least: F64, usual: F64, most: F64) -> F64 {
+  match self {
+    :least => least
+    :usual => usual
+    :most => most
+  }
+}
+
+test "no readings, rate or options that are accepted give a panic, or answers that aren't finite" (
+  glitches: Glitches,
+  extremes: [Extreme; 8],
+  size: u16,
+) {
+  var car = shuddering_lift()
+  car.visit([8, 0])
+  car.samples.truncate(Int(size) + 2)
+
+  // Each glitch is taken back by the next sample, so the mean reading is still gravity's.
+  for (at, glitch) in glitches {
+    if not glitch.is_finite() { continue }
+    first = Int(at) % (car.samples.size - 1)
+    car.samples[first].z += glitch
+    car.samples[first + 1].z -= glitch
+  }
+
+  endless = F64.infinity()
+  options = Options {
+    min_rest_seconds: extremes[0].of(1.0, 2.0, endless),
+    tolerance_meters: extremes[1].of(0.0, 0.3, endless),
+    tolerance_share: extremes[2].of(0.0, 0.02, 0.999),
+    max_drift: extremes[3].of(0.0, 0.2, endless),
+    min_jolt: extremes[4].of(1e-300, 0.3, endless),
+    min_trips: 1,
+    min_share: extremes[5].of(0.0, 0.2, 1.0),
+    spot_radius: extremes[6].of(0.1, 0.5, endless),
+  }
+
+  rate = extremes[7].of(10.0, lift.rate, 100_000.0)
+  var speeds = List.filled(car.samples.size, F64.nan()), heights = copy speeds
+  report = analyze(car.samples, rate, lift.block, options, edit speeds, edit heights) catch _ {
+    return
+  }
+
+  expect speeds.all(speed => speed.is_finite()) and heights.all(height => height.is_finite())
+  for spot in report.rough_spots {
+    expect spot.trips.size <= spot.passes and options.min_jolt <= spot.strength < endless
+  }
+}
+
 test "a few seconds that are mostly spent speeding up don't show what rest looks like" {
   var car = lift_at_lobby()
   for change in [-0.37, -0.78, -0.23, -0.72, -0.55, -0.24] { car.push(change, 2.0) }

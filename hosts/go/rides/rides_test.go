@@ -78,6 +78,27 @@ func TestUnassignedTrip(t *testing.T) {
 	}
 }
 
+func TestOtherReasonsForNoFloors(t *testing.T) {
+	// This stands for longer at the end, or its drift would pass for a crawl that's cut off.
+	drifting := append(oneTrip(), oneTrip()[:500]...)
+	drifting[550].Z += 10 // This leaves 0.1 m/s over.
+	options := rides.DefaultOptions()
+	options.MaxDrift = 0.05
+	for want, samples := range map[rides.Placement][]rides.Sample{
+		rides.CutOff:       oneTrip()[:900],
+		rides.TooMuchDrift: drifting,
+		rides.Contradicted: append(oneTrip(), oneTrip()...), // It goes up the whole shaft twice.
+	} {
+		report, err := rides.Analyze(samples, 100, []float64{0, 6}, options, dirty(len(samples)), dirty(len(samples)))
+		if err != nil {
+			t.Fatal(err)
+		}
+		if trip := report.Trips[0]; trip.Placement != want || trip.From != -1 || trip.To != -1 {
+			t.Errorf("wanted %s, got %+v", want, trip)
+		}
+	}
+}
+
 func TestRefusals(t *testing.T) {
 	type call struct {
 		samples         []rides.Sample
@@ -95,6 +116,14 @@ func TestRefusals(t *testing.T) {
 		"two floors":               func(c *call) { c.floors = nil },
 		"floor at index 1":         func(c *call) { c.floors[1] = -1 },
 		"min_trips >= 1":           func(c *call) { c.options.MinTrips = 0 },
+		"tolerance_meters >= 0":    func(c *call) { c.options.ToleranceMeters = -1 },
+		"tolerance_share < 1":      func(c *call) { c.options.ToleranceShare = 1 },
+		"max_drift >= 0":           func(c *call) { c.options.MaxDrift = math.NaN() },
+		"min_jolt > 0":             func(c *call) { c.options.MinJolt = 0 },
+		"min_share <= 1":           func(c *call) { c.options.MinShare = 2 },
+		"spot_radius >= 0.1":       func(c *call) { c.options.SpotRadius = 0 },
+		"never at rest":            func(c *call) { c.options.MinRestSeconds = 60 },
+		"must be gravity":          func(c *call) { c.samples[0].Z = 1e6 },
 		"overlap":                  func(c *call) { c.heights = c.speeds },
 	} {
 		c := call{oneTrip(), 100, []float64{0, 6}, rides.DefaultOptions(), dirty(1700), dirty(1700)}
