@@ -139,7 +139,8 @@ export fn analyze(
     }
   }
 
-  // A trip isn't assigned if the car could have made it between two other floors.
+  // A trip isn't assigned if the car could have made it between two other floors. That leaves out
+  // a run of trips that can't all be right, where there's no way that it could have made them.
   claim if succeeds {
     shaft.leaves_no_doubt(
       result.trips.map(trip => trip.placement),
@@ -265,6 +266,7 @@ export fn analyze(
   blocks = Blocks(device, samples)
   stops = rests.find(device, steady.outline(device, blocks, samples.size, options.min_rest_seconds))
   if stops.is_empty() { fail :no_rest }
+  prove every rest in stops { F64(rest.size()) / rate >= options.min_rest_seconds }
 
   var movements = List<Movement>()
   for span in steady.gaps(stops, samples.size) {
@@ -273,8 +275,25 @@ export fn analyze(
 
   placed = trips.place(movements, floors, options.tolerance())
   prove identical(trips.movements_of(placed, device, blocks, samples), movements)
+
+  // Rests and trips don't overlap, so zeroing the rests' speeds leaves the trips' alone.
+  prove every trip in placed {
+    every rest in stops { rest.end <= trip.span.start or trip.span.end <= rest.start }
+  }
+
   trips.write_heights(device, placed, floors, edit speeds, edit heights)
+  spec scaled = speeds
   motion.stand_still(stops, edit speeds)
+  prove every trip in placed {
+    trip.span.end <= speeds.size
+      and every at in trip.span.start..trip.span.end { identical(speeds[at], scaled[at]) }
+  }
+
+  prove every i in 0..placed.size {
+    if placed[i].placement is :assigned(leg) {
+      motion.climbs_from(floors[leg.from], placed[i].span, rate, speeds, heights)
+    }
+  }
 
   passes = jolts.passes(samples, placed, speeds, heights, options.min_jolt)
   rough_spots = spots.find(passes, floors[0], floors[floors.size - 1], options.criteria())
@@ -289,6 +308,7 @@ spec fn are_valid(floors: [F64]) -> Bool {
 
 fn check_floors(floors: [F64]) fails Problem {
   claim succeeds == are_valid(floors)
+  claim never (fails :no_rest)
 
   if floors.size < 2 { fail :too_few_floors }
   for at, height in floors {

@@ -97,6 +97,7 @@ pub spec fn is_usable(samples: [Sample], rate: F64) -> Bool {
 
 pub fn Sensor.new(samples: [Sample], rate: F64) -> Sensor fails BadRecording {
   claim succeeds == is_usable(samples, rate)
+  claim if succeeds { identical(result.rate, rate) }
 
   if not F64(min_rate) <= rate <= F64(max_rate) { fail :bad_rate }
   if samples.is_empty() { fail :no_samples }

@@ -62,33 +62,42 @@ spec fn Itinerary.is_joined(self, movement_count: Int) -> Bool {
 }
 
 // Says that the car could have taken a route. It runs between two points where the car's floor is
-// lost: an edge of the recording, or a movement that fits nowhere. If the sensor's `gain` is known,
-// each rise has to fit more closely too, with that taken out.
+// lost: an edge of the recording, or a movement that fits nowhere.
 spec fn Itinerary.is_possible(
   self,
   movements: [Movement],
   floors: [F64],
   tolerance: Tolerance,
-  gain: F64?,
 ) -> Bool {
   @is_joined(movements.size)
     and @start <= @end
     and (@start == 0 or fits_nowhere(movements[@start - 1], floors, tolerance))
     and (@end == movements.size or fits_nowhere(movements[@end], floors, tolerance))
-    and every at in @start..@end {
-      could_be(@legs[at], movements[at], floors, tolerance)
-        and if gain is some(known) {
-          fits(
-            @legs[at],
-            movements[at].rise / known,
-            floors,
-            tolerance.meters,
-            tolerance.share / 2.0,
-          )
-        } else {
-          true
-        }
+    and every at in @start..@end { could_be(@legs[at], movements[at], floors, tolerance) }
+}
+
+// Once the sensor's gain is known, the movements that were ambiguous are tried again. This says
+// that the route fits those too, with the gain taken out and half the tolerance's share.
+spec fn Itinerary.survives_retry(
+  self,
+  movements: [Movement],
+  floors: [F64],
+  tolerance: Tolerance,
+) -> Bool {
+  if all_legs(movements, floors, tolerance) returns legs
+      and follow(movements, legs, tolerance) returns first_try
+      and measure_gain(movements, first_try, floors) returns some(gain) {
+    every at in @start..min(@end, min(@legs.size, movements.size)) {
+      first_try[at] is not :ambiguous
+        or fits(
+          @legs[at],
+          movements[at].rise / gain,
+          floors,
+          tolerance.meters,
+          tolerance.share / 2.0,
+        )
     }
+  }
 }
 
 spec fn fits_nowhere(movement: Movement, floors: [F64], tolerance: Tolerance) -> Bool {
@@ -103,7 +112,8 @@ pub spec fn leaves_no_doubt(
   tolerance: Tolerance,
 ) -> Bool {
   every route: Itinerary {
-    if route.is_possible(movements, floors, tolerance, gain_of(movements, floors, tolerance)) {
+    if route.is_possible(movements, floors, tolerance)
+        and route.survives_retry(movements, floors, tolerance) {
       route.agrees_with(placements)
     }
   }
@@ -125,12 +135,6 @@ spec fn Itinerary.is_among(self, legs: [List<Leg>]) -> Bool {
     and (@start == 0 or legs[@start - 1].size == 0)
     and (@end == legs.size or legs[@end].size == 0)
     and every at in @start..@end { legs[at].has(@legs[at]) }
-}
-
-// The sensor's gain, as shown by the movements that can be placed without knowing it.
-spec fn gain_of(movements: [Movement], floors: [F64], tolerance: Tolerance) -> F64? {
-  legs = all_legs(movements, floors, tolerance)
-  measure_gain(movements, follow(movements, legs, tolerance), floors)
 }
 
 // Over less travel than this, noise would hide the sensor's gain.
@@ -180,7 +184,7 @@ fn match_floors(movements: [Movement], floors: [F64], tolerance: Tolerance) -> L
   }
 
   prove every route: Itinerary {
-    if route.is_possible(movements, floors, tolerance, none) { route.is_among(legs) }
+    if route.is_possible(movements, floors, tolerance) { route.is_among(legs) }
   }
 
   placements = follow(movements, legs, tolerance)
@@ -191,10 +195,29 @@ fn match_floors(movements: [Movement], floors: [F64], tolerance: Tolerance) -> L
   tighter = Tolerance { ..tolerance, share: tolerance.share / 2.0 }
   for at, placement in placements {
     invariant every route: Itinerary {
-      if route.is_possible(movements, floors, tolerance, gain) { route.is_among(legs) }
+      if route.is_possible(movements, floors, tolerance)
+          and route.survives_retry(movements, floors, tolerance) {
+        route.is_among(legs)
+      }
     }
 
     if placement is not :ambiguous { continue }
+
+    // A route that survives keeps its leg here.
+    prove every route: Itinerary {
+      if route.is_possible(movements, floors, tolerance)
+          and route.survives_retry(movements, floors, tolerance)
+          and route.start <= at < route.end {
+        fits(
+          route.legs[at],
+          movements[at].rise / gain,
+          floors,
+          tolerance.meters,
+          tolerance.share / 2.0,
+        )
+      }
+    }
+
     rise = movements[at].rise / gain
     legs[at].retain(leg => is_match(rise, floors[leg.to] - floors[leg.from], tighter))
   }
