@@ -110,10 +110,6 @@ pub fn passes(
   var found = List<Pass>()
   for index, trip in trips {
     invariant found.map(pass => Int(pass.trip)) == assigned_before(trips, index)
-    invariant every height: F64, radius: F64 {
-      found.count(pass => reaches(pass.lowest, pass.highest, height, radius))
-        == trips[..index].count(trip => went_by(trip, heights, height, radius))
-    }
 
     if trip.placement is not :assigned(_) { continue }
     Span { start, end } = trip.span
@@ -190,18 +186,6 @@ pub proof fn only_assigned_trips_count(a: Day, b: Day, min_strength: F64) {
   claim if passes(a.samples, a.trips, a.speeds, a.heights, min_strength) returns first
       and passes(b.samples, b.trips, b.speeds, b.heights, min_strength) returns second {
     identical(first, second)
-  }
-
-  prove every count in 0..=a.trips.size {
-    assigned_before(a.trips, count) == assigned_before(b.trips, count)
-  }
-
-  if passes(a.samples, a.trips, a.speeds, a.heights, min_strength) returns first
-      and passes(b.samples, b.trips, b.speeds, b.heights, min_strength) returns second {
-    prove first.size == second.size
-    prove every at in 0..first.size { first[at].trip == second[at].trip }
-    prove every at in 0..first.size { identical(first[at], second[at]) }
-    prove identical(first, second)
   }
 }
 

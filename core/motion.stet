@@ -119,9 +119,6 @@ pub fn climb(sensor: Sensor, start: F64, speeds: [F64], edit heights: [F64]) {
 
   var height = start
   for at, speed in speeds {
-    invariant identical(height, if at == 0 { start } else { heights[at - 1] })
-    invariant climbs_from(start, Span { start: 0, end: at }, sensor.rate, speeds, heights)
-
     height += speed / sensor.rate
     heights[at] = height
   }

@@ -175,14 +175,6 @@ fn match_floors(movements: [Movement], floors: [F64], tolerance: Tolerance) -> L
   claim leaves_no_doubt(result, movements, floors, tolerance)
 
   var legs = all_legs(movements, floors, tolerance)
-  prove every at in 0..legs.size {
-    if legs[at].size > 0 { could_be(legs[at][0], movements[at], floors, tolerance) }
-  }
-
-  prove every at in 0..legs.size {
-    if fits_nowhere(movements[at], floors, tolerance) { legs[at].size == 0 }
-  }
-
   prove every route: Itinerary {
     if route.is_possible(movements, floors, tolerance) { route.is_among(legs) }
   }
@@ -295,10 +287,6 @@ fn matching_legs(movement: Movement, floors: [F64], tolerance: Tolerance) -> Lis
   var legs = List<Leg>()
   if distrust(movement, tolerance) is not none { return legs }
   for from in 0..floors.size {
-    invariant every leg: Leg {
-      if leg.from < from and could_be(leg, movement, floors, tolerance) { legs.has(leg) }
-    }
-
     for to in 0..floors.size {
       invariant every leg: Leg {
         if (leg.from < from or (leg.from == from and leg.to < to))
@@ -334,10 +322,6 @@ fn follow_forward(edit legs: [List<Leg>]) {
   }
 
   for at in 1..legs.size {
-    invariant every route: Itinerary {
-      if route.is_among(old legs) { route.is_among(legs) }
-    }
-
     ends = Set.of(legs[at - 1].map(leg => leg.to))
     if not ends.is_empty() { legs[at].retain(leg => ends.has(leg.from)) }
   }

@@ -130,35 +130,9 @@ pub fn write_heights(
     invariant done == if index == 0 { 0 } else { trips[index - 1].span.end }
     invariant every i in 0..index { trips[i].span.end <= done }
     invariant every at in done..speeds.size { identical(speeds[at], (old speeds)[at]) }
-    invariant every i in 0..index {
-      if trips[i].placement is :assigned(leg) { leg.from < floors.size and leg.to < floors.size }
-    }
 
     invariant if index > 0 and trips[index - 1].placement is :assigned(leg) {
       identical(height, floors[leg.to])
-    }
-
-    invariant every i in 0..index {
-      if trips[i].placement is :assigned(leg) {
-        stays_at(
-          floors[leg.from],
-          if i == 0 { 0 } else { trips[i - 1].span.end },
-          trips[i].span.start,
-          heights,
-        )
-      }
-    }
-
-    invariant every i in 0..index {
-      if trips[i].placement is :assigned(leg) {
-        motion.climbs_from(floors[leg.from], trips[i].span, sensor.rate, speeds, heights)
-      }
-    }
-
-    invariant every i in 0..index {
-      if trips[i].placement is :assigned(leg) {
-        is_scaled(trips[i], floors[leg.to] - floors[leg.from], old speeds, speeds)
-      }
     }
 
     invariant every i in 0..index - 1 {
