@@ -243,7 +243,11 @@ export fn analyze(
         jolts.passes(samples, result.trips, speeds, heights, options.min_jolt),
         floors[0],
         floors[floors.size - 1],
-        options.criteria(),
+        Criteria {
+          radius: options.spot_radius,
+          min_trips: options.min_trips,
+          min_share: options.min_share,
+        },
       ),
     )
   }
