@@ -4,7 +4,8 @@
 - **What makes one rough spot worse than another?** The spec only says that they're ranked. The spot that jolted the most trips comes first, and the harder jolt breaks a tie. That favors the busy lower floors, so each spot also says how many trips passed it and how hard it jolts.
 - **Is a count of trips enough?** In a thousand trips, passengers bump the car three times at nearly every height. So a spot must also jolt a share of the trips that pass it. A caller can set that share to 0.
 - **What is the height during an unassigned trip?** It's carried on from the last known floor, and is only an estimate. It's never used to locate a fault.
-- **What does the real sensor look like?** No recording came with the spec. The defaults come from simulated elevators, so try them on a real day, and `MinJolt` first.
+- **What does the real sensor look like?** No recording came with the spec. The defaults come from simulated elevators, so try them on a real day, and `MinJolt` first. A sensor with steps of 0.15 m/s² and little noise breaks rule 5, and isn't refused.
+- **Does the real car creep before it sets off?** Under 0.08 m/s that counts as rest, and a second or more of it can give a trip the wrong floors. Looking for such a creep mends that, but loses more trips on a sensor whose offset wanders, so it isn't done.
 
 ## Rules that must always hold
 1. Speed is exactly zero during every detected rest.
@@ -29,6 +30,7 @@
 - After an unassigned trip the car's floor is unknown, until the later trips place themselves. The height may jump at the start of the rest where that happens.
 - Before the first assigned trip, heights are worked back from it. If no trip is assigned, they begin at the lowest floor's.
 - Once 100 m of travel is assigned, ambiguous trips are tried again, with the sensor's measured gain taken out and half the tolerance's share.
+- Sideways means across the trip's own mean reading. For speeds and heights, up is the way that the recording's median reading points.
 - Jolts are ignored while the car is slower than 0.1 m/s, since doors and brakes cause those. Those in a crawl, from 1 m to 0.03 m short of the stop, do count toward a spot's trips. But they don't set its height, and it has to meet `MinShare` without them, so doors that open in such a crawl make no spot.
 - The shaft is examined every 0.1 m, from the lowest floor to the highest. Neighboring heights that are all rough make one spot, so two faults that are less than about 1.5 m apart are reported as one.
 - The sample rate must be from 10 to 100,000 a second, and there must be at least two floors, each within 10,000 m of zero. The mean reading must be from 8 to 12 m/s², which catches the wrong units.

@@ -76,30 +76,63 @@ A crawl can't be told from drift, and counts as rest, if it's:
 
 The trip then comes out short, by the crawl's speed times about half the trip's time. It may be left unassigned, or be given the wrong floor. These limits are for noise of up to 0.02 m/s² at 100 samples a second. With 0.05, about one in fourteen crawls at 0.03 m/s is missed.
 
+## Other cars and sensors
+These were measured on simulated days. Faults were still found in the right places, except where it says otherwise.
+
+| With | What happens |
+|-|-|
+| A creep before each start, under 0.08 m/s for a second or more | It counts as rest. Up to 8% of trips lose their floors, and up to 2% get wrong ones. |
+| A creep of 0.1 m/s for 3 seconds before each start | A stand of about 6 seconds may be missed, which joins two trips. |
+| A cruise of 0.4 m/s, in 16 floors | About 5% of trips are unassigned, and a few get wrong floors. At 0.25 m/s none is assigned, so no fault is found. |
+| An offset that wanders by 0.005 m/s² in 10 seconds, or by 0.01 in 100 | Up to a fifth of trips are unassigned, and up to 1% get wrong floors. |
+| Readings in steps of 0.15 m/s², with less noise than that | About 40% of trips are lost, and **some cruises are taken for rests.** Steps of 0.04 do no harm. |
+| Spikes in the readings | A sideways one is a jolt, so they may add lesser spots where few trips go. |
+| A filter at 5 Hz | It weakens jolts, and the milder fault was missed. Lower `MinJolt`. |
+
 ## What's proved
 These hold for every call that returns.
-- Speed is exactly zero throughout every reported rest.
-- An assigned trip's two floors are as far apart as its reported rise, within the tolerance. It begins at the floor where the trip just before it ended, if that one is assigned too.
-- Every rough spot lists at least `MinTrips` trips, with none twice and none unassigned. Each of them has a sample within `SpotRadius` of the spot whose sideways acceleration, as the library computes it, is at least `MinJolt`.
+
+**Input**
+- A rate, samples, floors or arrays that are outside the limits in NOTES.md, or of the wrong size, are refused. Any others are refused only if no rest is found.
 - Input that's refused leaves both arrays as they were.
 
+**Rests and trips**
+- Rests and trips are each in order of time, and every sample is in just one of them. There's at least one rest, and none is shorter than `MinRestSeconds`.
+- Speed is exactly zero throughout every reported rest.
+
+**Floors**
+- An assigned trip isn't cut off, and its drift is at most `MaxDrift`. Its two floors are as far apart as its rise, within the tolerance, and that rise isn't within the tolerance of zero. It begins at the floor where the trip just before it ended, if that one is assigned too.
+- A trip isn't assigned if the car could have made it between two other floors. That's judged over a run of trips, from one that fits nowhere to the next, and every route that fits the whole run agrees with every assigned trip in it. Once 100 m is assigned, a route also has to fit the ambiguous trips more closely, as NOTES.md says. If no route fits, as when a trip is missing, this says nothing about that run.
+- Throughout the rests on each side of an assigned trip, the height is exactly that floor's. During the trip, the heights add up its speeds from the first floor. Those speeds are its own samples added up, and scaled by the floors' spacing over its rise.
+
+**Rough spots**
+- Every spot lists at least `MinTrips` trips, with none twice, none unassigned and no two overlapping in time. Each of them has a sample within `SpotRadius` of the spot whose sideways acceleration, as the library computes it, is at least `MinJolt`.
+- `Passes` is the number of assigned trips whose span of heights comes within `SpotRadius` of the spot. The listed trips are at least `MinShare` of that, and the share is also met without those that were jolted only in a crawl.
+- Spots are ranked by their trips, and then by their strength.
+- If the jolts that were found meet those rules at a height that's examined, it's inside some spot's range.
+- Spots depend only on the floors, the options, and the assigned trips' own samples, speeds and heights. While those stay the same, nothing in a rest or an unassigned trip can change a spot's height, range, trips, passes or strength. An unassigned trip can still bear on which other trips are assigned, and its samples go into judging gravity and which way is up.
+
 ## What's only tested
-The proofs would allow a library that found nothing. So these are tested, against simulated elevators whose true motion is known. Nothing has been tried on a real one.
-- Valid input is accepted, rests are found, and cruises aren't taken for them.
-- Speeds, heights and sideways accelerations are accurate. Over the demo's day, speeds are within 0.06 m/s and heights within 0.25 m.
-- Trips get the right floors, and those that can't be placed are left unassigned.
+The proofs would allow a library that found the wrong rests, assigned no trip or noticed no jolt. So these are tested, against simulated elevators whose true motion is known. They have six shapes of start and stop, and may roll back, creep, level, droop or bounce. Their sensors may be noisy, coarse, biased, wandering, humming, filtered, spiky or stuck. Nothing has been tried on a real one.
+- Rests are found, and cruises aren't taken for them.
+- Gravity, which way is up, the sensor's gain and sideways acceleration are measured well. The proofs take all four from the code.
+- Speeds and heights are accurate. Over the demo's day, speeds are within 0.06 m/s and heights within 0.25 m. An assigned trip's last height is its floor's, but for rounding.
+- Trips get the right floors. One that has a single place is assigned, which is checked against a list of every route. Among trips that can't all be right, one wrong rise misplaces none.
+- A hard knock in an unassigned trip neither makes, moves nor hides a spot.
 - Leveling is found, within the limits above, and people who bounce a standing car aren't taken for it.
-- Faults are found and ranked, and `MinShare` keeps passengers' bumps from being reported.
+- Jolts are picked out, those in a crawl are told from the rest, faults are found, and `MinShare` keeps passengers' bumps from being reported. A spot's range, trips and strength are checked against a plain version, and its center against examples.
+- Extreme readings and options give finite answers.
 - The Go wrapper and the command.
 
-Indexes and arithmetic are checked at run time. If a check fails, `Analyze` returns an error, and the arrays may be partly written.
+The options' ranges, indexes and arithmetic are checked at run time. If a check fails, `Analyze` returns an error, and the arrays may be partly written.
 
 ## Where things are
 | Path | What it has |
 |-|-|
-| rides.stet | The interface, and the claims above |
+| rides.stet | The interface, and most of the claims above. The others about spots are in core/spots.stet and core/jolts.stet |
 | core/ | The steps, in order: sensor, blocks, steady (with leveling), rests, motion, shaft, trips, jolts and spots |
 | hosts/go/ | The wrapper in rides/, the command in shudder/, and a simulated elevator in simulate/ |
 | tests/leveling.tests | Cars that level, with flawless readings |
+| proofs/found/ | Saved proofs, which `stet prove` keeps up to date |
 | test/hosts.sh | Builds the library, and runs the Go tests |
 | NOTES.md | Open questions, and the finer rules |
