@@ -108,6 +108,15 @@ func TestMildFlawsChangeNothing(t *testing.T) {
 	}
 }
 
+func TestBiasMakesNoSpotsWhereTheCarSpeedsUp(t *testing.T) {
+	elevator := busyEstate()
+	ramp := simulate.Ramp{Shape: simulate.Fading, Acceleration: 1.2}
+	elevator.Start, elevator.Stop, elevator.TopSpeed = ramp, ramp, 2.4
+	truth := elevator.RecordTrips(tripCount, 7)
+	truth.Spoil(simulate.Biased(1), elevator.Rate, 1)
+	checkAll(t, elevator, truth)
+}
+
 // These lose some trips, and can put a few at the wrong floors, but the faults are still found.
 func TestBadFlawsDontMoveFaults(t *testing.T) {
 	for name, flaw := range map[string]simulate.Flaw{
