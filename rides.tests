@@ -114,6 +114,33 @@ test "a bent rail is located, on the way up and on the way down" {
   expect run(car.samples, Options { min_jolt: 1.0 }).report.rough_spots.is_empty()
 }
 
+// These are in tenths of a m/s², and tenths of a m/s.
+type Offset = Int where -8 <= it <= 8
+type TopSpeed = Int where 6 <= it <= 30
+
+test "however the sensor is mounted or offset, and the car is driven, only the rail jolts it" (
+  offsets: [Offset; 3],
+  tilt: u8,
+  top_speed: TopSpeed,
+  seed: u8,
+) {
+  var car = Lift {
+    ..Lift(seed: seed),
+    faults: shuddering_lift().faults,
+    tilt: F64(tilt) / 40.0,
+    top_speed: F64(top_speed) / 10.0,
+  }
+
+  car.wait(8.0)
+  car.visit([11, 10, 0])
+  [x, y, z] = offsets.map(offset => F32(F64(offset) / 10.0)) else panic("there are three")
+  samples = car.samples.map(it => Sample { x: it.x + x, y: it.y + y, z: it.z + z })
+  spots = run(samples, Options { min_jolt: 0.08, min_trips: 1 }).report.rough_spots
+  expect spots.size == 1
+  expect spots[0].height.is_near(19.0, 0.2) and spots[0].strength.is_near(0.8, 0.05)
+  expect spots[0].trips == [0, 2]
+}
+
 test "a trip that matches no spacing doesn't make up the count, though it felt the fault" {
   var car = shuddering_lift()
   car.visit([11, 0])
