@@ -30,7 +30,7 @@
 - After an unassigned trip the car's floor is unknown, until the later trips place themselves. The height may jump at the start of the rest where that happens.
 - Before the first assigned trip, heights are worked back from it. If no trip is assigned, they begin at the lowest floor's.
 - Once 100 m of travel is assigned, ambiguous trips are tried again, with the sensor's measured gain taken out and half the tolerance's share.
-- Sideways means across the trip's own mean reading. For speeds and heights, up is the way that the recording's median reading points.
+- Sideways means across the line along which the trip's own readings change as it starts and stops, measured from their mean. So a sensor's offset makes no jolts. For speeds and heights, up is the way that the recording's median reading points.
 - Jolts are ignored while the car is slower than 0.1 m/s, since doors and brakes cause those. Those in a crawl, from 1 m to 0.03 m short of the stop, do count toward a spot's trips. But they don't set its height, and it has to meet `MinShare` without them, so doors that open in such a crawl make no spot.
 - The shaft is examined every 0.1 m, from the lowest floor to the highest. Neighboring heights that are all rough make one spot, so two faults that are less than about 1.5 m apart are reported as one.
 - The sample rate must be from 10 to 100,000 a second, and there must be at least two floors, each within 10,000 m of zero. The mean reading must be from 8 to 12 m/s², which catches the wrong units.

@@ -1,6 +1,6 @@
 // Finds the sideways jolts in each assigned trip. Nothing else goes into locating a fault.
 
-import ./sensor { Sample, Span, mean, sideways }
+import ./sensor { Sample, Span, Track }
 import ./trips { Trip }
 
 // A car that's slower than this is at a landing, where doors and brakes jolt it on every trip.
@@ -37,7 +37,7 @@ pub spec fn went_by(trip: Trip, heights: [F64], height: F64, radius: F64) -> Boo
 // The sideways acceleration of the sample `at`, in the trip that takes up `span`.
 pub spec fn strength_at(samples: [Sample], span: Span, at: Int) -> F64 {
   if span.end <= samples.size and 0 <= at < samples.size {
-    sideways(samples[at], mean(samples[span.start..span.end]).unit())
+    Track(samples[span.start..span.end]).sideways(samples[at])
   } else {
     0.0
   }
@@ -141,16 +141,15 @@ fn find(samples: [Sample], speeds: [F64], heights: [F64], min_strength: F64) -> 
   require speeds.size == samples.size, heights.size == samples.size
   claim every jolt in result {
     any at in 0..samples.size {
-      identical(heights[at], jolt.height)
-        and sideways(samples[at], mean(samples).unit()) >= min_strength
+      identical(heights[at], jolt.height) and Track(samples).sideways(samples[at]) >= min_strength
     }
   }
 
-  // Each trip has its own up, since a load tilts the car.
-  up = mean(samples).unit()
+  // Each trip has its own track, since a load tilts the car.
+  track = Track(samples)
   var jolts = List<Jolt>(), began_at = 0.0
   for at, sample in samples {
-    strength = sideways(sample, up)
+    strength = track.sideways(sample)
     if not (strength >= min_strength) { continue }
 
     is_crawling = speeds[at].abs() < min_speed

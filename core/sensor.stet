@@ -40,6 +40,9 @@ const max_gravity = 12.0
 // This many samples show which way is up, to well within a thousandth of a radian.
 const max_picks = 4000
 
+// Cut into this many pieces, a trip still shows its start and its stop, but its hum averages out.
+const track_pieces = 32
+
 BadRecording is Shown {
   fn text(self) -> Text {
     match self {
@@ -51,7 +54,7 @@ BadRecording is Shown {
   }
 }
 
-pub data Vector { x: F64, y: F64, z: F64 }
+data Vector { x: F64, y: F64, z: F64 }
 
 fn Sample.vector(self) -> Vector { Vector { x: @x, y: @y, z: @z } }
 fn Sample.is_finite(self) -> Bool { @x.is_finite() and @y.is_finite() and @z.is_finite() }
@@ -60,15 +63,17 @@ fn Vector.plus(self, other: Vector) -> Vector {
   Vector { x: @x + other.x, y: @y + other.y, z: @z + other.z }
 }
 
+fn Vector.minus(self, other: Vector) -> Vector { @plus(other.times(-1.0)) }
+
 fn Vector.times(self, factor: F64) -> Vector {
   Vector { x: @x * factor, y: @y * factor, z: @z * factor }
 }
 
 fn Vector.dot(self, other: Vector) -> F64 { @x * other.x + @y * other.y + @z * other.z }
 fn Vector.length(self) -> F64 { @dot(self).sqrt() }
-pub fn Vector.unit(self) -> Vector { @times(1.0 / @length()) }
+fn Vector.unit(self) -> Vector { @times(1.0 / @length()) }
 
-pub fn mean(samples: [Sample]) -> Vector {
+fn mean(samples: [Sample]) -> Vector {
   var total = Vector { x: 0.0, y: 0.0, z: 0.0 }
   for sample in samples { total = total.plus(sample.vector()) }
   total.times(1.0 / F64(samples.size))
@@ -137,8 +142,28 @@ pub fn Sensor.vertical(self, sample: Sample) -> F64 { sample.vector().dot(@up) }
 
 pub fn Sensor.mean_vertical(self, samples: [Sample]) -> F64 { mean(samples).dot(@up) }
 
-// Returns the part of a sample that's across the shaft, given the unit vector that points `up` it.
-pub fn sideways(sample: Sample, up: Vector) -> F64 {
-  reading = sample.vector()
-  reading.plus(up.times(-reading.dot(up))).length()
+// What the sensor reads in one trip, if the rail is smooth: `steady` at a steady speed, plus some
+// multiple of the unit vector `along`. The sensor's offset is in the first but not in the second,
+// so they may point different ways.
+pub type Track { steady: Vector, along: Vector }
+
+// The samples have to run from one rest to another.
+pub fn Track.new(samples: [Sample]) -> Track {
+  steady = mean(samples)
+  roughly_up = steady.unit()
+
+  // This is the line that best fits the pieces' readings, as the car speeds up and slows down.
+  var along = Vector { x: 0.0, y: 0.0, z: 0.0 }
+  for piece in samples.chunks(samples.size.ceil_div(track_pieces)) {
+    push = mean(piece).minus(steady)
+    along = along.plus(push.times(push.dot(roughly_up) * F64(piece.size)))
+  }
+
+  Track { steady, along: along.unit() }
+}
+
+// Returns the part of a sample that's across the shaft.
+pub fn Track.sideways(self, sample: Sample) -> F64 {
+  push = sample.vector().minus(@steady)
+  push.minus(@along.times(push.dot(@along))).length()
 }

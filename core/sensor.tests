@@ -12,7 +12,7 @@ test "finds which way is up, however the sensor is mounted" {
   fastest = car.samples[lift.ticks(6.5)]
   expect sensor.vertical(car.samples[0]).is_near(9.78, 0.001)
   expect sensor.vertical(fastest).is_near(9.78 + 2.0 / 3.0, 0.001)
-  expect sideways(fastest, mean(car.samples).unit()) < 0.001
+  expect Track(car.samples).sideways(fastest) < 0.001
 }
 
 test "bad readings don't change which way is up" {
@@ -27,7 +27,8 @@ test "if most readings are blank, the rest show which way is up" {
 }
 
 test "sideways acceleration is measured in any direction across the shaft" {
-  expect sideways(Sample { x: 0.3, y: -0.4, z: 11.0 }, mean([still]).unit()).is_near(0.5, 1e-6)
+  track = Track([Sample { ..still, z: 10.8 }, Sample { ..still, z: 8.8 }])
+  expect track.sideways(Sample { x: 0.3, y: -0.4, z: 11.0 }).is_near(0.5, 1e-6)
 }
 
 test "refuses a rate that's out of range" {
