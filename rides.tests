@@ -56,6 +56,15 @@ test "speed is exactly zero in a rest, even while people bounce the car" {
   }
 }
 
+test "a long cruise isn't a rest, though the stops around it are too short to count" {
+  var car = lift_at_lobby()
+  car.wait(8.0)
+  car.visit([11, 0, 11, 0, 11, 0, 11, 0, 11, 0])
+  car.wait(8.0)
+  rests = run(car.samples, Options { min_rest_seconds: 10.0 }).report.rests
+  expect rests.map(rest => car.speeds[rest.start].round_to(1)) == [0.0, 0.0]
+}
+
 test "a trip that the recording cuts off gets its speed from the one rest that it has" {
   var car = Lift()
   car.visit([6, 9])
