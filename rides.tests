@@ -239,6 +239,37 @@ test "on any route, the report agrees with what the car really did" (route: Rout
   expect spots.all(spot => spot.trips == crossings and spot.height.is_near(19.0, 0.15))
 }
 
+type Seconds = Int where 1 <= it <= 30
+type Stands = List<(Floor, Seconds)> where it.size <= 8
+
+test "whatever the shortest rest may be, the rests are the car's stands that last that long" (
+  stands: Stands,
+  shortest: Seconds,
+  top_speed: TopSpeed,
+) {
+  var car = Lift { ..Lift(), top_speed: F64(top_speed) / 10.0 }
+  car.wait(40.0)
+  var real = [Span { start: 0, end: car.samples.size }].list()
+  for (floor, seconds) in stands {
+    if car.height.is_near(lift.block[floor], 0.1) { continue }
+    car.go(lift.block[floor])
+    start = car.samples.size
+    car.wait(4.0 + F64(seconds))
+    real.push(Span { start, end: car.samples.size })
+  }
+
+  rests = run(car.samples, Options { min_rest_seconds: F64(shortest) }).report.rests
+  for rest in rests {
+    expect car.speeds[rest.start..rest.end].all(speed => speed.abs() < 0.02)
+  }
+
+  // A rest begins a little after the car stops, and ends a little before it starts.
+  for stand in real.filter(stand => stand.size() >= lift.ticks(F64(shortest) + 2.0)) {
+    middle = (stand.start + stand.end) / 2
+    expect rests.any(rest => rest.start <= middle < rest.end)
+  }
+}
+
 // These are in hundredths of a m/s, and tenths of a second.
 type CrawlSpeed = Int where 3 <= it <= 30
 type CrawlTime = Int where 0 <= it <= 50
