@@ -18,6 +18,7 @@
 
 ## Other rules
 - A rest begins about half a second after the car stops, and ends about as long before it starts. People who bounce the car don't end it. If they're bouncing it as it stops from a slow crawl, the rest begins once they've finished.
+- Raising `MinRestSeconds` above 2 only drops the shorter rests. The trips on each side of one become a single trip, which matches no spacing if it ends where it began.
 - Acceleration under about 0.06 m/s² isn't seen as a start or a stop, unless it ends a crawl. No cruise is taken to last over ten minutes.
 - A creep under about 0.08 m/s counts as rest, unless it comes straight after braking. So a car that stops, and then moves a little to meet its floor, stays at rest.
 - A gentle start, or a creep of up to about 2 seconds before one, isn't taken for the stop from the last trip's crawl, unless that trip's braking left such a speed over.

@@ -268,7 +268,7 @@ export fn analyze(
   check_floors(floors)
   device = Sensor(samples, rate) catch reason { fail :bad_recording(reason) }
   blocks = Blocks(device, samples)
-  stops = rests.find(device, steady.outline(device, blocks, samples.size, options.min_rest_seconds))
+  stops = rests.find(device, blocks, samples.size, options.min_rest_seconds)
   if stops.is_empty() { fail :no_rest }
   prove every rest in stops { F64(rest.size()) / rate >= options.min_rest_seconds }
 

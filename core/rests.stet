@@ -4,6 +4,7 @@
 // the one that leaves the least speed unexplained. Choosing over the whole recording lets it begin
 // in the middle of a trip, and lets one bad reading spoil only the trip that it's in.
 
+import ./blocks { Blocks }
 import ./leveling
 import ./sensor { Sensor, Span, are_in_order }
 import ./steady { Outline, Stretch }
@@ -33,16 +34,26 @@ const cost_per_meter = 0.0005
 // No trip takes longer than this, even at an inspector's speed.
 const max_trip_seconds = 600.0
 
+// A stand of this long helps to tell the cruises from the rests, even if it's too short to report.
+const telling_seconds = 2.0
+
 // The cheapest way to explain the recording up to a stretch, if that stretch is a rest.
 data Choice { cost: F64, previous_rest: Size? }
 
-// Returns the rests in order. There's at least one, unless no stretch is steady.
-pub fn find(sensor: Sensor, outline: Outline) -> List<Span> {
+// Returns the rests that last at least `min_seconds`, in order.
+pub fn find(sensor: Sensor, blocks: Blocks, sample_count: Size, min_seconds: F64) -> List<Span> {
+  proved require min_seconds >= 1.0
+  claim are_in_order(result, sample_count)
+  claim every rest in result { sensor.seconds(rest.size()) >= min_seconds }
+
+  outline = steady.outline(sensor, blocks, sample_count, min(min_seconds, telling_seconds))
+  choose(sensor, outline).filter(rest => sensor.seconds(rest.size()) >= min_seconds)
+}
+
+// Returns the stretches that are rests, in order. There's at least one, if there's any stretch.
+fn choose(sensor: Sensor, outline: Outline) -> List<Span> {
   proved require are_in_order(outline.stretches.map(stretch => stretch.span), outline.sample_count)
   claim are_in_order(result, outline.sample_count)
-  claim every rest in result {
-    any stretch in outline.stretches { stretch.span == rest }
-  }
 
   stretches = outline.stretches
   var choices = List<Choice>()

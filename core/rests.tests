@@ -1,13 +1,11 @@
-import ./blocks { Blocks }
 import ./lift { Leveling, Lift }
-import ./steady
 
 // Returns the rests that are found in part of a recording, having checked that the car is still in
 // each of them.
 fn checked_rests(car: Lift, start: Size = 0, dropped_at_end: Size = 0) -> List<Span> {
   samples = car.samples[start..car.samples.size - dropped_at_end]
   sensor = Sensor(samples, lift.rate)
-  rests = find(sensor, steady.outline(sensor, Blocks(sensor, samples), samples.size, 2.0))
+  rests = find(sensor, Blocks(sensor, samples), samples.size, 2.0)
   for rest in rests {
     expect car.speeds[start..][rest.start..rest.end].all(speed => speed.abs() < 0.02)
   }

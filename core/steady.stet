@@ -27,7 +27,6 @@ pub fn outline(sensor: Sensor, blocks: Blocks, sample_count: Size, min_seconds: 
   proved require min_seconds >= 1.0
   claim result.sample_count == sample_count
   claim are_in_order(result.stretches.map(stretch => stretch.span), sample_count)
-  claim every stretch in result.stretches { sensor.seconds(stretch.span.size()) >= min_seconds }
 
   pushes = unsteady_runs(blocks).filter(run => is_push(sensor, blocks, run))
 
