@@ -147,6 +147,14 @@ func TestBadFlawsDontMoveFaults(t *testing.T) {
 	}
 }
 
+func TestSpikesInLongRestsDontHideFaults(t *testing.T) {
+	elevator := simulate.Estate()
+	elevator.MeanIdle = 100
+	truth := elevator.Record(24, 1)
+	truth.Spoil(simulate.Spiky(5, 60), elevator.Rate, 1)
+	checkSpots(t, elevator.Faults, analyze(t, elevator, truth.Samples))
+}
+
 // A quarter of a second isn't a whole number of samples at most of these rates.
 func TestOtherRates(t *testing.T) {
 	for _, rate := range []float64{10, 13, 26, 52, 104, 417} {
