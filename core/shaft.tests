@@ -61,6 +61,20 @@ test "no trip is assigned once ten, and over a fifth, don't fit" {
   expect placed(round_trip.repeat(20) + List.filled(11, 1.5))[0] == :poor_fit
 }
 
+type Centimeters = Int where -30 <= it <= 30
+type Count = Int where 0 <= it <= 30
+
+test "movements that go nowhere don't change whether the other trips are trusted" (
+  round_trips: Count,
+  misfits: Count,
+  nowhere: Count,
+  wobble: Centimeters,
+) {
+  round_trip: List<F64> = [12.0, -12.0]
+  rises = round_trip.repeat(round_trips) + List.filled(misfits, 1.5)
+  expect placed(rises + List.filled(nowhere, F64(wobble) / 100.0))[..rises.size] == placed(rises)
+}
+
 expect placed([]) == []
 
 type Floor = Int where 0 <= it <= 4
