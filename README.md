@@ -64,7 +64,7 @@ Each trip is `Assigned`, or says why it isn't. Heights are only estimates outsid
 | `Contradicted` | It's among trips that can't all be right, as when one is missing. |
 | `TooMuchDrift` | Its readings don't bring the car back to a stop. |
 | `CutOff` | The recording begins or ends during it. |
-| `PoorFit` | At least ten trips, and over a fifth of those measured well, are `NoSpacing` or `Contradicted`, so none is trusted. Check the floor heights, and then `ToleranceShare`. |
+| `PoorFit` | At least ten trips, and over a fifth of those measured well, are `NoSpacing` or `Contradicted`, so none is trusted. Trips that go nowhere aren't counted. Check the floor heights, and then `ToleranceShare`. |
 
 ## Cars that level
 Many cars slow to a crawl, level with the landing, and then stop. The crawl is part of the trip: it counts in the rise, it shows in the speeds and heights, and the rest begins after it. A car that levels at **0.03 to 0.3 m/s, for up to 5 seconds,** gets the same floors and rough spots as one that brakes straight to a stop.

@@ -155,14 +155,27 @@ pub fn place(movements: [Movement], floors: [F64], tolerance: Tolerance) -> List
   claim leaves_no_doubt(result, movements, floors, tolerance)
 
   placements = match_floors(movements, floors, tolerance)
-  misfits = placements.count(placement => placement is :no_spacing | :contradicted)
-  measured = placements.count(placement => placement is not :cut_off | :too_much_drift)
-  if misfits < many_misfits or misfits * 5 <= measured { return placements }
+  if not is_poor_fit(movements, placements, tolerance) { return placements }
   placements.map(placement => if placement is :assigned(_) {
     Placement.poor_fit
   } else {
     placement
   })
+}
+
+fn is_poor_fit(movements: [Movement], placements: [Placement], tolerance: Tolerance) -> Bool {
+  var measured = 0, misfits = 0
+  for at, placement in placements {
+    // A knock in a standing car goes nowhere, and so says nothing about the floors.
+    if placement is :cut_off | :too_much_drift or tolerance.could_be_zero(movements[at].rise) {
+      continue
+    }
+
+    measured += 1
+    if placement is :no_spacing | :contradicted { misfits += 1 }
+  }
+
+  misfits >= many_misfits and misfits * 5 > measured
 }
 
 fn match_floors(movements: [Movement], floors: [F64], tolerance: Tolerance) -> List<Placement> {
@@ -306,9 +319,11 @@ fn matching_legs(movement: Movement, floors: [F64], tolerance: Tolerance) -> Lis
 
 // A rise that could be no movement at all matches nothing.
 fn is_match(rise: F64, spacing: F64, tolerance: Tolerance) -> Bool {
-  slack = tolerance.meters + tolerance.share * rise.abs()
-  rise.abs() > slack and (spacing - rise).abs() <= slack
+  not tolerance.could_be_zero(rise) and (spacing - rise).abs() <= tolerance.slack(rise)
 }
+
+fn Tolerance.slack(self, rise: F64) -> F64 { @meters + @share * rise.abs() }
+fn Tolerance.could_be_zero(self, rise: F64) -> Bool { rise.abs() <= @slack(rise) }
 
 // Keeps the legs that begin where the trip before could have ended. After a trip with no legs, the
 // car could be anywhere.
