@@ -160,6 +160,22 @@ func TestBadReadings(t *testing.T) {
 	checkSpots(t, elevator.Faults, found)
 }
 
+// The floors are evenly spaced and the car never visits the roof, so no trip can be placed.
+func TestOneBadReadingPlacesNothing(t *testing.T) {
+	elevator := simulate.Estate()
+	floors := simulate.Floors(17, 2.8, 2.8)
+	elevator.Floors = floors[:16]
+	truth := elevator.Record(8, 3)
+	elevator.Floors = floors
+
+	// Early in a trip down the whole shaft, this adds 0.19 m/s, and so about a floor.
+	long := slices.IndexFunc(truth.Trips[100:], func(trip simulate.Trip) bool { return trip.From-trip.To == 15 })
+	truth.Samples[truth.Trips[100+long].Middle-1450].Z -= 19
+	found := analyze(t, elevator, truth.Samples)
+	checkSpots(t, nil, found)
+	checkTrips(t, truth, found, 0)
+}
+
 func TestWrongFloorsLocateNothing(t *testing.T) {
 	elevator := simulate.Estate()
 	truth := elevator.Record(8, 5)
