@@ -270,6 +270,27 @@ test "whatever the shortest rest may be, the rests are the car's stands that las
   }
 }
 
+type Percent = Int where 0 <= it <= 99
+
+test "a bad reading, anywhere in a trip, doesn't give it the wrong floors" (
+  floor: Floor,
+  when: Percent,
+  size: i8,
+  seed: u8,
+) {
+  var car = Lift { ..lift_at_lobby(), rng: random.new(seed) }
+  car.visit([11, 0])
+  start = car.samples.size
+  car.go(lift.block[max(floor, 1)])
+  car.samples[start + (car.samples.size - start) * when / 100].z += F32(size) / 10.0
+  car.wait(20.0)
+  for at, placement in placements(run(car.samples)) {
+    if placement is :assigned(_) {
+      expect placement == [leg(0, 11), leg(11, 0), leg(0, max(floor, 1))][at]
+    }
+  }
+}
+
 // These are in hundredths of a m/s, and tenths of a second.
 type CrawlSpeed = Int where 3 <= it <= 30
 type CrawlTime = Int where 0 <= it <= 50

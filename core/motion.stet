@@ -5,12 +5,17 @@ import ./sensor { Sample, Sensor, Span }
 
 pub data Movement {
   span: Span,
+  seconds: F64,
   // Meters gained, which is negative on the way down.
   rise: F64,
   // The speed that was left over at the stop, and has been removed. It's none if the recording
   // begins or ends during the movement.
   drift: F64?,
 }
+
+// Returns the meters by which the drift may have put the rise off. It's removed as if it had
+// gathered evenly, but it may all have come at the start, or all at the stop.
+pub fn Movement.leeway(self) -> F64 { (@drift else 0.0).abs() * @seconds / 2.0 }
 
 // The speed that the readings in `span` add up to, without gravity. It's none at a recording's
 // edge.
@@ -68,14 +73,15 @@ pub fn measure(
   edit speeds: [F64],
 ) -> Movement {
   require span.start < span.end <= samples.size, speeds.size == samples.size
-  claim result.span == span
+  claim result.span == span and identical(result.seconds, sensor.seconds(span.size()))
   claim is_measured(result, sensor, samples, speeds)
   claim every at in 0..speeds.size { span.has(at) or identical(speeds[at], (old speeds)[at]) }
   claim identical(result.drift, drift_of(sensor, blocks, samples, span))
 
   mean = sensor.mean_vertical(samples[span.start..span.end])
   gravity = blocks.gravity_at(span.start + span.size() / 2)
-  gained = (mean - gravity) * sensor.seconds(span.size())
+  seconds = sensor.seconds(span.size())
+  gained = (mean - gravity) * seconds
 
   // Between two rests, the true acceleration averages zero. So taking away the mean removes gravity
   // and drift together. With only one rest, all that's known is the speed at that end.
@@ -97,7 +103,7 @@ pub fn measure(
     rise += speed / sensor.rate
   }
 
-  Movement { span, rise, drift: if is_whole { gained } else { none } }
+  Movement { span, seconds, rise, drift: if is_whole { gained } else { none } }
 }
 
 pub fn stand_still(rests: [Span], edit speeds: [F64]) {

@@ -41,6 +41,34 @@ pub spec fn could_be(leg: Leg, movement: Movement, floors: [F64], tolerance: Tol
     and fits(leg, movement.rise, floors, tolerance.meters, tolerance.share)
 }
 
+// Says that `rise` is the leg's spacing, within the tolerance. Its `meters` allow for ordinary
+// drift, so the movement's `leeway` takes their place if that's more.
+spec fn is_in_reach(
+  leg: Leg,
+  rise: F64,
+  leeway: F64,
+  floors: [F64],
+  meters: F64,
+  share: F64,
+) -> Bool {
+  leg.from < floors.size
+    and leg.to < floors.size
+    and (floors[leg.to] - floors[leg.from] - rise).abs() <= max(meters, leeway) + share * rise.abs()
+}
+
+// Says that a movement fits somewhere, and that but for its drift it may have been `leg`.
+spec fn may_have_been(leg: Leg, movement: Movement, floors: [F64], tolerance: Tolerance) -> Bool {
+  not fits_nowhere(movement, floors, tolerance)
+    and is_in_reach(
+      leg,
+      movement.rise,
+      movement.leeway(),
+      floors,
+      tolerance.meters,
+      tolerance.share,
+    )
+}
+
 // Says that the car doesn't change floors while it rests between two trips.
 pub spec fn joins(before: Placement, after: Placement) -> Bool {
   if before is :assigned(first) and after is :assigned(second) {
@@ -73,7 +101,7 @@ spec fn Itinerary.is_possible(
     and @start <= @end
     and (@start == 0 or fits_nowhere(movements[@start - 1], floors, tolerance))
     and (@end == movements.size or fits_nowhere(movements[@end], floors, tolerance))
-    and every at in @start..@end { could_be(@legs[at], movements[at], floors, tolerance) }
+    and every at in @start..@end { may_have_been(@legs[at], movements[at], floors, tolerance) }
 }
 
 // Once the sensor's gain is known, the movements that were ambiguous are tried again. This says
@@ -89,9 +117,10 @@ spec fn Itinerary.survives_retry(
       and measure_gain(movements, first_try, floors) returns some(gain) {
     every at in @start..min(@end, min(@legs.size, movements.size)) {
       first_try[at] is not :ambiguous
-        or fits(
+        or is_in_reach(
           @legs[at],
           movements[at].rise / gain,
+          movements[at].leeway(),
           floors,
           tolerance.meters,
           tolerance.share / 2.0,
@@ -213,9 +242,10 @@ fn match_floors(movements: [Movement], floors: [F64], tolerance: Tolerance) -> L
       if route.is_possible(movements, floors, tolerance)
           and route.survives_retry(movements, floors, tolerance)
           and route.start <= at < route.end {
-        fits(
+        is_in_reach(
           route.legs[at],
           movements[at].rise / gain,
+          movements[at].leeway(),
           floors,
           tolerance.meters,
           tolerance.share / 2.0,

@@ -4,7 +4,7 @@ const even: List<F64> = [0.0, 3.0, 6.0, 9.0, 12.0]
 const tolerance = Tolerance { meters: 0.3, share: 0.02, max_drift: 0.2 }
 
 fn movement(rise: F64, drift: F64? = 0.0) -> Movement {
-  Movement { span: Span { start: 0, end: 1 }, rise, drift }
+  Movement { span: Span { start: 0, end: 1 }, seconds: 10.0, rise, drift }
 }
 
 fn placed(rises: [F64], floors: [F64] = even) -> List<Placement> {

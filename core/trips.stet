@@ -22,6 +22,7 @@ pub spec fn movements_of(
 ) -> [Movement] {
   trips.map(trip => Movement {
     span: trip.span,
+    seconds: sensor.seconds(trip.span.size()),
     rise: trip.rise,
     drift: motion.drift_of(sensor, blocks, samples, trip.span),
   })
