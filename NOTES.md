@@ -27,6 +27,7 @@
 - Gravity is the median reading over two minutes. So a clip of a few seconds that's mostly spent speeding up one way can't be read: it's refused if no rest shows, and otherwise its rests may be wrong.
 - A short clip that begins and ends in a cruise, with every trip going the same way, reads the same as one with its rests and cruises swapped. One long wait or change of direction settles that.
 - An assigned trip's speeds and heights are scaled so that it ends exactly at its floor. Its `Rise` stays as measured.
+- Drift may put a rise off by the leftover speed times half the trip's time. Where that's more than `ToleranceMeters`, it takes that option's place in ruling out other floors, so the trip may be `Ambiguous`. It's `Contradicted` if its neighbors leave it only floors that its rise doesn't match.
 - A movement that's within the tolerance of zero matches no spacing.
 - After an unassigned trip the car's floor is unknown, until the later trips place themselves. The height may jump at the start of the rest where that happens.
 - Before the first assigned trip, heights are worked back from it. If no trip is assigned, they begin at the lowest floor's.

@@ -113,7 +113,7 @@ spec fn Itinerary.survives_retry(
   tolerance: Tolerance,
 ) -> Bool {
   if all_legs(movements, floors, tolerance) returns legs
-      and follow(movements, legs, tolerance) returns first_try
+      and follow(movements, legs, floors, tolerance) returns first_try
       and measure_gain(movements, first_try, floors) returns some(gain) {
     every at in @start..min(@end, min(@legs.size, movements.size)) {
       first_try[at] is not :ambiguous
@@ -221,7 +221,7 @@ fn match_floors(movements: [Movement], floors: [F64], tolerance: Tolerance) -> L
     if route.is_possible(movements, floors, tolerance) { route.is_among(legs) }
   }
 
-  placements = follow(movements, legs, tolerance)
+  placements = follow(movements, legs, floors, tolerance)
 
   // In a tower, the tolerance on a long trip is more than a floor. Most of it allows for a sensor
   // that reads high or low, and the trips that were assigned show by how much this one does.
@@ -254,10 +254,11 @@ fn match_floors(movements: [Movement], floors: [F64], tolerance: Tolerance) -> L
     }
 
     rise = movements[at].rise / gain
-    legs[at].retain(leg => is_match(rise, floors[leg.to] - floors[leg.from], tighter))
+    reach = tighter.reach(rise, movements[at].leeway())
+    legs[at].retain(leg => leg.miss(rise, floors) <= reach)
   }
 
-  follow(movements, legs, tolerance)
+  follow(movements, legs, floors, tolerance)
 }
 
 // Returns the meters that the sensor reports for each real one, if enough trips were assigned.
@@ -273,12 +274,17 @@ fn measure_gain(movements: [Movement], placements: [Placement], floors: [F64]) -
 }
 
 // Chooses among each movement's `legs`, by where its neighbors begin and end.
-fn follow(movements: [Movement], legs: [List<Leg>], tolerance: Tolerance) -> List<Placement> {
+fn follow(
+  movements: [Movement],
+  legs: [List<Leg>],
+  floors: [F64],
+  tolerance: Tolerance,
+) -> List<Placement> {
   require legs.size == movements.size
   claim result.size == movements.size
   claim every at in 1..result.size { joins(result[at - 1], result[at]) }
   claim every at in 0..movements.size {
-    if result[at] is :assigned(leg) { legs[at].has(leg) }
+    if result[at] is :assigned(leg) { could_be(leg, movements[at], floors, tolerance) }
   }
 
   claim every route: Itinerary {
@@ -295,7 +301,15 @@ fn follow(movements: [Movement], legs: [List<Leg>], tolerance: Tolerance) -> Lis
   follow_forward(edit from_end)
 
   List.filled_by(movements.size, at => {
-    distrust(movements[at], tolerance) else decide(legs[at], from_start[at], from_end[at])
+    placement =
+      distrust(movements[at], tolerance) else decide(legs[at], from_start[at], from_end[at])
+
+    // Its neighbors may leave it a leg that only its drift can explain.
+    if placement is :assigned(leg) and not is_match(leg, movements[at].rise, floors, tolerance) {
+      Placement.contradicted
+    } else {
+      placement
+    }
   })
 }
 
@@ -314,33 +328,54 @@ fn all_legs(movements: [Movement], floors: [F64], tolerance: Tolerance) -> List<
   claim result.size == movements.size
   claim every at in 0..movements.size {
     every leg: Leg {
-      result[at].has(leg) == could_be(leg, movements[at], floors, tolerance)
+      result[at].has(leg) == may_have_been(leg, movements[at], floors, tolerance)
     }
   }
 
   movements.map(movement => matching_legs(movement, floors, tolerance))
 }
 
+// Returns no legs unless one matches. Otherwise they include those that the drift could explain.
 fn matching_legs(movement: Movement, floors: [F64], tolerance: Tolerance) -> List<Leg> {
-  claim every leg in result { could_be(leg, movement, floors, tolerance) }
+  claim every leg in result { may_have_been(leg, movement, floors, tolerance) }
   claim every leg: Leg {
-    if could_be(leg, movement, floors, tolerance) { result.has(leg) }
+    if may_have_been(leg, movement, floors, tolerance) { result.has(leg) }
+  }
+
+  if distrust(movement, tolerance) is not none { return [] }
+  rise = movement.rise
+  if tolerance.could_be_zero(rise) or legs_within(tolerance.slack(rise), rise, floors).is_empty() {
+    return []
+  }
+
+  legs_within(tolerance.reach(rise, movement.leeway()), rise, floors)
+}
+
+// Returns the legs whose spacing is within `meters` of `rise`.
+fn legs_within(meters: F64, rise: F64, floors: [F64]) -> List<Leg> {
+  claim every leg in result {
+    leg.from < floors.size and leg.to < floors.size and leg.miss(rise, floors) <= meters
+  }
+
+  claim every leg: Leg {
+    if leg.from < floors.size and leg.to < floors.size and leg.miss(rise, floors) <= meters {
+      result.has(leg)
+    }
   }
 
   var legs = List<Leg>()
-  if distrust(movement, tolerance) is not none { return legs }
   for from in 0..floors.size {
     for to in 0..floors.size {
       invariant every leg: Leg {
         if (leg.from < from or (leg.from == from and leg.to < to))
-            and could_be(leg, movement, floors, tolerance) {
+            and leg.to < floors.size
+            and leg.miss(rise, floors) <= meters {
           legs.has(leg)
         }
       }
 
-      if is_match(movement.rise, floors[to] - floors[from], tolerance) {
-        legs.push(Leg { from, to })
-      }
+      candidate = Leg { from, to }
+      if candidate.miss(rise, floors) <= meters { legs.push(candidate) }
     }
   }
 
@@ -348,11 +383,20 @@ fn matching_legs(movement: Movement, floors: [F64], tolerance: Tolerance) -> Lis
 }
 
 // A rise that could be no movement at all matches nothing.
-fn is_match(rise: F64, spacing: F64, tolerance: Tolerance) -> Bool {
-  not tolerance.could_be_zero(rise) and (spacing - rise).abs() <= tolerance.slack(rise)
+fn is_match(leg: Leg, rise: F64, floors: [F64], tolerance: Tolerance) -> Bool {
+  not tolerance.could_be_zero(rise) and leg.miss(rise, floors) <= tolerance.slack(rise)
 }
 
+fn Leg.miss(self, rise: F64, floors: [F64]) -> F64 { (floors[@to] - floors[@from] - rise).abs() }
+
+// Returns the meters by which a rise may miss the spacing that it matches.
 fn Tolerance.slack(self, rise: F64) -> F64 { @meters + @share * rise.abs() }
+
+// Returns the meters by which it has to miss a spacing to rule that one out.
+fn Tolerance.reach(self, rise: F64, leeway: F64) -> F64 {
+  max(@meters, leeway) + @share * rise.abs()
+}
+
 fn Tolerance.could_be_zero(self, rise: F64) -> Bool { rise.abs() <= @slack(rise) }
 
 // Keeps the legs that begin where the trip before could have ended. After a trip with no legs, the
