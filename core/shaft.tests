@@ -39,6 +39,14 @@ test "a trip that's cut off or drifts is unassigned, however well it matches" {
   expect place(movements, even, tolerance) == [:cut_off, :too_much_drift, leg(0, 4)]
 }
 
+test "a trip that its drift may have put a floor off neither places nor unsettles the others" {
+  // This really went down 9 m.
+  drifting = Movement { ..movement(-12.0, -0.2), seconds: 30.0 }
+  expect place([movement(9.0), drifting], even, tolerance) == [:ambiguous, :ambiguous]
+  expect place([movement(12.0), drifting, movement(9.0), movement(-12.0)], even, tolerance)
+    == [leg(0, 4), :contradicted, leg(1, 4), leg(4, 0)]
+}
+
 test "when a trip goes missing, all that it could have misplaced are unassigned" {
   // The car really went from floor 3 to floor 2 after the second trip.
   placements = placed([12.0, -3.0, -3.0, 9.0, -12.0, 3.0])
