@@ -4,7 +4,9 @@
 - **What makes one rough spot worse than another?** The spec only says that they're ranked. The spot that jolted the most trips comes first, and the harder jolt breaks a tie. That favors the busy lower floors, so each spot also says how many trips passed it and how hard it jolts.
 - **Is a count of trips enough?** In a thousand trips, passengers bump the car three times at nearly every height. So a spot must also jolt a share of the trips that pass it. A caller can set that share to 0.
 - **What is the height during an unassigned trip?** It's carried on from the last known floor, and is only an estimate. It's never used to locate a fault.
-- **What does the real sensor look like?** No recording came with the spec. The defaults come from simulated elevators, so try them on a real day, and `MinJolt` first. A sensor with steps of 0.15 m/s² and little noise breaks rule 5, and isn't refused.
+- **What does the real sensor look like?** No recording came with the spec. The defaults come from simulated elevators, so try them on a real day, and `MinJolt` first.
+- **Should a day with many bad readings be refused?** A sensor with steps of 0.15 m/s², frequent blank readings or stands of only a second all break rule 5. The day isn't refused, since its good trips usually still find the faults. Refusing it would keep wrong speeds and heights from the caller, and lose those.
+- **Is one trip enough to say where the car is?** With evenly spaced floors, one visit to each end places every trip around it. If the car never goes to one end, a single wrong rise can fake that visit and double each fault, as README.md says. Asking for a second visit would make that much rarer, but would leave short recordings and quiet days unassigned.
 - **Does the real car creep before it sets off?** Under 0.08 m/s that counts as rest, and a second or more of it can give a trip the wrong floors. Looking for such a creep mends that, but loses more trips on a sensor whose offset wanders, so it isn't done.
 
 ## Rules that must always hold

@@ -2,7 +2,7 @@
 
 A library for Go that finds where in its shaft an elevator shudders. Give it a day of readings from an accelerometer on the car's floor, and the building's floor heights. It finds the rests, removes the drift between them, and writes the car's speed and height at every sample. Then it matches trips to floors, and ranks the heights where sideways jolts keep recurring.
 
-A day at 100 samples a second takes about 0.2 s, and at 1,000 about 2 s.
+A day at 100 samples a second takes about 0.2 s, and at 1,000 about 2 s. If `MinJolt` is below the sensor's noise it's much slower: about 15 s for 50 floors, and 35 s for 100.
 
 ## Try it
 You need Stet, Go 1.22 or later, and a C compiler.
@@ -53,7 +53,7 @@ Samples are evenly spaced, in m/s², with gravity included. The sensor may sit a
 | `MinJolt` | 0.3 m/s² | Sideways acceleration of this much is a jolt. If one spot covers the whole shaft, raise it above the sensor's noise. |
 | `ToleranceMeters`, `ToleranceShare` | 0.3 m, 0.02 | A trip's rise may miss a floor spacing by the meters plus the share of itself. The share has to cover the sensor's scale error, so try 0.05 for one that isn't calibrated. |
 | `MaxDrift` | 0.2 m/s | The most speed that may be left over at a stop. |
-| `MinRestSeconds` | 2 | A shorter stop is part of a trip. |
+| `MinRestSeconds` | 2 | A shorter stop is part of a trip. Keep it well under the car's usual stand, since trips that are joined often can't be assigned. |
 
 Each trip is `Assigned`, or says why it isn't. Heights are only estimates outside assigned trips and the rests beside them. **A report with no spots means little if few trips were assigned.**
 
@@ -77,17 +77,21 @@ A crawl can't be told from drift, and counts as rest, if it's:
 The trip then comes out short, by the crawl's speed times about half the trip's time. It may be left unassigned, or be given the wrong floor. These limits are for noise of up to 0.02 m/s² at 100 samples a second. With 0.05, about one in fourteen crawls at 0.03 m/s is missed.
 
 ## Other cars and sensors
-These were measured on simulated days. Faults were still found in the right places, except where it says otherwise.
+These were measured on simulated days, in 16 floors with a tall lobby. Faults were still found in the right places, except where it says otherwise. Evenly spaced floors lose more trips, since the car takes longer to place again: over half, with a wandering offset.
 
 | With | What happens |
 |-|-|
-| A creep before each start, under 0.08 m/s for a second or more | It counts as rest. Up to 8% of trips lose their floors, and up to 2% get wrong ones. |
+| A creep before each start, under 0.08 m/s for a second or more | It counts as rest. Up to 8% of trips lose their floors, and up to 2% get wrong ones. At 0.07 m/s for 4 seconds none is assigned, so no fault is found. |
 | A creep of 0.1 m/s for 3 seconds before each start | A stand of about 6 seconds may be missed, which joins two trips. |
 | A cruise of 0.4 m/s, in 16 floors | About 5% of trips are unassigned, and a few get wrong floors. At 0.25 m/s none is assigned, so no fault is found. |
 | An offset that wanders by 0.005 m/s² in 10 seconds, or by 0.01 in 100 | Up to a fifth of trips are unassigned, and up to 1% get wrong floors. |
-| Readings in steps of 0.15 m/s², with less noise than that | About 40% of trips are lost, and **some cruises are taken for rests.** Steps of 0.04 do no harm. |
-| Spikes in the readings | A sideways one is a jolt, so they may add lesser spots where few trips go. |
+| Readings in steps of 0.15 m/s², with less noise than that | Half or more of the trips are lost, and **some cruises are taken for rests.** Steps of 0.04 do no harm. |
+| A few blank readings every minute or so, or stands of only a second | **Some cruises are taken for rests.** With such stands no trip is assigned, so no fault is found. |
+| A scale error just over `ToleranceShare` | About 1% of trips get wrong floors. With a larger one none is assigned, so no fault is found. An offset across the shaft adds to that error: 1% for 1.4 m/s², and 4% for 2.8. |
+| Spikes in the readings | A sideways one is a jolt, so they may add lesser spots where few trips go. Up to 1% of trips get wrong floors. |
 | A filter at 5 Hz | It weakens jolts, and the milder fault was missed. Lower `MinJolt`. |
+
+**List only the floors that the car serves.** If they're evenly spaced and it never visits the top or the bottom one, every trip should be `Ambiguous`. But one rise that's a floor too long with little drift, as when the logger sticks, then makes the car seem to reach both ends. The trips around it are assigned, some a floor off, and each fault may be reported twice.
 
 ## What's proved
 These hold for every call that returns.
@@ -102,7 +106,7 @@ These hold for every call that returns.
 
 **Floors**
 - An assigned trip isn't cut off, and its drift is at most `MaxDrift`. Its two floors are as far apart as its rise, within the tolerance, and that rise isn't within the tolerance of zero. It begins at the floor where the trip just before it ended, if that one is assigned too.
-- A trip isn't assigned if the car could have made it between two other floors. That's judged over a run of trips, from one that fits nowhere to the next, and every route that fits the whole run agrees with every assigned trip in it. Once 100 m is assigned, a route also has to fit the ambiguous trips more closely, as NOTES.md says. If no route fits, as when a trip is missing, this says nothing about that run.
+- A trip isn't assigned if the car could have made it between two other floors, allowing for the tolerance and for what its drift could explain. That's judged over a run of trips, from one that fits nowhere to the next, and every route that fits the whole run agrees with every assigned trip in it. Once 100 m is assigned, a route also has to fit the ambiguous trips more closely, as NOTES.md says. If no route fits, as when a trip is missing, this says nothing about that run.
 - Throughout the rests on each side of an assigned trip, the height is exactly that floor's. During the trip, the heights add up its speeds from the first floor. Those speeds are its own samples added up, and scaled by the floors' spacing over its rise.
 
 **Rough spots**
@@ -114,10 +118,11 @@ These hold for every call that returns.
 
 ## What's only tested
 The proofs would allow a library that found the wrong rests, assigned no trip or noticed no jolt. So these are tested, against simulated elevators whose true motion is known. They have six shapes of start and stop, and may roll back, creep, level, droop or bounce. Their sensors may be noisy, coarse, biased, wandering, humming, filtered, spiky or stuck. Nothing has been tried on a real one.
-- Rests are found, and cruises aren't taken for them.
-- Gravity, which way is up, the sensor's gain and sideways acceleration are measured well. The proofs take all four from the code.
+- Rests are found, and cruises aren't taken for them, whatever `MinRestSeconds` is. The table above has the exceptions.
+- Gravity, which way is up, the sensor's gain and sideways acceleration are measured well. So is how far drift can put a rise off. The proofs take all five from the code.
 - Speeds and heights are accurate. Over the demo's day, speeds are within 0.06 m/s and heights within 0.25 m. An assigned trip's last height is its floor's, but for rounding.
-- Trips get the right floors. One that has a single place is assigned, which is checked against a list of every route. Among trips that can't all be right, one wrong rise misplaces none.
+- Trips get the right floors. One that has a single place is assigned, which is checked against a list of every route. One wrong rise misplaces none, if the car's floor is known both before and after it.
+- A sensor's offset makes no jolts, and knocks in a standing car don't count toward `PoorFit`.
 - A hard knock in an unassigned trip neither makes, moves nor hides a spot.
 - Leveling is found, within the limits above, and people who bounce a standing car aren't taken for it.
 - Jolts are picked out, those in a crawl are told from the rest, faults are found, and `MinShare` keeps passengers' bumps from being reported. A spot's range, trips and strength are checked against a plain version, and its center against examples.
