@@ -1,77 +1,7 @@
-// Cars that level, as a caller sees them. The readings are flawless, and every push is even.
+// Cars that level, as a caller sees them.
 
-import rides { Leg, Options, Placement, Report, Sample }
-
-const rate = 100.0
-
-fn floor_height(floor: Int) -> F64 {
-  if floor == 0 { 0.0 } else { 0.8 + 2.8 * F64(floor) }
-}
-
-fn ticks(seconds: F64) -> Int { (seconds * rate).round().to_int() else panic("too long") }
-
-data Car {
-  floor_count: Size = 13,
-  bump: F64? = none,
-  crawl_speed: F64 = 0.05,
-  crawl_seconds: F64 = 2.0,
-  stand_seconds: F64 = 10.0,
-  height: F64 = 0.0,
-  speed: F64 = 0.0,
-  // The bump is felt until there are this many samples.
-  jolted_until: Size = 0,
-  samples: List<Sample> = [],
-  // The sample that's halfway through each leveling.
-  mid_crawls: List<Size> = [],
-}
-
-fn Car.push(edit self, change: F64, seconds: F64) {
-  for _ in 0..ticks(seconds) {
-    before = @height
-    @speed += change / seconds / rate
-    @height += @speed / rate
-    if @bump is some(bump) and (before < bump) != (@height < bump) {
-      @jolted_until = @samples.size + 5
-    }
-
-    x: F32 = if @samples.size < @jolted_until { 0.8 } else { 0.0 }
-    @samples.push(Sample { x, y: 0.0, z: F32(9.8 + change / seconds) })
-  }
-}
-
-fn Car.go(edit self, target: F64) {
-  if @samples.is_empty() { @push(0.0, 60.0) }
-
-  top = (target - @height).sign()
-  crawl = top * @crawl_speed
-  cruise_seconds = (target - @height).abs() - 2.0 - @crawl_speed * (1.25 + @crawl_seconds)
-  @push(top, 2.0)
-  @push(0.0, cruise_seconds)
-  @push(crawl - top, 2.0)
-  @mid_crawls.push(@samples.size + ticks(@crawl_seconds / 2.0))
-  @push(0.0, @crawl_seconds)
-  @push(-crawl, 0.5)
-  @push(0.0, @stand_seconds)
-}
-
-data Run { report: Report, speeds: List<F64> }
-
-fn Car.analyze(self) -> Run {
-  floors = List.filled_by(@floor_count, floor => floor_height(floor))
-  var speeds = List.filled(@samples.size, F64.nan()), heights = copy speeds
-  report = rides.analyze(@samples, rate, floors, Options {}, edit speeds, edit heights)
-  for rest in report.rests {
-    expect speeds[rest.start..rest.end].all(speed => speed == 0.0)
-  }
-
-  Run { report, speeds }
-}
-
-// The route begins at floor 0, which is where the car is.
-fn Car.ride(edit self, route: [Size]) -> Run {
-  for floor in route[1..] { @go(floor_height(floor)) }
-  @analyze()
-}
+import rides { Leg, Placement, Report }
+import ./car { Car, floor_height, lobby_block, rate, ticks }
 
 fn expect_route(report: Report, route: [Size]) {
   expect report.trips.size == route.size - 1 and report.rests.size == route.size
@@ -103,7 +33,7 @@ test "leveling is part of the trip, at any speed that a car levels at" {
 }
 
 test "leveling doesn't take a floor off a long trip" {
-  var car = Car { floor_count: 25, bump: 60.0 }
+  var car = Car { floors: lobby_block(25), bump: 60.0 }
   route: List<Size> = [0, 24, 0, 24, 0]
   report = car.ride(route).report
   expect_route(report, route)
@@ -111,7 +41,7 @@ test "leveling doesn't take a floor off a long trip" {
 }
 
 test "leveling doesn't place a trip that fits in more than one place" {
-  var car = Car { floor_count: 25, bump: 50.0, crawl_speed: 0.07 }
+  var car = Car { floors: lobby_block(25), bump: 50.0, crawl_speed: 0.07 }
   report = car.ride([0, 20, 0, 20, 0]).report
   expect report.trips.size == 4 and report.rough_spots.is_empty()
   expect report.trips.all(trip => trip.placement is :ambiguous)
@@ -157,7 +87,7 @@ test "a short stand survives a gentle start the other way" {
 test "a stand of four seconds is a rest, whatever the crawl and whenever it ends" {
   crawl_speed = each(0.0, 0.03, 0.07, 0.1, 0.2, 0.3)
   var car = Car {
-    floor_count: 3,
+    floors: lobby_block(3),
     stand_seconds: 4.0,
     crawl_speed,
     crawl_seconds: each(0.2, 1.0, 5.0),
@@ -169,7 +99,7 @@ test "a stand of four seconds is a rest, whatever the crawl and whenever it ends
 }
 
 test "a trip that's still leveling when the recording ends is cut off" {
-  var car = Car { floor_count: 25, crawl_seconds: 5.0, crawl_speed: 0.07 }
+  var car = Car { floors: lobby_block(25), crawl_seconds: 5.0, crawl_speed: 0.07 }
   for floor in [24, 0, 24] { car.go(floor_height(floor)) }
   car.samples.truncate(car.mid_crawls[2] + ticks(2.0))
   expect car.analyze().report.trips[2].placement is :cut_off
@@ -177,7 +107,7 @@ test "a trip that's still leveling when the recording ends is cut off" {
 
 test "wherever the recording ends, the last trip doesn't get the wrong floor" {
   crawl_speed = each(0.03, 0.04, 0.05, 0.1, 0.15, 0.3)
-  var car = Car { floor_count: 25, crawl_seconds: 5.0, crawl_speed }
+  var car = Car { floors: lobby_block(25), crawl_seconds: 5.0, crawl_speed }
   for floor in [24, 0, 24] { car.go(floor_height(floor)) }
   car.samples.truncate(car.mid_crawls[2] + ticks(F64(each(-6..16)) / 2.0))
   placement = car.analyze().report.trips[2].placement

@@ -1,0 +1,75 @@
+// An elevator as the tickets describe it. The readings are flawless, and every push is even.
+
+import rides { Options, Report, Sample }
+
+pub const rate = 100.0
+
+pub fn floor_height(floor: Int) -> F64 {
+  if floor == 0 { 0.0 } else { 0.8 + 2.8 * F64(floor) }
+}
+
+pub fn lobby_block(floor_count: Size) -> List<F64> { List.filled_by(floor_count, floor_height) }
+
+pub fn ticks(seconds: F64) -> Int { (seconds * rate).round().to_int() else panic("too long") }
+
+pub data Car {
+  floors: List<F64> = lobby_block(13),
+  bump: F64? = none,
+  crawl_speed: F64 = 0.05,
+  crawl_seconds: F64 = 2.0,
+  stand_seconds: F64 = 10.0,
+  height: F64 = 0.0,
+  speed: F64 = 0.0,
+  // The bump is felt until there are this many samples.
+  jolted_until: Size = 0,
+  samples: List<Sample> = [],
+  // The sample that's halfway through each leveling.
+  mid_crawls: List<Size> = [],
+}
+
+pub fn Car.push(edit self, change: F64, seconds: F64) {
+  for _ in 0..ticks(seconds) {
+    before = @height
+    @speed += change / seconds / rate
+    @height += @speed / rate
+    if @bump is some(bump) and (before < bump) != (@height < bump) {
+      @jolted_until = @samples.size + 5
+    }
+
+    x: F32 = if @samples.size < @jolted_until { 0.8 } else { 0.0 }
+    @samples.push(Sample { x, y: 0.0, z: F32(9.8 + change / seconds) })
+  }
+}
+
+pub fn Car.go(edit self, target: F64) {
+  if @samples.is_empty() { @push(0.0, 60.0) }
+
+  top = (target - @height).sign()
+  crawl = top * @crawl_speed
+  cruise_seconds = (target - @height).abs() - 2.0 - @crawl_speed * (1.25 + @crawl_seconds)
+  @push(top, 2.0)
+  @push(0.0, cruise_seconds)
+  @push(crawl - top, 2.0)
+  @mid_crawls.push(@samples.size + ticks(@crawl_seconds / 2.0))
+  @push(0.0, @crawl_seconds)
+  @push(-crawl, 0.5)
+  @push(0.0, @stand_seconds)
+}
+
+pub data Run { report: Report, speeds: List<F64> }
+
+pub fn Car.analyze(self) -> Run {
+  var speeds = List.filled(@samples.size, F64.nan()), heights = copy speeds
+  report = rides.analyze(@samples, rate, @floors, Options {}, edit speeds, edit heights)
+  for rest in report.rests {
+    expect speeds[rest.start..rest.end].all(speed => speed == 0.0)
+  }
+
+  Run { report, speeds }
+}
+
+// The route begins at floor 0, which is where the car is.
+pub fn Car.ride(edit self, route: [Size]) -> Run {
+  for floor in route[1..] { @go(@floors[floor]) }
+  @analyze()
+}
