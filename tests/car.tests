@@ -1,6 +1,6 @@
 // An elevator as the tickets describe it. The readings are flawless, and every push is even.
 
-import rides { Options, Report, Sample }
+import rides { Leg, Options, Placement, Report, Sample }
 
 pub const rate = 100.0
 
@@ -9,6 +9,13 @@ pub fn floor_height(floor: Int) -> F64 {
 }
 
 pub fn lobby_block(floor_count: Size) -> List<F64> { List.filled_by(floor_count, floor_height) }
+
+pub fn even_block(floor_count: Size) -> List<F64> {
+  List.filled_by(floor_count, floor => 2.8 * F64(floor))
+}
+
+// Returns a route from floor 0 that makes the same stops six times over.
+pub fn six_rounds(stops: List<Size>) -> List<Size> { [0] + stops.repeat(6) }
 
 pub fn ticks(seconds: F64) -> Int { (seconds * rate).round().to_int() else panic("too long") }
 
@@ -25,6 +32,14 @@ pub data Car {
   samples: List<Sample> = [],
   // The sample that's halfway through each leveling.
   mid_crawls: List<Size> = [],
+  // The sample that's halfway through each trip.
+  mid_trips: List<Size> = [],
+}
+
+// Returns a car that brakes straight to a stop, and passes a bump at 19 m.
+pub fn Car.plain(take floors: List<F64>) -> Car {
+  // The half second in which a crawl would stop makes up the ten seconds' stand.
+  Car { floors, bump: 19.0, crawl_speed: 0.0, crawl_seconds: 0.0, stand_seconds: 9.5 }
 }
 
 pub fn Car.push(edit self, change: F64, seconds: F64) {
@@ -48,6 +63,7 @@ pub fn Car.go(edit self, target: F64) {
   crawl = top * @crawl_speed
   cruise_seconds = (target - @height).abs() - 2.0 - @crawl_speed * (1.25 + @crawl_seconds)
   @push(top, 2.0)
+  @mid_trips.push(@samples.size + ticks(cruise_seconds / 2.0))
   @push(0.0, cruise_seconds)
   @push(crawl - top, 2.0)
   @mid_crawls.push(@samples.size + ticks(@crawl_seconds / 2.0))
@@ -72,4 +88,22 @@ pub fn Car.analyze(self) -> Run {
 pub fn Car.ride(edit self, route: [Size]) -> Run {
   for floor in route[1..] { @go(@floors[floor]) }
   @analyze()
+}
+
+// Expects each of the route's trips to have its true floors, apart from those in `unassigned`,
+// which counts trips from 1.
+pub fn expect_trips(report: Report, route: [Size], unassigned: [(Int, Placement)] = []) {
+  var wanted = List.filled_by(route.size - 1, at => {
+    Placement.assigned(Leg { from: route[at], to: route[at + 1] })
+  })
+
+  for (number, placement) in unassigned { wanted[number - 1] = placement }
+  expect report.trips.map(trip => trip.placement) == wanted
+}
+
+// Expects one spot, which is the plain car's bump, and was felt on every pass.
+pub fn expect_bump(report: Report, passes: Size) {
+  expect report.rough_spots.size == 1
+  expect report.rough_spots[0].height.is_near(19.0, 0.2)
+  expect report.rough_spots[0].trips.size == passes and report.rough_spots[0].passes == passes
 }

@@ -176,6 +176,16 @@ func TestOneBadReadingPlacesNothing(t *testing.T) {
 	checkTrips(t, truth, found, 0)
 }
 
+// On this day, noise alone puts one long trip a floor off.
+func TestNoiseInATallBlockMakesNoFalseSpot(t *testing.T) {
+	elevator := simulate.Estate()
+	elevator.Floors, elevator.TopSpeed, elevator.Noise = simulate.Floors(40, 2.8, 2.8), 1.75, 0.04
+	truth := elevator.Record(8, 16)
+	found := analyze(t, elevator, truth.Samples)
+	checkTrips(t, truth, found, 0)
+	checkSpots(t, elevator.Faults, found)
+}
+
 func TestWrongFloorsLocateNothing(t *testing.T) {
 	elevator := simulate.Estate()
 	truth := elevator.Record(8, 5)
