@@ -174,6 +174,66 @@ test "a trip is assigned exactly when every route that fits gives it the same fl
   }
 }
 
+// Makes the rises a report of `count` trips, by adding some that go nowhere.
+fn padded(rises: [F64], count: Int) -> List<F64> { rises + List.filled(count - rises.size, 0.0) }
+
+// Says that the last rise and those before it leave it one pair of floors. The car's floor is lost
+// at a rise that no route can make.
+fn leaves_one_pair(rises: [F64], floors: [F64]) -> Bool {
+  var start = 0
+  for end in 1..rises.size {
+    if every_route(rises[start..end], floors).is_empty() { start = end }
+  }
+
+  Set.of(every_route(rises[start..], floors).map(route => copy route.last_items(2))).size == 1
+}
+
+test "from 20 trips, one is ambiguous unless each side leaves it one pair of floors" (
+  spacings: Spacings,
+  halves: Rises,
+) {
+  floors = List.filled_by(spacings.size + 1, floor => F64(spacings[..floor].sum(it => Int(it))))
+  rises = halves.map(half => F64(half) / 2.0)
+  loose = Tolerance { ..tolerance, meters: 0.6, share: 0.0 }
+  short = place(padded(rises, 19).map(rise => movement(rise)), floors, loose)
+  long = place(padded(rises, 20).map(rise => movement(rise)), floors, loose)
+  for at in 0..rises.size {
+    rewound = rises[at..].reversed().map(rise => -rise)
+    is_placed = leaves_one_pair(rises[..at + 1], floors) and leaves_one_pair(rewound, floors)
+    expect long[at]
+      == if short[at] is :assigned(_) and not is_placed { :ambiguous } else { short[at] }
+  }
+}
+
+// Expects no trip but the one at `wrong` to be given floors that it didn't go between.
+fn expect_others_right(placements: [Placement], stops: [Int], wrong: Int) {
+  for at in 0..stops.size - 1 {
+    if at != wrong and placements[at] is :assigned(_) {
+      expect placements[at] == leg(stops[at], stops[at + 1])
+    }
+  }
+}
+
+test "from 20 trips, one wrong rise anywhere never gives another trip the wrong floors" (
+  route: Route,
+  lobby: Spacing,
+) {
+  floors = List.filled_by(5, i => if i == 0 { 0.0 } else { F64(lobby + 3 * (i - 1)) })
+  stops = stops_of(route)
+  for wrong in 0..stops.size - 1 {
+    for error in -12..=12 {
+      var rises = List.filled_by(stops.size - 1, at => floors[stops[at + 1]] - floors[stops[at]])
+      rises[wrong] += F64(error)
+      expect_others_right(placed(padded(rises, 20), floors), stops, wrong)
+    }
+  }
+}
+
+test "trips that aren't placed from both sides don't count toward a poor fit" {
+  placements = placed([12.0].list() + [-3.0, 3.0].repeat(15))
+  expect placements[0] == leg(0, 4) and placements[1..].all(placement => placement is :ambiguous)
+}
+
 type TowerFloor = Int where 1 <= it <= 49
 type TowerVisits = List<TowerFloor> where it.size <= 6
 type GainError = Int where -19 <= it <= 19  // This is in thousandths.
