@@ -6,7 +6,6 @@
 - **What is the height during an unassigned trip?** It's carried on from the last known floor, and is only an estimate. It's never used to locate a fault.
 - **What does the real sensor look like?** No recording came with the spec. The defaults come from simulated elevators, so try them on a real day, and `MinJolt` first.
 - **Should a day with many bad readings be refused?** A sensor with steps of 0.15 m/s², frequent blank readings or stands of only a second all break rule 5. The day isn't refused, since its good trips usually still find the faults. Refusing it would keep wrong speeds and heights from the caller, and lose those.
-- **Is one trip enough to say where the car is?** With evenly spaced floors, one visit to each end places every trip around it. If the car never goes to one end, a single wrong rise can fake that visit and double each fault, as README.md says. Asking for a second visit would make that much rarer, but would leave short recordings and quiet days unassigned.
 - **Does the real car creep before it sets off?** Under 0.08 m/s that counts as rest, and a second or more of it can give a trip the wrong floors. Looking for such a creep mends that, but loses more trips on a sensor whose offset wanders, so it isn't done.
 
 ## Rules that must always hold
@@ -17,6 +16,7 @@
 5. A car that's cruising at a steady speed isn't taken to be at rest.
 6. Input that's refused leaves the caller's arrays as they were.
 7. Leveling at 0.03 to 0.3 m/s, for up to 5 seconds, neither loses a trip nor moves a rough spot.
+8. In a report of 20 trips or more, one wrong rise never gives any other trip the wrong floors.
 
 ## Other rules
 - A rest begins about half a second after the car stops, and ends about as long before it starts. People who bounce the car don't end it. If they're bouncing it as it stops from a slow crawl, the rest begins once they've finished.
@@ -31,7 +31,9 @@
 - An assigned trip's speeds and heights are scaled so that it ends exactly at its floor. Its `Rise` stays as measured.
 - Drift may put a rise off by the leftover speed times half the trip's time. Where that's more than `ToleranceMeters`, it takes that option's place in ruling out other floors, so the trip may be `Ambiguous`. It's `Contradicted` if its neighbors leave it only floors that its rise doesn't match.
 - A movement that's within the tolerance of zero matches no spacing.
-- After an unassigned trip the car's floor is unknown, until the later trips place themselves. The height may jump at the start of the rest where that happens.
+- In a report of 20 trips or more, a trip is assigned only if it's placed from both sides. It and the trips before it must leave just one pair of floors, and it and the trips after it must leave the same pair. A trip that fits in just one place does that by itself. Every trip in the report counts toward the 20, even one that's cut off or goes nowhere.
+- A trip that loses its floors by that rule is `Ambiguous`, even on a day of `PoorFit`, and doesn't count toward one.
+- The car's floor is lost at a trip that fits nowhere, or nowhere that its neighbors allow, until other trips place it. The height may jump at the start of the rest before the next assigned trip.
 - Before the first assigned trip, heights are worked back from it. If no trip is assigned, they begin at the lowest floor's.
 - Once 100 m of travel is assigned, ambiguous trips are tried again, with the sensor's measured gain taken out and half the tolerance's share.
 - Sideways means across the line along which the trip's own readings change as it starts and stops, measured from their mean. So a sensor's offset makes no jolts. For speeds and heights, up is the way that the recording's median reading points.

@@ -15,7 +15,7 @@ pub type Placement =
   | too_much_drift
   // No two floors are as far apart as it traveled.
   | no_spacing
-  // It fits in more than one place in the shaft.
+  // It fits in more than one place in the shaft, or in a long report isn't placed from both sides.
   | ambiguous
   // It's among trips that can't all be right.
   | contradicted
@@ -173,6 +173,9 @@ const min_meters_for_gain = 100.0
 // over a fifth of the trips that were measured well, the rest may fit only by chance.
 const many_misfits = 10
 
+// A report of fewer trips, such as a test ride, would lose too many of them to `confirm`.
+const min_trips_to_confirm = 20
+
 // Returns a placement for each movement. They have to be a recording's movements, in order.
 pub fn place(movements: [Movement], floors: [F64], tolerance: Tolerance) -> List<Placement> {
   claim result.size == movements.size
@@ -183,7 +186,11 @@ pub fn place(movements: [Movement], floors: [F64], tolerance: Tolerance) -> List
 
   claim leaves_no_doubt(result, movements, floors, tolerance)
 
-  placements = match_floors(movements, floors, tolerance)
+  var placements = match_floors(movements, floors, tolerance)
+  if movements.size >= min_trips_to_confirm {
+    placements = confirm(movements, placements, floors, tolerance)
+  }
+
   if not is_poor_fit(movements, placements, tolerance) { return placements }
   placements.map(placement => if placement is :assigned(_) {
     Placement.poor_fit
@@ -226,7 +233,6 @@ fn match_floors(movements: [Movement], floors: [F64], tolerance: Tolerance) -> L
   // In a tower, the tolerance on a long trip is more than a floor. Most of it allows for a sensor
   // that reads high or low, and the trips that were assigned show by how much this one does.
   gain = measure_gain(movements, placements, floors) else return placements
-  tighter = Tolerance { ..tolerance, share: tolerance.share / 2.0 }
   for at, placement in placements {
     invariant every route: Itinerary {
       if route.is_possible(movements, floors, tolerance)
@@ -253,12 +259,61 @@ fn match_floors(movements: [Movement], floors: [F64], tolerance: Tolerance) -> L
       }
     }
 
-    rise = movements[at].rise / gain
-    reach = tighter.reach(rise, movements[at].leeway())
-    legs[at].retain(leg => leg.miss(rise, floors) <= reach)
+    legs[at].retain(leg => fits_with_gain(leg, movements[at], gain, floors, tolerance))
   }
 
   follow(movements, legs, floors, tolerance)
+}
+
+// Makes each assigned trip ambiguous, unless it's placed from both sides. A wrong rise can only be
+// on one side of it, so the other still leaves it its real floors.
+fn confirm(
+  movements: [Movement],
+  placements: [Placement],
+  floors: [F64],
+  tolerance: Tolerance,
+) -> List<Placement> {
+  // A wrong rise may have misled `match_floors` about the gain, so this starts again.
+  var legs = all_legs(movements, floors, tolerance)
+  for at, placement in placements {
+    if placement is :no_spacing { legs[at].clear() }
+  }
+
+  first_try = keep_two_sided(placements, legs)
+  gain = measure_gain(movements, first_try, floors) else return first_try
+  for at, placement in first_try {
+    if placement is not :ambiguous { continue }
+    legs[at].retain(leg => fits_with_gain(leg, movements[at], gain, floors, tolerance))
+  }
+
+  keep_two_sided(placements, legs)
+}
+
+// A trip keeps its leg if it and the trips before it leave no other, and nor do it and those after.
+fn keep_two_sided(placements: [Placement], legs: [List<Leg>]) -> List<Placement> {
+  require legs.size == placements.size
+
+  var from_before = copy legs, from_after = copy legs
+  follow_forward(edit from_before)
+  follow_backward(edit from_after)
+
+  List.filled_by(placements.size, at => {
+    :assigned(leg) = placements[at] else return placements[at]
+    if from_before[at] == [leg] and from_after[at] == [leg] { placements[at] } else { :ambiguous }
+  })
+}
+
+// With the sensor's gain taken out, a rise gets only half the tolerance's share.
+fn fits_with_gain(
+  leg: Leg,
+  movement: Movement,
+  gain: F64,
+  floors: [F64],
+  tolerance: Tolerance,
+) -> Bool {
+  rise = movement.rise / gain
+  tighter = Tolerance { ..tolerance, share: tolerance.share / 2.0 }
+  leg.miss(rise, floors) <= tighter.reach(rise, movement.leeway())
 }
 
 // Returns the meters that the sensor reports for each real one, if enough trips were assigned.

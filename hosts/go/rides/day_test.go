@@ -1,6 +1,7 @@
 package rides_test
 
 import (
+	"cmp"
 	"fmt"
 	"math"
 	"reflect"
@@ -51,7 +52,36 @@ func isReal(truth simulate.Recording, trip rides.Trip) bool {
 	})
 }
 
-// checkTrips fails if a trip is given the wrong floors, or less than the share are assigned.
+// isLandmark says that the car made a short trip to or from the lobby, which fits nowhere else if
+// the lobby is tall.
+func isLandmark(truth simulate.Recording, trip rides.Trip) bool {
+	return slices.ContainsFunc(truth.Trips, func(real simulate.Trip) bool {
+		return trip.Start <= real.Middle && real.Middle < trip.End && min(real.From, real.To) == 0 && max(real.From, real.To) <= 5
+	})
+}
+
+// countOneSided counts the ambiguous trips that have no landmark on one side of them, before the
+// car's floor is lost. Those needn't be assigned.
+func countOneSided(truth simulate.Recording, trips []rides.Trip) int {
+	reachesLandmark := func(i, step int) bool {
+		for ; 0 <= i && i < len(trips) && (trips[i].Placement == rides.Assigned || trips[i].Placement == rides.Ambiguous); i += step {
+			if isLandmark(truth, trips[i]) {
+				return true
+			}
+		}
+		return false
+	}
+	count := 0
+	for i, trip := range trips {
+		if trip.Placement == rides.Ambiguous && !(reachesLandmark(i, -1) && reachesLandmark(i, 1)) {
+			count++
+		}
+	}
+	return count
+}
+
+// checkTrips fails if a trip is given the wrong floors, or less than the share are assigned or
+// one-sided.
 func checkTrips(t *testing.T, truth simulate.Recording, found analysis, share float64) {
 	counts := map[rides.Placement]int{}
 	for _, trip := range found.Trips {
@@ -61,7 +91,7 @@ func checkTrips(t *testing.T, truth simulate.Recording, found analysis, share fl
 		}
 	}
 	t.Logf("%d trips: %v", len(truth.Trips), counts)
-	if float64(counts[rides.Assigned]) < share*float64(len(truth.Trips)) {
+	if float64(counts[rides.Assigned]+countOneSided(truth, found.Trips)) < share*float64(len(truth.Trips)) {
 		t.Error("too few trips were assigned")
 	}
 }
@@ -83,10 +113,21 @@ func checkSpots(t *testing.T, faults []simulate.Fault, found analysis) {
 	}
 }
 
-// checkMotion fails if a speed or a height is far from the truth.
+// checkMotion fails if a speed or a height is far from the truth. Heights are only estimates from
+// the first ambiguous trip at the recording's end, and up to the last one at its start.
 func checkMotion(t *testing.T, truth simulate.Recording, found analysis) {
+	start, end, isPlaced := 0, len(truth.Samples), false
+	for _, trip := range found.Trips {
+		if trip.Placement == rides.Assigned {
+			end, isPlaced = len(truth.Samples), true
+		} else if trip.Placement == rides.Ambiguous && isPlaced {
+			end = min(end, trip.Start)
+		} else if trip.Placement == rides.Ambiguous {
+			start = trip.End
+		}
+	}
 	for i := range truth.Samples {
-		if math.Abs(found.speeds[i]-truth.Speeds[i]) > 0.06 || math.Abs(found.heights[i]-truth.Heights[i]) > 0.25 {
+		if math.Abs(found.speeds[i]-truth.Speeds[i]) > 0.06 || start <= i && i < end && math.Abs(found.heights[i]-truth.Heights[i]) > 0.25 {
 			t.Fatalf("at %d, got %v m/s and %v m for %v m/s and %v m",
 				i, found.speeds[i], found.heights[i], truth.Speeds[i], truth.Heights[i])
 		}
@@ -128,7 +169,6 @@ func TestLeveling(t *testing.T) {
 func TestOtherElevators(t *testing.T) {
 	for name, change := range map[string]func(*simulate.Elevator){
 		"no faults":    func(e *simulate.Elevator) { e.Faults = nil },
-		"even floors":  func(e *simulate.Elevator) { e.Floors = simulate.Floors(16, 2.8, 2.8) },
 		"never idle":   func(e *simulate.Elevator) { e.MeanIdle = 0 },
 		"tower":        func(e *simulate.Elevator) { e.Floors, e.TopSpeed = simulate.Floors(50, 5, 2.8), 3.5 },
 		"slow car":     func(e *simulate.Elevator) { e.TopSpeed = 0.6 },
@@ -145,6 +185,29 @@ func TestOtherElevators(t *testing.T) {
 			checkTrips(t, truth, found, 0.9)
 			checkSpots(t, elevator.Faults, found)
 		})
+	}
+}
+
+func TestEvenFloorsNeedBothEndsOnBothSides(t *testing.T) {
+	elevator := simulate.Estate()
+	elevator.Floors = simulate.Floors(16, 2.8, 2.8)
+	truth := elevator.Record(1, 2)
+	found := analyze(t, elevator, truth.Samples)
+	checkRests(t, truth, found)
+	checkTrips(t, truth, found, 0)
+	checkSpots(t, elevator.Faults, found)
+
+	visit := func(trips []simulate.Trip, floor int) bool {
+		return slices.ContainsFunc(trips, func(trip simulate.Trip) bool { return trip.From == floor || trip.To == floor })
+	}
+	for i := range truth.Trips {
+		before, after, want := truth.Trips[:i+1], truth.Trips[i:], rides.Ambiguous
+		if visit(before, 0) && visit(before, 15) && visit(after, 0) && visit(after, 15) {
+			want = rides.Assigned
+		}
+		if found.Trips[i].Placement != want {
+			t.Errorf("wanted %s, got %+v", want, found.Trips[i])
+		}
 	}
 }
 
@@ -183,6 +246,9 @@ func TestNoiseInATallBlockMakesNoFalseSpot(t *testing.T) {
 	truth := elevator.Record(8, 16)
 	found := analyze(t, elevator, truth.Samples)
 	checkTrips(t, truth, found, 0)
+
+	// The trips that are assigned are near visits to the top, so the upper fault is ranked first.
+	slices.SortFunc(found.RoughSpots, func(a, b rides.RoughSpot) int { return cmp.Compare(a.Height, b.Height) })
 	checkSpots(t, elevator.Faults, found)
 }
 

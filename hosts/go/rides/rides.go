@@ -50,7 +50,7 @@ const (
 	CutOff       Placement = "cut off"          // The recording begins or ends during it.
 	TooMuchDrift Placement = "too much drift"   // Its rise can't be trusted.
 	NoSpacing    Placement = "no floor spacing" // No two floors are as far apart as it traveled.
-	Ambiguous    Placement = "ambiguous"        // It fits in more than one place in the shaft.
+	Ambiguous    Placement = "ambiguous"        // It fits in more than one place, or in 20 trips or more isn't placed from both sides.
 	Contradicted Placement = "contradicted"     // It's among trips that can't all be right.
 	PoorFit      Placement = "poor fit"         // So many others don't fit that the floors or the sensor must be wrong.
 )

@@ -20,7 +20,7 @@ func busyEstate() simulate.Elevator {
 	return elevator
 }
 
-// checkAll fails unless every trip, rest, speed, height and spot is right.
+// checkAll fails unless every trip, rest, speed, height and spot is right, but for one-sided trips.
 func checkAll(t *testing.T, elevator simulate.Elevator, truth simulate.Recording) {
 	found := analyze(t, elevator, truth.Samples)
 	checkTrips(t, truth, found, 1)
@@ -96,16 +96,26 @@ func withFlaw(t *testing.T, name string, flaw simulate.Flaw, check func(*testing
 
 func TestMildFlawsChangeNothing(t *testing.T) {
 	for name, flaw := range map[string]simulate.Flaw{
-		"10 bits":        simulate.Coarse(0.04),
-		"bias":           simulate.Biased(1),
-		"wandering bias": simulate.Wandering(0.003, 100),
-		"fan":            simulate.Humming(0.1, 23),
-		"aliased hum":    simulate.Humming(0.02, 99.7),
-		"filter":         simulate.Sluggish(10),
-		"brief gaps":     simulate.Sticky(0.1, 30),
+		"10 bits":     simulate.Coarse(0.04),
+		"bias":        simulate.Biased(1),
+		"fan":         simulate.Humming(0.1, 23),
+		"aliased hum": simulate.Humming(0.02, 99.7),
+		"filter":      simulate.Sluggish(10),
+		"brief gaps":  simulate.Sticky(0.1, 30),
 	} {
 		withFlaw(t, name, flaw, checkAll)
 	}
+}
+
+// One long trip drifts by enough to put it a floor off, so the trips before it don't place it.
+func TestMildlyWanderingBiasLosesOneTrip(t *testing.T) {
+	withFlaw(t, "wandering bias", simulate.Wandering(0.003, 100), func(t *testing.T, elevator simulate.Elevator, truth simulate.Recording) {
+		found := analyze(t, elevator, truth.Samples)
+		checkTrips(t, truth, found, (tripCount-1.0)/tripCount)
+		checkRests(t, truth, found)
+		checkMotion(t, truth, found)
+		checkSpots(t, elevator.Faults, found)
+	})
 }
 
 func TestBiasMakesNoSpotsWhereTheCarSpeedsUp(t *testing.T) {
@@ -140,7 +150,7 @@ func TestBadFlawsDontMoveFaults(t *testing.T) {
 					wrong++
 				}
 			}
-			if right < tripCount*3/4 || wrong > tripCount/50 {
+			if right < tripCount/2 || right+countOneSided(truth, found.Trips) < tripCount*3/4 || wrong > tripCount/100 {
 				t.Errorf("%d trips got the right floors, and %d the wrong ones", right, wrong)
 			}
 		})
