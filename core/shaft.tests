@@ -1,6 +1,7 @@
 import ./sensor { Span }
 
 const even: List<F64> = [0.0, 3.0, 6.0, 9.0, 12.0]
+const tower: List<F64> = List.filled_by(50, i => if i == 0 { 0.0 } else { 1.5 + 3.0 * F64(i) })
 const tolerance = Tolerance { meters: 0.3, share: 0.02, max_drift: 0.2 }
 
 fn movement(rise: F64, drift: F64? = 0.0) -> Movement {
@@ -55,7 +56,6 @@ test "when a trip goes missing, all that it could have misplaced are unassigned"
 }
 
 test "a tower's long trips are placed, once shorter ones have shown the sensor's gain" {
-  tower = List.filled_by(50, i => if i == 0 { 0.0 } else { 1.5 + 3.0 * F64(i) })
   rises = [16.5, -16.5, 31.5, -31.5, 19.5, -19.5, 121.5, -121.5].map(rise => rise * 1.015)
   expect placed(rises, tower)[6..] == [leg(0, 40), leg(40, 0)]
   expect placed(rises[4..], tower)[2..] == [:ambiguous, :ambiguous]
@@ -242,7 +242,6 @@ test "in a tower, any gain that's within the tolerance is measured and taken out
   visits: TowerVisits,
   error: GainError,
 ) {
-  tower = List.filled_by(50, i => if i == 0 { 0.0 } else { 1.5 + 3.0 * F64(i) })
   var stops: List<Int> = [0, 7, 0, 8, 0, 6, 0]
   for floor in visits { stops.extend([floor, 0]) }
   gain = 1.0 + F64(error) / 1000.0
@@ -253,4 +252,11 @@ test "in a tower, any gain that's within the tolerance is measured and taken out
     // On a longer trip, half the tolerance's share still can't tell the lobby from the next floor.
     if rises[at].abs() < 115.0 { expect placement is :assigned(_) }
   }
+}
+
+test "a wrong rise that's assigned doesn't misplace other trips by passing for the sensor's gain" {
+  stops = [0, 1].list() + [0, 46].repeat(8) + [0, 1, 0, 49]
+  var rises = List.filled_by(20, at => tower[stops[at + 1]] - tower[stops[at]])
+  rises.push(tower[49] + 3.0)
+  expect_others_right(placed(rises, tower), stops, 20)
 }
