@@ -260,3 +260,32 @@ test "a wrong rise that's assigned doesn't misplace other trips by passing for t
   rises.push(tower[49] + 3.0)
   expect_others_right(placed(rises, tower), stops, 20)
 }
+
+type TallFloor = Int where 1 <= it <= 59
+type TallVisits = List<TallFloor> where it.size <= 4
+
+test "from 20 trips in a tower, one wrong rise misplaces no other trip, whatever the gain" (
+  visits: TallVisits,
+  error: GainError,
+) {
+  floors = List.filled_by(60, i => if i == 0 { 0.0 } else { 1.5 + 3.0 * F64(i) })
+  var stops: List<Int> = [0, 1, 0]
+  for floor in visits { stops.extend([floor, 0]) }
+  stops.extend([1, 0, 59])
+  gain = 1.0 + F64(error) / 1000.0
+  for wrong in 0..stops.size - 1 {
+    for meters in [-6.0, -3.0, -1.5, 1.5, 3.0, 6.0] {
+      var rises =
+        List.filled_by(stops.size - 1, at => (floors[stops[at + 1]] - floors[stops[at]]) * gain)
+      rises[wrong] += meters
+      expect_others_right(placed(padded(rises, 20), floors), stops, wrong)
+    }
+  }
+}
+
+test "from 20 trips, a tower's long trips are still placed once 100 m has shown the gain" {
+  stops = [0, 5, 0, 6].list() + [0, 40].repeat(8) + [0, 6, 0]
+  rises = List.filled_by(22, at => (tower[stops[at + 1]] - tower[stops[at]]) * 1.015)
+  expect placed(rises, tower) == List.filled_by(22, at => leg(stops[at], stops[at + 1]))
+  expect placed(rises[2..], tower)[2..18].all(placement => placement is :ambiguous)
+}
