@@ -280,10 +280,13 @@ fn confirm(
   }
 
   first_try = keep_two_sided(placements, legs)
-  gain = measure_gain(movements, first_try, floors) else return first_try
+  (low, high) = gain_range(movements, first_try, floors) else return first_try
   for at, placement in first_try {
     if placement is not :ambiguous { continue }
-    legs[at].retain(leg => fits_with_gain(leg, movements[at], gain, floors, tolerance))
+    legs[at].retain(leg => {
+      fits_with_gain(leg, movements[at], low, floors, tolerance)
+        or fits_with_gain(leg, movements[at], high, floors, tolerance)
+    })
   }
 
   keep_two_sided(placements, legs)
@@ -316,16 +319,40 @@ fn fits_with_gain(
   leg.miss(rise, floors) <= tighter.reach(rise, movement.leeway())
 }
 
-// Returns the meters that the sensor reports for each real one, if enough trips were assigned.
-fn measure_gain(movements: [Movement], placements: [Placement], floors: [F64]) -> F64? {
-  var measured = 0.0, real = 0.0
+// The meters that the sensor reported for some travel, and the meters between its floors.
+data Travel { measured: F64, real: F64 }
+
+fn assigned_travel(movements: [Movement], placements: [Placement], floors: [F64]) -> List<Travel> {
+  var trips = List<Travel>()
   for at, placement in placements {
     :assigned(leg) = placement else continue
-    measured += movements[at].rise.abs()
-    real += (floors[leg.to] - floors[leg.from]).abs()
+    real = (floors[leg.to] - floors[leg.from]).abs()
+    trips.push(Travel { measured: movements[at].rise.abs(), real })
   }
 
-  if real >= min_meters_for_gain { measured / real } else { none }
+  trips
+}
+
+// Returns the trips' total, if it's enough to show the sensor's gain.
+fn total_for_gain(trips: [Travel]) -> Travel? {
+  total = Travel { measured: trips.sum(trip => trip.measured), real: trips.sum(trip => trip.real) }
+  if total.real >= min_meters_for_gain { total } else { none }
+}
+
+// Returns the meters that the sensor reports for each real one, if enough trips were assigned.
+fn measure_gain(movements: [Movement], placements: [Placement], floors: [F64]) -> F64? {
+  total = try total_for_gain(assigned_travel(movements, placements, floors))
+  total.measured / total.real
+}
+
+// Returns the lowest and the highest gain that the trips show, with any one of them left out. A
+// wrong rise can be assigned, and if it pulls the gain one way, the other end is free of it.
+fn gain_range(movements: [Movement], placements: [Placement], floors: [F64]) -> (F64, F64)? {
+  trips = assigned_travel(movements, placements, floors)
+  total = try total_for_gain(trips)
+  if trips.size == 1 { return none }
+  gains = trips.map(trip => (total.measured - trip.measured) / (total.real - trip.real))
+  (try gains.min(), try gains.max())
 }
 
 // Chooses among each movement's `legs`, by where its neighbors begin and end.
