@@ -159,6 +159,27 @@ export fn analyze(
     )
   }
 
+  // From 20 trips, the trips before an assigned one leave it no other floors, and nor do those
+  // after it. So one wrong rise never gives another trip the wrong floors.
+  claim if succeeds {
+    placements = result.trips.map(trip => trip.placement)
+    measured = trips.movements_of(
+      result.trips,
+      Sensor(samples, rate),
+      Blocks(Sensor(samples, rate), samples),
+      samples,
+    )
+
+    tolerance = Tolerance {
+      meters: options.tolerance_meters,
+      share: options.tolerance_share,
+      max_drift: options.max_drift,
+    }
+
+    shaft.is_placed_from_both_sides(placements, measured, floors, tolerance)
+      and shaft.bears_one_wrong_rise(placements, measured, floors, tolerance)
+  }
+
   // An assigned trip begins at the floor where the one before it ended, if that's assigned too.
   claim if succeeds {
     every at in 1..result.trips.size {

@@ -98,10 +98,29 @@ spec fn Itinerary.is_possible(
   tolerance: Tolerance,
 ) -> Bool {
   @is_joined(movements.size)
-    and @start <= @end
-    and (@start == 0 or fits_nowhere(movements[@start - 1], floors, tolerance))
-    and (@end == movements.size or fits_nowhere(movements[@end], floors, tolerance))
+    and @begins_lost(movements, floors, tolerance)
+    and @ends_lost(movements, floors, tolerance)
     and every at in @start..@end { may_have_been(@legs[at], movements[at], floors, tolerance) }
+}
+
+spec fn Itinerary.begins_lost(
+  self,
+  movements: [Movement],
+  floors: [F64],
+  tolerance: Tolerance,
+) -> Bool {
+  @start <= @end <= movements.size
+    and (@start == 0 or fits_nowhere(movements[@start - 1], floors, tolerance))
+}
+
+spec fn Itinerary.ends_lost(
+  self,
+  movements: [Movement],
+  floors: [F64],
+  tolerance: Tolerance,
+) -> Bool {
+  @start <= @end <= movements.size
+    and (@end == movements.size or fits_nowhere(movements[@end], floors, tolerance))
 }
 
 // Once the sensor's gain is known, the movements that were ambiguous are tried again. This says
@@ -148,6 +167,86 @@ pub spec fn leaves_no_doubt(
   }
 }
 
+// Says that the movement `at` may have been `leg`. If it's tried again once the gain is known, it
+// has to fit the lowest or the highest gain too, with half the tolerance's share.
+spec fn is_left_open(
+  leg: Leg,
+  at: Int,
+  movements: [Movement],
+  floors: [F64],
+  tolerance: Tolerance,
+) -> Bool {
+  if not 0 <= at < movements.size { return false }
+  may_have_been(leg, movements[at], floors, tolerance)
+    and survives_gain_range(leg, at, movements, floors, tolerance)
+}
+
+spec fn survives_gain_range(
+  leg: Leg,
+  at: Int,
+  movements: [Movement],
+  floors: [F64],
+  tolerance: Tolerance,
+) -> Bool {
+  if not 0 <= at < movements.size { return false }
+  (rise, leeway) = (movements[at].rise, movements[at].leeway())
+  if match_floors(movements, floors, tolerance) returns placements
+      and legs_to_confirm(movements, placements, floors, tolerance) returns legs
+      and keep_two_sided(placements, legs) returns first_try
+      and gain_range(movements, first_try, floors) returns some((low, high)) {
+    first_try[at] is not :ambiguous
+      or is_in_reach(leg, rise / low, leeway, floors, tolerance.meters, tolerance.share / 2.0)
+      or is_in_reach(leg, rise / high, leeway, floors, tolerance.meters, tolerance.share / 2.0)
+  }
+}
+
+// Says that the car could have taken a route, which begins or ends where its floor is lost.
+spec fn Itinerary.is_one_side(
+  self,
+  movements: [Movement],
+  floors: [F64],
+  tolerance: Tolerance,
+) -> Bool {
+  @is_joined(movements.size)
+    and (@begins_lost(movements, floors, tolerance) or @ends_lost(movements, floors, tolerance))
+    and every at in @start..@end { is_left_open(@legs[at], at, movements, floors, tolerance) }
+}
+
+// Says that from 20 movements, an assigned one has no other place on a route that leads up to it,
+// nor on one that leads on from it.
+pub spec fn is_placed_from_both_sides(
+  placements: [Placement],
+  movements: [Movement],
+  floors: [F64],
+  tolerance: Tolerance,
+) -> Bool {
+  movements.size < 20 or every route: Itinerary {
+    if route.is_one_side(movements, floors, tolerance) { route.agrees_with(placements) }
+  }
+}
+
+// Says that from 20 movements, if the car's real route fits all but the one that's `wrong`, none of
+// the others is given the wrong floors.
+pub spec fn bears_one_wrong_rise(
+  placements: [Placement],
+  movements: [Movement],
+  floors: [F64],
+  tolerance: Tolerance,
+) -> Bool {
+  movements.size < 20 or every real: Itinerary, wrong: Size {
+    if real.is_joined(movements.size)
+        and real.begins_lost(movements, floors, tolerance)
+        and real.ends_lost(movements, floors, tolerance)
+        and real.start <= wrong < real.end
+        and (every at in real.start..real.end {
+          at == wrong or is_left_open(real.legs[at], at, movements, floors, tolerance)
+        }) {
+      Itinerary { ..real, end: wrong }.agrees_with(placements)
+        and Itinerary { ..real, start: wrong + 1 }.agrees_with(placements)
+    }
+  }
+}
+
 // Says that each of the route's movements is either given the route's leg, or left unassigned.
 spec fn Itinerary.agrees_with(self, placements: [Placement]) -> Bool {
   every at in @start..@end {
@@ -164,6 +263,27 @@ spec fn Itinerary.is_among(self, legs: [List<Leg>]) -> Bool {
     and (@start == 0 or legs[@start - 1].size == 0)
     and (@end == legs.size or legs[@end].size == 0)
     and every at in @start..@end { legs[at].has(@legs[at]) }
+}
+
+// Says that each of the route's movements has its leg among its `legs`, or else has none at all.
+spec fn Itinerary.is_allowed_by(self, legs: [List<Leg>]) -> Bool {
+  @is_joined(legs.size)
+    and @start <= @end
+    and every at in @start..@end { legs[at].size == 0 or legs[at].has(@legs[at]) }
+}
+
+spec fn Itinerary.is_open_before(self, legs: [List<Leg>]) -> Bool {
+  @is_allowed_by(legs) and (@start == 0 or legs[@start - 1].size == 0)
+}
+
+spec fn Itinerary.is_open_after(self, legs: [List<Leg>]) -> Bool {
+  @is_allowed_by(legs) and (@end == legs.size or legs[@end].size == 0)
+}
+
+spec fn Itinerary.keeps_its_legs(self, before: [List<Leg>], after: [List<Leg>]) -> Bool {
+  @is_joined(before.size)
+    and after.size == before.size
+    and every at in @start..@end { before[at].size == 0 or after[at].has(@legs[at]) }
 }
 
 // Over less travel than this, noise would hide the sensor's gain.
@@ -185,6 +305,8 @@ pub fn place(movements: [Movement], floors: [F64], tolerance: Tolerance) -> List
   }
 
   claim leaves_no_doubt(result, movements, floors, tolerance)
+  claim is_placed_from_both_sides(result, movements, floors, tolerance)
+  claim bears_one_wrong_rise(result, movements, floors, tolerance)
 
   var placements = match_floors(movements, floors, tolerance)
   if movements.size >= min_trips_to_confirm {
@@ -273,16 +395,35 @@ fn confirm(
   floors: [F64],
   tolerance: Tolerance,
 ) -> List<Placement> {
-  // A wrong rise may have misled `match_floors` about the gain, so this starts again.
-  var legs = all_legs(movements, floors, tolerance)
-  for at, placement in placements {
-    if placement is :no_spacing { legs[at].clear() }
+  proved require match_floors(movements, floors, tolerance) returns _
+    and identical(placements, match_floors(movements, floors, tolerance))
+  claim result.size == placements.size
+  claim every at in 0..result.size {
+    result[at] == placements[at] or (placements[at] is :assigned(_) and result[at] is :ambiguous)
   }
 
+  claim is_placed_from_both_sides(result, movements, floors, tolerance)
+
+  var legs = legs_to_confirm(movements, placements, floors, tolerance)
   first_try = keep_two_sided(placements, legs)
   (low, high) = gain_range(movements, first_try, floors) else return first_try
   for at, placement in first_try {
+    invariant every route: Itinerary {
+      if route.is_one_side(movements, floors, tolerance) {
+        route.is_open_before(legs) or route.is_open_after(legs)
+      }
+    }
+
     if placement is not :ambiguous { continue }
+
+    // A route that's left open keeps its leg here.
+    prove every route: Itinerary {
+      if route.is_one_side(movements, floors, tolerance) and route.start <= at < route.end {
+        fits_with_gain(route.legs[at], movements[at], low, floors, tolerance)
+          or fits_with_gain(route.legs[at], movements[at], high, floors, tolerance)
+      }
+    }
+
     legs[at].retain(leg => {
       fits_with_gain(leg, movements[at], low, floors, tolerance)
         or fits_with_gain(leg, movements[at], high, floors, tolerance)
@@ -292,9 +433,41 @@ fn confirm(
   keep_two_sided(placements, legs)
 }
 
+// A wrong rise may have misled `match_floors` about the gain, so its narrower legs aren't used. But
+// the car's floor is still lost wherever it found no spacing.
+fn legs_to_confirm(
+  movements: [Movement],
+  placements: [Placement],
+  floors: [F64],
+  tolerance: Tolerance,
+) -> List<List<Leg>> {
+  claim result.size == movements.size
+  claim every at in 0..movements.size {
+    result[at].size == 0
+      or (not fits_nowhere(movements[at], floors, tolerance) and every leg: Leg {
+        if may_have_been(leg, movements[at], floors, tolerance) { result[at].has(leg) }
+      })
+  }
+
+  var legs = all_legs(movements, floors, tolerance)
+  for at, placement in placements {
+    if placement is :no_spacing { legs[at].clear() }
+  }
+
+  legs
+}
+
 // A trip keeps its leg if it and the trips before it leave no other, and nor do it and those after.
 fn keep_two_sided(placements: [Placement], legs: [List<Leg>]) -> List<Placement> {
   require legs.size == placements.size
+  claim result.size == placements.size
+  claim every at in 0..result.size {
+    result[at] == placements[at] or (placements[at] is :assigned(_) and result[at] is :ambiguous)
+  }
+
+  claim every route: Itinerary {
+    if route.is_open_before(legs) or route.is_open_after(legs) { route.agrees_with(result) }
+  }
 
   var from_before = copy legs, from_after = copy legs
   follow_forward(edit from_before)
@@ -492,6 +665,10 @@ fn follow_forward(edit legs: [List<Leg>]) {
     if route.is_among(old legs) { route.is_among(legs) }
   }
 
+  claim every route: Itinerary {
+    if route.is_open_before(old legs) { route.keeps_its_legs(old legs, legs) }
+  }
+
   for at in 1..legs.size {
     ends = Set.of(legs[at - 1].map(leg => leg.to))
     if not ends.is_empty() { legs[at].retain(leg => ends.has(leg.from)) }
@@ -507,6 +684,10 @@ fn follow_backward(edit legs: [List<Leg>]) {
 
   claim every route: Itinerary {
     if route.is_among(old legs) { route.is_among(legs) }
+  }
+
+  claim every route: Itinerary {
+    if route.is_open_after(old legs) { route.keeps_its_legs(old legs, legs) }
   }
 
   for at in reverse 1..legs.size {
