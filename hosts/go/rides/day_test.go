@@ -223,6 +223,19 @@ func TestBadReadings(t *testing.T) {
 	checkSpots(t, elevator.Faults, found)
 }
 
+func TestBlankReadings(t *testing.T) {
+	elevator := busyEstate()
+	truth := elevator.RecordTrips(tripCount, 7)
+	for i := 0; i < len(truth.Samples); i += 1000 {
+		truth.Samples[i] = rides.Sample{}
+	}
+	given := slices.Clone(truth.Samples)
+	checkAll(t, elevator, truth)
+	if !slices.Equal(truth.Samples, given) {
+		t.Error("the caller's samples were changed")
+	}
+}
+
 // The floors are evenly spaced and the car never visits the roof, so no trip can be placed.
 func TestOneBadReadingPlacesNothing(t *testing.T) {
 	elevator := simulate.Estate()
