@@ -58,3 +58,76 @@ test "a recording that's all blank is refused" {
   ) fails :bad_recording(:no_gravity(_))
   expect speeds.all(speed => speed == 7.0) and heights.all(height => height == 7.0)
 }
+
+// Fills in each sample by itself, as the ticket words it.
+fn filled_in(samples: [Sample], samples_a_second: Int) -> List<Sample> {
+  List.filled_by(samples.size, at => {
+    if samples[at] != blank { return samples[at] }
+    before = samples[..at].find_last_where(sample => sample != blank)
+    after = samples[at..].find_where(sample => sample != blank).map(index => at + index)
+    count = (after else samples.size) - (before else -1) - 1
+    if count * 10 > samples_a_second { return blank }
+    samples[before else after else at]
+  })
+}
+
+// All that a caller gets back.
+data Answer { outcome: Outcome, speeds: List<F64>, heights: List<F64> }
+type Outcome = report(rides.Report) | refusal(Text)
+
+fn answer(samples: [Sample], samples_a_second: Int) -> Answer {
+  var speeds = List.filled(samples.size, 7.0), heights = copy speeds
+  options = Options { min_trips: 1 }
+  outcome = Outcome.report(
+    rides.analyze(
+      samples,
+      F64(samples_a_second),
+      lobby_block(9),
+      options,
+      edit speeds,
+      edit heights,
+    )
+  ) catch problem {
+    Outcome.refusal("{problem}")
+  }
+
+  Answer { outcome, speeds, heights }
+}
+
+type Place = start | end | inside(u16)
+type Count = Int where 1 <= it <= 14
+type Gaps = List<(Place, Count)> where it.size <= 6
+type Rate = Int where 9 <= it <= 130
+type Recording = whole | clip(u8) | not_finite_at(u8)
+
+test "whatever is blank, the answer is exactly that of the filled-in recording" (
+  recording: Recording,
+  gaps: Gaps,
+  samples_a_second: Rate,
+) {
+  var car = Car.plain(lobby_block(9))
+  car.push(0.0, 10.0)
+  car.go(car.floors[8])
+
+  // No two neighbors are alike, so it shows which one was repeated.
+  var samples = car.samples
+  for at in 0..samples.size { samples[at].z += F32(at % 17) / 1000.0 }
+  match recording {
+    :whole => {}
+    :clip(size) => samples.truncate(Int(size) + 1)
+    :not_finite_at(at) => samples[at].y = F32(F64.nan())
+  }
+
+  for (place, count) in gaps {
+    first = match place {
+      :start => 0
+      :end => max(samples.size - count, 0)
+      :inside(at) => Int(at) % samples.size
+    }
+
+    samples[first..min(first + count, samples.size)].fill(blank)
+  }
+
+  filled = filled_in(samples, samples_a_second)
+  expect answer(samples, samples_a_second) == answer(filled, samples_a_second)
+}
