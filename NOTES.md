@@ -17,8 +17,10 @@
 6. Input that's refused leaves the caller's arrays as they were.
 7. Leveling at 0.03 to 0.3 m/s, for up to 5 seconds, neither loses a trip nor moves a rough spot.
 8. In a report of 20 trips or more, one wrong rise never gives any other trip the wrong floors.
+9. Short runs of blank readings give exactly the answer that the filled-in recording does. The caller's samples are never changed.
 
 ## Other rules
+- A reading is blank if all three values are exactly zero, of either sign. A run of blanks that lasts at most 0.1 s (their number over the rate) counts as repeats of the reading just before it, or at the start of the recording the one just after. Refusals are judged on the recording so filled in. Longer runs, and a recording that's all blank, are taken as they are.
 - A rest begins about half a second after the car stops, and ends about as long before it starts. People who bounce the car don't end it. If they're bouncing it as it stops from a slow crawl, the rest begins once they've finished.
 - Raising `MinRestSeconds` above 2 only drops the shorter rests. The trips on each side of one become a single trip, which matches no spacing if it ends where it began.
 - Acceleration under about 0.06 m/s² isn't seen as a start or a stop, unless it ends a crawl. No cruise is taken to last over ten minutes.

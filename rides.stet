@@ -3,6 +3,7 @@
 
 pub module
 
+import ./core/blanks
 import ./core/blocks { Blocks }
 import ./core/jolts
 import ./core/motion { Movement }
@@ -81,7 +82,8 @@ export fn default_options() -> Options { Options {} }
 export fn describe(problem: Problem) -> Text { "{problem}" }
 
 // Analyzes evenly spaced samples, of which there are `rate` a second, and writes the car's speed
-// and height at each one. `floors` has the height of each floor, from the lowest up.
+// and height at each one. `floors` has the height of each floor, from the lowest up. Up to 0.1 s of
+// samples that are all zero count as repeats of the one before them.
 export fn analyze(
   samples: [Sample],
   rate: F64,
@@ -90,6 +92,9 @@ export fn analyze(
   edit speeds: [F64],
   edit heights: [F64],
 ) -> Report fails Problem {
+  // Wherever a claim below speaks of the samples' values, it means these.
+  spec filled_in = if blanks.filled(samples, rate) is some(list) { list[..] } else { samples }
+
   // Rests and trips are each in order of time, and every sample is in just one rest or one trip.
   claim if succeeds {
     sensor.are_in_order(result.rests, samples.size)
@@ -129,9 +134,9 @@ export fn analyze(
         0 < trip.span.start
           and trip.span.end < samples.size
           and motion.drift_of(
-            Sensor(samples, rate),
-            Blocks(Sensor(samples, rate), samples),
-            samples,
+            Sensor(filled_in, rate),
+            Blocks(Sensor(filled_in, rate), filled_in),
+            filled_in,
             trip.span,
           ) is some(drift)
           and drift.abs() <= options.max_drift
@@ -146,9 +151,9 @@ export fn analyze(
       result.trips.map(trip => trip.placement),
       trips.movements_of(
         result.trips,
-        Sensor(samples, rate),
-        Blocks(Sensor(samples, rate), samples),
-        samples,
+        Sensor(filled_in, rate),
+        Blocks(Sensor(filled_in, rate), filled_in),
+        filled_in,
       ),
       floors,
       Tolerance {
@@ -165,9 +170,9 @@ export fn analyze(
     placements = result.trips.map(trip => trip.placement)
     measured = trips.movements_of(
       result.trips,
-      Sensor(samples, rate),
-      Blocks(Sensor(samples, rate), samples),
-      samples,
+      Sensor(filled_in, rate),
+      Blocks(Sensor(filled_in, rate), filled_in),
+      filled_in,
     )
 
     tolerance = Tolerance {
@@ -210,8 +215,8 @@ export fn analyze(
           and trips.follows_samples(
             trip,
             floors[leg.to] - floors[leg.from],
-            Sensor(samples, rate),
-            samples,
+            Sensor(filled_in, rate),
+            filled_in,
             speeds,
           )
       }
@@ -237,7 +242,7 @@ export fn analyze(
           and any at in result.trips[index].span.start..result.trips[index].span.end {
             at < samples.size
               and (heights[at] - spot.height).abs() <= options.spot_radius
-              and jolts.strength_at(samples, result.trips[index].span, at) >= options.min_jolt
+              and jolts.strength_at(filled_in, result.trips[index].span, at) >= options.min_jolt
           }
       }
     }
@@ -261,7 +266,7 @@ export fn analyze(
     identical(
       result.rough_spots,
       spots.find(
-        jolts.passes(samples, result.trips, speeds, heights, options.min_jolt),
+        jolts.passes(filled_in, result.trips, speeds, heights, options.min_jolt),
         floors[0],
         floors[floors.size - 1],
         Criteria {
@@ -275,7 +280,7 @@ export fn analyze(
 
   // Bad input is always refused. Good input is refused only if no rest is found in it.
   claim (succeeds or fails :no_rest)
-    == (sensor.is_usable(samples, rate)
+    == (sensor.is_usable(filled_in, rate)
       and are_valid(floors)
       and speeds.size == samples.size
       and heights.size == samples.size)
@@ -287,19 +292,21 @@ export fn analyze(
 
   if speeds.size != samples.size or heights.size != samples.size { fail :wrong_array_size }
   check_floors(floors)
-  device = Sensor(samples, rate) catch reason { fail :bad_recording(reason) }
-  blocks = Blocks(device, samples)
+  filled = blanks.filled(samples, rate)
+  readings = if filled is some(list) { list[..] } else { samples }
+  device = Sensor(readings, rate) catch reason { fail :bad_recording(reason) }
+  blocks = Blocks(device, readings)
   stops = rests.find(device, blocks, samples.size, options.min_rest_seconds)
   if stops.is_empty() { fail :no_rest }
   prove every rest in stops { F64(rest.size()) / rate >= options.min_rest_seconds }
 
   var movements = List<Movement>()
   for span in steady.gaps(stops, samples.size) {
-    movements.push(motion.measure(device, blocks, samples, span, edit speeds))
+    movements.push(motion.measure(device, blocks, readings, span, edit speeds))
   }
 
   placed = trips.place(movements, floors, options.tolerance())
-  prove identical(trips.movements_of(placed, device, blocks, samples), movements)
+  prove identical(trips.movements_of(placed, device, blocks, readings), movements)
 
   // Rests and trips don't overlap, so zeroing the rests' speeds leaves the trips' alone.
   prove every trip in placed {
@@ -320,7 +327,7 @@ export fn analyze(
     }
   }
 
-  passes = jolts.passes(samples, placed, speeds, heights, options.min_jolt)
+  passes = jolts.passes(readings, placed, speeds, heights, options.min_jolt)
   rough_spots = spots.find(passes, floors[0], floors[floors.size - 1], options.criteria())
   Report { rests: stops, trips: placed, rough_spots }
 }
