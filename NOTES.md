@@ -1,19 +1,14 @@
 # Notes
 
 ## Open questions
-- **What makes one rough spot worse than another?** The spec only says that they're ranked. The spot that jolted the most trips comes first, and the harder jolt breaks a tie. That favors the busy lower floors, so each spot also says how many trips passed it and how hard it jolts.
-- **Is a count of trips enough?** In a thousand trips, passengers bump the car three times at nearly every height. So a spot must also jolt a share of the trips that pass it. A caller can set that share to 0.
-- **What is the height during an unassigned trip?** It's carried on from the last known floor, and is only an estimate. It's never used to locate a fault.
-- **What does the real sensor look like?** No recording came with the spec. The defaults come from simulated elevators, so try them on a real day, and `MinJolt` first.
-- **Should a day with many bad readings be refused?** A sensor with steps of 0.15 m/s², frequent blank readings or stands of only a second all break rule 5. The day isn't refused, since its good trips usually still find the faults. Refusing it would keep wrong speeds and heights from the caller, and lose those.
-- **Does the real car creep before it sets off?** Under 0.08 m/s that counts as rest, and a second or more of it can give a trip the wrong floors. Looking for such a creep mends that, but loses more trips on a sensor whose offset wanders, so it isn't done.
+None.
 
 ## Rules that must always hold
 1. Speed is exactly zero during every detected rest.
 2. A trip that matches no floor spacing, or can't be placed in the shaft, is left unassigned.
 3. An unassigned trip never helps locate a fault.
 4. A reported rough spot appears on the required number of separate trips.
-5. A car that's cruising at a steady speed isn't taken to be at rest.
+5. A car that's cruising at a steady speed isn't taken to be at rest. Its limits are coarse readings (steps of about 0.15 m/s²), frequent runs of blanks that last over 0.1 s, and stands of only a second. Such a day isn't refused.
 6. Input that's refused leaves the caller's arrays as they were.
 7. Leveling at 0.03 to 0.3 m/s, for up to 5 seconds, neither loses a trip nor moves a rough spot.
 8. In a report of 20 trips or more, one wrong rise never gives any other trip the wrong floors.
@@ -36,6 +31,7 @@
 - In a report of 20 trips or more, a trip is assigned only if it's placed from both sides. It and the trips before it must leave just one pair of floors, and it and the trips after it must leave the same pair. A trip that fits in just one place does that by itself. Every trip in the report counts toward the 20, even one that's cut off or goes nowhere.
 - A trip that loses its floors by that rule is `Ambiguous`, even on a day of `PoorFit`, and doesn't count toward one.
 - The car's floor is lost at a trip that fits nowhere, or nowhere that its neighbors allow, until other trips place it. The height may jump at the start of the rest before the next assigned trip.
+- The height during an unassigned trip is carried on from the last known floor.
 - Before the first assigned trip, heights are worked back from it. If no trip is assigned, they begin at the lowest floor's.
 - Once 100 m of travel is assigned, ambiguous trips are tried again, with the sensor's measured gain taken out and half the tolerance's share. For the rule of both sides, only trips that are placed from both sides show the gain, and no one of them can set it. It's measured with each left out in turn, and floors that fit the lowest or the highest result aren't ruled out.
 - Sideways means across the line along which the trip's own readings change as it starts and stops, measured from their mean. So a sensor's offset makes no jolts. For speeds and heights, up is the way that the recording's median reading points.

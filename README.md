@@ -45,6 +45,8 @@ func printSpots(samples []rides.Sample, floors []float64) error {
 
 Samples are evenly spaced, in m/s², with gravity included. The sensor may sit at any angle, but must stay put. Floor heights are in meters, from the lowest up.
 
+If the logger misses a reading, have it write 0, 0, 0. A run of those that lasts up to 0.1 s counts as repeats of the reading before it, or at the start of the recording the one after. Your samples are never changed, so a recording with such a run is copied, which takes about 100 MB for a day at 100 samples a second. Longer runs are taken as real readings, and spoil the trip that they're in.
+
 | Option | Default | Meaning |
 |-|-|-|
 | `MinTrips` | 3 | A rough spot has to jolt this many separate trips, |
@@ -60,11 +62,28 @@ Each trip is `Assigned`, or says why it isn't. Heights are only estimates outsid
 | Placement | Why the trip is unassigned |
 |-|-|
 | `NoSpacing` | No two floors are as far apart as it traveled. |
-| `Ambiguous` | It fits in more than one place. With evenly spaced floors, the car has to visit both the top and the bottom. |
+| `Ambiguous` | It fits in more than one place, or isn't placed from both sides (see below). With evenly spaced floors, the car has to visit both the top and the bottom. |
 | `Contradicted` | It's among trips that can't all be right, as when one is missing. |
 | `TooMuchDrift` | Its readings don't bring the car back to a stop. |
 | `CutOff` | The recording begins or ends during it. |
 | `PoorFit` | At least ten trips, and over a fifth of those measured well, are `NoSpacing` or `Contradicted`, so none is trusted. Trips that go nowhere aren't counted. Check the floor heights, and then `ToleranceShare`. |
+
+## Placing a trip from both sides
+In a report of 20 trips or more, a trip is assigned only if it and the trips before it leave just one pair of floors, and it and the trips after it leave the same pair. A trip that fits in just one place, as many from a tall lobby do, needs no others. So one wrong rise, as when the logger sticks, can't give another trip the wrong floors. **Two wrong rises can still misplace the car** between them, and a fault may then be reported twice. So can one in a report of fewer trips, such as a test ride, where one side is enough.
+
+The cost is more `Ambiguous` trips, at the edges of a recording, beside a trip that fits nowhere, and above all in tall, evenly spaced blocks. This is their share over eight simulated days for each block, with floors 2.8 m apart and noise of 0.02 m/s².
+
+| Block | Speed | If one side were enough | From both sides |
+|-|-|-|-|
+| 16 floors, with a 3.6 m lobby | 1.5 m/s | 0% | 0.1% |
+| 40 floors, with a 3.6 m lobby | 1.75 m/s | 0% | 2% |
+| 80 floors, with a 5 m lobby | 1.75 m/s | 38% | 80% |
+| 16 even floors | 1.5 m/s | 0% | 2% |
+| 25 even floors | 1.75 m/s | 0% | 6% |
+| 40 even floors | 1.75 m/s | 1% | 37%, and from 19% to 67% on one day |
+| 60 even floors | 1.75 m/s | 83% | 98% |
+
+Both faults were found on all of those days but one, in 60 floors. Shorter recordings and noisier sensors lose more: in 40 even floors, 62% of the trips from midnight to 8 a.m., or 92% with twice the noise.
 
 ## Cars that level
 Many cars slow to a crawl, level with the landing, and then stop. The crawl is part of the trip: it counts in the rise, it shows in the speeds and heights, and the rest begins after it. A car that levels at **0.03 to 0.3 m/s, for up to 5 seconds,** gets the same floors and rough spots as one that brakes straight to a stop.
@@ -77,26 +96,27 @@ A crawl can't be told from drift, and counts as rest, if it's:
 The trip then comes out short, by the crawl's speed times about half the trip's time. It may be left unassigned, or be given the wrong floor. These limits are for noise of up to 0.02 m/s² at 100 samples a second. With 0.05, about one in fourteen crawls at 0.03 m/s is missed.
 
 ## Other cars and sensors
-These were measured on simulated days, in 16 floors with a tall lobby. Faults were still found in the right places, except where it says otherwise. Evenly spaced floors lose more trips, since the car takes longer to place again: over half, with a wandering offset.
+These were measured on simulated days, in 16 floors with a tall lobby. Faults were still found in the right places, except where it says otherwise. Evenly spaced floors lose more trips, since the car takes longer to place again: three quarters or more, with a wandering offset.
 
 | With | What happens |
 |-|-|
-| A creep before each start, under 0.08 m/s for a second or more | It counts as rest. Up to 8% of trips lose their floors, and up to 2% get wrong ones. At 0.07 m/s for 4 seconds none is assigned, so no fault is found. |
+| A creep before each start, under 0.08 m/s for a second or more | It counts as rest, and **can lose the whole day.** In 13 floors at 1.5 m/s, with a creep of 0.07 m/s for one second, three of the owner's four simulated days had no trip assigned, so no fault could be found. At 0.07 m/s for 4 seconds none is assigned either. On other days up to 13% of trips lose their floors, and up to 2% get wrong ones. |
 | A creep of 0.1 m/s for 3 seconds before each start | A stand of about 6 seconds may be missed, which joins two trips. |
-| A cruise of 0.4 m/s, in 16 floors | About 5% of trips are unassigned, and a few get wrong floors. At 0.25 m/s none is assigned, so no fault is found. |
-| An offset that wanders by 0.005 m/s² in 10 seconds, or by 0.01 in 100 | Up to a fifth of trips are unassigned, and up to 1% get wrong floors. |
+| A cruise of 0.4 m/s, in 16 floors | About a fifth of trips are unassigned. At 0.25 m/s none is assigned, so no fault is found. |
+| An offset that wanders by 0.005 m/s² in 10 seconds, or by 0.01 in 100 | From a fifth to two fifths of trips are unassigned, and up to 1% get wrong floors. |
 | Readings in steps of 0.15 m/s², with less noise than that | Half or more of the trips are lost, and **some cruises are taken for rests.** Steps of 0.04 do no harm. |
-| A few blank readings every minute or so, or stands of only a second | **Some cruises are taken for rests.** With such stands no trip is assigned, so no fault is found. |
-| A scale error just over `ToleranceShare` | About 1% of trips get wrong floors. With a larger one none is assigned, so no fault is found. An offset across the shaft adds to that error: 1% for 1.4 m/s², and 4% for 2.8. |
-| Spikes in the readings | A sideways one is a jolt, so they may add lesser spots where few trips go. Up to 1% of trips get wrong floors. |
+| Over 0.1 s of blank readings every minute or so, or stands of only a second | **Some cruises are taken for rests.** Such blanks lose about three quarters of the trips. With such stands no trip is assigned, so no fault is found. |
+| A scale error just over `ToleranceShare` | About a fifth of trips are unassigned, and up to 1% get wrong floors. With a larger one none is assigned, so no fault is found. An offset across the shaft adds to that error: 1% for 1.4 m/s², and 4% for 2.8. |
+| Spikes in the readings | A sideways one is a jolt, so they may add lesser spots where few trips go. With one a minute, about a tenth of trips are unassigned, and up to 1% get wrong floors. |
 | A filter at 5 Hz | It weakens jolts, and the milder fault was missed. Lower `MinJolt`. |
 
-**List only the floors that the car serves.** If they're evenly spaced and it never visits the top or the bottom one, every trip should be `Ambiguous`. But one rise that's a floor too long with little drift, as when the logger sticks, then makes the car seem to reach both ends. The trips around it are assigned, some a floor off, and each fault may be reported twice.
+**List only the floors that the car serves.** If they're evenly spaced and it never visits the top or the bottom one, every trip is `Ambiguous`, unless wrong rises make it seem to.
 
 ## What's proved
 These hold for every call that returns.
 
 **Input**
+- Each run of blank readings that lasts up to 0.1 s is filled in from its neighbor, unless it's the whole recording, and no other sample is. All that follows is about the recording so filled in.
 - A rate, samples, floors or arrays that are outside the limits in NOTES.md, or of the wrong size, are refused. Any others are refused only if no rest is found.
 - Input that's refused leaves both arrays as they were.
 
@@ -107,6 +127,7 @@ These hold for every call that returns.
 **Floors**
 - An assigned trip isn't cut off, and its drift is at most `MaxDrift`. Its two floors are as far apart as its rise, within the tolerance, and that rise isn't within the tolerance of zero. It begins at the floor where the trip just before it ended, if that one is assigned too.
 - A trip isn't assigned if the car could have made it between two other floors, allowing for the tolerance and for what its drift could explain. That's judged over a run of trips, from one that fits nowhere to the next, and every route that fits the whole run agrees with every assigned trip in it. Once 100 m is assigned, a route also has to fit the ambiguous trips more closely, as NOTES.md says. If no route fits, as when a trip is missing, this says nothing about that run.
+- In a report of 20 trips or more, an assigned trip has the same floors on every route that fits it and the trips before it in its run, and on every route that fits it and those after. So if the car's real route fits all of a run's trips but one, none of the others gets the wrong floors. Once 100 m is placed from both sides, a route also has to fit the ambiguous trips more closely, with the measured gain. That one wrong rise doesn't spoil that gain is only tested.
 - Throughout the rests on each side of an assigned trip, the height is exactly that floor's. During the trip, the heights add up its speeds from the first floor. Those speeds are its own samples added up, and scaled by the floors' spacing over its rise.
 
 **Rough spots**
@@ -117,11 +138,12 @@ These hold for every call that returns.
 - Spots depend only on the floors, the options, and the assigned trips' own samples, speeds and heights. While those stay the same, nothing in a rest or an unassigned trip can change a spot's height, range, trips, passes or strength. An unassigned trip can still bear on which other trips are assigned, and its samples go into judging gravity and which way is up.
 
 ## What's only tested
-The proofs would allow a library that found the wrong rests, assigned no trip or noticed no jolt. So these are tested, against simulated elevators whose true motion is known. They have six shapes of start and stop, and may roll back, creep, level, droop or bounce. Their sensors may be noisy, coarse, biased, wandering, humming, filtered, spiky or stuck. Nothing has been tried on a real one.
+The proofs would allow a library that found the wrong rests, assigned no trip or noticed no jolt. So these are tested, against simulated elevators whose true motion is known. They have six shapes of start and stop, and may roll back, creep, level, droop or bounce. Their sensors may be noisy, coarse, biased, wandering, humming, filtered, spiky or stuck. Nothing has been tried on a real one, so try the defaults on a real day, and `MinJolt` first.
 - Rests are found, and cruises aren't taken for them, whatever `MinRestSeconds` is. The table above has the exceptions.
 - Gravity, which way is up, the sensor's gain and sideways acceleration are measured well. So is how far drift can put a rise off. The proofs take all five from the code.
 - Speeds and heights are accurate. Over the demo's day, speeds are within 0.06 m/s and heights within 0.25 m. An assigned trip's last height is its floor's, but for rounding.
-- Trips get the right floors. One that has a single place is assigned, which is checked against a list of every route. One wrong rise misplaces none, if the car's floor is known both before and after it.
+- Trips get the right floors. One that has a single place, from both sides where that's needed, is assigned, and one that has it from only one side is `Ambiguous`. That's checked against a list of every route. In a report of under 20 trips, one wrong rise misplaces none if the car's floor is known both before and after it.
+- A recording with short runs of blanks gets exactly the report, speeds, heights or refusal of one that was filled in beforehand.
 - A sensor's offset makes no jolts, and knocks in a standing car don't count toward `PoorFit`.
 - A hard knock in an unassigned trip neither makes, moves nor hides a spot.
 - Leveling is found, within the limits above, and people who bounce a standing car aren't taken for it.
@@ -134,10 +156,10 @@ The options' ranges, indexes and arithmetic are checked at run time. If a check 
 ## Where things are
 | Path | What it has |
 |-|-|
-| rides.stet | The interface, and most of the claims above. The others about spots are in core/spots.stet and core/jolts.stet |
-| core/ | The steps, in order: sensor, blocks, steady (with leveling), rests, motion, shaft, trips, jolts and spots |
+| rides.stet | The interface, and most of the claims above. The others about spots are in core/spots.stet and core/jolts.stet, and the one about blanks is in core/blanks.stet |
+| core/ | The steps, in order: blanks, sensor, blocks, steady (with leveling), rests, motion, shaft, trips, jolts and spots |
 | hosts/go/ | The wrapper in rides/, the command in shudder/, and a simulated elevator in simulate/ |
-| tests/leveling.tests | Cars that level, with flawless readings |
+| tests/ | Cars that level, trips that are placed from both sides, and blank readings, all on the flawless car in car.tests |
 | proofs/found/ | Saved proofs, which `stet prove` keeps up to date |
 | test/hosts.sh | Builds the library, and runs the Go tests |
 | NOTES.md | Open questions, and the finer rules |

@@ -121,6 +121,9 @@ func (options Options) toC() C.rides_Options {
 // floor from the lowest up. It writes the car's speed and height at each sample, so those slices
 // must be as long as samples. It leaves them alone if it refuses its input. Any number of goroutines
 // may call it at once, each with its own two slices.
+//
+// Up to 0.1 s of samples that are all zero count as repeats of the one before them, or at the start
+// the one after. The samples themselves are never changed.
 func Analyze(samples []Sample, rate float64, floors []float64, options Options, speeds, heights []float64) (Report, error) {
 	// The reason why a call stopped belongs to its thread.
 	runtime.LockOSThread()
