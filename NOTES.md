@@ -33,7 +33,7 @@ None.
 - The car's floor is lost at a trip that fits nowhere, or nowhere that its neighbors allow, until other trips place it. The height may jump at the start of the rest before the next assigned trip.
 - The height during an unassigned trip is carried on from the last known floor.
 - Before the first assigned trip, heights are worked back from it. If no trip is assigned, they begin at the lowest floor's.
-- Once 100 m of travel is assigned, ambiguous trips are tried again, with the sensor's measured gain taken out and half the tolerance's share. For the rule of both sides, only trips that are placed from both sides show the gain, and no one of them can set it. It's measured with each left out in turn, and floors that fit the lowest or the highest result aren't ruled out.
+- Once 100 m of travel is assigned, ambiguous trips are tried again, with the sensor's measured gain taken out and half the tolerance's share. For the rule of both sides, only trips that are placed from both sides show the gain, and no one of them can set it. It's measured with each left out in turn, and floors that fit the lowest or the highest result aren't ruled out. A trip that is placed from both sides without the gain keeps its floors.
 - Sideways means across the line along which the trip's own readings change as it starts and stops, measured from their mean. So a sensor's offset makes no jolts. For speeds and heights, up is the way that the recording's median reading points.
 - Jolts are ignored while the car is slower than 0.1 m/s, since doors and brakes cause those. Those in a crawl, from 1 m to 0.03 m short of the stop, do count toward a spot's trips. But they don't set its height, and it has to meet `MinShare` without them, so doors that open in such a crawl make no spot.
 - The shaft is examined every 0.1 m, from the lowest floor to the highest. Neighboring heights that are all rough make one spot, so two faults that are less than about 1.5 m apart are reported as one.

@@ -430,7 +430,11 @@ fn confirm(
     })
   }
 
-  keep_two_sided(placements, legs)
+  // The second try only adds to the first, so a neighbor's noise can't unsettle a trip.
+  second_try = keep_two_sided(placements, legs)
+  List.filled_by(placements.size, at => {
+    if first_try[at] is :ambiguous { second_try[at] } else { first_try[at] }
+  })
 }
 
 // A wrong rise may have misled `match_floors` about the gain, so its narrower legs aren't used. But

@@ -289,3 +289,11 @@ test "from 20 trips, a tower's long trips are still placed once 100 m has shown 
   expect placed(rises, tower) == List.filled_by(22, at => leg(stops[at], stops[at + 1]))
   expect placed(rises[2..], tower)[2..18].all(placement => placement is :ambiguous)
 }
+
+test "a trip that's placed by itself stays so, when its neighbor is tried again with the gain" {
+  floors = List.filled_by(16, i => if i == 0 { 0.0 } else { 0.8 + 2.8 * F64(i) })
+
+  // The last trip goes from floor 0 to floor 12, but reads more like one between upper floors.
+  placements = placed([14.8, -14.8].repeat(10) + [33.7], floors)
+  expect placements == [leg(0, 5), leg(5, 0)].repeat(10) + [Placement.ambiguous]
+}
