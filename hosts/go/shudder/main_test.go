@@ -38,6 +38,20 @@ func TestReport(t *testing.T) {
 	}
 }
 
+func TestDemo(t *testing.T) {
+	const want = `Trips: 1620
+  assigned: 1619
+  cut off: 1
+Rough spots: 2
+  19.0 m (18.2 to 19.8), 1.4 m above floor 7: 928 of 928 trips, 0.90 m/s²
+  33.2 m (32.6 to 33.8), 1.6 m above floor 12: 506 of 506 trips, 0.50 m/s²
+`
+	var out strings.Builder
+	if err := run([]string{"-demo"}, nil, &out); err != nil || out.String() != want {
+		t.Errorf("got %q and %v, wanted %q", out.String(), err, want)
+	}
+}
+
 func TestBadInput(t *testing.T) {
 	for _, c := range []struct{ args, input, message string }{
 		{"-rate 100", "", "pass -demo"},
