@@ -80,7 +80,7 @@ The cost is more `Ambiguous` trips, at the edges of a recording, beside a trip t
 | 80 floors, with a 5 m lobby | 1.75 m/s | 38% | 80% |
 | 16 even floors | 1.5 m/s | 0% | 2% |
 | 25 even floors | 1.75 m/s | 0% | 6% |
-| 40 even floors | 1.75 m/s | 1% | 37%, and from 19% to 67% on one day |
+| 40 even floors | 1.75 m/s | 1% | 37%, with single days from 19% to 67% |
 | 60 even floors | 1.75 m/s | 83% | 98% |
 
 Both faults were found on all of those days but one, in 60 floors. Shorter recordings and noisier sensors lose more: in 40 even floors, 62% of the trips from midnight to 8 a.m., or 92% with twice the noise.
