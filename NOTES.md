@@ -13,6 +13,9 @@ None.
 7. Leveling at 0.03 to 0.3 m/s, for up to 5 seconds, neither loses a trip nor moves a rough spot.
 8. In a report of 20 trips or more, one wrong rise never gives any other trip the wrong floors.
 9. Short runs of blank readings give exactly the answer that the filled-in recording does. The caller's samples are never changed.
+10. A section is never called smooth unless the required number of separate assigned trips went through it each way, and no rough spot touches it.
+11. Rests and unassigned trips never count toward the usual ride, the jolt level or the survey.
+12. With any contrast, the spots are exactly those found with no contrast and a least jolt equal to the reported jolt level. The contrast never changes rests, trips, speeds or heights.
 
 ## Other rules
 - A reading is blank if all three values are exactly zero, of either sign. A run of blanks that lasts at most 0.1 s (their number over the rate) counts as repeats of the reading just before it, or at the start of the recording the one just after. Refusals are judged on the recording so filled in. Longer runs, and a recording that's all blank, are taken as they are.
@@ -37,4 +40,9 @@ None.
 - Sideways means across the line along which the trip's own readings change as it starts and stops, measured from their mean. So a sensor's offset makes no jolts. For speeds and heights, up is the way that the recording's median reading points.
 - Jolts are ignored while the car is slower than 0.1 m/s, since doors and brakes cause those. Those in a crawl, from 1 m to 0.03 m short of the stop, do count toward a spot's trips. But they don't set its height, and it has to meet `MinShare` without them, so doors that open in such a crawl make no spot.
 - The shaft is examined every 0.1 m, from the lowest floor to the highest. Neighboring heights that are all rough make one spot, so two faults that are less than about 1.5 m apart are reported as one.
+- For the usual ride and the survey, a reading is a sample's sideways acceleration in an assigned trip, at 0.1 m/s or more. So a jolt in a crawl can count toward a spot, but never toward a roughness. The middle of an even number of values is the higher of the two, and the middle of none is 0.
+- A trip's ride is the middle of its readings, and the usual ride is the middle of the rides of those trips that have readings.
+- The contrast is 0, or from 2 to 100. The jolt level is the greater of `MinJolt` and the contrast times the usual ride, and a jolt is sideways acceleration of at least that level.
+- A section runs from one floor's height up to, but not including, the next one's. A trip goes through it if its two floors are on opposite sides. Each way, its roughness is the middle of those trips' hardest readings in it, with 0 for a trip that has none there.
+- A section is rough if a spot's range overlaps it or touches either of its floors. A range that misses a floor by under a micrometer touches it, since that's only rounding. Otherwise it's smooth if each way it has `MinTrips` trips and a roughness below the jolt level, and unsure if not.
 - The sample rate must be from 10 to 100,000 a second, and there must be at least two floors, each within 10,000 m of zero. The mean reading must be from 8 to 12 m/s², which catches the wrong units.
