@@ -21,13 +21,18 @@ pub fn ticks(seconds: F64) -> Int { (seconds * rate).round().to_int() else panic
 
 pub data Car {
   floors: List<F64> = lobby_block(13),
-  bump: F64? = none,
+  // The heights of the bumps, and what x reads when the car crosses one.
+  bumps: List<F64> = [],
+  bump_size: F32 = 0.8,
+  feels_bumps_going_up: Bool = true,
+  // While the car moves, y reads plus and minus this on alternate samples.
+  hum: F32 = 0.0,
   crawl_speed: F64 = 0.05,
   crawl_seconds: F64 = 2.0,
   stand_seconds: F64 = 10.0,
   height: F64 = 0.0,
   speed: F64 = 0.0,
-  // The bump is felt until there are this many samples.
+  // A bump is felt until there are this many samples.
   jolted_until: Size = 0,
   samples: List<Sample> = [],
   // The sample that's halfway through each leveling.
@@ -39,7 +44,7 @@ pub data Car {
 // Returns a car that brakes straight to a stop, and passes a bump at 19 m.
 pub fn Car.plain(take floors: List<F64>) -> Car {
   // The half second in which a crawl would stop makes up the ten seconds' stand.
-  Car { floors, bump: 19.0, crawl_speed: 0.0, crawl_seconds: 0.0, stand_seconds: 9.5 }
+  Car { floors, bumps: [19.0], crawl_speed: 0.0, crawl_seconds: 0.0, stand_seconds: 9.5 }
 }
 
 pub fn Car.push(edit self, change: F64, seconds: F64) {
@@ -47,12 +52,12 @@ pub fn Car.push(edit self, change: F64, seconds: F64) {
     before = @height
     @speed += change / seconds / rate
     @height += @speed / rate
-    if @bump is some(bump) and (before < bump) != (@height < bump) {
-      @jolted_until = @samples.size + 5
-    }
+    has_crossed = @bumps.any(bump => (before < bump) != (@height < bump))
+    if has_crossed and (@feels_bumps_going_up or @speed < 0.0) { @jolted_until = @samples.size + 5 }
 
-    x: F32 = if @samples.size < @jolted_until { 0.8 } else { 0.0 }
-    @samples.push(Sample { x, y: 0.0, z: F32(9.8 + change / seconds) })
+    x: F32 = if @samples.size < @jolted_until { @bump_size } else { 0.0 }
+    y: F32 = if @speed.abs() < 1e-6 { 0.0 } else if @samples.size % 2 == 0 { @hum } else { -@hum }
+    @samples.push(Sample { x, y, z: F32(9.8 + change / seconds) })
   }
 }
 
@@ -74,9 +79,9 @@ pub fn Car.go(edit self, target: F64) {
 
 pub data Run { report: Report, speeds: List<F64> }
 
-pub fn Car.analyze(self) -> Run {
+pub fn Car.analyze(self, options: Options = Options {}) -> Run {
   var speeds = List.filled(@samples.size, F64.nan()), heights = copy speeds
-  report = rides.analyze(@samples, rate, @floors, Options {}, edit speeds, edit heights)
+  report = rides.analyze(@samples, rate, @floors, options, edit speeds, edit heights)
   for rest in report.rests {
     expect speeds[rest.start..rest.end].all(speed => speed == 0.0)
   }

@@ -21,7 +21,7 @@ fn expect_spot(report: Report, height: F64, trips: [Size]) {
 test "leveling is part of the trip, at any speed that a car levels at" {
   (crawl_speed, crawl_seconds) =
     each((0.05, 2.0), (0.03, 2.0), (0.04, 3.0), (0.06, 1.0), (0.07, 5.0), (0.1, 2.0), (0.3, 2.0))
-  var car = Car { bump: 19.0, crawl_speed, crawl_seconds }
+  var car = Car { bumps: [19.0], crawl_speed, crawl_seconds }
   route: List<Size> = [0, 12, 0, 8, 0, 5, 0]
   found = car.ride(route)
   expect_route(found.report, route)
@@ -33,7 +33,7 @@ test "leveling is part of the trip, at any speed that a car levels at" {
 }
 
 test "leveling doesn't take a floor off a long trip" {
-  var car = Car { floors: lobby_block(25), bump: 60.0 }
+  var car = Car { floors: lobby_block(25), bumps: [60.0] }
   route: List<Size> = [0, 24, 0, 24, 0]
   report = car.ride(route).report
   expect_route(report, route)
@@ -41,7 +41,7 @@ test "leveling doesn't take a floor off a long trip" {
 }
 
 test "leveling doesn't place a trip that fits in more than one place" {
-  var car = Car { floors: lobby_block(25), bump: 50.0, crawl_speed: 0.07 }
+  var car = Car { floors: lobby_block(25), bumps: [50.0], crawl_speed: 0.07 }
   report = car.ride([0, 20, 0, 20, 0]).report
   expect report.trips.size == 4 and report.rough_spots.is_empty()
   expect report.trips.all(trip => trip.placement is :ambiguous)
@@ -49,7 +49,7 @@ test "leveling doesn't place a trip that fits in more than one place" {
 }
 
 test "a car that levels to a stop between floors matches no spacing" {
-  var car = Car { bump: 10.0 }
+  var car = Car { bumps: [10.0] }
   for height in [floor_height(12), 0.0, 13.0] { car.go(height) }
   report = car.analyze().report
   expect report.trips.map(trip => trip.placement)
@@ -118,26 +118,27 @@ test "wherever the recording ends, the last trip doesn't get the wrong floor" {
 }
 
 test "a bump is felt by a car that crawls over it" {
-  var car = Car { bump: 34.25, crawl_seconds: 5.0 }
+  var car = Car { bumps: [34.25], crawl_seconds: 5.0 }
   expect_spot(car.ride([0, 12, 0, 12]).report, 34.25, [0, 1, 2])
 }
 
 test "near a landing, any leveling finds the spot that braking straight to a stop does" {
   bump = floor_height(5) + each(0.05, 0.1, 0.2, 0.4) * each(1.0, -1.0)
   route: List<Size> = [0, 12, 5, 12, 0, 5, 0, 5]
-  var straight = Car { bump, crawl_speed: 0.0, crawl_seconds: 0.0 }
-  var car = Car { bump, crawl_speed: each(0.03, 0.07, 0.1, 0.3), crawl_seconds: 5.0 }
+  var straight = Car { bumps: [bump], crawl_speed: 0.0, crawl_seconds: 0.0 }
+  var car = Car { bumps: [bump], crawl_speed: each(0.03, 0.07, 0.1, 0.3), crawl_seconds: 5.0 }
   expect_spot(car.ride(route).report, bump, straight.ride(route).report.rough_spots[0].trips)
 }
 
 test "doors that open while the car levels neither make a spot nor move one" {
-  var car = Car { bump: each(none, 33.9), crawl_speed: each(0.03, 0.07), crawl_seconds: 5.0 }
+  bumps: List<F64> = each([], [33.9])
+  var car = Car { bumps, crawl_speed: each(0.03, 0.07), crawl_seconds: 5.0 }
   route: List<Size> = [0, 12, 0, 12, 0, 12, 0]
   for floor in route[1..] { car.go(floor_height(floor)) }
   for at in car.mid_crawls { car.samples[at].x = 3.0 }
   report = car.analyze().report
   expect_route(report, route)
-  match car.bump {
+  match car.bumps.first() {
     some(bump) => expect_spot(report, bump, [0, 1, 2, 3, 4, 5])
     none => expect report.rough_spots.is_empty()
   }
