@@ -12,6 +12,7 @@ import ./core/sensor { Sensor }
 import ./core/shaft { Tolerance }
 import ./core/spots { Criteria }
 import ./core/steady
+import ./core/sway
 import ./core/trips
 
 pub type BadRecording = sensor.BadRecording
@@ -53,7 +54,13 @@ pub data Options {
 
 // Rests and trips are each in order of time, and together they cover every sample once. The spot
 // that jolted the most trips comes first.
-pub data Report { rests: List<Span>, trips: List<Trip>, rough_spots: List<RoughSpot> }
+pub data Report {
+  rests: List<Span>,
+  trips: List<Trip>,
+  rough_spots: List<RoughSpot>,
+  // The sideways acceleration of a usual moment in a usual assigned trip, in m/s², or 0 with none.
+  usual_ride: F64,
+}
 
 pub type Problem =
   | bad_recording(BadRecording)
@@ -327,9 +334,10 @@ export fn analyze(
     }
   }
 
+  usual_ride = sway.usual_ride(sway.measure(readings, placed, speeds))
   passes = jolts.passes(readings, placed, speeds, heights, options.min_jolt)
   rough_spots = spots.find(passes, floors[0], floors[floors.size - 1], options.criteria())
-  Report { rests: stops, trips: placed, rough_spots }
+  Report { rests: stops, trips: placed, rough_spots, usual_ride }
 }
 
 spec fn are_valid(floors: [F64]) -> Bool {

@@ -4,7 +4,7 @@ import ./sensor { Sample, Span, Track }
 import ./trips { Trip }
 
 // A car that's slower than this is at a landing, where doors and brakes jolt it on every trip.
-const min_speed = 0.1
+pub const min_speed = 0.1
 
 // But if it's between these many meters from where it stops, it's still crawling along the rail.
 const min_crawl_meters = 0.03

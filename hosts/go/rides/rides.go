@@ -87,6 +87,7 @@ type Report struct {
 	Rests      []Span
 	Trips      []Trip
 	RoughSpots []RoughSpot // The one that jolted the most trips comes first.
+	UsualRide  float64     // The sideways acceleration of a usual moment in a usual assigned trip, in m/s², or 0 with none.
 }
 
 // DefaultOptions suits a passenger elevator.
@@ -157,6 +158,7 @@ func Analyze(samples []Sample, rate float64, floors []float64, options Options, 
 		Rests:      convert(report.rests.data, report.rests.size, toSpan),
 		Trips:      convert(report.trips.data, report.trips.size, toTrip),
 		RoughSpots: convert(report.rough_spots.data, report.rough_spots.size, toRoughSpot),
+		UsualRide:  float64(report.usual_ride),
 	}, nil
 }
 

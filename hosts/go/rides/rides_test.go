@@ -63,6 +63,21 @@ func TestRoughSpot(t *testing.T) {
 	}
 }
 
+// humming shakes the car sideways, by this much one way and then the other.
+func humming(samples []rides.Sample, hum float32) []rides.Sample {
+	for i := range samples {
+		samples[i].Y = hum * float32(1-i%2*2)
+	}
+	return samples
+}
+
+func TestUsualRide(t *testing.T) {
+	report, err := rides.Analyze(humming(oneTrip(), 0.1), 100, []float64{0, 6}, rides.DefaultOptions(), dirty(1700), dirty(1700))
+	if err != nil || math.Abs(report.UsualRide-0.1) > 0.001 {
+		t.Errorf("got %+v and %v", report, err)
+	}
+}
+
 func TestUnassignedTrip(t *testing.T) {
 	for want, floors := range map[rides.Placement][]float64{
 		rides.NoSpacing: {0, 4, 8},
