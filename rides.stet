@@ -35,13 +35,15 @@ pub data Options {
   tolerance_share: F64 = 0.02,
   // A trip is unassigned if more speed than this was left over at its stop.
   max_drift: F64 = 0.2,
-  // Sideways acceleration of at least this many m/s² is a jolt.
+  // Sideways acceleration of less than this many m/s² is never a jolt.
   min_jolt: F64 = 0.3,
   // A height is a rough spot if this many separate trips were jolted within `spot_radius` of it,
   // and they're at least `min_share` of the assigned trips that came that close.
   min_trips: Int = 3,
   min_share: F64 = 0.2,
   spot_radius: F64 = 0.5,
+  // A jolt also has to be at least this many times the car's usual ride.
+  contrast: F64 = 0.0,
 }
   where min_rest_seconds >= 1.0,
     tolerance_meters >= 0.0,
@@ -50,7 +52,8 @@ pub data Options {
     min_jolt > 0.0,
     min_trips >= 1,
     0.0 <= min_share <= 1.0,
-    spot_radius >= 0.1
+    spot_radius >= 0.1,
+    contrast == 0.0 or 2.0 <= contrast <= 100.0
 
 // Rests and trips are each in order of time, and together they cover every sample once. The spot
 // that jolted the most trips comes first.
@@ -60,6 +63,8 @@ pub data Report {
   rough_spots: List<RoughSpot>,
   // The sideways acceleration of a usual moment in a usual assigned trip, in m/s², or 0 with none.
   usual_ride: F64,
+  // Sideways acceleration of at least this many m/s² was a jolt.
+  jolt_level: F64,
 }
 
 pub type Problem =
@@ -249,7 +254,7 @@ export fn analyze(
           and any at in result.trips[index].span.start..result.trips[index].span.end {
             at < samples.size
               and (heights[at] - spot.height).abs() <= options.spot_radius
-              and jolts.strength_at(filled_in, result.trips[index].span, at) >= options.min_jolt
+              and jolts.strength_at(filled_in, result.trips[index].span, at) >= result.jolt_level
           }
       }
     }
@@ -273,7 +278,7 @@ export fn analyze(
     identical(
       result.rough_spots,
       spots.find(
-        jolts.passes(filled_in, result.trips, speeds, heights, options.min_jolt),
+        jolts.passes(filled_in, result.trips, speeds, heights, result.jolt_level),
         floors[0],
         floors[floors.size - 1],
         Criteria {
@@ -335,9 +340,10 @@ export fn analyze(
   }
 
   usual_ride = sway.usual_ride(sway.measure(readings, placed, speeds))
-  passes = jolts.passes(readings, placed, speeds, heights, options.min_jolt)
+  jolt_level = max(options.min_jolt, options.contrast * usual_ride)
+  passes = jolts.passes(readings, placed, speeds, heights, jolt_level)
   rough_spots = spots.find(passes, floors[0], floors[floors.size - 1], options.criteria())
-  Report { rests: stops, trips: placed, rough_spots, usual_ride }
+  Report { rests: stops, trips: placed, rough_spots, usual_ride, jolt_level }
 }
 
 spec fn are_valid(floors: [F64]) -> Bool {

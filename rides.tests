@@ -243,6 +243,25 @@ test "on any route, the report agrees with what the car really did" (route: Rout
   expect spots.all(spot => spot.trips == crossings and spot.height.is_near(19.0, 0.15))
 }
 
+// This is in tenths.
+type Contrast = Int where 20 <= it <= 1000
+
+test "a contrast does just what a least jolt of the reported level would" (
+  contrast: Contrast,
+  route: Route,
+  seed: u8,
+) {
+  car = tour(Lift { ..shuddering_lift(), rng: random.new(seed) }, route, 1.0)
+  options = Options { min_jolt: 0.01, min_trips: 1, contrast: F64(contrast) / 10.0 }
+  found = run(car.samples, options)
+  expect found.report.jolt_level == options.contrast * found.report.usual_ride
+  expect found == run(car.samples, Options { min_jolt: found.report.jolt_level, min_trips: 1 })
+
+  plain = run(car.samples)
+  expect found.report.rests == plain.report.rests and found.report.trips == plain.report.trips
+  expect found.speeds == plain.speeds and found.heights == plain.heights
+}
+
 type Seconds = Int where 1 <= it <= 30
 type Stands = List<(Floor, Seconds)> where it.size <= 8
 
@@ -420,7 +439,7 @@ fn Extreme.of(self, least: F64, usual: F64, most: F64) -> F64 {
 
 test "no readings, rate or options that are accepted give a panic, or answers that aren't finite" (
   glitches: Glitches,
-  extremes: [Extreme; 8],
+  extremes: [Extreme; 9],
   size: u16,
 ) {
   var car = shuddering_lift()
@@ -445,6 +464,7 @@ test "no readings, rate or options that are accepted give a panic, or answers th
     min_trips: 1,
     min_share: extremes[5].of(0.0, 0.2, 1.0),
     spot_radius: extremes[6].of(0.1, 0.5, endless),
+    contrast: extremes[8].of(0.0, 2.0, 100.0),
   }
 
   rate = extremes[7].of(10.0, lift.rate, 100_000.0)
@@ -454,8 +474,9 @@ test "no readings, rate or options that are accepted give a panic, or answers th
   }
 
   expect speeds.all(speed => speed.is_finite()) and heights.all(height => height.is_finite())
+  expect 0.0 <= report.usual_ride < endless and report.jolt_level >= options.min_jolt
   for spot in report.rough_spots {
-    expect spot.trips.size <= spot.passes and options.min_jolt <= spot.strength < endless
+    expect spot.trips.size <= spot.passes and report.jolt_level <= spot.strength < endless
   }
 }
 

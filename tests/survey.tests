@@ -5,6 +5,7 @@ import ./car { Car, even_block, lobby_block, six_rounds }
 
 const the_day = six_rounds([5, 8, 3, 0])
 const test_ride: List<Size> = [0, 5, 0, 5, 0, 5, 0]
+const keen = Options { contrast: 6.0, min_jolt: 0.05 }
 
 fn car_with(take bumps: List<F64>, bump_size: F32 = 0.8) -> Car {
   Car { ..Car.plain(lobby_block(13)), bumps, bump_size, hum: 0.02 }
@@ -19,29 +20,66 @@ fn report_of(car: Car, options: Options = Options {}) -> Report { car.analyze(op
 
 fn is_about(found: F64, wanted: F64) -> Bool { found.is_near(wanted, max(0.005, 0.02 * wanted)) }
 
+// Expects a spot at each of the heights, which jolted this many trips out of this many passes.
+fn expect_spots(report: Report, heights: [F64], trips: Size, passes: Size) {
+  expect report.rough_spots.size == heights.size
+  for at, spot in report.rough_spots.sorted_by(spot => spot.height) {
+    expect spot.height.is_near(heights[at], 0.2)
+    expect spot.trips.size == trips and spot.passes == passes
+  }
+}
+
 test "a quiet car with one bump" {
   report = report_of(driven(car_with([19.0]), the_day))
-  expect is_about(report.usual_ride, 0.02)
+  expect is_about(report.usual_ride, 0.02) and report.jolt_level == 0.3
+  expect_spots(report, [19.0], 12, 12)
+}
+
+test "a mild bump takes a lower least jolt, as well as a contrast" {
+  car = driven(car_with([19.0], 0.2), the_day)
+  usual = report_of(car)
+  expect usual.rough_spots.is_empty()
+  expect report_of(car, Options { contrast: 6.0 }) == usual
+
+  report = report_of(car, keen)
+  expect is_about(report.jolt_level, 0.12)
+  expect_spots(report, [19.0], 12, 12)
 }
 
 test "a loud car with two hard bumps" {
   car = driven(Car { ..car_with([7.8, 19.0], 3.0), hum: 0.35 }, the_day)
-  expect is_about(report_of(car).usual_ride, 0.35)
+  usual = report_of(car)
+  expect is_about(usual.usual_ride, 0.35)
+  [whole] = usual.rough_spots else panic("the hum makes one spot")
+  expect whole.low <= 0.0 and whole.high >= car.floors[8]
+
+  report = report_of(car, keen)
+  expect is_about(report.jolt_level, 2.1)
+  expect_spots(report, [7.8, 19.0], 12, 12)
 }
 
 test "loud trips that match no spacing count for nothing" {
   var car = Car { ..driven(car_with([7.8], 0.2), test_ride), hum: 0.35 }
   for height in [5.0, 0.0].repeat(4) { car.go(height) }
-  report = report_of(car)
+  report = report_of(car, keen)
   expect report.trips.size == 14 and report.trips[6..].all(trip => trip.placement is :no_spacing)
-  expect is_about(report.usual_ride, 0.02)
+  expect is_about(report.usual_ride, 0.02) and is_about(report.jolt_level, 0.12)
+  expect_spots(report, [7.8], 6, 6)
 }
 
 test "a day of ambiguous trips shows nothing" {
   car = driven(Car { ..car_with([19.0]), floors: even_block(13) }, six_rounds([8, 0, 11, 0]))
-  report = report_of(car)
+  report = report_of(car, keen)
   expect report.trips.size == 24 and report.trips.all(trip => trip.placement is :ambiguous)
-  expect report.usual_ride == 0.0
+  expect report.usual_ride == 0.0 and report.jolt_level == 0.05
+  expect report.rough_spots.is_empty()
+}
+
+test "the contrast may be as low as 2, and as high as 100" {
+  car = driven(car_with([19.0]), the_day)
+  expect_spots(report_of(car, Options { contrast: 2.0 }), [19.0], 12, 12)
+  report = report_of(car, Options { contrast: 100.0 })
+  expect is_about(report.jolt_level, 2.0) and report.rough_spots.is_empty()
 }
 
 test "a long trip counts for no more than a short one in the usual ride" {

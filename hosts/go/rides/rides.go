@@ -33,10 +33,11 @@ type Options struct {
 	ToleranceMeters float64 // A trip's rise may be off by this much,
 	ToleranceShare  float64 // plus this share of itself.
 	MaxDrift        float64 // A trip is unassigned if more speed than this was left over at its stop.
-	MinJolt         float64 // Sideways acceleration of at least this many m/s² is a jolt.
+	MinJolt         float64 // Sideways acceleration of less than this many m/s² is never a jolt.
 	MinTrips        int     // A rough spot has to jolt this many separate trips,
 	MinShare        float64 // and this share of the assigned trips that pass it.
 	SpotRadius      float64 // Jolts count toward a spot if they're this close to it.
+	Contrast        float64 // A jolt also has to be this many times the car's usual ride. It's 0, or from 2 to 100.
 }
 
 // Span is the samples from Start up to End, which is left out.
@@ -88,6 +89,7 @@ type Report struct {
 	Trips      []Trip
 	RoughSpots []RoughSpot // The one that jolted the most trips comes first.
 	UsualRide  float64     // The sideways acceleration of a usual moment in a usual assigned trip, in m/s², or 0 with none.
+	JoltLevel  float64     // Sideways acceleration of at least this many m/s² was a jolt.
 }
 
 // DefaultOptions suits a passenger elevator.
@@ -102,6 +104,7 @@ func DefaultOptions() Options {
 		MinTrips:        int(options.min_trips),
 		MinShare:        float64(options.min_share),
 		SpotRadius:      float64(options.spot_radius),
+		Contrast:        float64(options.contrast),
 	}
 }
 
@@ -115,6 +118,7 @@ func (options Options) toC() C.rides_Options {
 		min_trips:        C.int64_t(options.MinTrips),
 		min_share:        C.double(options.MinShare),
 		spot_radius:      C.double(options.SpotRadius),
+		contrast:         C.double(options.Contrast),
 	}
 }
 
@@ -159,6 +163,7 @@ func Analyze(samples []Sample, rate float64, floors []float64, options Options, 
 		Trips:      convert(report.trips.data, report.trips.size, toTrip),
 		RoughSpots: convert(report.rough_spots.data, report.rough_spots.size, toRoughSpot),
 		UsualRide:  float64(report.usual_ride),
+		JoltLevel:  float64(report.jolt_level),
 	}, nil
 }
 

@@ -71,10 +71,29 @@ func humming(samples []rides.Sample, hum float32) []rides.Sample {
 	return samples
 }
 
-func TestUsualRide(t *testing.T) {
-	report, err := rides.Analyze(humming(oneTrip(), 0.1), 100, []float64{0, 6}, rides.DefaultOptions(), dirty(1700), dirty(1700))
-	if err != nil || math.Abs(report.UsualRide-0.1) > 0.001 {
-		t.Errorf("got %+v and %v", report, err)
+func TestUsualRideAndJoltLevel(t *testing.T) {
+	for contrast, level := range map[float64]float64{0: 0.3, 2: 0.3, 6: 0.6, 100: 10} {
+		options := rides.DefaultOptions()
+		options.Contrast = contrast
+		report, err := rides.Analyze(humming(oneTrip(), 0.1), 100, []float64{0, 6}, options, dirty(1700), dirty(1700))
+		if err != nil || math.Abs(report.UsualRide-0.1) > 0.001 || math.Abs(report.JoltLevel-level) > 0.001 {
+			t.Errorf("with a contrast of %v, got %+v and %v", contrast, report, err)
+		}
+	}
+}
+
+func TestBadContrast(t *testing.T) {
+	for _, contrast := range []float64{-1, 1.99, 100.01, math.NaN(), math.Inf(1)} {
+		options := rides.DefaultOptions()
+		options.Contrast = contrast
+		speeds, heights := dirty(1700), dirty(1700)
+		_, err := rides.Analyze(oneTrip(), 100, []float64{0, 6}, options, speeds, heights)
+		if err == nil || !strings.Contains(err.Error(), "contrast") {
+			t.Errorf("with a contrast of %v, got %v", contrast, err)
+		}
+		if !slices.Equal(speeds, dirty(1700)) || !slices.Equal(heights, dirty(1700)) {
+			t.Errorf("with a contrast of %v, the arrays were changed", contrast)
+		}
 	}
 }
 
