@@ -12,6 +12,7 @@ import ./core/sensor { Sensor }
 import ./core/shaft { Tolerance }
 import ./core/spots { Criteria }
 import ./core/steady
+import ./core/survey
 import ./core/sway
 import ./core/trips
 
@@ -22,6 +23,8 @@ pub type Leg = shaft.Leg
 pub type Placement = shaft.Placement
 pub type Trip = trips.Trip
 pub type RoughSpot = spots.RoughSpot
+pub type Section = survey.Section
+pub type Traffic = survey.Traffic
 
 // This is above any building on any mountain, and refuses most heights that are in millimeters.
 const max_floor_height = 10_000.0
@@ -65,6 +68,8 @@ pub data Report {
   usual_ride: F64,
   // Sideways acceleration of at least this many m/s² was a jolt.
   jolt_level: F64,
+  // One for each floor but the highest, from the lowest up.
+  sections: List<Section>,
 }
 
 pub type Problem =
@@ -339,11 +344,13 @@ export fn analyze(
     }
   }
 
-  usual_ride = sway.usual_ride(sway.measure(readings, placed, speeds))
+  sways = sway.measure(readings, placed, speeds, heights, floors)
+  usual_ride = sway.usual_ride(sways)
   jolt_level = max(options.min_jolt, options.contrast * usual_ride)
   passes = jolts.passes(readings, placed, speeds, heights, jolt_level)
   rough_spots = spots.find(passes, floors[0], floors[floors.size - 1], options.criteria())
-  Report { rests: stops, trips: placed, rough_spots, usual_ride, jolt_level }
+  sections = survey.sections(sways, floors)
+  Report { rests: stops, trips: placed, rough_spots, usual_ride, jolt_level, sections }
 }
 
 spec fn are_valid(floors: [F64]) -> Bool {

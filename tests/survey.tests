@@ -1,6 +1,6 @@
 // The jolt level and the survey, as a caller sees them.
 
-import rides { Options, Report }
+import rides { Options, Report, Traffic }
 import ./car { Car, even_block, lobby_block, six_rounds }
 
 const the_day = six_rounds([5, 8, 3, 0])
@@ -29,16 +29,38 @@ fn expect_spots(report: Report, heights: [F64], trips: Size, passes: Size) {
   }
 }
 
+// Expects the lowest `count` sections to have this many trips each way, and the others to have
+// none. They're as rough as the hum, but for those in `bumps`, which gives a roughness up and down.
+fn expect_traffic(
+  report: Report,
+  count: Size,
+  trips: (Int, Int),
+  hum: F64,
+  bumps: [(Int, F64, F64)] = [],
+) {
+  expect report.sections.size == 12
+  for at, section in report.sections[..count] {
+    (_, up, down) = bumps.first_where(bump => bump.0 == at) else (at, hum, hum)
+    expect section.up.trips == trips.0 and is_about(section.up.roughness, up)
+    expect section.down.trips == trips.1 and is_about(section.down.roughness, down)
+  }
+
+  unused = Traffic { trips: 0, roughness: 0.0 }
+  expect report.sections[count..].all(section => section.up == unused and section.down == unused)
+}
+
 test "a quiet car with one bump" {
   report = report_of(driven(car_with([19.0]), the_day))
   expect is_about(report.usual_ride, 0.02) and report.jolt_level == 0.3
   expect_spots(report, [19.0], 12, 12)
+  expect_traffic(report, 8, (6, 6), 0.02, [(6, 0.8, 0.8)])
 }
 
 test "a mild bump takes a lower least jolt, as well as a contrast" {
   car = driven(car_with([19.0], 0.2), the_day)
   usual = report_of(car)
   expect usual.rough_spots.is_empty()
+  expect_traffic(usual, 8, (6, 6), 0.02, [(6, 0.2, 0.2)])
   expect report_of(car, Options { contrast: 6.0 }) == usual
 
   report = report_of(car, keen)
@@ -56,6 +78,26 @@ test "a loud car with two hard bumps" {
   report = report_of(car, keen)
   expect is_about(report.jolt_level, 2.1)
   expect_spots(report, [7.8, 19.0], 12, 12)
+  expect_traffic(report, 8, (6, 6), 0.35, [(2, 3.0, 3.0), (6, 3.0, 3.0)])
+}
+
+test "a bump that's felt only going down" {
+  car = driven(Car { ..car_with([19.0]), feels_bumps_going_up: false }, the_day)
+  usual = report_of(car)
+  expect_spots(usual, [19.0], 6, 12)
+  expect_traffic(usual, 8, (6, 6), 0.02, [(6, 0.02, 0.8)])
+
+  report = report_of(car, Options { min_share: 0.6 })
+  expect report.rough_spots.is_empty()
+  expect_traffic(report, 8, (6, 6), 0.02, [(6, 0.02, 0.8)])
+}
+
+test "a test ride takes three trips each way" {
+  report = report_of(driven(car_with([]), test_ride))
+  expect_traffic(report, 5, (3, 3), 0.02)
+
+  short = report_of(driven(car_with([]), test_ride[..6]))
+  expect_traffic(short, 5, (3, 2), 0.02)
 }
 
 test "loud trips that match no spacing count for nothing" {
@@ -65,6 +107,7 @@ test "loud trips that match no spacing count for nothing" {
   expect report.trips.size == 14 and report.trips[6..].all(trip => trip.placement is :no_spacing)
   expect is_about(report.usual_ride, 0.02) and is_about(report.jolt_level, 0.12)
   expect_spots(report, [7.8], 6, 6)
+  expect_traffic(report, 5, (3, 3), 0.02, [(2, 0.2, 0.2)])
 }
 
 test "a day of ambiguous trips shows nothing" {
@@ -73,6 +116,7 @@ test "a day of ambiguous trips shows nothing" {
   expect report.trips.size == 24 and report.trips.all(trip => trip.placement is :ambiguous)
   expect report.usual_ride == 0.0 and report.jolt_level == 0.05
   expect report.rough_spots.is_empty()
+  expect_traffic(report, 0, (0, 0), 0.0)
 }
 
 test "the contrast may be as low as 2, and as high as 100" {

@@ -83,6 +83,17 @@ type RoughSpot struct {
 	Strength  float64 // The mean of each jolted trip's hardest jolt there, in m/s².
 }
 
+// Traffic is what was felt in a section, going one way.
+type Traffic struct {
+	Trips     int     // How many assigned trips went through all of it.
+	Roughness float64 // The middle of each of those trips' hardest reading there, in m/s².
+}
+
+// Section is the shaft from one floor's height up to, but not including, the next one's.
+type Section struct {
+	Up, Down Traffic
+}
+
 // Report has the rests and the trips in order of time. Together they cover every sample once.
 type Report struct {
 	Rests      []Span
@@ -90,6 +101,7 @@ type Report struct {
 	RoughSpots []RoughSpot // The one that jolted the most trips comes first.
 	UsualRide  float64     // The sideways acceleration of a usual moment in a usual assigned trip, in m/s², or 0 with none.
 	JoltLevel  float64     // Sideways acceleration of at least this many m/s² was a jolt.
+	Sections   []Section   // One for each floor but the highest, from the lowest up.
 }
 
 // DefaultOptions suits a passenger elevator.
@@ -164,6 +176,7 @@ func Analyze(samples []Sample, rate float64, floors []float64, options Options, 
 		RoughSpots: convert(report.rough_spots.data, report.rough_spots.size, toRoughSpot),
 		UsualRide:  float64(report.usual_ride),
 		JoltLevel:  float64(report.jolt_level),
+		Sections:   convert(report.sections.data, report.sections.size, toSection),
 	}, nil
 }
 
@@ -210,4 +223,12 @@ func toRoughSpot(spot C.rides_RoughSpot) RoughSpot {
 		Passes:   int(spot.passes),
 		Strength: float64(spot.strength),
 	}
+}
+
+func toTraffic(traffic C.rides_Traffic) Traffic {
+	return Traffic{int(traffic.trips), float64(traffic.roughness)}
+}
+
+func toSection(section C.rides_Section) Section {
+	return Section{toTraffic(section.up), toTraffic(section.down)}
 }

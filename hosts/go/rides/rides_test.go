@@ -82,6 +82,19 @@ func TestUsualRideAndJoltLevel(t *testing.T) {
 	}
 }
 
+func TestSections(t *testing.T) {
+	report, err := rides.Analyze(humming(oneTrip(), 0.1), 100, []float64{-4, 0, 3, 6}, rides.DefaultOptions(), dirty(1700), dirty(1700))
+	if err != nil || len(report.Sections) != 3 {
+		t.Fatalf("got %+v and %v", report, err)
+	}
+	for i, want := range []rides.Traffic{{}, {Trips: 1, Roughness: 0.1}, {Trips: 1, Roughness: 0.1}} {
+		section := report.Sections[i]
+		if section.Up.Trips != want.Trips || math.Abs(section.Up.Roughness-want.Roughness) > 0.001 || section.Down != (rides.Traffic{}) {
+			t.Errorf("section %d is %+v", i, section)
+		}
+	}
+}
+
 func TestBadContrast(t *testing.T) {
 	for _, contrast := range []float64{-1, 1.99, 100.01, math.NaN(), math.Inf(1)} {
 		options := rides.DefaultOptions()
