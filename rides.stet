@@ -25,6 +25,7 @@ pub type Trip = trips.Trip
 pub type RoughSpot = spots.RoughSpot
 pub type Section = survey.Section
 pub type Traffic = survey.Traffic
+pub type Verdict = survey.Verdict
 
 // This is above any building on any mountain, and refuses most heights that are in millimeters.
 const max_floor_height = 10_000.0
@@ -349,7 +350,7 @@ export fn analyze(
   jolt_level = max(options.min_jolt, options.contrast * usual_ride)
   passes = jolts.passes(readings, placed, speeds, heights, jolt_level)
   rough_spots = spots.find(passes, floors[0], floors[floors.size - 1], options.criteria())
-  sections = survey.sections(sways, floors)
+  sections = survey.sections(sways, floors, rough_spots, options.min_trips, jolt_level)
   Report { rests: stops, trips: placed, rough_spots, usual_ride, jolt_level, sections }
 }
 

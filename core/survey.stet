@@ -1,7 +1,12 @@
 // Says which sections of the shaft can be signed off.
 
 import ./shaft { Leg }
+import ./spots { RoughSpot }
 import ./sway { Sway, middle }
+
+// A spot's range is counted out in tenths of a meter, so one that ends at a floor of 9.2 m may be
+// given as 9.200000000000001. It touches the floor if it's within these meters.
+const rounding = 1e-6
 
 // What was felt in a section, going one way.
 pub data Traffic {
@@ -11,17 +16,46 @@ pub data Traffic {
   roughness: F64,
 }
 
+pub type Verdict =
+  // Enough trips went through it each way, and their roughness is below the jolt level.
+  | smooth
+  // A spot's range overlaps it, or touches one of its floors.
+  | rough
+  // It has no spot, but too few trips or too much roughness to be called smooth.
+  | unsure
+
 // The shaft from one floor's height up to, but not including, the next one's.
-pub data Section { up: Traffic, down: Traffic }
+pub data Section { up: Traffic, down: Traffic, verdict: Verdict }
 
 // Returns a section for each floor but the highest, from the lowest up.
-pub fn sections(sways: [Sway], floors: [F64]) -> List<Section> {
+pub fn sections(
+  sways: [Sway],
+  floors: [F64],
+  spots: [RoughSpot],
+  min_trips: Int,
+  jolt_level: F64,
+) -> List<Section> {
   List.filled_by(floors.size - 1, at => {
-    Section {
-      up: traffic(sways, at, leg => leg.from <= at < leg.to),
-      down: traffic(sways, at, leg => leg.to <= at < leg.from),
+    up = traffic(sways, at, leg => leg.from <= at < leg.to)
+    down = traffic(sways, at, leg => leg.to <= at < leg.from)
+    verdict: Verdict = if spots.any(spot => touches(spot, floors[at], floors[at + 1])) {
+      :rough
+    } else if up.is_smooth(min_trips, jolt_level) and down.is_smooth(min_trips, jolt_level) {
+      :smooth
+    } else {
+      :unsure
     }
+
+    Section { up, down, verdict }
   })
+}
+
+fn touches(spot: RoughSpot, bottom: F64, top: F64) -> Bool {
+  spot.low <= top + rounding and spot.high >= bottom - rounding
+}
+
+fn Traffic.is_smooth(self, min_trips: Int, jolt_level: F64) -> Bool {
+  @trips >= min_trips and @roughness < jolt_level
 }
 
 fn traffic(sways: [Sway], section: Size, goes_through: fn(Leg) -> Bool) -> Traffic {

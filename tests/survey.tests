@@ -49,11 +49,17 @@ fn expect_traffic(
   expect report.sections[count..].all(section => section.up == unused and section.down == unused)
 }
 
+// Gives the first letter of each section's verdict, from the lowest up.
+fn verdicts(report: Report) -> Text {
+  report.sections.map(section => "{section.verdict.name.first_bytes(1)}").join("")
+}
+
 test "a quiet car with one bump" {
   report = report_of(driven(car_with([19.0]), the_day))
   expect is_about(report.usual_ride, 0.02) and report.jolt_level == 0.3
   expect_spots(report, [19.0], 12, 12)
   expect_traffic(report, 8, (6, 6), 0.02, [(6, 0.8, 0.8)])
+  expect verdicts(report) == "ssssssrsuuuu"
 }
 
 test "a mild bump takes a lower least jolt, as well as a contrast" {
@@ -61,11 +67,13 @@ test "a mild bump takes a lower least jolt, as well as a contrast" {
   usual = report_of(car)
   expect usual.rough_spots.is_empty()
   expect_traffic(usual, 8, (6, 6), 0.02, [(6, 0.2, 0.2)])
+  expect verdicts(usual) == "ssssssssuuuu"
   expect report_of(car, Options { contrast: 6.0 }) == usual
 
   report = report_of(car, keen)
   expect is_about(report.jolt_level, 0.12)
   expect_spots(report, [19.0], 12, 12)
+  expect verdicts(report) == "ssssssrsuuuu"
 }
 
 test "a loud car with two hard bumps" {
@@ -79,6 +87,7 @@ test "a loud car with two hard bumps" {
   expect is_about(report.jolt_level, 2.1)
   expect_spots(report, [7.8, 19.0], 12, 12)
   expect_traffic(report, 8, (6, 6), 0.35, [(2, 3.0, 3.0), (6, 3.0, 3.0)])
+  expect verdicts(report) == "ssrsssrsuuuu"
 }
 
 test "a bump that's felt only going down" {
@@ -86,18 +95,22 @@ test "a bump that's felt only going down" {
   usual = report_of(car)
   expect_spots(usual, [19.0], 6, 12)
   expect_traffic(usual, 8, (6, 6), 0.02, [(6, 0.02, 0.8)])
+  expect verdicts(usual) == "ssssssrsuuuu"
 
   report = report_of(car, Options { min_share: 0.6 })
   expect report.rough_spots.is_empty()
   expect_traffic(report, 8, (6, 6), 0.02, [(6, 0.02, 0.8)])
+  expect verdicts(report) == "ssssssusuuuu"
 }
 
 test "a test ride takes three trips each way" {
   report = report_of(driven(car_with([]), test_ride))
   expect_traffic(report, 5, (3, 3), 0.02)
+  expect verdicts(report) == "sssssuuuuuuu"
 
   short = report_of(driven(car_with([]), test_ride[..6]))
   expect_traffic(short, 5, (3, 2), 0.02)
+  expect verdicts(short) == "uuuuuuuuuuuu"
 }
 
 test "loud trips that match no spacing count for nothing" {
@@ -108,6 +121,7 @@ test "loud trips that match no spacing count for nothing" {
   expect is_about(report.usual_ride, 0.02) and is_about(report.jolt_level, 0.12)
   expect_spots(report, [7.8], 6, 6)
   expect_traffic(report, 5, (3, 3), 0.02, [(2, 0.2, 0.2)])
+  expect verdicts(report) == "ssrssuuuuuuu"
 }
 
 test "a day of ambiguous trips shows nothing" {
@@ -117,6 +131,7 @@ test "a day of ambiguous trips shows nothing" {
   expect report.usual_ride == 0.0 and report.jolt_level == 0.05
   expect report.rough_spots.is_empty()
   expect_traffic(report, 0, (0, 0), 0.0)
+  expect verdicts(report) == "uuuuuuuuuuuu"
 }
 
 test "the contrast may be as low as 2, and as high as 100" {
@@ -124,10 +139,17 @@ test "the contrast may be as low as 2, and as high as 100" {
   expect_spots(report_of(car, Options { contrast: 2.0 }), [19.0], 12, 12)
   report = report_of(car, Options { contrast: 100.0 })
   expect is_about(report.jolt_level, 2.0) and report.rough_spots.is_empty()
+  expect verdicts(report) == "ssssssssuuuu"
 }
 
 test "a long trip counts for no more than a short one in the usual ride" {
   var car = Car { ..driven(car_with([]), [0, 1, 0, 1, 0]), hum: 0.35 }
   expect is_about(report_of(driven(car, [0, 12, 0, 12])).usual_ride, 0.02)
   expect is_about(report_of(driven(car, [0, 12, 0, 12, 0])).usual_ride, 0.35)
+}
+
+test "a spot whose range begins at a floor keeps the section below from being signed off" {
+  report = report_of(driven(car_with([9.65]), test_ride))
+  expect report.rough_spots[0].low.is_near(9.2, 1e-9)
+  expect verdicts(report) == "ssrrsuuuuuuu"
 }

@@ -89,9 +89,25 @@ type Traffic struct {
 	Roughness float64 // The middle of each of those trips' hardest reading there, in m/s².
 }
 
+// Verdict says whether a section can be signed off.
+type Verdict string
+
+const (
+	Smooth Verdict = "smooth" // MinTrips trips went through it each way, and their roughness is below the jolt level.
+	Rough  Verdict = "rough"  // A spot's range overlaps it, or touches one of its floors.
+	Unsure Verdict = "unsure" // It has no spot, but too few trips or too much roughness to be called smooth.
+)
+
+var verdicts = map[C.rides_Verdict]Verdict{
+	C.rides_Verdict_smooth: Smooth,
+	C.rides_Verdict_rough:  Rough,
+	C.rides_Verdict_unsure: Unsure,
+}
+
 // Section is the shaft from one floor's height up to, but not including, the next one's.
 type Section struct {
 	Up, Down Traffic
+	Verdict  Verdict
 }
 
 // Report has the rests and the trips in order of time. Together they cover every sample once.
@@ -230,5 +246,5 @@ func toTraffic(traffic C.rides_Traffic) Traffic {
 }
 
 func toSection(section C.rides_Section) Section {
-	return Section{toTraffic(section.up), toTraffic(section.down)}
+	return Section{toTraffic(section.up), toTraffic(section.down), verdicts[section.verdict]}
 }

@@ -95,6 +95,24 @@ func TestSections(t *testing.T) {
 	}
 }
 
+func TestVerdicts(t *testing.T) {
+	samples := oneTrip()
+	for _, sample := range oneTrip() {
+		samples = append(samples, rides.Sample{Z: 2*9.8 - sample.Z}) // The car comes back down.
+	}
+	samples[1000].X = 0.8 // The car is 4.5 m up.
+	options := rides.DefaultOptions()
+	options.MinTrips = 1
+	report, err := rides.Analyze(samples, 100, []float64{-4, 0, 3, 6}, options, dirty(3400), dirty(3400))
+	var got []rides.Verdict
+	for _, section := range report.Sections {
+		got = append(got, section.Verdict)
+	}
+	if err != nil || !slices.Equal(got, []rides.Verdict{rides.Unsure, rides.Smooth, rides.Rough}) {
+		t.Errorf("got %+v and %v", report, err)
+	}
+}
+
 func TestBadContrast(t *testing.T) {
 	for _, contrast := range []float64{-1, 1.99, 100.01, math.NaN(), math.Inf(1)} {
 		options := rides.DefaultOptions()
