@@ -262,6 +262,92 @@ test "a contrast does just what a least jolt of the reported level would" (
   expect found.speeds == plain.speeds and found.heights == plain.heights
 }
 
+// The plain survey sorts everything, and goes through all of a trip's readings for each section.
+data PlainTrip { leg: Leg, readings: List<(F64, F64)> }
+
+fn plain_middle(values: [F64]) -> F64 { values.sorted().get(values.size / 2) else 0.0 }
+
+fn plain_trips(samples: [Sample], found: Run) -> List<PlainTrip> {
+  var assigned = List<PlainTrip>()
+  for trip in found.report.trips {
+    :assigned(its_leg) = trip.placement else continue
+    track = sensor.Track(samples[trip.span.start..trip.span.end])
+    var readings = List<(F64, F64)>()
+    for at in trip.span.start..trip.span.end {
+      if found.speeds[at].abs() < 0.1 { continue }
+      readings.push((found.heights[at], track.sideways(samples[at])))
+    }
+
+    assigned.push(PlainTrip { leg: its_leg, readings })
+  }
+
+  assigned
+}
+
+fn plain_traffic(through: [PlainTrip], bottom: F64, top: F64) -> Traffic {
+  hardest = through.map(trip => {
+    trip.readings.filter(it => bottom <= it.0 < top).map(it => it.1).max() else 0.0
+  })
+
+  Traffic { trips: through.size, roughness: plain_middle(hardest) }
+}
+
+// This is in tenths of a meter.
+type Place = Int where 0 <= it <= 316
+
+test "wherever the fault is, the ride and the survey are what a plain version finds" (
+  route: Route,
+  place: Place,
+  strength: u8,
+  crawl: CrawlSpeed,
+  is_keen: Bool,
+  wants_every_pass: Bool,
+  seed: u8,
+) {
+  low = F64(place) / 10.0
+  var car = Lift {
+    ..Lift(seed: seed),
+    faults: [Fault { low, high: low + 0.2, strength: F64(strength) / 256.0 }],
+    leveling: Leveling { speed: F64(crawl) / 100.0, seconds: 2.0 },
+  }
+
+  car.wait(8.0)
+  car.visit([11, 0])
+  car = with_stall(tour(car, route, 1.0), 1.0)
+  options = Options {
+    min_trips: 2,
+    min_jolt: 0.1,
+    min_share: if wants_every_pass { 1.0 } else { 0.2 },
+    contrast: if is_keen { 20.0 } else { 0.0 },
+  }
+
+  found = run(car.samples, options)
+  assigned = plain_trips(car.samples, found)
+  moving = assigned.filter(trip => not trip.readings.is_empty())
+  ride = plain_middle(moving.map(trip => plain_middle(trip.readings.map(it => it.1))))
+  level = max(0.1, options.contrast * ride)
+  expect found.report.usual_ride == ride and found.report.jolt_level == level
+
+  expect found.report.sections.size == 11
+  for at, section in found.report.sections {
+    (bottom, top) = (lift.block[at], lift.block[at + 1])
+    ups = assigned.filter(
+      trip => lift.block[trip.leg.from] <= bottom and lift.block[trip.leg.to] >= top
+    )
+    downs = assigned.filter(
+      trip => lift.block[trip.leg.from] >= top and lift.block[trip.leg.to] <= bottom
+    )
+    expect section.up == plain_traffic(ups, bottom, top)
+    expect section.down == plain_traffic(downs, bottom, top)
+
+    // Floors and ranges are both in whole tenths of a meter.
+    is_rough =
+      found.report.rough_spots.any(spot => spot.low < top + 0.05 and spot.high > bottom - 0.05)
+    is_good = [section.up, section.down].all(way => way.trips >= 2 and way.roughness < level)
+    expect section.verdict == if is_rough { :rough } else if is_good { :smooth } else { :unsure }
+  }
+}
+
 type Seconds = Int where 1 <= it <= 30
 type Stands = List<(Floor, Seconds)> where it.size <= 8
 

@@ -124,6 +124,21 @@ test "loud trips that match no spacing count for nothing" {
   expect verdicts(report) == "ssrssuuuuuuu"
 }
 
+test "shaking in the rests counts for nothing" {
+  var car = driven(car_with([7.8], 0.2), test_ride)
+  wanted = report_of(car, keen)
+  for rest in wanted.rests {
+    for at in rest.start..rest.end {
+      car.samples[at].y = if at % 2 == 0 { 1.0 } else { -1.0 }
+    }
+  }
+
+  // The rests help to show which way is up, so the trips' measured rises do change a little.
+  report = report_of(car, keen)
+  expect report.usual_ride == wanted.usual_ride and report.jolt_level == wanted.jolt_level
+  expect report.sections == wanted.sections
+}
+
 test "a day of ambiguous trips shows nothing" {
   car = driven(Car { ..car_with([19.0]), floors: even_block(13) }, six_rounds([8, 0, 11, 0]))
   report = report_of(car, keen)
