@@ -2,6 +2,7 @@
 //
 //	shudder -rate 100 -floors 0,3.6,6.4,9.2 < samples.csv
 //	shudder -demo
+//	shudder -demo -contrast 6 -jolt 0.05 -survey
 //
 // Each line of the input is one sample, as x,y,z in m/s².
 package main
@@ -35,6 +36,9 @@ func run(args []string, in io.Reader, out io.Writer) error {
 	rate := flags.Float64("rate", 0, "samples a second")
 	floorList := flags.String("floors", "", "each floor's height in meters, from the lowest up, with commas between")
 	flags.IntVar(&options.MinTrips, "trips", options.MinTrips, "how many separate trips a rough spot must jolt")
+	flags.Float64Var(&options.MinJolt, "jolt", options.MinJolt, "the least jolt, in m/s²")
+	flags.Float64Var(&options.Contrast, "contrast", options.Contrast, "how many times the car's usual ride a jolt must be: 0, or from 2 to 100")
+	survey := flags.Bool("survey", false, "also print the usual ride, and a verdict on each section of the shaft")
 	flags.Parse(args)
 	if flags.NArg() > 0 || !*demo && *floorList == "" {
 		return errors.New("pass -demo, or else -rate and -floors with the samples on standard input")
@@ -42,7 +46,7 @@ func run(args []string, in io.Reader, out io.Writer) error {
 
 	if *demo {
 		elevator := simulate.Estate()
-		return analyze(out, elevator.Record(24, 1).Samples, elevator.Rate, elevator.Floors, options)
+		return analyze(out, elevator.Record(24, 1).Samples, elevator.Rate, elevator.Floors, options, *survey)
 	}
 	floors, err := parseNumbers(strings.Split(*floorList, ","))
 	if err != nil {
@@ -52,7 +56,7 @@ func run(args []string, in io.Reader, out io.Writer) error {
 	if err != nil {
 		return err
 	}
-	return analyze(out, samples, *rate, floors, options)
+	return analyze(out, samples, *rate, floors, options, *survey)
 }
 
 func parseNumbers(fields []string) ([]float64, error) {
@@ -87,7 +91,7 @@ func readSamples(in io.Reader) ([]rides.Sample, error) {
 	}
 }
 
-func analyze(out io.Writer, samples []rides.Sample, rate float64, floors []float64, options rides.Options) error {
+func analyze(out io.Writer, samples []rides.Sample, rate float64, floors []float64, options rides.Options, survey bool) error {
 	speeds, heights := make([]float64, len(samples)), make([]float64, len(samples))
 	report, err := rides.Analyze(samples, rate, floors, options, speeds, heights)
 	if err != nil {
@@ -112,7 +116,19 @@ func analyze(out io.Writer, samples []rides.Sample, rate float64, floors []float
 		fmt.Fprintf(out, "  %.1f m (%.1f to %.1f), %s: %d of %d trips, %.2f m/s²\n",
 			spot.Height, spot.Low, spot.High, landmark(floors, spot.Height), len(spot.Trips), spot.Passes, spot.Strength)
 	}
+	if survey {
+		printSurvey(out, report)
+	}
 	return nil
+}
+
+func printSurvey(out io.Writer, report rides.Report) {
+	fmt.Fprintf(out, "Usual ride: %.2f m/s², jolts from %.2f m/s²\n", report.UsualRide, report.JoltLevel)
+	fmt.Fprintf(out, "Sections: %d\n", len(report.Sections))
+	for i, section := range report.Sections {
+		fmt.Fprintf(out, "  floors %d to %d: %s, up %.2f m/s² (trips: %d), down %.2f m/s² (trips: %d)\n",
+			i+1, i+2, section.Verdict, section.Up.Roughness, section.Up.Trips, section.Down.Roughness, section.Down.Trips)
+	}
 }
 
 // landmark counts floors from 1, as they are in Singapore.

@@ -2,6 +2,7 @@ package main
 
 import (
 	"fmt"
+	"math"
 	"strings"
 	"testing"
 )
@@ -38,6 +39,84 @@ func TestReport(t *testing.T) {
 	}
 }
 
+const dayFloors = "0,3.6,6.4,9.2,12,14.8,17.6,20.4,23.2,26,28.8,31.6,34.4"
+
+// humDay goes to floors 5, 8, 3 and 0, six times over, with a hum of 0.02 and a bump at 19 m.
+func humDay(bump float64) string {
+	var text strings.Builder
+	speed, height, count, joltedUntil := 0.0, 0.0, 0, 0
+	push := func(upward, seconds, hum float64) {
+		for range int(math.Round(seconds * 100)) {
+			before := height
+			speed += upward / 100
+			height += speed / 100
+			if (before < 19) != (height < 19) {
+				joltedUntil = count + 5
+			}
+			sideways := 0.0
+			if count < joltedUntil {
+				sideways = bump
+			}
+			fmt.Fprintf(&text, "%v,%v,%v\n", sideways, hum*float64(1-count%2*2), 9.8+upward)
+			count++
+		}
+	}
+	push(0, 60, 0)
+	for i := range 24 {
+		rise := []float64{14.8, 23.2, 9.2, 0}[i%4] - height
+		push(math.Copysign(0.5, rise), 2, 0.02)
+		push(0, math.Abs(rise)-2, 0.02)
+		push(-math.Copysign(0.5, rise), 2, 0.02)
+		push(0, 10, 0)
+	}
+	return text.String()
+}
+
+func runOnDay(t *testing.T, bump float64, flags string) string {
+	var out strings.Builder
+	if err := run(strings.Fields("-rate 100 -floors "+dayFloors+" "+flags), strings.NewReader(humDay(bump)), &out); err != nil {
+		t.Fatal(err)
+	}
+	return out.String()
+}
+
+func TestSurvey(t *testing.T) {
+	const lines = `Usual ride: 0.02 m/s², jolts from 0.30 m/s²
+Sections: 12
+  floors 1 to 2: smooth, up 0.02 m/s² (trips: 6), down 0.02 m/s² (trips: 6)
+  floors 2 to 3: smooth, up 0.02 m/s² (trips: 6), down 0.02 m/s² (trips: 6)
+  floors 3 to 4: smooth, up 0.02 m/s² (trips: 6), down 0.02 m/s² (trips: 6)
+  floors 4 to 5: smooth, up 0.02 m/s² (trips: 6), down 0.02 m/s² (trips: 6)
+  floors 5 to 6: smooth, up 0.02 m/s² (trips: 6), down 0.02 m/s² (trips: 6)
+  floors 6 to 7: smooth, up 0.02 m/s² (trips: 6), down 0.02 m/s² (trips: 6)
+  floors 7 to 8: rough, up 0.80 m/s² (trips: 6), down 0.80 m/s² (trips: 6)
+  floors 8 to 9: smooth, up 0.02 m/s² (trips: 6), down 0.02 m/s² (trips: 6)
+  floors 9 to 10: unsure, up 0.00 m/s² (trips: 0), down 0.00 m/s² (trips: 0)
+  floors 10 to 11: unsure, up 0.00 m/s² (trips: 0), down 0.00 m/s² (trips: 0)
+  floors 11 to 12: unsure, up 0.00 m/s² (trips: 0), down 0.00 m/s² (trips: 0)
+  floors 12 to 13: unsure, up 0.00 m/s² (trips: 0), down 0.00 m/s² (trips: 0)
+`
+	if got, want := runOnDay(t, 0.8, "-survey"), runOnDay(t, 0.8, "")+lines; got != want {
+		t.Errorf("got %q, wanted %q", got, want)
+	}
+}
+
+func TestContrastAndJolt(t *testing.T) {
+	for flags, wants := range map[string][]string{
+		"-contrast 6":                    {"Rough spots: 0\n"},
+		"-contrast 20 -jolt 0.05":        {"Rough spots: 0\n"},
+		"-contrast 6 -jolt 0.05":         {"Rough spots: 1\n", "12 of 12 trips"},
+		"-contrast 6 -jolt 0.05 -survey": {"Rough spots: 1\n", "jolts from 0.12 m/s²\n", "floors 7 to 8: rough"},
+	} {
+		got := runOnDay(t, 0.2, flags)
+		for _, want := range wants {
+			if !strings.Contains(got, want) || strings.Contains(got, "Usual ride") != strings.Contains(flags, "-survey") {
+				t.Errorf("%s: got %q, wanted %q", flags, got, want)
+			}
+		}
+	}
+}
+
 func TestDemo(t *testing.T) {
 	const want = `Trips: 1620
   assigned: 1619
@@ -61,6 +140,9 @@ func TestBadInput(t *testing.T) {
 		{"-rate 100 -floors 0,3", "0,9.8\n", "wrong number of fields"},
 		{"-rate 100 -floors 0,3", "0,0,1\n", "must be gravity"},
 		{"-floors 0,3", "0,0,9.8\n", "sample rate"},
+		{"-rate 100 -floors 0,3 -contrast 1.99", "0,0,9.8\n", "contrast"},
+		{"-rate 100 -floors 0,3 -contrast NaN", "0,0,9.8\n", "contrast"},
+		{"-rate 100 -floors 0,3 -jolt 0", "0,0,9.8\n", "min_jolt"},
 	} {
 		var out strings.Builder
 		err := run(strings.Fields(c.args), strings.NewReader(c.input), &out)
