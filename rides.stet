@@ -296,6 +296,62 @@ export fn analyze(
     )
   }
 
+  // The jolt level is the greater of the least jolt, and the contrast times the usual ride.
+  claim if succeeds {
+    raised = options.contrast * result.usual_ride
+    result.jolt_level >= options.min_jolt
+      and not (result.jolt_level < raised)
+      and (result.jolt_level == options.min_jolt or result.jolt_level == raised)
+      and (options.contrast != 0.0 or result.jolt_level == options.min_jolt)
+  }
+
+  // The usual ride and the survey come from the sways and the spots alone.
+  // `sway.only_assigned_trips_count` proves that nothing in a rest or an unassigned trip can change
+  // the sways.
+  claim if succeeds {
+    measured = sway.measure(filled_in, result.trips, speeds, heights, floors)
+    identical(result.usual_ride, sway.usual_ride(measured))
+      and identical(
+        result.sections,
+        survey.sections(measured, floors, result.rough_spots, options.min_trips, result.jolt_level),
+      )
+  }
+
+  // There's a section between each two floors, which counts the assigned trips that went through.
+  claim if succeeds {
+    result.sections.size == floors.size - 1 and every at, section in result.sections {
+      section.up.trips == trips_up(result.trips, at)
+        and section.down.trips == trips_down(result.trips, at)
+    }
+  }
+
+  // Each section's verdict follows from the spots, and from its trips and roughness.
+  claim if succeeds {
+    every at, section in result.sections {
+      survey.is_judged(
+        section,
+        floors[at],
+        floors[at + 1],
+        result.rough_spots,
+        options.min_trips,
+        result.jolt_level,
+      )
+    }
+  }
+
+  // Nothing is signed off that wasn't ridden through often enough each way, or that a spot touches.
+  claim if succeeds {
+    every at, section in result.sections {
+      if section.verdict is :smooth {
+        trips_up(result.trips, at) >= options.min_trips
+          and trips_down(result.trips, at) >= options.min_trips
+          and every spot in result.rough_spots {
+            spot.high < floors[at] or floors[at + 1] < spot.low
+          }
+      }
+    }
+  }
+
   // Bad input is always refused. Good input is refused only if no rest is found in it.
   claim (succeeds or fails :no_rest)
     == (sensor.is_usable(filled_in, rate)
@@ -347,11 +403,21 @@ export fn analyze(
 
   sways = sway.measure(readings, placed, speeds, heights, floors)
   usual_ride = sway.usual_ride(sways)
-  jolt_level = max(options.min_jolt, options.contrast * usual_ride)
+  jolt_level = options.jolt_level(usual_ride)
   passes = jolts.passes(readings, placed, speeds, heights, jolt_level)
   rough_spots = spots.find(passes, floors[0], floors[floors.size - 1], options.criteria())
   sections = survey.sections(sways, floors, rough_spots, options.min_trips, jolt_level)
+  prove every floor in floors { floor - 1e-6 <= floor <= floor + 1e-6 }
+  prove every spot in rough_spots { spot.low <= spot.high }
   Report { rests: stops, trips: placed, rough_spots, usual_ride, jolt_level, sections }
+}
+
+spec fn trips_up(placed: [Trip], section: Int) -> Int {
+  placed.count(trip => trip.placement is :assigned(leg) and leg.from <= section < leg.to)
+}
+
+spec fn trips_down(placed: [Trip], section: Int) -> Int {
+  placed.count(trip => trip.placement is :assigned(leg) and leg.to <= section < leg.from)
 }
 
 spec fn are_valid(floors: [F64]) -> Bool {
@@ -373,6 +439,15 @@ fn check_floors(floors: [F64]) fails Problem {
 
 fn Options.tolerance(self) -> Tolerance {
   Tolerance { meters: @tolerance_meters, share: @tolerance_share, max_drift: @max_drift }
+}
+
+fn Options.jolt_level(self, usual_ride: F64) -> F64 {
+  claim result >= @min_jolt and not (result < @contrast * usual_ride)
+  claim result == @min_jolt or result == @contrast * usual_ride
+  claim @contrast != 0.0 or result == @min_jolt
+
+  raised = @contrast * usual_ride
+  if raised > @min_jolt { raised } else { @min_jolt }
 }
 
 fn Options.criteria(self) -> Criteria {

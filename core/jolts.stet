@@ -58,7 +58,7 @@ spec fn was_felt(
 }
 
 // The indexes of the assigned trips, among the first `count`.
-spec fn assigned_before(trips: [Trip], count: Int) -> [Int] {
+pub spec fn assigned_before(trips: [Trip], count: Int) -> [Int] {
   if not 0 < count <= trips.size { return [] }
   earlier = assigned_before(trips, count - 1)
   if trips[count - 1].placement is :assigned(_) { earlier + [count - 1] } else { earlier }
@@ -188,7 +188,7 @@ pub proof fn only_assigned_trips_count(a: Day, b: Day, min_strength: F64) {
   }
 }
 
-spec fn agree_in(span: Span, a: Day, b: Day) -> Bool {
+pub spec fn agree_in(span: Span, a: Day, b: Day) -> Bool {
   Span { start, end } = span
   end <= a.samples.size
     and end <= b.samples.size

@@ -27,6 +27,43 @@ pub type Verdict =
 // The shaft from one floor's height up to, but not including, the next one's.
 pub data Section { up: Traffic, down: Traffic, verdict: Verdict }
 
+// Says that a section has the right verdict, if it runs from `bottom` to `top`.
+pub spec fn is_judged(
+  section: Section,
+  bottom: F64,
+  top: F64,
+  spots: [RoughSpot],
+  min_trips: Int,
+  jolt_level: F64,
+) -> Bool {
+  has_spot = any spot in spots { spot.low <= top + 1e-6 and bottom - 1e-6 <= spot.high }
+  is_good = section.up.trips >= min_trips
+    and section.down.trips >= min_trips
+    and section.up.roughness < jolt_level
+    and section.down.roughness < jolt_level
+  match section.verdict {
+    :rough => has_spot
+    :smooth => not has_spot and is_good
+    :unsure => not has_spot and not is_good
+  }
+}
+
+spec fn hardest_going_up(sways: [Sway], section: Int) -> [F64] {
+  sways.filter_map(sway => if sway.leg.from <= section < sway.leg.to {
+    sway.hardest.get(section) else 0.0
+  } else {
+    none
+  })
+}
+
+spec fn hardest_going_down(sways: [Sway], section: Int) -> [F64] {
+  sways.filter_map(sway => if sway.leg.to <= section < sway.leg.from {
+    sway.hardest.get(section) else 0.0
+  } else {
+    none
+  })
+}
+
 // Returns a section for each floor but the highest, from the lowest up.
 pub fn sections(
   sways: [Sway],
@@ -35,6 +72,21 @@ pub fn sections(
   min_trips: Int,
   jolt_level: F64,
 ) -> List<Section> {
+  claim result.size == floors.size - 1
+  claim every at, section in result {
+    section.up.trips == sways.count(sway => sway.leg.from <= at < sway.leg.to)
+      and section.down.trips == sways.count(sway => sway.leg.to <= at < sway.leg.from)
+  }
+
+  claim every at, section in result {
+    is_judged(section, floors[at], floors[at + 1], spots, min_trips, jolt_level)
+  }
+
+  claim every at, section in result {
+    identical(section.up.roughness, middle(hardest_going_up(sways, at)))
+      and identical(section.down.roughness, middle(hardest_going_down(sways, at)))
+  }
+
   List.filled_by(floors.size - 1, at => {
     up = traffic(sways, at, leg => leg.from <= at < leg.to)
     down = traffic(sways, at, leg => leg.to <= at < leg.from)
@@ -59,10 +111,7 @@ fn Traffic.is_smooth(self, min_trips: Int, jolt_level: F64) -> Bool {
 }
 
 fn traffic(sways: [Sway], section: Size, goes_through: fn(Leg) -> Bool) -> Traffic {
-  var hardest = List<F64>()
-  for sway in sways {
-    if goes_through(sway.leg) { hardest.push(sway.hardest[section]) }
-  }
-
+  hardest =
+    sways.filter_map(sway => if goes_through(sway.leg) { sway.hardest[section] } else { none })
   Traffic { trips: hardest.size, roughness: middle(hardest) }
 }

@@ -2,7 +2,7 @@ const floors: List<F64> = [0.0, 3.6, 6.4, 9.2, 12.0]
 
 // A trip that feels the same in every section, even those that it doesn't go through.
 fn trip(from: Size, to: Size, hardest: F64 = 0.1) -> Sway {
-  Sway { leg: Leg { from, to }, ride: 0.02, hardest: List.filled(4, hardest) }
+  Sway { trip: 0, leg: Leg { from, to }, ride: 0.02, hardest: List.filled(4, hardest) }
 }
 
 test "a trip counts in the sections between its floors, the way that it went" {

@@ -15,8 +15,8 @@ test "a ride is the reading that a sort would put in the middle" (values: List<u
 
 test "the usual ride leaves out trips that have no readings" {
   rides: List<F64?> = [none, 0.3, none, 0.1, none]
-  expect usual_ride(rides.map(ride => Sway { leg, ride, hardest: [] })) == 0.3
-  expect usual_ride([Sway { leg, ride: none, hardest: [] }]) == 0.0
+  expect usual_ride(rides.map(ride => Sway { trip: 0, leg, ride, hardest: [] })) == 0.3
+  expect usual_ride([Sway { trip: 0, leg, ride: none, hardest: [] }]) == 0.0
 }
 
 // Returns four samples for each reading, which add up to no push in any direction.
@@ -48,7 +48,7 @@ test "a reading at a floor is in the section above it, and one outside the shaft
   samples = samples_with([5.0, 0.25, 0.5, 1.0, 0.75, 4.0, 6.0, 7.0])
   heights = spread([-0.01, 0.0, 2.99, 3.0, 4.0, 7.0, 9.0, 9.5])
   speeds = spread([1.0, 1.0, 1.0, 1.0, 1.0, 0.05, 1.0, 1.0])
-  expect sway_of(leg, samples, speeds, heights, floors).hardest == [0.5, 1.0, 0.0]
+  expect sway_of(0, leg, samples, speeds, heights, floors).hardest == [0.5, 1.0, 0.0]
 }
 
 test "only assigned trips have a sway" {
