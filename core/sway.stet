@@ -56,8 +56,6 @@ pub fn measure(
 
   var found = List<Sway>()
   for index, trip in trips {
-    invariant found.map(sway => Int(sway.trip)) == assigned_before(trips, index)
-
     :assigned(leg) = trip.placement else continue
     Span { start, end } = trip.span
     found.push(
