@@ -1,8 +1,8 @@
 # Elevator rides from acceleration
 
-A library for Go that finds where in its shaft an elevator shudders. Give it a day of readings from an accelerometer on the car's floor, and the building's floor heights. It finds the rests, removes the drift between them, and writes the car's speed and height at every sample. Then it matches trips to floors, and ranks the heights where sideways jolts keep recurring.
+A library for Go that finds where in its shaft an elevator shudders. Give it a day of readings from an accelerometer on the car's floor, and the building's floor heights. It finds the rests, removes the drift between them, and writes the car's speed and height at every sample. Then it matches trips to floors, and ranks the heights where sideways jolts keep recurring. It also surveys the shaft, to say which sections can be signed off.
 
-A day at 100 samples a second takes about 0.2 s, and at 1,000 about 2 s. If `MinJolt` is below the sensor's noise it's much slower: about 15 s for 50 floors, and 35 s for 100.
+A day at 100 samples a second takes about 0.3 s, or 0.6 s if the car is never idle, and at 1,000 about 2.5 s. If the jolt level is below the sensor's noise it's much slower: about 15 s for 50 floors, and 35 s for 100. A `Contrast` of 6 keeps the level above the noise, however low `MinJolt` is, though not above spikes: with three a second, a busy day in 50 floors takes 2 s.
 
 ## Try it
 You need Stet, Go 1.22 or later, and a C compiler.
@@ -24,6 +24,40 @@ For a recording of your own, with `x,y,z` on each line:
 
     go run ./shudder -rate 100 -floors 0,3.6,6.4,9.2 < day.csv
 
+## Survey a car
+One least jolt doesn't suit both quiet and loud cars. So give a contrast, and a jolt then has to be that many times the car's own usual ride, as well as the least jolt. Start with a contrast of 6 and a least jolt of 0.05:
+
+    go run ./shudder -demo -contrast 6 -jolt 0.05 -survey
+
+After the spots, `-survey` prints a line for each section of the shaft, from one floor up to the next:
+
+    Usual ride: 0.03 m/s², jolts from 0.19 m/s²
+    Sections: 15
+      floors 1 to 2: smooth, up 0.09 m/s² (trips: 575), down 0.09 m/s² (trips: 575)
+      ...
+      floors 7 to 8: rough, up 0.89 m/s² (trips: 464), down 0.90 m/s² (trips: 464)
+      ...
+
+The usual ride is the middle sideways reading of the middle assigned trip. Each way, a section gives the assigned trips that went through all of it, and its roughness, which is the middle of their hardest readings there.
+
+| Verdict | Meaning |
+|-|-|
+| `rough` | A spot's range overlaps it, or touches either of its floors. |
+| `smooth` | No spot does, and each way it has `MinTrips` trips and a roughness below the jolt level. Only these can be signed off. |
+| `unsure` | No spot does, but too few assigned trips went through it, or its roughness reaches the jolt level. |
+
+**A car that shakes everywhere has a high usual ride, and so may be called smooth.** The contrast only finds places that are worse than the rest of that car's ride. So read the usual ride and the jolt level before you sign anything off, and compare them with the estate's other cars.
+
+## Check a repair
+"No rough spots" may only mean that the place was never checked, so go by its section's verdict.
+
+1. Record a test ride that passes the place at least three times each way, with a stand of ten seconds or so at each stop. Go from the lowest floor to the highest and back, which covers every section, and places the car even if the floors are evenly spaced. In an even shaft of over about 125 m, those trips are `Ambiguous` unless you lower `ToleranceShare`, so every section is `unsure`.
+2. Survey it with the options that found the fault:
+
+        go run ./shudder -rate 100 -floors 0,3.6,6.4,9.2 -contrast 6 -jolt 0.05 -survey < ride.csv
+
+3. Sign it off if the sections that were `rough` are now `smooth`, and the jolt level is no higher than before. If it's higher, pass the old level as `-jolt`, with no contrast. If a section is `unsure` for want of trips, see how many were assigned, and ride again.
+
 ## Call it
 In your own module, run `go mod edit -require elevator@v0.0.0 -replace elevator=PATH/hosts/go`, and import `elevator/rides`.
 
@@ -39,6 +73,11 @@ func printSpots(samples []rides.Sample, floors []float64) error {
 	for _, spot := range report.RoughSpots {
 		fmt.Printf("%.1f m: jolted %d of %d trips\n", spot.Height, len(spot.Trips), spot.Passes)
 	}
+	for i, section := range report.Sections {
+		if section.Verdict != rides.Smooth {
+			fmt.Printf("floors %d to %d: %s\n", i+1, i+2, section.Verdict)
+		}
+	}
 	return nil
 }
 ```
@@ -52,12 +91,13 @@ If the logger misses a reading, have it write 0, 0, 0. A run of those that lasts
 | `MinTrips` | 3 | A rough spot has to jolt this many separate trips, |
 | `MinShare` | 0.2 | and this share of the assigned trips that pass it. |
 | `SpotRadius` | 0.5 m | Jolts count toward a spot if they're this close to it. |
-| `MinJolt` | 0.3 m/s² | Sideways acceleration of this much is a jolt. If one spot covers the whole shaft, raise it above the sensor's noise. |
+| `MinJolt` | 0.3 m/s² | The least sideways acceleration that can be a jolt. If one spot covers the whole shaft, raise it above the sensor's noise, or set `Contrast`. |
+| `Contrast` | 0 | It's 0, or from 2 to 100. A jolt is anything from the report's `JoltLevel` up, which is the greater of `MinJolt` and this times its `UsualRide`. Under about 4, noise alone may make spots. |
 | `ToleranceMeters`, `ToleranceShare` | 0.3 m, 0.02 | A trip's rise may miss a floor spacing by the meters plus the share of itself. The share has to cover the sensor's scale error, so try 0.05 for one that isn't calibrated. |
 | `MaxDrift` | 0.2 m/s | The most speed that may be left over at a stop. |
 | `MinRestSeconds` | 2 | A shorter stop is part of a trip. Keep it well under the car's usual stand, since trips that are joined often can't be assigned. |
 
-Each trip is `Assigned`, or says why it isn't. Heights are only estimates outside assigned trips and the rests beside them. **A report with no spots means little if few trips were assigned.**
+Each trip is `Assigned`, or says why it isn't. Heights are only estimates outside assigned trips and the rests beside them. **A report with no spots means little if few trips were assigned.** Its `Sections` say what was checked.
 
 | Placement | Why the trip is unassigned |
 |-|-|
@@ -131,11 +171,18 @@ These hold for every call that returns.
 - Throughout the rests on each side of an assigned trip, the height is exactly that floor's. During the trip, the heights add up its speeds from the first floor. Those speeds are its own samples added up, and scaled by the floors' spacing over its rise.
 
 **Rough spots**
-- Every spot lists at least `MinTrips` trips, with none twice, none unassigned and no two overlapping in time. Each of them has a sample within `SpotRadius` of the spot whose sideways acceleration, as the library computes it, is at least `MinJolt`.
+- Every spot lists at least `MinTrips` trips, with none twice, none unassigned and no two overlapping in time. Each of them has a sample within `SpotRadius` of the spot whose sideways acceleration, as the library computes it, is at least the jolt level.
 - `Passes` is the number of assigned trips whose span of heights comes within `SpotRadius` of the spot. The listed trips are at least `MinShare` of that, and the share is also met without those that were jolted only in a crawl.
 - Spots are ranked by their trips, and then by their strength.
 - If the jolts that were found meet those rules at a height that's examined, it's inside some spot's range.
 - Spots depend only on the floors, the options, and the assigned trips' own samples, speeds and heights. While those stay the same, nothing in a rest or an unassigned trip can change a spot's height, range, trips, passes or strength. An unassigned trip can still bear on which other trips are assigned, and its samples go into judging gravity and which way is up.
+
+**The jolt level and the survey**
+- The jolt level is the greater of `MinJolt` and the contrast times the usual ride, and with no contrast it's `MinJolt`. For given trips, speeds and heights, those two options bear on the spots only through that level.
+- There's a section between each two floors. Each way, it counts just the assigned trips whose floors are on opposite sides of it, each once.
+- Its roughness is the middle of those trips' hardest readings in it, as the library computes sideways acceleration, with 0 for a trip that has none there.
+- Each verdict is the one that the table above gives, allowing a micrometer for rounding. So a section is never smooth unless `MinTrips` separate assigned trips went through it each way, and no spot touches it.
+- Like the spots, the usual ride, the jolt level and the sections depend only on the floors, the options, and the assigned trips' own samples, speeds and heights.
 
 ## What's only tested
 The proofs would allow a library that found the wrong rests, assigned no trip or noticed no jolt. So these are tested, against simulated elevators whose true motion is known. They have six shapes of start and stop, and may roll back, creep, level, droop or bounce. Their sensors may be noisy, coarse, biased, wandering, humming, filtered, spiky or stuck. Nothing has been tried on a real one, so try the defaults on a real day, and `MinJolt` first.
@@ -148,6 +195,9 @@ The proofs would allow a library that found the wrong rests, assigned no trip or
 - A hard knock in an unassigned trip neither makes, moves nor hides a spot.
 - Leveling is found, within the limits above, and people who bounce a standing car aren't taken for it.
 - Jolts are picked out, those in a crawl are told from the rest, faults are found, and `MinShare` keeps passengers' bumps from being reported. A spot's range, trips and strength are checked against a plain version, and its center against examples.
+- The usual ride is the middle of the trips' middle readings. It and the survey are checked against a plain version.
+- The contrast changes no rest, trip, speed or height. So the whole answer is that of no contrast and a `MinJolt` of the reported jolt level.
+- A contrast of 6 finds the faults of quiet and loud cars alike, and keeps a noisy day about as fast as the defaults do.
 - Extreme readings and options give finite answers.
 - The Go wrapper and the command.
 
@@ -156,10 +206,10 @@ The options' ranges, indexes and arithmetic are checked at run time. If a check 
 ## Where things are
 | Path | What it has |
 |-|-|
-| rides.stet | The interface, and most of the claims above. The others about spots are in core/spots.stet and core/jolts.stet, and the one about blanks is in core/blanks.stet |
-| core/ | The steps, in order: blanks, sensor, blocks, steady (with leveling), rests, motion, shaft, trips, jolts and spots |
+| rides.stet | The interface, and most of the claims above. The others about spots are in core/spots.stet and core/jolts.stet, those about the survey in core/sway.stet and core/survey.stet, and the one about blanks is in core/blanks.stet |
+| core/ | The steps, in order: blanks, sensor, blocks, steady (with leveling), rests, motion, shaft, trips, sway, jolts, spots and survey |
 | hosts/go/ | The wrapper in rides/, the command in shudder/, and a simulated elevator in simulate/ |
-| tests/ | Cars that level, trips that are placed from both sides, and blank readings, all on the flawless car in car.tests |
+| tests/ | Cars that level, trips that are placed from both sides, blank readings and the survey, all on the flawless car in car.tests |
 | proofs/found/ | Saved proofs, which `stet prove` keeps up to date |
 | test/hosts.sh | Builds the library, and runs the Go tests |
 | NOTES.md | Open questions, and the finer rules |

@@ -168,3 +168,8 @@ test "a spot whose range begins at a floor keeps the section below from being si
   expect report.rough_spots[0].low.is_near(9.2, 1e-9)
   expect verdicts(report) == "ssrrsuuuuuuu"
 }
+
+test "three rides to the top and back sign off the whole shaft, even with evenly spaced floors" {
+  car = Car { ..car_with([]), floors: each(lobby_block(13), even_block(13)) }
+  expect verdicts(report_of(driven(car, [0, 12, 0, 12, 0, 12, 0]), keen)) == "ssssssssssss"
+}

@@ -131,6 +131,21 @@ Rough spots: 2
 	}
 }
 
+func TestDemoSurvey(t *testing.T) {
+	var out strings.Builder
+	err := run(strings.Fields("-demo -contrast 6 -jolt 0.05 -survey"), nil, &out)
+	for _, want := range []string{
+		"Rough spots: 2\n",
+		"Usual ride: 0.03 m/s², jolts from 0.19 m/s²\nSections: 15\n",
+		"  floors 1 to 2: smooth, up 0.09 m/s² (trips: 575), down 0.09 m/s² (trips: 575)\n",
+		"  floors 7 to 8: rough, up 0.89 m/s² (trips: 464), down 0.90 m/s² (trips: 464)\n",
+	} {
+		if err != nil || !strings.Contains(out.String(), want) {
+			t.Errorf("got %q and %v, wanted %q", out.String(), err, want)
+		}
+	}
+}
+
 func TestBadInput(t *testing.T) {
 	for _, c := range []struct{ args, input, message string }{
 		{"-rate 100", "", "pass -demo"},
