@@ -42,7 +42,6 @@ None.
 - The shaft is examined every 0.1 m, from the lowest floor to the highest. Neighboring heights that are all rough make one spot, so two faults that are less than about 1.5 m apart are reported as one.
 - For the usual ride and the survey, a reading is a sample's sideways acceleration in an assigned trip, at 0.1 m/s or more. So a jolt in a crawl can count toward a spot, but never toward a roughness. The middle of an even number of values is the higher of the two, and the middle of none is 0.
 - A trip's ride is the middle of its readings, and the usual ride is the middle of the rides of those trips that have readings.
-- The contrast is 0, or from 2 to 100. The jolt level is the greater of `MinJolt` and the contrast times the usual ride, and a jolt is sideways acceleration of at least that level.
 - A section runs from one floor's height up to, but not including, the next one's. A trip goes through it if its two floors are on opposite sides. Each way, its roughness is the middle of those trips' hardest readings in it, with 0 for a trip that has none there.
-- A section is rough if a spot's range overlaps it or touches either of its floors. A range that misses a floor by under a micrometer touches it, since that's only rounding. Otherwise it's smooth if each way it has `MinTrips` trips and a roughness below the jolt level, and unsure if not.
+- A spot's range that misses a floor by under a micrometer touches it, since that's only rounding. So a range that begins at 9.200000000000001 m makes the section below a floor of 9.2 m rough.
 - The sample rate must be from 10 to 100,000 a second, and there must be at least two floors, each within 10,000 m of zero. The mean reading must be from 8 to 12 m/s², which catches the wrong units.
