@@ -1,7 +1,7 @@
 # Notes
 
 ## Open questions
-None.
+1. **Should a start floor save a day on which nobody visits the top floor?** Its ticket hopes so, but that clashes with rule 8. If one rise on such a day read a floor too high, counting would put every later trip a floor too high, and nothing would show it. So rule 8 is kept: from 20 trips, the start floor places the first trip, and a later one still needs the trips after it to agree. The rest of that day stays `Ambiguous`. To save it, the owner would have to give up rule 8 when there's a start floor.
 
 ## Rules that must always hold
 1. Speed is exactly zero during every detected rest.
@@ -16,6 +16,8 @@ None.
 10. A section is never called smooth unless the required number of separate assigned trips went through it each way, and no rough spot touches it.
 11. Rests and unassigned trips never count toward the usual ride, the jolt level or the survey.
 12. With any contrast, the spots are exactly those found with no contrast and a least jolt equal to the reported jolt level. The contrast never changes rests, trips, speeds or heights.
+13. With no start floor, or one that's set aside, the whole answer is what it was before there was such an option.
+14. A start floor never changes the rests, or a trip's times or measured rise.
 
 ## Other rules
 - A reading is blank if all three values are exactly zero, of either sign. A run of blanks that lasts at most 0.1 s (their number over the rate) counts as repeats of the reading just before it, or at the start of the recording the one just after. Refusals are judged on the recording so filled in. Longer runs, and a recording that's all blank, are taken as they are.
@@ -33,9 +35,14 @@ None.
 - A movement that's within the tolerance of zero matches no spacing.
 - In a report of 20 trips or more, a trip is assigned only if it's placed from both sides. It and the trips before it must leave just one pair of floors, and it and the trips after it must leave the same pair. A trip that fits in just one place does that by itself. Every trip in the report counts toward the 20, even one that's cut off or goes nowhere.
 - A trip that loses its floors by that rule is `Ambiguous`, even on a day of `PoorFit`, and doesn't count toward one.
+- A start floor is where the first trip begins, and each later one begins where the one before it ended. That counting ends at the first trip that's cut off, has too much drift or matches no spacing. The trips after that one get just the placements that they would with no start floor.
+- A start floor is set aside if the recording begins during a trip, or if the counting would take the car out of the shaft or to no floor. A wrong one that the trips don't rule out is believed. One that isn't among the floors is refused.
+- Trips rule a start floor out as they do any other floor, allowing for their drift and for the sensor's gain. So a counted trip that reaches a floor only by its drift is `Contradicted`, and the start floor stands.
+- In a report of 20 trips or more, a start floor counts among what comes before a trip. Only the first trip needs nothing after it.
+- Trips that a start floor places show the sensor's gain to the other counted trips, but not to later ones. `PoorFit` is judged as if there were no start floor, and then applies to the counted trips too.
 - The car's floor is lost at a trip that fits nowhere, or nowhere that its neighbors allow, until other trips place it. The height may jump at the start of the rest before the next assigned trip.
 - The height during an unassigned trip is carried on from the last known floor.
-- Before the first assigned trip, heights are worked back from it. If no trip is assigned, they begin at the lowest floor's.
+- Heights begin at the start floor's, unless it's set aside, even if no trip is assigned. Otherwise they're worked back from the first assigned trip, and with none they begin at the lowest floor's.
 - Once 100 m of travel is assigned, ambiguous trips are tried again, with the sensor's measured gain taken out and half the tolerance's share. For the rule of both sides, only trips that are placed from both sides show the gain, and no one of them can set it. It's measured with each left out in turn, and floors that fit the lowest or the highest result aren't ruled out. A trip that is placed from both sides without the gain keeps its floors.
 - Sideways means across the line along which the trip's own readings change as it starts and stops, measured from their mean. So a sensor's offset makes no jolts. For speeds and heights, up is the way that the recording's median reading points.
 - Jolts are ignored while the car is slower than 0.1 m/s, since doors and brakes cause those. Those in a crawl, from 1 m to 0.03 m short of the stop, do count toward a spot's trips. But they don't set its height, and it has to meet `MinShare` without them, so doors that open in such a crawl make no spot.
