@@ -179,6 +179,7 @@ export fn analyze(
         share: options.tolerance_share,
         max_drift: options.max_drift,
       },
+      none,
     )
   }
 
@@ -199,8 +200,8 @@ export fn analyze(
       max_drift: options.max_drift,
     }
 
-    shaft.is_placed_from_both_sides(placements, measured, floors, tolerance)
-      and shaft.bears_one_wrong_rise(placements, measured, floors, tolerance)
+    shaft.is_placed_from_both_sides(placements, measured, floors, tolerance, none)
+      and shaft.bears_one_wrong_rise(placements, measured, floors, tolerance, none)
   }
 
   // An assigned trip begins at the floor where the one before it ended, if that's assigned too.

@@ -69,6 +69,11 @@ spec fn may_have_been(leg: Leg, movement: Movement, floors: [F64], tolerance: To
     )
 }
 
+// Says that `leg` begins at the start floor, if there is one and `at` is the first movement.
+pub spec fn suits_start(leg: Leg, at: Int, start_floor: Size?) -> Bool {
+  if at == 0 and start_floor is some(floor) { leg.from == floor } else { true }
+}
+
 // Says that the car doesn't change floors while it rests between two trips.
 pub spec fn joins(before: Placement, after: Placement) -> Bool {
   if before is :assigned(first) and after is :assigned(second) {
@@ -96,11 +101,15 @@ spec fn Itinerary.is_possible(
   movements: [Movement],
   floors: [F64],
   tolerance: Tolerance,
+  start_floor: Size?,
 ) -> Bool {
   @is_joined(movements.size)
     and @begins_lost(movements, floors, tolerance)
     and @ends_lost(movements, floors, tolerance)
-    and every at in @start..@end { may_have_been(@legs[at], movements[at], floors, tolerance) }
+    and every at in @start..@end {
+      may_have_been(@legs[at], movements[at], floors, tolerance)
+        and suits_start(@legs[at], at, start_floor)
+    }
 }
 
 spec fn Itinerary.begins_lost(
@@ -130,8 +139,9 @@ spec fn Itinerary.survives_retry(
   movements: [Movement],
   floors: [F64],
   tolerance: Tolerance,
+  start_floor: Size?,
 ) -> Bool {
-  if all_legs(movements, floors, tolerance) returns legs
+  if all_legs(movements, floors, tolerance, start_floor) returns legs
       and follow(movements, legs, floors, tolerance) returns first_try
       and measure_gain(movements, first_try, floors) returns some(gain) {
     every at in @start..min(@end, min(@legs.size, movements.size)) {
@@ -158,10 +168,11 @@ pub spec fn leaves_no_doubt(
   movements: [Movement],
   floors: [F64],
   tolerance: Tolerance,
+  start_floor: Size?,
 ) -> Bool {
   every route: Itinerary {
-    if route.is_possible(movements, floors, tolerance)
-        and route.survives_retry(movements, floors, tolerance) {
+    if route.is_possible(movements, floors, tolerance, start_floor)
+        and route.survives_retry(movements, floors, tolerance, start_floor) {
       route.agrees_with(placements)
     }
   }
@@ -175,10 +186,12 @@ spec fn is_left_open(
   movements: [Movement],
   floors: [F64],
   tolerance: Tolerance,
+  start_floor: Size?,
 ) -> Bool {
   if not 0 <= at < movements.size { return false }
   may_have_been(leg, movements[at], floors, tolerance)
-    and survives_gain_range(leg, at, movements, floors, tolerance)
+    and suits_start(leg, at, start_floor)
+    and survives_gain_range(leg, at, movements, floors, tolerance, start_floor)
 }
 
 spec fn survives_gain_range(
@@ -187,11 +200,12 @@ spec fn survives_gain_range(
   movements: [Movement],
   floors: [F64],
   tolerance: Tolerance,
+  start_floor: Size?,
 ) -> Bool {
   if not 0 <= at < movements.size { return false }
   (rise, leeway) = (movements[at].rise, movements[at].leeway())
-  if match_floors(movements, floors, tolerance) returns placements
-      and legs_to_confirm(movements, placements, floors, tolerance) returns legs
+  if match_floors(movements, floors, tolerance, start_floor) returns placements
+      and legs_to_confirm(movements, placements, floors, tolerance, start_floor) returns legs
       and keep_two_sided(placements, legs) returns first_try
       and gain_range(movements, first_try, floors) returns some((low, high)) {
     first_try[at] is not :ambiguous
@@ -206,10 +220,13 @@ spec fn Itinerary.is_one_side(
   movements: [Movement],
   floors: [F64],
   tolerance: Tolerance,
+  start_floor: Size?,
 ) -> Bool {
   @is_joined(movements.size)
     and (@begins_lost(movements, floors, tolerance) or @ends_lost(movements, floors, tolerance))
-    and every at in @start..@end { is_left_open(@legs[at], at, movements, floors, tolerance) }
+    and every at in @start..@end {
+      is_left_open(@legs[at], at, movements, floors, tolerance, start_floor)
+    }
 }
 
 // Says that from 20 movements, an assigned one has no other place on a route that leads up to it,
@@ -219,9 +236,12 @@ pub spec fn is_placed_from_both_sides(
   movements: [Movement],
   floors: [F64],
   tolerance: Tolerance,
+  start_floor: Size?,
 ) -> Bool {
   movements.size < 20 or every route: Itinerary {
-    if route.is_one_side(movements, floors, tolerance) { route.agrees_with(placements) }
+    if route.is_one_side(movements, floors, tolerance, start_floor) {
+      route.agrees_with(placements)
+    }
   }
 }
 
@@ -232,6 +252,7 @@ pub spec fn bears_one_wrong_rise(
   movements: [Movement],
   floors: [F64],
   tolerance: Tolerance,
+  start_floor: Size?,
 ) -> Bool {
   movements.size < 20 or every real: Itinerary, wrong: Size {
     if real.is_joined(movements.size)
@@ -239,7 +260,7 @@ pub spec fn bears_one_wrong_rise(
         and real.ends_lost(movements, floors, tolerance)
         and real.start <= wrong < real.end
         and (every at in real.start..real.end {
-          at == wrong or is_left_open(real.legs[at], at, movements, floors, tolerance)
+          at == wrong or is_left_open(real.legs[at], at, movements, floors, tolerance, start_floor)
         }) {
       Itinerary { ..real, end: wrong }.agrees_with(placements)
         and Itinerary { ..real, start: wrong + 1 }.agrees_with(placements)
@@ -297,20 +318,25 @@ const many_misfits = 10
 const min_trips_to_confirm = 20
 
 // Returns a placement for each movement. They have to be a recording's movements, in order.
-pub fn place(movements: [Movement], floors: [F64], tolerance: Tolerance) -> List<Placement> {
+pub fn place(
+  movements: [Movement],
+  floors: [F64],
+  tolerance: Tolerance,
+  start_floor: Size? = none,
+) -> List<Placement> {
   claim result.size == movements.size
   claim every at in 1..result.size { joins(result[at - 1], result[at]) }
   claim every at in 0..movements.size {
     if result[at] is :assigned(leg) { could_be(leg, movements[at], floors, tolerance) }
   }
 
-  claim leaves_no_doubt(result, movements, floors, tolerance)
-  claim is_placed_from_both_sides(result, movements, floors, tolerance)
-  claim bears_one_wrong_rise(result, movements, floors, tolerance)
+  claim leaves_no_doubt(result, movements, floors, tolerance, start_floor)
+  claim is_placed_from_both_sides(result, movements, floors, tolerance, start_floor)
+  claim bears_one_wrong_rise(result, movements, floors, tolerance, start_floor)
 
-  var placements = match_floors(movements, floors, tolerance)
+  var placements = match_floors(movements, floors, tolerance, start_floor)
   if movements.size >= min_trips_to_confirm {
-    placements = confirm(movements, placements, floors, tolerance)
+    placements = confirm(movements, placements, floors, tolerance, start_floor)
   }
 
   if not is_poor_fit(movements, placements, tolerance) { return placements }
@@ -336,18 +362,23 @@ fn is_poor_fit(movements: [Movement], placements: [Placement], tolerance: Tolera
   misfits >= many_misfits and misfits * 5 > measured
 }
 
-fn match_floors(movements: [Movement], floors: [F64], tolerance: Tolerance) -> List<Placement> {
+fn match_floors(
+  movements: [Movement],
+  floors: [F64],
+  tolerance: Tolerance,
+  start_floor: Size?,
+) -> List<Placement> {
   claim result.size == movements.size
   claim every at in 1..result.size { joins(result[at - 1], result[at]) }
   claim every at in 0..movements.size {
     if result[at] is :assigned(leg) { could_be(leg, movements[at], floors, tolerance) }
   }
 
-  claim leaves_no_doubt(result, movements, floors, tolerance)
+  claim leaves_no_doubt(result, movements, floors, tolerance, start_floor)
 
-  var legs = all_legs(movements, floors, tolerance)
+  var legs = all_legs(movements, floors, tolerance, start_floor)
   prove every route: Itinerary {
-    if route.is_possible(movements, floors, tolerance) { route.is_among(legs) }
+    if route.is_possible(movements, floors, tolerance, start_floor) { route.is_among(legs) }
   }
 
   placements = follow(movements, legs, floors, tolerance)
@@ -357,8 +388,8 @@ fn match_floors(movements: [Movement], floors: [F64], tolerance: Tolerance) -> L
   gain = measure_gain(movements, placements, floors) else return placements
   for at, placement in placements {
     invariant every route: Itinerary {
-      if route.is_possible(movements, floors, tolerance)
-          and route.survives_retry(movements, floors, tolerance) {
+      if route.is_possible(movements, floors, tolerance, start_floor)
+          and route.survives_retry(movements, floors, tolerance, start_floor) {
         route.is_among(legs)
       }
     }
@@ -367,8 +398,8 @@ fn match_floors(movements: [Movement], floors: [F64], tolerance: Tolerance) -> L
 
     // A route that survives keeps its leg here.
     prove every route: Itinerary {
-      if route.is_possible(movements, floors, tolerance)
-          and route.survives_retry(movements, floors, tolerance)
+      if route.is_possible(movements, floors, tolerance, start_floor)
+          and route.survives_retry(movements, floors, tolerance, start_floor)
           and route.start <= at < route.end {
         is_in_reach(
           route.legs[at],
@@ -388,28 +419,30 @@ fn match_floors(movements: [Movement], floors: [F64], tolerance: Tolerance) -> L
 }
 
 // Makes each assigned trip ambiguous, unless it's placed from both sides. A wrong rise can only be
-// on one side of it, so the other still leaves it its real floors.
+// on one side of it, so the other still leaves it its real floors. A start floor is only one side,
+// except to the first trip, which has no rise before it to be wrong.
 fn confirm(
   movements: [Movement],
   placements: [Placement],
   floors: [F64],
   tolerance: Tolerance,
+  start_floor: Size?,
 ) -> List<Placement> {
-  proved require match_floors(movements, floors, tolerance) returns _
-    and identical(placements, match_floors(movements, floors, tolerance))
+  proved require match_floors(movements, floors, tolerance, start_floor) returns _
+    and identical(placements, match_floors(movements, floors, tolerance, start_floor))
   claim result.size == placements.size
   claim every at in 0..result.size {
     result[at] == placements[at] or (placements[at] is :assigned(_) and result[at] is :ambiguous)
   }
 
-  claim is_placed_from_both_sides(result, movements, floors, tolerance)
+  claim is_placed_from_both_sides(result, movements, floors, tolerance, start_floor)
 
-  var legs = legs_to_confirm(movements, placements, floors, tolerance)
+  var legs = legs_to_confirm(movements, placements, floors, tolerance, start_floor)
   first_try = keep_two_sided(placements, legs)
   (low, high) = gain_range(movements, first_try, floors) else return first_try
   for at, placement in first_try {
     invariant every route: Itinerary {
-      if route.is_one_side(movements, floors, tolerance) {
+      if route.is_one_side(movements, floors, tolerance, start_floor) {
         route.is_open_before(legs) or route.is_open_after(legs)
       }
     }
@@ -418,7 +451,8 @@ fn confirm(
 
     // A route that's left open keeps its leg here.
     prove every route: Itinerary {
-      if route.is_one_side(movements, floors, tolerance) and route.start <= at < route.end {
+      if route.is_one_side(movements, floors, tolerance, start_floor)
+          and route.start <= at < route.end {
         fits_with_gain(route.legs[at], movements[at], low, floors, tolerance)
           or fits_with_gain(route.legs[at], movements[at], high, floors, tolerance)
       }
@@ -444,16 +478,20 @@ fn legs_to_confirm(
   placements: [Placement],
   floors: [F64],
   tolerance: Tolerance,
+  start_floor: Size?,
 ) -> List<List<Leg>> {
   claim result.size == movements.size
   claim every at in 0..movements.size {
     result[at].size == 0
       or (not fits_nowhere(movements[at], floors, tolerance) and every leg: Leg {
-        if may_have_been(leg, movements[at], floors, tolerance) { result[at].has(leg) }
+        if may_have_been(leg, movements[at], floors, tolerance)
+            and suits_start(leg, at, start_floor) {
+          result[at].has(leg)
+        }
       })
   }
 
-  var legs = all_legs(movements, floors, tolerance)
+  var legs = all_legs(movements, floors, tolerance, start_floor)
   for at, placement in placements {
     if placement is :no_spacing { legs[at].clear() }
   }
@@ -583,15 +621,24 @@ fn decide(legs: [Leg], from_start: [Leg], from_end: [Leg]) -> Placement {
   if from_start.size == 1 and from_end.size == 1 { :assigned(from_start[0]) } else { :ambiguous }
 }
 
-fn all_legs(movements: [Movement], floors: [F64], tolerance: Tolerance) -> List<List<Leg>> {
+fn all_legs(
+  movements: [Movement],
+  floors: [F64],
+  tolerance: Tolerance,
+  start_floor: Size?,
+) -> List<List<Leg>> {
   claim result.size == movements.size
   claim every at in 0..movements.size {
     every leg: Leg {
-      result[at].has(leg) == may_have_been(leg, movements[at], floors, tolerance)
+      result[at].has(leg)
+        == (may_have_been(leg, movements[at], floors, tolerance)
+          and suits_start(leg, at, start_floor))
     }
   }
 
-  movements.map(movement => matching_legs(movement, floors, tolerance))
+  var legs = movements.map(movement => matching_legs(movement, floors, tolerance))
+  if start_floor is some(floor) and not legs.is_empty() { legs[0].retain(leg => leg.from == floor) }
+  legs
 }
 
 // Returns no legs unless one matches. Otherwise they include those that the drift could explain.

@@ -297,3 +297,43 @@ test "a trip that's placed by itself stays so, when its neighbor is tried again 
   placements = placed([14.8, -14.8].repeat(10) + [33.7], floors)
   expect placements == [leg(0, 5), leg(5, 0)].repeat(10) + [Placement.ambiguous]
 }
+
+fn placed_from(start_floor: Size, rises: [F64], floors: [F64] = even) -> List<Placement> {
+  place(rises.map(rise => movement(rise)), floors, tolerance, start_floor)
+}
+
+test "trips are counted from the start floor" {
+  expect placed_from(1, [3.0, 3.0, -6.0]) == [leg(1, 2), leg(2, 3), leg(3, 1)]
+  expect placed_from(1, []) == []
+}
+
+test "the counting ends at a trip that's cut off, drifts or matches no spacing" {
+  (lost, why) = each(
+    (movement(3.0, none), Placement.cut_off),
+    (movement(3.0, 0.3), Placement.too_much_drift),
+    (movement(1.5), Placement.no_spacing),
+    (movement(0.0), Placement.no_spacing),
+  )
+
+  expect place([movement(3.0), lost, movement(-3.0)], even, tolerance, 1)
+    == [leg(1, 2), why, :ambiguous]
+  expect place([lost, movement(-3.0)], even, tolerance, 1) == [why, :ambiguous]
+}
+
+test "counted trips show the sensor's gain to a longer one" {
+  floors = List.filled_by(60, floor => 3.0 * F64(floor))
+  rises = [30.0, -30.0, 30.0, -30.0, 150.0].map(rise => rise * 1.015)
+  expect placed_from(2, rises, floors)[4] == leg(2, 52)
+  expect placed_from(2, rises[2..], floors)[2] == :ambiguous
+}
+
+test "from 20 trips, the start floor alone places only the first" {
+  rises = [3.0, -3.0].repeat(10)
+  expect placed_from(1, rises[..19]).all(placement => placement is :assigned(_))
+  expect placed_from(1, rises) == [leg(1, 2)] + List.filled(19, Placement.ambiguous)
+}
+
+test "counted trips aren't trusted on a day of poor fit" {
+  expect placed_from(1, [3.0].list() + List.filled(9, 1.5))[0] == leg(1, 2)
+  expect placed_from(1, [3.0].list() + List.filled(10, 1.5))[0] == :poor_fit
+}

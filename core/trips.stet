@@ -41,14 +41,27 @@ pub fn place(movements: [Movement], floors: [F64], tolerance: Tolerance) -> List
     }
   }
 
-  claim shaft.leaves_no_doubt(result.map(trip => trip.placement), movements, floors, tolerance)
+  claim shaft.leaves_no_doubt(
+    result.map(trip => trip.placement),
+    movements,
+    floors,
+    tolerance,
+    none,
+  )
   claim shaft.is_placed_from_both_sides(
     result.map(trip => trip.placement),
     movements,
     floors,
     tolerance,
+    none,
   )
-  claim shaft.bears_one_wrong_rise(result.map(trip => trip.placement), movements, floors, tolerance)
+  claim shaft.bears_one_wrong_rise(
+    result.map(trip => trip.placement),
+    movements,
+    floors,
+    tolerance,
+    none,
+  )
 
   placements = shaft.place(movements, floors, tolerance)
   List.filled_by(movements.size, at => {
