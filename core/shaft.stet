@@ -162,7 +162,8 @@ spec fn fits_nowhere(movement: Movement, floors: [F64], tolerance: Tolerance) ->
   every leg: Leg { not could_be(leg, movement, floors, tolerance) }
 }
 
-// Says that no movement is assigned to one place, if the car could have made it in another.
+// Says that no movement is assigned to one place, if the car could have made it in another. The
+// gain is measured both with the start floor and without it.
 pub spec fn leaves_no_doubt(
   placements: [Placement],
   movements: [Movement],
@@ -172,6 +173,7 @@ pub spec fn leaves_no_doubt(
 ) -> Bool {
   every route: Itinerary {
     if route.is_possible(movements, floors, tolerance, start_floor)
+        and route.survives_retry(movements, floors, tolerance, none)
         and route.survives_retry(movements, floors, tolerance, start_floor) {
       route.agrees_with(placements)
     }
@@ -191,6 +193,7 @@ spec fn is_left_open(
   if not 0 <= at < movements.size { return false }
   may_have_been(leg, movements[at], floors, tolerance)
     and suits_start(leg, at, start_floor)
+    and survives_gain_range(leg, at, movements, floors, tolerance, none)
     and survives_gain_range(leg, at, movements, floors, tolerance, start_floor)
 }
 
@@ -334,17 +337,39 @@ pub fn place(
   claim is_placed_from_both_sides(result, movements, floors, tolerance, start_floor)
   claim bears_one_wrong_rise(result, movements, floors, tolerance, start_floor)
 
-  var placements = match_floors(movements, floors, tolerance, start_floor)
-  if movements.size >= min_trips_to_confirm {
-    placements = confirm(movements, placements, floors, tolerance, start_floor)
+  var placements = locate(movements, floors, tolerance, none)
+  is_poor = is_poor_fit(movements, placements, tolerance)
+
+  // A wrong start floor could spoil the sensor's gain, so it's kept from the trips that come after
+  // the counting.
+  if start_floor is not none {
+    counted = locate(movements, floors, tolerance, start_floor)
+    last = counted.find_where(ends_counting) else counted.size
+    placements =
+      List.filled_by(counted.size, at => if at <= last { counted[at] } else { placements[at] })
   }
 
-  if not is_poor_fit(movements, placements, tolerance) { return placements }
+  if not is_poor { return placements }
   placements.map(placement => if placement is :assigned(_) {
     Placement.poor_fit
   } else {
     placement
   })
+}
+
+fn ends_counting(placement: Placement) -> Bool {
+  placement is :cut_off | :too_much_drift | :no_spacing
+}
+
+fn locate(
+  movements: [Movement],
+  floors: [F64],
+  tolerance: Tolerance,
+  start_floor: Size?,
+) -> List<Placement> {
+  placements = match_floors(movements, floors, tolerance, start_floor)
+  if movements.size < min_trips_to_confirm { return placements }
+  confirm(movements, placements, floors, tolerance, start_floor)
 }
 
 fn is_poor_fit(movements: [Movement], placements: [Placement], tolerance: Tolerance) -> Bool {

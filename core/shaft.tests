@@ -337,3 +337,22 @@ test "counted trips aren't trusted on a day of poor fit" {
   expect placed_from(1, [3.0].list() + List.filled(9, 1.5))[0] == leg(1, 2)
   expect placed_from(1, [3.0].list() + List.filled(10, 1.5))[0] == :poor_fit
 }
+
+test "a wrong start floor doesn't give the trips after the counting a wrong gain" {
+  // The car really goes between floors 1 and 31, and then from floor 1 to floor 49.
+  rises = [90.0, -90.0, 0.0, 144.0].map(rise => rise * 1.008)
+  expect placed_from(0, rises, tower) == [leg(0, 30), leg(30, 0), :no_spacing, :ambiguous]
+}
+
+test "the trips after the counting are placed as they are with no start floor" (
+  visits: TowerVisits,
+  error: GainError,
+  start_floor: TowerFloor,
+  is_long: Bool,
+) {
+  var rises: List<F64> = [30.0, -30.0, 30.0, -30.0, 0.0]
+  for floor in visits { rises.extend([tower[floor], -tower[floor]]) }
+  rises = padded(rises, if is_long { 20 } else { 19 })
+  rises = rises.map(rise => rise * (1.0 + F64(error) / 1000.0))
+  expect placed_from(start_floor, rises, tower)[5..] == placed(rises, tower)[5..]
+}
