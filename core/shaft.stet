@@ -320,7 +320,37 @@ const many_misfits = 10
 // A report of fewer trips, such as a test ride, would lose too many of them to `confirm`.
 const min_trips_to_confirm = 20
 
-// Returns a placement for each movement. They have to be a recording's movements, in order.
+// Returns the start floor that the caller gave, or none if it has to be set aside.
+pub fn believed_start(
+  movements: [Movement],
+  floors: [F64],
+  tolerance: Tolerance,
+  start_floor: Size?,
+) -> Size? {
+  floor = try start_floor
+  if movements.first() is some(first) and first.span.start == 0 { return none }
+
+  // The gain may rule it out, whether that's shown by the counted trips or only by the others.
+  is_believed = can_count(floor, open_legs(movements, floors, tolerance, none))
+    and can_count(floor, open_legs(movements, floors, tolerance, floor))
+
+  if is_believed { floor } else { none }
+}
+
+// Says that counting from `floor` always leaves the car some floor, until a movement has no legs.
+fn can_count(floor: Size, legs: [List<Leg>]) -> Bool {
+  var ends = Set.of([floor])
+  for choices in legs {
+    if choices.is_empty() { return true }
+    ends = Set.of(choices.filter(leg => ends.has(leg.from)).map(leg => leg.to))
+    if ends.is_empty() { return false }
+  }
+
+  true
+}
+
+// Returns a placement for each movement. They have to be a recording's movements, in order, and
+// `start_floor` has to come from `believed_start`.
 pub fn place(
   movements: [Movement],
   floors: [F64],
@@ -401,6 +431,24 @@ fn match_floors(
 
   claim leaves_no_doubt(result, movements, floors, tolerance, start_floor)
 
+  follow(movements, open_legs(movements, floors, tolerance, start_floor), floors, tolerance)
+}
+
+// Returns the legs that each movement may have been, once the sensor's gain is taken out.
+fn open_legs(
+  movements: [Movement],
+  floors: [F64],
+  tolerance: Tolerance,
+  start_floor: Size?,
+) -> List<List<Leg>> {
+  claim result.size == movements.size
+  claim every route: Itinerary {
+    if route.is_possible(movements, floors, tolerance, start_floor)
+        and route.survives_retry(movements, floors, tolerance, start_floor) {
+      route.is_among(result)
+    }
+  }
+
   var legs = all_legs(movements, floors, tolerance, start_floor)
   prove every route: Itinerary {
     if route.is_possible(movements, floors, tolerance, start_floor) { route.is_among(legs) }
@@ -410,7 +458,7 @@ fn match_floors(
 
   // In a tower, the tolerance on a long trip is more than a floor. Most of it allows for a sensor
   // that reads high or low, and the trips that were assigned show by how much this one does.
-  gain = measure_gain(movements, placements, floors) else return placements
+  gain = measure_gain(movements, placements, floors) else return legs
   for at, placement in placements {
     invariant every route: Itinerary {
       if route.is_possible(movements, floors, tolerance, start_floor)
@@ -440,7 +488,7 @@ fn match_floors(
     legs[at].retain(leg => fits_with_gain(leg, movements[at], gain, floors, tolerance))
   }
 
-  follow(movements, legs, floors, tolerance)
+  legs
 }
 
 // Makes each assigned trip ambiguous, unless it's placed from both sides. A wrong rise can only be

@@ -5,7 +5,7 @@ const tower: List<F64> = List.filled_by(50, i => if i == 0 { 0.0 } else { 1.5 + 
 const tolerance = Tolerance { meters: 0.3, share: 0.02, max_drift: 0.2 }
 
 fn movement(rise: F64, drift: F64? = 0.0) -> Movement {
-  Movement { span: Span { start: 0, end: 1 }, seconds: 10.0, rise, drift }
+  Movement { span: Span { start: 1, end: 2 }, seconds: 10.0, rise, drift }
 }
 
 fn placed(rises: [F64], floors: [F64] = even) -> List<Placement> {
@@ -298,8 +298,12 @@ test "a trip that's placed by itself stays so, when its neighbor is tried again 
   expect placements == [leg(0, 5), leg(5, 0)].repeat(10) + [Placement.ambiguous]
 }
 
+fn believed(start_floor: Size, rises: [F64], floors: [F64] = even) -> Size? {
+  believed_start(rises.map(rise => movement(rise)), floors, tolerance, start_floor)
+}
+
 fn placed_from(start_floor: Size, rises: [F64], floors: [F64] = even) -> List<Placement> {
-  place(rises.map(rise => movement(rise)), floors, tolerance, start_floor)
+  place(rises.map(rise => movement(rise)), floors, tolerance, believed(start_floor, rises, floors))
 }
 
 test "trips are counted from the start floor" {
@@ -355,4 +359,117 @@ test "the trips after the counting are placed as they are with no start floor" (
   rises = padded(rises, if is_long { 20 } else { 19 })
   rises = rises.map(rise => rise * (1.0 + F64(error) / 1000.0))
   expect placed_from(start_floor, rises, tower)[5..] == placed(rises, tower)[5..]
+}
+
+test "a start floor is set aside if the counting leaves the shaft, or ends between floors" {
+  expect believed(2, [3.0, 3.0, -12.0]) == 2
+  expect believed(each(1, 3, 4), [3.0, 3.0, -12.0]) is none
+  expect believed(1, [4.5], tower) is none
+}
+
+test "nothing after the counting rules a start floor out" {
+  expect believed(1, [3.0, each(0.0, 1.5, 15.0), 12.0]) == 1
+  expect believed(4, []) == 4
+}
+
+test "a start floor is set aside if the recording begins during a trip, but not if it ends so" {
+  cut_off = movement(3.0, none)
+  expect believed_start([cut_off], even, tolerance, 1) == 1
+  first = Movement { ..cut_off, span: Span { start: 0, end: 1 } }
+  expect believed_start([first, movement(3.0)], even, tolerance, 1) is none
+}
+
+test "a trip whose drift could explain the counting doesn't rule a start floor out" {
+  // This really went down 9 m.
+  drifting = Movement { ..movement(-12.0, -0.2), seconds: 30.0 }
+  movements = [movement(3.0), drifting, movement(12.0)]
+  expect believed_start(movements, even, tolerance, 2) == 2
+  expect place(movements, even, tolerance, 2) == [leg(2, 3), :contradicted, leg(0, 4)]
+}
+
+test "a start floor is ruled out by the gain that later trips show" {
+  rises = [91.5, -91.5, 0.0] + [16.5, -16.5].repeat(4)
+  expect believed(1, rises[..3], tower) == 1
+  expect believed(1, rises, tower) is none
+}
+
+test "a start floor is ruled out by the gain that its own trips show" {
+  floors = List.filled_by(60, floor => 3.0 * F64(floor))
+  rises = [30.0, -30.0, 30.0, -30.0, 150.0, -150.0, 30.0, -36.0]
+  expect believed(2, rises, floors) == 2
+  expect believed(1, rises, floors) is none
+}
+
+type StartFloor = Int where 0 <= it <= 4
+
+test "a start floor stands exactly when a route from it fits, and then only those routes count" (
+  spacings: Spacings,
+  halves: Rises,
+  start: StartFloor,
+) {
+  floors = List.filled_by(spacings.size + 1, floor => F64(spacings[..floor].sum(it => Int(it))))
+  start_floor = start % floors.size
+  rises = halves.map(half => F64(half) / 2.0)
+  loose = Tolerance { ..tolerance, meters: 0.6, share: 0.0 }
+  end = rises.find_where(rise => every_route([rise], floors).is_empty()) else rises.size
+  routes = every_route(rises[..end], floors).filter(route => route[0] == start_floor)
+
+  for count in [19, 20] {
+    movements = padded(rises, count).map(rise => movement(rise))
+    expect believed_start(movements, floors, loose, start_floor)
+      == if routes.is_empty() { none } else { start_floor }
+    if routes.is_empty() { continue }
+
+    found = place(movements, floors, loose, start_floor)
+    expect found[end..] == place(movements, floors, loose)[end..]
+    for at, placement in found[..end] {
+      pair = routes[0][at..at + 2]
+      is_sure = routes.all(route => route[at..at + 2] == pair)
+      before = every_route(rises[..at + 1], floors).filter(route => route[0] == start_floor)
+      has_both_sides = before.all(route => route[at..] == pair)
+        and (at == 0 or every_route(rises[at..end], floors).all(route => route[..2] == pair))
+
+      expect placement
+        == if is_sure and (count < 20 or has_both_sides) {
+          leg(pair[0], pair[1])
+        } else {
+          :ambiguous
+        }
+    }
+  }
+}
+
+test "from 20 trips with the right start floor, one wrong rise misplaces no other trip" (
+  route: Route,
+  lobby: Spacing,
+) {
+  floors = List.filled_by(5, i => if i == 0 { 0.0 } else { F64(lobby + 3 * (i - 1)) })
+  stops = stops_of(route)
+  for wrong in 0..stops.size - 1 {
+    for error in -12..=12 {
+      var rises = List.filled_by(stops.size - 1, at => floors[stops[at + 1]] - floors[stops[at]])
+      rises[wrong] += F64(error)
+      expect_others_right(placed_from(stops[0], padded(rises, 20), floors), stops, wrong)
+    }
+  }
+}
+
+test "nor does it in a tower, whatever the gain" (
+  start_floor: TallFloor,
+  visits: TallVisits,
+  error: GainError,
+) {
+  floors = List.filled_by(60, i => if i == 0 { 0.0 } else { 1.5 + 3.0 * F64(i) })
+  var stops: List<Int> = [start_floor, 0]
+  for floor in visits { stops.extend([floor, 0]) }
+  stops.extend([1, 0, 59])
+  gain = 1.0 + F64(error) / 1000.0
+  for wrong in 0..stops.size - 1 {
+    for meters in [-6.0, -3.0, -1.5, 1.5, 3.0, 6.0] {
+      var rises =
+        List.filled_by(stops.size - 1, at => (floors[stops[at + 1]] - floors[stops[at]]) * gain)
+      rises[wrong] += meters
+      expect_others_right(placed_from(start_floor, padded(rises, 20), floors), stops, wrong)
+    }
+  }
 }
