@@ -48,6 +48,9 @@ pub data Options {
   spot_radius: F64 = 0.5,
   // A jolt also has to be at least this many times the car's usual ride.
   contrast: F64 = 0.0,
+  // Where the car stands when the recording begins, as an index into the floors. It's believed,
+  // unless the recording begins during a trip or the trips rule it out.
+  start_floor: Int? = none,
 }
   where min_rest_seconds >= 1.0,
     tolerance_meters >= 0.0,
@@ -82,6 +85,8 @@ pub type Problem =
   | wrong_array_size
   // The car is never still for long enough, so its speed can't be known.
   | no_rest
+  // The start floor, which is this, isn't an index into the floors.
+  | bad_start_floor(Int)
 
 Problem is Shown {
   fn text(self) -> Text {
@@ -91,6 +96,8 @@ Problem is Shown {
       :bad_floor(index) => "the floor at index {index} must be above the one before, and within {max_floor_height} m of 0"
       :wrong_array_size => "the speed and height arrays must each have one item for each sample"
       :no_rest => "the car is never at rest"
+      :bad_start_floor(floor) =>
+        "the start floor, {floor}, isn't one of the floors, which are counted from 0"
     }
   }
 }
@@ -179,7 +186,7 @@ export fn analyze(
         share: options.tolerance_share,
         max_drift: options.max_drift,
       },
-      none,
+      start_believed(result.trips, filled_in, rate, floors, options),
     )
   }
 
@@ -200,8 +207,9 @@ export fn analyze(
       max_drift: options.max_drift,
     }
 
-    shaft.is_placed_from_both_sides(placements, measured, floors, tolerance, none)
-      and shaft.bears_one_wrong_rise(placements, measured, floors, tolerance, none)
+    start = start_believed(result.trips, filled_in, rate, floors, options)
+    shaft.is_placed_from_both_sides(placements, measured, floors, tolerance, start)
+      and shaft.bears_one_wrong_rise(placements, measured, floors, tolerance, start)
   }
 
   // An assigned trip begins at the floor where the one before it ended, if that's assigned too.
@@ -357,6 +365,7 @@ export fn analyze(
   claim (succeeds or fails :no_rest)
     == (sensor.is_usable(filled_in, rate)
       and are_valid(floors)
+      and (if options.start_floor is some(floor) { 0 <= floor < floors.size } else { true })
       and speeds.size == samples.size
       and heights.size == samples.size)
 
@@ -367,6 +376,7 @@ export fn analyze(
 
   if speeds.size != samples.size or heights.size != samples.size { fail :wrong_array_size }
   check_floors(floors)
+  given_start = options.checked_start(floors)
   filled = blanks.filled(samples, rate)
   readings = if filled is some(list) { list[..] } else { samples }
   device = Sensor(readings, rate) catch reason { fail :bad_recording(reason) }
@@ -380,7 +390,8 @@ export fn analyze(
     movements.push(motion.measure(device, blocks, readings, span, edit speeds))
   }
 
-  placed = trips.place(movements, floors, options.tolerance())
+  start_floor = shaft.believed_start(movements, floors, options.tolerance(), given_start)
+  placed = trips.place(movements, floors, options.tolerance(), start_floor)
   prove identical(trips.movements_of(placed, device, blocks, readings), movements)
 
   // Rests and trips don't overlap, so zeroing the rests' speeds leaves the trips' alone.
@@ -388,7 +399,7 @@ export fn analyze(
     every rest in stops { rest.end <= trip.span.start or trip.span.end <= rest.start }
   }
 
-  trips.write_heights(device, placed, floors, edit speeds, edit heights)
+  trips.write_heights(device, placed, floors, start_floor, edit speeds, edit heights)
   spec scaled = speeds
   motion.stand_still(stops, edit speeds)
   prove every trip in placed {
@@ -411,6 +422,20 @@ export fn analyze(
   prove every floor in floors { floor - 1e-6 <= floor <= floor + 1e-6 }
   prove every spot in rough_spots { spot.low <= spot.high }
   Report { rests: stops, trips: placed, rough_spots, usual_ride, jolt_level, sections }
+}
+
+// The start floor, unless there's none or it's set aside.
+spec fn start_believed(
+  placed: [Trip],
+  samples: [Sample],
+  rate: F64,
+  floors: [F64],
+  options: Options,
+) -> Size? {
+  floor = try Size.of(try options.start_floor)
+  device = Sensor(samples, rate) catch _ { return none }
+  measured = trips.movements_of(placed, device, Blocks(device, samples), samples)
+  shaft.believed_start(measured, floors, options.tolerance(), floor)
 }
 
 spec fn trips_up(placed: [Trip], section: Int) -> Int {
@@ -436,6 +461,12 @@ fn check_floors(floors: [F64]) fails Problem {
     is_in_order = at == 0 or floors[at - 1] < height
     if not (is_in_order and height.abs() <= max_floor_height) { fail :bad_floor(at) }
   }
+}
+
+fn Options.checked_start(self, floors: [F64]) -> Size? fails Problem {
+  floor = try @start_floor
+  if not 0 <= floor < floors.size { fail :bad_start_floor(floor) }
+  floor
 }
 
 fn Options.tolerance(self) -> Tolerance {

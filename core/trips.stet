@@ -28,7 +28,12 @@ pub spec fn movements_of(
   })
 }
 
-pub fn place(movements: [Movement], floors: [F64], tolerance: Tolerance) -> List<Trip> {
+pub fn place(
+  movements: [Movement],
+  floors: [F64],
+  tolerance: Tolerance,
+  start_floor: Size?,
+) -> List<Trip> {
   claim result.size == movements.size
   claim every at in 0..result.size {
     result[at].span == movements[at].span and identical(result[at].rise, movements[at].rise)
@@ -46,24 +51,24 @@ pub fn place(movements: [Movement], floors: [F64], tolerance: Tolerance) -> List
     movements,
     floors,
     tolerance,
-    none,
+    start_floor,
   )
   claim shaft.is_placed_from_both_sides(
     result.map(trip => trip.placement),
     movements,
     floors,
     tolerance,
-    none,
+    start_floor,
   )
   claim shaft.bears_one_wrong_rise(
     result.map(trip => trip.placement),
     movements,
     floors,
     tolerance,
-    none,
+    start_floor,
   )
 
-  placements = shaft.place(movements, floors, tolerance)
+  placements = shaft.place(movements, floors, tolerance, start_floor)
   List.filled_by(movements.size, at => {
     Trip { span: movements[at].span, rise: movements[at].rise, placement: placements[at] }
   })
@@ -110,6 +115,7 @@ pub fn write_heights(
   sensor: Sensor,
   trips: [Trip],
   floors: [F64],
+  start_floor: Size?,
   edit speeds: [F64],
   edit heights: [F64],
 ) {
@@ -146,7 +152,7 @@ pub fn write_heights(
     }
   }
 
-  var height = first_height(trips, floors), done = 0
+  var height = first_height(trips, floors, start_floor), done = 0
   for index, trip in trips {
     invariant done == if index == 0 { 0 } else { trips[index - 1].span.end }
     invariant every i in 0..index { trips[i].span.end <= done }
@@ -179,7 +185,9 @@ pub fn write_heights(
 }
 
 // Works back from the first floor that's known. With none, the car is taken to begin at the lowest.
-fn first_height(trips: [Trip], floors: [F64]) -> F64 {
+fn first_height(trips: [Trip], floors: [F64], start_floor: Size?) -> F64 {
+  if start_floor is some(floor) { return floors[floor] }
+
   var risen = 0.0
   for trip in trips {
     if trip.placement is :assigned(leg) { return floors[leg.from] - risen }

@@ -77,7 +77,7 @@ pub fn Car.go(edit self, target: F64) {
   @push(0.0, @stand_seconds)
 }
 
-pub data Run { report: Report, speeds: List<F64> }
+pub data Run { report: Report, speeds: List<F64>, heights: List<F64> }
 
 pub fn Car.analyze(self, options: Options = Options {}) -> Run {
   var speeds = List.filled(@samples.size, F64.nan()), heights = copy speeds
@@ -86,7 +86,7 @@ pub fn Car.analyze(self, options: Options = Options {}) -> Run {
     expect speeds[rest.start..rest.end].all(speed => speed == 0.0)
   }
 
-  Run { report, speeds }
+  Run { report, speeds, heights }
 }
 
 // The route begins at floor 0, which is where the car is.
@@ -111,4 +111,9 @@ pub fn expect_bump(report: Report, passes: Size) {
   expect report.rough_spots.size == 1
   expect report.rough_spots[0].height.is_near(19.0, 0.2)
   expect report.rough_spots[0].trips.size == passes and report.rough_spots[0].passes == passes
+}
+
+// Gives the first letter of each section's verdict, from the lowest up.
+pub fn verdicts(report: Report) -> Text {
+  report.sections.map(section => "{section.verdict.name.first_bytes(1)}").join("")
 }

@@ -1,7 +1,7 @@
 // The jolt level and the survey, as a caller sees them.
 
 import rides { Options, Report, Traffic }
-import ./car { Car, even_block, lobby_block, six_rounds }
+import ./car { Car, even_block, lobby_block, six_rounds, verdicts }
 
 const the_day = six_rounds([5, 8, 3, 0])
 const test_ride: List<Size> = [0, 5, 0, 5, 0, 5, 0]
@@ -47,11 +47,6 @@ fn expect_traffic(
 
   unused = Traffic { trips: 0, roughness: 0.0 }
   expect report.sections[count..].all(section => section.up == unused and section.down == unused)
-}
-
-// Gives the first letter of each section's verdict, from the lowest up.
-fn verdicts(report: Report) -> Text {
-  report.sections.map(section => "{section.verdict.name.first_bytes(1)}").join("")
 }
 
 test "a quiet car with one bump" {
