@@ -38,6 +38,7 @@ type Options struct {
 	MinShare        float64 // and this share of the assigned trips that pass it.
 	SpotRadius      float64 // Jolts count toward a spot if they're this close to it.
 	Contrast        float64 // A jolt also has to be this many times the car's usual ride. It's 0, or from 2 to 100.
+	StartFloor      *int    // Where the car stands when the recording begins, as an index into the floors, or nil.
 }
 
 // Span is the samples from Start up to End, which is left out.
@@ -137,6 +138,10 @@ func DefaultOptions() Options {
 }
 
 func (options Options) toC() C.rides_Options {
+	var startFloor C.rides_IntOrNone
+	if options.StartFloor != nil {
+		startFloor = C.rides_IntOrNone{is_some: true, value: C.int64_t(*options.StartFloor)}
+	}
 	return C.rides_Options{
 		min_rest_seconds: C.double(options.MinRestSeconds),
 		tolerance_meters: C.double(options.ToleranceMeters),
@@ -147,6 +152,7 @@ func (options Options) toC() C.rides_Options {
 		min_share:        C.double(options.MinShare),
 		spot_radius:      C.double(options.SpotRadius),
 		contrast:         C.double(options.Contrast),
+		start_floor:      startFloor,
 	}
 }
 

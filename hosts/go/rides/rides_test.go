@@ -1,6 +1,7 @@
 package rides_test
 
 import (
+	"fmt"
 	"math"
 	"slices"
 	"strings"
@@ -124,6 +125,36 @@ func TestBadContrast(t *testing.T) {
 		}
 		if !slices.Equal(speeds, dirty(1700)) || !slices.Equal(heights, dirty(1700)) {
 			t.Errorf("with a contrast of %v, the arrays were changed", contrast)
+		}
+	}
+}
+
+func startingAt(floor int) rides.Options {
+	options := rides.DefaultOptions()
+	options.StartFloor = &floor
+	return options
+}
+
+func TestStartFloor(t *testing.T) {
+	floors := []float64{0, 3, 6, 9}
+	for _, start := range []int{0, 1} {
+		heights := dirty(1700)
+		report, err := rides.Analyze(oneTrip(), 100, floors, startingAt(start), dirty(1700), heights)
+		if err != nil || report.Trips[0].From != start || report.Trips[0].To != start+2 || heights[0] != floors[start] {
+			t.Errorf("from floor %d, got %+v and %v", start, report, err)
+		}
+	}
+}
+
+func TestBadStartFloor(t *testing.T) {
+	for _, start := range []int{4, -1, -2} {
+		speeds, heights := dirty(1700), dirty(1700)
+		_, err := rides.Analyze(oneTrip(), 100, []float64{0, 3, 6, 9}, startingAt(start), speeds, heights)
+		if err == nil || !strings.Contains(err.Error(), fmt.Sprintf("the start floor, %d, isn't one of the floors", start)) {
+			t.Errorf("from floor %d, got %v", start, err)
+		}
+		if !slices.Equal(speeds, dirty(1700)) || !slices.Equal(heights, dirty(1700)) {
+			t.Errorf("from floor %d, the arrays were changed", start)
 		}
 	}
 }

@@ -3,6 +3,7 @@
 //	shudder -rate 100 -floors 0,3.6,6.4,9.2 < samples.csv
 //	shudder -demo
 //	shudder -demo -contrast 6 -jolt 0.05 -survey
+//	shudder -rate 100 -floors 0,2.8,5.6,8.4 -start 2 -survey < ride.csv
 //
 // Each line of the input is one sample, as x,y,z in m/s².
 package main
@@ -38,8 +39,15 @@ func run(args []string, in io.Reader, out io.Writer) error {
 	flags.IntVar(&options.MinTrips, "trips", options.MinTrips, "how many separate trips a rough spot must jolt")
 	flags.Float64Var(&options.MinJolt, "jolt", options.MinJolt, "the least jolt, in m/s²")
 	flags.Float64Var(&options.Contrast, "contrast", options.Contrast, "how many times the car's usual ride a jolt must be: 0, or from 2 to 100")
+	start := flags.Int("start", 0, "the floor where the car stands when the recording begins, counted from 1")
 	survey := flags.Bool("survey", false, "also print the usual ride, and a verdict on each section of the shaft")
 	flags.Parse(args)
+	flags.Visit(func(given *flag.Flag) {
+		if given.Name == "start" {
+			index := *start - 1
+			options.StartFloor = &index
+		}
+	})
 	if flags.NArg() > 0 || !*demo && *floorList == "" {
 		return errors.New("pass -demo, or else -rate and -floors with the samples on standard input")
 	}
@@ -92,6 +100,10 @@ func readSamples(in io.Reader) ([]rides.Sample, error) {
 }
 
 func analyze(out io.Writer, samples []rides.Sample, rate float64, floors []float64, options rides.Options, survey bool) error {
+	// The library would refuse this too, but it counts floors from 0.
+	if start := options.StartFloor; start != nil && (*start < 0 || *start >= len(floors)) {
+		return fmt.Errorf("the start floor, %d, isn't one of the floors, which are 1 to %d", *start+1, len(floors))
+	}
 	speeds, heights := make([]float64, len(samples)), make([]float64, len(samples))
 	report, err := rides.Analyze(samples, rate, floors, options, speeds, heights)
 	if err != nil {

@@ -43,14 +43,19 @@ const dayFloors = "0,3.6,6.4,9.2,12,14.8,17.6,20.4,23.2,26,28.8,31.6,34.4"
 
 // humDay goes to floors 5, 8, 3 and 0, six times over, with a hum of 0.02 and a bump at 19 m.
 func humDay(bump float64) string {
+	return humRide(0, []float64{14.8, 23.2, 9.2, 0}, 6, 19, bump)
+}
+
+// humRide begins at a height, and makes the same stops for several rounds.
+func humRide(height float64, stops []float64, rounds int, bumpHeight, bump float64) string {
 	var text strings.Builder
-	speed, height, count, joltedUntil := 0.0, 0.0, 0, 0
+	speed, count, joltedUntil := 0.0, 0, 0
 	push := func(upward, seconds, hum float64) {
 		for range int(math.Round(seconds * 100)) {
 			before := height
 			speed += upward / 100
 			height += speed / 100
-			if (before < 19) != (height < 19) {
+			if (before < bumpHeight) != (height < bumpHeight) {
 				joltedUntil = count + 5
 			}
 			sideways := 0.0
@@ -62,8 +67,8 @@ func humDay(bump float64) string {
 		}
 	}
 	push(0, 60, 0)
-	for i := range 24 {
-		rise := []float64{14.8, 23.2, 9.2, 0}[i%4] - height
+	for i := range rounds * len(stops) {
+		rise := stops[i%len(stops)] - height
 		push(math.Copysign(0.5, rise), 2, 0.02)
 		push(0, math.Abs(rise)-2, 0.02)
 		push(-math.Copysign(0.5, rise), 2, 0.02)
@@ -113,6 +118,41 @@ func TestContrastAndJolt(t *testing.T) {
 			if !strings.Contains(got, want) || strings.Contains(got, "Usual ride") != strings.Contains(flags, "-survey") {
 				t.Errorf("%s: got %q, wanted %q", flags, got, want)
 			}
+		}
+	}
+}
+
+// runOnRide goes from floor 6 to floor 9 and back three times, in even floors with a bump at 18.2 m.
+func runOnRide(flags string) (string, error) {
+	const floors = "0,2.8,5.6,8.4,11.2,14,16.8,19.6,22.4,25.2,28,30.8,33.6"
+	var out strings.Builder
+	ride := humRide(14, []float64{22.4, 14}, 3, 18.2, 0.8)
+	err := run(strings.Fields("-rate 100 -floors "+floors+" "+flags), strings.NewReader(ride), &out)
+	return out.String(), err
+}
+
+func TestStart(t *testing.T) {
+	for flags, wants := range map[string][]string{
+		"":                 {"  ambiguous: 6\nRough spots: 0\n"},
+		"-start 6":         {"  assigned: 6\nRough spots: 1\n", "above floor 7: 6 of 6 trips"},
+		"-start 6 -survey": {"floors 6 to 7: smooth", "floors 7 to 8: rough", "floors 8 to 9: smooth"},
+		"-start 1":         {"  assigned: 6\n", "above floor 2:"},
+		"-start 13":        {"  ambiguous: 6\nRough spots: 0\n"},
+	} {
+		got, err := runOnRide(flags)
+		for _, want := range wants {
+			if err != nil || !strings.Contains(got, want) {
+				t.Errorf("%s: got %q and %v, wanted %q", flags, got, err, want)
+			}
+		}
+	}
+}
+
+func TestBadStart(t *testing.T) {
+	for _, start := range []string{"0", "14", "-1", fmt.Sprint(math.MinInt)} {
+		want := "the start floor, " + start + ", isn't one of the floors, which are 1 to 13"
+		if got, err := runOnRide("-start " + start); err == nil || err.Error() != want || got != "" {
+			t.Errorf("got %q and %v, wanted %q", got, err, want)
 		}
 	}
 }
