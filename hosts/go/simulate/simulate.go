@@ -99,6 +99,17 @@ func (e Elevator) RecordTrips(count int, seed uint64) Recording {
 	return c.Recording
 }
 
+// RecordRide takes the elevator from its first stop to each of the others, as a mechanic would.
+func (e Elevator) RecordRide(stops []int, seed uint64) Recording {
+	c := car{Elevator: e, random: rand.New(rand.NewPCG(seed, 0)), floor: stops[0], height: e.Floors[stops[0]]}
+	c.wait(60)
+	for _, next := range stops[1:] {
+		c.goTo(next)
+		c.stand()
+	}
+	return c.Recording
+}
+
 // answerCall waits for a call, which may be to the floor that the car is at.
 func (c *car) answerCall() {
 	c.stand()
@@ -106,9 +117,12 @@ func (c *car) answerCall() {
 	if c.floor != 0 && c.random.IntN(2) == 0 {
 		next = 0
 	}
-	if next == c.floor {
-		return
+	if next != c.floor {
+		c.goTo(next)
 	}
+}
+
+func (c *car) goTo(next int) {
 	start := len(c.Samples)
 	c.travel(c.Floors[next])
 	c.Trips = append(c.Trips, Trip{c.floor, next, (start + len(c.Samples)) / 2})
