@@ -219,6 +219,44 @@ export fn analyze(
     }
   }
 
+  // A start floor that's set aside has no bearing on the placements. `shaft.counting_ends` proves
+  // that one that's believed has none after the counting ends.
+  claim if succeeds {
+    device = Sensor(filled_in, rate)
+    result.trips.map(trip => trip.placement) == shaft.place(
+      trips.movements_of(result.trips, device, Blocks(device, filled_in), filled_in),
+      floors,
+      options.tolerance(),
+      start_believed(result.trips, filled_in, rate, floors, options),
+    )
+  }
+
+  // Unless the start floor is set aside, the first rest is at its height, and the first trip is
+  // assigned to no other.
+  claim if succeeds {
+    start = start_believed(result.trips, filled_in, rate, floors, options)
+    shaft.begins_at(start, result.trips.map(trip => trip.placement))
+      and if start is some(floor) {
+        result.rests[0].start == 0
+          and trips.stays_at(floors[floor], 0, result.rests[0].end, heights)
+      }
+  }
+
+  // The rests and the trips' times come from the samples and the shortest rest alone, and so does a
+  // rise between two rests. So a start floor never changes them.
+  claim if succeeds {
+    device = Sensor(filled_in, rate)
+    result.rests
+        == rests.find(device, Blocks(device, filled_in), samples.size, options.min_rest_seconds)
+      and result.trips.map(trip => trip.span) == steady.gaps(result.rests, samples.size)
+      and every trip in result.trips {
+        Span { start, end } = trip.span
+        start == 0
+          or end == samples.size
+          or identical(trip.rise, motion.rise_after(device, filled_in[start..end], end - start))
+      }
+  }
+
   // The car is exactly at an assigned trip's floors, throughout the rests on each side of it.
   claim if succeeds {
     every trip in result.trips {
@@ -397,6 +435,10 @@ export fn analyze(
   // Rests and trips don't overlap, so zeroing the rests' speeds leaves the trips' alone.
   prove every trip in placed {
     every rest in stops { rest.end <= trip.span.start or trip.span.end <= rest.start }
+  }
+
+  prove if start_floor is not none {
+    stops[0].start == 0 and (placed.size == 0 or stops[0].end <= placed[0].span.start)
   }
 
   trips.write_heights(device, placed, floors, start_floor, edit speeds, edit heights)

@@ -74,6 +74,11 @@ pub spec fn suits_start(leg: Leg, at: Int, start_floor: Size?) -> Bool {
   if at == 0 and start_floor is some(floor) { leg.from == floor } else { true }
 }
 
+// Says that the first movement is either unassigned, or begins at the start floor.
+pub spec fn begins_at(start_floor: Size?, placements: [Placement]) -> Bool {
+  if placements.first() is some(:assigned(leg)) { suits_start(leg, 0, start_floor) } else { true }
+}
+
 // Says that the car doesn't change floors while it rests between two trips.
 pub spec fn joins(before: Placement, after: Placement) -> Bool {
   if before is :assigned(first) and after is :assigned(second) {
@@ -289,6 +294,10 @@ spec fn Itinerary.is_among(self, legs: [List<Leg>]) -> Bool {
     and every at in @start..@end { legs[at].has(@legs[at]) }
 }
 
+spec fn Itinerary.is_counted_from(self, floor: Size, legs: [List<Leg>]) -> Bool {
+  @is_among(legs) and @start == 0 and (@end == 0 or @legs[0].from == floor)
+}
+
 // Says that each of the route's movements has its leg among its `legs`, or else has none at all.
 spec fn Itinerary.is_allowed_by(self, legs: [List<Leg>]) -> Bool {
   @is_joined(legs.size)
@@ -327,6 +336,20 @@ pub fn believed_start(
   tolerance: Tolerance,
   start_floor: Size?,
 ) -> Size? {
+  claim result is none or result == start_floor
+  claim if movements.size > 0 and movements[0].span.start == 0 { result is none }
+
+  // Otherwise it's believed, if the car could have taken any route from it.
+  claim every route: Itinerary {
+    if (movements.size == 0 or movements[0].span.start > 0)
+        and route.start == 0
+        and route.is_possible(movements, floors, tolerance, start_floor)
+        and route.survives_retry(movements, floors, tolerance, none)
+        and route.survives_retry(movements, floors, tolerance, start_floor) {
+      result == start_floor
+    }
+  }
+
   floor = try start_floor
   if movements.first() is some(first) and first.span.start == 0 { return none }
 
@@ -339,8 +362,18 @@ pub fn believed_start(
 
 // Says that counting from `floor` always leaves the car some floor, until a movement has no legs.
 fn can_count(floor: Size, legs: [List<Leg>]) -> Bool {
+  claim every route: Itinerary {
+    if route.is_counted_from(floor, legs) { result }
+  }
+
   var ends = Set.of([floor])
-  for choices in legs {
+  for at, choices in legs {
+    invariant every route: Itinerary {
+      if route.is_counted_from(floor, legs) {
+        at <= route.end and ends.has(if at == 0 { floor } else { route.legs[at - 1].to })
+      }
+    }
+
     if choices.is_empty() { return true }
     ends = Set.of(choices.filter(leg => ends.has(leg.from)).map(leg => leg.to))
     if ends.is_empty() { return false }
@@ -363,6 +396,7 @@ pub fn place(
     if result[at] is :assigned(leg) { could_be(leg, movements[at], floors, tolerance) }
   }
 
+  claim begins_at(start_floor, result)
   claim leaves_no_doubt(result, movements, floors, tolerance, start_floor)
   claim is_placed_from_both_sides(result, movements, floors, tolerance, start_floor)
   claim bears_one_wrong_rise(result, movements, floors, tolerance, start_floor)
@@ -385,6 +419,23 @@ pub fn place(
   } else {
     placement
   })
+}
+
+// The start floor has no bearing on any trip after the one that ends the counting.
+pub proof fn counting_ends(
+  movements: [Movement],
+  floors: [F64],
+  tolerance: Tolerance,
+  start_floor: Size,
+  last: Size,
+  at: Size,
+) {
+  require last < at < movements.size
+  claim if place(movements, floors, tolerance, start_floor) returns counted
+      and place(movements, floors, tolerance) returns unaided
+      and ends_counting(counted[last]) {
+    counted[at] == unaided[at]
+  }
 }
 
 fn ends_counting(placement: Placement) -> Bool {
@@ -429,6 +480,7 @@ fn match_floors(
     if result[at] is :assigned(leg) { could_be(leg, movements[at], floors, tolerance) }
   }
 
+  claim begins_at(start_floor, result)
   claim leaves_no_doubt(result, movements, floors, tolerance, start_floor)
 
   follow(movements, open_legs(movements, floors, tolerance, start_floor), floors, tolerance)
@@ -442,6 +494,10 @@ fn open_legs(
   start_floor: Size?,
 ) -> List<List<Leg>> {
   claim result.size == movements.size
+  claim every at in 0..result.size {
+    every leg in result[at] { suits_start(leg, at, start_floor) }
+  }
+
   claim every route: Itinerary {
     if route.is_possible(movements, floors, tolerance, start_floor)
         and route.survives_retry(movements, floors, tolerance, start_floor) {
@@ -655,6 +711,10 @@ fn follow(
   claim every at in 1..result.size { joins(result[at - 1], result[at]) }
   claim every at in 0..movements.size {
     if result[at] is :assigned(leg) { could_be(leg, movements[at], floors, tolerance) }
+  }
+
+  claim every at in 0..movements.size {
+    if result[at] is :assigned(leg) { legs[at].has(leg) }
   }
 
   claim every route: Itinerary {

@@ -75,6 +75,8 @@ pub fn gaps(spans: [Span], size: Size) -> List<Span> {
     (any gap in result { gap.has(at) }) or any span in spans { span.has(at) }
   }
 
+  claim if spans.size > 0 and spans[0].start > 0 { result.size > 0 and result[0].start == 0 }
+
   var found = List<Span>(), start = 0
   for span in spans {
     if start < span.start { found.push(Span { start, end: span.start }) }

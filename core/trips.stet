@@ -46,6 +46,8 @@ pub fn place(
     }
   }
 
+  claim result.map(trip => trip.placement) == shaft.place(movements, floors, tolerance, start_floor)
+  claim shaft.begins_at(start_floor, result.map(trip => trip.placement))
   claim shaft.leaves_no_doubt(
     result.map(trip => trip.placement),
     movements,
@@ -123,6 +125,18 @@ pub fn write_heights(
   proved require are_in_order(trips.map(trip => trip.span), speeds.size)
   proved require every at in 1..trips.size {
     shaft.joins(trips[at - 1].placement, trips[at].placement)
+  }
+
+  proved require shaft.begins_at(start_floor, trips.map(trip => trip.placement))
+
+  claim if start_floor is some(floor) {
+    floor < floors.size
+      and stays_at(
+        floors[floor],
+        0,
+        if trips.size == 0 { heights.size } else { trips[0].span.start },
+        heights,
+      )
   }
 
   claim every i in 0..trips.size {
