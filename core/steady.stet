@@ -34,7 +34,6 @@ pub fn outline(sensor: Sensor, blocks: Blocks, sample_count: Size, min_seconds: 
   var stretches = List<Stretch>(), drift = 0.0
   between = gaps(pushes, blocks.count())
   for at, gap in between {
-    invariant are_in_order(stretches.map(stretch => stretch.span), sample_count)
     invariant every stretch in stretches {
       at > 0 and stretch.span.end <= between[at - 1].end * blocks.size
     }

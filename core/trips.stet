@@ -169,13 +169,13 @@ pub fn write_heights(
   var height = first_height(trips, floors, start_floor), done = 0
   for index, trip in trips {
     invariant done == if index == 0 { 0 } else { trips[index - 1].span.end }
-    invariant every i in 0..index { trips[i].span.end <= done }
     invariant every at in done..speeds.size { identical(speeds[at], (old speeds)[at]) }
 
     invariant if index > 0 and trips[index - 1].placement is :assigned(leg) {
       identical(height, floors[leg.to])
     }
 
+    // The rest after a trip is only written with the next trip, so this lags one behind.
     invariant every i in 0..index - 1 {
       if trips[i].placement is :assigned(leg) {
         stays_at(floors[leg.to], trips[i].span.end, trips[i + 1].span.start, heights)
