@@ -33,12 +33,9 @@
 - An assigned trip's speeds and heights are scaled so that it ends exactly at its floor. Its `Rise` stays as measured.
 - Drift may put a rise off by the leftover speed times half the trip's time. Where that's more than `ToleranceMeters`, it takes that option's place in ruling out other floors, so the trip may be `Ambiguous`. It's `Contradicted` if its neighbors leave it only floors that its rise doesn't match.
 - A movement that's within the tolerance of zero matches no spacing.
-- In a report of 20 trips or more, a trip is assigned only if it's placed from both sides. It and the trips before it must leave just one pair of floors, and it and the trips after it must leave the same pair. A trip that fits in just one place does that by itself. Every trip in the report counts toward the 20, even one that's cut off or goes nowhere.
+- In a report of 20 trips or more, a trip is assigned only if it's placed from both sides. It and the trips before it must leave just one pair of floors, and it and the trips after it must leave the same pair. A trip that fits in just one place does that by itself, and so does a first trip that fits in just one from the start floor. Every trip in the report counts toward the 20, even one that's cut off or goes nowhere.
 - A trip that loses its floors by that rule is `Ambiguous`, even on a day of `PoorFit`, and doesn't count toward one.
-- A start floor is where the first trip begins, and each later one begins where the one before it ended. That counting ends at the first trip that's cut off, has too much drift or matches no spacing. The trips after that one get just the placements that they would with no start floor.
-- A start floor is set aside if the recording begins during a trip, or if the counting would take the car out of the shaft or to no floor. A wrong one that the trips don't rule out is believed. One that isn't among the floors is refused.
 - Trips rule a start floor out as they do any other floor, allowing for their drift and for the sensor's gain. So a counted trip that reaches a floor only by its drift is `Contradicted`, and the start floor stands.
-- In a report of 20 trips or more, a start floor counts among what comes before a trip. Only the first trip needs nothing after it.
 - Trips that a start floor places show the sensor's gain to the other counted trips, but not to later ones. `PoorFit` is judged as if there were no start floor, and then applies to the counted trips too.
 - The car's floor is lost at a trip that fits nowhere, or nowhere that its neighbors allow, until other trips place it. The height may jump at the start of the rest before the next assigned trip.
 - The height during an unassigned trip is carried on from the last known floor.

@@ -51,12 +51,20 @@ The usual ride is the middle sideways reading of the middle assigned trip. Each 
 ## Check a repair
 "No rough spots" may only mean that the place was never checked, so go by its section's verdict.
 
-1. Record a test ride that passes the place at least three times each way, with a stand of ten seconds or so at each stop. Go from the lowest floor to the highest and back, which covers every section, and places the car even if the floors are evenly spaced. In an even shaft of over about 125 m, those trips are `Ambiguous` unless you lower `ToleranceShare`, so every section is `unsure`.
-2. Survey it with the options that found the fault:
+1. Put the sensor down while the car stands at a floor near the place, and write down which floor that is. Start recording, and let the car stand for a minute.
+2. Ride past the place and back three times, through every section that was `rough`. Stop only at floors, and stand for ten seconds or so at each stop. For a repair above floor 7, begin at floor 6 and go to 9, 6, 9, 6, 9 and 6. Keep the whole recording under 20 trips.
+3. Survey it with the options that found the fault, and give that first floor as `-start`, counting the lowest as 1:
 
-        go run ./shudder -rate 100 -floors 0,3.6,6.4,9.2 -contrast 6 -jolt 0.05 -survey < ride.csv
+        go run ./shudder -rate 100 -floors 0,2.8,5.6,8.4,11.2,14,16.8,19.6,22.4,25.2,28,30.8,33.6 \
+            -start 6 -contrast 6 -jolt 0.05 -survey < ride.csv
 
-3. Sign it off if the sections that were `rough` are now `smooth`, and the jolt level is no higher than before. If it's higher, pass the old level as `-jolt`, with no contrast. If a section is `unsure` for want of trips, see how many were assigned, and ride again.
+4. Sign it off if the sections that were `rough` are now `smooth`, and the jolt level is no higher than before. If it's higher, pass the old level as `-jolt`, with no contrast. If a section is `unsure` for want of trips, see how many were assigned, and ride again.
+
+In 13 even floors, that ride signed off the section on 199 of 200 simulated sound cars, and called it `rough` on all of 200 with a bump.
+
+**A wrong start floor is believed, unless the trips rule it out,** and a short ride in even floors seldom does. Every trip, spot and verdict is then off by as many floors, so a section that was never ridden through can be signed off. Check that the sections with trips are the ones that you rode through.
+
+If nobody knows where the car began, leave `-start` out, and ride from the lowest floor to the highest and back three times. That covers every section, and places the car even if the floors are evenly spaced. In an even shaft of over about 125 m, those trips are `Ambiguous` unless you lower `ToleranceShare`, so every section is `unsure`.
 
 ## Call it
 In your own module, run `go mod edit -require elevator@v0.0.0 -replace elevator=PATH/hosts/go`, and import `elevator/rides`.
@@ -96,20 +104,30 @@ If the logger misses a reading, have it write 0, 0, 0. A run of those that lasts
 | `ToleranceMeters`, `ToleranceShare` | 0.3 m, 0.02 | A trip's rise may miss a floor spacing by the meters plus the share of itself. The share has to cover the sensor's scale error, so try 0.05 for one that isn't calibrated. |
 | `MaxDrift` | 0.2 m/s | The most speed that may be left over at a stop. |
 | `MinRestSeconds` | 2 | A shorter stop is part of a trip. Keep it well under the car's usual stand, since trips that are joined often can't be assigned. |
+| `StartFloor` | nil | It points to the index of the floor where the car stands when the recording begins, counted from 0. One that isn't among the floors is refused. See "The start floor", below. |
 
 Each trip is `Assigned`, or says why it isn't. Heights are only estimates outside assigned trips and the rests beside them. **A report with no spots means little if few trips were assigned.** Its `Sections` say what was checked.
 
 | Placement | Why the trip is unassigned |
 |-|-|
 | `NoSpacing` | No two floors are as far apart as it traveled. |
-| `Ambiguous` | It fits in more than one place, or isn't placed from both sides (see below). With evenly spaced floors, the car has to visit both the top and the bottom. |
+| `Ambiguous` | It fits in more than one place, or isn't placed from both sides (see below). With evenly spaced floors, the car has to visit both the top and the bottom, or be counted from a start floor. |
 | `Contradicted` | It's among trips that can't all be right, as when one is missing. |
 | `TooMuchDrift` | Its readings don't bring the car back to a stop. |
 | `CutOff` | The recording begins or ends during it. |
 | `PoorFit` | At least ten trips, and over a fifth of those measured well, are `NoSpacing` or `Contradicted`, so none is trusted. Trips that go nowhere aren't counted. Check the floor heights, and then `ToleranceShare`. |
 
+## The start floor
+The first trip begins at the start floor, and each later one begins where the one before it ended. A trip that's assigned this way counts toward spots and the survey like any other. The height in the first rest is the start floor's, even if no trip is assigned.
+
+- The counting ends at the first trip that's `CutOff`, `TooMuchDrift` or `NoSpacing`, even one that goes nowhere. The trips after it are placed as they would be with no start floor.
+- The start floor is set aside if the recording begins during a trip, or if the counting would take the car out of the shaft or to no floor. The whole answer is then that with none, and nothing in it says so. **Any other wrong start floor is believed.**
+- **It doesn't save a day on which nobody visits the top of an even shaft.** In a report of 20 trips or more, it places the first trip, and for the others it's only the side before them (see below). Otherwise one wrong rise could put the rest of the day a floor off. It does save a day's early trips, if later ones visit both ends: about 60 a day in 25 even floors.
+
+Its trips help to measure the sensor's gain, so in a very tall block even the right start floor may cost a trip or two. It adds under a tenth to a day's time in 16 floors, and about 0.15 s in 100.
+
 ## Placing a trip from both sides
-In a report of 20 trips or more, a trip is assigned only if it and the trips before it leave just one pair of floors, and it and the trips after it leave the same pair. A trip that fits in just one place, as many from a tall lobby do, needs no others. So one wrong rise, as when the logger sticks, can't give another trip the wrong floors. **Two wrong rises can still misplace the car** between them, and a fault may then be reported twice. So can one in a report of fewer trips, such as a test ride, where one side is enough.
+In a report of 20 trips or more, a trip is assigned only if it and the trips before it leave just one pair of floors, and it and the trips after it leave the same pair. A trip that fits in just one place, as many from a tall lobby do, needs no others. So one wrong rise, as when the logger sticks, can't give another trip the wrong floors. **Two wrong rises can still misplace the car** between them, and a fault may then be reported twice. So can one along with a wrong start floor, or one in a report of fewer trips, such as a test ride, where one side is enough.
 
 The cost is more `Ambiguous` trips, at the edges of a recording, beside a trip that fits nowhere, and above all in tall, evenly spaced blocks. This is their share over eight simulated days for each block, with floors 2.8 m apart and noise of 0.02 m/s².
 
@@ -150,25 +168,31 @@ These were measured on simulated days, in 16 floors with a tall lobby. Faults we
 | Spikes in the readings | A sideways one is a jolt, so they may add lesser spots where few trips go. With one a minute, about a tenth of trips are unassigned, and up to 1% get wrong floors. |
 | A filter at 5 Hz | It weakens jolts, and the milder fault was missed. Lower `MinJolt`. |
 
-**List only the floors that the car serves.** If they're evenly spaced and it never visits the top or the bottom one, every trip is `Ambiguous`, unless wrong rises make it seem to.
+**List only the floors that the car serves.** If they're evenly spaced and it never visits the top or the bottom one, every trip is `Ambiguous`, unless wrong rises make it seem to, or it's counted from a start floor.
 
 ## What's proved
 These hold for every call that returns.
 
 **Input**
 - Each run of blank readings that lasts up to 0.1 s is filled in from its neighbor, unless it's the whole recording, and no other sample is. All that follows is about the recording so filled in.
-- A rate, samples, floors or arrays that are outside the limits in NOTES.md, or of the wrong size, are refused. Any others are refused only if no rest is found.
+- A rate, samples, floors or arrays that are outside the limits in NOTES.md, or of the wrong size, are refused, and so is a start floor that isn't one of the floors. Any others are refused only if no rest is found.
 - Input that's refused leaves both arrays as they were.
 
 **Rests and trips**
 - Rests and trips are each in order of time, and every sample is in just one of them. There's at least one rest, and none is shorter than `MinRestSeconds`.
 - Speed is exactly zero throughout every reported rest.
+- The rests, the trips' times and each rise between two rests depend only on the samples, the rate and `MinRestSeconds`. So a start floor never changes them.
 
 **Floors**
 - An assigned trip isn't cut off, and its drift is at most `MaxDrift`. Its two floors are as far apart as its rise, within the tolerance, and that rise isn't within the tolerance of zero. It begins at the floor where the trip just before it ended, if that one is assigned too.
 - A trip isn't assigned if the car could have made it between two other floors, allowing for the tolerance and for what its drift could explain. That's judged over a run of trips, from one that fits nowhere to the next, and every route that fits the whole run agrees with every assigned trip in it. Once 100 m is assigned, a route also has to fit the ambiguous trips more closely, as NOTES.md says. If no route fits, as when a trip is missing, this says nothing about that run.
 - In a report of 20 trips or more, an assigned trip has the same floors on every route that fits it and the trips before it in its run, and on every route that fits it and those after. So if the car's real route fits all of a run's trips but one, none of the others gets the wrong floors. Once 100 m is placed from both sides, a route also has to fit the ambiguous trips more closely, with the measured gain. That one wrong rise doesn't spoil that gain is only tested.
 - Throughout the rests on each side of an assigned trip, the height is exactly that floor's. During the trip, the heights add up its speeds from the first floor. Those speeds are its own samples added up, and scaled by the floors' spacing over its rise.
+
+**The start floor**
+- It's set aside if the recording begins during a trip. Otherwise it's believed if any route from it fits the first run of trips, as judged above. That it's set aside when none does is only tested.
+- If it's believed, the first rest is exactly at its height, and the first trip is never assigned from another floor. The rules above about routes then cover just those that begin there, and that fit the gain as it's measured both with the start floor and without. So they promise the real floors only if the start floor is right.
+- If it's set aside, every trip's placement is that with none. If it's believed, so is that of every trip after the one that ends the counting.
 
 **Rough spots**
 - Every spot lists at least `MinTrips` trips, with none twice, none unassigned and no two overlapping in time. Each of them has a sample within `SpotRadius` of the spot whose sideways acceleration, as the library computes it, is at least the jolt level.
@@ -190,6 +214,7 @@ The proofs would allow a library that found the wrong rests, assigned no trip or
 - Gravity, which way is up, the sensor's gain and sideways acceleration are measured well. So is how far drift can put a rise off. The proofs take all five from the code.
 - Speeds and heights are accurate. Over the demo's day, speeds are within 0.06 m/s and heights within 0.25 m. An assigned trip's last height is its floor's, but for rounding.
 - Trips get the right floors. One that has a single place, from both sides where that's needed, is assigned, and one that has it from only one side is `Ambiguous`. That's checked against a list of every route. In a report of under 20 trips, one wrong rise misplaces none if the car's floor is known both before and after it.
+- A start floor that no route fits is set aside, and a trip that the counting leaves one place is assigned, from both sides where that's needed. That's checked against a list of every route. With one that's set aside, the whole answer is that with none. No start floor changes a cut-off trip's rise.
 - A recording with short runs of blanks gets exactly the report, speeds, heights or refusal of one that was filled in beforehand.
 - A sensor's offset makes no jolts, and knocks in a standing car don't count toward `PoorFit`.
 - A hard knock in an unassigned trip neither makes, moves nor hides a spot.
@@ -206,10 +231,10 @@ The options' ranges, indexes and arithmetic are checked at run time. If a check 
 ## Where things are
 | Path | What it has |
 |-|-|
-| rides.stet | The interface, and most of the claims above. The others about spots are in core/spots.stet and core/jolts.stet, those about the survey in core/sway.stet and core/survey.stet, and the one about blanks is in core/blanks.stet |
+| rides.stet | The interface, and most of the claims above. The others about the start floor are in core/shaft.stet, those about spots in core/spots.stet and core/jolts.stet, those about the survey in core/sway.stet and core/survey.stet, and the one about blanks is in core/blanks.stet |
 | core/ | The steps, in order: blanks, sensor, blocks, steady (with leveling), rests, motion, shaft, trips, sway, jolts, spots and survey |
 | hosts/go/ | The wrapper in rides/, the command in shudder/, and a simulated elevator in simulate/ |
-| tests/ | Cars that level, trips that are placed from both sides, blank readings and the survey, all on the flawless car in car.tests |
+| tests/ | Cars that level, trips that are placed from both sides, blank readings, the survey and the start floor, all on the flawless car in car.tests |
 | proofs/found/ | Saved proofs, which `stet prove` keeps up to date |
 | test/hosts.sh | Builds the library, and runs the Go tests |
 | NOTES.md | Open questions, and the finer rules |
