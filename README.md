@@ -171,11 +171,11 @@ These were measured on simulated days, in 16 floors with a tall lobby. Faults we
 **List only the floors that the car serves.** If they're evenly spaced and it never visits the top or the bottom one, every trip is `Ambiguous`, unless wrong rises make it seem to, or it's counted from a start floor.
 
 ## What's proved
-These hold for every call that returns.
+These hold for every call that returns. They're about the rests, trips and floors that the library reports. **That those are the car's real ones is only tested.**
 
 **Input**
 - Each run of blank readings that lasts up to 0.1 s is filled in from its neighbor, unless it's the whole recording, and no other sample is. All that follows is about the recording so filled in.
-- A rate, samples, floors or arrays that are outside the limits in NOTES.md, or of the wrong size, are refused, and so is a start floor that isn't one of the floors. Any others are refused only if no rest is found.
+- A rate, samples, floors or arrays that are outside the limits in NOTES.md, or of the wrong size, are refused, and so is a start floor that isn't one of the floors. Any others can be refused only as having no rest. That a recording with a rest is accepted is only tested.
 - Input that's refused leaves both arrays as they were.
 
 **Rests and trips**
@@ -184,22 +184,27 @@ These hold for every call that returns.
 - The rests, the trips' times and each rise between two rests depend only on the samples, the rate and `MinRestSeconds`. So a start floor never changes them.
 
 **Floors**
+
+A *run* is the trips between two points where the car's floor is lost: an edge of the recording, or a trip that fits nowhere. A *route* is one way that the car could have gone from floor to floor. It *fits* a trip if it matches the rise, allowing for the tolerance and for drift. Once 100 m of trips are placed, it has to match the ambiguous ones more closely, with the sensor's measured gain taken out (see NOTES.md).
+
 - An assigned trip isn't cut off, and its drift is at most `MaxDrift`. Its two floors are as far apart as its rise, within the tolerance, and that rise isn't within the tolerance of zero. It begins at the floor where the trip just before it ended, if that one is assigned too.
-- A trip isn't assigned if the car could have made it between two other floors, allowing for the tolerance and for what its drift could explain. That's judged over a run of trips, from one that fits nowhere to the next, and every route that fits the whole run agrees with every assigned trip in it. Once 100 m is assigned, a route also has to fit the ambiguous trips more closely, as NOTES.md says. If no route fits, as when a trip is missing, this says nothing about that run.
-- In a report of 20 trips or more, an assigned trip has the same floors on every route that fits it and the trips before it in its run, and on every route that fits it and those after. So if the car's real route fits all of a run's trips but one, none of the others gets the wrong floors. Once 100 m is placed from both sides, a route also has to fit the ambiguous trips more closely, with the measured gain. That one wrong rise doesn't spoil that gain is only tested.
+- A trip isn't assigned if a route that fits its whole run gives it other floors. If no route fits, as when a trip is missing, this promises nothing about that run.
+- In a report of 20 trips or more, the same goes for a route that fits just its run up to that trip, or just its run from that trip on. So if the car's real route fits all of a run's trips but one, none of the others gets the wrong floors. That one wrong rise doesn't spoil the measured gain is only tested.
 - Throughout the rests on each side of an assigned trip, the height is exactly that floor's. During the trip, the heights add up its speeds from the first floor. Those speeds are its own samples added up, and scaled by the floors' spacing over its rise.
 
 **The start floor**
-- It's set aside if the recording begins during a trip. Otherwise it's believed if any route from it fits the first run of trips, as judged above. That it's set aside when none does is only tested.
-- If it's believed, the first rest is exactly at its height, and the first trip is never assigned from another floor. The rules above about routes then cover just those that begin there, and that fit the gain as it's measured both with the start floor and without. So they promise the real floors only if the start floor is right.
-- If it's set aside, every trip's placement is that with none. If it's believed, so is that of every trip after the one that ends the counting.
+- It's set aside if the report begins with a trip. Otherwise it's believed if any route from it fits the first run. That it's set aside when none does is only tested.
+- If it's set aside, every trip is placed as it is with none.
+- If it's believed, the first rest is exactly at its height, and the first trip is never assigned from another floor.
+- With one that's believed, the rules about routes count only those that begin there, and that fit the gain as it's measured both with the start floor and without. So they promise the real floors only if the start floor is right.
+- Once the counting has ended, later trips are placed as they are with none. Which trip ends it is only tested.
 
 **Rough spots**
-- Every spot lists at least `MinTrips` trips, with none twice, none unassigned and no two overlapping in time. Each of them has a sample within `SpotRadius` of the spot whose sideways acceleration, as the library computes it, is at least the jolt level.
+- Every spot lists at least `MinTrips` separate assigned trips. Each of them has a sample within `SpotRadius` of the spot whose sideways acceleration, as the library computes it, is at least the jolt level.
 - `Passes` is the number of assigned trips whose span of heights comes within `SpotRadius` of the spot. The listed trips are at least `MinShare` of that, and the share is also met without those that were jolted only in a crawl.
 - Spots are ranked by their trips, and then by their strength.
 - If the jolts that were found meet those rules at a height that's examined, it's inside some spot's range.
-- Spots depend only on the floors, the options, and the assigned trips' own samples, speeds and heights. While those stay the same, nothing in a rest or an unassigned trip can change a spot's height, range, trips, passes or strength. An unassigned trip can still bear on which other trips are assigned, and its samples go into judging gravity and which way is up.
+- Spots depend only on the floors, the options, and the assigned trips' own samples, speeds and heights. An unassigned trip can still bear on which other trips are assigned, and its samples go into judging gravity and which way is up.
 
 **The jolt level and the survey**
 - The jolt level is the greater of `MinJolt` and the contrast times the usual ride, and with no contrast it's `MinJolt`. For given trips, speeds and heights, those two options bear on the spots only through that level.
