@@ -36,3 +36,51 @@ README.md or NOTES.md allows each of these. The worst is first.
 7. **The lowest rates can give wrong floors.** At 10 and 12.5 samples a second, with noise of 0.01, five of my recordings had one or two trips in 100 on the wrong floors. All were cars of up to 1 m/s in 25 or 40 floors. None did at 25 a second or more.
 
 Lesser things: the command reads a leading zero as octal, so it refuses `-start 08` and takes `-start 010` for floor 8. An option that's out of range, such as `-trips 0`, is refused with a source line and every option's rule, without saying which was broken.
+
+## 2027-01-09, second review, at 59fcc8a
+This looked where the one above didn't, through Go and the command, on a new simulator and on the project's:
+- 20,000 short rides that level, with six shapes of braking, cruises of 0.4 to 4 m/s, and stops from the crawl that take 0.05 to 1 s. The project's simulator always takes 0.5 s.
+- People who bounce the car at 0.8 to 3 Hz, faults that also shake it up and down, faults at and beside floors, and frequent spikes.
+- 1,500 recordings in odd shafts (two floors, every fifth floor, basements, a half landing, an express zone), at up to 8 m/s, half of them stopping all the way down. `MinRestSeconds` from 1 to 60.
+- 6,000 reports of over 20 trips with one wrong or hidden rise, against rule 8. It held, but for gap 2 below.
+- 200,000 random clips with odd options, 200 goroutines at once, 100,000 samples a second, and a month of a busy car. Nothing panicked or leaked.
+
+"The car" and "the ride" are as above, with floors counted from 1. The bug above isn't mended yet.
+
+### Bug 1: a crawl that ends in a sharp stop can be taken for rest, which loses the trips
+**Input.** The car goes 1, 13, 1, 13, 1, 13, 1, with stands of 10 s, no start floor and the default options. It speeds up as usual, but levels at the end of each trip:
+1. It brakes from 1 to 0.07 m/s in 3 s, along the simulator's `Fading`. So after t seconds its speed is 1 - 0.93 (1 - e^-t) / (1 - e^-3).
+2. It crawls at 0.07 m/s for 3 s.
+3. It stops evenly in 0.1 s, as when the brake drops.
+
+**Right answer.** Six assigned trips, and a spot at 18.2 m on 6 of 6 passes. That's what it gives with no crawl, or if the last stop takes 0.5 s. Rule 7 says that leveling at 0.03 to 0.3 m/s for up to 5 s loses no trip. README.md excepts crawls that are slower or longer, or slow to stop, and this is none of those.
+
+**What it did.** All six trips match no spacing, there's no spot, and every section is `unsure`. Each rise is 32.10 m for 33.6, and each rest begins while the car still moves at 0.07 m/s. The first trip is samples 5900 to 9700.
+
+Also seen:
+- It depends on the timing. With a first stand of 60.05, 60.1, 60.15 and 60.2 s, it assigns 4, 6, 6 and 3 trips. A crawl of 0.08 m/s gets all six each time.
+- It can lose a whole day. Of 400 random trips, with a 3.6 m lobby, `Fading` at 0.3 m/s², noise of 0.02, and a crawl of 0.06 m/s for 3 s, none was assigned. Most were `PoorFit`, which sends the user to check the floor heights. With a stop of 0.5 s, all 400 were assigned.
+- A slow car that brakes evenly has it too. Take the ride at 0.4 m/s, with 1 s to speed up and 1 s to brake, and the same crawl and stop. All six rises are about 7.43 m for 8.4, and none is assigned. With no crawl, all are. On some random rides of such a car, up to 7 of 14 trips got the **wrong floors**.
+- Most failures had crawls of 0.05 to 0.07 m/s and stops of up to 0.2 s. Even braking from 1 m/s lost nothing. From 0.63 m/s it lost a few trips, with a crawl of 0.04 m/s for about a second.
+
+### Bug 2: people who bounce the car slowly end its rest
+**Input.** The ride, with 0.8 cos(2π × 1.25 t) added to z for the 2.4 s from sample 3000, while the car stands. That's three bounces of 1.3 cm each way, and the car ends where it began.
+
+**Right answer.** Six assigned trips, and the spot at 18.2 m. NOTES.md says of a rest that "people who bounce the car don't end it", with no limit. A bounce of 1 m/s² at 2 or 3 Hz gives that answer.
+
+**What it did.** It reported a seventh trip, samples 3025 to 3225, which rises -0.01 m and matches no spacing. That ends the counting, so the six real trips are ambiguous, and there's no spot. Bounces of 0.5 m/s² at 0.8 Hz, and of 1.5 m/s² at 1.5 Hz, can end a rest too. None at 1.8 Hz or more did.
+
+### Bug 3: with frequent spikes, cruises are reported as rests
+**Input.** The project's simulator: `Estate().RecordTrips(500, 1)`, and then `Spoil(Spiky(10, 5), 100, 1)`, which is a spike of about 1 g on each axis every 5 s. The options are the defaults.
+
+**Right answer.** No rest in a cruise, whatever becomes of the trips. Rule 5 lists its limits, and spikes aren't among them. Nor does README.md's row on spikes say so.
+
+**What it did.** Eleven of the 1,101 rests are cruises, such as samples 1961175 to 1962975, where the car goes at 1.49 m/s and its speed is given as 0. No trip is assigned, so no fault is misplaced. With a spike every 10 s, no cruise was a rest. This takes a badly broken sensor, so the owner may just want it named as a limit.
+
+### More known gaps, for the owner to decide
+1. **A bump right at a busy floor can be missed, or signed off.** Trips that stop at that floor count as its passes, though they never cross it. With a 3.6 m lobby, the car went 1, 2, 1 two hundred times, and on every tenth it went 1, 2, 13, 1. So 40 of its 420 trips went above floor 2. A bump 5 cm above that floor jolted those, but made no spot, and its section is `unsure`. One exactly at the floor made no spot, and **every section is `smooth`**. One 10 cm above it was put at 4.2 m for 3.7. With ordinary traffic, all three were found.
+2. **With the right start floor, a logger that sticks through the whole first trip misplaces the next one, even from 20 trips.** That's gap 2 above, but README.md says of such a report that a stuck logger "can't give another trip the wrong floors". It happened in 9 of the 6,000 reports, to that one trip only.
+3. **Noise alone can give wrong floors on very long trips.** At 0.63 m/s, with noise of 0.02 and an express zone of 85 m, four recordings of about 60 trips had one to three wrong. The fault was still found in the right place.
+4. **The time grows with the square of the recording's length.** A busy car at 10 samples a second took 0.1 s for a day, 3 s for a week and 52 s for 30 days. The spec asks only for a day.
+
+Lesser things: `-demo` ignores `-rate`, `-floors` and the input without a word. A CSV that begins with a byte order mark, as a spreadsheet may save it, is refused.
