@@ -1,4 +1,4 @@
-// An elevator as the tickets describe it. The readings are flawless, and every push is even.
+// An elevator as the tickets describe it. The readings are flawless.
 
 import rides { Leg, Options, Placement, Report, Sample }
 
@@ -19,6 +19,20 @@ pub fn six_rounds(stops: List<Size>) -> List<Size> { [0] + stops.repeat(6) }
 
 pub fn ticks(seconds: F64) -> Int { (seconds * rate).round().to_int() else panic("too long") }
 
+// The tickets' short ride, from floor 6 to floor 9 and back, as they count floors.
+pub const the_ride: List<Size> = [5, 8, 5, 8, 5, 8, 5]
+
+// Braking that fades begins with a kick, and trails off.
+pub type Braking = even | fading
+
+// Returns the share of the change in speed that's been made, once `time`'s share is up.
+fn Braking.done(self, time: F64) -> F64 {
+  match self {
+    :even => time
+    :fading => (1.0 - (-3.0 * time).exp()) / (1.0 - (-3.0).exp())
+  }
+}
+
 pub data Car {
   floors: List<F64> = lobby_block(13),
   // The heights of the bumps, and what x reads when the car crosses one.
@@ -27,8 +41,13 @@ pub data Car {
   feels_bumps_going_up: Bool = true,
   // While the car moves, y reads plus and minus this on alternate samples.
   hum: F32 = 0.0,
+  top_speed: F64 = 1.0,
+  start_seconds: F64 = 2.0,
+  braking: Braking = :even,
+  brake_seconds: F64 = 2.0,
   crawl_speed: F64 = 0.05,
   crawl_seconds: F64 = 2.0,
+  stop_seconds: F64 = 0.5,
   stand_seconds: F64 = 10.0,
   height: F64 = 0.0,
   speed: F64 = 0.0,
@@ -45,6 +64,11 @@ pub data Car {
 pub fn Car.plain(take floors: List<F64>) -> Car {
   // The half second in which a crawl would stop makes up the ten seconds' stand.
   Car { floors, bumps: [19.0], crawl_speed: 0.0, crawl_seconds: 0.0, stand_seconds: 9.5 }
+}
+
+// Returns a plain car that hums, in 13 even floors with a bump at 18.2 m.
+pub fn Car.humming() -> Car {
+  Car { ..Car.plain(even_block(13)), bumps: [18.2], hum: 0.02 }
 }
 
 pub fn Car.push(edit self, change: F64, seconds: F64) {
@@ -64,17 +88,30 @@ pub fn Car.push(edit self, change: F64, seconds: F64) {
 pub fn Car.go(edit self, target: F64) {
   if @samples.is_empty() { @push(0.0, 60.0) }
 
-  top = (target - @height).sign()
-  crawl = top * @crawl_speed
-  cruise_seconds = (target - @height).abs() - 2.0 - @crawl_speed * (1.25 + @crawl_seconds)
-  @push(top, 2.0)
+  way = (target - @height).sign()
+  (top, crawl) = (way * @top_speed, way * @crawl_speed)
+  count = ticks(@brake_seconds)
+  slowing =
+    List.filled_by(count + 1, at => top + (crawl - top) * @braking.done(F64(at) / F64(count)))
+  braking_meters = (slowing.sum() - (top + crawl) / 2.0) / rate
+  crawl_meters = crawl * (@crawl_seconds + @stop_seconds / 2.0)
+  cruise_seconds = (target - @height - braking_meters - crawl_meters) / top - @start_seconds / 2.0
+  @push(top, @start_seconds)
   @mid_trips.push(@samples.size + ticks(cruise_seconds / 2.0))
   @push(0.0, cruise_seconds)
-  @push(crawl - top, 2.0)
+  for at in 0..count { @push(slowing[at + 1] - slowing[at], 1.0 / rate) }
   @mid_crawls.push(@samples.size + ticks(@crawl_seconds / 2.0))
   @push(0.0, @crawl_seconds)
-  @push(-crawl, 0.5)
+  @push(-crawl, @stop_seconds)
   @push(0.0, @stand_seconds)
+}
+
+// Returns the car once it has stood at the route's first floor, and then made the route.
+pub fn Car.after(take self, route: [Size], first_stand: F64 = 60.0) -> Car {
+  var car = Car { ..self, height: @floors[route[0]] }
+  car.push(0.0, first_stand)
+  for floor in route[1..] { car.go(car.floors[floor]) }
+  car
 }
 
 pub data Run { report: Report, speeds: List<F64>, heights: List<F64> }
@@ -106,10 +143,10 @@ pub fn expect_trips(report: Report, route: [Size], unassigned: [(Int, Placement)
   expect report.trips.map(trip => trip.placement) == wanted
 }
 
-// Expects one spot, which is the plain car's bump, and was felt on every pass.
-pub fn expect_bump(report: Report, passes: Size) {
+// Expects one spot, which is at the bump, and was felt on every pass.
+pub fn expect_bump(report: Report, passes: Size, height: F64 = 19.0) {
   expect report.rough_spots.size == 1
-  expect report.rough_spots[0].height.is_near(19.0, 0.2)
+  expect report.rough_spots[0].height.is_near(height, 0.2)
   expect report.rough_spots[0].trips.size == passes and report.rough_spots[0].passes == passes
 }
 

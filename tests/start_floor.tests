@@ -1,16 +1,13 @@
 // The start floor, as a caller sees it.
 
 import rides { Leg, Options, Placement, Report }
-import ./car { Car, Run, even_block, expect_trips, lobby_block, rate, six_rounds, ticks, verdicts }
-
-const the_ride: List<Size> = [5, 8, 5, 8, 5, 8, 5]
+import ./car {
+  Car, Run, even_block, expect_trips, lobby_block, rate, six_rounds, the_ride, ticks, verdicts,
+}
 
 // Returns a car that has made the route, which begins at its first floor.
 fn driven(route: [Size], floors: [F64] = even_block(13), bumps: [F64] = [18.2]) -> Car {
-  var car = Car { ..Car.plain(floors), bumps, hum: 0.02, height: floors[route[0]] }
-  car.push(0.0, 60.0)
-  for floor in route[1..] { car.go(floors[floor]) }
-  car
+  Car { ..Car.humming(), floors, bumps }.after(route)
 }
 
 fn from(start_floor: Int, car: Car) -> Run { car.analyze(Options { start_floor }) }
