@@ -1,7 +1,7 @@
 // Cars that level, as a caller sees them.
 
-import rides { Leg, Placement, Report }
-import ./car { Car, floor_height, lobby_block, rate, ticks }
+import rides { Leg, Options, Placement, Report }
+import ./car { Car, expect_bump, expect_trips, floor_height, lobby_block, rate, the_ride, ticks }
 
 fn expect_route(report: Report, route: [Size]) {
   expect report.trips.size == route.size - 1 and report.rests.size == route.size
@@ -142,4 +142,38 @@ test "doors that open while the car levels neither make a spot nor move one" {
     some(bump) => expect_spot(report, bump, [0, 1, 2, 3, 4, 5])
     none => expect report.rough_spots.is_empty()
   }
+}
+
+test "a crawl may end in a sharp stop, after braking that trails off" {
+  route: List<Size> = [0, 12, 0, 12, 0, 12, 0]
+  car = Car {
+    ..Car.humming(),
+    braking: :fading,
+    brake_seconds: 3.0,
+    crawl_speed: 0.07,
+    crawl_seconds: 3.0,
+    stop_seconds: each(0.1, 0.05, 1.0),
+    stand_seconds: 10.0,
+  }
+
+  report = car.after(route, first_stand: each(60.0, 60.05, 60.1, 60.15, 60.2)).analyze().report
+  expect_trips(report, route)
+  expect_bump(report, 6, 18.2)
+}
+
+test "a crawl may end in a sharp stop, after a cruise that's hardly faster than a crawl" {
+  car = Car {
+    ..Car.humming(),
+    top_speed: 0.4,
+    start_seconds: 1.0,
+    brake_seconds: 1.0,
+    crawl_speed: 0.07,
+    crawl_seconds: 3.0,
+    stop_seconds: 0.1,
+    stand_seconds: 10.0,
+  }
+
+  report = car.after(the_ride).analyze(Options { start_floor: 5 }).report
+  expect_trips(report, the_ride)
+  expect_bump(report, 6, 18.2)
 }
