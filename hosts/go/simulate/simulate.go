@@ -25,6 +25,7 @@ type Elevator struct {
 	Droop       float64  // A cruise loses this share of its speed by halfway, and then makes it up.
 	Spring      float64  // The car bounces on its ropes as it stops, at up to this speed.
 	Leveling    Leveling
+	LastStop    float64 // The seconds that it takes to stop from that crawl.
 	MeanIdle    float64 // The mean seconds that the car waits after its doors close, in the daytime.
 	Rate        float64
 	Noise       float64
@@ -46,7 +47,7 @@ func Estate() Elevator {
 	return Elevator{
 		Floors: Floors(16, 3.6, 2.8), Faults: []Fault{{19, 0.9}, {33.2, 0.5}},
 		Start: Ramp{Smooth, 0.6}, Stop: Ramp{Smooth, 0.6},
-		TopSpeed: 1.5, MeanIdle: 20, Rate: 100, Noise: 0.02, Gain: 1.01,
+		TopSpeed: 1.5, LastStop: 0.5, MeanIdle: 20, Rate: 100, Noise: 0.02, Gain: 1.01,
 	}
 }
 
@@ -142,13 +143,12 @@ func (c *car) stand() {
 }
 
 func (c *car) travel(target float64) {
-	const stop = 0.5
 	if c.Rollback != 0 {
 		c.push(-c.Rollback, 0.3, Smooth)
 		c.push(c.Rollback, 0.3, Smooth)
 	}
 	if c.Creep.Speed != 0 {
-		c.push(math.Copysign(c.Creep.Speed, target-c.height), stop, Smooth)
+		c.push(math.Copysign(c.Creep.Speed, target-c.height), 0.5, Smooth)
 		c.wait(c.Creep.Seconds)
 	}
 
@@ -157,7 +157,7 @@ func (c *car) travel(target float64) {
 	starting, stopping := c.Start.seconds(c.TopSpeed, rise), c.Stop.seconds(c.TopSpeed, rise)
 	early, late := starting*c.Start.Shape.mean(), stopping*c.Stop.Shape.mean()
 	crawl := math.Copysign(c.Leveling.Speed, rise)
-	rise -= creep*(starting-early) + crawl*(late+c.Leveling.Seconds+stop/2)
+	rise -= creep*(starting-early) + crawl*(late+c.Leveling.Seconds+c.LastStop/2)
 	ramps := early + stopping - late
 	cruise := max(math.Ceil(math.Abs(rise)/c.TopSpeed-ramps), 0)
 	speed := rise / (ramps + cruise*(1-c.Droop/2))
@@ -167,7 +167,7 @@ func (c *car) travel(target float64) {
 	c.push(crawl-speed, stopping, c.Stop.Shape)
 	if crawl != 0 {
 		c.wait(c.Leveling.Seconds)
-		c.push(-crawl, stop, Smooth)
+		c.push(-crawl, c.LastStop, Smooth)
 	}
 	if c.Spring != 0 {
 		c.push(c.Spring, 2, func(x float64) float64 { return math.Sin(8*math.Pi*x) * math.Exp(-4*x) })

@@ -1,0 +1,90 @@
+package rides_test
+
+// These tests draw cars at random, from all that README.md says the library can read.
+
+import (
+	"math"
+	"math/rand/v2"
+	"slices"
+	"testing"
+
+	"elevator/rides"
+	"elevator/simulate"
+)
+
+var theRide = []int{5, 8, 5, 8, 5, 8, 5}
+
+// between draws small values as often as large ones, by their ratio.
+func between(random *rand.Rand, low, high float64) float64 {
+	return low * math.Pow(high/low, random.Float64())
+}
+
+func oneOf[T any](random *rand.Rand, choices ...T) T { return choices[random.IntN(len(choices))] }
+
+func drawRamp(random *rand.Rand) simulate.Ramp {
+	shape := oneOf[simulate.Shape](random,
+		simulate.Smooth, simulate.Even, simulate.Soft, simulate.Fading, simulate.Building, simulate.Stepped)
+	return simulate.Ramp{Shape: shape, Acceleration: between(random, 0.3, 1.2)}
+}
+
+// drawCar returns a car that levels, in 13 even floors with a bump at 18.2 m.
+func drawCar(random *rand.Rand) simulate.Elevator {
+	elevator := busyEstate()
+	elevator.Floors, elevator.Faults = simulate.Floors(13, 2.8, 2.8), []simulate.Fault{{Height: 18.2, Strength: 0.9}}
+	elevator.Start, elevator.Stop = drawRamp(random), drawRamp(random)
+	elevator.TopSpeed, elevator.Noise = oneOf(random, 0.4, 0.63, 1, 1.5, 2.5), oneOf(random, 0, 0.01, 0.02)
+	elevator.Leveling = simulate.Leveling{Speed: between(random, 0.03, 0.3), Seconds: 5 * random.Float64()}
+	elevator.LastStop = between(random, 0.05, 1)
+	return elevator
+}
+
+// forSeeds stops at the first seed that fails, and says which it was.
+func forSeeds(t *testing.T, count uint64, check func(random *rand.Rand)) {
+	t.Parallel()
+	for seed := range count {
+		check(rand.New(rand.NewPCG(seed, 2)))
+		if t.Failed() {
+			t.Fatalf("that was with the seed %d", seed)
+		}
+	}
+}
+
+// analyzeRide gives the library the floor where the car really began.
+func analyzeRide(t *testing.T, elevator simulate.Elevator, truth simulate.Recording) rides.Report {
+	size := len(truth.Samples)
+	report, err := rides.Analyze(truth.Samples, elevator.Rate, elevator.Floors, startingAt(truth.Trips[0].From), dirty(size), dirty(size))
+	if err != nil {
+		t.Error(err)
+	}
+	return report
+}
+
+// checkStill fails if the car goes faster than the limit in any rest.
+func checkStill(t *testing.T, truth simulate.Recording, report rides.Report, limit float64) {
+	for _, rest := range report.Rests {
+		if slices.ContainsFunc(truth.Speeds[rest.Start:rest.End], func(speed float64) bool { return math.Abs(speed) > limit }) {
+			t.Errorf("the car moves in the rest %v", rest)
+		}
+	}
+}
+
+// checkRide fails unless each stand is one rest, each trip has its real floors, and all of them felt
+// the bump. In so few trips, passengers may by chance make a lesser spot.
+func checkRide(t *testing.T, elevator simulate.Elevator, truth simulate.Recording) {
+	report := analyzeRide(t, elevator, truth)
+	checkStill(t, truth, report, 0.025)
+	if len(report.Rests) != len(truth.Trips)+1 || len(report.Trips) != len(truth.Trips) ||
+		slices.ContainsFunc(report.Trips, func(trip rides.Trip) bool { return !isReal(truth, trip) }) {
+		t.Errorf("got %+v for the trips %v", report.Trips, truth.Trips)
+	} else if spots := report.RoughSpots; len(spots) == 0 || len(spots[0].Trips) != len(truth.Trips) ||
+		math.Abs(spots[0].Height-elevator.Faults[0].Height) > 0.3 {
+		t.Errorf("got the spots %+v", spots)
+	}
+}
+
+func TestAnyLevelingIsPartOfItsTrip(t *testing.T) {
+	forSeeds(t, 2000, func(random *rand.Rand) {
+		elevator := drawCar(random)
+		checkRide(t, elevator, elevator.RecordRide(theRide, random.Uint64()))
+	})
+}
