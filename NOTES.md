@@ -10,7 +10,7 @@
 4. A reported rough spot appears on the required number of separate trips.
 5. A car that's cruising at a steady speed isn't taken to be at rest. Its limits are coarse readings (steps of about 0.15 m/s²), frequent runs of blanks that last over 0.1 s, and stands of only a second. Such a day isn't refused.
 6. Input that's refused leaves the caller's arrays as they were.
-7. Leveling at 0.03 to 0.3 m/s, for up to 5 seconds, neither loses a trip nor moves a rough spot.
+7. Leveling at 0.03 to 0.3 m/s, for up to 5 seconds, neither loses a trip nor moves a rough spot, with a last stop of anything from 0.05 to 1 s.
 8. In a report of 20 trips or more, one wrong rise never gives any other trip the wrong floors.
 9. Short runs of blank readings give exactly the answer that the filled-in recording does. The caller's samples are never changed.
 10. A section is never called smooth unless the required number of separate assigned trips went through it each way, and no rough spot touches it.

@@ -144,7 +144,7 @@ The cost is more `Ambiguous` trips, at the edges of a recording, beside a trip t
 Both faults were found on all of those days but one, in 60 floors. Shorter recordings and noisier sensors lose more: in 40 even floors, 62% of the trips from midnight to 8 a.m., or 92% with twice the noise.
 
 ## Cars that level
-Many cars slow to a crawl, level with the landing, and then stop. The crawl is part of the trip: it counts in the rise, it shows in the speeds and heights, and the rest begins after it. A car that levels at **0.03 to 0.3 m/s, for up to 5 seconds,** gets the same floors and rough spots as one that brakes straight to a stop.
+Many cars slow to a crawl, level with the landing, and then stop. The crawl is part of the trip: it counts in the rise, it shows in the speeds and heights, and the rest begins after it. A car that levels at **0.03 to 0.3 m/s, for up to 5 seconds,** gets the same floors and rough spots as one that brakes straight to a stop. Its last stop may take anything from 0.05 to 1 second.
 
 A crawl can't be told from drift, and counts as rest, if it's:
 - slower than about 0.025 m/s,

@@ -14,7 +14,7 @@ const min_hidden_crawl = 0.024
 const min_cut_off_crawl = 0.04
 
 // From any faster, the stop is a push, and choosing the rests tells the crawl from them.
-const max_slow_crawl = 0.14
+pub const max_slow_crawl = 0.14
 
 // This is the fastest that a car levels, and some more for noise.
 pub const max_crawl = 0.35
@@ -34,8 +34,8 @@ const start_blocks = 14
 const moving_blocks = 4
 const still_blocks = 2
 
-// A bad reading changes the speed within one block, and a stop doesn't. But noise blurs that, so a
-// change that's smaller than this is let through.
+// A bad reading changes the speed within one block, and so may a stop. Such a change is believed
+// if it's smaller than this, or leaves the car this close to the speed of its last rest.
 const min_jump = 0.035
 
 // A sensor doesn't drift by this much while a car slows to a crawl and levels.
@@ -49,13 +49,16 @@ data Step { at: Size, lost: F64 }
 pub fn after_crawl(blocks: Blocks, gap: Span, leftover: F64) -> Span? {
   claim if result is some(calm) { calm.start >= gap.start - 1 and calm.end == gap.end }
 
-  braking = blocks.speeds[max(gap.start - braking_blocks, 0)] - blocks.speeds[gap.start]
+  braking = braking_before(blocks, gap.start)
 
   // A recording may begin too late to show the braking.
   if braking.abs() > max_slow_crawl or gap.start == 0 {
     slow = slow_span(blocks, gap.start)
     crawl = if leftover * braking > 0.0 { leftover } else { 0.0 }
-    stop = find_stop(blocks, slow, braking, crawl) else find_hidden_stop(blocks, slow, crawl)
+
+    // The step may only be the end of braking that trails off, so a stop can hide after it too.
+    step = find_stop(blocks, slow, braking, crawl)
+    stop = find_hidden_stop(blocks, slow, step else slow.start, crawl) else step
     if stop is some(start) {
       return if start < gap.end { Span { ..gap, start } } else { none }
     }
@@ -64,6 +67,11 @@ pub fn after_crawl(blocks: Blocks, gap: Span, leftover: F64) -> Span? {
   }
 
   if follows_sharp_stop(blocks, gap) { Span { ..gap, start: gap.start - 1 } } else { gap }
+}
+
+// Returns how much faster the car was going a few seconds before the block `at`.
+pub fn braking_before(blocks: Blocks, at: Size) -> F64 {
+  blocks.speeds[max(at - braking_blocks, 0)] - blocks.speeds[at]
 }
 
 // Returns the speed that was gained at the end of a steady stretch, where a car may slow to a crawl
@@ -100,11 +108,12 @@ fn find_stop(blocks: Blocks, slow: Span, braking: F64, crawl: F64) -> Size? {
 
   // A short crawl's stop begins inside the push's margin. Any earlier, it would be the braking.
   first = max(slow.start + stop_blocks / 2, stop_blocks + 1)
+  rest_speed = blocks.speeds[slow.start] - crawl
   var steps = List<Step>()
   for at in first..=slow.end - still_blocks {
     invariant every step in steps { step.at > slow.start }
 
-    if step_before(blocks, at) is some(step) { steps.push(step) }
+    if step_before(blocks, at, rest_speed) is some(step) { steps.push(step) }
   }
 
   // A step that may begin the next trip is believed only if the braking left that speed over.
@@ -121,18 +130,19 @@ fn may_be_start(blocks: Blocks, slow: Span, step: Step) -> Bool {
   slow.end - step.at < start_blocks and gained.abs() > max_slow_crawl and gained * step.lost < 0.0
 }
 
-// A stop that's abrupt, or that people shake, looks just like a bad reading. It's believed if the
-// speed that's lost from one quiet moment to the next is about what the braking left over.
-fn find_hidden_stop(blocks: Blocks, slow: Span, crawl: F64) -> Size? {
-  claim if result is some(stop) { stop > slow.start }
+// A stop that people shake shows no step. It's believed if the speed that's lost from one quiet
+// moment to the next is about what's left of the crawl at the block `from`.
+fn find_hidden_stop(blocks: Blocks, slow: Span, from: Size, crawl: F64) -> Size? {
+  claim if result is some(stop) { stop > from }
 
-  if crawl.abs() < min_crawl { return none }
+  left = crawl + blocks.speeds[from] - blocks.speeds[slow.start]
+  if left.abs() < min_crawl or left * crawl <= 0.0 { return none }
 
-  var quiet = slow.start
-  for at in slow.start + 1..slow.end {
+  var quiet = from
+  for at in from + 1..slow.end {
     if blocks.range(at - 1, at + 1).width() > max_wobble { continue }
     lost = blocks.speeds[quiet] - blocks.speeds[at]
-    if lost.abs() >= min_hidden_crawl and 0.5 <= lost / crawl <= 2.0 { return at }
+    if lost.abs() >= min_hidden_crawl and 0.5 <= lost / left <= 2.0 { return at }
     if at > slow.start + crawl_blocks { break }
     quiet = at
   }
@@ -142,7 +152,7 @@ fn find_hidden_stop(blocks: Blocks, slow: Span, crawl: F64) -> Size? {
 
 // A bouncing car keeps passing through the speed that it had. So this compares the nearest edges of
 // the speeds on each side, where their means would be fooled.
-fn step_before(blocks: Blocks, at: Size) -> Step? {
+fn step_before(blocks: Blocks, at: Size, rest_speed: F64) -> Step? {
   claim if result is some(step) { step.at == at }
 
   start = at - stop_blocks
@@ -150,9 +160,8 @@ fn step_before(blocks: Blocks, at: Size) -> Step? {
   after = blocks.range(at, at + still_blocks)
   size = max(before.low - after.high, after.low - before.high)
   if size < min_crawl or after.width() > size / 2.0 { return none }
-  if blocks.ranges[start..at].any(range => range.width() > max(0.9 * size, min_jump)) {
-    return none
-  }
+  is_sharp = blocks.ranges[start..at].any(range => range.width() > max(0.9 * size, min_jump))
+  if is_sharp and (blocks.speeds[at + 1] - rest_speed).abs() >= min_jump { return none }
 
   Step { at, lost: if before.low > after.high { size } else { -size } }
 }

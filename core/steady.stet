@@ -38,7 +38,8 @@ pub fn outline(sensor: Sensor, blocks: Blocks, sample_count: Size, min_seconds: 
       at > 0 and stretch.span.end <= between[at - 1].end * blocks.size
     }
 
-    leftover = leftover_speed(stretches, blocks.speeds[gap.start] - drift)
+    braking = leveling.braking_before(blocks, gap.start)
+    leftover = leftover_speed(stretches, blocks.speeds[gap.start] - drift, braking)
     calm = leveling.after_crawl(blocks, gap, leftover) else continue
     span = Span { start: calm.start * blocks.size, end: min(calm.end * blocks.size, sample_count) }
     if sensor.seconds(span.size()) < min_seconds { continue }
@@ -52,10 +53,18 @@ pub fn outline(sensor: Sensor, blocks: Blocks, sample_count: Size, min_seconds: 
 }
 
 // Returns how much faster `speed` is than the car's last rest, if it's slow enough to be a crawl.
-// The rests aren't known yet, but a cruise is much faster, and a trip has few of those.
-fn leftover_speed(stretches: [Stretch], speed: F64) -> F64 {
-  changes = stretches.last_items(3).map(stretch => speed - stretch.speed)
-  changes.last_where(change => change.abs() <= leveling.max_crawl) else 0.0
+// The rests aren't known yet, but a trip has few cruises. One is either much faster than a crawl,
+// or the car has just braked from it.
+fn leftover_speed(stretches: [Stretch], speed: F64, braking: F64) -> F64 {
+  var eased = 0.0
+  for stretch in reverse stretches.last_items(3) {
+    change = speed + eased - stretch.speed
+    if change.abs() > leveling.max_crawl { continue }
+    if change * braking.sign() >= -leveling.max_slow_crawl { return change }
+    eased += stretch.eased
+  }
+
+  0.0
 }
 
 // Returns the parts of `0..size` that `spans` leave out. They have to be in order.

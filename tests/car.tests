@@ -1,5 +1,6 @@
 // An elevator as the tickets describe it. The readings are flawless.
 
+import math { tau }
 import rides { Leg, Options, Placement, Report, Sample }
 
 pub const rate = 100.0
@@ -112,6 +113,13 @@ pub fn Car.after(take self, route: [Size], first_stand: F64 = 60.0) -> Car {
   car.push(0.0, first_stand)
   for floor in route[1..] { car.go(car.floors[floor]) }
   car
+}
+
+// Bounces the car up and down, from the sample `start`.
+pub fn Car.bounce(edit self, start: Size, seconds: F64, hertz: F64, strength: F64) {
+  for at in 0..ticks(seconds) {
+    @samples[start + at].z += F32(strength * (tau * hertz * (F64(at) + 0.5) / rate).cos())
+  }
 }
 
 pub data Run { report: Report, speeds: List<F64>, heights: List<F64> }

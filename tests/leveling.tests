@@ -177,3 +177,10 @@ test "a crawl may end in a sharp stop, after a cruise that's hardly faster than 
   expect_trips(report, the_ride)
   expect_bump(report, 6, 18.2)
 }
+
+test "people may bounce the car as it stops, after braking that trails off" {
+  route: List<Size> = [0, 12, 0]
+  var car = Car { braking: :fading, brake_seconds: 3.0, stop_seconds: each(0.1, 0.5) }.after(route)
+  for at in copy car.mid_crawls { car.bounce(at + ticks(1.0), 2.0, 3.0, 1.0) }
+  expect_route(car.analyze().report, route)
+}
