@@ -55,6 +55,9 @@ pub data Car {
   // A bump is felt until there are this many samples.
   jolted_until: Size = 0,
   samples: List<Sample> = [],
+  // The car's true speed and height at each sample.
+  speeds: List<F64> = [],
+  heights: List<F64> = [],
   // The sample that's halfway through each leveling.
   mid_crawls: List<Size> = [],
   // The sample that's halfway through each trip.
@@ -83,6 +86,8 @@ pub fn Car.push(edit self, change: F64, seconds: F64) {
     x: F32 = if @samples.size < @jolted_until { @bump_size } else { 0.0 }
     y: F32 = if @speed.abs() < 1e-6 { 0.0 } else if @samples.size % 2 == 0 { @hum } else { -@hum }
     @samples.push(Sample { x, y, z: F32(9.8 + change / seconds) })
+    @speeds.push(@speed)
+    @heights.push(@height)
   }
 }
 
