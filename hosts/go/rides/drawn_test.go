@@ -88,3 +88,64 @@ func TestAnyLevelingIsPartOfItsTrip(t *testing.T) {
 		checkRide(t, elevator, elevator.RecordRide(theRide, random.Uint64()))
 	})
 }
+
+// drawTestCar returns a car that may not level, and that stands only for these seconds.
+func drawTestCar(random *rand.Rand, stand float64) simulate.Elevator {
+	elevator := drawCar(random)
+	elevator.Leveling, elevator.TestStand = oneOf(random, elevator.Leveling, simulate.Leveling{}), stand
+	return elevator
+}
+
+// drawStops returns a route that goes to the top, and comes down in equal or unequal steps. Steps
+// that all go one way are the hardest to read, since their cruises have one speed, as rests do.
+func drawStops(random *rand.Rand, count int) []int {
+	stops, least := []int{0}, oneOf(random, 1, 2, 3, 12)
+	most := oneOf(random, least, 12)
+	for len(stops) <= count {
+		next := 12
+		if floor := stops[len(stops)-1]; floor > 0 {
+			next = max(floor-least-random.IntN(most-least+1), 0)
+		}
+		stops = append(stops, next)
+	}
+	return stops
+}
+
+func TestAnyStandOfThreeAndAHalfSecondsIsARest(t *testing.T) {
+	forSeeds(t, 1000, func(random *rand.Rand) {
+		elevator := drawTestCar(random, oneOf(random, 3.5, between(random, 3.5, 5)))
+		checkRide(t, elevator, elevator.RecordRide(theRide, random.Uint64()))
+	})
+}
+
+func TestNoStandOfTwoSecondsMakesACruiseARest(t *testing.T) {
+	forSeeds(t, 300, func(random *rand.Rand) {
+		elevator := drawTestCar(random, oneOf(random, 2, between(random, 2, 3.5)))
+		truth := elevator.RecordRide(drawStops(random, 30), random.Uint64())
+		report := analyzeRide(t, elevator, truth)
+		checkStill(t, truth, report, 0.05)
+		if len(report.Rests) < 2 || report.Rests[0].Start != 0 || report.Rests[len(report.Rests)-1].End != len(truth.Samples) {
+			t.Errorf("the first or the last stand isn't among the rests %v", report.Rests)
+		}
+	})
+}
+
+// A car that changes speed in two steps, or that creeps and levels, is briefly steady twice a trip.
+func TestNoPauseInATripPassesForAStand(t *testing.T) {
+	forSeeds(t, 60, func(random *rand.Rand) {
+		elevator := busyEstate()
+		if elevator.Floors = simulate.Floors(13, 2.8, 2.8); random.IntN(2) == 0 {
+			elevator.Start = simulate.Ramp{Shape: simulate.Stepped, Acceleration: between(random, 0.2, 0.4)}
+			elevator.Stop, elevator.TopSpeed = elevator.Start, 1
+		} else {
+			elevator.Creep = simulate.Leveling{Speed: between(random, 0.15, 0.3), Seconds: between(random, 1, 3)}
+			elevator.Leveling = elevator.Creep
+		}
+		truth := elevator.RecordRide(drawStops(random, 60), random.Uint64())
+		report := analyzeRide(t, elevator, truth)
+		checkStill(t, truth, report, 0.05)
+		if len(report.Rests) != len(truth.Trips)+1 {
+			t.Errorf("got %d rests for %d trips", len(report.Rests), len(truth.Trips))
+		}
+	})
+}

@@ -27,6 +27,7 @@ type Elevator struct {
 	Leveling    Leveling
 	LastStop    float64 // The seconds that it takes to stop from that crawl.
 	MeanIdle    float64 // The mean seconds that the car waits after its doors close, in the daytime.
+	TestStand   float64 // On a test run the doors stay shut, and each stand lasts these seconds.
 	Rate        float64
 	Noise       float64
 	Gain        float64
@@ -108,6 +109,9 @@ func (e Elevator) RecordRide(stops []int, seed uint64) Recording {
 		c.goTo(next)
 		c.stand()
 	}
+	if c.TestStand != 0 {
+		c.wait(10)
+	}
 	return c.Recording
 }
 
@@ -132,6 +136,10 @@ func (c *car) goTo(next int) {
 
 // stand opens the doors, lets people in, and waits for a call.
 func (c *car) stand() {
+	if c.TestStand != 0 {
+		c.wait(c.TestStand)
+		return
+	}
 	c.sway = ringing{strength: 0.6}
 	c.wait(2)
 	c.sway, c.bounce = ringing{strength: c.random.Float64()}, ringing{strength: c.random.Float64()}
