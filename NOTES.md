@@ -8,7 +8,7 @@
 2. A trip that matches no floor spacing, or can't be placed in the shaft, is left unassigned.
 3. An unassigned trip never helps locate a fault.
 4. A reported rough spot appears on the required number of separate trips.
-5. A car that's cruising at a steady speed isn't taken to be at rest. Its limits are coarse readings (steps of about 0.15 m/s²), frequent runs of blanks that last over 0.1 s, and stands of only a second. Such a day isn't refused.
+5. A car that's cruising at a steady speed isn't taken to be at rest, so long as its stands last 2 s or more. The other limits are coarse readings (steps of about 0.15 m/s²), and frequent runs of blanks that last over 0.1 s. Such a day isn't refused.
 6. Input that's refused leaves the caller's arrays as they were.
 7. Leveling at 0.03 to 0.3 m/s, for up to 5 seconds, neither loses a trip nor moves a rough spot, with a last stop of anything from 0.05 to 1 s.
 8. In a report of 20 trips or more, one wrong rise never gives any other trip the wrong floors.
@@ -18,11 +18,13 @@
 12. With any contrast, the spots are exactly those found with no contrast and a least jolt equal to the reported jolt level. The contrast never changes rests, trips, speeds or heights.
 13. With no start floor, or one that's set aside, the whole answer is what it was before there was such an option.
 14. A start floor never changes the rests, or a trip's times or measured rise.
+15. With the default options, a stand of 3.5 s or more is found. Its limit is a creep before each start.
 
 ## Other rules
 - A reading is blank if all three values are exactly zero, of either sign. A run of blanks that lasts at most 0.1 s (their number over the rate) counts as repeats of the reading just before it, or at the start of the recording the one just after. Refusals are judged on the recording so filled in. Longer runs, and a recording that's all blank, are taken as they are.
-- A rest begins about half a second after the car stops, and ends about as long before it starts. People who bounce the car don't end it. If they're bouncing it as it stops from a slow crawl, the rest begins once they've finished.
+- A rest begins up to about a second after the car stops, and ends about as long before it starts. A short stand gives up less, as far as it takes to make a rest of 2 s, or of `MinRestSeconds` if that's less. People who bounce the car don't end it. If they're bouncing it as it stops from a slow crawl, the rest begins once they've finished.
 - Raising `MinRestSeconds` above 2 only drops the shorter rests. The trips on each side of one become a single trip, which matches no spacing if it ends where it began.
+- A recording whose stands are all too short to report is refused as having no rest. But if it begins or ends with half a minute at one speed, that's taken for a wait.
 - Acceleration under about 0.06 m/s² isn't seen as a start or a stop, unless it ends a crawl. No cruise is taken to last over ten minutes.
 - A creep under about 0.08 m/s counts as rest, unless it comes straight after braking. So a car that stops, and then moves a little to meet its floor, stays at rest.
 - A gentle start, or a creep of up to about 2 seconds before one, isn't taken for the stop from the last trip's crawl, unless that trip's braking left such a speed over.

@@ -153,6 +153,17 @@ A crawl can't be told from drift, and counts as rest, if it's:
 
 The trip then comes out short, by the crawl's speed times about half the trip's time. It may be left unassigned, or be given the wrong floor. These limits are for noise of up to 0.02 m/s² at 100 samples a second. With 0.05, about one in fourteen crawls at 0.03 m/s is missed.
 
+## Short stands
+On a test run with the doors shut, the car may stand only briefly. With the default options:
+
+| A stand of | What happens |
+|-|-|
+| 3.5 seconds or more | It's found. |
+| 2 to 3.5 seconds | It may join the trips on each side into one, which often can't be assigned. It doesn't make a cruise a rest. |
+| Under 2 seconds | It joins trips too. If most stands are this short, **cruises may be taken for rests,** and no fault may be found. |
+
+These limits are for noise of up to 0.02 m/s² at 100 samples a second. They can fail for a car that creeps before each start, and now and then for one that levels and also rolls back, droops or pauses as it changes speed.
+
 ## Other cars and sensors
 These were measured on simulated days, in 16 floors with a tall lobby. Faults were still found in the right places, except where it says otherwise. Evenly spaced floors lose more trips, since the car takes longer to place again: three quarters or more, with a wandering offset.
 
@@ -163,7 +174,7 @@ These were measured on simulated days, in 16 floors with a tall lobby. Faults we
 | A cruise of 0.4 m/s, in 16 floors | About a fifth of trips are unassigned. At 0.25 m/s none is assigned, so no fault is found. |
 | An offset that wanders by 0.005 m/s² in 10 seconds, or by 0.01 in 100 | From a fifth to two fifths of trips are unassigned, and up to 1% get wrong floors. |
 | Readings in steps of 0.15 m/s², with less noise than that | Half or more of the trips are lost, and **some cruises are taken for rests.** Steps of 0.04 do no harm. |
-| Over 0.1 s of blank readings every minute or so, or stands of only a second | **Some cruises are taken for rests.** Such blanks lose about three quarters of the trips. With such stands no trip is assigned, so no fault is found. |
+| Over 0.1 s of blank readings every minute or so | **Some cruises are taken for rests,** and about three quarters of the trips are lost. |
 | A scale error just over `ToleranceShare` | About a fifth of trips are unassigned, and up to 1% get wrong floors. With a larger one none is assigned, so no fault is found. An offset across the shaft adds to that error: 1% for 1.4 m/s², and 4% for 2.8. |
 | Spikes in the readings | A sideways one is a jolt, so they may add lesser spots where few trips go. With one a minute, about a tenth of trips are unassigned, and up to 1% get wrong floors. |
 | A filter at 5 Hz | It weakens jolts, and the milder fault was missed. Lower `MinJolt`. |
@@ -215,7 +226,7 @@ A *run* is the trips between two points where the car's floor is lost: an edge o
 
 ## What's only tested
 The proofs would allow a library that found the wrong rests, assigned no trip or noticed no jolt. So these are tested, against simulated elevators whose true motion is known. They have six shapes of start and stop, and may roll back, creep, level, droop or bounce. Their sensors may be noisy, coarse, biased, wandering, humming, filtered, spiky or stuck. Nothing has been tried on a real one, so try the defaults on a real day, and `MinJolt` first.
-- Rests are found, and cruises aren't taken for them, whatever `MinRestSeconds` is. The table above has the exceptions.
+- Rests are found, and cruises aren't taken for them, whatever `MinRestSeconds` is. That includes short stands, on drawn cars and routes. The tables above have the exceptions.
 - Gravity, which way is up, the sensor's gain and sideways acceleration are measured well. So is how far drift can put a rise off. The proofs take all five from the code.
 - Speeds and heights are accurate. Over the demo's day, speeds are within 0.06 m/s and heights within 0.25 m. An assigned trip's last height is its floor's, but for rounding.
 - Trips get the right floors. One that has a single place, from both sides where that's needed, is assigned, and one that has it from only one side is `Ambiguous`. That's checked against a list of every route. In a report of under 20 trips, one wrong rise misplaces none if the car's floor is known both before and after it.
@@ -237,9 +248,9 @@ The options' ranges, indexes and arithmetic are checked at run time. If a check 
 | Path | What it has |
 |-|-|
 | rides.stet | The interface, and most of the claims above. The others about the start floor are in core/shaft.stet, those about spots in core/spots.stet and core/jolts.stet, those about the survey in core/sway.stet and core/survey.stet, and the one about blanks is in core/blanks.stet |
-| core/ | The steps, in order: blanks, sensor, blocks, steady (with leveling), rests, motion, shaft, trips, sway, jolts, spots and survey |
+| core/ | The steps, in order: blanks, sensor, blocks, steady (with leveling and pauses), rests, motion, shaft, trips, sway, jolts, spots and survey |
 | hosts/go/ | The wrapper in rides/, the command in shudder/, and a simulated elevator in simulate/ |
-| tests/ | Cars that level, trips that are placed from both sides, blank readings, the survey and the start floor, all on the flawless car in car.tests |
+| tests/ | Cars that level, short stands, trips that are placed from both sides, blank readings, the survey and the start floor, all on the flawless car in car.tests |
 | proofs/found/ | Saved proofs, which `stet prove` keeps up to date |
 | test/hosts.sh | Builds the library, and runs the Go tests |
 | NOTES.md | Open questions, and the finer rules |

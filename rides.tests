@@ -459,7 +459,8 @@ test "however a car levels, it gets the floors and spots of one that brakes stra
 }
 
 test "a hop that's hardly faster than its crawl is still a trip" {
-  var car = Lift { ..lift_at_lobby(), leveling: Leveling { speed: 0.27, seconds: 4.5 } }
+  (speed, seconds) = each((0.27, 4.5), (0.28, 4.7), (0.3, 4.0))
+  var car = Lift { ..lift_at_lobby(), leveling: Leveling { speed, seconds } }
   car.visit([11, 10, 11])
   expect placements(run(car.samples)) == [leg(0, 11), leg(11, 10), leg(10, 11)]
 }

@@ -1,7 +1,7 @@
 // Gives a rough speed for each quarter of a second, and follows what the sensor reads for gravity,
 // which changes slowly through the day.
 
-import ./sensor { Sample, Sensor, median }
+import ./sensor { Sample, Sensor, Span, median }
 
 const block_seconds = 0.25
 
@@ -60,6 +60,13 @@ pub fn Blocks.new(sensor: Sensor, samples: [Sample]) -> Blocks {
 }
 
 pub fn Blocks.count(self) -> Int { @speeds.size - 1 }
+
+// Returns the samples in a span of blocks.
+pub fn Blocks.samples_of(self, span: Span, sample_count: Size) -> Span {
+  require span.start < span.end, span.start * @size < sample_count
+
+  Span { start: span.start * @size, end: min(span.end * @size, sample_count) }
+}
 
 // Returns the range of speeds in the blocks from `start` up to `end`.
 pub fn Blocks.range(self, start: Size, end: Size) -> Range {

@@ -39,7 +39,7 @@ const still_blocks = 2
 const min_jump = 0.035
 
 // A sensor doesn't drift by this much while a car slows to a crawl and levels.
-const min_easing = 0.05
+pub const min_easing = 0.05
 
 // A lasting change of speed, which is over by the block `at`.
 data Step { at: Size, lost: F64 }
@@ -75,11 +75,10 @@ pub fn braking_before(blocks: Blocks, at: Size) -> F64 {
 }
 
 // Returns the speed that was gained at the end of a steady stretch, where a car may slow to a crawl
-// too gently for a push. It's zero if drift could explain it.
+// too gently for a push.
 pub fn easing(blocks: Blocks, calm: Span) -> F64 {
   start = max(calm.start, calm.end - crawl_blocks - braking_blocks)
-  gained = blocks.speeds[calm.end] - blocks.speeds[start]
-  if gained.abs() >= min_easing { gained } else { 0.0 }
+  blocks.speeds[calm.end] - blocks.speeds[start]
 }
 
 // The stop from a fast crawl is a push. But it's sharper than what came before it, and has no

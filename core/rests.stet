@@ -13,6 +13,18 @@ import ./steady { Outline, Stretch }
 // counts as one, and the creep of a car that's leveling doesn't.
 const rest_reward = 0.15
 
+// A brief stretch that's the fastest or slowest around may be a stand between two trips that go the
+// same way. Those pull the mean speed toward their cruises, so it may be this many times further
+// from the mean. But it may also be the top speed of a short trip, so it then earns a little less.
+const extreme_leeway = 3.0
+const extreme_reward = 0.9 * rest_reward
+
+// Noise doesn't put a stand's speed further than this from that of the rest before it.
+const max_stand_speed = 0.05
+
+// This is long enough for a car to go up and down several times, and too short for much drift.
+const mean_seconds = 600.0
+
 // One bad reading costs no more than this, however large it is. Otherwise it would pay to spread it
 // over several trips, by calling their cruises rests.
 const max_unexplained = 3.0 * rest_reward
@@ -25,7 +37,7 @@ const lull_cost = 2.0 * rest_reward
 // be cheaper than one bad reading.
 const cut_off_weight = 0.25
 
-// Such a piece of a trip has at most a cruise and a creep.
+// Such a piece of a trip has at most a cruise and a creep, besides those that are brief.
 const max_cut_off_stretches = 2
 
 // This is only enough to settle a close choice, in favor of less travel.
@@ -34,7 +46,10 @@ const cost_per_meter = 0.0005
 // No trip takes longer than this, even at an inspector's speed.
 const max_trip_seconds = 600.0
 
-// A stand of this long helps to tell the cruises from the rests, even if it's too short to report.
+// Few cruises last this long.
+const long_wait_seconds = 30.0
+
+// Stretches are looked for as if rests could be this short, whatever is long enough to report.
 const telling_seconds = 2.0
 
 // The cheapest way to explain the recording up to a stretch, if that stretch is a rest.
@@ -46,8 +61,24 @@ pub fn find(sensor: Sensor, blocks: Blocks, sample_count: Size, min_seconds: F64
   claim are_in_order(result, sample_count)
   claim every rest in result { sensor.seconds(rest.size()) >= min_seconds }
 
-  outline = steady.outline(sensor, blocks, sample_count, min(min_seconds, telling_seconds))
-  choose(sensor, outline).filter(rest => sensor.seconds(rest.size()) >= min_seconds)
+  shortest = min(min_seconds, telling_seconds)
+  outline = steady.outline(sensor, blocks, sample_count, shortest)
+  var rests = choose(sensor, outline)
+
+  // Pauses alone can't show that a long wait at an edge of the recording is a cruise.
+  if rests.all(rest => sensor.seconds(rest.size()) < shortest) and has_long_edge(sensor, outline) {
+    longer = outline.stretches.filter(stretch => sensor.seconds(stretch.span.size()) >= shortest)
+    rests = choose(sensor, Outline { ..outline, stretches: longer })
+  }
+
+  rests.filter(rest => sensor.seconds(rest.size()) >= min_seconds)
+}
+
+fn has_long_edge(sensor: Sensor, outline: Outline) -> Bool {
+  outline.stretches.any(stretch => {
+    is_at_edge = stretch.span.start == 0 or stretch.span.end == outline.sample_count
+    is_at_edge and sensor.seconds(stretch.span.size()) >= long_wait_seconds
+  })
 }
 
 // Returns the stretches that are rests, in order. There's at least one, if there's any stretch.
@@ -66,12 +97,17 @@ fn choose(sensor: Sensor, outline: Outline) -> List<Span> {
     var best = Choice { cost: head_cost, previous_rest: none }
     for from in reverse 0..at {
       rest = stretches[from]
-      cost = choices[from].cost + trip_cost(sensor, rest, stretches[from + 1..at], stretch.speed)
-      if cost < best.cost { best = Choice { cost, previous_rest: from } }
+
+      // No trip costs less than nothing, so most needn't be worked out.
+      if choices[from].cost < best.cost {
+        cost = choices[from].cost + trip_cost(sensor, rest, stretches[from + 1..at], stretch.speed)
+        if cost < best.cost { best = Choice { cost, previous_rest: from } }
+      }
+
       if sensor.seconds(stretch.span.start - rest.span.start) > max_trip_seconds { break }
     }
 
-    choices.push(Choice { ..best, cost: best.cost - rest_reward })
+    choices.push(Choice { ..best, cost: best.cost - reward(sensor, stretches, at) })
   }
 
   totals = List.filled_by(choices.size, at => {
@@ -96,17 +132,65 @@ fn choose(sensor: Sensor, outline: Outline) -> List<Span> {
   rests.reversed()
 }
 
+// A car may pause twice in every trip, as it changes speed in steps or creeps and levels, and those
+// pauses mustn't outweigh its one rest. So a brief stretch earns the reward only if it looks more
+// like a stand than the stretches beside it do.
+fn reward(sensor: Sensor, stretches: [Stretch], at: Size) -> F64 {
+  stretch = stretches[at]
+  setting = stretch.brief else return rest_reward
+  beside = [stretches[..at].last_where(is_rival), stretches[at + 1..].first_where(is_rival)]
+  rivals = beside.filter_map(rival => rival)
+
+  // It's a creep or a crawl if it's close in speed to one long stretch, but not to two slow
+  // cruises.
+  is_slow_part =
+    rivals.count(rival => is_slow(rival, stretch) and rival.outlasts_crawl(sensor)) == 1
+  if setting is :crawl or (setting is :midway and is_slow_part) { return 0.0 }
+
+  mean = mean_speed(sensor, stretches, at)
+  offset = (stretch.speed - mean).abs()
+  nearest = rivals.map(rival => (rival.speed - mean).abs()).min() else F64.infinity()
+  if offset <= nearest { return rest_reward }
+  is_in_reach = offset <= max(extreme_leeway * nearest, leveling.max_crawl)
+  if setting is :extreme and is_in_reach { extreme_reward } else { 0.0 }
+}
+
+fn is_rival(stretch: Stretch) -> Bool { stretch.brief is not some(:crawl) }
+
+// Returns the mean speed for some minutes around a stretch. The car can't leave its shaft, so
+// that's roughly the speed of its rests. Each stretch stands for the time until the next.
+fn mean_speed(sensor: Sensor, stretches: [Stretch], at: Size) -> F64 {
+  (now, reach) = (stretches[at].span.start, sensor.samples_in(mean_seconds / 2.0))
+  (start, end) = (now - reach, now + reach)
+  var total = 0.0, count = 0
+  for index in stretches.partition_point(stretch => stretch.span.end <= start)..stretches.size {
+    Stretch { span, speed, .. } = stretches[index]
+    if span.start >= end { break }
+    size = min(stretches.get(index + 1)?.span.start else span.end, end) - max(span.start, start)
+    total += speed * F64(size)
+    count += size
+  }
+
+  total / F64(count)
+}
+
 // The cost of going from `rest`, through `cruises`, to another rest whose speed is `end_speed`.
 fn trip_cost(sensor: Sensor, rest: Stretch, cruises: [Stretch], end_speed: F64) -> F64 {
   meters =
     cruises.sum(cruise => (cruise.speed - rest.speed).abs() * sensor.seconds(cruise.span.size()))
 
-  // A car may ease from its last cruise into a crawl so gently that it's taken for drift.
-  change = end_speed - rest.speed
-  eased = cruises.last()?.eased else 0.0
-  unexplained = min(change.abs(), (change + eased).abs())
   lull = if has_lull(rest, cruises) { lull_cost } else { 0.0 }
-  min(unexplained + lull, max_unexplained) + meters * cost_per_meter
+  skipped = if has_short_stand(rest, cruises) { rest_reward } else { 0.0 }
+  min(unexplained(rest, cruises, end_speed) + lull + skipped, max_unexplained)
+    + meters * cost_per_meter
+}
+
+// A car may ease from its last cruise into a crawl so gently that it's taken for drift.
+fn unexplained(rest: Stretch, cruises: [Stretch], end_speed: F64) -> F64 {
+  change = end_speed - rest.speed
+  eased = cruises.last_where(cruise => cruise.brief is none)?.eased else 0.0
+  if eased.abs() < leveling.min_easing { return change.abs() }
+  min(change.abs(), (change + eased).abs())
 }
 
 // Says that the car would be no faster than a crawl for a while, between two real cruises.
@@ -116,6 +200,16 @@ fn has_lull(rest: Stretch, cruises: [Stretch]) -> Bool {
   cruises[first..last].any(cruise => is_slow(rest, cruise))
 }
 
+// A brief stretch that earns no reward is still a stand if the car is back at its rest's speed.
+fn has_short_stand(rest: Stretch, cruises: [Stretch]) -> Bool {
+  for at, cruise in cruises {
+    if cruise.brief is not some(:extreme | :midway) { continue }
+    if unexplained(rest, cruises[..at], cruise.speed) < max_stand_speed { return true }
+  }
+
+  false
+}
+
 fn is_slow(rest: Stretch, cruise: Stretch) -> Bool {
   (cruise.speed - rest.speed).abs() <= leveling.max_crawl
 }
@@ -123,6 +217,10 @@ fn is_slow(rest: Stretch, cruise: Stretch) -> Bool {
 // The cost of the piece of a trip between `rest` and one edge of the recording.
 fn cut_off_cost(sensor: Sensor, rest: Stretch, cruises: [Stretch], edge_speed: F64) -> F64 {
   seconds = cruises.sum(cruise => sensor.seconds(cruise.span.size()))
-  if cruises.size > max_cut_off_stretches or seconds > max_trip_seconds { return F64.infinity() }
+  if cruises.count(cruise => cruise.brief is none) > max_cut_off_stretches
+      or seconds > max_trip_seconds {
+    return F64.infinity()
+  }
+
   cut_off_weight * trip_cost(sensor, rest, cruises, edge_speed)
 }

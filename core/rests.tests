@@ -104,3 +104,25 @@ test "a long wait is a rest, even if a bad reading spoils the first trip" {
   car.samples[lift.ticks(701.0)].z += 30.0
   expect checked_rests(car).size == 3
 }
+
+test "pauses in a trip that's cut off don't outweigh the long stand before it" {
+  var car = Lift()
+  car.wait(40.0)
+  changes: List<F64> = each([0.07, 0.09, 0.11], [0.31, 0.03, 0.06, 0.12, -0.26, 0.0])
+  for change in changes { car.push(change, 2.0) }
+  sensor = Sensor(car.samples, lift.rate)
+  rests = find(sensor, Blocks(sensor, car.samples), car.samples.size, 2.0)
+  expect rests.map(rest => rest.start) == [0]
+}
+
+test "if every stand is too short to report, there's no rest" {
+  var car = Lift()
+  car.wait(1.5)
+  route: List<F64> = each([30.0], [30.0, 0.0], [10.0, 20.0, 30.0])
+  for height in route {
+    car.go(height)
+    car.wait(1.5)
+  }
+
+  expect checked_rests(car).is_empty()
+}

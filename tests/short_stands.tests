@@ -26,7 +26,9 @@ test "a short ride may have such stands too" {
 }
 
 test "shorter stands may join trips, but make no cruise a rest" {
-  car = test_run(whole_shaft, each(3.0, 2.5, 2.0))
+  // Hops there and back run together into one push, which ends just where it began.
+  route = each(whole_shaft, [5, 6, 5, 6, 5, 6, 5])
+  car = test_run(route, each(3.0, 2.5, 2.0))
   report = car.analyze().report
   expect report.rests[0].start == 0
   for rest in report.rests {
