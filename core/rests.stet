@@ -216,10 +216,11 @@ fn is_slow(rest: Stretch, cruise: Stretch) -> Bool {
 
 // The cost of the piece of a trip between `rest` and one edge of the recording.
 fn cut_off_cost(sensor: Sensor, rest: Stretch, cruises: [Stretch], edge_speed: F64) -> F64 {
-  seconds = cruises.sum(cruise => sensor.seconds(cruise.span.size()))
-  if cruises.count(cruise => cruise.brief is none) > max_cut_off_stretches
-      or seconds > max_trip_seconds {
-    return F64.infinity()
+  var seconds = 0.0, count = 0
+  for cruise in cruises {
+    seconds += sensor.seconds(cruise.span.size())
+    if cruise.brief is none { count += 1 }
+    if count > max_cut_off_stretches or seconds > max_trip_seconds { return F64.infinity() }
   }
 
   cut_off_weight * trip_cost(sensor, rest, cruises, edge_speed)
