@@ -14,3 +14,65 @@ test "spikes in a standing car don't sign off the faulty section" {
   expect_bump(report, 6, 18.2)
   expect verdicts(report) == "uuuuusrsuuuu"
 }
+
+type Place = (Stand, Moment)
+type Stand = Int where 0 <= it <= 2
+type Moment = first(u8) | last(u8) | any_time(u16)
+type Excess = Int where 1 <= it <= 9500
+type Spikes = List<(Place, Excess, Bool)> where it.size <= 4
+
+// A rest leaves out about a second at each end of its stand, so those are tried the most.
+test "whenever the car stands, a spike is in a rest, and changes no trip's rise" (spikes: Spikes) {
+  var car = Car.humming().after([5, 7, 5], first_stand: 10.0)
+  plain = car.analyze(from_floor_6).report
+  standing = List.filled_by(car.samples.size, at => at).split_where(at => {
+    at == 0 or at == car.samples.size - 1 or car.speeds[at - 1..at + 1].any(it => it.abs() > 1e-6)
+  })
+
+  stands = standing.filter(stand => not stand.is_empty()).map(stand => copy stand)
+  var spiked = List<Int>()
+  for ((stand, moment), hundredths, is_up) in spikes {
+    samples = stands[stand]
+    at = match moment {
+      :first(offset) => samples[offset]
+      :last(offset) => samples[samples.size - 1 - offset]
+      :any_time(offset) => samples[Int(offset) % samples.size]
+    }
+
+    if spiked.any(other => (other - at).abs() <= 1) { continue }
+    beside = [car.samples[at - 1].z, car.samples[at + 1].z]
+    size = F32(5.0 + F64(hundredths) / 100.0)
+    car.samples[at].z = if is_up {
+      max(beside[0], beside[1]) + size
+    } else {
+      min(beside[0], beside[1]) - size
+    }
+
+    spiked.push(at)
+  }
+
+  report = car.analyze(from_floor_6).report
+  expect spiked.all(at => report.rests.any(rest => rest.start <= at < rest.end))
+  expect_trips(report, [5, 7, 5])
+  for at, trip in report.trips { expect trip.rise.is_near(plain.trips[at].rise, 0.001) }
+}
+
+test "a sideways spike in a trip is still a jolt" {
+  var car = Car { ..Car.humming(), bumps: [] }.after(the_ride)
+  for at in copy car.mid_trips { car.samples[at].x = 10.0 }
+  report = car.analyze(from_floor_6).report
+  expect_trips(report, the_ride)
+  expect_bump(report, 6, 18.2)
+}
+
+test "a knock that takes itself back is no spike, whether the car stands or moves" {
+  var car = Car.humming().after(the_ride)
+  rattle: List<F32> = [4.0, -4.0]
+  knock: List<F32> = each([16.0, -8.0, -8.0], [-6.0, 12.0, -6.0], rattle.repeat(50))
+  starts: List<Size> = [3000]
+  for start in starts + car.mid_trips {
+    for at, change in knock { car.samples[start + at].z += change }
+  }
+
+  expect_trips(car.analyze(from_floor_6).report, the_ride)
+}

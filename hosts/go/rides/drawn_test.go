@@ -59,10 +59,14 @@ func analyzeRide(t *testing.T, elevator simulate.Elevator, truth simulate.Record
 	return report
 }
 
+func movesIn(truth simulate.Recording, span rides.Span, limit float64) bool {
+	return slices.ContainsFunc(truth.Speeds[span.Start:span.End], func(speed float64) bool { return math.Abs(speed) > limit })
+}
+
 // checkStill fails if the car goes faster than the limit in any rest.
 func checkStill(t *testing.T, truth simulate.Recording, report rides.Report, limit float64) {
 	for _, rest := range report.Rests {
-		if slices.ContainsFunc(truth.Speeds[rest.Start:rest.End], func(speed float64) bool { return math.Abs(speed) > limit }) {
+		if movesIn(truth, rest, limit) {
 			t.Errorf("the car moves in the rest %v", rest)
 		}
 	}
@@ -147,5 +151,22 @@ func TestNoPauseInATripPassesForAStand(t *testing.T) {
 		if len(report.Rests) != len(truth.Trips)+1 {
 			t.Errorf("got %d rests for %d trips", len(report.Rests), len(truth.Trips))
 		}
+	})
+}
+
+// At the lower rates a sharp stop is a lone reading too, and mustn't be taken for a spike.
+func TestSpikesInAnyStandLoseNothing(t *testing.T) {
+	forSeeds(t, 1000, func(random *rand.Rand) {
+		elevator := drawCar(random)
+		elevator.Rate = oneOf(random, 20.0, 25, 39, 50, 100)
+		elevator.Noise *= math.Sqrt(elevator.Rate / 100)
+		truth := elevator.RecordRide(theRide, random.Uint64())
+		for i := 2; i < len(truth.Samples)-1; i += 2 + random.IntN(int(10*elevator.Rate)) {
+			if !movesIn(truth, rides.Span{Start: i - 2, End: i + 2}, 1e-6) {
+				sample := &truth.Samples[i]
+				*oneOf(random, &sample.X, &sample.Y, &sample.Z) += float32(oneOf(random, -1.0, 1) * between(random, 7, 50))
+			}
+		}
+		checkRide(t, elevator, truth)
 	})
 }
