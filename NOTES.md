@@ -19,10 +19,13 @@
 13. With no start floor, or one that's set aside, the whole answer is what it was before there was such an option.
 14. A start floor never changes the rests, or a trip's times or measured rise.
 15. With the default options, a stand of 3.5 s or more is found. Its limit is a creep before each start.
+16. While the car stands, a lone reading that's over 5 m/s² above both its neighbors, or that far below both, doesn't end the rest. Smaller or longer spikes still can.
 
 ## Other rules
 - A reading is blank if all three values are exactly zero, of either sign. A run of blanks that lasts at most 0.1 s (their number over the rate) counts as repeats of the reading just before it, or at the start of the recording the one just after. Refusals are judged on the recording so filled in. Longer runs, and a recording that's all blank, are taken as they are.
 - A rest begins up to about a second after the car stops, and ends about as long before it starts. A short stand gives up less, as far as it takes to make a rest of 2 s, or of `MinRestSeconds` if that's less. People who bounce the car don't end it. If they're bouncing it as it stops from a slow crawl, the rest begins once they've finished.
+- A spike may stand out up the shaft, or along any of the sensor's axes. It's lone if its neighbors' upward readings are within 2.5 m/s² of gravity, so a knock that rebounds isn't one. In the second at either end of a stand, the rest is widened to take it in. In a moving car it's part of the trip, like any other reading.
+- Below 60 samples a second, a sharp stop from a crawl may be a single reading. So one that comes soon after braking, and brings the car back to the speed of its last stand, is a stop and not a spike.
 - Raising `MinRestSeconds` above 2 only drops the shorter rests. The trips on each side of one become a single trip, which matches no spacing if it ends where it began.
 - A recording whose stands are all too short to report is refused as having no rest. But if it begins or ends with half a minute at one speed, that's taken for a wait.
 - Acceleration under about 0.06 m/s² isn't seen as a start or a stop, unless it ends a crawl. No cruise is taken to last over ten minutes.

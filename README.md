@@ -94,6 +94,8 @@ Samples are evenly spaced, in m/s², with gravity included. The sensor may sit a
 
 If the logger misses a reading, have it write 0, 0, 0. A run of those that lasts up to 0.1 s counts as repeats of the reading before it, or at the start of the recording the one after. Your samples are never changed, so a recording with such a run is copied, which takes about 100 MB for a day at 100 samples a second. Longer runs are taken as real readings, and spoil the trip that they're in.
 
+While the car stands, a lone reading that's over 5 m/s² above both its neighbors, or that far below both, doesn't end the rest. **Smaller or longer spikes still can.** They may then make a false trip, which ends the counting from a start floor or puts it a floor off, so check that a ride has no more trips than you made. In a moving car a spike counts as a real reading, and a sideways one is a jolt.
+
 | Option | Default | Meaning |
 |-|-|-|
 | `MinTrips` | 3 | A rough spot has to jolt this many separate trips, |
@@ -232,6 +234,7 @@ The proofs would allow a library that found the wrong rests, assigned no trip or
 - Trips get the right floors. One that has a single place, from both sides where that's needed, is assigned, and one that has it from only one side is `Ambiguous`. That's checked against a list of every route. In a report of under 20 trips, one wrong rise misplaces none if the car's floor is known both before and after it.
 - A start floor that no route fits is set aside, and a trip that the counting leaves one place is assigned, from both sides where that's needed. That's checked against a list of every route. With one that's set aside, the whole answer is that with none. No start floor changes a cut-off trip's rise.
 - A recording with short runs of blanks gets exactly the report, speeds, heights or refusal of one that was filled in beforehand.
+- Lone spikes in a standing car end no rest and lose no trip.
 - A sensor's offset makes no jolts, and knocks in a standing car don't count toward `PoorFit`.
 - A hard knock in an unassigned trip neither makes, moves nor hides a spot.
 - Leveling is found, within the limits above, and people who bounce a standing car aren't taken for it.
@@ -248,9 +251,9 @@ The options' ranges, indexes and arithmetic are checked at run time. If a check 
 | Path | What it has |
 |-|-|
 | rides.stet | The interface, and most of the claims above. The others about the start floor are in core/shaft.stet, those about spots in core/spots.stet and core/jolts.stet, those about the survey in core/sway.stet and core/survey.stet, and the one about blanks is in core/blanks.stet |
-| core/ | The steps, in order: blanks, sensor, blocks, steady (with leveling and pauses), rests, motion, shaft, trips, sway, jolts, spots and survey |
+| core/ | The steps, in order: blanks, sensor, blocks (with spikes), steady (with leveling and pauses), rests, motion, shaft, trips, sway, jolts, spots and survey |
 | hosts/go/ | The wrapper in rides/, the command in shudder/, and a simulated elevator in simulate/ |
-| tests/ | Cars that level, short stands, trips that are placed from both sides, blank readings, the survey and the start floor, all on the flawless car in car.tests |
+| tests/ | Cars that level, short stands, spikes, trips that are placed from both sides, blank readings, the survey and the start floor, all on the flawless car in car.tests |
 | proofs/found/ | Saved proofs, which `stet prove` keeps up to date |
 | test/hosts.sh | Builds the library, and runs the Go tests |
 | NOTES.md | Open questions, and the finer rules |

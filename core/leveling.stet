@@ -24,8 +24,8 @@ const max_wobble = 0.01
 
 // These are how long braking, a crawl and its stop may take.
 const braking_blocks = 12
-const crawl_blocks = 22
-const stop_blocks = 4
+pub const crawl_blocks = 22
+pub const stop_blocks = 4
 
 // A car may creep for this long as it sets off.
 const start_blocks = 14

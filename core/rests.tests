@@ -13,6 +13,11 @@ fn checked_rests(car: Lift, start: Size = 0, dropped_at_end: Size = 0) -> List<S
   rests
 }
 
+// A lone bad reading may be left out as a spike, so the tests also spread its error over two.
+fn Lift.spoil(edit self, at: Size, error: F64, count: Size) {
+  for edit sample in @samples[at..at + count] { sample.z += F32(error / F64(count)) }
+}
+
 test "a cruise isn't a rest, even if it's longer than both" {
   var car = Lift { ..Lift(), top_speed: each(0.3, 1.0, 2.5) }
   car.wait(4.0)
@@ -62,7 +67,7 @@ test "a bad reading in one trip doesn't upset the rests around it" {
   var car = Lift()
   car.wait(8.0)
   car.visit([5, 11, 0, 6])
-  car.samples[lift.ticks(each(30.0, 35.0, 60.0))].z += F32(each(20.0, -20.0, 200.0, -200.0))
+  car.spoil(lift.ticks(each(30.0, 35.0, 60.0)), each(20.0, -20.0, 200.0, -200.0), each(1, 2))
   expect checked_rests(car).size == 5
 }
 
@@ -70,11 +75,11 @@ test "a rest between two trips that drift opposite ways isn't a slow cruise" {
   var car = Lift()
   car.wait(8.0)
   car.visit([3])
-  drift = each(0.12, -0.12, 0.2)
+  (drift, count) = (each(0.12, -0.12, 0.2), each(1, 2))
   for (floor, error) in [(7, drift), (each(0, 11), -drift)] {
     start = car.samples.size
     car.visit([floor])
-    car.samples[start + lift.ticks(1.5)].z += F32(error * lift.rate)
+    car.spoil(start + lift.ticks(1.5), error * lift.rate, count)
   }
 
   car.visit([3])
@@ -101,7 +106,7 @@ test "a long wait is a rest, even if a bad reading spoils the first trip" {
   var car = Lift()
   car.wait(700.0)
   car.visit([5, 0])
-  car.samples[lift.ticks(701.0)].z += 30.0
+  car.spoil(lift.ticks(701.0), 30.0, each(1, 2))
   expect checked_rests(car).size == 3
 }
 

@@ -1,10 +1,11 @@
 // Finds the stretches in which the car keeps its speed. An accelerometer reads the same at rest as
 // it does at a cruise, so these are of both kinds.
 
-import ./blocks { Blocks }
+import ./blocks { Blocks, Spike }
 import ./leveling
 import ./pauses
 import ./sensor { Sensor, Span, are_in_order }
+import ./spikes
 
 // A block is unsteady if the speed changes by `min_change` m/s within `reach` blocks of it.
 const reach = 2
@@ -22,6 +23,9 @@ const max_undershoot = 0.02
 // These are a rest, a creep, a cruise with a pause on each side, and a crawl.
 const max_trip_stretches = 6
 
+// From this many samples a second, even the sharpest stop takes three readings.
+const min_rate_for_stops = 60.0
+
 // The longest crawl makes a shorter stretch than this, since the pushes take in both its ends.
 const max_crawl_seconds = 4.5
 
@@ -34,7 +38,13 @@ pub fn Stretch.outlasts_crawl(self, sensor: Sensor) -> Bool {
   sensor.seconds(@span.size()) >= max_crawl_seconds
 }
 
-pub data Outline { stretches: List<Stretch>, final_speed: F64, sample_count: Size }
+// `stops` has the samples that look like spikes, but are stops.
+pub data Outline {
+  stretches: List<Stretch>,
+  stops: List<Size>,
+  final_speed: F64,
+  sample_count: Size,
+}
 
 // Returns the steady stretches in order. Each lasts about `min_seconds` or more, or is only a pause
 // of under a second. A slow crawl up to a floor is part of the push before it, or at most a pause.
@@ -49,64 +59,136 @@ pub fn outline(sensor: Sensor, blocks: Blocks, sample_count: Size, min_seconds: 
   min_blocks =
     (min_seconds * sensor.rate / F64(blocks.size)).ceil().to_int() else panic("the time is short")
 
-  // Speed that's gained in a long stretch is nearly always drift, so it's left out. The stretches
-  // that have been found end at the block `done`.
-  var stretches = List<Stretch>(), drift = 0.0, done = 0, next_run = 0
+  var draft = Draft {}, next_run = 0
   for at in 0..between.size + 1 {
-    invariant every stretch in stretches { stretch.span.end <= done * blocks.size }
-    invariant at >= between.size or done <= max(between[at].start - 1, 0)
+    invariant draft.is_in_order(blocks, sample_count)
+    invariant at >= between.size or draft.done <= max(between[at].start - 1, 0)
 
     // A run that has come and gone before this gap, and had no stretch in it, is a pause.
     gap_start = between.get(at)?.start else blocks.count() + 1
     while runs.get(next_run) is some(run) and run.end < gap_start {
-      invariant every stretch in stretches { stretch.span.end <= done * blocks.size }
-      invariant at >= between.size or done <= max(between[at].start - 1, 0)
+      invariant draft.is_in_order(blocks, sample_count)
+      invariant at >= between.size or draft.done <= max(between[at].start - 1, 0)
 
       next_run += 1
       pause = pauses.steadiest(blocks, run)
-      if run.start < done or is_creep(sensor, blocks, stretches, done, pause) { continue }
-      stretches.push(Stretch {
-        span: blocks.samples_of(pause, sample_count),
-        speed: blocks.speeds[pause.start + 1] - drift,
-        eased: 0.0,
-        brief: pauses.setting_of(blocks, pause),
-      })
-
-      done = pause.end
+      if run.start < draft.done or draft.is_creep(sensor, blocks, pause) { continue }
+      draft.add(blocks, pause, sample_count, pause.start + 1, pauses.setting_of(blocks, pause))
     }
 
-    gap = between.get(at) else break
-    braking = leveling.braking_before(blocks, gap.start)
-    leftover = leftover_speed(stretches, blocks.speeds[gap.start] - drift, braking)
+    whole_gap = between.get(at) else break
+    (gap, earliest) = draft.pass_spiked_stop(sensor, blocks, whole_gap) else continue
+    braking = leveling.braking_before(blocks, whole_gap.start)
+    leftover = leftover_speed(draft.stretches, blocks.speeds[gap.start] - draft.drift, braking)
     calm = leveling.after_crawl(blocks, gap, leftover) else continue
-    is_brief = sensor.seconds(blocks.samples_of(calm, sample_count).size()) < min_seconds
-    if is_brief and is_creep(sensor, blocks, stretches, done, calm) { continue }
-
-    // A short stand can't spare the pushes' margins, so it takes back as much of them as it needs.
-    limit = if at + 1 < between.size { between[at + 1].start - 1 } else { blocks.count() }
-    wide = pauses.widened(blocks, calm, Span { start: done, end: limit }, min_blocks) else continue
-    stretches.push(Stretch {
-      span: blocks.samples_of(wide, sample_count),
-      speed: blocks.speeds[calm.start] - drift,
-      eased: if is_brief { 0.0 } else { leveling.easing(blocks, calm) },
-      brief: if is_brief { pauses.setting_of(blocks, wide) } else { none },
-    })
-
-    if not is_brief { drift += blocks.speeds[calm.end] - blocks.speeds[calm.start] }
-    done = wide.end
+    if sensor.seconds(blocks.samples_of(calm, sample_count).size()) >= min_seconds {
+      draft.add(blocks, calm, sample_count, calm.start, none)
+    } else if not draft.is_creep(sensor, blocks, calm) {
+      // A short stand can't spare the pushes' margins, so it takes back as much of them as it
+      // needs.
+      limit = if at + 1 < between.size { between[at + 1].start - 1 } else { blocks.count() }
+      wide =
+        pauses.widened(blocks, calm, Span { start: earliest, end: limit }, min_blocks) else continue
+      draft.add(blocks, wide, sample_count, calm.start, pauses.setting_of(blocks, wide))
+    }
   }
 
-  Outline { stretches, final_speed: blocks.speeds[blocks.count()] - drift, sample_count }
+  Draft { stretches, stops, drift, .. } = take draft
+  Outline { stretches, stops, final_speed: blocks.speeds[blocks.count()] - drift, sample_count }
 }
 
-// Says that the car has only crept off from a long stretch, which ended at the block `done`. Such a
-// creep is left in the push, or it could be mistaken for the stand.
-fn is_creep(sensor: Sensor, blocks: Blocks, stretches: [Stretch], done: Size, brief: Span) -> Bool {
-  stretches.last() is some(last)
+// An outline that has got as far as the block `done`. The blocks' speeds are `drift` too high
+// there.
+type Draft {
+  stretches: List<Stretch> = [],
+  stops: List<Size> = [],
+  drift: F64 = 0.0,
+  done: Size = 0,
+}
+
+spec fn Draft.is_in_order(self, blocks: Blocks, sample_count: Int) -> Bool {
+  are_in_order(@stretches.map(stretch => stretch.span), min(@done * blocks.size, sample_count))
+}
+
+// Adds the blocks in `span` as a stretch, whose speed is that at the block `at`.
+fn Draft.add(
+  edit self,
+  blocks: Blocks,
+  span: Span,
+  sample_count: Size,
+  at: Size,
+  brief: pauses.Setting?,
+) {
+  @stretches.push(Stretch {
+    span: blocks.samples_of(span, sample_count),
+    speed: blocks.speeds[at] - @drift,
+    eased: if brief is none { leveling.easing(blocks, span) } else { 0.0 },
+    brief,
+  })
+
+  // Speed that's gained in a long stretch is nearly always drift, so it's left out.
+  if brief is none {
+    @drift += blocks.speeds[span.end] - blocks.speeds[span.start]
+  }
+
+  @done = span.end
+}
+
+// Says that the car has only crept off from a long stretch by the end of `brief`. Such a creep is
+// left in the push, or it could be mistaken for the stand.
+fn Draft.is_creep(self, sensor: Sensor, blocks: Blocks, brief: Span) -> Bool {
+  speeds = blocks.speeds[@done..brief.end]
+  @stretches.last() is some(last)
     and last.outlasts_crawl(sensor)
-    and blocks.speeds[done..brief.end].all(
-      speed => (speed - blocks.speeds[done]).abs() <= leveling.max_slow_crawl
-    )
+    and speeds.all(speed => (speed - speeds[0]).abs() <= leveling.max_slow_crawl)
+}
+
+// If a spike around the start of `gap` is really a stop, this gives the car back its change of
+// speed. It returns what's left of the gap, and the first block that a stand there could have.
+fn Draft.pass_spiked_stop(edit self, sensor: Sensor, blocks: Blocks, gap: Span) -> (Span, Size)? {
+  stop = @spiked_stop(sensor, blocks, gap) else return (gap, @done)
+  @stops.push(stop.at)
+  @drift -= stop.gain
+  earliest = max(@done, stop.at / blocks.size + 1)
+  if earliest + 1 >= gap.end { return none }
+  (Span { ..gap, start: max(gap.start, earliest + 1) }, earliest)
+}
+
+// At a low sample rate, a sharp stop from a crawl may be a single reading. So a spike soon after
+// braking is a stop if it brings the car back to the speed of its last stand.
+fn Draft.spiked_stop(self, sensor: Sensor, blocks: Blocks, gap: Span) -> Spike? {
+  if sensor.rate >= min_rate_for_stops { return none }
+
+  braking = leveling.braking_before(blocks, gap.start)
+  start = max(gap.start - 2 * leveling.stop_blocks, @done)
+  end = min(gap.start + leveling.crawl_blocks, gap.end)
+  blocks.spikes_in(start * blocks.size, end * blocks.size).first_where(spike => {
+    spikes.min_spike / sensor.rate < -spike.gain * braking.sign() <= leveling.max_crawl
+      and @stops.last() != spike.at
+      and is_return(sensor, @stretches, spike.speed - @drift, spike.gain)
+  })
+}
+
+// Says that the car has had the speed `before + gain` more lately than `before`. A pause as it set
+// off from a long stand doesn't count, since that may be as fast as its crawl.
+fn is_return(sensor: Sensor, stretches: [Stretch], before: F64, gain: F64) -> Bool {
+  recent = stretches.last_items(max_trip_stretches)
+  var eased = 0.0
+  for at, stretch in reverse recent {
+    if stretch.brief is some(:midway) and at > 0 and recent[at - 1].outlasts_crawl(sensor) {
+      continue
+    }
+
+    change = before + eased - stretch.speed
+    if (change + gain).abs() <= gain.abs() / 4.0 { return true }
+    if stretch.eased.abs() >= leveling.min_easing {
+      eased += stretch.eased
+    } else if change.abs() <= gain.abs() / 4.0 {
+      return false
+    }
+  }
+
+  false
 }
 
 // Returns how much faster `speed` is than the car's last rest, if it's slow enough to be a crawl.
