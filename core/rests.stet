@@ -25,6 +25,9 @@ const max_stand_speed = 0.05
 // This is long enough for a car to go up and down several times, and too short for much drift.
 const mean_seconds = 600.0
 
+// A car that ends that time 80 m from where it began has about this mean speed.
+const max_mean_error = 0.14
+
 // One bad reading costs no more than this, however large it is. Otherwise it would pay to spread it
 // over several trips, by calling their cruises rests.
 const max_unexplained = 3.0 * rest_reward
@@ -172,18 +175,16 @@ fn choose(sensor: Sensor, outline: Outline) -> List<Span> {
 fn reward(sensor: Sensor, stretches: [Stretch], at: Size) -> F64 {
   stretch = stretches[at]
   setting = stretch.brief else return rest_reward
-  beside = [stretches[..at].last_where(is_rival), stretches[at + 1..].first_where(is_rival)]
-  rivals = beside.filter_map(rival => rival)
+  if setting is :crawl { return 0.0 }
 
-  // It's a creep or a crawl if it's close in speed to one long stretch, but not to two slow
-  // cruises.
-  is_slow_part =
-    rivals.count(rival => is_slow(rival, stretch) and rival.outlasts_crawl(sensor)) == 1
-  if setting is :crawl or (setting is :midway and is_slow_part) { return 0.0 }
-
+  // The mean is rough, so a rival that's too long to be a crawl gets the benefit of the doubt.
   mean = mean_speed(sensor, stretches, at)
-  offset = (stretch.speed - mean).abs()
-  nearest = rivals.map(rival => (rival.speed - mean).abs()).min() else F64.infinity()
+  rivals = [stretches[..at].last_where(is_rival), stretches[at + 1..].first_where(is_rival)]
+  offsets = rivals.filter_map(rival => rival).map(rival => {
+    (rival.speed - mean).abs() - if rival.outlasts_crawl(sensor) { max_mean_error } else { 0.0 }
+  })
+
+  (offset, nearest) = ((stretch.speed - mean).abs(), offsets.min() else F64.infinity())
   if offset <= nearest { return rest_reward }
   is_in_reach = offset <= max(extreme_leeway * nearest, leveling.max_crawl)
   if setting is :extreme and is_in_reach { extreme_reward } else { 0.0 }
@@ -192,20 +193,14 @@ fn reward(sensor: Sensor, stretches: [Stretch], at: Size) -> F64 {
 fn is_rival(stretch: Stretch) -> Bool { stretch.brief is not some(:crawl) }
 
 // Returns the mean speed for some minutes around a stretch. The car can't leave its shaft, so
-// that's roughly the speed of its rests. Each stretch stands for the time until the next.
+// that's roughly the speed of its rests.
 fn mean_speed(sensor: Sensor, stretches: [Stretch], at: Size) -> F64 {
   (now, reach) = (stretches[at].span.start, sensor.samples_in(mean_seconds / 2.0))
-  (start, end) = (now - reach, now + reach)
-  var total = 0.0, count = 0
-  for index in stretches.partition_point(stretch => stretch.span.end <= start)..stretches.size {
-    Stretch { span, speed, .. } = stretches[index]
-    if span.start >= end { break }
-    size = min(stretches.get(index + 1)?.span.start else span.end, end) - max(span.start, start)
-    total += speed * F64(size)
-    count += size
-  }
-
-  total / F64(count)
+  first = stretches.partition_point(stretch => stretch.span.end <= now - reach)
+  end = stretches.partition_point(stretch => stretch.span.start < now + reach)
+  start = stretches.get(first - 1)?.span.end else 0
+  stretches[first..end].sum(stretch => stretch.meters)
+    / sensor.seconds(stretches[end - 1].span.end - start)
 }
 
 // The cost of going from `rest`, through `cruises`, to another rest whose speed is `end_speed`.

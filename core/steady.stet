@@ -31,8 +31,9 @@ const max_crawl_seconds = 4.5
 
 // `speed` is what the pushes since the start of the recording add up to. `eased` is a change of
 // speed near the stretch's end that was too gentle for a push, but may be real. `brief` is none if
-// the stretch lasts long enough without the pushes' margins.
-pub data Stretch { span: Span, speed: F64, eased: F64, brief: pauses.Setting? }
+// the stretch lasts long enough without the pushes' margins. `meters` is how far the car has risen
+// since the end of the stretch before, up to the end of this one.
+pub data Stretch { span: Span, speed: F64, meters: F64, eased: F64, brief: pauses.Setting? }
 
 pub fn Stretch.outlasts_crawl(self, sensor: Sensor) -> Bool {
   sensor.seconds(@span.size()) >= max_crawl_seconds
@@ -73,7 +74,14 @@ pub fn outline(sensor: Sensor, blocks: Blocks, sample_count: Size, min_seconds: 
       next_run += 1
       pause = pauses.steadiest(blocks, run)
       if run.start < draft.done or draft.is_creep(sensor, blocks, pause) { continue }
-      draft.add(blocks, pause, sample_count, pause.start + 1, pauses.setting_of(blocks, pause))
+      draft.add(
+        sensor,
+        blocks,
+        pause,
+        sample_count,
+        pause.start + 1,
+        pauses.setting_of(blocks, pause),
+      )
     }
 
     whole_gap = between.get(at) else break
@@ -82,14 +90,14 @@ pub fn outline(sensor: Sensor, blocks: Blocks, sample_count: Size, min_seconds: 
     leftover = leftover_speed(draft.stretches, blocks.speeds[gap.start] - draft.drift, braking)
     calm = leveling.after_crawl(blocks, gap, leftover) else continue
     if sensor.seconds(blocks.samples_of(calm, sample_count).size()) >= min_seconds {
-      draft.add(blocks, calm, sample_count, calm.start, none)
+      draft.add(sensor, blocks, calm, sample_count, calm.start, none)
     } else if not draft.is_creep(sensor, blocks, calm) {
       // A short stand can't spare the pushes' margins, so it takes back as much of them as it
       // needs.
       limit = if at + 1 < between.size { between[at + 1].start - 1 } else { blocks.count() }
       wide =
         pauses.widened(blocks, calm, Span { start: earliest, end: limit }, min_blocks) else continue
-      draft.add(blocks, wide, sample_count, calm.start, pauses.setting_of(blocks, wide))
+      draft.add(sensor, blocks, wide, sample_count, calm.start, pauses.setting_of(blocks, wide))
     }
   }
 
@@ -113,15 +121,19 @@ spec fn Draft.is_in_order(self, blocks: Blocks, sample_count: Int) -> Bool {
 // Adds the blocks in `span` as a stretch, whose speed is that at the block `at`.
 fn Draft.add(
   edit self,
+  sensor: Sensor,
   blocks: Blocks,
   span: Span,
   sample_count: Size,
   at: Size,
   brief: pauses.Setting?,
 ) {
+  speed = blocks.speeds[at] - @drift
+  pushed = blocks.speeds[@done..span.start].sum(other => other - @drift)
   @stretches.push(Stretch {
     span: blocks.samples_of(span, sample_count),
-    speed: blocks.speeds[at] - @drift,
+    speed,
+    meters: (pushed + speed * F64(span.size())) * sensor.seconds(blocks.size),
     eased: if brief is none { leveling.easing(blocks, span) } else { 0.0 },
     brief,
   })

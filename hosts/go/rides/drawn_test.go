@@ -170,3 +170,22 @@ func TestSpikesInAnyStandLoseNothing(t *testing.T) {
 		checkRide(t, elevator, truth)
 	})
 }
+
+// Its hops are no faster than a car may level, and they nearly all go the same way.
+func TestSlowCarsShortStandsAreFound(t *testing.T) {
+	elevator := busyEstate()
+	elevator.TopSpeed, elevator.TestStand = 0.4, 3.5
+	elevator.Start = simulate.Ramp{Shape: simulate.Even, Acceleration: 1.2}
+	elevator.Stop = simulate.Ramp{Shape: simulate.Soft, Acceleration: 0.7}
+	elevator.Leveling, elevator.LastStop = simulate.Leveling{Speed: 0.2, Seconds: 1.3}, 0.06
+	stops := []int{0}
+	for range 10 {
+		stops = append(stops, 5, 4, 3, 2, 1, 0)
+	}
+	truth := elevator.RecordRide(stops, 1)
+	report := analyzeRide(t, elevator, truth)
+	checkStill(t, truth, report, 0.025)
+	if len(report.Rests) != len(stops) {
+		t.Errorf("got %d rests for %d stands", len(report.Rests), len(stops))
+	}
+}
