@@ -331,7 +331,7 @@ export fn analyze(
     identical(
       result.rough_spots,
       spots.find(
-        jolts.passes(filled_in, result.trips, speeds, heights, result.jolt_level),
+        jolts.passes(filled_in, result.trips, speeds, heights, floors, result.jolt_level),
         floors[0],
         floors[floors.size - 1],
         Criteria {
@@ -458,7 +458,7 @@ export fn analyze(
   sways = sway.measure(readings, placed, speeds, heights, floors)
   usual_ride = sway.usual_ride(sways)
   jolt_level = options.jolt_level(usual_ride)
-  passes = jolts.passes(readings, placed, speeds, heights, jolt_level)
+  passes = jolts.passes(readings, placed, speeds, heights, floors, jolt_level)
   rough_spots = spots.find(passes, floors[0], floors[floors.size - 1], options.criteria())
   sections = survey.sections(sways, floors, rough_spots, options.min_trips, jolt_level)
   prove every floor in floors { floor - 1e-6 <= floor <= floor + 1e-6 }

@@ -17,8 +17,24 @@ const spacing = 0.1
 // rail, or doors that open early.
 pub data Jolt { height: F64, strength: F64, is_crawling: Bool = false } where strength >= 0.0
 
-// The heights that an assigned trip went through, and what it felt there.
-pub data Pass { trip: Size, lowest: F64, highest: F64, jolts: List<Jolt> }
+// The heights that an assigned trip went through, and what it felt there. `from` and `to` are the
+// heights of its floors, which it may have gone beyond.
+pub data Pass { trip: Size, from: F64, to: F64, lowest: F64, highest: F64, jolts: List<Jolt> }
+
+// Says that two floors are on opposite sides of `height`, each more than `radius` away. A
+// micrometer more is only rounding.
+pub spec fn straddle(from: F64, to: F64, height: F64, radius: F64) -> Bool {
+  (height - from > radius + 1e-6 and to - height > radius + 1e-6)
+    or (height - to > radius + 1e-6 and from - height > radius + 1e-6)
+}
+
+// Says that a trip is assigned, and rode right through `height`.
+pub spec fn rode_through(trip: Trip, floors: [F64], height: F64, radius: F64) -> Bool {
+  trip.placement is :assigned(leg)
+    and leg.from < floors.size
+    and leg.to < floors.size
+    and straddle(floors[leg.from], floors[leg.to], height, radius)
+}
 
 // Says that some of the heights from `lowest` to `highest` are within `radius` of `height`.
 pub spec fn reaches(lowest: F64, highest: F64, height: F64, radius: F64) -> Bool {
@@ -70,6 +86,7 @@ pub fn passes(
   trips: [Trip],
   speeds: [F64],
   heights: [F64],
+  floors: [F64],
   min_strength: F64,
 ) -> List<Pass> {
   require speeds.size == samples.size, heights.size == samples.size
@@ -90,15 +107,25 @@ pub fn passes(
       == trips.count(trip => went_by(trip, heights, height, radius))
   }
 
+  claim every height: F64, radius: F64 {
+    result.count(pass => straddle(pass.from, pass.to, height, radius))
+      == trips.count(trip => rode_through(trip, floors, height, radius))
+  }
+
   claim result.map(pass => Int(pass.trip)) == assigned_before(trips, trips.size)
   claim every pass in result {
     pass.trip < trips.size
       and trips[pass.trip].span is Span { start, end }
       and end <= samples.size
+      and trips[pass.trip].placement is :assigned(leg)
+      and leg.from < floors.size
+      and leg.to < floors.size
       and identical(
         pass,
         pass_of(
           pass.trip,
+          floors[leg.from],
+          floors[leg.to],
           samples[start..end],
           speeds[start..end],
           heights[start..end],
@@ -111,19 +138,29 @@ pub fn passes(
   for index, trip in trips {
     invariant found.map(pass => Int(pass.trip)) == assigned_before(trips, index)
 
-    if trip.placement is not :assigned(_) { continue }
+    :assigned(leg) = trip.placement else continue
     Span { start, end } = trip.span
     found.push(
-      pass_of(index, samples[start..end], speeds[start..end], heights[start..end], min_strength)
+      pass_of(
+        index,
+        floors[leg.from],
+        floors[leg.to],
+        samples[start..end],
+        speeds[start..end],
+        heights[start..end],
+        min_strength,
+      )
     )
   }
 
   found
 }
 
-// This is given only the trip's own samples, speeds and heights.
+// This is given only the trip's own floors, samples, speeds and heights.
 fn pass_of(
   trip: Size,
+  from: F64,
+  to: F64,
   samples: [Sample],
   speeds: [F64],
   heights: [F64],
@@ -131,6 +168,8 @@ fn pass_of(
 ) -> Pass {
   Pass {
     trip,
+    from,
+    to,
     lowest: heights.min() else panic("a trip has samples"),
     highest: heights.max() else panic("a trip has samples"),
     jolts: find(samples, speeds, heights, min_strength),
@@ -174,7 +213,7 @@ pub data Day { trips: List<Trip>, samples: List<Sample>, speeds: List<F64>, heig
   where speeds.size == samples.size, heights.size == samples.size
 
 // Two days that differ only in their rests and their unassigned trips have exactly the same passes.
-pub proof fn only_assigned_trips_count(a: Day, b: Day, min_strength: F64) {
+pub proof fn only_assigned_trips_count(a: Day, b: Day, floors: [F64], min_strength: F64) {
   require a.trips.size == b.trips.size
   require every at in 0..a.trips.size {
     if a.trips[at].placement is :assigned(_) or b.trips[at].placement is :assigned(_) {
@@ -182,8 +221,8 @@ pub proof fn only_assigned_trips_count(a: Day, b: Day, min_strength: F64) {
     }
   }
 
-  claim if passes(a.samples, a.trips, a.speeds, a.heights, min_strength) returns first
-      and passes(b.samples, b.trips, b.speeds, b.heights, min_strength) returns second {
+  claim if passes(a.samples, a.trips, a.speeds, a.heights, floors, min_strength) returns first
+      and passes(b.samples, b.trips, b.speeds, b.heights, floors, min_strength) returns second {
     identical(first, second)
   }
 }

@@ -8,7 +8,7 @@ const assigned = Placement.assigned(Leg { from: 0, to: 1 })
 fn passes_of(car: Lift, placements: [Placement] = [assigned]) -> List<Pass> {
   span = Span { start: 0, end: car.samples.size }
   trips = placements.map(placement => Trip { span, rise: car.height, placement })
-  passes(car.samples, trips, car.speeds, car.heights, 0.3)
+  passes(car.samples, trips, car.speeds, car.heights, [0.0, car.height], 0.3)
 }
 
 test "a rough rail gives a jolt about every tenth of a meter, and a mild one gives none" {

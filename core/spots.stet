@@ -1,6 +1,6 @@
 // Ranks the heights at which jolts keep recurring.
 
-import ./jolts { Jolt, Pass, reaches }
+import ./jolts { Jolt, Pass, reaches, straddle }
 
 // The shaft is examined at heights that are this far apart.
 const step = 0.1
@@ -54,14 +54,37 @@ spec fn was_jolted_at_speed(pass: Pass, height: F64, radius: F64) -> Bool {
 
 // Says that enough trips were jolted near `height`. They have to make up their share of those that
 // came near, both with and without the ones that were jolted only in a crawl.
-spec fn is_rough_at(passes: [Pass], height: F64, criteria: Criteria) -> Bool {
+spec fn is_rough_for_all(passes: [Pass], height: F64, criteria: Criteria) -> Bool {
   near = passes.count(pass => reaches(pass.lowest, pass.highest, height, criteria.radius))
   jolted = passes.count(pass => was_jolted(pass, height, criteria.radius))
   at_speed = passes.count(pass => was_jolted_at_speed(pass, height, criteria.radius))
+  are_enough(jolted, at_speed, near, criteria)
+}
+
+// Says the same of just the trips that rode right through `height`.
+spec fn is_rough_in_passing(passes: [Pass], height: F64, criteria: Criteria) -> Bool {
+  radius = criteria.radius
+  through = passes.count(pass => straddle(pass.from, pass.to, height, radius))
+  jolted = passes.count(
+    pass => straddle(pass.from, pass.to, height, radius) and was_jolted(pass, height, radius)
+  )
+  at_speed = passes.count(
+    pass => straddle(pass.from, pass.to, height, radius)
+      and was_jolted_at_speed(pass, height, radius)
+  )
+  are_enough(jolted, at_speed, through, criteria)
+}
+
+spec fn are_enough(jolted: Int, at_speed: Int, passes: Int, criteria: Criteria) -> Bool {
   jolted >= criteria.min_trips
-    and F64(jolted) / F64(near) >= criteria.min_share
+    and F64(jolted) / F64(passes) >= criteria.min_share
     and at_speed > 0
-    and F64(at_speed) / F64(at_speed + near - jolted) >= criteria.min_share
+    and F64(at_speed) / F64(at_speed + passes - jolted) >= criteria.min_share
+}
+
+// However many trips stop near a height, they can't hide what's felt by those that ride through it.
+spec fn is_rough_at(passes: [Pass], height: F64, criteria: Criteria) -> Bool {
+  is_rough_for_all(passes, height, criteria) or is_rough_in_passing(passes, height, criteria)
 }
 
 // Says that a height is rough only if it's in a spot, for the first `count` that are examined.

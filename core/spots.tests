@@ -4,7 +4,7 @@ const criteria = Criteria { radius: 0.5, min_trips: 3, min_share: 0.2 }
 fn passes_with(heights: [List<F64>], strength: fn(F64) -> F64) -> List<Pass> {
   List.filled_by(heights.size, trip => {
     jolts = heights[trip].map(height => Jolt { height, strength: strength(height) })
-    Pass { trip, lowest: 0.0, highest: 30.0, jolts }
+    Pass { trip, from: 0.0, to: 30.0, lowest: 0.0, highest: 30.0, jolts }
   })
 }
 
@@ -39,7 +39,7 @@ test "a spot has to jolt its share of the trips that pass it" {
 test "trips that don't come near a spot don't dilute it" {
   var passes = passes_with([[20.0], [20.0], [20.0]], _ => 1.0)
   for trip in 3..100 {
-    passes.push(Pass { trip, lowest: 0.0, highest: 9.0, jolts: [] })
+    passes.push(Pass { trip, from: 0.0, to: 9.0, lowest: 0.0, highest: 9.0, jolts: [] })
   }
 
   expect find(passes, 0.0, 30.0, criteria).map(spot => spot.passes) == [3]
@@ -70,25 +70,52 @@ expect spots_of([]).is_empty()
 type Tenth = Int where 0 <= it <= 29
 type Hardness = Int where 1 <= it <= 3
 data PlainJolt { tenth: Tenth, strength: Hardness, is_crawling: Bool }
-data PlainTrip { from: Tenth, to: Tenth, jolts: List<PlainJolt> } where jolts.size <= 5
+
+// Trips that are joined may go to the top of the shaft, on the way between their floors.
+data PlainTrip { from: Tenth, to: Tenth, visits_top: Bool, jolts: List<PlainJolt> }
+  where jolts.size <= 5
+
 type PlainTrips = List<PlainTrip> where it.size <= 6
 
 fn meters(tenth: Int) -> F64 { F64(tenth) / 10.0 + 0.05 }
-fn PlainTrip.has(self, tenth: Int) -> Bool { min(@from, @to) <= tenth <= max(@from, @to) }
+
+fn PlainTrip.top(self) -> Int {
+  if @visits_top { 29 } else { max(@from, @to) }
+}
+
+fn PlainTrip.has(self, tenth: Int) -> Bool { min(@from, @to) <= tenth <= @top() }
 
 fn PlainTrip.pass(self, trip: Size) -> Pass {
   jolts = @jolts.filter(jolt => @has(jolt.tenth)).map(jolt => {
     Jolt { height: meters(jolt.tenth), strength: F64(jolt.strength), is_crawling: jolt.is_crawling }
   })
 
-  Pass { trip, lowest: meters(min(@from, @to)), highest: meters(max(@from, @to)), jolts }
+  (from, to) = (meters(@from), meters(@to))
+  Pass { trip, from, to, lowest: min(from, to), highest: meters(@top()), jolts }
 }
 
 // Returns what's reported at one height, if it's rough. The radius is 0.2 m.
 fn plain_spot(trips: [PlainTrip], tenth: Int, wanted: Criteria) -> RoughSpot? {
+  plain_spot_among(
+    trips,
+    tenth,
+    wanted,
+    trip => [-2, -1, 0, 1].any(offset => trip.has(tenth + offset)),
+  )
+    else plain_spot_among(trips, tenth, wanted, trip => {
+      min(trip.from, trip.to) < tenth - 2 and max(trip.from, trip.to) > tenth + 1
+    })
+}
+
+fn plain_spot_among(
+  trips: [PlainTrip],
+  tenth: Int,
+  wanted: Criteria,
+  counts: fn(PlainTrip) -> Bool,
+) -> RoughSpot? {
   var jolted = List<Size>(), smooth = 0, at_speed = 0, total = 0
   for index, trip in trips {
-    if not [-2, -1, 0, 1].any(offset => trip.has(tenth + offset)) { continue }
+    if not counts(trip) { continue }
     felt = trip.jolts.filter(jolt => trip.has(jolt.tenth) and tenth - 2 <= jolt.tenth <= tenth + 1)
     if felt.is_empty() { smooth += 1 } else { jolted.push(index) }
     if felt.any(jolt => not jolt.is_crawling) { at_speed += 1 }
