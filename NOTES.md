@@ -7,7 +7,7 @@
 1. Speed is exactly zero during every detected rest.
 2. A trip that matches no floor spacing, or can't be placed in the shaft, is left unassigned.
 3. An unassigned trip never helps locate a fault.
-4. A reported rough spot appears on the required number of separate trips.
+4. A reported rough spot appears on the required number of separate assigned trips, and meets the share of the passes that it reports.
 5. A car that's cruising at a steady speed isn't taken to be at rest, so long as its stands last 2 s or more. The other limits are coarse readings (steps of about 0.15 m/s²), and frequent runs of blanks that last over 0.1 s. Such a day isn't refused.
 6. Input that's refused leaves the caller's arrays as they were.
 7. Leveling at 0.03 to 0.3 m/s, for up to 5 seconds, neither loses a trip nor moves a rough spot, with a last stop of anything from 0.05 to 1 s.
@@ -48,6 +48,7 @@
 - Once 100 m of travel is assigned, ambiguous trips are tried again, with the sensor's measured gain taken out and half the tolerance's share. For the rule of both sides, only trips that are placed from both sides show the gain, and no one of them can set it. It's measured with each left out in turn, and floors that fit the lowest or the highest result aren't ruled out. A trip that is placed from both sides without the gain keeps its floors.
 - Sideways means across the line along which the trip's own readings change as it starts and stops, measured from their mean. So a sensor's offset makes no jolts. For speeds and heights, up is the way that the recording's median reading points.
 - Jolts are ignored while the car is slower than 0.1 m/s, since doors and brakes cause those. Those in a crawl, from 1 m to 0.03 m short of the stop, do count toward a spot's trips. But they don't set its height, and it has to meet `MinShare` without them, so doors that open in such a crawl make no spot.
+- A trip rides right through a height by its two floors alone, however far it went between them. A floor that's under a micrometer beyond `SpotRadius` is within it, since that's only rounding. The rule on crawls holds for those trips too.
 - The shaft is examined every 0.1 m, from the lowest floor to the highest. Neighboring heights that are all rough make one spot, so two faults that are less than about 1.5 m apart are reported as one.
 - For the usual ride and the survey, a reading is a sample's sideways acceleration in an assigned trip, at 0.1 m/s or more. So a jolt in a crawl can count toward a spot, but never toward a roughness. The middle of an even number of values is the higher of the two, and the middle of none is 0.
 - A trip's ride is the middle of its readings, and the usual ride is the middle of the rides of those trips that have readings.

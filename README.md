@@ -99,7 +99,7 @@ While the car stands, a lone reading that's over 5 m/s² above both its neighbor
 | Option | Default | Meaning |
 |-|-|-|
 | `MinTrips` | 3 | A rough spot has to jolt this many separate trips, |
-| `MinShare` | 0.2 | and this share of the assigned trips that pass it. |
+| `MinShare` | 0.2 | and this share of the assigned trips that pass it. See "A bump at a busy floor", below. |
 | `SpotRadius` | 0.5 m | Jolts count toward a spot if they're this close to it. |
 | `MinJolt` | 0.3 m/s² | The least sideways acceleration that can be a jolt. If one spot covers the whole shaft, raise it above the sensor's noise, or set `Contrast`. |
 | `Contrast` | 0 | It's 0, or from 2 to 100. A jolt is anything from the report's `JoltLevel` up, which is the greater of `MinJolt` and this times its `UsualRide`. Under about 4, noise alone may make spots. |
@@ -118,6 +118,9 @@ Each trip is `Assigned`, or says why it isn't. Heights are only estimates outsid
 | `TooMuchDrift` | Its readings don't bring the car back to a stop. |
 | `CutOff` | The recording begins or ends during it. |
 | `PoorFit` | At least ten trips, and over a fifth of those measured well, are `NoSpacing` or `Contradicted`, so none is trusted. Trips that go nowhere aren't counted. Check the floor heights, and then `ToleranceShare`. |
+
+## A bump at a busy floor
+Trips that stop at a floor count as its passes, though they may never reach a bump that's right at it. So a height is also rough if the assigned trips that ride right through it meet `MinTrips` and `MinShare` by themselves. Those are the trips whose two floors are on opposite sides of it, each more than `SpotRadius` away. At a height that's rough only in this way, a spot's `Trips` and `Passes` have just those trips.
 
 ## The start floor
 The first trip begins at the start floor, and each later one begins where the one before it ended. A trip that's assigned this way counts toward spots and the survey like any other. The height in the first rest is the start floor's, even if no trip is assigned.
@@ -214,10 +217,10 @@ A *run* is the trips between two points where the car's floor is lost: an edge o
 
 **Rough spots**
 - Every spot lists at least `MinTrips` separate assigned trips. Each of them has a sample within `SpotRadius` of the spot whose sideways acceleration, as the library computes it, is at least the jolt level.
-- `Passes` is the number of assigned trips whose span of heights comes within `SpotRadius` of the spot. The listed trips are at least `MinShare` of that, and the share is also met without those that were jolted only in a crawl.
+- `Passes` is the number of assigned trips whose span of heights comes within `SpotRadius` of the spot. If the height isn't rough for those, it's the number that rode right through it, and no other trip is listed. The listed trips are at least `MinShare` of `Passes`, and the share is also met without those that were jolted only in a crawl.
 - Spots are ranked by their trips, and then by their strength.
-- If the jolts that were found meet those rules at a height that's examined, it's inside some spot's range.
-- Spots depend only on the floors, the options, and the assigned trips' own samples, speeds and heights. An unassigned trip can still bear on which other trips are assigned, and its samples go into judging gravity and which way is up.
+- If the jolts that were found meet those rules at a height that's examined, for all the trips that came near or for just those that rode through, it's inside some spot's range.
+- Spots depend only on the floors, the options, and the assigned trips' own floors, samples, speeds and heights. An unassigned trip can still bear on which other trips are assigned, and its samples go into judging gravity and which way is up.
 
 **The jolt level and the survey**
 - The jolt level is the greater of `MinJolt` and the contrast times the usual ride, and with no contrast it's `MinJolt`. For given trips, speeds and heights, those two options bear on the spots only through that level.
@@ -253,7 +256,7 @@ The options' ranges, indexes and arithmetic are checked at run time. If a check 
 | rides.stet | The interface, and most of the claims above. The others about the start floor are in core/shaft.stet, those about spots in core/spots.stet and core/jolts.stet, those about the survey in core/sway.stet and core/survey.stet, and the one about blanks is in core/blanks.stet |
 | core/ | The steps, in order: blanks, sensor, blocks (with spikes), steady (with leveling and pauses), rests, motion, shaft, trips, sway, jolts, spots and survey |
 | hosts/go/ | The wrapper in rides/, the command in shudder/, and a simulated elevator in simulate/ |
-| tests/ | Cars that level, short stands, spikes, trips that are placed from both sides, blank readings, the survey and the start floor, all on the flawless car in car.tests |
+| tests/ | Cars that level, short stands, spikes, a bump at a busy floor, trips that are placed from both sides, blank readings, the survey and the start floor, all on the flawless car in car.tests |
 | proofs/found/ | Saved proofs, which `stet prove` keeps up to date |
 | test/hosts.sh | Builds the library, and runs the Go tests |
 | NOTES.md | Open questions, and the finer rules |

@@ -42,7 +42,8 @@ pub data Options {
   // Sideways acceleration of less than this many m/s² is never a jolt.
   min_jolt: F64 = 0.3,
   // A height is a rough spot if this many separate trips were jolted within `spot_radius` of it,
-  // and they're at least `min_share` of the assigned trips that came that close.
+  // and they're at least `min_share` of the assigned trips that came that close. It's also one if
+  // that holds of just the trips that rode right through it.
   min_trips: Int = 3,
   min_share: F64 = 0.2,
   spot_radius: F64 = 0.5,
@@ -313,12 +314,19 @@ export fn analyze(
     }
   }
 
-  // A spot's `passes` counts the assigned trips that came near it, and it jolted its share of them.
+  // A spot's `passes` counts the assigned trips that came near it, or else those that rode right
+  // through it, and then it lists no others. Either way it jolted its share of them.
   claim if succeeds {
     every spot in result.rough_spots {
-      spot.passes == result.trips.count(
-        trip => jolts.went_by(trip, heights, spot.height, options.spot_radius)
-      ) and F64(spot.trips.size) / F64(spot.passes) >= options.min_share
+      (height, radius) = (spot.height, options.spot_radius)
+      F64(spot.trips.size) / F64(spot.passes) >= options.min_share
+        and (spot.passes == result.trips.count(trip => jolts.went_by(trip, heights, height, radius))
+          or (spot.passes
+              == result.trips.count(trip => jolts.rode_through(trip, floors, height, radius))
+            and every index in spot.trips {
+              index < result.trips.size
+                and jolts.rode_through(result.trips[index], floors, height, radius)
+            }))
     }
   }
 
@@ -460,6 +468,15 @@ export fn analyze(
   jolt_level = options.jolt_level(usual_ride)
   passes = jolts.passes(readings, placed, speeds, heights, floors, jolt_level)
   rough_spots = spots.find(passes, floors[0], floors[floors.size - 1], options.criteria())
+  prove every spot in rough_spots {
+    if spots.all_rode_through(spot.trips, passes, spot.height, options.spot_radius) {
+      every index in spot.trips {
+        index < placed.size
+          and jolts.rode_through(placed[index], floors, spot.height, options.spot_radius)
+      }
+    }
+  }
+
   sections = survey.sections(sways, floors, rough_spots, options.min_trips, jolt_level)
   prove every floor in floors { floor - 1e-6 <= floor <= floor + 1e-6 }
   prove every spot in rough_spots { spot.low <= spot.high }

@@ -112,6 +112,13 @@ pub fn passes(
       == trips.count(trip => rode_through(trip, floors, height, radius))
   }
 
+  claim every pass in result {
+    pass.trip < trips.size and every height: F64, radius: F64 {
+      straddle(pass.from, pass.to, height, radius)
+        == rode_through(trips[pass.trip], floors, height, radius)
+    }
+  }
+
   claim result.map(pass => Int(pass.trip)) == assigned_before(trips, trips.size)
   claim every pass in result {
     pass.trip < trips.size

@@ -5,7 +5,14 @@ import ./jolts { Jolt, Pass, reaches, straddle }
 // The shaft is examined at heights that are this far apart.
 const step = 0.1
 
+// A floor that's exactly the radius away may seem this much further, as the heights are counted
+// out.
+const rounding = 1e-6
+
 pub data Criteria { radius: F64, min_trips: Int, min_share: F64 }
+
+// Which trips have a say at a height: all that came near it, or those that rode right through it.
+type Voters = near | through
 
 pub data RoughSpot {
   // Where the jolts are centered.
@@ -15,7 +22,8 @@ pub data RoughSpot {
   high: F64,
   // The trips that were jolted within the radius of `height`, as indexes, in order.
   trips: List<Size>,
-  // How many assigned trips came that close, whether or not they were jolted.
+  // How many assigned trips came that close, whether or not they were jolted. If it's rough only
+  // for those that rode right through it, this and `trips` have just those.
   passes: Size,
   // The mean of each of those trips' hardest jolt there, in m/s².
   strength: F64,
@@ -52,39 +60,66 @@ spec fn was_jolted_at_speed(pass: Pass, height: F64, radius: F64) -> Bool {
   }
 }
 
-// Says that enough trips were jolted near `height`. They have to make up their share of those that
-// came near, both with and without the ones that were jolted only in a crawl.
-spec fn is_rough_for_all(passes: [Pass], height: F64, criteria: Criteria) -> Bool {
-  near = passes.count(pass => reaches(pass.lowest, pass.highest, height, criteria.radius))
-  jolted = passes.count(pass => was_jolted(pass, height, criteria.radius))
-  at_speed = passes.count(pass => was_jolted_at_speed(pass, height, criteria.radius))
-  are_enough(jolted, at_speed, near, criteria)
+spec fn has_say(pass: Pass, height: F64, radius: F64, voters: Voters) -> Bool {
+  voters is :near or straddle(pass.from, pass.to, height, radius)
 }
 
-// Says the same of just the trips that rode right through `height`.
-spec fn is_rough_in_passing(passes: [Pass], height: F64, criteria: Criteria) -> Bool {
-  radius = criteria.radius
-  through = passes.count(pass => straddle(pass.from, pass.to, height, radius))
-  jolted = passes.count(
-    pass => straddle(pass.from, pass.to, height, radius) and was_jolted(pass, height, radius)
-  )
-  at_speed = passes.count(
-    pass => straddle(pass.from, pass.to, height, radius)
-      and was_jolted_at_speed(pass, height, radius)
-  )
-  are_enough(jolted, at_speed, through, criteria)
+spec fn pass_count(passes: [Pass], height: F64, radius: F64, voters: Voters) -> Int {
+  match voters {
+    :near => passes.count(pass => reaches(pass.lowest, pass.highest, height, radius))
+    :through => passes.count(pass => straddle(pass.from, pass.to, height, radius))
+  }
 }
 
-spec fn are_enough(jolted: Int, at_speed: Int, passes: Int, criteria: Criteria) -> Bool {
+spec fn jolted_count(passes: [Pass], height: F64, radius: F64, voters: Voters) -> Int {
+  passes.count(pass => has_say(pass, height, radius, voters) and was_jolted(pass, height, radius))
+}
+
+spec fn at_speed_count(passes: [Pass], height: F64, radius: F64, voters: Voters) -> Int {
+  passes.count(
+    pass => has_say(pass, height, radius, voters) and was_jolted_at_speed(pass, height, radius)
+  )
+}
+
+// Says that enough of the voters were jolted near `height`. They have to make up their share, both
+// with and without the ones that were jolted only in a crawl.
+spec fn is_rough_for(voters: Voters, passes: [Pass], height: F64, criteria: Criteria) -> Bool {
+  total = pass_count(passes, height, criteria.radius, voters)
+  jolted = jolted_count(passes, height, criteria.radius, voters)
+  at_speed = at_speed_count(passes, height, criteria.radius, voters)
   jolted >= criteria.min_trips
-    and F64(jolted) / F64(passes) >= criteria.min_share
+    and F64(jolted) / F64(total) >= criteria.min_share
     and at_speed > 0
-    and F64(at_speed) / F64(at_speed + passes - jolted) >= criteria.min_share
+    and F64(at_speed) / F64(at_speed + total - jolted) >= criteria.min_share
 }
 
 // However many trips stop near a height, they can't hide what's felt by those that ride through it.
 spec fn is_rough_at(passes: [Pass], height: F64, criteria: Criteria) -> Bool {
-  is_rough_for_all(passes, height, criteria) or is_rough_in_passing(passes, height, criteria)
+  is_rough_for(:near, passes, height, criteria) or is_rough_for(:through, passes, height, criteria)
+}
+
+pub spec fn all_rode_through(trips: [Size], passes: [Pass], height: F64, radius: F64) -> Bool {
+  every trip in trips {
+    any pass in passes {
+      pass.trip == trip and straddle(pass.from, pass.to, height, radius)
+    }
+  }
+}
+
+// Says that a spot's trips were jolted there, and meet the number and the share. Only if the height
+// isn't rough for all that came near does it go by those that rode through, and then it lists no
+// others.
+spec fn is_supported(spot: RoughSpot, passes: [Pass], criteria: Criteria) -> Bool {
+  (height, radius) = (spot.height, criteria.radius)
+  spot.trips.size >= criteria.min_trips
+    and F64(spot.trips.size) / F64(spot.passes) >= criteria.min_share
+    and all_jolted(spot.trips, passes, height, radius)
+    and if is_rough_for(:near, passes, height, criteria) {
+      spot.passes == pass_count(passes, height, radius, :near)
+    } else {
+      spot.passes == pass_count(passes, height, radius, :through)
+        and all_rode_through(spot.trips, passes, height, radius)
+    }
 }
 
 // Says that a height is rough only if it's in a spot, for the first `count` that are examined.
@@ -119,17 +154,7 @@ pub spec fn are_ranked(spots: [RoughSpot]) -> Bool {
 // the strongest. Neighboring heights that are all rough make one spot.
 pub fn find(passes: [Pass], bottom: F64, top: F64, criteria: Criteria) -> List<RoughSpot> {
   proved require bottom.abs() <= 10_000.0, top.abs() <= 10_000.0
-  claim every spot in result {
-    spot.trips.size >= criteria.min_trips
-      and all_jolted(spot.trips, passes, spot.height, criteria.radius)
-  }
-
-  claim every spot in result {
-    spot.passes
-        == passes.count(pass => reaches(pass.lowest, pass.highest, spot.height, criteria.radius))
-      and F64(spot.trips.size) / F64(spot.passes) >= criteria.min_share
-  }
-
+  claim every spot in result { is_supported(spot, passes, criteria) }
   claim every spot in result {
     is_rough_at(passes, spot.height, criteria) and spot.low <= spot.height <= spot.high
   }
@@ -145,25 +170,52 @@ pub fn find(passes: [Pass], bottom: F64, top: F64, criteria: Criteria) -> List<R
   var spots = List<RoughSpot>(), is_in_spot = false
   for at in 0..steps + 1 {
     invariant every spot in spots { spot.strength >= 0.0 }
+    invariant every spot in spots { is_supported(spot, passes, criteria) }
     invariant every spot in spots { is_rough_at(passes, spot.height, criteria) }
     invariant every spot in spots { spot.low <= spot.height <= spot.high <= examined(bottom, at) }
     invariant miss_nothing(spots, passes, bottom, at, criteria)
 
-    here = examine(passes, bottom + F64(at) * step, criteria.radius)
-    is_rough = criteria.is_met_by(here) and is_felt_at_speed(passes, here, criteria)
-    prove is_rough == is_rough_at(passes, here.height, criteria)
+    found = rough_spot(passes, bottom + F64(at) * step, criteria)
     prove examined(bottom, at) <= examined(bottom, at + 1)
-    if is_rough and is_in_spot {
-      spots[spots.size - 1] = joined(passes, spots[spots.size - 1], here, criteria.radius)
-    } else if is_rough {
-      spots.push(here)
+    if found is some(here) {
+      if is_in_spot {
+        spots[spots.size - 1] = joined(passes, spots[spots.size - 1], here, criteria.radius)
+      } else {
+        spots.push(here)
+      }
     }
 
-    is_in_spot = is_rough
+    is_in_spot = found is not none
   }
 
   spots.sort_by(spot => (-spot.trips.size, -spot.strength))
   spots
+}
+
+// Returns what's reported at a height, if it's rough. Trips that stop at a floor may never reach a
+// bump that's right at it, so those that ride through have a say by themselves too.
+fn rough_spot(passes: [Pass], height: F64, criteria: Criteria) -> RoughSpot? {
+  claim (result is not none) == is_rough_at(passes, height, criteria)
+  claim if result is some(spot) {
+    identical(spot.height, height) and identical(spot.low, height) and identical(spot.high, height)
+  }
+
+  claim if result is some(spot) {
+    spot.strength >= 0.0 and is_supported(spot, passes, criteria)
+  }
+
+  rough_for(:near, passes, height, criteria) else rough_for(:through, passes, height, criteria)
+}
+
+fn rough_for(voters: Voters, passes: [Pass], height: F64, criteria: Criteria) -> RoughSpot? {
+  claim (result is not none) == is_rough_for(voters, passes, height, criteria)
+
+  spot = examine(passes, height, criteria.radius, voters)
+  if criteria.is_met_by(spot) and is_felt_at_speed(passes, spot, criteria, voters) {
+    spot
+  } else {
+    none
+  }
 }
 
 fn Criteria.is_met_by(self, spot: RoughSpot) -> Bool {
@@ -172,11 +224,12 @@ fn Criteria.is_met_by(self, spot: RoughSpot) -> Bool {
 
 // Doors may jolt a crawling car at every landing, but the rail also jolts one that leaves or goes
 // by. So the share has to be met without the trips that were jolted only in a crawl.
-fn is_felt_at_speed(passes: [Pass], spot: RoughSpot, criteria: Criteria) -> Bool {
+fn is_felt_at_speed(passes: [Pass], spot: RoughSpot, criteria: Criteria, voters: Voters) -> Bool {
   felt = passes.count(pass => {
-    pass.jolts.any(
-      jolt => (jolt.height - spot.height).abs() <= criteria.radius and not jolt.is_crawling
-    )
+    (voters is :near or rides_through(pass, spot.height, criteria.radius))
+      and pass.jolts.any(
+        jolt => (jolt.height - spot.height).abs() <= criteria.radius and not jolt.is_crawling
+      )
   })
 
   missed = spot.passes - spot.trips.size
@@ -184,19 +237,22 @@ fn is_felt_at_speed(passes: [Pass], spot: RoughSpot, criteria: Criteria) -> Bool
 }
 
 // Gathers the evidence at one height. A trip counts once, however often it was jolted.
-fn examine(passes: [Pass], height: F64, radius: F64) -> RoughSpot {
+fn examine(passes: [Pass], height: F64, radius: F64, voters: Voters) -> RoughSpot {
   claim identical(result.height, height)
     and identical(result.low, height)
     and identical(result.high, height)
-  claim result.trips.size == passes.count(pass => was_jolted(pass, height, radius))
+  claim result.trips.size == jolted_count(passes, height, radius, voters)
   claim result.strength >= 0.0  // A sort would put a NaN last, however many trips it had.
   claim all_jolted(result.trips, passes, result.height, radius)
-  claim result.passes == passes.count(pass => reaches(pass.lowest, pass.highest, height, radius))
+  claim result.passes == pass_count(passes, height, radius, voters)
+  claim voters is :near or all_rode_through(result.trips, passes, height, radius)
 
   var trips = List<Size>(), total = 0.0
   for pass in passes {
     invariant total >= 0.0
+    invariant voters is :near or all_rode_through(trips, passes, height, radius)
 
+    if voters is :through and not rides_through(pass, height, radius) { continue }
     if hardest_jolt(pass, height, radius) is some(strength) {
       trips.push(pass.trip)
       total += strength
@@ -207,12 +263,20 @@ fn examine(passes: [Pass], height: F64, radius: F64) -> RoughSpot {
     height,
     low: height,
     high: height,
-    passes: passes.count(
-      pass => pass.lowest - height <= radius and height - pass.highest <= radius
-    ),
+    passes: match voters {
+      :near =>
+        passes.count(pass => pass.lowest - height <= radius and height - pass.highest <= radius)
+      :through => passes.count(pass => rides_through(pass, height, radius))
+    },
     strength: if trips.is_empty() { 0.0 } else { total / F64(trips.size) },
     trips,
   }
+}
+
+fn rides_through(pass: Pass, height: F64, radius: F64) -> Bool {
+  reach = radius + rounding
+  (height - pass.from > reach and pass.to - height > reach)
+    or (height - pass.to > reach and pass.from - height > reach)
 }
 
 fn hardest_jolt(pass: Pass, height: F64, radius: F64) -> F64? {

@@ -35,7 +35,7 @@ type Options struct {
 	MaxDrift        float64 // A trip is unassigned if more speed than this was left over at its stop.
 	MinJolt         float64 // Sideways acceleration of less than this many m/s² is never a jolt.
 	MinTrips        int     // A rough spot has to jolt this many separate trips,
-	MinShare        float64 // and this share of the assigned trips that pass it.
+	MinShare        float64 // and this share of the assigned trips that pass it, or of those that ride right through.
 	SpotRadius      float64 // Jolts count toward a spot if they're this close to it.
 	Contrast        float64 // A jolt also has to be this many times the car's usual ride. It's 0, or from 2 to 100.
 	StartFloor      *int    // Where the car stands when the recording begins, as an index into the floors, or nil.
@@ -75,7 +75,8 @@ type Trip struct {
 	From, To  int // Indexes into the floors, or -1 if the trip is unassigned.
 }
 
-// RoughSpot is a place in the shaft where jolts keep recurring.
+// RoughSpot is a place in the shaft where jolts keep recurring. If it's rough only for the trips that
+// rode right through it, Trips and Passes have just those.
 type RoughSpot struct {
 	Height    float64 // Where the jolts are centered.
 	Low, High float64 // Jolts recur within SpotRadius of every height between these.
