@@ -157,6 +157,33 @@ func TestBadStart(t *testing.T) {
 	}
 }
 
+func TestWholeNumbersAreDecimal(t *testing.T) {
+	for _, c := range []struct{ flags, plain, want string }{
+		{"-start 010", "-start 10", "above floor 11:"},
+		{"-start 08", "-start 8", "above floor 9:"},
+		{"-start 6 -trips 08", "-start 6 -trips 8", "Rough spots: 0"},
+	} {
+		got, err := runOnRide(c.flags)
+		if plain, _ := runOnRide(c.plain); err != nil || got != plain || !strings.Contains(got, c.want) {
+			t.Errorf("%s: got %q and %v, wanted %q", c.flags, got, err, plain)
+		}
+	}
+}
+
+func TestOptionsOutOfRange(t *testing.T) {
+	for flags, want := range map[string]string{
+		"-trips 0":    "-trips: the number of trips must be at least 1",
+		"-contrast 1": "-contrast: the contrast must be 0, or from 2 to 100",
+		"-jolt 0":     "-jolt: the least jolt must be finite, and above 0 m/s²",
+		"-jolt NaN":   "-jolt: the least jolt must be finite, and above 0 m/s²",
+		"-jolt Inf":   "-jolt: the least jolt must be finite, and above 0 m/s²",
+	} {
+		if got, err := runOnRide("-start 6 -survey " + flags); err == nil || err.Error() != want || got != "" {
+			t.Errorf("%s: got %q and %v, wanted %q", flags, got, err, want)
+		}
+	}
+}
+
 func TestDemo(t *testing.T) {
 	const want = `Trips: 1620
   assigned: 1619
