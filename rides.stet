@@ -411,6 +411,7 @@ export fn analyze(
   claim (succeeds or fails :no_rest)
     == (sensor.is_usable(filled_in, rate)
       and are_valid(floors)
+      and are_in_range(options)
       and (if options.start_floor is some(floor) { 0 <= floor < floors.size } else { true })
       and speeds.size == samples.size
       and heights.size == samples.size)
@@ -503,6 +504,19 @@ spec fn trips_up(placed: [Trip], section: Int) -> Int {
 
 spec fn trips_down(placed: [Trip], section: Int) -> Int {
   placed.count(trip => trip.placement is :assigned(leg) and leg.to <= section < leg.from)
+}
+
+spec fn are_in_range(options: Options) -> Bool {
+  options.min_rest_seconds >= 1.0
+    and options.tolerance_meters >= 0.0
+    and 0.0 <= options.tolerance_share < 1.0
+    and options.max_drift >= 0.0
+    and options.min_jolt > 0.0
+    and options.min_jolt.is_finite()
+    and options.min_trips >= 1
+    and 0.0 <= options.min_share <= 1.0
+    and options.spot_radius >= 0.1
+    and (options.contrast == 0.0 or 2.0 <= options.contrast <= 100.0)
 }
 
 spec fn are_valid(floors: [F64]) -> Bool {
