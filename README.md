@@ -96,17 +96,19 @@ If the logger misses a reading, have it write 0, 0, 0. A run of those that lasts
 
 While the car stands, a lone reading that's over 5 m/s² above both its neighbors, or that far below both, doesn't end the rest. **Smaller or longer spikes still can.** They may then make a false trip, which ends the counting from a start floor or puts it a floor off, so check that a ride has no more trips than you made. In a moving car a spike counts as a real reading, and a sideways one is a jolt.
 
-| Option | Default | Meaning |
-|-|-|-|
-| `MinTrips` | 3 | A rough spot has to jolt this many separate trips, |
-| `MinShare` | 0.2 | and this share of the assigned trips that pass it. See "A bump at a busy floor", below. |
-| `SpotRadius` | 0.5 m | Jolts count toward a spot if they're this close to it. |
-| `MinJolt` | 0.3 m/s² | The least sideways acceleration that can be a jolt. If one spot covers the whole shaft, raise it above the sensor's noise, or set `Contrast`. |
-| `Contrast` | 0 | It's 0, or from 2 to 100. A jolt is anything from the report's `JoltLevel` up, which is the greater of `MinJolt` and this times its `UsualRide`. Under about 4, noise alone may make spots. |
-| `ToleranceMeters`, `ToleranceShare` | 0.3 m, 0.02 | A trip's rise may miss a floor spacing by the meters plus the share of itself. The share has to cover the sensor's scale error, so try 0.05 for one that isn't calibrated. |
-| `MaxDrift` | 0.2 m/s | The most speed that may be left over at a stop. |
-| `MinRestSeconds` | 2 | A shorter stop is part of a trip. Keep it well under the car's usual stand, since trips that are joined often can't be assigned. |
-| `StartFloor` | nil | It points to the index of the floor where the car stands when the recording begins, counted from 0. One that isn't among the floors is refused. See "The start floor", below. |
+| Option | Default | Range | Meaning |
+|-|-|-|-|
+| `MinTrips` | 3 | At least 1 | A rough spot has to jolt this many separate trips, |
+| `MinShare` | 0.2 | 0 to 1 | and this share of the assigned trips that pass it. See "A bump at a busy floor", below. |
+| `SpotRadius` | 0.5 m | At least 0.1 m | Jolts count toward a spot if they're this close to it. |
+| `MinJolt` | 0.3 m/s² | Finite, and above 0 | The least sideways acceleration that can be a jolt. If one spot covers the whole shaft, raise it above the sensor's noise, or set `Contrast`. |
+| `Contrast` | 0 | 0, or 2 to 100 | A jolt is anything from the report's `JoltLevel` up, which is the greater of `MinJolt` and this times its `UsualRide`. Under about 4, noise alone may make spots. |
+| `ToleranceMeters`, `ToleranceShare` | 0.3 m, 0.02 | At least 0, with the share under 1 | A trip's rise may miss a floor spacing by the meters plus the share of itself. The share has to cover the sensor's scale error, so try 0.05 for one that isn't calibrated. |
+| `MaxDrift` | 0.2 m/s | At least 0 | The most speed that may be left over at a stop. |
+| `MinRestSeconds` | 2 | At least 1 | A shorter stop is part of a trip. Keep it well under the car's usual stand, since trips that are joined often can't be assigned. |
+| `StartFloor` | nil | One of the floors | It points to the index of the floor where the car stands when the recording begins, counted from 0. See "The start floor", below. |
+
+An option that's out of range is refused with an `*OptionError`, which names it and says what it may be. The command's whole numbers are decimal, so `-start 08` is floor 8.
 
 Each trip is `Assigned`, or says why it isn't. Heights are only estimates outside assigned trips and the rests beside them. **A report with no spots means little if few trips were assigned.** Its `Sections` say what was checked.
 
@@ -191,7 +193,7 @@ These hold for every call that returns. They're about the rests, trips and floor
 
 **Input**
 - Each run of blank readings that lasts up to 0.1 s is filled in from its neighbor, unless it's the whole recording, and no other sample is. All that follows is about the recording so filled in.
-- A rate, samples, floors or arrays that are outside the limits in NOTES.md, or of the wrong size, are refused, and so is a start floor that isn't one of the floors. Any others can be refused only as having no rest. That a recording with a rest is accepted is only tested.
+- A rate, samples, floors or arrays that are outside the limits in NOTES.md, or of the wrong size, are refused, and so is an option that's outside its range. Any others can be refused only as having no rest. That a recording with a rest is accepted is only tested.
 - Input that's refused leaves both arrays as they were.
 
 **Rests and trips**
@@ -246,9 +248,9 @@ The proofs would allow a library that found the wrong rests, assigned no trip or
 - The contrast changes no rest, trip, speed or height. So the whole answer is that of no contrast and a `MinJolt` of the reported jolt level.
 - A contrast of 6 finds the faults of quiet and loud cars alike, and keeps a noisy day about as fast as the defaults do.
 - Extreme readings and options give finite answers.
-- The Go wrapper and the command.
+- The Go wrapper and the command, and that a refusal names the right option.
 
-The options' ranges, indexes and arithmetic are checked at run time. If a check fails, `Analyze` returns an error, and the arrays may be partly written.
+Indexes and arithmetic are checked at run time. If a check fails, `Analyze` returns an error, and the arrays may be partly written.
 
 ## Where things are
 | Path | What it has |

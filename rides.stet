@@ -53,15 +53,19 @@ pub data Options {
   // unless the recording begins during a trip or the trips rule it out.
   start_floor: Int? = none,
 }
-  where min_rest_seconds >= 1.0,
-    tolerance_meters >= 0.0,
-    0.0 <= tolerance_share < 1.0,
-    max_drift >= 0.0,
-    min_jolt > 0.0,
-    min_trips >= 1,
-    0.0 <= min_share <= 1.0,
-    spot_radius >= 0.1,
-    contrast == 0.0 or 2.0 <= contrast <= 100.0
+
+// The option that's out of range, and what it may be.
+pub table BadOption | rule: Str {
+  min_rest_seconds  | "the shortest rest must be at least 1 s"
+  tolerance_meters  | "the tolerance in meters must be at least 0"
+  tolerance_share   | "the tolerance's share must be at least 0, and under 1"
+  max_drift         | "the most drift must be at least 0 m/s"
+  min_jolt          | "the least jolt must be finite, and above 0 m/s²"
+  min_trips         | "the number of trips must be at least 1"
+  min_share         | "the share of passes must be from 0 to 1"
+  spot_radius       | "the spot radius must be at least 0.1 m"
+  contrast          | "the contrast must be 0, or from 2 to 100"
+}
 
 // Rests and trips are each in order of time, and together they cover every sample once. The spot
 // that jolted the most trips comes first.
@@ -88,6 +92,7 @@ pub type Problem =
   | no_rest
   // The start floor, which is this, isn't an index into the floors.
   | bad_start_floor(Int)
+  | bad_option(BadOption)
 
 Problem is Shown {
   fn text(self) -> Text {
@@ -99,6 +104,7 @@ Problem is Shown {
       :no_rest => "the car is never at rest"
       :bad_start_floor(floor) =>
         "the start floor, {floor}, isn't one of the floors, which are counted from 0"
+      :bad_option(option) => "{option.rule}"
     }
   }
 }
@@ -421,6 +427,7 @@ export fn analyze(
     identical(speeds, old speeds) and identical(heights, old heights)
   }
 
+  options.check()
   if speeds.size != samples.size or heights.size != samples.size { fail :wrong_array_size }
   check_floors(floors)
   given_start = options.checked_start(floors)
@@ -536,6 +543,23 @@ fn check_floors(floors: [F64]) fails Problem {
   }
 }
 
+// A `where` on Options would refuse a host's call before it began, with a source line for a
+// message.
+fn Options.check(self) fails Problem {
+  claim succeeds == are_in_range(self)
+  claim never (fails :no_rest)
+
+  if not @min_rest_seconds >= 1.0 { fail :bad_option(:min_rest_seconds) }
+  if not @tolerance_meters >= 0.0 { fail :bad_option(:tolerance_meters) }
+  if not 0.0 <= @tolerance_share < 1.0 { fail :bad_option(:tolerance_share) }
+  if not @max_drift >= 0.0 { fail :bad_option(:max_drift) }
+  if not 0.0 < @min_jolt < F64.infinity() { fail :bad_option(:min_jolt) }
+  if @min_trips < 1 { fail :bad_option(:min_trips) }
+  if not 0.0 <= @min_share <= 1.0 { fail :bad_option(:min_share) }
+  if not @spot_radius >= 0.1 { fail :bad_option(:spot_radius) }
+  if not (@contrast == 0.0 or 2.0 <= @contrast <= 100.0) { fail :bad_option(:contrast) }
+}
+
 fn Options.checked_start(self, floors: [F64]) -> Size? fails Problem {
   floor = try @start_floor
   if not 0 <= floor < floors.size { fail :bad_start_floor(floor) }
@@ -547,6 +571,7 @@ fn Options.tolerance(self) -> Tolerance {
 }
 
 fn Options.jolt_level(self, usual_ride: F64) -> F64 {
+  proved require are_in_range(self)
   claim result >= @min_jolt and not (result < @contrast * usual_ride)
   claim result == @min_jolt or result == @contrast * usual_ride
   claim @contrast != 0.0 or result == @min_jolt

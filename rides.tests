@@ -547,7 +547,7 @@ test "no readings, rate or options that are accepted give a panic, or answers th
     tolerance_meters: extremes[1].of(0.0, 0.3, endless),
     tolerance_share: extremes[2].of(0.0, 0.02, 0.999),
     max_drift: extremes[3].of(0.0, 0.2, endless),
-    min_jolt: extremes[4].of(1e-300, 0.3, endless),
+    min_jolt: extremes[4].of(1e-300, 0.3, F64.max_value()),
     min_trips: 1,
     min_share: extremes[5].of(0.0, 0.2, 1.0),
     spot_radius: extremes[6].of(0.1, 0.5, endless),

@@ -41,6 +41,26 @@ type Options struct {
 	StartFloor      *int    // Where the car stands when the recording begins, as an index into the floors, or nil.
 }
 
+// OptionError says that an option is out of range.
+type OptionError struct {
+	Option string // The field of Options.
+	Rule   string // What it may be, in plain words.
+}
+
+func (e *OptionError) Error() string { return e.Option + ": " + e.Rule }
+
+var optionNames = map[C.rides_BadOption]string{
+	C.rides_BadOption_min_rest_seconds: "MinRestSeconds",
+	C.rides_BadOption_tolerance_meters: "ToleranceMeters",
+	C.rides_BadOption_tolerance_share:  "ToleranceShare",
+	C.rides_BadOption_max_drift:        "MaxDrift",
+	C.rides_BadOption_min_jolt:         "MinJolt",
+	C.rides_BadOption_min_trips:        "MinTrips",
+	C.rides_BadOption_min_share:        "MinShare",
+	C.rides_BadOption_spot_radius:      "SpotRadius",
+	C.rides_BadOption_contrast:         "Contrast",
+}
+
 // Span is the samples from Start up to End, which is left out.
 type Span struct{ Start, End int }
 
@@ -214,7 +234,11 @@ func describe(heap *C.rides_Heap, problem *C.rides_Problem) error {
 	if C.rides_try_describe(heap, problem, &text) != C.rides_RETURNED {
 		return whyStopped()
 	}
-	return errors.New(C.GoStringN(text.data, C.int(text.size)))
+	words := C.GoStringN(text.data, C.int(text.size))
+	if problem.kind == C.rides_Problem_bad_option {
+		return &OptionError{optionNames[*(*C.rides_BadOption)(unsafe.Pointer(&problem.anon0))], words}
+	}
+	return errors.New(words)
 }
 
 // convert copies one of the library's lists into Go's memory.

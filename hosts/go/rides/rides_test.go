@@ -208,16 +208,16 @@ func TestRefusals(t *testing.T) {
 		"sample rate":              func(c *call) { c.rate = 0 },
 		"index 3 isn't finite":     func(c *call) { c.samples[3].Y = float32(math.NaN()) },
 		"one item for each sample": func(c *call) { c.heights = c.heights[1:] },
-		"min_rest_seconds >= 1":    func(c *call) { c.options.MinRestSeconds = 0 },
+		"MinRestSeconds: the":      func(c *call) { c.options.MinRestSeconds = 0 },
 		"two floors":               func(c *call) { c.floors = nil },
 		"floor at index 1":         func(c *call) { c.floors[1] = -1 },
-		"min_trips >= 1":           func(c *call) { c.options.MinTrips = 0 },
-		"tolerance_meters >= 0":    func(c *call) { c.options.ToleranceMeters = -1 },
-		"tolerance_share < 1":      func(c *call) { c.options.ToleranceShare = 1 },
-		"max_drift >= 0":           func(c *call) { c.options.MaxDrift = math.NaN() },
-		"min_jolt > 0":             func(c *call) { c.options.MinJolt = 0 },
-		"min_share <= 1":           func(c *call) { c.options.MinShare = 2 },
-		"spot_radius >= 0.1":       func(c *call) { c.options.SpotRadius = 0 },
+		"MinTrips: the":            func(c *call) { c.options.MinTrips = 0 },
+		"ToleranceMeters: the":     func(c *call) { c.options.ToleranceMeters = -1 },
+		"ToleranceShare: the":      func(c *call) { c.options.ToleranceShare = 1 },
+		"MaxDrift: the":            func(c *call) { c.options.MaxDrift = math.NaN() },
+		"MinJolt: the":             func(c *call) { c.options.MinJolt = 0 },
+		"MinShare: the":            func(c *call) { c.options.MinShare = 2 },
+		"SpotRadius: the":          func(c *call) { c.options.SpotRadius = 0 },
 		"never at rest":            func(c *call) { c.options.MinRestSeconds = 60 },
 		"must be gravity":          func(c *call) { c.samples[0].Z = 1e6 },
 		"overlap":                  func(c *call) { c.heights = c.speeds },

@@ -30,21 +30,40 @@ func main() {
 	}
 }
 
+// decimal is a whole number that may have leading zeros, as floors here do. The flag package's own
+// would read 010 as eight.
+type decimal int
+
+func (d *decimal) String() string { return strconv.Itoa(int(*d)) }
+
+func (d *decimal) Set(text string) error {
+	number, err := strconv.Atoi(text)
+	if err != nil {
+		return errors.Unwrap(err)
+	}
+	*d = decimal(number)
+	return nil
+}
+
+// flagNames has the flag for each of the library's options that the command sets.
+var flagNames = map[string]string{"MinTrips": "-trips", "MinJolt": "-jolt", "Contrast": "-contrast"}
+
 func run(args []string, in io.Reader, out io.Writer) error {
 	options := rides.DefaultOptions()
 	flags := flag.NewFlagSet("shudder", flag.ExitOnError)
 	demo := flags.Bool("demo", false, "analyze a simulated day")
 	rate := flags.Float64("rate", 0, "samples a second")
 	floorList := flags.String("floors", "", "each floor's height in meters, from the lowest up, with commas between")
-	flags.IntVar(&options.MinTrips, "trips", options.MinTrips, "how many separate trips a rough spot must jolt")
+	flags.Var((*decimal)(&options.MinTrips), "trips", "the `number` of separate trips that a rough spot must jolt")
 	flags.Float64Var(&options.MinJolt, "jolt", options.MinJolt, "the least jolt, in m/s²")
 	flags.Float64Var(&options.Contrast, "contrast", options.Contrast, "how many times the car's usual ride a jolt must be: 0, or from 2 to 100")
-	start := flags.Int("start", 0, "the floor where the car stands when the recording begins, counted from 1")
+	var start decimal
+	flags.Var(&start, "start", "the `floor` where the car stands when the recording begins, counted from 1")
 	survey := flags.Bool("survey", false, "also print the usual ride, and a verdict on each section of the shaft")
 	flags.Parse(args)
 	flags.Visit(func(given *flag.Flag) {
 		if given.Name == "start" {
-			index := *start - 1
+			index := int(start) - 1
 			options.StartFloor = &index
 		}
 	})
@@ -106,7 +125,10 @@ func analyze(out io.Writer, samples []rides.Sample, rate float64, floors []float
 	}
 	speeds, heights := make([]float64, len(samples)), make([]float64, len(samples))
 	report, err := rides.Analyze(samples, rate, floors, options, speeds, heights)
-	if err != nil {
+	var bad *rides.OptionError
+	if errors.As(err, &bad) {
+		return fmt.Errorf("%s: %s", flagNames[bad.Option], bad.Rule)
+	} else if err != nil {
 		return err
 	}
 

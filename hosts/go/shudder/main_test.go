@@ -170,6 +170,14 @@ func TestWholeNumbersAreDecimal(t *testing.T) {
 	}
 }
 
+func TestOtherBasesAreRefused(t *testing.T) {
+	for _, text := range []string{"0x8", "0o10", "0b11", "1_0", "8.0", ""} {
+		if number := new(decimal); number.Set(text) == nil {
+			t.Errorf("%q was taken for %v", text, number)
+		}
+	}
+}
+
 func TestOptionsOutOfRange(t *testing.T) {
 	for flags, want := range map[string]string{
 		"-trips 0":    "-trips: the number of trips must be at least 1",
@@ -224,7 +232,7 @@ func TestBadInput(t *testing.T) {
 		{"-floors 0,3", "0,0,9.8\n", "sample rate"},
 		{"-rate 100 -floors 0,3 -contrast 1.99", "0,0,9.8\n", "contrast"},
 		{"-rate 100 -floors 0,3 -contrast NaN", "0,0,9.8\n", "contrast"},
-		{"-rate 100 -floors 0,3 -jolt 0", "0,0,9.8\n", "min_jolt"},
+		{"-rate 100 -floors 0,3 -jolt 0", "0,0,9.8\n", "-jolt: the least jolt"},
 	} {
 		var out strings.Builder
 		err := run(strings.Fields(c.args), strings.NewReader(c.input), &out)
