@@ -1,17 +1,17 @@
 # Notes
 
 ## Open questions
-1. **Should a start floor save a day on which nobody visits the top floor?** Its ticket hopes so, but that clashes with rule 8. If one rise on such a day read a floor too high, counting would put every later trip a floor too high, and nothing would show it. So rule 8 is kept: from 20 trips, the start floor places the first trip, and a later one still needs the trips after it to agree. The rest of that day stays `Ambiguous`. To save it, the owner would have to give up rule 8 when there's a start floor.
+None.
 
 ## Rules that must always hold
 1. Speed is exactly zero during every detected rest.
 2. A trip that matches no floor spacing, or can't be placed in the shaft, is left unassigned.
 3. An unassigned trip never helps locate a fault.
 4. A reported rough spot appears on the required number of separate assigned trips, and meets the share of the passes that it reports.
-5. A car that's cruising at a steady speed isn't taken to be at rest, so long as its stands last 2 s or more. The other limits are coarse readings (steps of about 0.15 m/s²), and frequent runs of blanks that last over 0.1 s. Such a day isn't refused.
+5. A car that's cruising at a steady speed isn't taken to be at rest, so long as its stands last 2 s or more. The other limits are frequent spikes, coarse readings (steps of about 0.15 m/s²), and frequent runs of blanks that last over 0.1 s. Such a day isn't refused.
 6. Input that's refused leaves the caller's arrays as they were.
 7. Leveling at 0.03 to 0.3 m/s, for up to 5 seconds, neither loses a trip nor moves a rough spot, with a last stop of anything from 0.05 to 1 s.
-8. In a report of 20 trips or more, one wrong rise never gives any other trip the wrong floors.
+8. In a report of 20 trips or more, one wrong rise never gives any other trip the wrong floors. So a start floor doesn't save a day on which nobody visits the top. Its limit is a logger that sticks through the whole first trip, which misleads the start floor.
 9. Short runs of blank readings give exactly the answer that the filled-in recording does. The caller's samples are never changed.
 10. A section is never called smooth unless the required number of separate assigned trips went through it each way, and no rough spot touches it.
 11. Rests and unassigned trips never count toward the usual ride, the jolt level or the survey.
@@ -23,7 +23,7 @@
 
 ## Other rules
 - A reading is blank if all three values are exactly zero, of either sign. A run of blanks that lasts at most 0.1 s (their number over the rate) counts as repeats of the reading just before it, or at the start of the recording the one just after. Refusals are judged on the recording so filled in. Longer runs, and a recording that's all blank, are taken as they are.
-- A rest begins up to about a second after the car stops, and ends about as long before it starts. A short stand gives up less, as far as it takes to make a rest of 2 s, or of `MinRestSeconds` if that's less. People who bounce the car don't end it. If they're bouncing it as it stops from a slow crawl, the rest begins once they've finished.
+- A rest begins up to about a second after the car stops, and ends about as long before it starts. A short stand gives up less, as far as it takes to make a rest of 2 s, or of `MinRestSeconds` if that's less. People who bounce the car don't end it, though a bounce slower than 2 Hz may. If they're bouncing it as it stops from a slow crawl, the rest begins once they've finished.
 - A spike may stand out up the shaft, or along any of the sensor's axes. It's lone if its neighbors' upward readings are within 2.5 m/s² of gravity, so a knock that rebounds isn't one. In the second at either end of a stand, the rest is widened to take it in. In a moving car it's part of the trip, like any other reading.
 - Below 60 samples a second, a sharp stop from a crawl may be a single reading. So one that comes soon after braking, and brings the car back to the speed of its last stand, is a stop and not a spike.
 - Raising `MinRestSeconds` above 2 only drops the shorter rests. The trips on each side of one become a single trip, which matches no spacing if it ends where it began.

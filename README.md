@@ -129,12 +129,13 @@ The first trip begins at the start floor, and each later one begins where the on
 
 - The counting ends at the first trip that's `CutOff`, `TooMuchDrift` or `NoSpacing`, even one that goes nowhere. The trips after it are placed as they would be with no start floor.
 - The start floor is set aside if the recording begins during a trip, or if the counting would take the car out of the shaft or to no floor. The whole answer is then that with none, and nothing in it says so. **Any other wrong start floor is believed.**
+- **A logger that sticks through the whole first trip misleads it.** That trip isn't seen, so the next one is counted from the start floor, as if that were wrong.
 - **It doesn't save a day on which nobody visits the top of an even shaft.** In a report of 20 trips or more, it places the first trip, and for the others it's only the side before them (see below). Otherwise one wrong rise could put the rest of the day a floor off. It does save a day's early trips, if later ones visit both ends: about 60 a day in 25 even floors.
 
 Its trips help to measure the sensor's gain, so in a very tall block even the right start floor may cost a trip or two. It adds under a tenth to a day's time in 16 floors, and about 0.15 s in 100.
 
 ## Placing a trip from both sides
-In a report of 20 trips or more, a trip is assigned only if it and the trips before it leave just one pair of floors, and it and the trips after it leave the same pair. A trip that fits in just one place, as many from a tall lobby do, needs no others. So one wrong rise, as when the logger sticks, can't give another trip the wrong floors. **Two wrong rises can still misplace the car** between them, and a fault may then be reported twice. So can one along with a wrong start floor, or one in a report of fewer trips, such as a test ride, where one side is enough.
+In a report of 20 trips or more, a trip is assigned only if it and the trips before it leave just one pair of floors, and it and the trips after it leave the same pair. A trip that fits in just one place, as many from a tall lobby do, needs no others. So one wrong rise, as when the logger sticks, can't give another trip the wrong floors. **Two wrong rises can still misplace the car** between them, and a fault may then be reported twice. So can one along with a wrong start floor, or one in a report of fewer trips, such as a test ride, where one side is enough. And a logger that sticks through the whole first trip misleads the start floor.
 
 The cost is more `Ambiguous` trips, at the edges of a recording, beside a trip that fits nowhere, and above all in tall, evenly spaced blocks. This is their share over eight simulated days for each block, with floors 2.8 m apart and noise of 0.02 m/s².
 
@@ -183,7 +184,8 @@ These were measured on simulated days, in 16 floors with a tall lobby. Faults we
 | Readings in steps of 0.15 m/s², with less noise than that | Half or more of the trips are lost, and **some cruises are taken for rests.** Steps of 0.04 do no harm. |
 | Over 0.1 s of blank readings every minute or so | **Some cruises are taken for rests,** and about three quarters of the trips are lost. |
 | A scale error just over `ToleranceShare` | About a fifth of trips are unassigned, and up to 1% get wrong floors. With a larger one none is assigned, so no fault is found. An offset across the shaft adds to that error: 1% for 1.4 m/s², and 4% for 2.8. |
-| Spikes in the readings | A sideways one is a jolt, so they may add lesser spots where few trips go. With one a minute, about a tenth of trips are unassigned, and up to 1% get wrong floors. |
+| Spikes in the readings | A sideways one is a jolt, so they may add lesser spots where few trips go. With one a minute, up to about a sixth of trips are unassigned, and up to 1% get wrong floors. **Frequent ones may make a cruise a rest,** and with one every few seconds hardly any trip is assigned. |
+| People who bounce the standing car | It doesn't end the rest, but **a bounce slower than 2 Hz may.** |
 | A filter at 5 Hz | It weakens jolts, and the milder fault was missed. Lower `MinJolt`. |
 
 **List only the floors that the car serves.** If they're evenly spaced and it never visits the top or the bottom one, every trip is `Ambiguous`, unless wrong rises make it seem to, or it's counted from a start floor.
@@ -242,7 +244,7 @@ The proofs would allow a library that found the wrong rests, assigned no trip or
 - Lone spikes in a standing car end no rest and lose no trip.
 - A sensor's offset makes no jolts, and knocks in a standing car don't count toward `PoorFit`.
 - A hard knock in an unassigned trip neither makes, moves nor hides a spot.
-- Leveling is found, within the limits above, and people who bounce a standing car aren't taken for it.
+- Leveling is found, within the limits above, and people who bounce a standing car at 2 Hz or more aren't taken for it.
 - Jolts are picked out, those in a crawl are told from the rest, faults are found, and `MinShare` keeps passengers' bumps from being reported. A spot's range, trips and strength are checked against a plain version, and its center against examples.
 - The usual ride is the middle of the trips' middle readings. It and the survey are checked against a plain version.
 - The contrast changes no rest, trip, speed or height. So the whole answer is that of no contrast and a `MinJolt` of the reported jolt level.
