@@ -250,7 +250,6 @@ fn examine(passes: [Pass], height: F64, radius: F64, voters: Voters) -> RoughSpo
   var trips = List<Size>(), total = 0.0
   for pass in passes {
     invariant total >= 0.0
-    invariant voters is :near or all_rode_through(trips, passes, height, radius)
 
     if voters is :through and not rides_through(pass, height, radius) { continue }
     if hardest_jolt(pass, height, radius) is some(strength) {

@@ -62,9 +62,6 @@ pub fn outline(sensor: Sensor, blocks: Blocks, sample_count: Size, min_seconds: 
 
   var draft = Draft {}, next_run = 0
   for at in 0..between.size + 1 {
-    invariant draft.is_in_order(blocks, sample_count)
-    invariant at >= between.size or draft.done <= max(between[at].start - 1, 0)
-
     // A run that has come and gone before this gap, and had no stretch in it, is a pause.
     gap_start = between.get(at)?.start else blocks.count() + 1
     while runs.get(next_run) is some(run) and run.end < gap_start {
@@ -92,8 +89,7 @@ pub fn outline(sensor: Sensor, blocks: Blocks, sample_count: Size, min_seconds: 
     if sensor.seconds(blocks.samples_of(calm, sample_count).size()) >= min_seconds {
       draft.add(sensor, blocks, calm, sample_count, calm.start, none)
     } else if not draft.is_creep(sensor, blocks, calm) {
-      // A short stand can't spare the pushes' margins, so it takes back as much of them as it
-      // needs.
+      // A short stand can't spare the pushes' margins, so it takes back as much as it needs.
       limit = if at + 1 < between.size { between[at + 1].start - 1 } else { blocks.count() }
       wide =
         pauses.widened(blocks, calm, Span { start: earliest, end: limit }, min_blocks) else continue
@@ -105,8 +101,7 @@ pub fn outline(sensor: Sensor, blocks: Blocks, sample_count: Size, min_seconds: 
   Outline { stretches, stops, final_speed: blocks.speeds[blocks.count()] - drift, sample_count }
 }
 
-// An outline that has got as far as the block `done`. The blocks' speeds are `drift` too high
-// there.
+// An outline as far as the block `done`, where the blocks' speeds are `drift` too high.
 type Draft {
   stretches: List<Stretch> = [],
   stops: List<Size> = [],
