@@ -92,6 +92,8 @@ func printSpots(samples []rides.Sample, floors []float64) error {
 
 Samples are evenly spaced, in m/s², with gravity included. The sensor may sit at any angle, but must stay put. Floor heights are in meters, from the lowest up.
 
+The sample rate must be from 10 to 100,000 a second, and there must be at least two floors, each within 10,000 m of zero. The mean reading must be from 8 to 12 m/s², which catches the wrong units.
+
 If the logger misses a reading, have it write 0, 0, 0. A run of those that lasts up to 0.1 s counts as repeats of the reading before it, or at the start of the recording the one after. Your samples are never changed, so a recording with such a run is copied, which takes about 100 MB for a day at 100 samples a second. Longer runs are taken as real readings, and spoil the trip that they're in.
 
 While the car stands, a lone reading that's over 5 m/s² above both its neighbors, or that far below both, doesn't end the rest. **Smaller or longer spikes still can.** They may then make a false trip, which ends the counting from a start floor or puts it a floor off, so check that a ride has no more trips than you made. In a moving car a spike counts as a real reading, and a sideways one is a jolt.
@@ -186,6 +188,7 @@ These were measured on simulated days, in 16 floors with a tall lobby. Faults we
 | A scale error just over `ToleranceShare` | About a fifth of trips are unassigned, and up to 1% get wrong floors. With a larger one none is assigned, so no fault is found. An offset across the shaft adds to that error: 1% for 1.4 m/s², and 4% for 2.8. |
 | Spikes in the readings | A sideways one is a jolt, so they may add lesser spots where few trips go. With one a minute, up to about a sixth of trips are unassigned, and up to 1% get wrong floors. **Frequent ones may make a cruise a rest,** and with one every few seconds hardly any trip is assigned. |
 | People who bounce the standing car | It doesn't end the rest, but **a bounce slower than 2 Hz may.** |
+| Two faults that are less than about 1.5 m apart | They're reported as one. |
 | A filter at 5 Hz | It weakens jolts, and the milder fault was missed. Lower `MinJolt`. |
 
 **List only the floors that the car serves.** If they're evenly spaced and it never visits the top or the bottom one, every trip is `Ambiguous`, unless wrong rises make it seem to, or it's counted from a start floor.
@@ -195,7 +198,7 @@ These hold for every call that returns. They're about the rests, trips and floor
 
 **Input**
 - Each run of blank readings that lasts up to 0.1 s is filled in from its neighbor, unless it's the whole recording, and no other sample is. All that follows is about the recording so filled in.
-- A rate, samples, floors or arrays that are outside the limits in NOTES.md, or of the wrong size, are refused, and so is an option that's outside its range. Any others can be refused only as having no rest. That a recording with a rest is accepted is only tested.
+- A rate, samples, floors or arrays that are outside the limits under "Call it", or of the wrong size, are refused, and so is an option that's outside its range. Any others can be refused only as having no rest. That a recording with a rest is accepted is only tested.
 - Input that's refused leaves both arrays as they were.
 
 **Rests and trips**
@@ -263,4 +266,4 @@ Indexes and arithmetic are checked at run time. If a check fails, `Analyze` retu
 | tests/ | Cars that level, short stands, spikes, a bump at a busy floor, trips that are placed from both sides, blank readings, the survey and the start floor, all on the flawless car in car.tests |
 | proofs/found/ | Saved proofs, which `stet prove` keeps up to date |
 | test/hosts.sh | Builds the library, and runs the Go tests |
-| NOTES.md | Open questions, and the finer rules |
+| NOTES.md | The rules that must always hold, and the finer ones |
