@@ -3,9 +3,38 @@ package main
 import (
 	"fmt"
 	"math"
+	"os"
+	"os/exec"
+	"regexp"
 	"strings"
 	"testing"
 )
+
+// TestMain lets runProcess start this same program as the command.
+func TestMain(m *testing.M) {
+	if os.Getenv("BE_SHUDDER") != "" {
+		main()
+		return
+	}
+	os.Exit(m.Run())
+}
+
+// outcome is all that a shell sees of the command.
+type outcome struct {
+	stdout, stderr string
+	status         int
+}
+
+func runProcess(t *testing.T, args, input string) outcome {
+	var stdout, stderr strings.Builder
+	command := exec.Command(os.Args[0], strings.Fields(args)...)
+	command.Env = append(os.Environ(), "BE_SHUDDER=1")
+	command.Stdin, command.Stdout, command.Stderr = strings.NewReader(input), &stdout, &stderr
+	if err := command.Run(); command.ProcessState == nil {
+		t.Fatal(err)
+	}
+	return outcome{stdout.String(), stderr.String(), command.ProcessState.ExitCode()}
+}
 
 // bumpyRide goes up 6 m and comes back, with a jolt at 4 m each way.
 func bumpyRide() string {
@@ -43,24 +72,27 @@ const dayFloors = "0,3.6,6.4,9.2,12,14.8,17.6,20.4,23.2,26,28.8,31.6,34.4"
 
 // humDay goes to floors 5, 8, 3 and 0, six times over, with a hum of 0.02 and a bump at 19 m.
 func humDay(bump float64) string {
-	return humRide(0, []float64{14.8, 23.2, 9.2, 0}, 6, 19, bump)
+	return humRide(0, []float64{14.8, 23.2, 9.2, 0}, 6, map[float64]float64{19: bump})
 }
 
-// humRide begins at a height, and makes the same stops for several rounds.
-func humRide(height float64, stops []float64, rounds int, bumpHeight, bump float64) string {
+// humRide begins at a height, and makes the same stops for several rounds. At each height in bumps,
+// x reads that much for five samples.
+func humRide(height float64, stops []float64, rounds int, bumps map[float64]float64) string {
 	var text strings.Builder
-	speed, count, joltedUntil := 0.0, 0, 0
+	speed, jolt, count, joltedUntil := 0.0, 0.0, 0, 0
 	push := func(upward, seconds, hum float64) {
 		for range int(math.Round(seconds * 100)) {
 			before := height
 			speed += upward / 100
 			height += speed / 100
-			if (before < bumpHeight) != (height < bumpHeight) {
-				joltedUntil = count + 5
+			for bump, size := range bumps {
+				if (before < bump) != (height < bump) {
+					jolt, joltedUntil = size, count+5
+				}
 			}
 			sideways := 0.0
 			if count < joltedUntil {
-				sideways = bump
+				sideways = jolt
 			}
 			fmt.Fprintf(&text, "%v,%v,%v\n", sideways, hum*float64(1-count%2*2), 9.8+upward)
 			count++
@@ -122,13 +154,57 @@ func TestContrastAndJolt(t *testing.T) {
 	}
 }
 
-// runOnRide goes from floor 6 to floor 9 and back three times, in even floors with a bump at 18.2 m.
+const rideFlags = "-rate 100 -floors 0,2.8,5.6,8.4,11.2,14,16.8,19.6,22.4,25.2,28,30.8,33.6 "
+
+var oneBump = map[float64]float64{18.2: 0.8}
+
+// theRide goes from floor 6 to floor 9 and back three times, in the even floors of rideFlags.
+func theRide(bumps map[float64]float64) string { return humRide(14, []float64{22.4, 14}, 3, bumps) }
+
 func runOnRide(flags string) (string, error) {
-	const floors = "0,2.8,5.6,8.4,11.2,14,16.8,19.6,22.4,25.2,28,30.8,33.6"
 	var out strings.Builder
-	ride := humRide(14, []float64{22.4, 14}, 3, 18.2, 0.8)
-	err := run(strings.Fields("-rate 100 -floors "+floors+" "+flags), strings.NewReader(ride), &out)
+	err := run(strings.Fields(rideFlags+flags), strings.NewReader(theRide(oneBump)), &out)
 	return out.String(), err
+}
+
+func TestStrongerSpotIsListedFirst(t *testing.T) {
+	want := regexp.MustCompile(`Rough spots: 2
+  21\.0 m .*, 1\.4 m above floor 8: 6 of 6 trips, 0\.80 m/s²
+  15\.4 m .*, 1\.4 m above floor 6: 6 of 6 trips, 0\.50 m/s²
+`)
+	got := runProcess(t, rideFlags+"-start 6", theRide(map[float64]float64{15.4: 0.5, 21: 0.8}))
+	if !want.MatchString(got.stdout) {
+		t.Errorf("got %+v", got)
+	}
+}
+
+func TestFloorsBelowZero(t *testing.T) {
+	const flags = "-rate 100 -floors -28,-25.2,-22.4,-19.6,-16.8,-14,-11.2,-8.4,-5.6,-2.8,0,2.8,5.6 -start 6"
+	want := regexp.MustCompile(`assigned: 6\nRough spots: 1\n  -9\.8 m .*, 1\.4 m above floor 7: 6 of 6 trips`)
+	if got := runProcess(t, flags, theRide(oneBump)); !want.MatchString(got.stdout) {
+		t.Errorf("got %+v", got)
+	}
+}
+
+func TestFormsOfInput(t *testing.T) {
+	ride := theRide(oneBump)
+	report, err := runOnRide("-start 6")
+	if err != nil {
+		t.Fatal(err)
+	}
+	for _, c := range []struct {
+		name, input string
+		want        outcome
+	}{
+		{"spaces and CR LF", strings.NewReplacer(",", ", ", "\n", "\r\n").Replace(ride + "\n"), outcome{report, "", 0}},
+		{"a header", "x,y,z\n" + ride, outcome{"", "shudder: line 1: \"x\" isn't a number\n", 1}},
+		{"a byte order mark", "\ufeff" + ride, outcome{"", "shudder: line 1: \"\\ufeff0\" isn't a number\n", 1}},
+		{"nothing", "", outcome{"", "shudder: there are no samples\n", 1}},
+	} {
+		if got := runProcess(t, rideFlags+"-start 6", c.input); got != c.want {
+			t.Errorf("with %s, got %+v, wanted %+v", c.name, got, c.want)
+		}
+	}
 }
 
 func TestStart(t *testing.T) {
