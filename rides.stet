@@ -10,15 +10,15 @@ import ./core/motion { Movement }
 import ./core/rests
 import ./core/sensor { Sensor }
 import ./core/shaft { Tolerance }
+import ./core/spans
 import ./core/spots { Criteria }
-import ./core/steady
 import ./core/survey
 import ./core/sway
 import ./core/trips
 
 pub type BadRecording = sensor.BadRecording
 pub type Sample = sensor.Sample
-pub type Span = sensor.Span
+pub type Span = spans.Span
 pub type Leg = shaft.Leg
 pub type Placement = shaft.Placement
 pub type Trip = trips.Trip
@@ -129,8 +129,8 @@ export fn analyze(
 
   // Rests and trips are each in order of time, and every sample is in just one rest or one trip.
   claim if succeeds {
-    sensor.are_in_order(result.rests, samples.size)
-      and sensor.are_in_order(result.trips.map(trip => trip.span), samples.size)
+    spans.are_in_order(result.rests, samples.size)
+      and spans.are_in_order(result.trips.map(trip => trip.span), samples.size)
       and every at in 0..samples.size {
         (any rest in result.rests { rest.has(at) })
           != any trip in result.trips { trip.span.has(at) }
@@ -253,9 +253,8 @@ export fn analyze(
   // rise between two rests. So a start floor never changes them.
   claim if succeeds {
     device = Sensor(filled_in, rate)
-    result.rests
-        == rests.find(device, Blocks(device, filled_in), samples.size, options.min_rest_seconds)
-      and result.trips.map(trip => trip.span) == steady.gaps(result.rests, samples.size)
+    result.rests == rests.find(device, Blocks(device, filled_in), options.min_rest_seconds)
+      and result.trips.map(trip => trip.span) == spans.gaps(result.rests, samples.size)
       and every trip in result.trips {
         Span { start, end } = trip.span
         start == 0
@@ -435,12 +434,12 @@ export fn analyze(
   readings = if filled is some(list) { list[..] } else { samples }
   device = Sensor(readings, rate) catch reason { fail :bad_recording(reason) }
   blocks = Blocks(device, readings)
-  stops = rests.find(device, blocks, samples.size, options.min_rest_seconds)
+  stops = rests.find(device, blocks, options.min_rest_seconds)
   if stops.is_empty() { fail :no_rest }
   prove every rest in stops { F64(rest.size()) / rate >= options.min_rest_seconds }
 
   var movements = List<Movement>()
-  for span in steady.gaps(stops, samples.size) {
+  for span in spans.gaps(stops, samples.size) {
     movements.push(motion.measure(device, blocks, readings, span, edit speeds))
   }
 

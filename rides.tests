@@ -498,9 +498,9 @@ test "whatever the car does, each sample is in one rest or trip, and gets finite
   }
 
   found = run(car.samples, Options { min_trips: 1 })
-  spans = found.report.rests + found.report.trips.map(trip => trip.span)
+  parts = found.report.rests + found.report.trips.map(trip => trip.span)
   var covered = 0
-  for span in spans.sorted_by(span => span.start) {
+  for span in parts.sorted_by(span => span.start) {
     expect span.start == covered and span.end > covered
     covered = span.end
   }

@@ -1,6 +1,7 @@
 // Fills in the readings that a logger missed, for which it writes 0, 0, 0.
 
-import ./sensor { Sample, Span, are_in_order }
+import ./sensor { Sample }
+import ./spans { Span, are_in_order }
 
 const max_run_seconds = 0.1
 

@@ -1,7 +1,8 @@
 // Gives a rough speed for each quarter of a second, and follows what the sensor reads for gravity,
 // which changes slowly through the day. These speeds leave out spikes, though a trip's own don't.
 
-import ./sensor { Sample, Sensor, Span, median }
+import ./sensor { Sample, Sensor, median }
+import ./spans { Span }
 import ./spikes
 
 const block_seconds = 0.25
@@ -9,6 +10,18 @@ const block_seconds = 0.25
 // Two minutes is long enough for the car to spend most of it at a steady speed, or to slow down
 // about as much as it speeds up. It's too short for the sensor to warm up much.
 const window_blocks = 480
+
+// The blocks from `start` up to `end`, which is left out. A `Span` counts samples.
+pub data BlockSpan { start: Size, end: Size } where start <= end
+
+pub fn BlockSpan.size(self) -> Size { @end - @start }
+
+// Says that no span is empty or goes past `count`, and that each ends before the later ones begin.
+pub spec fn follow_in_order(runs: [BlockSpan], count: Int) -> Bool {
+  every i in 0..runs.size {
+    runs[i].start < runs[i].end <= count and every j in 0..i { runs[j].end <= runs[i].start }
+  }
+}
 
 // The lowest and the highest speed over some time.
 pub data Range { low: F64, high: F64 }
@@ -21,6 +34,8 @@ pub data Spike { at: Size, speed: F64, gain: F64 }
 pub type Blocks {
   // The number of samples in each block. The last one may have fewer.
   pub readonly size: Size,
+  // The number of samples in all of them.
+  pub readonly sample_count: Size,
   // The speed that the car has gained by the start of each block, and by the end of the last. This
   // drifts, so only the difference between two that are close together means anything.
   pub readonly speeds: List<F64>,
@@ -32,6 +47,8 @@ pub type Blocks {
 } where size > 0
 
 pub fn Blocks.new(sensor: Sensor, samples: [Sample]) -> Blocks {
+  claim result.sample_count == samples.size
+
   size = sensor.samples_in(block_seconds)
   means = samples.chunks(size).map(block => sensor.mean_vertical(block))
 
@@ -72,16 +89,15 @@ pub fn Blocks.new(sensor: Sensor, samples: [Sample]) -> Blocks {
     (mean_speeds[max(at - 1, 0)] + mean_speeds[min(at, means.size - 1)]) / 2.0
   })
 
-  Blocks { size, speeds, ranges, spikes: found, gravity }
+  Blocks { size, sample_count: samples.size, speeds, ranges, spikes: found, gravity }
 }
 
 pub fn Blocks.count(self) -> Int { @speeds.size - 1 }
 
-// Returns the samples in a span of blocks.
-pub fn Blocks.samples_of(self, span: Span, sample_count: Size) -> Span {
-  require span.start < span.end, span.start * @size < sample_count
+pub fn Blocks.samples_of(self, span: BlockSpan) -> Span {
+  require span.start < span.end, span.start * @size < @sample_count
 
-  Span { start: span.start * @size, end: min(span.end * @size, sample_count) }
+  Span { start: span.start * @size, end: min(span.end * @size, @sample_count) }
 }
 
 // Returns the spikes from the sample `start` up to `end`.

@@ -1,6 +1,7 @@
 // Finds the sideways jolts in each assigned trip. Nothing else goes into locating a fault.
 
-import ./sensor { Sample, Span, Track }
+import ./sensor { Sample, Track }
+import ./spans { Span }
 import ./trips { Trip }
 
 // A car that's slower than this is at a landing, where doors and brakes jolt it on every trip.

@@ -1,5 +1,5 @@
 import ./lift { Fault, Lift }
-import ./sensor { Span }
+import ./spans { Span }
 import ./shaft { Leg, Placement }
 
 const assigned = Placement.assigned(Leg { from: 0, to: 1 })

@@ -3,8 +3,7 @@
 //
 // Times here count blocks, of which there are four a second.
 
-import ./blocks { Blocks }
-import ./sensor { Span }
+import ./blocks { BlockSpan, Blocks }
 
 // A crawl that's slower than this is lost in the noise. Seconds of shaking gather more of it.
 const min_crawl = 0.018
@@ -46,7 +45,7 @@ data Step { at: Size, lost: F64 }
 
 // Moves the start of a gap between pushes to where the car has finished leveling, and returns none
 // if that leaves nothing. The gap begins `leftover` faster than the car's last rest.
-pub fn after_crawl(blocks: Blocks, gap: Span, leftover: F64) -> Span? {
+pub fn after_crawl(blocks: Blocks, gap: BlockSpan, leftover: F64) -> BlockSpan? {
   claim if result is some(calm) { calm.start >= gap.start - 1 and calm.end == gap.end }
 
   braking = braking_before(blocks, gap.start)
@@ -60,13 +59,13 @@ pub fn after_crawl(blocks: Blocks, gap: Span, leftover: F64) -> Span? {
     step = find_stop(blocks, slow, braking, crawl)
     stop = find_hidden_stop(blocks, slow, step else slow.start, crawl) else step
     if stop is some(start) {
-      return if start < gap.end { Span { ..gap, start } } else { none }
+      return if start < gap.end { BlockSpan { ..gap, start } } else { none }
     }
 
     if is_cut_off(blocks, gap, crawl) { return none }
   }
 
-  if follows_sharp_stop(blocks, gap) { Span { ..gap, start: gap.start - 1 } } else { gap }
+  if follows_sharp_stop(blocks, gap) { BlockSpan { ..gap, start: gap.start - 1 } } else { gap }
 }
 
 // Returns how much faster the car was going a few seconds before the block `at`.
@@ -76,14 +75,14 @@ pub fn braking_before(blocks: Blocks, at: Size) -> F64 {
 
 // Returns the speed that was gained at the end of a steady stretch, where a car may slow to a crawl
 // too gently for a push.
-pub fn easing(blocks: Blocks, calm: Span) -> F64 {
+pub fn easing(blocks: Blocks, calm: BlockSpan) -> F64 {
   start = max(calm.start, calm.end - crawl_blocks - braking_blocks)
   blocks.speeds[calm.end] - blocks.speeds[start]
 }
 
 // The stop from a fast crawl is a push. But it's sharper than what came before it, and has no
 // gentle ending for the push's margin to cover. A short stand can't spare that time.
-fn follows_sharp_stop(blocks: Blocks, gap: Span) -> Bool {
+fn follows_sharp_stop(blocks: Blocks, gap: BlockSpan) -> Bool {
   if gap.start < 2 * stop_blocks { return false }
   recent = blocks.ranges[gap.start - 2 * stop_blocks..gap.start]
   crawl = blocks.speeds[gap.start - stop_blocks - still_blocks] - blocks.speeds[gap.start]
@@ -94,15 +93,15 @@ fn follows_sharp_stop(blocks: Blocks, gap: Span) -> Bool {
 
 // Returns the blocks from `start` in which the car stays near that speed. They may run on past the
 // next push, which could be the stop. They're enough for a crawl, and for a second one after it.
-fn slow_span(blocks: Blocks, start: Size) -> Span {
+fn slow_span(blocks: Blocks, start: Size) -> BlockSpan {
   speeds = blocks.speeds[start..blocks.count()].first_items(2 * crawl_blocks)
   size = speeds.find_where(speed => (speed - speeds[0]).abs() > max_slow_crawl) else speeds.size
-  Span { start, end: start + size }
+  BlockSpan { start, end: start + size }
 }
 
 // A stop is a step that carries the braking on. If there's a step the other way too, the car only
 // moved a little after it had stopped.
-fn find_stop(blocks: Blocks, slow: Span, braking: F64, crawl: F64) -> Size? {
+fn find_stop(blocks: Blocks, slow: BlockSpan, braking: F64, crawl: F64) -> Size? {
   claim if result is some(stop) { stop > slow.start }
 
   // A short crawl's stop begins inside the push's margin. Any earlier, it would be the braking.
@@ -124,14 +123,14 @@ fn find_stop(blocks: Blocks, slow: Span, braking: F64, crawl: F64) -> Size? {
 }
 
 // Says that the car soon speeds up the way that `step` went, as it would if it had set off gently.
-fn may_be_start(blocks: Blocks, slow: Span, step: Step) -> Bool {
+fn may_be_start(blocks: Blocks, slow: BlockSpan, step: Step) -> Bool {
   gained = blocks.speeds[slow.end] - blocks.speeds[slow.start]
   slow.end - step.at < start_blocks and gained.abs() > max_slow_crawl and gained * step.lost < 0.0
 }
 
 // A stop that people shake shows no step. It's believed if the speed that's lost from one quiet
 // moment to the next is about what's left of the crawl at the block `from`.
-fn find_hidden_stop(blocks: Blocks, slow: Span, from: Size, crawl: F64) -> Size? {
+fn find_hidden_stop(blocks: Blocks, slow: BlockSpan, from: Size, crawl: F64) -> Size? {
   claim if result is some(stop) { stop > from }
 
   left = crawl + blocks.speeds[from] - blocks.speeds[slow.start]
@@ -166,7 +165,7 @@ fn step_before(blocks: Blocks, at: Size, rest_speed: F64) -> Step? {
 }
 
 // Says that the recording ends before the stop from a crawl can show.
-fn is_cut_off(blocks: Blocks, gap: Span, crawl: F64) -> Bool {
+fn is_cut_off(blocks: Blocks, gap: BlockSpan, crawl: F64) -> Bool {
   blocks.count() - gap.start <= crawl_blocks + stop_blocks + still_blocks
     and crawl.abs() >= min_cut_off_crawl
 }

@@ -14,7 +14,7 @@ fn arrival(leveling: Leveling?, rise: F64) -> Lift {
 // Returns how many seconds after the sample `stop` the last steady stretch begins.
 fn delay(car: Lift, stop: Size) -> F64 {
   sensor = Sensor(car.samples, lift.rate)
-  outline = steady.outline(sensor, Blocks(sensor, car.samples), car.samples.size, 2.0)
+  outline = steady.outline(sensor, Blocks(sensor, car.samples), 2.0)
   last = outline.stretches.last() else panic("the car ends by standing")
   expect last.span.end == car.samples.size
   sensor.seconds(last.span.start - stop)

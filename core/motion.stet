@@ -1,7 +1,8 @@
 // Integrates acceleration into speed, and speed into height.
 
 import ./blocks { Blocks }
-import ./sensor { Sample, Sensor, Span }
+import ./sensor { Sample, Sensor }
+import ./spans { Span }
 
 pub data Movement {
   span: Span,

@@ -1,11 +1,8 @@
 // Finds the stands that are so short that the pushes on each side take in most or all of them. A
 // brief cruise or crawl looks the same, so those are found too.
-//
-// Spans here count blocks, and not samples.
 
-import ./blocks { Blocks }
+import ./blocks { BlockSpan, Blocks }
 import ./leveling { max_crawl, max_slow_crawl }
-import ./sensor { Span, are_in_order }
 
 // A car whose speed is this close to that of its stand has hardly begun to move.
 const max_offset = 0.012
@@ -34,7 +31,7 @@ pub type Setting =
 
 // Widens `calm` to `size` blocks within `room`, always on its steadier side. It returns none if the
 // car doesn't keep its speed for that long.
-pub fn widened(blocks: Blocks, calm: Span, room: Span, size: Int) -> Span? {
+pub fn widened(blocks: Blocks, calm: BlockSpan, room: BlockSpan, size: Int) -> BlockSpan? {
   proved require room.start <= calm.start, calm.end <= room.end
   claim if result is some(wide) { room.start <= wide.start and wide.end <= room.end }
 
@@ -56,17 +53,17 @@ pub fn widened(blocks: Blocks, calm: Span, room: Span, size: Int) -> Span? {
 }
 
 // Returns every run of blocks in which the speed holds, if only for a moment.
-pub fn find(blocks: Blocks) -> List<Span> {
+pub fn find(blocks: Blocks) -> List<BlockSpan> {
   claim every run in result { run.size() >= pause_blocks }
 
-  var runs = List<Span>()
+  var runs = List<BlockSpan>()
   for start in 0..blocks.count() - pause_blocks + 1 {
     if not holds_speed(blocks, start) { continue }
     end = start + pause_blocks
     if edit runs.last() is some(last) and last.end > start {
       if last.end == end - 1 { last.end = end }
     } else {
-      runs.push(Span { start, end })
+      runs.push(BlockSpan { start, end })
     }
   }
 
@@ -74,7 +71,7 @@ pub fn find(blocks: Blocks) -> List<Span> {
 }
 
 // Returns the blocks that best show the speed at the end of one of those runs.
-pub fn steadiest(blocks: Blocks, run: Span) -> Span {
+pub fn steadiest(blocks: Blocks, run: BlockSpan) -> BlockSpan {
   proved require run.size() >= pause_blocks
   claim run.start <= result.start < result.end <= run.end
 
@@ -83,10 +80,10 @@ pub fn steadiest(blocks: Blocks, run: Span) -> Span {
     if spread(blocks, start) < spread(blocks, best) { best = start }
   }
 
-  Span { start: best, end: best + pause_blocks }
+  BlockSpan { start: best, end: best + pause_blocks }
 }
 
-pub fn setting_of(blocks: Blocks, span: Span) -> Setting {
+pub fn setting_of(blocks: Blocks, span: BlockSpan) -> Setting {
   speed = blocks.speeds[span.start + 1]
   earlier = blocks.speeds[..span.start].last_items(reach)
   later = blocks.speeds[span.end..].first_items(reach)

@@ -6,7 +6,8 @@
 
 import ./blocks { Blocks, Spike }
 import ./leveling
-import ./sensor { Sensor, Span, are_in_order }
+import ./sensor { Sensor }
+import ./spans { Span, are_in_order }
 import ./steady { Outline, Stretch }
 
 // Costs are in m/s. With this reward for each rest, a stretch that's slower than about half of it
@@ -63,13 +64,13 @@ const telling_seconds = 2.0
 data Choice { cost: F64, previous_rest: Size? }
 
 // Returns the rests that last at least `min_seconds`, in order.
-pub fn find(sensor: Sensor, blocks: Blocks, sample_count: Size, min_seconds: F64) -> List<Span> {
+pub fn find(sensor: Sensor, blocks: Blocks, min_seconds: F64) -> List<Span> {
   proved require min_seconds >= 1.0
-  claim are_in_order(result, sample_count)
+  claim are_in_order(result, blocks.sample_count)
   claim every rest in result { sensor.seconds(rest.size()) >= min_seconds }
 
   shortest = min(min_seconds, telling_seconds)
-  outline = steady.outline(sensor, blocks, sample_count, shortest)
+  outline = steady.outline(sensor, blocks, shortest)
   var rests = choose(sensor, outline)
 
   // Pauses alone can't show that a long wait at an edge of the recording is a cruise.

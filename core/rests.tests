@@ -5,7 +5,7 @@ import ./lift { Leveling, Lift }
 fn checked_rests(car: Lift, start: Size = 0, dropped_at_end: Size = 0) -> List<Span> {
   samples = car.samples[start..car.samples.size - dropped_at_end]
   sensor = Sensor(samples, lift.rate)
-  rests = find(sensor, Blocks(sensor, samples), samples.size, 2.0)
+  rests = find(sensor, Blocks(sensor, samples), 2.0)
   for rest in rests {
     expect car.speeds[start..][rest.start..rest.end].all(speed => speed.abs() < 0.02)
   }
@@ -116,7 +116,7 @@ test "pauses in a trip that's cut off don't outweigh the long stand before it" {
   changes: List<F64> = each([0.07, 0.09, 0.11], [0.31, 0.03, 0.06, 0.12, -0.26, 0.0])
   for change in changes { car.push(change, 2.0) }
   sensor = Sensor(car.samples, lift.rate)
-  rests = find(sensor, Blocks(sensor, car.samples), car.samples.size, 2.0)
+  rests = find(sensor, Blocks(sensor, car.samples), 2.0)
   expect rests.map(rest => rest.start) == [0]
 }
 

@@ -4,20 +4,6 @@
 // mounted at any angle.
 pub data Sample { x: F32, y: F32, z: F32 }
 
-// The samples from `start` up to `end`, which is left out.
-pub data Span { start: Size, end: Size } where start <= end
-
-pub fn Span.size(self) -> Size { @end - @start }
-
-pub spec fn Span.has(self, at: Int) -> Bool { @start <= at < @end }
-
-// Says that no span is empty or goes past `size`, and that each ends before the later ones begin.
-pub spec fn are_in_order(spans: [Span], size: Int) -> Bool {
-  every i in 0..spans.size {
-    spans[i].start < spans[i].end <= size and every j in 0..i { spans[j].end <= spans[i].start }
-  }
-}
-
 // Why a recording can't be used.
 pub type BadRecording =
   // The sample rate is outside 10 to 100,000 a second.

@@ -1,4 +1,4 @@
-import ./sensor { Span }
+import ./spans { Span }
 
 const even: List<F64> = [0.0, 3.0, 6.0, 9.0, 12.0]
 const tower: List<F64> = List.filled_by(50, i => if i == 0 { 0.0 } else { 1.5 + 3.0 * F64(i) })

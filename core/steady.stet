@@ -1,21 +1,13 @@
 // Finds the stretches in which the car keeps its speed. An accelerometer reads the same at rest as
 // it does at a cruise, so these are of both kinds.
 
-import ./blocks { Blocks, Spike }
+import ./blocks { BlockSpan, Blocks, Spike }
 import ./leveling
 import ./pauses
-import ./sensor { Sensor, Span, are_in_order }
+import ./pushes
+import ./sensor { Sensor }
+import ./spans { Span, are_in_order }
 import ./spikes
-
-// A block is unsteady if the speed changes by `min_change` m/s within `reach` blocks of it.
-const reach = 2
-const min_change = 0.075
-
-// A drive starts and ends more gently than that, so a push takes in this many more blocks.
-const margin = 2
-
-// A bounce or a shudder changes neither the speed by `min_change`, nor the height by this.
-const min_meters = 0.3
 
 // A crawl's speed is never this far on the wrong side of its last stand's, even with noise.
 const max_undershoot = 0.02
@@ -49,13 +41,12 @@ pub data Outline {
 
 // Returns the steady stretches in order. Each lasts about `min_seconds` or more, or is only a pause
 // of under a second. A slow crawl up to a floor is part of the push before it, or at most a pause.
-pub fn outline(sensor: Sensor, blocks: Blocks, sample_count: Size, min_seconds: F64) -> Outline {
+pub fn outline(sensor: Sensor, blocks: Blocks, min_seconds: F64) -> Outline {
   proved require min_seconds >= 1.0
-  claim result.sample_count == sample_count
-  claim are_in_order(result.stretches.map(stretch => stretch.span), sample_count)
+  claim result.sample_count == blocks.sample_count
+  claim are_in_order(result.stretches.map(stretch => stretch.span), blocks.sample_count)
 
-  pushes = unsteady_runs(blocks).filter(run => is_push(sensor, blocks, run))
-  between = gaps(pushes, blocks.count())
+  between = pushes.gaps_between(sensor, blocks)
   runs = pauses.find(blocks)
   min_blocks =
     (min_seconds * sensor.rate / F64(blocks.size)).ceil().to_int() else panic("the time is short")
@@ -65,20 +56,13 @@ pub fn outline(sensor: Sensor, blocks: Blocks, sample_count: Size, min_seconds: 
     // A run that has come and gone before this gap, and had no stretch in it, is a pause.
     gap_start = between.get(at)?.start else blocks.count() + 1
     while runs.get(next_run) is some(run) and run.end < gap_start {
-      invariant draft.is_in_order(blocks, sample_count)
+      invariant draft.is_in_order(blocks)
       invariant at >= between.size or draft.done <= max(between[at].start - 1, 0)
 
       next_run += 1
       pause = pauses.steadiest(blocks, run)
       if run.start < draft.done or draft.is_creep(sensor, blocks, pause) { continue }
-      draft.add(
-        sensor,
-        blocks,
-        pause,
-        sample_count,
-        pause.start + 1,
-        pauses.setting_of(blocks, pause),
-      )
+      draft.add(sensor, blocks, pause, pause.start + 1, pauses.setting_of(blocks, pause))
     }
 
     whole_gap = between.get(at) else break
@@ -86,19 +70,24 @@ pub fn outline(sensor: Sensor, blocks: Blocks, sample_count: Size, min_seconds: 
     braking = leveling.braking_before(blocks, whole_gap.start)
     leftover = leftover_speed(draft.stretches, blocks.speeds[gap.start] - draft.drift, braking)
     calm = leveling.after_crawl(blocks, gap, leftover) else continue
-    if sensor.seconds(blocks.samples_of(calm, sample_count).size()) >= min_seconds {
-      draft.add(sensor, blocks, calm, sample_count, calm.start, none)
+    if sensor.seconds(blocks.samples_of(calm).size()) >= min_seconds {
+      draft.add(sensor, blocks, calm, calm.start, none)
     } else if not draft.is_creep(sensor, blocks, calm) {
       // A short stand can't spare the pushes' margins, so it takes back as much as it needs.
       limit = if at + 1 < between.size { between[at + 1].start - 1 } else { blocks.count() }
-      wide =
-        pauses.widened(blocks, calm, Span { start: earliest, end: limit }, min_blocks) else continue
-      draft.add(sensor, blocks, wide, sample_count, calm.start, pauses.setting_of(blocks, wide))
+      wide = pauses.widened(blocks, calm, BlockSpan { start: earliest, end: limit }, min_blocks)
+        else continue
+      draft.add(sensor, blocks, wide, calm.start, pauses.setting_of(blocks, wide))
     }
   }
 
   Draft { stretches, stops, drift, .. } = take draft
-  Outline { stretches, stops, final_speed: blocks.speeds[blocks.count()] - drift, sample_count }
+  Outline {
+    stretches,
+    stops,
+    final_speed: blocks.speeds[blocks.count()] - drift,
+    sample_count: blocks.sample_count,
+  }
 }
 
 // An outline as far as the block `done`, where the blocks' speeds are `drift` too high.
@@ -109,8 +98,11 @@ type Draft {
   done: Size = 0,
 }
 
-spec fn Draft.is_in_order(self, blocks: Blocks, sample_count: Int) -> Bool {
-  are_in_order(@stretches.map(stretch => stretch.span), min(@done * blocks.size, sample_count))
+spec fn Draft.is_in_order(self, blocks: Blocks) -> Bool {
+  are_in_order(
+    @stretches.map(stretch => stretch.span),
+    min(@done * blocks.size, blocks.sample_count),
+  )
 }
 
 // Adds the blocks in `span` as a stretch, whose speed is that at the block `at`.
@@ -118,15 +110,14 @@ fn Draft.add(
   edit self,
   sensor: Sensor,
   blocks: Blocks,
-  span: Span,
-  sample_count: Size,
+  span: BlockSpan,
   at: Size,
   brief: pauses.Setting?,
 ) {
   speed = blocks.speeds[at] - @drift
   pushed = blocks.speeds[@done..span.start].sum(other => other - @drift)
   @stretches.push(Stretch {
-    span: blocks.samples_of(span, sample_count),
+    span: blocks.samples_of(span),
     speed,
     meters: (pushed + speed * F64(span.size())) * sensor.seconds(blocks.size),
     eased: if brief is none { leveling.easing(blocks, span) } else { 0.0 },
@@ -143,7 +134,7 @@ fn Draft.add(
 
 // Says that the car has only crept off from a long stretch by the end of `brief`. Such a creep is
 // left in the push, or it could be mistaken for the stand.
-fn Draft.is_creep(self, sensor: Sensor, blocks: Blocks, brief: Span) -> Bool {
+fn Draft.is_creep(self, sensor: Sensor, blocks: Blocks, brief: BlockSpan) -> Bool {
   speeds = blocks.speeds[@done..brief.end]
   @stretches.last() is some(last)
     and last.outlasts_crawl(sensor)
@@ -152,18 +143,23 @@ fn Draft.is_creep(self, sensor: Sensor, blocks: Blocks, brief: Span) -> Bool {
 
 // If a spike around the start of `gap` is really a stop, this gives the car back its change of
 // speed. It returns what's left of the gap, and the first block that a stand there could have.
-fn Draft.pass_spiked_stop(edit self, sensor: Sensor, blocks: Blocks, gap: Span) -> (Span, Size)? {
+fn Draft.pass_spiked_stop(
+  edit self,
+  sensor: Sensor,
+  blocks: Blocks,
+  gap: BlockSpan,
+) -> (BlockSpan, Size)? {
   stop = @spiked_stop(sensor, blocks, gap) else return (gap, @done)
   @stops.push(stop.at)
   @drift -= stop.gain
   earliest = max(@done, stop.at / blocks.size + 1)
   if earliest + 1 >= gap.end { return none }
-  (Span { ..gap, start: max(gap.start, earliest + 1) }, earliest)
+  (BlockSpan { ..gap, start: max(gap.start, earliest + 1) }, earliest)
 }
 
 // At a low sample rate, a sharp stop from a crawl may be a single reading. So a spike soon after
 // braking is a stop if it brings the car back to the speed of its last stand.
-fn Draft.spiked_stop(self, sensor: Sensor, blocks: Blocks, gap: Span) -> Spike? {
+fn Draft.spiked_stop(self, sensor: Sensor, blocks: Blocks, gap: BlockSpan) -> Spike? {
   if sensor.rate >= min_rate_for_stops { return none }
 
   braking = leveling.braking_before(blocks, gap.start)
@@ -212,66 +208,4 @@ fn leftover_speed(stretches: [Stretch], speed: F64, braking: F64) -> F64 {
   }
 
   0.0
-}
-
-// Returns the parts of `0..size` that `spans` leave out. They have to be in order.
-pub fn gaps(spans: [Span], size: Size) -> List<Span> {
-  proved require are_in_order(spans, size)
-  claim are_in_order(result, size)
-  claim every i in 0..result.size {
-    every j in 0..i { result[j].end < result[i].start }
-  }
-
-  claim every gap in result {
-    every span in spans { span.end <= gap.start or gap.end <= span.start }
-  }
-
-  claim every at in 0..size {
-    (any gap in result { gap.has(at) }) or any span in spans { span.has(at) }
-  }
-
-  claim if spans.size > 0 and spans[0].start > 0 { result.size > 0 and result[0].start == 0 }
-
-  var found = List<Span>(), start = 0
-  for span in spans {
-    if start < span.start { found.push(Span { start, end: span.start }) }
-    start = span.end
-  }
-
-  if start < size { found.push(Span { start, end: size }) }
-  found
-}
-
-// These spans count blocks, and not samples.
-fn unsteady_runs(blocks: Blocks) -> List<Span> {
-  claim are_in_order(result, blocks.count())
-
-  count = blocks.count()
-  var runs = List<Span>()
-  for at in 0..count {
-    change = blocks.speeds[min(at + 1 + reach, count)] - blocks.speeds[max(at - reach, 0)]
-    if change.abs() < min_change { continue }
-
-    run = Span { start: max(at - margin, 0), end: min(at + 1 + margin, count) }
-    if edit runs.last() is some(last) and last.end >= run.start {
-      last.end = run.end
-    } else {
-      runs.push(run)
-    }
-  }
-
-  runs
-}
-
-// A single run may hold a hop to the next floor, or a trip there and back, and so end at the speed
-// that it began with. So this also looks at how far the car gets at any point.
-fn is_push(sensor: Sensor, blocks: Blocks, run: Span) -> Bool {
-  before = blocks.speeds[run.start]
-  var meters = 0.0
-  for speed in blocks.speeds[run.start..run.end] {
-    meters += (speed - before) * sensor.seconds(blocks.size)
-    if meters.abs() >= min_meters { return true }
-  }
-
-  (blocks.speeds[run.end] - before).abs() >= min_change
 }

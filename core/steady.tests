@@ -2,7 +2,7 @@ import ./lift { Lift }
 
 fn stretches_of(car: Lift) -> List<Stretch> {
   sensor = Sensor(car.samples, lift.rate)
-  outline(sensor, Blocks(sensor, car.samples), car.samples.size, 2.0).stretches
+  outline(sensor, Blocks(sensor, car.samples), 2.0).stretches
 }
 
 // These are rounded to a tenth of a m/s.
@@ -32,8 +32,3 @@ test "people who bounce the car don't end a stretch" {
   expect stretches_of(car).map(stretch => stretch.span)
     == [Span { start: 0, end: lift.ticks(23.0) }]
 }
-
-expect gaps([], 4) == [Span { start: 0, end: 4 }]
-
-expect gaps([Span { start: 0, end: 2 }, Span { start: 5, end: 9 }], 9)
-  == [Span { start: 2, end: 5 }]

@@ -2,7 +2,8 @@
 
 import sorted
 import ./jolts { Day, agree_in, assigned_before, min_speed }
-import ./sensor { Sample, Span, Track, median }
+import ./sensor { Sample, Track, median }
+import ./spans { Span }
 import ./shaft { Leg }
 import ./trips { Trip }
 

@@ -2,7 +2,8 @@
 
 import ./blocks { Blocks }
 import ./motion { Movement }
-import ./sensor { Sample, Sensor, Span, are_in_order }
+import ./sensor { Sample, Sensor }
+import ./spans { Span, are_in_order }
 import ./shaft { Placement, Tolerance }
 
 // A movement between two rests, or between a rest and an edge of the recording.
