@@ -4,6 +4,7 @@
 // Times here count blocks, of which there are four a second.
 
 import ./blocks { BlockSpan, Blocks }
+import ./stretches { Stretch, gained_since_stand }
 
 // A crawl that's slower than this is lost in the noise. Seconds of shaking gather more of it.
 const min_crawl = 0.018
@@ -40,6 +41,9 @@ const min_jump = 0.035
 // A sensor doesn't drift by this much while a car slows to a crawl and levels.
 pub const min_easing = 0.05
 
+// A crawl's speed is never this far on the wrong side of its last stand's, even with noise.
+const max_undershoot = 0.02
+
 // A lasting change of speed, which is over by the block `at`.
 data Step { at: Size, lost: F64 }
 
@@ -66,6 +70,19 @@ pub fn after_crawl(blocks: Blocks, gap: BlockSpan, leftover: F64) -> BlockSpan? 
   }
 
   if follows_sharp_stop(blocks, gap) { BlockSpan { ..gap, start: gap.start - 1 } } else { gap }
+}
+
+// Returns how much faster `speed` is than the car's last stand, if it's slow enough to be a crawl.
+// A trip has few cruises. One is either much faster than a crawl, or the car has just braked from
+// it. The same goes for a brief creep as the car set off.
+pub fn leftover_speed(stretches: [Stretch], speed: F64, braking: F64) -> F64 {
+  leftover = gained_since_stand(stretches, speed, (stretch, gained, _) => {
+    if gained.abs() > max_crawl { return :passed_over }
+    slack = if stretch.length is :long { max_slow_crawl } else { max_undershoot }
+    if gained * braking.sign() >= -slack { :stand } else { :eased }
+  })
+
+  leftover else 0.0
 }
 
 // Returns how much faster the car was going a few seconds before the block `at`.

@@ -8,7 +8,8 @@ import ./blocks { Blocks, Spike }
 import ./leveling
 import ./sensor { Sensor }
 import ./spans { Span, are_in_order }
-import ./steady { Outline, Stretch }
+import ./steady { Outline }
+import ./stretches { Stretch }
 
 // Costs are in m/s. With this reward for each rest, a stretch that's slower than about half of it
 // counts as one, and the creep of a car that's leveling doesn't.
@@ -175,7 +176,7 @@ fn choose(sensor: Sensor, outline: Outline) -> List<Span> {
 // like a stand than the stretches beside it do.
 fn reward(sensor: Sensor, stretches: [Stretch], at: Size) -> F64 {
   stretch = stretches[at]
-  setting = stretch.brief else return rest_reward
+  :brief(setting) = stretch.length else return rest_reward
   if setting is :crawl { return 0.0 }
 
   // The mean is rough, so a rival that's too long to be a crawl gets the benefit of the doubt.
@@ -191,7 +192,7 @@ fn reward(sensor: Sensor, stretches: [Stretch], at: Size) -> F64 {
   if setting is :extreme and is_in_reach { extreme_reward } else { 0.0 }
 }
 
-fn is_rival(stretch: Stretch) -> Bool { stretch.brief is not some(:crawl) }
+fn is_rival(stretch: Stretch) -> Bool { stretch.length is not :brief(:crawl) }
 
 // Returns the mean speed for some minutes around a stretch. The car can't leave its shaft, so
 // that's roughly the speed of its rests.
@@ -218,7 +219,7 @@ fn trip_cost(sensor: Sensor, rest: Stretch, cruises: [Stretch], end_speed: F64) 
 // A car may ease from its last cruise into a crawl so gently that it's taken for drift.
 fn unexplained(rest: Stretch, cruises: [Stretch], end_speed: F64) -> F64 {
   change = end_speed - rest.speed
-  eased = cruises.last_where(cruise => cruise.brief is none)?.eased else 0.0
+  eased = cruises.last_where(cruise => cruise.length is :long)?.eased else 0.0
   if eased.abs() < leveling.min_easing { return change.abs() }
   min(change.abs(), (change + eased).abs())
 }
@@ -233,7 +234,7 @@ fn has_lull(rest: Stretch, cruises: [Stretch]) -> Bool {
 // A brief stretch that earns no reward is still a stand if the car is back at its rest's speed.
 fn has_short_stand(rest: Stretch, cruises: [Stretch]) -> Bool {
   for at, cruise in cruises {
-    if cruise.brief is not some(:extreme | :midway) { continue }
+    if cruise.length is not :brief(:extreme | :midway) { continue }
     if unexplained(rest, cruises[..at], cruise.speed) < max_stand_speed { return true }
   }
 
@@ -249,7 +250,7 @@ fn cut_off_cost(sensor: Sensor, rest: Stretch, cruises: [Stretch], edge_speed: F
   var seconds = 0.0, count = 0
   for cruise in cruises {
     seconds += sensor.seconds(cruise.span.size())
-    if cruise.brief is none { count += 1 }
+    if cruise.length is :long { count += 1 }
     if count > max_cut_off_stretches or seconds > max_trip_seconds { return F64.infinity() }
   }
 

@@ -8,28 +8,14 @@ import ./pushes
 import ./sensor { Sensor }
 import ./spans { Span, are_in_order }
 import ./spikes
-
-// A crawl's speed is never this far on the wrong side of its last stand's, even with noise.
-const max_undershoot = 0.02
-
-// These are a rest, a creep, a cruise with a pause on each side, and a crawl.
-const max_trip_stretches = 6
+import ./stretches { Length, Stretch, gained_since_stand }
 
 // From this many samples a second, even the sharpest stop takes three readings.
 const min_rate_for_stops = 60.0
 
-// The longest crawl makes a shorter stretch than this, since the pushes take in both its ends.
-const max_crawl_seconds = 4.5
-
-// `speed` is what the pushes since the start of the recording add up to. `eased` is a change of
-// speed near the stretch's end that was too gentle for a push, but may be real. `brief` is none if
-// the stretch lasts long enough without the pushes' margins. `meters` is how far the car has risen
-// since the end of the stretch before, up to the end of this one.
-pub data Stretch { span: Span, speed: F64, meters: F64, eased: F64, brief: pauses.Setting? }
-
-pub fn Stretch.outlasts_crawl(self, sensor: Sensor) -> Bool {
-  sensor.seconds(@span.size()) >= max_crawl_seconds
-}
+// Two speeds are the same if they're within this share of a spike's gain. The two that have to be
+// told apart are a whole gain apart, so with a quarter, one that's halfway passes for neither.
+const same_speed_share = 0.25
 
 // `stops` has the samples that look like spikes, but are stops.
 pub data Outline {
@@ -62,22 +48,23 @@ pub fn outline(sensor: Sensor, blocks: Blocks, min_seconds: F64) -> Outline {
       next_run += 1
       pause = pauses.steadiest(blocks, run)
       if run.start < draft.done or draft.is_creep(sensor, blocks, pause) { continue }
-      draft.add(sensor, blocks, pause, pause.start + 1, pauses.setting_of(blocks, pause))
+      draft.add(sensor, blocks, pause, pause.start + 1, :brief(pauses.setting_of(blocks, pause)))
     }
 
     whole_gap = between.get(at) else break
     (gap, earliest) = draft.pass_spiked_stop(sensor, blocks, whole_gap) else continue
     braking = leveling.braking_before(blocks, whole_gap.start)
-    leftover = leftover_speed(draft.stretches, blocks.speeds[gap.start] - draft.drift, braking)
+    leftover =
+      leveling.leftover_speed(draft.stretches, blocks.speeds[gap.start] - draft.drift, braking)
     calm = leveling.after_crawl(blocks, gap, leftover) else continue
     if sensor.seconds(blocks.samples_of(calm).size()) >= min_seconds {
-      draft.add(sensor, blocks, calm, calm.start, none)
+      draft.add(sensor, blocks, calm, calm.start, :long)
     } else if not draft.is_creep(sensor, blocks, calm) {
       // A short stand can't spare the pushes' margins, so it takes back as much as it needs.
       limit = if at + 1 < between.size { between[at + 1].start - 1 } else { blocks.count() }
       wide = pauses.widened(blocks, calm, BlockSpan { start: earliest, end: limit }, min_blocks)
         else continue
-      draft.add(sensor, blocks, wide, calm.start, pauses.setting_of(blocks, wide))
+      draft.add(sensor, blocks, wide, calm.start, :brief(pauses.setting_of(blocks, wide)))
     }
   }
 
@@ -106,26 +93,19 @@ spec fn Draft.is_in_order(self, blocks: Blocks) -> Bool {
 }
 
 // Adds the blocks in `span` as a stretch, whose speed is that at the block `at`.
-fn Draft.add(
-  edit self,
-  sensor: Sensor,
-  blocks: Blocks,
-  span: BlockSpan,
-  at: Size,
-  brief: pauses.Setting?,
-) {
+fn Draft.add(edit self, sensor: Sensor, blocks: Blocks, span: BlockSpan, at: Size, length: Length) {
   speed = blocks.speeds[at] - @drift
   pushed = blocks.speeds[@done..span.start].sum(other => other - @drift)
   @stretches.push(Stretch {
     span: blocks.samples_of(span),
     speed,
     meters: (pushed + speed * F64(span.size())) * sensor.seconds(blocks.size),
-    eased: if brief is none { leveling.easing(blocks, span) } else { 0.0 },
-    brief,
+    eased: if length is :long { leveling.easing(blocks, span) } else { 0.0 },
+    length,
   })
 
   // Speed that's gained in a long stretch is nearly always drift, so it's left out.
-  if brief is none {
+  if length is :long {
     @drift += blocks.speeds[span.end] - blocks.speeds[span.start]
   }
 
@@ -175,37 +155,16 @@ fn Draft.spiked_stop(self, sensor: Sensor, blocks: Blocks, gap: BlockSpan) -> Sp
 // Says that the car has had the speed `before + gain` more lately than `before`. A pause as it set
 // off from a long stand doesn't count, since that may be as fast as its crawl.
 fn is_return(sensor: Sensor, stretches: [Stretch], before: F64, gain: F64) -> Bool {
-  recent = stretches.last_items(max_trip_stretches)
-  var eased = 0.0
-  for at, stretch in reverse recent {
-    if stretch.brief is some(:midway) and at > 0 and recent[at - 1].outlasts_crawl(sensor) {
-      continue
-    }
+  slack = gain.abs() * same_speed_share
+  found = gained_since_stand(stretches, before, (stretch, gained, earlier) => {
+    is_setting_off = stretch.length is :brief(:midway)
+      and earlier.last() is some(stand)
+      and stand.outlasts_crawl(sensor)
+    if is_setting_off { return :passed_over }
+    if (gained + gain).abs() <= slack { return :stand }
+    if stretch.eased.abs() >= leveling.min_easing { return :eased }
+    if gained.abs() <= slack { :dead_end } else { :passed_over }
+  })
 
-    change = before + eased - stretch.speed
-    if (change + gain).abs() <= gain.abs() / 4.0 { return true }
-    if stretch.eased.abs() >= leveling.min_easing {
-      eased += stretch.eased
-    } else if change.abs() <= gain.abs() / 4.0 {
-      return false
-    }
-  }
-
-  false
-}
-
-// Returns how much faster `speed` is than the car's last rest, if it's slow enough to be a crawl.
-// The rests aren't known yet, but a trip has few cruises. One is either much faster than a crawl,
-// or the car has just braked from it. The same goes for a brief creep as the car set off.
-fn leftover_speed(stretches: [Stretch], speed: F64, braking: F64) -> F64 {
-  var eased = 0.0
-  for stretch in reverse stretches.last_items(max_trip_stretches) {
-    change = speed + eased - stretch.speed
-    if change.abs() > leveling.max_crawl { continue }
-    slack = if stretch.brief is none { leveling.max_slow_crawl } else { max_undershoot }
-    if change * braking.sign() >= -slack { return change }
-    eased += stretch.eased
-  }
-
-  0.0
+  found is not none
 }
