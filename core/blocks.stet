@@ -3,7 +3,7 @@
 
 import ./sensor { Sample, Sensor, median }
 import ./spans { Span }
-import ./spikes
+import ./spikes { Sieve, Spike }
 
 const block_seconds = 0.25
 
@@ -27,9 +27,6 @@ pub spec fn follow_in_order(runs: [BlockSpan], count: Int) -> Bool {
 pub data Range { low: F64, high: F64 }
 
 pub fn Range.width(self) -> F64 { @high - @low }
-
-// The car had `speed` at the sample `at`, and the spike there would have added `gain` to it.
-pub data Spike { at: Size, speed: F64, gain: F64 }
 
 pub type Blocks {
   // The number of samples in each block. The last one may have fewer.
@@ -57,23 +54,14 @@ pub fn Blocks.new(sensor: Sensor, samples: [Sample]) -> Blocks {
     median(means.first_items((window + 1) * window_blocks).last_items(window_blocks))
   })
 
-  var speed = 0.0, mean_speeds = List<F64>(), ranges = List<Range>(), found = List<Spike>()
-  var previous = samples[0]
+  var speed = 0.0, mean_speeds = List<F64>(), ranges = List<Range>()
+  var sieve = Sieve(samples)
   for at in 0..means.size {
     block = samples.chunk_up_to(at, size)
     var total = 0.0, low = speed, high = speed
     zero = gravity[at / window_blocks]
     for offset, sample in block {
-      (index, vertical) = (at * size + offset, sensor.vertical(sample))
-      if spikes.may_be_spike(previous, sample) and spikes.is_spike(sensor, samples, index, zero) {
-        mended = spikes.mended(sensor, samples, index)
-        speed += (mended - zero) / sensor.rate
-        found.push(Spike { at: index, speed, gain: (vertical - mended) / sensor.rate })
-      } else {
-        speed += (vertical - zero) / sensor.rate
-      }
-
-      previous = sample
+      speed = sieve.speed_after(sensor, sample, at * size + offset, speed, zero)
       total += speed
       if speed < low { low = speed }
       if speed > high { high = speed }
@@ -89,7 +77,7 @@ pub fn Blocks.new(sensor: Sensor, samples: [Sample]) -> Blocks {
     (mean_speeds[max(at - 1, 0)] + mean_speeds[min(at, means.size - 1)]) / 2.0
   })
 
-  Blocks { size, sample_count: samples.size, speeds, ranges, spikes: found, gravity }
+  Blocks { size, sample_count: samples.size, speeds, ranges, spikes: sieve.found, gravity }
 }
 
 pub fn Blocks.count(self) -> Int { @speeds.size - 1 }
@@ -98,14 +86,6 @@ pub fn Blocks.samples_of(self, span: BlockSpan) -> Span {
   require span.start < span.end, span.start * @size < @sample_count
 
   Span { start: span.start * @size, end: min(span.end * @size, @sample_count) }
-}
-
-// Returns the spikes from the sample `start` up to `end`.
-pub fn Blocks.spikes_in(self, start: Int, end: Int) -> List<Spike> {
-  claim every spike in result { start <= spike.at < end }
-
-  later = @spikes[@spikes.partition_point(spike => spike.at < start)..]
-  later[..later.partition_point(spike => spike.at < end)].filter(spike => start <= spike.at < end)
 }
 
 // Returns the range of speeds in the blocks from `start` up to `end`.

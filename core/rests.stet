@@ -4,10 +4,11 @@
 // the one that leaves the least speed unexplained. Choosing over the whole recording lets it begin
 // in the middle of a trip, and lets one bad reading spoil only the trip that it's in.
 
-import ./blocks { Blocks, Spike }
+import ./blocks { Blocks }
 import ./leveling
 import ./sensor { Sensor }
 import ./spans { Span, are_in_order }
+import ./spikes
 import ./steady { Outline }
 import ./stretches { Stretch }
 
@@ -51,10 +52,6 @@ const cost_per_meter = 0.0005
 // No trip takes longer than this, even at an inspector's speed.
 const max_trip_seconds = 600.0
 
-// A push takes in at most this many blocks of a stand, in which noise adds no more than this speed.
-const margin_blocks = 6
-const max_standing_speed = 0.02
-
 // Few cruises last this long.
 const long_wait_seconds = 30.0
 
@@ -81,36 +78,8 @@ pub fn find(sensor: Sensor, blocks: Blocks, min_seconds: F64) -> List<Span> {
   }
 
   rests.retain(rest => sensor.seconds(rest.size()) >= min_seconds)
-  take_in_spikes(blocks, outline, edit rests)
+  spikes.widen_rests(blocks, outline.stop_samples, edit rests)
   rests
-}
-
-// A rest leaves each end of its stand to the trip, which a spike there would spoil. So this widens
-// each rest over any spike that comes while the car is still standing.
-fn take_in_spikes(blocks: Blocks, outline: Outline, edit rests: List<Span>) {
-  proved require are_in_order(rests, outline.sample_count)
-  claim are_in_order(rests, outline.sample_count) and rests.size == (old rests).size
-  claim every at in 0..rests.size { rests[at].size() >= (old rests)[at].size() }
-
-  reach = margin_blocks * blocks.size
-  for at in 0..rests.size {
-    Span { start, end } = rests[at]
-    earliest = max(start - reach, if at > 0 { rests[at - 1].end + 1 } else { 0 })
-    latest = min(
-      end + reach,
-      if at + 1 < rests.size { rests[at + 1].start - 1 } else { outline.sample_count },
-    )
-    first = blocks.spikes_in(earliest, start).first_where(spike => {
-      is_standing(blocks, spike, start) and not outline.stops.any(stop => spike.at <= stop < start)
-    })
-
-    last = blocks.spikes_in(end, latest).last_where(spike => is_standing(blocks, spike, end))
-    rests[at] = Span { start: first?.at else start, end: last.map(spike => spike.at + 1) else end }
-  }
-}
-
-fn is_standing(blocks: Blocks, spike: Spike, rest_edge: Size) -> Bool {
-  (spike.speed - blocks.speeds[rest_edge / blocks.size]).abs() <= max_standing_speed
 }
 
 fn has_long_edge(sensor: Sensor, outline: Outline) -> Bool {

@@ -1,26 +1,19 @@
 // Finds the stretches in which the car keeps its speed. An accelerometer reads the same at rest as
 // it does at a cruise, so these are of both kinds.
 
-import ./blocks { BlockSpan, Blocks, Spike }
+import ./blocks { BlockSpan, Blocks }
 import ./leveling
 import ./pauses
 import ./pushes
 import ./sensor { Sensor }
 import ./spans { Span, are_in_order }
 import ./spikes
-import ./stretches { Length, Stretch, gained_since_stand }
+import ./stretches { Length, Stretch }
 
-// From this many samples a second, even the sharpest stop takes three readings.
-const min_rate_for_stops = 60.0
-
-// Two speeds are the same if they're within this share of a spike's gain. The two that have to be
-// told apart are a whole gain apart, so with a quarter, one that's halfway passes for neither.
-const same_speed_share = 0.25
-
-// `stops` has the samples that look like spikes, but are stops.
+// `stop_samples` has the readings that look like spikes, but are sharp stop_samples.
 pub data Outline {
   stretches: List<Stretch>,
-  stops: List<Size>,
+  stop_samples: List<Size>,
   final_speed: F64,
   sample_count: Size,
 }
@@ -52,7 +45,7 @@ pub fn outline(sensor: Sensor, blocks: Blocks, min_seconds: F64) -> Outline {
     }
 
     whole_gap = between.get(at) else break
-    (gap, earliest) = draft.pass_spiked_stop(sensor, blocks, whole_gap) else continue
+    (gap, earliest) = draft.pass_sharp_stop(sensor, blocks, whole_gap) else continue
     braking = leveling.braking_before(blocks, whole_gap.start)
     leftover =
       leveling.leftover_speed(draft.stretches, blocks.speeds[gap.start] - draft.drift, braking)
@@ -68,10 +61,10 @@ pub fn outline(sensor: Sensor, blocks: Blocks, min_seconds: F64) -> Outline {
     }
   }
 
-  Draft { stretches, stops, drift, .. } = take draft
+  Draft { stretches, stop_samples, drift, .. } = take draft
   Outline {
     stretches,
-    stops,
+    stop_samples,
     final_speed: blocks.speeds[blocks.count()] - drift,
     sample_count: blocks.sample_count,
   }
@@ -80,7 +73,7 @@ pub fn outline(sensor: Sensor, blocks: Blocks, min_seconds: F64) -> Outline {
 // An outline as far as the block `done`, where the blocks' speeds are `drift` too high.
 type Draft {
   stretches: List<Stretch> = [],
-  stops: List<Size> = [],
+  stop_samples: List<Size> = [],
   drift: F64 = 0.0,
   done: Size = 0,
 }
@@ -123,48 +116,19 @@ fn Draft.is_creep(self, sensor: Sensor, blocks: Blocks, brief: BlockSpan) -> Boo
 
 // If a spike around the start of `gap` is really a stop, this gives the car back its change of
 // speed. It returns what's left of the gap, and the first block that a stand there could have.
-fn Draft.pass_spiked_stop(
+fn Draft.pass_sharp_stop(
   edit self,
   sensor: Sensor,
   blocks: Blocks,
   gap: BlockSpan,
 ) -> (BlockSpan, Size)? {
-  stop = @spiked_stop(sensor, blocks, gap) else return (gap, @done)
-  @stops.push(stop.at)
+  stop = spikes.find_stop(sensor, blocks, gap, @done, spike => {
+    @stop_samples.last() != spike.at and spike.ends_crawl(sensor, @stretches, @drift)
+  }) else return (gap, @done)
+
+  @stop_samples.push(stop.at)
   @drift -= stop.gain
   earliest = max(@done, stop.at / blocks.size + 1)
   if earliest + 1 >= gap.end { return none }
   (BlockSpan { ..gap, start: max(gap.start, earliest + 1) }, earliest)
-}
-
-// At a low sample rate, a sharp stop from a crawl may be a single reading. So a spike soon after
-// braking is a stop if it brings the car back to the speed of its last stand.
-fn Draft.spiked_stop(self, sensor: Sensor, blocks: Blocks, gap: BlockSpan) -> Spike? {
-  if sensor.rate >= min_rate_for_stops { return none }
-
-  braking = leveling.braking_before(blocks, gap.start)
-  start = max(gap.start - 2 * leveling.stop_blocks, @done)
-  end = min(gap.start + leveling.crawl_blocks, gap.end)
-  blocks.spikes_in(start * blocks.size, end * blocks.size).first_where(spike => {
-    spikes.min_spike / sensor.rate < -spike.gain * braking.sign() <= leveling.max_crawl
-      and @stops.last() != spike.at
-      and is_return(sensor, @stretches, spike.speed - @drift, spike.gain)
-  })
-}
-
-// Says that the car has had the speed `before + gain` more lately than `before`. A pause as it set
-// off from a long stand doesn't count, since that may be as fast as its crawl.
-fn is_return(sensor: Sensor, stretches: [Stretch], before: F64, gain: F64) -> Bool {
-  slack = gain.abs() * same_speed_share
-  found = gained_since_stand(stretches, before, (stretch, gained, earlier) => {
-    is_setting_off = stretch.length is :brief(:midway)
-      and earlier.last() is some(stand)
-      and stand.outlasts_crawl(sensor)
-    if is_setting_off { return :passed_over }
-    if (gained + gain).abs() <= slack { return :stand }
-    if stretch.eased.abs() >= leveling.min_easing { return :eased }
-    if gained.abs() <= slack { :dead_end } else { :passed_over }
-  })
-
-  found is not none
 }
