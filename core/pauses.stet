@@ -9,7 +9,7 @@ const max_offset = 0.012
 
 // A stand of two seconds has this many steady blocks, at any sample rate. They last under a second,
 // so they're never reported as a rest.
-const pause_blocks = 3
+pub const pause_blocks = 3
 
 // The speed stays within this in a pause, even if people bounce the car.
 const max_spread = 0.03
