@@ -107,7 +107,7 @@ While the car stands, a lone reading that's over 5 m/s² above both its neighbor
 | `Contrast` | 0 | 0, or 2 to 100 | A jolt is anything from the report's `JoltLevel` up, which is the greater of `MinJolt` and this times its `UsualRide`. Under about 4, noise alone may make spots. |
 | `ToleranceMeters`, `ToleranceShare` | 0.3 m, 0.02 | At least 0, with the share under 1 | A trip's rise may miss a floor spacing by the meters plus the share of itself. The share has to cover the sensor's scale error, so try 0.05 for one that isn't calibrated. |
 | `MaxDrift` | 0.2 m/s | At least 0 | The most speed that may be left over at a stop. |
-| `MinRestSeconds` | 2 | At least 1 | A shorter stop is part of a trip. Keep it well under the car's usual stand, since trips that are joined often can't be assigned. |
+| `MinRestSeconds` | 2 | At least 1 | A shorter stand is part of a trip. Keep it well under the car's usual stand, since trips that are joined often can't be assigned. |
 | `StartFloor` | nil | One of the floors | It points to the index of the floor where the car stands when the recording begins, counted from 0. See "The start floor", below. |
 
 An option that's out of range is refused with an `*OptionError`, which names it and says what it may be. The command's whole numbers are decimal, so `-start 08` is floor 8.

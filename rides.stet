@@ -31,7 +31,7 @@ pub type Verdict = survey.Verdict
 const max_floor_height = 10_000.0
 
 pub data Options {
-  // A stop that's shorter than this is part of a trip.
+  // A stand that's shorter than this is part of a trip.
   min_rest_seconds: F64 = 2.0,
   // A trip matches two floors if its rise is off by at most these meters, plus this share of
   // itself.
@@ -434,12 +434,12 @@ export fn analyze(
   readings = if filled is some(list) { list[..] } else { samples }
   device = Sensor(readings, rate) catch reason { fail :bad_recording(reason) }
   blocks = Blocks(device, readings)
-  stops = rests.find(device, blocks, options.min_rest_seconds)
-  if stops.is_empty() { fail :no_rest }
-  prove every rest in stops { F64(rest.size()) / rate >= options.min_rest_seconds }
+  found_rests = rests.find(device, blocks, options.min_rest_seconds)
+  if found_rests.is_empty() { fail :no_rest }
+  prove every rest in found_rests { F64(rest.size()) / rate >= options.min_rest_seconds }
 
   var movements = List<Movement>()
-  for span in spans.gaps(stops, samples.size) {
+  for span in spans.gaps(found_rests, samples.size) {
     movements.push(motion.measure(device, blocks, readings, span, edit speeds))
   }
 
@@ -449,16 +449,16 @@ export fn analyze(
 
   // Rests and trips don't overlap, so zeroing the rests' speeds leaves the trips' alone.
   prove every trip in placed {
-    every rest in stops { rest.end <= trip.span.start or trip.span.end <= rest.start }
+    every rest in found_rests { rest.end <= trip.span.start or trip.span.end <= rest.start }
   }
 
   prove if start_floor is not none {
-    stops[0].start == 0 and (placed.size == 0 or stops[0].end <= placed[0].span.start)
+    found_rests[0].start == 0 and (placed.size == 0 or found_rests[0].end <= placed[0].span.start)
   }
 
   trips.write_heights(device, placed, floors, start_floor, edit speeds, edit heights)
   spec scaled = speeds
-  motion.stand_still(stops, edit speeds)
+  motion.stand_still(found_rests, edit speeds)
   prove every trip in placed {
     trip.span.end <= speeds.size
       and every at in trip.span.start..trip.span.end { identical(speeds[at], scaled[at]) }
@@ -487,7 +487,7 @@ export fn analyze(
   sections = survey.sections(sways, floors, rough_spots, options.min_trips, jolt_level)
   prove every floor in floors { floor - 1e-6 <= floor <= floor + 1e-6 }
   prove every spot in rough_spots { spot.low <= spot.high }
-  Report { rests: stops, trips: placed, rough_spots, usual_ride, jolt_level, sections }
+  Report { rests: found_rests, trips: placed, rough_spots, usual_ride, jolt_level, sections }
 }
 
 // The start floor, unless there's none or it's set aside.

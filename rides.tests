@@ -56,7 +56,7 @@ test "speed is exactly zero in a rest, even while people bounce the car" {
   }
 }
 
-test "a long cruise isn't a rest, though the stops around it are too short to count" {
+test "a long cruise isn't a rest, though the stands around it are too short to count" {
   var car = lift_at_lobby()
   car.wait(8.0)
   car.visit([11, 0, 11, 0, 11, 0, 11, 0, 11, 0])

@@ -38,6 +38,17 @@ const still_blocks = 2
 // if it's smaller than this, or leaves the car this close to the speed of its last rest.
 const min_jump = 0.035
 
+// It's within one block if that block has this share of it. That isn't quite all, since noise in
+// the blocks beside it may add a little to the step.
+const sharp_share = 0.9
+
+// A stop is sharper than the braking before it if it changes the speed this many times as fast.
+// Even braking changes it by the same in every block, and noise mustn't make up the difference.
+const sharper_factor = 1.5
+
+// The speed that braking left over is only rough, so a stop's may be off from it by this factor.
+const leftover_factor = 2.0
+
 // A sensor doesn't drift by this much while a car slows to a crawl and levels.
 pub const min_easing = 0.05
 
@@ -104,7 +115,7 @@ fn follows_sharp_stop(blocks: Blocks, gap: BlockSpan) -> Bool {
   recent = blocks.ranges[gap.start - 2 * stop_blocks..gap.start]
   crawl = blocks.speeds[gap.start - stop_blocks - still_blocks] - blocks.speeds[gap.start]
   max_slow_crawl < crawl.abs() <= max_crawl
-    and recent.any(range => range.width() > 1.5 * recent[0].width())
+    and recent.any(range => range.width() > sharper_factor * recent[0].width())
     and blocks.range(gap.start - still_blocks, gap.start).width() <= max_wobble
 }
 
@@ -134,7 +145,7 @@ fn find_stop(blocks: Blocks, slow: BlockSpan, braking: F64, crawl: F64) -> Size?
   // A step that may begin the next trip is believed only if the braking left that speed over.
   timely = steps.filter(step => step.at <= slow.start + crawl_blocks + stop_blocks)
   stop = try (timely.last_where(step => not may_be_start(blocks, slow, step))
-    else timely.last_where(step => crawl / step.lost >= 0.5))
+    else timely.last_where(step => crawl / step.lost >= 1.0 / leftover_factor))
   is_stop = stop.lost * braking >= 0.0 and steps.all(step => step.lost * stop.lost > 0.0)
   if is_stop { stop.at } else { none }
 }
@@ -157,7 +168,8 @@ fn find_hidden_stop(blocks: Blocks, slow: BlockSpan, from: Size, crawl: F64) -> 
   for at in from + 1..slow.end {
     if blocks.range(at - 1, at + 1).width() > max_wobble { continue }
     lost = blocks.speeds[quiet] - blocks.speeds[at]
-    if lost.abs() >= min_hidden_crawl and 0.5 <= lost / left <= 2.0 { return at }
+    is_about_left = 1.0 / leftover_factor <= lost / left <= leftover_factor
+    if lost.abs() >= min_hidden_crawl and is_about_left { return at }
     if at > slow.start + crawl_blocks { break }
     quiet = at
   }
@@ -175,7 +187,8 @@ fn step_before(blocks: Blocks, at: Size, rest_speed: F64) -> Step? {
   after = blocks.range(at, at + still_blocks)
   size = max(before.low - after.high, after.low - before.high)
   if size < min_crawl or after.width() > size / 2.0 { return none }
-  is_sharp = blocks.ranges[start..at].any(range => range.width() > max(0.9 * size, min_jump))
+  is_sharp =
+    blocks.ranges[start..at].any(range => range.width() > max(sharp_share * size, min_jump))
   if is_sharp and (blocks.speeds[at + 1] - rest_speed).abs() >= min_jump { return none }
 
   Step { at, lost: if before.low > after.high { size } else { -size } }

@@ -1,6 +1,16 @@
-// Decides which steady stretches are rests, and which are cruises.
+// Finds the rests. These words mean the same wherever they're used:
 //
-// The pushes between two rests add up to nothing. So of all the ways to choose rests, this takes
+// - A stand is a time in which the real car doesn't move. The library never sees one directly.
+// - A rest is the part of a stand that the library reports, which usually leaves out both ends.
+// - A stop is the change of speed that ends a trip, and so begins a stand.
+// - A push is any change of speed that's too big for a bounce (pushes.stet).
+// - A stretch is a time at one speed, which may be a stand or a cruise (stretches.stet).
+// - A pause is a stretch of under a second. It may be a stand, but is never reported (pauses.stet).
+// - A crawl is the slow travel just before a stop, as the car levels (leveling.stet).
+// - A creep is slow travel as the car sets off.
+//
+// steady.stet outlines the recording as stretches, and this module decides which of them are
+// stands. The pushes between two stands add up to nothing. So of all the ways to choose, this takes
 // the one that leaves the least speed unexplained. Choosing over the whole recording lets it begin
 // in the middle of a trip, and lets one bad reading spoil only the trip that it's in.
 
@@ -13,17 +23,20 @@ import ./steady { Outline }
 import ./stretches { Stretch }
 
 // Costs are in m/s. With this reward for each rest, a stretch that's slower than about half of it
-// counts as one, and the creep of a car that's leveling doesn't.
+// counts as one, and the crawl of a car that's leveling doesn't.
 const rest_reward = 0.15
 
 // A brief stretch that's the fastest or slowest around may be a stand between two trips that go the
 // same way. Those pull the mean speed toward their cruises, so it may be this many times further
-// from the mean. But it may also be the top speed of a short trip, so it then earns a little less.
+// from the mean.
 const extreme_leeway = 3.0
+
+// But it may also be the top speed of a short trip. So it earns just enough less that a stretch
+// nearer to the mean wins, when the two would explain the recording equally well.
 const extreme_reward = 0.9 * rest_reward
 
 // Noise doesn't put a stand's speed further than this from that of the rest before it.
-const max_stand_speed = 0.05
+const max_drift_between_stands = 0.05
 
 // This is long enough for a car to go up and down several times, and too short for much drift.
 const mean_seconds = 600.0
@@ -204,7 +217,7 @@ fn has_lull(rest: Stretch, cruises: [Stretch]) -> Bool {
 fn has_short_stand(rest: Stretch, cruises: [Stretch]) -> Bool {
   for at, cruise in cruises {
     if cruise.length is not :brief(:extreme | :midway) { continue }
-    if unexplained(rest, cruises[..at], cruise.speed) < max_stand_speed { return true }
+    if unexplained(rest, cruises[..at], cruise.speed) < max_drift_between_stands { return true }
   }
 
   false

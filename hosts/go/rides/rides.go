@@ -29,7 +29,7 @@ var _ [unsafe.Sizeof(Sample{})]byte = [C.sizeof_rides_Sample]byte{}
 
 // Options tunes the analysis. Start from DefaultOptions, since the zero value is refused.
 type Options struct {
-	MinRestSeconds  float64 // A shorter stop is part of a trip.
+	MinRestSeconds  float64 // A shorter stand is part of a trip.
 	ToleranceMeters float64 // A trip's rise may be off by this much,
 	ToleranceShare  float64 // plus this share of itself.
 	MaxDrift        float64 // A trip is unassigned if more speed than this was left over at its stop.
