@@ -9,7 +9,7 @@ import ./core/jolts
 import ./core/motion { Movement }
 import ./core/rests
 import ./core/sensor { Sensor }
-import ./core/shaft { Tolerance }
+import ./core/shaft { Evidence, Tolerance }
 import ./core/spans
 import ./core/spots { Criteria }
 import ./core/survey
@@ -154,7 +154,11 @@ export fn analyze(
   claim if succeeds {
     every trip in result.trips {
       if trip.placement is :assigned(leg) {
-        shaft.fits(leg, trip.rise, floors, options.tolerance_meters, options.tolerance_share)
+        shaft.fits(leg, trip.rise, floors, Tolerance {
+          meters: options.tolerance_meters,
+          share: options.tolerance_share,
+          max_drift: options.max_drift,
+        })
       }
     }
   }
@@ -179,22 +183,21 @@ export fn analyze(
   // A trip isn't assigned if the car could have made it between two other floors. That leaves out
   // a run of trips that can't all be right, where there's no way that it could have made them.
   claim if succeeds {
-    shaft.leaves_no_doubt(
-      result.trips.map(trip => trip.placement),
-      trips.movements_of(
-        result.trips,
-        Sensor(filled_in, rate),
-        Blocks(Sensor(filled_in, rate), filled_in),
-        filled_in,
-      ),
-      floors,
-      Tolerance {
-        meters: options.tolerance_meters,
-        share: options.tolerance_share,
-        max_drift: options.max_drift,
-      },
-      start_believed(result.trips, filled_in, rate, floors, options),
+    measured = trips.movements_of(
+      result.trips,
+      Sensor(filled_in, rate),
+      Blocks(Sensor(filled_in, rate), filled_in),
+      filled_in,
     )
+    tolerance = Tolerance {
+      meters: options.tolerance_meters,
+      share: options.tolerance_share,
+      max_drift: options.max_drift,
+    }
+
+    start = start_believed(result.trips, filled_in, rate, floors, options)
+    known = Evidence { movements: measured, floors, tolerance, start_floor: start }
+    known.leaves_no_doubt(result.trips.map(trip => trip.placement))
   }
 
   // From 20 trips, the trips before an assigned one leave it no other floors, and nor do those
@@ -215,8 +218,8 @@ export fn analyze(
     }
 
     start = start_believed(result.trips, filled_in, rate, floors, options)
-    shaft.is_placed_from_both_sides(placements, measured, floors, tolerance, start)
-      and shaft.bears_one_wrong_rise(placements, measured, floors, tolerance, start)
+    known = Evidence { movements: measured, floors, tolerance, start_floor: start }
+    known.is_placed_from_both_sides(placements) and known.bears_one_wrong_rise(placements)
   }
 
   // An assigned trip begins at the floor where the one before it ended, if that's assigned too.
@@ -230,12 +233,13 @@ export fn analyze(
   // that one that's believed has none after the counting ends.
   claim if succeeds {
     device = Sensor(filled_in, rate)
-    result.trips.map(trip => trip.placement) == shaft.place(
-      trips.movements_of(result.trips, device, Blocks(device, filled_in), filled_in),
-      floors,
-      options.tolerance(),
-      start_believed(result.trips, filled_in, rate, floors, options),
-    )
+    result.trips.map(trip => trip.placement)
+      == Evidence {
+        movements: trips.movements_of(result.trips, device, Blocks(device, filled_in), filled_in),
+        floors,
+        tolerance: options.tolerance(),
+        start_floor: start_believed(result.trips, filled_in, rate, floors, options),
+      }.place()
   }
 
   // Unless the start floor is set aside, the first rest is at its height, and the first trip is
@@ -443,8 +447,9 @@ export fn analyze(
     movements.push(motion.measure(device, blocks, readings, span, edit speeds))
   }
 
-  start_floor = shaft.believed_start(movements, floors, options.tolerance(), given_start)
-  placed = trips.place(movements, floors, options.tolerance(), start_floor)
+  given = Evidence { movements, floors, tolerance: options.tolerance(), start_floor: given_start }
+  start_floor = given.believed_start()
+  placed = trips.place(Evidence { ..given, start_floor })
   prove identical(trips.movements_of(placed, device, blocks, readings), movements)
 
   // Rests and trips don't overlap, so zeroing the rests' speeds leaves the trips' alone.
@@ -501,7 +506,12 @@ spec fn start_believed(
   floor = try Size.of(try options.start_floor)
   device = Sensor(samples, rate) catch _ { return none }
   measured = trips.movements_of(placed, device, Blocks(device, samples), samples)
-  shaft.believed_start(measured, floors, options.tolerance(), floor)
+  Evidence {
+    movements: measured,
+    floors,
+    tolerance: options.tolerance(),
+    start_floor: floor,
+  }.believed_start()
 }
 
 spec fn trips_up(placed: [Trip], section: Int) -> Int {

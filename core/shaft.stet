@@ -28,6 +28,14 @@ pub type Placement =
 // A rise may be off by `meters` plus `share` of itself.
 pub data Tolerance { meters: F64, share: F64, max_drift: F64 }
 
+// All that trips are placed by. The movements have to be one recording's, in order.
+pub data Evidence {
+  movements: [Movement],
+  floors: [F64],
+  tolerance: Tolerance,
+  start_floor: Size? = none,
+}
+
 // A few trips that don't fit may be stalls, or a mechanic's work. With this many, if they're also
 // over a fifth of the trips that were measured well, the rest may fit only by chance.
 const many_misfits = 10
@@ -35,32 +43,26 @@ const many_misfits = 10
 // A report of fewer trips, such as a test ride, would lose too many of them to `confirm`.
 const min_trips_to_confirm = 20
 
-// Returns a placement for each movement. They have to be a recording's movements, in order, and
-// `start_floor` has to come from `believed_start`.
-pub fn place(
-  movements: [Movement],
-  floors: [F64],
-  tolerance: Tolerance,
-  start_floor: Size? = none,
-) -> List<Placement> {
-  claim result.size == movements.size
+// Returns a placement for each movement. The start floor has to come from `believed_start`.
+pub fn Evidence.place(self) -> List<Placement> {
+  claim result.size == @movements.size
   claim every at in 1..result.size { joins(result[at - 1], result[at]) }
-  claim every at in 0..movements.size {
-    if result[at] is :assigned(leg) { could_be(leg, movements[at], floors, tolerance) }
+  claim every at in 0..@movements.size {
+    if result[at] is :assigned(leg) { @could_be(leg, @movements[at]) }
   }
 
-  claim begins_at(start_floor, result)
-  claim leaves_no_doubt(result, movements, floors, tolerance, start_floor)
-  claim is_placed_from_both_sides(result, movements, floors, tolerance, start_floor)
-  claim bears_one_wrong_rise(result, movements, floors, tolerance, start_floor)
+  claim begins_at(@start_floor, result)
+  claim @leaves_no_doubt(result)
+  claim @is_placed_from_both_sides(result)
+  claim @bears_one_wrong_rise(result)
 
-  var placements = locate(movements, floors, tolerance, none)
-  is_poor = is_poor_fit(movements, placements, tolerance)
+  var placements = @without_start().locate()
+  is_poor = @is_poor_fit(placements)
 
   // A wrong start floor could spoil the sensor's gain, so it's kept from the trips that come after
   // the counting.
-  if start_floor is not none {
-    counted = locate(movements, floors, tolerance, start_floor)
+  if @start_floor is not none {
+    counted = @locate()
     last = counted.find_where(ends_counting) else counted.size
     placements =
       List.filled_by(counted.size, at => if at <= last { counted[at] } else { placements[at] })
@@ -74,40 +76,32 @@ pub fn place(
   })
 }
 
-fn locate(
-  movements: [Movement],
-  floors: [F64],
-  tolerance: Tolerance,
-  start_floor: Size?,
-) -> List<Placement> {
-  placements = match_floors(movements, floors, tolerance, start_floor)
-  if movements.size < min_trips_to_confirm { return placements }
-  confirm(movements, placements, floors, tolerance, start_floor)
+fn Evidence.without_start(self) -> Evidence { Evidence { ..self, start_floor: none } }
+
+fn Evidence.locate(self) -> List<Placement> {
+  placements = @match_floors()
+  if @movements.size < min_trips_to_confirm { return placements }
+  @confirm(placements)
 }
 
-fn match_floors(
-  movements: [Movement],
-  floors: [F64],
-  tolerance: Tolerance,
-  start_floor: Size?,
-) -> List<Placement> {
-  claim result.size == movements.size
+fn Evidence.match_floors(self) -> List<Placement> {
+  claim result.size == @movements.size
   claim every at in 1..result.size { joins(result[at - 1], result[at]) }
-  claim every at in 0..movements.size {
-    if result[at] is :assigned(leg) { could_be(leg, movements[at], floors, tolerance) }
+  claim every at in 0..@movements.size {
+    if result[at] is :assigned(leg) { @could_be(leg, @movements[at]) }
   }
 
-  claim begins_at(start_floor, result)
-  claim leaves_no_doubt(result, movements, floors, tolerance, start_floor)
+  claim begins_at(@start_floor, result)
+  claim @leaves_no_doubt(result)
 
-  follow(movements, open_legs(movements, floors, tolerance, start_floor), floors, tolerance)
+  @follow(@open_legs())
 }
 
-fn is_poor_fit(movements: [Movement], placements: [Placement], tolerance: Tolerance) -> Bool {
+fn Evidence.is_poor_fit(self, placements: [Placement]) -> Bool {
   var measured = 0, misfits = 0
   for at, placement in placements {
     // A knock in a standing car goes nowhere, and so says nothing about the floors.
-    if placement is :cut_off | :too_much_drift or tolerance.could_be_zero(movements[at].rise) {
+    if placement is :cut_off | :too_much_drift or @tolerance.could_be_zero(@movements[at].rise) {
       continue
     }
 

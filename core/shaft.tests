@@ -2,14 +2,26 @@ import ./spans { Span }
 
 const even: List<F64> = [0.0, 3.0, 6.0, 9.0, 12.0]
 const tower: List<F64> = List.filled_by(50, i => if i == 0 { 0.0 } else { 1.5 + 3.0 * F64(i) })
-const tolerance = Tolerance { meters: 0.3, share: 0.02, max_drift: 0.2 }
+const usual = Tolerance { meters: 0.3, share: 0.02, max_drift: 0.2 }
+const loose = Tolerance { ..usual, meters: 0.6, share: 0.0 }
 
 fn movement(rise: F64, drift: F64? = 0.0) -> Movement {
   Movement { span: Span { start: 1, end: 2 }, seconds: 10.0, rise, drift }
 }
 
+fn moved(rises: [F64]) -> List<Movement> { rises.map(rise => movement(rise)) }
+
+fn evidence(
+  movements: [Movement],
+  floors: [F64] = even,
+  tolerance: Tolerance = usual,
+  start_floor: Size? = none,
+) -> Evidence {
+  Evidence { movements, floors, tolerance, start_floor }
+}
+
 fn placed(rises: [F64], floors: [F64] = even) -> List<Placement> {
-  place(rises.map(rise => movement(rise)), floors, tolerance)
+  evidence(moved(rises), floors).place()
 }
 
 fn leg(from: Size, to: Size) -> Placement { :assigned(Leg { from, to }) }
@@ -37,14 +49,14 @@ test "the tolerance grows with the trip" {
 
 test "a trip that's cut off or drifts is unassigned, however well it matches" {
   movements = [movement(12.0, none), movement(-12.0, -0.3), movement(12.0, 0.2)]
-  expect place(movements, even, tolerance) == [:cut_off, :too_much_drift, leg(0, 4)]
+  expect evidence(movements).place() == [:cut_off, :too_much_drift, leg(0, 4)]
 }
 
 test "a trip that its drift may have put a floor off neither places nor unsettles the others" {
   // This really went down 9 m.
   drifting = Movement { ..movement(-12.0, -0.2), seconds: 30.0 }
-  expect place([movement(9.0), drifting], even, tolerance) == [:ambiguous, :ambiguous]
-  expect place([movement(12.0), drifting, movement(9.0), movement(-12.0)], even, tolerance)
+  expect evidence([movement(9.0), drifting]).place() == [:ambiguous, :ambiguous]
+  expect evidence([movement(12.0), drifting, movement(9.0), movement(-12.0)]).place()
     == [leg(0, 4), :contradicted, leg(1, 4), leg(4, 0)]
 }
 
@@ -151,8 +163,7 @@ test "a trip is assigned exactly when every route that fits gives it the same fl
 ) {
   floors = List.filled_by(spacings.size + 1, floor => F64(spacings[..floor].sum(it => Int(it))))
   rises = halves.map(half => F64(half) / 2.0)
-  loose = Tolerance { ..tolerance, meters: 0.6, share: 0.0 }
-  found = place(rises.map(rise => movement(rise)), floors, loose)
+  found = evidence(moved(rises), floors, loose).place()
 
   var start = 0
   for end in 0..=rises.size {
@@ -194,9 +205,8 @@ test "from 20 trips, one is ambiguous unless each side leaves it one pair of flo
 ) {
   floors = List.filled_by(spacings.size + 1, floor => F64(spacings[..floor].sum(it => Int(it))))
   rises = halves.map(half => F64(half) / 2.0)
-  loose = Tolerance { ..tolerance, meters: 0.6, share: 0.0 }
-  short = place(padded(rises, 19).map(rise => movement(rise)), floors, loose)
-  long = place(padded(rises, 20).map(rise => movement(rise)), floors, loose)
+  short = evidence(moved(padded(rises, 19)), floors, loose).place()
+  long = evidence(moved(padded(rises, 20)), floors, loose).place()
   for at in 0..rises.size {
     rewound = rises[at..].reversed().map(rise => -rise)
     is_placed = leaves_one_pair(rises[..at + 1], floors) and leaves_one_pair(rewound, floors)
@@ -299,11 +309,11 @@ test "a trip that's placed by itself stays so, when its neighbor is tried again 
 }
 
 fn believed(start_floor: Size, rises: [F64], floors: [F64] = even) -> Size? {
-  believed_start(rises.map(rise => movement(rise)), floors, tolerance, start_floor)
+  evidence(moved(rises), floors, start_floor: start_floor).believed_start()
 }
 
 fn placed_from(start_floor: Size, rises: [F64], floors: [F64] = even) -> List<Placement> {
-  place(rises.map(rise => movement(rise)), floors, tolerance, believed(start_floor, rises, floors))
+  evidence(moved(rises), floors, start_floor: believed(start_floor, rises, floors)).place()
 }
 
 test "trips are counted from the start floor" {
@@ -319,9 +329,9 @@ test "the counting ends at a trip that's cut off, drifts or matches no spacing" 
     (movement(0.0), Placement.no_spacing),
   )
 
-  expect place([movement(3.0), lost, movement(-3.0)], even, tolerance, 1)
+  expect evidence([movement(3.0), lost, movement(-3.0)], start_floor: 1).place()
     == [leg(1, 2), why, :ambiguous]
-  expect place([lost, movement(-3.0)], even, tolerance, 1) == [why, :ambiguous]
+  expect evidence([lost, movement(-3.0)], start_floor: 1).place() == [why, :ambiguous]
 }
 
 test "counted trips show the sensor's gain to a longer one" {
@@ -374,17 +384,17 @@ test "nothing after the counting rules a start floor out" {
 
 test "a start floor is set aside if the recording begins during a trip, but not if it ends so" {
   cut_off = movement(3.0, none)
-  expect believed_start([cut_off], even, tolerance, 1) == 1
+  expect evidence([cut_off], start_floor: 1).believed_start() == 1
   first = Movement { ..cut_off, span: Span { start: 0, end: 1 } }
-  expect believed_start([first, movement(3.0)], even, tolerance, 1) is none
+  expect evidence([first, movement(3.0)], start_floor: 1).believed_start() is none
 }
 
 test "a trip whose drift could explain the counting doesn't rule a start floor out" {
   // This really went down 9 m.
   drifting = Movement { ..movement(-12.0, -0.2), seconds: 30.0 }
   movements = [movement(3.0), drifting, movement(12.0)]
-  expect believed_start(movements, even, tolerance, 2) == 2
-  expect place(movements, even, tolerance, 2) == [leg(2, 3), :contradicted, leg(0, 4)]
+  expect evidence(movements, start_floor: 2).believed_start() == 2
+  expect evidence(movements, start_floor: 2).place() == [leg(2, 3), :contradicted, leg(0, 4)]
 }
 
 test "a start floor is ruled out by the gain that later trips show" {
@@ -410,18 +420,17 @@ test "a start floor stands exactly when a route from it fits, and then only thos
   floors = List.filled_by(spacings.size + 1, floor => F64(spacings[..floor].sum(it => Int(it))))
   start_floor = start % floors.size
   rises = halves.map(half => F64(half) / 2.0)
-  loose = Tolerance { ..tolerance, meters: 0.6, share: 0.0 }
   end = rises.find_where(rise => every_route([rise], floors).is_empty()) else rises.size
   routes = every_route(rises[..end], floors).filter(route => route[0] == start_floor)
 
   for count in [19, 20] {
-    movements = padded(rises, count).map(rise => movement(rise))
-    expect believed_start(movements, floors, loose, start_floor)
+    movements = moved(padded(rises, count))
+    expect evidence(movements, floors, loose, start_floor: start_floor).believed_start()
       == if routes.is_empty() { none } else { start_floor }
     if routes.is_empty() { continue }
 
-    found = place(movements, floors, loose, start_floor)
-    expect found[end..] == place(movements, floors, loose)[end..]
+    found = evidence(movements, floors, loose, start_floor: start_floor).place()
+    expect found[end..] == evidence(movements, floors, loose).place()[end..]
     for at, placement in found[..end] {
       pair = routes[0][at..at + 2]
       is_sure = routes.all(route => route[at..at + 2] == pair)

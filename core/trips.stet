@@ -4,7 +4,7 @@ import ./blocks { Blocks }
 import ./motion { Movement }
 import ./sensor { Sample, Sensor }
 import ./spans { Span, are_in_order }
-import ./shaft { Placement, Tolerance }
+import ./shaft { Evidence, Placement }
 
 // A movement between two rests, or between a rest and an edge of the recording.
 pub data Trip {
@@ -29,49 +29,27 @@ pub spec fn movements_of(
   })
 }
 
-pub fn place(
-  movements: [Movement],
-  floors: [F64],
-  tolerance: Tolerance,
-  start_floor: Size?,
-) -> List<Trip> {
-  claim result.size == movements.size
-  claim every at in 0..result.size {
-    result[at].span == movements[at].span and identical(result[at].rise, movements[at].rise)
+// Returns a trip for each movement, as `Evidence.place` places it.
+pub fn place(evidence: Evidence) -> List<Trip> {
+  spec placed = result.map(trip => trip.placement)
+
+  claim result.size == evidence.movements.size
+  claim every at, movement in evidence.movements {
+    result[at].span == movement.span and identical(result[at].rise, movement.rise)
   }
 
   claim every at in 1..result.size { shaft.joins(result[at - 1].placement, result[at].placement) }
   claim every at in 0..result.size {
-    if result[at].placement is :assigned(leg) {
-      shaft.could_be(leg, movements[at], floors, tolerance)
-    }
+    if result[at].placement is :assigned(leg) { evidence.could_be(leg, evidence.movements[at]) }
   }
 
-  claim result.map(trip => trip.placement) == shaft.place(movements, floors, tolerance, start_floor)
-  claim shaft.begins_at(start_floor, result.map(trip => trip.placement))
-  claim shaft.leaves_no_doubt(
-    result.map(trip => trip.placement),
-    movements,
-    floors,
-    tolerance,
-    start_floor,
-  )
-  claim shaft.is_placed_from_both_sides(
-    result.map(trip => trip.placement),
-    movements,
-    floors,
-    tolerance,
-    start_floor,
-  )
-  claim shaft.bears_one_wrong_rise(
-    result.map(trip => trip.placement),
-    movements,
-    floors,
-    tolerance,
-    start_floor,
-  )
+  claim placed == evidence.place()
+  claim shaft.begins_at(evidence.start_floor, placed)
+  claim evidence.leaves_no_doubt(placed)
+  claim evidence.is_placed_from_both_sides(placed)
+  claim evidence.bears_one_wrong_rise(placed)
 
-  placements = shaft.place(movements, floors, tolerance, start_floor)
+  (movements, placements) = (evidence.movements, evidence.place())
   List.filled_by(movements.size, at => {
     Trip { span: movements[at].span, rise: movements[at].rise, placement: placements[at] }
   })

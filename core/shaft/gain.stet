@@ -6,89 +6,63 @@ part of shaft
 const min_meters_for_gain = 100.0
 
 // Returns the legs that each movement may have been, once the sensor's gain is taken out.
-fn open_legs(
-  movements: [Movement],
-  floors: [F64],
-  tolerance: Tolerance,
-  start_floor: Size?,
-) -> List<List<Leg>> {
-  claim result.size == movements.size
+fn Evidence.open_legs(self) -> List<List<Leg>> {
+  claim result.size == @movements.size
   claim every at in 0..result.size {
-    every leg in result[at] { suits_start(leg, at, start_floor) }
+    every leg in result[at] { @suits_start(leg, at) }
   }
 
   claim every route: Itinerary {
-    if route.is_possible(movements, floors, tolerance, start_floor)
-        and route.survives_retry(movements, floors, tolerance, start_floor) {
-      route.is_among(result)
-    }
+    if route.is_possible(self) and route.survives_retry(self) { route.is_among(result) }
   }
 
-  var legs = all_legs(movements, floors, tolerance, start_floor)
+  var legs = @all_legs()
   prove every route: Itinerary {
-    if route.is_possible(movements, floors, tolerance, start_floor) { route.is_among(legs) }
+    if route.is_possible(self) { route.is_among(legs) }
   }
 
-  placements = follow(movements, legs, floors, tolerance)
+  placements = @follow(legs)
 
   // In a tower, the tolerance on a long trip is more than a floor. Most of it allows for a sensor
   // that reads high or low, and the trips that were assigned show by how much this one does.
-  gain = measure_gain(movements, placements, floors) else return legs
+  gain = @measure_gain(placements) else return legs
   for at, placement in placements {
     invariant every route: Itinerary {
-      if route.is_possible(movements, floors, tolerance, start_floor)
-          and route.survives_retry(movements, floors, tolerance, start_floor) {
-        route.is_among(legs)
-      }
+      if route.is_possible(self) and route.survives_retry(self) { route.is_among(legs) }
     }
 
     if placement is not :ambiguous { continue }
 
     // A route that survives keeps its leg here.
     prove every route: Itinerary {
-      if route.is_possible(movements, floors, tolerance, start_floor)
-          and route.survives_retry(movements, floors, tolerance, start_floor)
-          and route.start <= at < route.end {
-        is_in_reach(
-          route.legs[at],
-          movements[at].rise / gain,
-          movements[at].leeway(),
-          floors,
-          tolerance.meters,
-          tolerance.share / 2.0,
-        )
+      if route.is_possible(self) and route.survives_retry(self) and route.start <= at < route.end {
+        @is_in_reach_at_gain(route.legs[at], @movements[at], gain)
       }
     }
 
-    legs[at].retain(leg => fits_with_gain(leg, movements[at], gain, floors, tolerance))
+    legs[at].retain(leg => @fits_with_gain(leg, @movements[at], gain))
   }
 
   legs
 }
 
 // With the sensor's gain taken out, a rise gets only half the tolerance's share.
-fn fits_with_gain(
-  leg: Leg,
-  movement: Movement,
-  gain: F64,
-  floors: [F64],
-  tolerance: Tolerance,
-) -> Bool {
+fn Evidence.fits_with_gain(self, leg: Leg, movement: Movement, gain: F64) -> Bool {
   rise = movement.rise / gain
-  tighter = Tolerance { ..tolerance, share: tolerance.share / 2.0 }
-  leg.miss(rise, floors) <= tighter.reach(rise, movement.leeway())
+  tighter = Tolerance { ..@tolerance, share: @tolerance.share / 2.0 }
+  leg.miss(rise, @floors) <= tighter.reach(rise, movement.leeway())
 }
 
 // Returns the meters that the sensor reports for each real one, if enough trips were assigned.
-fn measure_gain(movements: [Movement], placements: [Placement], floors: [F64]) -> F64? {
-  total = try total_for_gain(assigned_travel(movements, placements, floors))
+fn Evidence.measure_gain(self, placements: [Placement]) -> F64? {
+  total = try total_for_gain(@assigned_travel(placements))
   total.measured / total.real
 }
 
 // Returns the lowest and the highest gain that the trips show, with any one of them left out. A
 // wrong rise can be assigned, and if it pulls the gain one way, the other end is free of it.
-fn gain_range(movements: [Movement], placements: [Placement], floors: [F64]) -> (F64, F64)? {
-  trips = assigned_travel(movements, placements, floors)
+fn Evidence.gain_range(self, placements: [Placement]) -> (F64, F64)? {
+  trips = @assigned_travel(placements)
   total = try total_for_gain(trips)
   if trips.size == 1 { return none }
   gains = trips.map(trip => (total.measured - trip.measured) / (total.real - trip.real))
@@ -98,12 +72,12 @@ fn gain_range(movements: [Movement], placements: [Placement], floors: [F64]) -> 
 // The meters that the sensor reported for some travel, and the meters between its floors.
 data Travel { measured: F64, real: F64 }
 
-fn assigned_travel(movements: [Movement], placements: [Placement], floors: [F64]) -> List<Travel> {
+fn Evidence.assigned_travel(self, placements: [Placement]) -> List<Travel> {
   var trips = List<Travel>()
   for at, placement in placements {
     :assigned(leg) = placement else continue
-    real = (floors[leg.to] - floors[leg.from]).abs()
-    trips.push(Travel { measured: movements[at].rise.abs(), real })
+    real = (@floors[leg.to] - @floors[leg.from]).abs()
+    trips.push(Travel { measured: @movements[at].rise.abs(), real })
   }
 
   trips

@@ -2,40 +2,37 @@
 
 part of shaft
 
-fn all_legs(
-  movements: [Movement],
-  floors: [F64],
-  tolerance: Tolerance,
-  start_floor: Size?,
-) -> List<List<Leg>> {
-  claim result.size == movements.size
-  claim every at in 0..movements.size {
+fn Evidence.all_legs(self) -> List<List<Leg>> {
+  claim result.size == @movements.size
+  claim every at in 0..@movements.size {
     every leg: Leg {
-      result[at].has(leg)
-        == (may_have_been(leg, movements[at], floors, tolerance)
-          and suits_start(leg, at, start_floor))
+      result[at].has(leg) == (@may_have_been(leg, @movements[at]) and @suits_start(leg, at))
     }
   }
 
-  var legs = movements.map(movement => matching_legs(movement, floors, tolerance))
-  if start_floor is some(floor) and not legs.is_empty() { legs[0].retain(leg => leg.from == floor) }
+  var legs = @movements.map(movement => @matching_legs(movement))
+  if @start_floor is some(floor) and not legs.is_empty() {
+    legs[0].retain(leg => leg.from == floor)
+  }
+
   legs
 }
 
 // Returns no legs unless one matches. Otherwise they include those that the drift could explain.
-fn matching_legs(movement: Movement, floors: [F64], tolerance: Tolerance) -> List<Leg> {
-  claim every leg in result { may_have_been(leg, movement, floors, tolerance) }
+fn Evidence.matching_legs(self, movement: Movement) -> List<Leg> {
+  claim every leg in result { @may_have_been(leg, movement) }
   claim every leg: Leg {
-    if may_have_been(leg, movement, floors, tolerance) { result.has(leg) }
+    if @may_have_been(leg, movement) { result.has(leg) }
   }
 
-  if distrust(movement, tolerance) is not none { return [] }
+  if distrust(movement, @tolerance) is not none { return [] }
   rise = movement.rise
-  if tolerance.could_be_zero(rise) or legs_within(tolerance.slack(rise), rise, floors).is_empty() {
+  if @tolerance.could_be_zero(rise)
+      or legs_within(@tolerance.slack(rise), rise, @floors).is_empty() {
     return []
   }
 
-  legs_within(tolerance.reach(rise, movement.leeway()), rise, floors)
+  legs_within(@tolerance.reach(rise, movement.leeway()), rise, @floors)
 }
 
 // Returns the legs whose spacing is within `meters` of `rise`.
@@ -75,8 +72,8 @@ fn distrust(movement: Movement, tolerance: Tolerance) -> Placement? {
 }
 
 // A rise that could be no movement at all matches nothing.
-fn is_match(leg: Leg, rise: F64, floors: [F64], tolerance: Tolerance) -> Bool {
-  not tolerance.could_be_zero(rise) and leg.miss(rise, floors) <= tolerance.slack(rise)
+fn Evidence.is_match(self, leg: Leg, rise: F64) -> Bool {
+  not @tolerance.could_be_zero(rise) and leg.miss(rise, @floors) <= @tolerance.slack(rise)
 }
 
 fn Leg.miss(self, rise: F64, floors: [F64]) -> F64 { (floors[@to] - floors[@from] - rise).abs() }

@@ -3,20 +3,15 @@
 part of shaft
 
 // Chooses among each movement's `legs`, by where its neighbors begin and end.
-fn follow(
-  movements: [Movement],
-  legs: [List<Leg>],
-  floors: [F64],
-  tolerance: Tolerance,
-) -> List<Placement> {
-  require legs.size == movements.size
-  claim result.size == movements.size
+fn Evidence.follow(self, legs: [List<Leg>]) -> List<Placement> {
+  require legs.size == @movements.size
+  claim result.size == @movements.size
   claim every at in 1..result.size { joins(result[at - 1], result[at]) }
-  claim every at in 0..movements.size {
-    if result[at] is :assigned(leg) { could_be(leg, movements[at], floors, tolerance) }
+  claim every at in 0..@movements.size {
+    if result[at] is :assigned(leg) { @could_be(leg, @movements[at]) }
   }
 
-  claim every at in 0..movements.size {
+  claim every at in 0..@movements.size {
     if result[at] is :assigned(leg) { legs[at].has(leg) }
   }
 
@@ -33,12 +28,12 @@ fn follow(
   follow_backward(edit from_end)
   follow_forward(edit from_end)
 
-  List.filled_by(movements.size, at => {
+  List.filled_by(@movements.size, at => {
     placement =
-      distrust(movements[at], tolerance) else decide(legs[at], from_start[at], from_end[at])
+      distrust(@movements[at], @tolerance) else decide(legs[at], from_start[at], from_end[at])
 
     // Its neighbors may leave it a leg that only its drift can explain.
-    if placement is :assigned(leg) and not is_match(leg, movements[at].rise, floors, tolerance) {
+    if placement is :assigned(leg) and not @is_match(leg, @movements[at].rise) {
       Placement.contradicted
     } else {
       placement

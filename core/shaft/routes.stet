@@ -15,81 +15,44 @@ spec fn Itinerary.is_joined(self, movement_count: Int) -> Bool {
 
 // Says that the car could have taken a route. It runs between two points where the car's floor is
 // lost: an edge of the recording, or a movement that fits nowhere.
-spec fn Itinerary.is_possible(
-  self,
-  movements: [Movement],
-  floors: [F64],
-  tolerance: Tolerance,
-  start_floor: Size?,
-) -> Bool {
-  @is_joined(movements.size)
-    and @begins_lost(movements, floors, tolerance)
-    and @ends_lost(movements, floors, tolerance)
+spec fn Itinerary.is_possible(self, evidence: Evidence) -> Bool {
+  @is_joined(evidence.movements.size)
+    and @begins_lost(evidence)
+    and @ends_lost(evidence)
     and every at in @start..@end {
-      may_have_been(@legs[at], movements[at], floors, tolerance)
-        and suits_start(@legs[at], at, start_floor)
+      evidence.may_have_been(@legs[at], evidence.movements[at])
+        and evidence.suits_start(@legs[at], at)
     }
 }
 
-spec fn Itinerary.begins_lost(
-  self,
-  movements: [Movement],
-  floors: [F64],
-  tolerance: Tolerance,
-) -> Bool {
-  @start <= @end <= movements.size
-    and (@start == 0 or fits_nowhere(movements[@start - 1], floors, tolerance))
+spec fn Itinerary.begins_lost(self, evidence: Evidence) -> Bool {
+  @start <= @end <= evidence.movements.size
+    and (@start == 0 or evidence.fits_nowhere(evidence.movements[@start - 1]))
 }
 
-spec fn Itinerary.ends_lost(
-  self,
-  movements: [Movement],
-  floors: [F64],
-  tolerance: Tolerance,
-) -> Bool {
-  @start <= @end <= movements.size
-    and (@end == movements.size or fits_nowhere(movements[@end], floors, tolerance))
+spec fn Itinerary.ends_lost(self, evidence: Evidence) -> Bool {
+  @start <= @end <= evidence.movements.size
+    and (@end == evidence.movements.size or evidence.fits_nowhere(evidence.movements[@end]))
 }
 
 // Once the sensor's gain is known, the movements that were ambiguous are tried again. This says
 // that the route fits those too, with the gain taken out and half the tolerance's share.
-spec fn Itinerary.survives_retry(
-  self,
-  movements: [Movement],
-  floors: [F64],
-  tolerance: Tolerance,
-  start_floor: Size?,
-) -> Bool {
-  if all_legs(movements, floors, tolerance, start_floor) returns legs
-      and follow(movements, legs, floors, tolerance) returns first_try
-      and measure_gain(movements, first_try, floors) returns some(gain) {
-    every at in @start..min(@end, min(@legs.size, movements.size)) {
+spec fn Itinerary.survives_retry(self, evidence: Evidence) -> Bool {
+  if evidence.all_legs() returns legs
+      and evidence.follow(legs) returns first_try
+      and evidence.measure_gain(first_try) returns some(gain) {
+    every at in @start..min(@end, min(@legs.size, evidence.movements.size)) {
       first_try[at] is not :ambiguous
-        or is_in_reach(
-          @legs[at],
-          movements[at].rise / gain,
-          movements[at].leeway(),
-          floors,
-          tolerance.meters,
-          tolerance.share / 2.0,
-        )
+        or evidence.is_in_reach_at_gain(@legs[at], evidence.movements[at], gain)
     }
   }
 }
 
 // Says that the car could have taken a route, which begins or ends where its floor is lost.
-spec fn Itinerary.is_one_side(
-  self,
-  movements: [Movement],
-  floors: [F64],
-  tolerance: Tolerance,
-  start_floor: Size?,
-) -> Bool {
-  @is_joined(movements.size)
-    and (@begins_lost(movements, floors, tolerance) or @ends_lost(movements, floors, tolerance))
-    and every at in @start..@end {
-      is_left_open(@legs[at], at, movements, floors, tolerance, start_floor)
-    }
+spec fn Itinerary.is_one_side(self, evidence: Evidence) -> Bool {
+  @is_joined(evidence.movements.size)
+    and (@begins_lost(evidence) or @ends_lost(evidence))
+    and every at in @start..@end { evidence.is_left_open(@legs[at], at) }
 }
 
 // Says that each of the route's movements is either given the route's leg, or left unassigned.

@@ -3,32 +3,26 @@
 part of shaft
 
 // Returns the start floor that the caller gave, or none if it has to be set aside.
-pub fn believed_start(
-  movements: [Movement],
-  floors: [F64],
-  tolerance: Tolerance,
-  start_floor: Size?,
-) -> Size? {
-  claim result is none or result == start_floor
-  claim if movements.size > 0 and movements[0].span.start == 0 { result is none }
+pub fn Evidence.believed_start(self) -> Size? {
+  claim result is none or result == @start_floor
+  claim if @movements.size > 0 and @movements[0].span.start == 0 { result is none }
 
   // Otherwise it's believed, if the car could have taken any route from it.
   claim every route: Itinerary {
-    if (movements.size == 0 or movements[0].span.start > 0)
+    if (@movements.size == 0 or @movements[0].span.start > 0)
         and route.start == 0
-        and route.is_possible(movements, floors, tolerance, start_floor)
-        and route.survives_retry(movements, floors, tolerance, none)
-        and route.survives_retry(movements, floors, tolerance, start_floor) {
-      result == start_floor
+        and route.is_possible(self)
+        and route.survives_retry(Evidence { ..self, start_floor: none })
+        and route.survives_retry(self) {
+      result == @start_floor
     }
   }
 
-  floor = try start_floor
-  if movements.first() is some(first) and first.span.start == 0 { return none }
+  floor = try @start_floor
+  if @movements.first() is some(first) and first.span.start == 0 { return none }
 
   // The gain may rule it out, whether that's shown by the counted trips or only by the others.
-  is_believed = can_count(floor, open_legs(movements, floors, tolerance, none))
-    and can_count(floor, open_legs(movements, floors, tolerance, floor))
+  is_believed = can_count(floor, @without_start().open_legs()) and can_count(floor, @open_legs())
 
   if is_believed { floor } else { none }
 }
@@ -60,17 +54,10 @@ fn ends_counting(placement: Placement) -> Bool {
 }
 
 // The start floor has no bearing on any trip after the one that ends the counting.
-pub proof fn counting_ends(
-  movements: [Movement],
-  floors: [F64],
-  tolerance: Tolerance,
-  start_floor: Size,
-  last: Size,
-  at: Size,
-) {
-  require last < at < movements.size
-  claim if place(movements, floors, tolerance, start_floor) returns counted
-      and place(movements, floors, tolerance) returns unaided
+pub proof fn counting_ends(evidence: Evidence, last: Size, at: Size) {
+  require last < at < evidence.movements.size
+  claim if evidence.place() returns counted
+      and Evidence { ..evidence, start_floor: none }.place() returns unaided
       and ends_counting(counted[last]) {
     counted[at] == unaided[at]
   }
