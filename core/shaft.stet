@@ -1,5 +1,14 @@
 // Matches trips to floors. A trip's rise seldom says which floors it joined, since most are evenly
 // spaced. But each trip begins where the last one ended, and none leaves the shaft.
+//
+// `place` takes these steps, each of which has a file in shaft/:
+//
+// 1. `legs_by_rise` lists the pairs of floors that each movement may have joined.
+// 2. `legs_by_rise_and_gain` narrows those, once a first try at step 3 has shown the sensor's gain.
+// 3. `choose_by_neighbors` picks among them. That places a trip from one side, or from both.
+// 4. `place_from_both_sides` insists on both, in a report of 20 trips or more.
+//
+// Before all that, `believed_start` may set the start floor aside.
 
 part shaft/legs, shaft/gain, shaft/neighbors, shaft/both_sides, shaft/start_floor
 part shaft/rules, shaft/routes
@@ -40,8 +49,8 @@ pub data Evidence {
 // over a fifth of the trips that were measured well, the rest may fit only by chance.
 const many_misfits = 10
 
-// A report of fewer trips, such as a test ride, would lose too many of them to `confirm`.
-const min_trips_to_confirm = 20
+// A report of fewer trips, such as a test ride, would lose too many of them in step 4.
+const min_trips_for_both_sides = 20
 
 // Returns a placement for each movement. The start floor has to come from `believed_start`.
 pub fn Evidence.place(self) -> List<Placement> {
@@ -56,13 +65,14 @@ pub fn Evidence.place(self) -> List<Placement> {
   claim @is_placed_from_both_sides(result)
   claim @bears_one_wrong_rise(result)
 
-  var placements = @without_start().locate()
+  proof start_only_rules_routes_out(self)
+  var placements = @without_start().place_from_enough_sides()
   is_poor = @is_poor_fit(placements)
 
   // A wrong start floor could spoil the sensor's gain, so it's kept from the trips that come after
   // the counting.
   if @start_floor is not none {
-    counted = @locate()
+    counted = @place_from_enough_sides()
     last = counted.find_where(ends_counting) else counted.size
     placements =
       List.filled_by(counted.size, at => if at <= last { counted[at] } else { placements[at] })
@@ -78,13 +88,16 @@ pub fn Evidence.place(self) -> List<Placement> {
 
 fn Evidence.without_start(self) -> Evidence { Evidence { ..self, start_floor: none } }
 
-fn Evidence.locate(self) -> List<Placement> {
-  placements = @match_floors()
-  if @movements.size < min_trips_to_confirm { return placements }
-  @confirm(placements)
+fn Evidence.place_from_enough_sides(self) -> List<Placement> {
+  if @movements.size < min_trips_for_both_sides {
+    @place_from_one_side()
+  } else {
+    @place_from_both_sides()
+  }
 }
 
-fn Evidence.match_floors(self) -> List<Placement> {
+// These are steps 1 to 3.
+fn Evidence.place_from_one_side(self) -> List<Placement> {
   claim result.size == @movements.size
   claim every at in 1..result.size { joins(result[at - 1], result[at]) }
   claim every at in 0..@movements.size {
@@ -94,7 +107,7 @@ fn Evidence.match_floors(self) -> List<Placement> {
   claim begins_at(@start_floor, result)
   claim @leaves_no_doubt(result)
 
-  @follow(@open_legs())
+  @choose_by_neighbors(@legs_by_rise_and_gain())
 }
 
 fn Evidence.is_poor_fit(self, placements: [Placement]) -> Bool {

@@ -1,8 +1,8 @@
-// Lists the legs that each movement may have been, going by its rise alone.
+// Step 1 lists the legs that each movement may have been, going by its rise alone.
 
 part of shaft
 
-fn Evidence.all_legs(self) -> List<List<Leg>> {
+fn Evidence.legs_by_rise(self) -> List<List<Leg>> {
   claim result.size == @movements.size
   claim every at in 0..@movements.size {
     every leg: Leg {

@@ -1,9 +1,9 @@
-// Chooses among each movement's legs, by where its neighbors begin and end.
+// Step 3 chooses among each movement's legs, by where its neighbors begin and end.
 
 part of shaft
 
 // Chooses among each movement's `legs`, by where its neighbors begin and end.
-fn Evidence.follow(self, legs: [List<Leg>]) -> List<Placement> {
+fn Evidence.choose_by_neighbors(self, legs: [List<Leg>]) -> List<Placement> {
   require legs.size == @movements.size
   claim result.size == @movements.size
   claim every at in 1..result.size { joins(result[at - 1], result[at]) }
@@ -23,10 +23,10 @@ fn Evidence.follow(self, legs: [List<Leg>]) -> List<Placement> {
   // from the start blames a trip that's too late, and reading from the end one that's too early.
   // The two readings disagree about the trips in between, so none of those is assigned.
   var from_start = copy legs, from_end = copy legs
-  follow_forward(edit from_start)
-  follow_backward(edit from_start)
-  follow_backward(edit from_end)
-  follow_forward(edit from_end)
+  narrow_forward(edit from_start)
+  narrow_backward(edit from_start)
+  narrow_backward(edit from_end)
+  narrow_forward(edit from_end)
 
   List.filled_by(@movements.size, at => {
     placement =
@@ -49,7 +49,7 @@ fn decide(legs: [Leg], from_start: [Leg], from_end: [Leg]) -> Placement {
 
 // Keeps the legs that begin where the trip before could have ended. After a trip with no legs, the
 // car could be anywhere.
-fn follow_forward(edit legs: [List<Leg>]) {
+fn narrow_forward(edit legs: [List<Leg>]) {
   claim every at in 0..legs.size {
     every leg in legs[at] { (old legs)[at].has(leg) }
   }
@@ -69,7 +69,7 @@ fn follow_forward(edit legs: [List<Leg>]) {
 }
 
 // Keeps the legs that end where the next trip could have begun.
-fn follow_backward(edit legs: [List<Leg>]) {
+fn narrow_backward(edit legs: [List<Leg>]) {
   claim every at in 1..legs.size { leads_to(legs[at - 1], legs[at]) }
   claim every at in 0..legs.size {
     every leg in legs[at] { (old legs)[at].has(leg) }

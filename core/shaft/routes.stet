@@ -38,12 +38,11 @@ spec fn Itinerary.ends_lost(self, evidence: Evidence) -> Bool {
 // Once the sensor's gain is known, the movements that were ambiguous are tried again. This says
 // that the route fits those too, with the gain taken out and half the tolerance's share.
 spec fn Itinerary.survives_retry(self, evidence: Evidence) -> Bool {
-  if evidence.all_legs() returns legs
-      and evidence.follow(legs) returns first_try
-      and evidence.measure_gain(first_try) returns some(gain) {
+  if evidence.legs_by_rise() returns legs
+      and evidence.choose_by_neighbors(legs) returns first_try
+      and evidence.mean_gain(first_try) returns some(gains) {
     every at in @start..min(@end, min(@legs.size, evidence.movements.size)) {
-      first_try[at] is not :ambiguous
-        or evidence.is_in_reach_at_gain(@legs[at], evidence.movements[at], gain)
+      evidence.passes_retry(@legs[at], at, first_try, gains)
     }
   }
 }

@@ -35,6 +35,20 @@ spec fn Evidence.is_in_reach_at_gain(self, leg: Leg, movement: Movement, gain: F
   is_in_reach(leg, movement.rise / gain, movement.leeway(), @floors, halved)
 }
 
+// Says that the movement `at` either isn't tried again, or may have been `leg` at one of the gains.
+spec fn Evidence.passes_retry(
+  self,
+  leg: Leg,
+  at: Int,
+  first_try: [Placement],
+  gains: Gains,
+) -> Bool {
+  0 <= at < min(first_try.size, @movements.size)
+    and (first_try[at] is not :ambiguous
+      or @is_in_reach_at_gain(leg, @movements[at], gains.low)
+      or @is_in_reach_at_gain(leg, @movements[at], gains.high))
+}
+
 // Says that a movement fits somewhere, and that but for its drift it may have been `leg`.
 spec fn Evidence.may_have_been(self, leg: Leg, movement: Movement) -> Bool {
   not @fits_nowhere(movement)
@@ -115,12 +129,10 @@ spec fn Evidence.is_left_open(self, leg: Leg, at: Int) -> Bool {
 
 spec fn Evidence.survives_gain_range(self, leg: Leg, at: Int) -> Bool {
   if not 0 <= at < @movements.size { return false }
-  if @match_floors() returns placements
-      and @legs_to_confirm(placements) returns legs
+  if @place_from_one_side() returns placements
+      and @legs_for_both_sides(placements) returns legs
       and keep_two_sided(placements, legs) returns first_try
-      and @gain_range(first_try) returns some((low, high)) {
-    first_try[at] is not :ambiguous
-      or @is_in_reach_at_gain(leg, @movements[at], low)
-      or @is_in_reach_at_gain(leg, @movements[at], high)
+      and @gain_range(first_try) returns some(gains) {
+    @passes_retry(leg, at, first_try, gains)
   }
 }

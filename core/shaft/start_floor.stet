@@ -22,7 +22,8 @@ pub fn Evidence.believed_start(self) -> Size? {
   if @movements.first() is some(first) and first.span.start == 0 { return none }
 
   // The gain may rule it out, whether that's shown by the counted trips or only by the others.
-  is_believed = can_count(floor, @without_start().open_legs()) and can_count(floor, @open_legs())
+  is_believed = can_count(floor, @without_start().legs_by_rise_and_gain())
+    and can_count(floor, @legs_by_rise_and_gain())
 
   if is_believed { floor } else { none }
 }
@@ -60,5 +61,18 @@ pub proof fn counting_ends(evidence: Evidence, last: Size, at: Size) {
       and Evidence { ..evidence, start_floor: none }.place() returns unaided
       and ends_counting(counted[last]) {
     counted[at] == unaided[at]
+  }
+}
+
+// A route that the car could have taken from the start floor, it could have taken with none.
+proof fn start_only_rules_routes_out(evidence: Evidence) {
+  spec unaided = Evidence { ..evidence, start_floor: none }
+
+  claim every route: Itinerary {
+    if route.is_possible(evidence) { route.is_possible(unaided) }
+  }
+
+  claim every route: Itinerary {
+    if route.is_one_side(evidence) { route.is_one_side(unaided) }
   }
 }
