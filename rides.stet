@@ -3,7 +3,7 @@
 
 pub module
 
-part options
+part options, promises
 
 import ./core/blanks
 import ./core/blocks { Blocks }
@@ -89,24 +89,9 @@ export fn analyze(
   edit speeds: [F64],
   edit heights: [F64],
 ) -> Report fails Problem {
-  // Wherever a claim below speaks of the samples' values, it means these.
+  // The claims speak of the samples as they are once their blanks are filled in.
   spec filled_in = if blanks.filled(samples, rate) is some(list) { list[..] } else { samples }
-
-  // Rests and trips are each in order of time, and every sample is in just one rest or one trip.
-  claim if succeeds {
-    spans.are_in_order(result.rests, samples.size)
-      and spans.are_in_order(result.trips.map(trip => trip.span), samples.size)
-      and every at in 0..samples.size {
-        (any rest in result.rests { rest.has(at) })
-          != any trip in result.trips { trip.span.has(at) }
-      }
-  }
-
-  // There's a rest, and none is too short.
-  claim if succeeds {
-    result.rests.size > 0
-      and every rest in result.rests { F64(rest.size()) / rate >= options.min_rest_seconds }
-  }
+  spec input = Input { samples: filled_in, rate, floors, options }
 
   // Speed is exactly zero during every detected rest.
   claim if succeeds {
@@ -115,285 +100,44 @@ export fn analyze(
     }
   }
 
-  // A trip is assigned only to two floors that are as far apart as it traveled.
+  // A trip that matches no floor spacing, or can't be placed in the shaft, is left unassigned, and
+  // never helps locate a fault.
+  claim if succeeds { input.assigns_only_trips_that_fit(result) }
+  claim if succeeds { input.assigns_no_trip_in_doubt(result) }
   claim if succeeds {
-    every trip in result.trips {
-      if trip.placement is :assigned(leg) {
-        shaft.fits(leg, trip.rise, floors, Tolerance {
-          meters: options.tolerance_meters,
-          share: options.tolerance_share,
-          max_drift: options.max_drift,
-        })
-      }
-    }
+    input.finds_spots_from_assigned_trips(result, speeds, heights)
   }
 
-  // A trip isn't assigned if the recording cuts it off, or if it has too much drift.
-  claim if succeeds {
-    every trip in result.trips {
-      if trip.placement is :assigned(_) {
-        0 < trip.span.start
-          and trip.span.end < samples.size
-          and motion.drift_of(
-            Sensor(filled_in, rate),
-            Blocks(Sensor(filled_in, rate), filled_in),
-            filled_in,
-            trip.span,
-          ) is some(drift)
-          and drift.abs() <= options.max_drift
-      }
-    }
-  }
+  // A rough spot appears on the required number of separate trips.
+  claim if succeeds { input.spots_have_enough_trips(result) }
+  claim if succeeds { input.spots_jolted_their_trips(result, heights) }
 
-  // A trip isn't assigned if the car could have made it between two other floors. That leaves out
-  // a run of trips that can't all be right, where there's no way that it could have made them.
-  claim if succeeds {
-    measured = trips.movements_of(
-      result.trips,
-      Sensor(filled_in, rate),
-      Blocks(Sensor(filled_in, rate), filled_in),
-      filled_in,
-    )
-    tolerance = Tolerance {
-      meters: options.tolerance_meters,
-      share: options.tolerance_share,
-      max_drift: options.max_drift,
-    }
-
-    start = start_believed(result.trips, filled_in, rate, floors, options)
-    known = Evidence { movements: measured, floors, tolerance, start_floor: start }
-    known.leaves_no_doubt(result.trips.map(trip => trip.placement))
-  }
-
-  // From 20 trips, the trips before an assigned one leave it no other floors, and nor do those
-  // after it. So one wrong rise never gives another trip the wrong floors.
-  claim if succeeds {
-    placements = result.trips.map(trip => trip.placement)
-    measured = trips.movements_of(
-      result.trips,
-      Sensor(filled_in, rate),
-      Blocks(Sensor(filled_in, rate), filled_in),
-      filled_in,
-    )
-
-    tolerance = Tolerance {
-      meters: options.tolerance_meters,
-      share: options.tolerance_share,
-      max_drift: options.max_drift,
-    }
-
-    start = start_believed(result.trips, filled_in, rate, floors, options)
-    known = Evidence { movements: measured, floors, tolerance, start_floor: start }
-    known.is_placed_from_both_sides(placements) and known.bears_one_wrong_rise(placements)
-  }
-
-  // An assigned trip begins at the floor where the one before it ended, if that's assigned too.
-  claim if succeeds {
-    every at in 1..result.trips.size {
-      shaft.joins(result.trips[at - 1].placement, result.trips[at].placement)
-    }
-  }
-
-  // A start floor that's set aside has no bearing on the placements. `shaft.counting_ends` proves
-  // that one that's believed has none after the counting ends.
-  claim if succeeds {
-    device = Sensor(filled_in, rate)
-    result.trips.map(trip => trip.placement)
-      == Evidence {
-        movements: trips.movements_of(result.trips, device, Blocks(device, filled_in), filled_in),
-        floors,
-        tolerance: options.tolerance(),
-        start_floor: start_believed(result.trips, filled_in, rate, floors, options),
-      }.place()
-  }
-
-  // Unless the start floor is set aside, the first rest is at its height, and the first trip is
-  // assigned to no other.
-  claim if succeeds {
-    start = start_believed(result.trips, filled_in, rate, floors, options)
-    shaft.begins_at(start, result.trips.map(trip => trip.placement))
-      and if start is some(floor) {
-        result.rests[0].start == 0
-          and trips.stays_at(floors[floor], 0, result.rests[0].end, heights)
-      }
-  }
-
-  // The rests and the trips' times come from the samples and the shortest rest alone, and so does a
-  // rise between two rests. So a start floor never changes them.
-  claim if succeeds {
-    device = Sensor(filled_in, rate)
-    result.rests == rests.find(device, Blocks(device, filled_in), options.min_rest_seconds)
-      and result.trips.map(trip => trip.span) == spans.gaps(result.rests, samples.size)
-      and every trip in result.trips {
-        Span { start, end } = trip.span
-        start == 0
-          or end == samples.size
-          or identical(trip.rise, motion.rise_after(device, filled_in[start..end], end - start))
-      }
-  }
-
-  // The car is exactly at an assigned trip's floors, throughout the rests on each side of it.
-  claim if succeeds {
-    every trip in result.trips {
-      if trip.placement is :assigned(leg) {
-        every rest in result.rests {
-          (rest.end != trip.span.start
-              or trips.stays_at(floors[leg.from], rest.start, rest.end, heights))
-            and (rest.start != trip.span.end
-              or trips.stays_at(floors[leg.to], rest.start, rest.end, heights))
-        }
-      }
-    }
-  }
-
-  // During it, the heights add up its speeds from the first floor. Those speeds come from its own
-  // samples, and are scaled by the floors' spacing over its rise.
-  claim if succeeds {
-    every trip in result.trips {
-      if trip.placement is :assigned(leg) {
-        motion.climbs_from(floors[leg.from], trip.span, rate, speeds, heights)
-          and trips.follows_samples(
-            trip,
-            floors[leg.to] - floors[leg.from],
-            Sensor(filled_in, rate),
-            filled_in,
-            speeds,
-          )
-      }
-    }
-  }
-
-  // A rough spot lists the required number of trips, with none twice, and all of them assigned.
-  claim if succeeds {
-    every spot in result.rough_spots {
-      spot.trips.size >= options.min_trips
-        and spots.is_increasing(spot.trips)
-        and every index in spot.trips {
-          index < result.trips.size and result.trips[index].placement is :assigned(_)
-        }
-    }
-  }
-
-  // Each of those trips was jolted there.
-  claim if succeeds {
-    every spot in result.rough_spots {
-      every index in spot.trips {
-        index < result.trips.size
-          and any at in result.trips[index].span.start..result.trips[index].span.end {
-            at < samples.size
-              and (heights[at] - spot.height).abs() <= options.spot_radius
-              and jolts.strength_at(filled_in, result.trips[index].span, at) >= result.jolt_level
-          }
-      }
-    }
-  }
-
-  // A spot's `passes` counts the assigned trips that came near it, or else those that rode right
-  // through it, and then it lists no others. Either way it jolted its share of them.
-  claim if succeeds {
-    every spot in result.rough_spots {
-      (height, radius) = (spot.height, options.spot_radius)
-      F64(spot.trips.size) / F64(spot.passes) >= options.min_share
-        and (spot.passes == result.trips.count(trip => jolts.went_by(trip, heights, height, radius))
-          or (spot.passes
-              == result.trips.count(trip => jolts.rode_through(trip, floors, height, radius))
-            and every index in spot.trips {
-              index < result.trips.size
-                and jolts.rode_through(result.trips[index], floors, height, radius)
-            }))
-    }
-  }
-
-  // The spot that jolted the most trips comes first, and the stronger one wins a tie.
-  claim if succeeds { spots.are_ranked(result.rough_spots) }
-
-  // The spots come from the passes alone. `jolts.only_assigned_trips_count` proves that nothing in
-  // a rest or an unassigned trip can change those.
-  claim if succeeds {
-    identical(
-      result.rough_spots,
-      spots.find(
-        jolts.passes(filled_in, result.trips, speeds, heights, floors, result.jolt_level),
-        floors[0],
-        floors[floors.size - 1],
-        Criteria {
-          radius: options.spot_radius,
-          min_trips: options.min_trips,
-          min_share: options.min_share,
-        },
-      ),
-    )
-  }
-
-  // The jolt level is the greater of the least jolt, and the contrast times the usual ride.
-  claim if succeeds {
-    raised = options.contrast * result.usual_ride
-    result.jolt_level >= options.min_jolt
-      and not (result.jolt_level < raised)
-      and (result.jolt_level == options.min_jolt or result.jolt_level == raised)
-      and (options.contrast != 0.0 or result.jolt_level == options.min_jolt)
-  }
-
-  // The usual ride and the survey come from the sways and the spots alone.
-  // `sway.only_assigned_trips_count` proves that nothing in a rest or an unassigned trip can change
-  // the sways.
-  claim if succeeds {
-    measured = sway.measure(filled_in, result.trips, speeds, heights, floors)
-    identical(result.usual_ride, sway.usual_ride(measured))
-      and identical(
-        result.sections,
-        survey.sections(measured, floors, result.rough_spots, options.min_trips, result.jolt_level),
-      )
-  }
-
-  // There's a section between each two floors, which counts the assigned trips that went through.
-  claim if succeeds {
-    result.sections.size == floors.size - 1 and every at, section in result.sections {
-      section.up.trips == trips_up(result.trips, at)
-        and section.down.trips == trips_down(result.trips, at)
-    }
-  }
-
-  // Each section's verdict follows from the spots, and from its trips and roughness.
-  claim if succeeds {
-    every at, section in result.sections {
-      survey.is_judged(
-        section,
-        floors[at],
-        floors[at + 1],
-        result.rough_spots,
-        options.min_trips,
-        result.jolt_level,
-      )
-    }
-  }
-
-  // Nothing is signed off that wasn't ridden through often enough each way, or that a spot touches.
-  claim if succeeds {
-    every at, section in result.sections {
-      if section.verdict is :smooth {
-        trips_up(result.trips, at) >= options.min_trips
-          and trips_down(result.trips, at) >= options.min_trips
-          and every spot in result.rough_spots {
-            spot.high < floors[at] or floors[at + 1] < spot.low
-          }
-      }
-    }
-  }
-
-  // Bad input is always refused. Good input is refused only if no rest is found in it.
+  // Those are the rules of SPEC.md, and the rest are finer. promises.stet spells each of them out.
   claim (succeeds or fails :no_rest)
-    == (sensor.is_usable(filled_in, rate)
-      and are_valid(floors)
-      and are_in_range(options)
-      and (if options.start_floor is some(floor) { 0 <= floor < floors.size } else { true })
-      and speeds.size == samples.size
-      and heights.size == samples.size)
-
-  // Input that's refused leaves the arrays as they were.
+    == (input.is_valid() and speeds.size == samples.size and heights.size == samples.size)
   claim if fails {
     identical(speeds, old speeds) and identical(heights, old heights)
   }
+
+  claim if succeeds { input.covers_every_sample(result) }
+  claim if succeeds { input.rests_are_long_enough(result) }
+  claim if succeeds { input.finds_rests_from_samples(result) }
+
+  claim if succeeds { input.assigns_only_whole_trips(result) }
+  claim if succeeds { input.places_from_both_sides(result) }
+  claim if succeeds { trips_join(result) }
+  claim if succeeds { input.ignores_start_that_is_set_aside(result) }
+  claim if succeeds { input.begins_at_believed_start(result, heights) }
+  claim if succeeds { input.rests_are_at_floors(result, heights) }
+  claim if succeeds { input.heights_add_up_speeds(result, speeds, heights) }
+
+  claim if succeeds { input.spots_meet_their_share(result, heights) }
+  claim if succeeds { spots.are_ranked(result.rough_spots) }
+  claim if succeeds { input.jolt_level_follows_contrast(result) }
+  claim if succeeds { input.surveys_from_assigned_trips(result, speeds, heights) }
+  claim if succeeds { input.sections_count_their_trips(result) }
+  claim if succeeds { input.sections_are_judged(result) }
+  claim if succeeds { input.signs_off_nothing_unchecked(result) }
 
   options.check()
   if speeds.size != samples.size or heights.size != samples.size { fail :wrong_array_size }
@@ -458,39 +202,6 @@ export fn analyze(
   prove every floor in floors { floor - 1e-6 <= floor <= floor + 1e-6 }
   prove every spot in rough_spots { spot.low <= spot.high }
   Report { rests: found_rests, trips: placed, rough_spots, usual_ride, jolt_level, sections }
-}
-
-// The start floor, unless there's none or it's set aside.
-spec fn start_believed(
-  placed: [Trip],
-  samples: [Sample],
-  rate: F64,
-  floors: [F64],
-  options: Options,
-) -> Size? {
-  floor = try Size.of(try options.start_floor)
-  device = Sensor(samples, rate) catch _ { return none }
-  measured = trips.movements_of(placed, device, Blocks(device, samples), samples)
-  Evidence {
-    movements: measured,
-    floors,
-    tolerance: options.tolerance(),
-    start_floor: floor,
-  }.believed_start()
-}
-
-spec fn trips_up(placed: [Trip], section: Int) -> Int {
-  placed.count(trip => trip.placement is :assigned(leg) and leg.from <= section < leg.to)
-}
-
-spec fn trips_down(placed: [Trip], section: Int) -> Int {
-  placed.count(trip => trip.placement is :assigned(leg) and leg.to <= section < leg.from)
-}
-
-spec fn are_valid(floors: [F64]) -> Bool {
-  floors.size >= 2
-    and (every height in floors { height.abs() <= 10_000.0 })
-    and every at in 1..floors.size { floors[at - 1] < floors[at] }
 }
 
 fn check_floors(floors: [F64]) fails Problem {
