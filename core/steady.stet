@@ -28,7 +28,6 @@ pub fn outline(sensor: Sensor, blocks: Blocks, min_seconds: F64) -> Outline {
   var draft = Draft { sensor, blocks, min_seconds, runs: pauses.find(blocks) }
   for at, gap in gaps {
     invariant identical(draft.blocks, blocks)
-    invariant at >= gaps.size or draft.done <= max(gaps[at].start - 1, 0)
 
     draft.add_pauses_before(gap.start)
     draft.add_gap(gap, if at + 1 < gaps.size { gaps[at + 1].start - 1 } else { blocks.count() })

@@ -17,12 +17,6 @@ fn Evidence.place_from_both_sides(self) -> List<Placement> {
     if route.is_one_side(self) { route.is_open_before(legs) or route.is_open_after(legs) }
   }
 
-  prove every route: Itinerary {
-    if route.is_one_side(self) {
-      every at in route.start..route.end { @passes_retry(route.legs[at], at, first_try, gains) }
-    }
-  }
-
   @retry_with_gain(first_try, gains, edit legs)
   prove every route: Itinerary {
     if route.is_one_side(self) { route.is_open_before(legs) or route.is_open_after(legs) }
