@@ -5,7 +5,6 @@ part of rides
 // What a call was given, with the samples' blanks filled in.
 spec data Input { samples: [Sample], rate: F64, floors: [F64], options: Options }
 
-// Bad input is always refused. Good input is refused only if no rest is found in it.
 spec fn Input.is_valid(self) -> Bool {
   sensor.is_usable(@samples, @rate)
     and are_valid(@floors)

@@ -29,9 +29,6 @@ pub type Section = survey.Section
 pub type Traffic = survey.Traffic
 pub type Verdict = survey.Verdict
 
-// This is above any building on any mountain, and refuses most heights that are in millimeters.
-const max_floor_height = 10_000.0
-
 // Rests and trips are each in order of time, and together they cover every sample once. The spot
 // that jolted the most trips comes first.
 pub data Report {
@@ -45,6 +42,146 @@ pub data Report {
   // One for each floor but the highest, from the lowest up.
   sections: List<Section>,
 }
+
+// Analyzes evenly spaced samples, of which there are `rate` a second, and writes the car's speed
+// and height at each one. `floors` has the height of each floor, from the lowest up. Up to 0.1 s of
+// samples that are all zero count as repeats of the one before them.
+export fn analyze(
+  samples: [Sample],
+  rate: F64,
+  floors: [F64],
+  options: Options,
+  edit speeds: [F64],
+  edit heights: [F64],
+) -> Report fails Problem {
+  // The three rules of SPEC.md come first, and promises.stet spells out each claim that has a name.
+  // They all speak of the samples as they are once their blanks are filled in.
+  spec filled_in = if blanks.filled(samples, rate) is some(list) { list[..] } else { samples }
+  spec input = Input { samples: filled_in, rate, floors, options }
+
+  // Speed is exactly zero during every detected rest.
+  claim if succeeds {
+    every rest in result.rests {
+      rest.end <= speeds.size and every at in rest.start..rest.end { speeds[at] == 0.0 }
+    }
+  }
+
+  // A trip that matches no floor spacing, or can't be placed in the shaft, is left unassigned, and
+  // never helps locate a fault.
+  claim if succeeds { input.assigns_only_trips_that_fit(result) }
+  claim if succeeds { input.assigns_no_trip_in_doubt(result) }
+  claim if succeeds {
+    input.finds_spots_from_assigned_trips(result, speeds, heights)
+  }
+
+  // A rough spot appears on the required number of separate trips.
+  claim if succeeds { input.spots_have_enough_trips(result) }
+  claim if succeeds { input.spots_jolted_their_trips(result, heights) }
+
+  // Bad input is always refused, and leaves the arrays as they were. Good input is refused only if
+  // no rest is found in it.
+  claim (succeeds or fails :no_rest)
+    == (input.is_valid() and speeds.size == samples.size and heights.size == samples.size)
+  claim if fails {
+    identical(speeds, old speeds) and identical(heights, old heights)
+  }
+
+  // These are the finer promises about rests and trips.
+  claim if succeeds { input.covers_every_sample(result) }
+  claim if succeeds { input.rests_are_long_enough(result) }
+  claim if succeeds { input.finds_rests_from_samples(result) }
+
+  // These are about floors and heights.
+  claim if succeeds { input.assigns_only_whole_trips(result) }
+  claim if succeeds { input.places_from_both_sides(result) }
+  claim if succeeds { trips_join(result) }
+  claim if succeeds { input.ignores_start_that_is_set_aside(result) }
+  claim if succeeds { input.begins_at_believed_start(result, heights) }
+  claim if succeeds { input.rests_are_at_floors(result, heights) }
+  claim if succeeds { input.heights_add_up_speeds(result, speeds, heights) }
+
+  // These are about the spots and the survey.
+  claim if succeeds { input.spots_meet_their_share(result, heights) }
+  claim if succeeds { spots.are_ranked(result.rough_spots) }
+  claim if succeeds { input.jolt_level_follows_contrast(result) }
+  claim if succeeds { input.surveys_from_assigned_trips(result, speeds, heights) }
+  claim if succeeds { input.sections_count_their_trips(result) }
+  claim if succeeds { input.sections_are_judged(result) }
+  claim if succeeds { input.signs_off_nothing_unchecked(result) }
+
+  // Nothing is written until the input is known to be good.
+  options.check()
+  if speeds.size != samples.size or heights.size != samples.size { fail :wrong_array_size }
+  check_floors(floors)
+  given_start = options.checked_start(floors)
+  filled = blanks.filled(samples, rate)
+  readings = if filled is some(list) { list[..] } else { samples }
+  device = Sensor(readings, rate) catch reason { fail :bad_recording(reason) }
+  blocks = Blocks(device, readings)
+  found_rests = rests.find(device, blocks, options.min_rest_seconds)
+  if found_rests.is_empty() { fail :no_rest }
+
+  // Each movement between the rests is measured, and then matched to floors.
+  var movements = List<Movement>()
+  for span in spans.gaps(found_rests, samples.size) {
+    movements.push(motion.measure(device, blocks, readings, span, edit speeds))
+  }
+
+  given = Evidence { movements, floors, tolerance: options.tolerance(), start_floor: given_start }
+  start_floor = given.believed_start()
+  placed = trips.place(Evidence { ..given, start_floor })
+  trips.write_heights(device, placed, floors, start_floor, edit speeds, edit heights)
+  spec scaled = speeds
+  motion.stand_still(found_rests, edit speeds)
+
+  // The assigned trips show the usual ride, the rough spots and the sections.
+  sways = sway.measure(readings, placed, speeds, heights, floors)
+  usual_ride = sway.usual_ride(sways)
+  jolt_level = options.jolt_level(usual_ride)
+  passes = jolts.passes(readings, placed, speeds, heights, floors, jolt_level)
+  rough_spots = spots.find(passes, floors[0], floors[floors.size - 1], options.criteria())
+  sections = survey.sections(sways, floors, rough_spots, options.min_trips, jolt_level)
+
+  // From here to the last line, the steps only guide the prover.
+  prove every rest in found_rests { F64(rest.size()) / rate >= options.min_rest_seconds }
+  prove identical(trips.movements_of(placed, device, blocks, readings), movements)
+  prove if start_floor is not none {
+    found_rests[0].start == 0 and (placed.size == 0 or found_rests[0].end <= placed[0].span.start)
+  }
+
+  // Rests and trips don't overlap, so zeroing the rests' speeds leaves the trips' alone.
+  prove every trip in placed {
+    every rest in found_rests { rest.end <= trip.span.start or trip.span.end <= rest.start }
+  }
+
+  prove every trip in placed {
+    trip.span.end <= speeds.size
+      and every at in trip.span.start..trip.span.end { identical(speeds[at], scaled[at]) }
+  }
+
+  prove every i in 0..placed.size {
+    if placed[i].placement is :assigned(leg) {
+      motion.climbs_from(floors[leg.from], placed[i].span, rate, speeds, heights)
+    }
+  }
+
+  prove every spot in rough_spots {
+    if spots.all_rode_through(spot.trips, passes, spot.height, options.spot_radius) {
+      every index in spot.trips {
+        index < placed.size
+          and jolts.rode_through(placed[index], floors, spot.height, options.spot_radius)
+      }
+    }
+  }
+
+  prove every floor in floors { floor - 1e-6 <= floor <= floor + 1e-6 }
+  prove every spot in rough_spots { spot.low <= spot.high }
+  Report { rests: found_rests, trips: placed, rough_spots, usual_ride, jolt_level, sections }
+}
+
+export fn default_options() -> Options { Options {} }
+
+export fn describe(problem: Problem) -> Text { "{problem}" }
 
 pub type Problem =
   | bad_recording(BadRecording)
@@ -74,135 +211,8 @@ Problem is Shown {
   }
 }
 
-export fn default_options() -> Options { Options {} }
-
-export fn describe(problem: Problem) -> Text { "{problem}" }
-
-// Analyzes evenly spaced samples, of which there are `rate` a second, and writes the car's speed
-// and height at each one. `floors` has the height of each floor, from the lowest up. Up to 0.1 s of
-// samples that are all zero count as repeats of the one before them.
-export fn analyze(
-  samples: [Sample],
-  rate: F64,
-  floors: [F64],
-  options: Options,
-  edit speeds: [F64],
-  edit heights: [F64],
-) -> Report fails Problem {
-  // The claims speak of the samples as they are once their blanks are filled in.
-  spec filled_in = if blanks.filled(samples, rate) is some(list) { list[..] } else { samples }
-  spec input = Input { samples: filled_in, rate, floors, options }
-
-  // Speed is exactly zero during every detected rest.
-  claim if succeeds {
-    every rest in result.rests {
-      rest.end <= speeds.size and every at in rest.start..rest.end { speeds[at] == 0.0 }
-    }
-  }
-
-  // A trip that matches no floor spacing, or can't be placed in the shaft, is left unassigned, and
-  // never helps locate a fault.
-  claim if succeeds { input.assigns_only_trips_that_fit(result) }
-  claim if succeeds { input.assigns_no_trip_in_doubt(result) }
-  claim if succeeds {
-    input.finds_spots_from_assigned_trips(result, speeds, heights)
-  }
-
-  // A rough spot appears on the required number of separate trips.
-  claim if succeeds { input.spots_have_enough_trips(result) }
-  claim if succeeds { input.spots_jolted_their_trips(result, heights) }
-
-  // Those are the rules of SPEC.md, and the rest are finer. promises.stet spells each of them out.
-  claim (succeeds or fails :no_rest)
-    == (input.is_valid() and speeds.size == samples.size and heights.size == samples.size)
-  claim if fails {
-    identical(speeds, old speeds) and identical(heights, old heights)
-  }
-
-  claim if succeeds { input.covers_every_sample(result) }
-  claim if succeeds { input.rests_are_long_enough(result) }
-  claim if succeeds { input.finds_rests_from_samples(result) }
-
-  claim if succeeds { input.assigns_only_whole_trips(result) }
-  claim if succeeds { input.places_from_both_sides(result) }
-  claim if succeeds { trips_join(result) }
-  claim if succeeds { input.ignores_start_that_is_set_aside(result) }
-  claim if succeeds { input.begins_at_believed_start(result, heights) }
-  claim if succeeds { input.rests_are_at_floors(result, heights) }
-  claim if succeeds { input.heights_add_up_speeds(result, speeds, heights) }
-
-  claim if succeeds { input.spots_meet_their_share(result, heights) }
-  claim if succeeds { spots.are_ranked(result.rough_spots) }
-  claim if succeeds { input.jolt_level_follows_contrast(result) }
-  claim if succeeds { input.surveys_from_assigned_trips(result, speeds, heights) }
-  claim if succeeds { input.sections_count_their_trips(result) }
-  claim if succeeds { input.sections_are_judged(result) }
-  claim if succeeds { input.signs_off_nothing_unchecked(result) }
-
-  options.check()
-  if speeds.size != samples.size or heights.size != samples.size { fail :wrong_array_size }
-  check_floors(floors)
-  given_start = options.checked_start(floors)
-  filled = blanks.filled(samples, rate)
-  readings = if filled is some(list) { list[..] } else { samples }
-  device = Sensor(readings, rate) catch reason { fail :bad_recording(reason) }
-  blocks = Blocks(device, readings)
-  found_rests = rests.find(device, blocks, options.min_rest_seconds)
-  if found_rests.is_empty() { fail :no_rest }
-  prove every rest in found_rests { F64(rest.size()) / rate >= options.min_rest_seconds }
-
-  var movements = List<Movement>()
-  for span in spans.gaps(found_rests, samples.size) {
-    movements.push(motion.measure(device, blocks, readings, span, edit speeds))
-  }
-
-  given = Evidence { movements, floors, tolerance: options.tolerance(), start_floor: given_start }
-  start_floor = given.believed_start()
-  placed = trips.place(Evidence { ..given, start_floor })
-  prove identical(trips.movements_of(placed, device, blocks, readings), movements)
-
-  // Rests and trips don't overlap, so zeroing the rests' speeds leaves the trips' alone.
-  prove every trip in placed {
-    every rest in found_rests { rest.end <= trip.span.start or trip.span.end <= rest.start }
-  }
-
-  prove if start_floor is not none {
-    found_rests[0].start == 0 and (placed.size == 0 or found_rests[0].end <= placed[0].span.start)
-  }
-
-  trips.write_heights(device, placed, floors, start_floor, edit speeds, edit heights)
-  spec scaled = speeds
-  motion.stand_still(found_rests, edit speeds)
-  prove every trip in placed {
-    trip.span.end <= speeds.size
-      and every at in trip.span.start..trip.span.end { identical(speeds[at], scaled[at]) }
-  }
-
-  prove every i in 0..placed.size {
-    if placed[i].placement is :assigned(leg) {
-      motion.climbs_from(floors[leg.from], placed[i].span, rate, speeds, heights)
-    }
-  }
-
-  sways = sway.measure(readings, placed, speeds, heights, floors)
-  usual_ride = sway.usual_ride(sways)
-  jolt_level = options.jolt_level(usual_ride)
-  passes = jolts.passes(readings, placed, speeds, heights, floors, jolt_level)
-  rough_spots = spots.find(passes, floors[0], floors[floors.size - 1], options.criteria())
-  prove every spot in rough_spots {
-    if spots.all_rode_through(spot.trips, passes, spot.height, options.spot_radius) {
-      every index in spot.trips {
-        index < placed.size
-          and jolts.rode_through(placed[index], floors, spot.height, options.spot_radius)
-      }
-    }
-  }
-
-  sections = survey.sections(sways, floors, rough_spots, options.min_trips, jolt_level)
-  prove every floor in floors { floor - 1e-6 <= floor <= floor + 1e-6 }
-  prove every spot in rough_spots { spot.low <= spot.high }
-  Report { rests: found_rests, trips: placed, rough_spots, usual_ride, jolt_level, sections }
-}
+// This is above any building on any mountain, and refuses most heights that are in millimeters.
+const max_floor_height = 10_000.0
 
 fn check_floors(floors: [F64]) fails Problem {
   claim succeeds == are_valid(floors)
