@@ -1,13 +1,12 @@
 // Finds the sideways jolts in each assigned trip. Nothing else goes into locating a fault.
 
 import ./sensor { Sample, Track }
+import ./sideways { Day, agree_in, assigned_before, min_speed }
 import ./spans { Span }
 import ./trips { Trip }
 
-// A car that's slower than this is at a landing, where doors and brakes jolt it on every trip.
-pub const min_speed = 0.1
-
-// But if it's between these many meters from where it stops, it's still crawling along the rail.
+// A car that's slower than `min_speed`, but between these many meters from where it stops, is still
+// crawling along the rail.
 const min_crawl_meters = 0.03
 const max_crawl_meters = 1.0
 
@@ -72,13 +71,6 @@ spec fn was_felt(
       and identical(heights[at], jolt.height)
       and strength_at(samples, span, at) >= min_strength
   }
-}
-
-// The indexes of the assigned trips, among the first `count`.
-pub spec fn assigned_before(trips: [Trip], count: Int) -> [Int] {
-  if not 0 < count <= trips.size { return [] }
-  earlier = assigned_before(trips, count - 1)
-  if trips[count - 1].placement is :assigned(_) { earlier + [count - 1] } else { earlier }
 }
 
 // Returns a pass for each assigned trip, in order.
@@ -216,10 +208,6 @@ fn find(samples: [Sample], speeds: [F64], heights: [F64], min_strength: F64) -> 
   jolts
 }
 
-// All that's known of a day, once its trips are placed.
-pub data Day { trips: List<Trip>, samples: List<Sample>, speeds: List<F64>, heights: List<F64> }
-  where speeds.size == samples.size, heights.size == samples.size
-
 // Two days that differ only in their rests and their unassigned trips have exactly the same passes.
 pub proof fn only_assigned_trips_count(a: Day, b: Day, floors: [F64], min_strength: F64) {
   require a.trips.size == b.trips.size
@@ -233,13 +221,4 @@ pub proof fn only_assigned_trips_count(a: Day, b: Day, floors: [F64], min_streng
       and passes(b.samples, b.trips, b.speeds, b.heights, floors, min_strength) returns second {
     identical(first, second)
   }
-}
-
-pub spec fn agree_in(span: Span, a: Day, b: Day) -> Bool {
-  Span { start, end } = span
-  end <= a.samples.size
-    and end <= b.samples.size
-    and identical(a.samples[start..end], b.samples[start..end])
-    and identical(a.speeds[start..end], b.speeds[start..end])
-    and identical(a.heights[start..end], b.heights[start..end])
 }

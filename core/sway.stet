@@ -1,10 +1,10 @@
 // Measures how much the car swayed in each assigned trip, whether or not it was jolted.
 
 import sorted
-import ./jolts { Day, agree_in, assigned_before, min_speed }
 import ./sensor { Sample, Track, median }
 import ./spans { Span }
 import ./shaft { Leg }
+import ./sideways { Day, agree_in, assigned_before, min_speed }
 import ./trips { Trip }
 
 // What was felt in an assigned trip.
