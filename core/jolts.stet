@@ -112,6 +112,13 @@ pub fn passes(
     }
   }
 
+  // No jolt is beyond its pass's heights, so a trip that was jolted near a height came near it.
+  claim every pass in result {
+    every jolt in pass.jolts {
+      not (jolt.height < pass.lowest or jolt.height > pass.highest)
+    }
+  }
+
   claim result.map(pass => Int(pass.trip)) == assigned_before(trips, trips.size)
   claim every pass in result {
     pass.trip < trips.size

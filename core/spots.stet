@@ -61,7 +61,10 @@ spec fn was_jolted_at_speed(pass: Pass, height: F64, radius: F64) -> Bool {
 }
 
 spec fn has_say(pass: Pass, height: F64, radius: F64, voters: Voters) -> Bool {
-  voters is :near or straddle(pass.from, pass.to, height, radius)
+  match voters {
+    :near => reaches(pass.lowest, pass.highest, height, radius)
+    :through => straddle(pass.from, pass.to, height, radius)
+  }
 }
 
 spec fn pass_count(passes: [Pass], height: F64, radius: F64, voters: Voters) -> Int {
@@ -175,7 +178,7 @@ pub fn find(passes: [Pass], bottom: F64, top: F64, criteria: Criteria) -> List<R
     invariant every spot in spots { spot.low <= spot.height <= spot.high <= examined(bottom, at) }
     invariant miss_nothing(spots, passes, bottom, at, criteria)
 
-    found = rough_spot(passes, bottom + F64(at) * step, criteria)
+    found = spot_at(passes, bottom + F64(at) * step, criteria)
     prove examined(bottom, at) <= examined(bottom, at + 1)
     if found is some(here) {
       if is_in_spot {
@@ -194,7 +197,7 @@ pub fn find(passes: [Pass], bottom: F64, top: F64, criteria: Criteria) -> List<R
 
 // Returns what's reported at a height, if it's rough. Trips that stop at a floor may never reach a
 // bump that's right at it, so those that ride through have a say by themselves too.
-fn rough_spot(passes: [Pass], height: F64, criteria: Criteria) -> RoughSpot? {
+fn spot_at(passes: [Pass], height: F64, criteria: Criteria) -> RoughSpot? {
   claim (result is not none) == is_rough_at(passes, height, criteria)
   claim if result is some(spot) {
     identical(spot.height, height) and identical(spot.low, height) and identical(spot.high, height)
@@ -204,79 +207,86 @@ fn rough_spot(passes: [Pass], height: F64, criteria: Criteria) -> RoughSpot? {
     spot.strength >= 0.0 and is_supported(spot, passes, criteria)
   }
 
-  rough_for(:near, passes, height, criteria) else rough_for(:through, passes, height, criteria)
+  spot_by_vote(:near, passes, height, criteria)
+    else spot_by_vote(:through, passes, height, criteria)
 }
 
-fn rough_for(voters: Voters, passes: [Pass], height: F64, criteria: Criteria) -> RoughSpot? {
+// Returns what's reported at a height, if enough of the voters were jolted there. A trip counts
+// once, however often it was jolted.
+fn spot_by_vote(voters: Voters, passes: [Pass], height: F64, criteria: Criteria) -> RoughSpot? {
   claim (result is not none) == is_rough_for(voters, passes, height, criteria)
 
-  spot = examine(passes, height, criteria.radius, voters)
-  if criteria.is_met_by(spot) and is_felt_at_speed(passes, spot, criteria, voters) {
-    spot
-  } else {
-    none
-  }
-}
-
-fn Criteria.is_met_by(self, spot: RoughSpot) -> Bool {
-  spot.trips.size >= @min_trips and F64(spot.trips.size) / F64(spot.passes) >= @min_share
-}
-
-// Doors may jolt a crawling car at every landing, but the rail also jolts one that leaves or goes
-// by. So the share has to be met without the trips that were jolted only in a crawl.
-fn is_felt_at_speed(passes: [Pass], spot: RoughSpot, criteria: Criteria, voters: Voters) -> Bool {
-  felt = passes.count(pass => {
-    (voters is :near or rides_through(pass, spot.height, criteria.radius))
-      and pass.jolts.any(
-        jolt => (jolt.height - spot.height).abs() <= criteria.radius and not jolt.is_crawling
-      )
-  })
-
-  missed = spot.passes - spot.trips.size
-  felt > 0 and F64(felt) / F64(felt + missed) >= criteria.min_share
-}
-
-// Gathers the evidence at one height. A trip counts once, however often it was jolted.
-fn examine(passes: [Pass], height: F64, radius: F64, voters: Voters) -> RoughSpot {
-  claim identical(result.height, height)
-    and identical(result.low, height)
-    and identical(result.high, height)
-  claim result.trips.size == jolted_count(passes, height, radius, voters)
-  claim result.strength >= 0.0  // A sort would put a NaN last, however many trips it had.
-  claim all_jolted(result.trips, passes, result.height, radius)
-  claim result.passes == pass_count(passes, height, radius, voters)
-  claim voters is :near or all_rode_through(result.trips, passes, height, radius)
-
-  var trips = List<Size>(), total = 0.0
-  for pass in passes {
-    invariant total >= 0.0
-
-    if voters is :through and not rides_through(pass, height, radius) { continue }
-    if hardest_jolt(pass, height, radius) is some(strength) {
-      trips.push(pass.trip)
-      total += strength
-    }
-  }
-
+  votes = count_votes(voters, passes, height, criteria.radius)
+  if not criteria.is_met_by(votes) { return none }
+  strength = votes.total_strength / F64(votes.jolted.size)
   RoughSpot {
     height,
     low: height,
     high: height,
-    passes: match voters {
-      :near =>
-        passes.count(pass => pass.lowest - height <= radius and height - pass.highest <= radius)
-      :through => passes.count(pass => rides_through(pass, height, radius))
-    },
-    strength: if trips.is_empty() { 0.0 } else { total / F64(trips.size) },
-    trips,
+    trips: votes.jolted,
+    passes: votes.count,
+    strength,
   }
 }
 
-fn rides_through(pass: Pass, height: F64, radius: F64) -> Bool {
-  reach = radius + rounding
-  (height - pass.from > reach and pass.to - height > reach)
-    or (height - pass.to > reach and pass.from - height > reach)
+// What the voters felt near one height.
+data Votes {
+  count: Size = 0,
+  // The trips that were jolted, and the sum of each one's hardest jolt.
+  jolted: List<Size> = [],
+  total_strength: F64 = 0.0,
+  // How many of those were jolted while they weren't crawling.
+  at_speed: Size = 0,
 }
+
+// Doors may jolt a crawling car at every landing, but the rail also jolts one that leaves or goes
+// by. So the share also has to be met without the trips that were jolted only in a crawl.
+fn Criteria.is_met_by(self, votes: Votes) -> Bool {
+  missed = votes.count - votes.jolted.size
+  votes.jolted.size >= @min_trips
+    and F64(votes.jolted.size) / F64(votes.count) >= @min_share
+    and votes.at_speed > 0
+    and F64(votes.at_speed) / F64(votes.at_speed + missed) >= @min_share
+}
+
+fn count_votes(voters: Voters, passes: [Pass], height: F64, radius: F64) -> Votes {
+  claim result.count == pass_count(passes, height, radius, voters)
+  claim result.jolted.size == jolted_count(passes, height, radius, voters)
+  claim result.at_speed == at_speed_count(passes, height, radius, voters)
+  claim result.at_speed <= result.jolted.size
+  claim result.total_strength >= 0.0  // A sort would put a NaN last, however many trips it had.
+  claim all_jolted(result.jolted, passes, height, radius)
+  claim voters is :near or all_rode_through(result.jolted, passes, height, radius)
+
+  var votes = Votes {}
+  for pass in passes {
+    invariant votes.total_strength >= 0.0
+
+    if not voters.include(pass, height, radius) { continue }
+    votes.count += 1
+    hardest = hardest_jolt(pass, height, radius) else continue
+    votes.jolted.push(pass.trip)
+    votes.total_strength += hardest
+    if pass.jolts.any(jolt => is_near(jolt, height, radius) and not jolt.is_crawling) {
+      votes.at_speed += 1
+    }
+  }
+
+  votes
+}
+
+fn Voters.include(self, pass: Pass, height: F64, radius: F64) -> Bool {
+  match self {
+    :near => pass.lowest - height <= radius and height - pass.highest <= radius
+    :through => {
+      reach = radius + rounding
+      (height - pass.from > reach and pass.to - height > reach)
+        or (height - pass.to > reach and pass.from - height > reach)
+    }
+  }
+}
+
+fn is_near(jolt: Jolt, height: F64, radius: F64) -> Bool { (jolt.height - height).abs() <= radius }
 
 fn hardest_jolt(pass: Pass, height: F64, radius: F64) -> F64? {
   claim (result is not none) == was_jolted(pass, height, radius)
@@ -284,7 +294,7 @@ fn hardest_jolt(pass: Pass, height: F64, radius: F64) -> F64? {
 
   var hardest: F64? = none
   for jolt in pass.jolts {
-    if (jolt.height - height).abs() <= radius { hardest = max(hardest else 0.0, jolt.strength) }
+    if is_near(jolt, height, radius) { hardest = max(hardest else 0.0, jolt.strength) }
   }
 
   hardest
