@@ -3,7 +3,7 @@
 
 import ./sensor { Sample, Sensor, median }
 import ./spans { Span }
-import ./spikes { Sieve, Spike }
+import ./spikes { Spike }
 
 const block_seconds = 0.25
 
@@ -54,14 +54,22 @@ pub fn Blocks.new(sensor: Sensor, samples: [Sample]) -> Blocks {
     median(means.first_items((window + 1) * window_blocks).last_items(window_blocks))
   })
 
-  var speed = 0.0, mean_speeds = List<F64>(), ranges = List<Range>()
-  var sieve = Sieve(samples)
+  var speed = 0.0, mean_speeds = List<F64>(), ranges = List<Range>(), found = List<Spike>()
+  var previous = samples[0]
   for at in 0..means.size {
     block = samples.chunk_up_to(at, size)
     var total = 0.0, low = speed, high = speed
     zero = gravity[at / window_blocks]
     for offset, sample in block {
-      speed = sieve.speed_after(sensor, sample, at * size + offset, speed, zero)
+      if spikes.may_be_spike(previous, sample)
+          and spikes.spike_at(sensor, samples, at * size + offset, speed, zero) is some(spike) {
+        found.push(spike)
+        speed = spike.speed
+      } else {
+        speed += (sensor.vertical(sample) - zero) / sensor.rate
+      }
+
+      previous = sample
       total += speed
       if speed < low { low = speed }
       if speed > high { high = speed }
@@ -77,7 +85,7 @@ pub fn Blocks.new(sensor: Sensor, samples: [Sample]) -> Blocks {
     (mean_speeds[max(at - 1, 0)] + mean_speeds[min(at, means.size - 1)]) / 2.0
   })
 
-  Blocks { size, sample_count: samples.size, speeds, ranges, spikes: sieve.found, gravity }
+  Blocks { size, sample_count: samples.size, speeds, ranges, spikes: found, gravity }
 }
 
 pub fn Blocks.count(self) -> Int { @speeds.size - 1 }

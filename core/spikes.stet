@@ -1,7 +1,7 @@
 // Deals with spikes, which are lone wild readings that mustn't end a rest. That takes three steps,
 // since each has to wait for more to be known:
 //
-// 1. A `Sieve` keeps them out of the blocks' speeds.
+// 1. `spike_at` finds them as the blocks' speeds are added up, and keeps them out of those.
 // 2. `find_stop` picks out any that's really a sharp stop, as the stretches are found.
 // 3. `widen_rests` takes in those at the ends of a stand, once the rests are chosen.
 
@@ -32,34 +32,18 @@ const max_margin_noise = 0.02
 // The car had `speed` at the sample `at`, and the spike there would have added `gain` to it.
 pub data Spike { at: Size, speed: F64, gain: F64 }
 
-// It has to be given each of the samples in turn.
-pub type Sieve { samples: [Sample], previous: Sample, pub readonly found: List<Spike> }
-
-pub fn Sieve.new(samples: [Sample]) -> Sieve { Sieve { samples, previous: samples[0], found: [] } }
-
-// Returns the speed after the sample `at`, for a car that had `speed` before it. A spike is noted,
-// and adds only what its neighbors would have.
-pub inline fn Sieve.speed_after(
-  edit self,
-  sensor: Sensor,
-  sample: Sample,
-  at: Size,
-  speed: F64,
-  gravity: F64,
-) -> F64 {
-  (before, vertical) = (replace(edit @previous, sample), sensor.vertical(sample))
-  if not (may_be_spike(before, sample) and is_spike(sensor, @samples, at, gravity)) {
-    return speed + (vertical - gravity) / sensor.rate
-  }
-
-  usual = mended(sensor, @samples, at)
-  after = speed + (usual - gravity) / sensor.rate
-  @found.push(Spike { at, speed: after, gain: (vertical - usual) / sensor.rate })
-  after
+// Returns the sample `at` as a spike, if it is one. The car had `speed` before it, and gains only
+// what the neighbors would have given it. A day has millions of samples, so ask `may_be_spike`
+// first.
+pub fn spike_at(sensor: Sensor, samples: [Sample], at: Size, speed: F64, gravity: F64) -> Spike? {
+  if not is_spike(sensor, samples, at, gravity) { return none }
+  usual = mended(sensor, samples, at)
+  gain = (sensor.vertical(samples[at]) - usual) / sensor.rate
+  Spike { at, speed: speed + (usual - gravity) / sensor.rate, gain }
 }
 
 // This is a quick test that every spike passes, and hardly any other sample.
-fn may_be_spike(before: Sample, sample: Sample) -> Bool {
+pub fn may_be_spike(before: Sample, sample: Sample) -> Bool {
   change = (sample.x - before.x).abs() + (sample.y - before.y).abs() + (sample.z - before.z).abs()
   change >= F32(min_spike)
 }
