@@ -6,14 +6,8 @@ import ./car { Car, expect_bump, expect_trips, lobby_block, rate, six_rounds }
 const blank = Sample { x: 0.0, y: 0.0, z: 0.0 }
 const route = six_rounds([5, 8, 3, 0])
 
-fn car_after_route() -> Car {
-  var car = Car.plain(lobby_block(13))
-  for floor in route[1..] { car.go(car.floors[floor]) }
-  car
-}
-
 test "three blank readings in every thousand lose nothing" {
-  var car = car_after_route()
+  var car = Car.plain(lobby_block(13)).after(route)
   for at in 0..car.samples.size {
     if at % 1000 < 3 { car.samples[at] = blank }
   }
@@ -27,7 +21,7 @@ test "three blank readings in every thousand lose nothing" {
 }
 
 test "a tenth of a second of blank readings is filled in" {
-  var car = car_after_route()
+  var car = Car.plain(lobby_block(13)).after(route)
   at = car.mid_trips[1]
   car.samples[at..at + 10].fill(blank)
   report = car.analyze().report
@@ -36,7 +30,7 @@ test "a tenth of a second of blank readings is filled in" {
 }
 
 test "a longer run of blank readings isn't filled in" {
-  var car = car_after_route()
+  var car = Car.plain(lobby_block(13)).after(route)
   at = car.mid_trips[1]
   car.samples[at..at + 11].fill(blank)
   report = car.analyze().report
@@ -59,7 +53,7 @@ test "a recording that's all blank is refused" {
   expect speeds.all(speed => speed == 7.0) and heights.all(height => height == 7.0)
 }
 
-// Fills in each sample by itself, as the ticket words it.
+// Fills in each sample by itself, as README.md words the rule.
 fn filled_in(samples: [Sample], samples_a_second: Int) -> List<Sample> {
   List.filled_by(samples.size, at => {
     if samples[at] != blank { return samples[at] }
@@ -105,9 +99,7 @@ test "whatever is blank, the answer is exactly that of the filled-in recording" 
   gaps: Gaps,
   samples_a_second: Rate,
 ) {
-  var car = Car.plain(lobby_block(9))
-  car.push(0.0, 10.0)
-  car.go(car.floors[8])
+  car = Car.plain(lobby_block(9)).after([0, 8], first_stand: 10.0)
 
   // No two neighbors are alike, so it shows which one was repeated.
   var samples = car.samples

@@ -3,8 +3,7 @@
 import ./car { Car, even_block, expect_bump, expect_trips, lobby_block, six_rounds }
 
 test "a logger that sticks once doesn't place a car that never visits the top" {
-  var car = Car.plain(even_block(13))
-  _ = car.ride(six_rounds([8, 0, 11, 0]))
+  var car = Car.plain(even_block(13)).after(six_rounds([8, 0, 11, 0]))
   at = car.mid_trips[12]
   car.samples = car.samples[..at] + List.filled(280, car.samples[at]) + car.samples[at..]
   report = car.analyze().report
@@ -14,41 +13,36 @@ test "a logger that sticks once doesn't place a car that never visits the top" {
 }
 
 test "trips are ambiguous until something before them places the car" {
-  var car = Car.plain(even_block(13))
   route = six_rounds([8, 0, 12, 0])
-  report = car.ride(route).report
+  report = Car.plain(even_block(13)).after(route).analyze().report
   expect_trips(report, route, [(1, :ambiguous), (2, :ambiguous)])
   expect_bump(report, 22)
 }
 
 test "one side is enough in a report of 19 trips" {
-  var car = Car.plain(even_block(13))
   route = six_rounds([8, 0, 12, 0])[..20]
-  report = car.ride(route).report
+  report = Car.plain(even_block(13)).after(route).analyze().report
   expect_trips(report, route)
   expect_bump(report, 19)
 }
 
 test "one side isn't enough in a report of 20 trips" {
-  var car = Car.plain(even_block(13))
   route = six_rounds([8, 0, 12, 0])[..21]
-  report = car.ride(route).report
+  report = Car.plain(even_block(13)).after(route).analyze().report
   expect_trips(report, route, [(1, :ambiguous), (2, :ambiguous)])
   expect_bump(report, 18)
 }
 
 test "a trip from a tall lobby is placed from both sides by itself" {
-  var car = Car.plain(lobby_block(13))
   route = six_rounds([5, 8, 3, 0])
-  report = car.ride(route).report
+  report = Car.plain(lobby_block(13)).after(route).analyze().report
   expect_trips(report, route)
   expect_bump(report, 12)
 }
 
 test "a trip is ambiguous if nothing after it places the car" {
-  var car = Car.plain(lobby_block(13))
   route = six_rounds([5, 8, 3, 0]) + [5, 8]
-  report = car.ride(route).report
+  report = Car.plain(lobby_block(13)).after(route).analyze().report
   expect_trips(report, route, [(26, :ambiguous)])
   expect_bump(report, 12)
 }

@@ -1,7 +1,9 @@
 // Cars that level, as a caller sees them.
 
 import rides { Leg, Options, Placement, Report }
-import ./car { Car, expect_bump, expect_trips, floor_height, lobby_block, rate, the_ride, ticks }
+import ./car {
+  Car, Leveling, expect_bump, expect_trips, floor_height, lobby_block, rate, the_ride, ticks,
+}
 
 fn expect_route(report: Report, route: [Size]) {
   expect report.trips.size == route.size - 1 and report.rests.size == route.size
@@ -21,9 +23,10 @@ fn expect_spot(report: Report, height: F64, trips: [Size]) {
 test "leveling is part of the trip, at any speed that a car levels at" {
   (crawl_speed, crawl_seconds) =
     each((0.05, 2.0), (0.03, 2.0), (0.04, 3.0), (0.06, 1.0), (0.07, 5.0), (0.1, 2.0), (0.3, 2.0))
-  var car = Car { bumps: [19.0], crawl_speed, crawl_seconds }
   route: List<Size> = [0, 12, 0, 8, 0, 5, 0]
-  found = car.ride(route)
+  leveling = Leveling { speed: crawl_speed, seconds: crawl_seconds }
+  car = Car { bumps: [19.0], leveling }.after(route)
+  found = car.analyze()
   expect_route(found.report, route)
   expect_spot(found.report, 19.0, [0, 1, 2, 3])
   for trip, at in car.mid_crawls {
@@ -33,24 +36,24 @@ test "leveling is part of the trip, at any speed that a car levels at" {
 }
 
 test "leveling doesn't take a floor off a long trip" {
-  var car = Car { floors: lobby_block(25), bumps: [60.0] }
+  car = Car { floors: lobby_block(25), bumps: [60.0], leveling: Leveling {} }
   route: List<Size> = [0, 24, 0, 24, 0]
-  report = car.ride(route).report
+  report = car.after(route).analyze().report
   expect_route(report, route)
   expect_spot(report, 60.0, [0, 1, 2, 3])
 }
 
 test "leveling doesn't place a trip that fits in more than one place" {
-  var car = Car { floors: lobby_block(25), bumps: [50.0], crawl_speed: 0.07 }
-  report = car.ride([0, 20, 0, 20, 0]).report
+  car = Car { floors: lobby_block(25), bumps: [50.0], leveling: Leveling { speed: 0.07 } }
+  report = car.after([0, 20, 0, 20, 0]).analyze().report
   expect report.trips.size == 4 and report.rough_spots.is_empty()
   expect report.trips.all(trip => trip.placement is :ambiguous)
   expect report.trips.all(trip => trip.rise.abs().is_near(56.8, 0.15))
 }
 
 test "a car that levels to a stop between floors matches no spacing" {
-  var car = Car { bumps: [10.0] }
-  for height in [floor_height(12), 0.0, 13.0] { car.go(height) }
+  var car = Car { bumps: [10.0], leveling: Leveling {} }.after([0, 12, 0])
+  car.go(13.0)
   report = car.analyze().report
   expect report.trips.map(trip => trip.placement)
     == [:assigned(Leg { from: 0, to: 12 }), :assigned(Leg { from: 12, to: 0 }), :no_spacing]
@@ -59,23 +62,25 @@ test "a car that levels to a stop between floors matches no spacing" {
 }
 
 test "short stands and hops to the next floor survive leveling" {
-  var car = Car { stand_seconds: 4.0 }
+  car = Car { stand_seconds: 4.0, leveling: Leveling {} }
   route: List<Size> = [0, 12, 11, 10, 11, 0]
-  report = car.ride(route).report
+  report = car.after(route).analyze().report
   expect_route(report, route)
   expect report.rough_spots.is_empty()
 }
 
 test "a short stand survives the sharp stop from a fast crawl" {
-  var car = Car { stand_seconds: 4.0, crawl_speed: 0.3 }
-  car.push(0.0, 60.19)
+  car = Car { stand_seconds: 4.0, leveling: Leveling { speed: 0.3 } }
   route: List<Size> = [0, 12, 0]
-  expect_route(car.ride(route).report, route)
+  expect_route(car.after(route, first_stand: 60.19).analyze().report, route)
 }
 
 test "a short stand survives a gentle start the other way" {
-  var car = Car { stand_seconds: each(4.0, 5.0, 6.0), crawl_speed: each(0.0, 0.05, 0.3) }
-  car.go(floor_height(12))
+  var car = Car {
+    stand_seconds: each(4.0, 5.0, 6.0),
+    leveling: Leveling { speed: each(0.0, 0.05, 0.3) },
+  }.after([0, 12])
+
   car.push(-0.28, 3.5)
   car.push(0.0, 8.0)
   car.push(0.28, 0.5)
@@ -86,29 +91,27 @@ test "a short stand survives a gentle start the other way" {
 // Samples are judged 25 at a time, so this tries each way that a stop can fall among them.
 test "a stand of four seconds is a rest, whatever the crawl and whenever it ends" {
   crawl_speed = each(0.0, 0.03, 0.07, 0.1, 0.2, 0.3)
-  var car = Car {
+  car = Car {
     floors: lobby_block(3),
     stand_seconds: 4.0,
-    crawl_speed,
-    crawl_seconds: each(0.2, 1.0, 5.0),
+    leveling: Leveling { speed: crawl_speed, seconds: each(0.2, 1.0, 5.0) },
   }
 
-  car.push(0.0, 20.0 + F64(each(0..25)) / rate)
   route: List<Size> = [0, 2, 0]
-  expect_route(car.ride(route).report, route)
+  first_stand = 20.0 + F64(each(0..25)) / rate
+  expect_route(car.after(route, first_stand).analyze().report, route)
 }
 
 test "a trip that's still leveling when the recording ends is cut off" {
-  var car = Car { floors: lobby_block(25), crawl_seconds: 5.0, crawl_speed: 0.07 }
-  for floor in [24, 0, 24] { car.go(floor_height(floor)) }
+  leveling = Leveling { speed: 0.07, seconds: 5.0 }
+  var car = Car { floors: lobby_block(25), leveling }.after([0, 24, 0, 24])
   car.samples.truncate(car.mid_crawls[2] + ticks(2.0))
   expect car.analyze().report.trips[2].placement is :cut_off
 }
 
 test "wherever the recording ends, the last trip doesn't get the wrong floor" {
-  crawl_speed = each(0.03, 0.04, 0.05, 0.1, 0.15, 0.3)
-  var car = Car { floors: lobby_block(25), crawl_seconds: 5.0, crawl_speed }
-  for floor in [24, 0, 24] { car.go(floor_height(floor)) }
+  leveling = Leveling { speed: each(0.03, 0.04, 0.05, 0.1, 0.15, 0.3), seconds: 5.0 }
+  var car = Car { floors: lobby_block(25), leveling }.after([0, 24, 0, 24])
   car.samples.truncate(car.mid_crawls[2] + ticks(F64(each(-6..16)) / 2.0))
   placement = car.analyze().report.trips[2].placement
   expect placement is not :assigned(_) or placement == :assigned(Leg { from: 0, to: 24 })
@@ -118,23 +121,23 @@ test "wherever the recording ends, the last trip doesn't get the wrong floor" {
 }
 
 test "a bump is felt by a car that crawls over it" {
-  var car = Car { bumps: [34.25], crawl_seconds: 5.0 }
-  expect_spot(car.ride([0, 12, 0, 12]).report, 34.25, [0, 1, 2])
+  car = Car { bumps: [34.25], leveling: Leveling { seconds: 5.0 } }
+  expect_spot(car.after([0, 12, 0, 12]).analyze().report, 34.25, [0, 1, 2])
 }
 
 test "near a landing, any leveling finds the spot that braking straight to a stop does" {
   bump = floor_height(5) + each(0.05, 0.1, 0.2, 0.4) * each(1.0, -1.0)
   route: List<Size> = [0, 12, 5, 12, 0, 5, 0, 5]
-  var straight = Car { bumps: [bump], crawl_speed: 0.0, crawl_seconds: 0.0 }
-  var car = Car { bumps: [bump], crawl_speed: each(0.03, 0.07, 0.1, 0.3), crawl_seconds: 5.0 }
-  expect_spot(car.ride(route).report, bump, straight.ride(route).report.rough_spots[0].trips)
+  leveling = Leveling { speed: each(0.03, 0.07, 0.1, 0.3), seconds: 5.0 }
+  straight = Car { bumps: [bump] }.after(route).analyze().report.rough_spots[0]
+  report = Car { bumps: [bump], leveling }.after(route).analyze().report
+  expect_spot(report, bump, straight.trips)
 }
 
 test "doors that open while the car levels neither make a spot nor move one" {
   bumps: List<F64> = each([], [33.9])
-  var car = Car { bumps, crawl_speed: each(0.03, 0.07), crawl_seconds: 5.0 }
   route: List<Size> = [0, 12, 0, 12, 0, 12, 0]
-  for floor in route[1..] { car.go(floor_height(floor)) }
+  var car = Car { bumps, leveling: Leveling { speed: each(0.03, 0.07), seconds: 5.0 } }.after(route)
   for at in car.mid_crawls { car.samples[at].x = 3.0 }
   report = car.analyze().report
   expect_route(report, route)
@@ -150,10 +153,7 @@ test "a crawl may end in a sharp stop, after braking that trails off" {
     ..Car.humming(),
     braking: :fading,
     brake_seconds: 3.0,
-    crawl_speed: 0.07,
-    crawl_seconds: 3.0,
-    stop_seconds: each(0.1, 0.05, 1.0),
-    stand_seconds: 10.0,
+    leveling: Leveling { speed: 0.07, seconds: 3.0, stop_seconds: each(0.1, 0.05, 1.0) },
   }
 
   report = car.after(route, first_stand: each(60.0, 60.05, 60.1, 60.15, 60.2)).analyze().report
@@ -167,10 +167,7 @@ test "a crawl may end in a sharp stop, after a cruise that's hardly faster than 
     top_speed: 0.4,
     start_seconds: 1.0,
     brake_seconds: 1.0,
-    crawl_speed: 0.07,
-    crawl_seconds: 3.0,
-    stop_seconds: 0.1,
-    stand_seconds: 10.0,
+    leveling: Leveling { speed: 0.07, seconds: 3.0, stop_seconds: 0.1 },
   }
 
   report = car.after(the_ride).analyze(Options { start_floor: 5 }).report
@@ -180,7 +177,12 @@ test "a crawl may end in a sharp stop, after a cruise that's hardly faster than 
 
 test "people may bounce the car as it stops, after braking that trails off" {
   route: List<Size> = [0, 12, 0]
-  var car = Car { braking: :fading, brake_seconds: 3.0, stop_seconds: each(0.1, 0.5) }.after(route)
+  var car = Car {
+    braking: :fading,
+    brake_seconds: 3.0,
+    leveling: Leveling { stop_seconds: each(0.1, 0.5) },
+  }.after(route)
+
   for at in copy car.mid_crawls { car.bounce(at + ticks(1.0), 2.0, 3.0, 1.0) }
   expect_route(car.analyze().report, route)
 }

@@ -6,7 +6,7 @@ import ./car { Car, expect_bump, expect_trips, the_ride }
 const whole_shaft: List<Size> = List.filled_by(21, stop => stop % 2 * 12)
 
 fn test_run(route: [Size], seconds: F64) -> Car {
-  car = Car { ..Car.humming(), stop_seconds: 0.0, stand_seconds: seconds }
+  car = Car { ..Car.humming(), stand_seconds: seconds }
   var ridden = car.after(route, first_stand: each(60.0, 60.06, 60.12, 60.19))
   ridden.push(0.0, 10.0)
   ridden

@@ -1,14 +1,7 @@
 // The start floor, as a caller sees it.
 
 import rides { Leg, Options, Placement, Report }
-import ./car {
-  Car, Run, even_block, expect_trips, lobby_block, rate, six_rounds, the_ride, ticks, verdicts,
-}
-
-// Returns a car that has made the route, which begins at its first floor.
-fn driven(route: [Size], floors: [F64] = even_block(13), bumps: [F64] = [18.2]) -> Car {
-  Car { ..Car.humming(), floors, bumps }.after(route)
-}
+import ./car { Car, Run, expect_trips, lobby_block, rate, six_rounds, the_ride, ticks, verdicts }
 
 fn from(start_floor: Int, car: Car) -> Run { car.analyze(Options { start_floor }) }
 
@@ -25,23 +18,24 @@ fn expect_spot(report: Report, height: F64) {
 }
 
 test "a short ride in even floors shows nothing with no start floor" {
-  found = driven(the_ride).analyze()
+  found = Car.humming().after(the_ride).analyze()
   expect placements(found) == List.filled(6, Placement.ambiguous)
   expect found.report.rough_spots.is_empty()
   expect verdicts(found.report) == "uuuuuuuuuuuu"
 }
 
 test "with one, it finds the bump, and signs off the repair" {
-  found = from(5, driven(the_ride))
+  found = from(5, Car.humming().after(the_ride))
   expect_trips(found.report, the_ride)
   expect_first_rest_at(found, 14.0)
   expect_spot(found.report, 18.2)
   expect verdicts(found.report) == "uuuuusrsuuuu"
-  expect verdicts(from(5, driven(the_ride, bumps: [])).report) == "uuuuusssuuuu"
+  expect verdicts(from(5, Car { ..Car.humming(), bumps: [] }.after(the_ride)).report)
+    == "uuuuusssuuuu"
 }
 
 test "a wrong start floor is believed, unless the car would leave the shaft" {
-  car = driven(the_ride)
+  car = Car.humming().after(the_ride)
   report = from(9, car).report
   expect_trips(report, [9, 12, 9, 12, 9, 12, 9])
   expect_spot(report, 29.4)
@@ -50,7 +44,7 @@ test "a wrong start floor is believed, unless the car would leave the shaft" {
 
 test "a start floor is set aside if the car would stop at no floor" {
   route: List<Size> = [0, 5, 0, 5, 0, 5, 0]
-  car = driven(route, lobby_block(13))
+  car = Car { ..Car.humming(), floors: lobby_block(13) }.after(route)
   found = from(3, car)
   expect found == car.analyze()
   expect_trips(found.report, route)
@@ -58,7 +52,7 @@ test "a start floor is set aside if the car would stop at no floor" {
 }
 
 test "a stop between floors ends the counting" {
-  var car = driven([5, 8, 5])
+  var car = Car.humming().after([5, 8, 5])
   for height in [18.2, 14.0, 22.4, 14.0] { car.go(height) }
   unassigned: List<(Int, Placement)> = [
     (3, :no_spacing),
@@ -72,13 +66,13 @@ test "a stop between floors ends the counting" {
 test "in a long report, a start floor places the trips that only later ones did" {
   whole_shaft: List<Size> = [12, 0]
   route = the_ride[..5] + whole_shaft.repeat(10)
-  car = driven(route)
+  car = Car.humming().after(route)
   expect_trips(car.analyze().report, route, List.filled_by(5, at => (at + 1, Placement.ambiguous)))
   expect_trips(from(5, car).report, route)
 }
 
 test "a start floor is set aside if the recording begins during a trip" {
-  var car = driven(the_ride)
+  var car = Car.humming().after(the_ride)
   car.samples.remove_range(0, ticks(61.0))
   found = from(5, car)
   expect found == car.analyze()
@@ -86,7 +80,7 @@ test "a start floor is set aside if the recording begins during a trip" {
 }
 
 test "a car that never moves stays at the start floor" {
-  car = driven([5])
+  car = Car.humming().after([5])
   found = from(5, car)
   expect found.report.rests.size == 1 and found.report.trips.is_empty()
   expect found.heights.all(height => height == 14.0)
@@ -94,13 +88,13 @@ test "a car that never moves stays at the start floor" {
 }
 
 test "the first rest is at the start floor, though the first trip isn't assigned" {
-  var car = driven(the_ride[..2])
+  var car = Car.humming().after(the_ride[..2])
   car.samples.truncate(car.mid_trips[0])
   expect placements(from(5, car)) == [:cut_off]
   expect_first_rest_at(from(5, car), 14.0)
 
   // Working back from the last trip would put the first rest at 14 m, but no trip is counted.
-  car = driven([5])
+  car = Car.humming().after([5])
   for height in [18.2, 0.0, 33.6] { car.go(height) }
   found = from(4, car)
   expect_trips(found.report, [0, 0, 0, 12], [(1, :no_spacing), (2, :no_spacing)])
@@ -108,7 +102,7 @@ test "the first rest is at the start floor, though the first trip isn't assigned
 }
 
 test "a start floor that isn't one of the floors is refused" {
-  car = driven(the_ride)
+  car = Car.humming().after(the_ride)
   floor = each(13, -1, -2, Int.min_value(), Int.max_value())
   options = Options { start_floor: floor }
   var speeds = List.filled(car.samples.size, 7.0), heights = copy speeds
@@ -132,7 +126,7 @@ test "a start floor that isn't one of the floors is refused" {
 test "in a long report that never visits the top, a start floor places only the first trip" {
   route = six_rounds([8, 0, 11, 0])
   expect_trips(
-    from(0, driven(route)).report,
+    from(0, Car.humming().after(route)).report,
     route,
     List.filled_by(23, at => (at + 2, Placement.ambiguous)),
   )
@@ -140,7 +134,7 @@ test "in a long report that never visits the top, a start floor places only the 
 
 test "so a logger that sticks once there gives no other trip the wrong floors" {
   route = six_rounds([8, 0, 11, 0])
-  var car = driven(route)
+  var car = Car.humming().after(route)
   at = car.mid_trips[12]
   car.samples = car.samples[..at] + List.filled(280, car.samples[at]) + car.samples[at..]
   report = from(0, car).report
@@ -168,7 +162,7 @@ test "a start floor changes no rest, time or rise, and nothing at all if it's se
   var route: List<Size> = [real_start]
   for floor in stops { route.push(floor) }
   route.dedup()
-  var car = driven(route)
+  var car = Car.humming().after(route)
   car.samples.truncate(max(car.samples.size - ticks(F64(cut_seconds % 20)), ticks(60.0)))
   (found, plain) = (from(start_floor, car), car.analyze())
   expect found.report.rests == plain.report.rests

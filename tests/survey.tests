@@ -8,12 +8,7 @@ const test_ride: List<Size> = [0, 5, 0, 5, 0, 5, 0]
 const keen = Options { contrast: 6.0, min_jolt: 0.05 }
 
 fn car_with(take bumps: List<F64>, bump_size: F32 = 0.8) -> Car {
-  Car { ..Car.plain(lobby_block(13)), bumps, bump_size, hum: 0.02 }
-}
-
-fn driven(take car: Car, route: [Size]) -> Car {
-  for floor in route[1..] { car.go(car.floors[floor]) }
-  car
+  Car { bumps, bump_size, hum: 0.02 }
 }
 
 fn report_of(car: Car, options: Options = Options {}) -> Report { car.analyze(options).report }
@@ -50,7 +45,7 @@ fn expect_traffic(
 }
 
 test "a quiet car with one bump" {
-  report = report_of(driven(car_with([19.0]), the_day))
+  report = report_of(car_with([19.0]).after(the_day))
   expect is_about(report.usual_ride, 0.02) and report.jolt_level == 0.3
   expect_spots(report, [19.0], 12, 12)
   expect_traffic(report, 8, (6, 6), 0.02, [(6, 0.8, 0.8)])
@@ -58,7 +53,7 @@ test "a quiet car with one bump" {
 }
 
 test "a mild bump takes a lower least jolt, as well as a contrast" {
-  car = driven(car_with([19.0], 0.2), the_day)
+  car = car_with([19.0], 0.2).after(the_day)
   usual = report_of(car)
   expect usual.rough_spots.is_empty()
   expect_traffic(usual, 8, (6, 6), 0.02, [(6, 0.2, 0.2)])
@@ -72,7 +67,7 @@ test "a mild bump takes a lower least jolt, as well as a contrast" {
 }
 
 test "a loud car with two hard bumps" {
-  car = driven(Car { ..car_with([7.8, 19.0], 3.0), hum: 0.35 }, the_day)
+  car = Car { ..car_with([7.8, 19.0], 3.0), hum: 0.35 }.after(the_day)
   usual = report_of(car)
   expect is_about(usual.usual_ride, 0.35)
   [whole] = usual.rough_spots else panic("the hum makes one spot")
@@ -86,7 +81,7 @@ test "a loud car with two hard bumps" {
 }
 
 test "a bump that's felt only going down" {
-  car = driven(Car { ..car_with([19.0]), feels_bumps_going_up: false }, the_day)
+  car = Car { ..car_with([19.0]), feels_bumps_going_up: false }.after(the_day)
   usual = report_of(car)
   expect_spots(usual, [19.0], 6, 12)
   expect_traffic(usual, 8, (6, 6), 0.02, [(6, 0.02, 0.8)])
@@ -99,17 +94,17 @@ test "a bump that's felt only going down" {
 }
 
 test "a test ride takes three trips each way" {
-  report = report_of(driven(car_with([]), test_ride))
+  report = report_of(car_with([]).after(test_ride))
   expect_traffic(report, 5, (3, 3), 0.02)
   expect verdicts(report) == "sssssuuuuuuu"
 
-  short = report_of(driven(car_with([]), test_ride[..6]))
+  short = report_of(car_with([]).after(test_ride[..6]))
   expect_traffic(short, 5, (3, 2), 0.02)
   expect verdicts(short) == "uuuuuuuuuuuu"
 }
 
 test "loud trips that match no spacing count for nothing" {
-  var car = Car { ..driven(car_with([7.8], 0.2), test_ride), hum: 0.35 }
+  var car = Car { ..car_with([7.8], 0.2).after(test_ride), hum: 0.35 }
   for height in [5.0, 0.0].repeat(4) { car.go(height) }
   report = report_of(car, keen)
   expect report.trips.size == 14 and report.trips[6..].all(trip => trip.placement is :no_spacing)
@@ -120,7 +115,7 @@ test "loud trips that match no spacing count for nothing" {
 }
 
 test "shaking in the rests counts for nothing" {
-  var car = driven(car_with([7.8], 0.2), test_ride)
+  var car = car_with([7.8], 0.2).after(test_ride)
   wanted = report_of(car, keen)
   for rest in wanted.rests {
     for at in rest.start..rest.end {
@@ -135,7 +130,7 @@ test "shaking in the rests counts for nothing" {
 }
 
 test "a day of ambiguous trips shows nothing" {
-  car = driven(Car { ..car_with([19.0]), floors: even_block(13) }, six_rounds([8, 0, 11, 0]))
+  car = Car { ..car_with([19.0]), floors: even_block(13) }.after(six_rounds([8, 0, 11, 0]))
   report = report_of(car, keen)
   expect report.trips.size == 24 and report.trips.all(trip => trip.placement is :ambiguous)
   expect report.usual_ride == 0.0 and report.jolt_level == 0.05
@@ -145,7 +140,7 @@ test "a day of ambiguous trips shows nothing" {
 }
 
 test "the contrast may be as low as 2, and as high as 100" {
-  car = driven(car_with([19.0]), the_day)
+  car = car_with([19.0]).after(the_day)
   expect_spots(report_of(car, Options { contrast: 2.0 }), [19.0], 12, 12)
   report = report_of(car, Options { contrast: 100.0 })
   expect is_about(report.jolt_level, 2.0) and report.rough_spots.is_empty()
@@ -153,18 +148,20 @@ test "the contrast may be as low as 2, and as high as 100" {
 }
 
 test "a long trip counts for no more than a short one in the usual ride" {
-  var car = Car { ..driven(car_with([]), [0, 1, 0, 1, 0]), hum: 0.35 }
-  expect is_about(report_of(driven(car, [0, 12, 0, 12])).usual_ride, 0.02)
-  expect is_about(report_of(driven(car, [0, 12, 0, 12, 0])).usual_ride, 0.35)
+  var car = Car { ..car_with([]).after([0, 1, 0, 1, 0]), hum: 0.35 }
+  for floor in [12, 0, 12] { car.go(car.floors[floor]) }
+  expect is_about(report_of(car).usual_ride, 0.02)
+  car.go(0.0)
+  expect is_about(report_of(car).usual_ride, 0.35)
 }
 
 test "a spot whose range begins at a floor keeps the section below from being signed off" {
-  report = report_of(driven(car_with([9.65]), test_ride))
+  report = report_of(car_with([9.65]).after(test_ride))
   expect report.rough_spots[0].low.is_near(9.2, 1e-9)
   expect verdicts(report) == "ssrrsuuuuuuu"
 }
 
 test "three rides to the top and back sign off the whole shaft, even with evenly spaced floors" {
   car = Car { ..car_with([]), floors: each(lobby_block(13), even_block(13)) }
-  expect verdicts(report_of(driven(car, [0, 12, 0, 12, 0, 12, 0]), keen)) == "ssssssssssss"
+  expect verdicts(report_of(car.after([0, 12, 0, 12, 0, 12, 0]), keen)) == "ssssssssssss"
 }

@@ -35,7 +35,7 @@ test "floors may be below zero" {
 
 test "a longer shortest rest joins the trips on each side of a stand, and keeps the spot" {
   route: List<Size> = [5, 6, 8, 5, 6, 8, 5, 6, 8, 5]
-  var car = Car { ..Car.humming(), stop_seconds: 0.0 }.after([5])
+  var car = Car.humming().after([5])
   for floor in route[1..] {
     car.stand_seconds = if floor == 6 { 5.0 } else { 20.0 }
     car.go(car.floors[floor])
@@ -52,9 +52,7 @@ test "a longer shortest rest joins the trips on each side of a stand, and keeps 
 
 test "a spot goes by the trips that ride through it only if it's too rare among all that come near" {
   route: List<Size> = the_ride[..4] + List.filled_by(15, stop => 6 - stop % 2)
-  var car = Car { ..Car.humming(), bumps: [16.8], bump_size: 0.2 }.after(route[..4])
-  car.bumps.clear()
-  for floor in route[4..] { car.go(car.floors[floor]) }
+  car = Car { ..Car.humming(), bumps: [16.8], bump_size: 0.2, jolted_trips: [0, 1, 2] }.after(route)
   report = car.analyze(from_floor_6).report
   expect_trips(report, route)
   expect report.trips.size == 18 and report.rough_spots.is_empty()
