@@ -1,20 +1,9 @@
 import random
 import ./core/lift { Fault, Leveling, Lift }
+import ./tests/runs { Run, leg }
 
-data Run { report: Report, speeds: List<F64>, heights: List<F64> }
-
-// The arrays start out dirty, so that a sample that's skipped shows up.
 fn run(samples: [Sample], options: Options = Options {}) -> Run {
-  var speeds = List.filled(samples.size, F64.nan()), heights = List.filled(samples.size, F64.nan())
-  report = analyze(samples, lift.rate, lift.block, options, edit speeds, edit heights)
-
-  // The claims say how an assigned trip's heights are added up, but not how much rounding gathers.
-  for trip in report.trips {
-    :assigned(leg) = trip.placement else continue
-    expect heights[trip.span.end - 1].is_near(lift.block[leg.to], 1e-9)
-  }
-
-  Run { report, speeds, heights }
+  Run(samples, lift.rate, lift.block, options)
 }
 
 fn is_close(found: [F64], truth: [F64], tolerance: F64) -> Bool {
@@ -24,9 +13,6 @@ fn is_close(found: [F64], truth: [F64], tolerance: F64) -> Bool {
 
   found.size == truth.size
 }
-
-fn placements(found: Run) -> List<Placement> { found.report.trips.map(trip => trip.placement) }
-fn leg(from: Size, to: Size) -> Placement { :assigned(Leg { from, to }) }
 
 fn lift_at_lobby() -> Lift {
   var car = Lift()
@@ -40,7 +26,7 @@ test "speed and height follow the car, though the sensor drifts" {
   found = run(car.samples)
   expect is_close(found.speeds, car.speeds, 0.02)
   expect is_close(found.heights, car.heights, 0.05)
-  expect placements(found) == [leg(0, 11), leg(11, 10), leg(10, 3), leg(3, 0)]
+  expect found.placements() == [leg(0, 11), leg(11, 10), leg(10, 3), leg(3, 0)]
 }
 
 test "speed is exactly zero in a rest, even while people bounce the car" {
@@ -72,7 +58,7 @@ test "a trip that the recording cuts off gets its speed from the one rest that i
   (start, end) = (lift.ticks(5.0), car.samples.size - lift.ticks(6.0))
   found = run(car.samples[start..end])
   expect is_close(found.speeds, car.speeds[start..end], 0.03)
-  expect placements(found) == [:cut_off, :ambiguous, :cut_off]
+  expect found.placements() == [:cut_off, :ambiguous, :cut_off]
 }
 
 test "a sensor that reads high still ends each trip exactly at its floor" {
@@ -94,7 +80,7 @@ test "a stop between floors is unassigned, and its height is worked out from a k
   car.go(lift.block[7] + 1.4)
   car.wait(8.0)
   found = run(car.samples)
-  expect placements(found) == [:no_spacing, leg(0, 5), :no_spacing]
+  expect found.placements() == [:no_spacing, leg(0, 5), :no_spacing]
   expect is_close(found.heights, car.heights, 0.2)
 }
 
@@ -102,7 +88,7 @@ test "a trip with a bad reading is unassigned" {
   var car = lift_at_lobby()
   car.visit([5, 0, 2])
   car.samples[lift.ticks(35.0)].z += 30.0
-  expect placements(run(car.samples)) == [leg(0, 5), :too_much_drift, leg(0, 2)]
+  expect run(car.samples).placements() == [leg(0, 5), :too_much_drift, leg(0, 2)]
 }
 
 // The rail is bent a little above the sixth floor.
@@ -151,7 +137,7 @@ test "however the sensor is mounted or offset, and the car is driven, only the r
 
   // Once in a long while, noise puts a slow car's long trip outside the tolerance.
   crossings: List<Size> = [0, 2]
-  expect spots[0].trips == crossings.filter(at => placements(found)[at] is not :no_spacing)
+  expect spots[0].trips == crossings.filter(at => found.placements()[at] is not :no_spacing)
 }
 
 test "a trip that matches no spacing doesn't make up the count, though it felt the fault" {
@@ -159,7 +145,7 @@ test "a trip that matches no spacing doesn't make up the count, though it felt t
   car.visit([11, 0])
   car.go(lift.block[7] + 1.0)
   car.wait(8.0)
-  expect placements(run(car.samples))[2] == :no_spacing
+  expect run(car.samples).placements()[2] == :no_spacing
   expect run(car.samples).report.rough_spots.is_empty()
   expect run(car.samples, Options { min_trips: 2 }).report.rough_spots[0].trips == [0, 1]
 }
@@ -177,8 +163,8 @@ test "a knock in an unassigned trip doesn't make a rough spot of a smooth shaft"
   var car = lift_at_lobby()
   car.visit([2, 0, 2, 0])
   found = run(with_stall(car, each(0.0, 40.0, 150.0)).samples, Options { min_jolt: 0.1 })
-  expect placements(found)[..4] == [leg(0, 2), leg(2, 0), leg(0, 2), leg(2, 0)]
-  expect placements(found)[4..].all(placement => placement is not :assigned(_))
+  expect found.placements()[..4] == [leg(0, 2), leg(2, 0), leg(0, 2), leg(2, 0)]
+  expect found.placements()[4..].all(placement => placement is not :assigned(_))
   expect found.report.rough_spots.is_empty()
 }
 
@@ -190,7 +176,7 @@ test "whatever an unassigned trip feels, the spots stay as they were" (knock: i8
   found = run(with_stall(car, F64(knock)).samples)
   [spot] = found.report.rough_spots else panic("there's one fault")
 
-  expect placements(found)[4..].all(placement => placement is not :assigned(_))
+  expect found.placements()[4..].all(placement => placement is not :assigned(_))
   expect RoughSpot { ..spot, strength: wanted.strength } == wanted
 
   // Gravity is judged from all the samples, so a rest's edge may move by a quarter of a second.
@@ -205,7 +191,7 @@ test "a stall that happens to match a spacing is caught by where the trip began"
   car.go(lift.block[9] + 1.4)  // This is nearly as far as from floor 1 to floor 11.
   car.wait(8.0)
   found = run(car.samples)
-  expect placements(found)[4] == :contradicted
+  expect found.placements()[4] == :contradicted
   expect found.report.rough_spots.is_empty()
 }
 
@@ -214,7 +200,7 @@ test "trips that can't be placed in the shaft locate nothing" {
   car.wait(8.0)
   car.visit([8, 5, 8, 5])
   found = run(car.samples, Options { min_trips: 1 })
-  expect placements(found) == [:ambiguous, :ambiguous, :ambiguous, :ambiguous]
+  expect found.placements() == [:ambiguous, :ambiguous, :ambiguous, :ambiguous]
   expect found.report.rough_spots.is_empty()
 }
 
@@ -393,7 +379,7 @@ test "a bad reading, anywhere in a trip, doesn't give it the wrong floors" (
   car.go(lift.block[max(floor, 1)])
   car.samples[start + (car.samples.size - start) * when / 100].z += F32(size) / 10.0
   car.wait(20.0)
-  for at, placement in placements(run(car.samples)) {
+  for at, placement in run(car.samples).placements() {
     if placement is :assigned(_) {
       expect placement == [leg(0, 11), leg(11, 0), leg(0, max(floor, 1))][at]
     }
@@ -451,8 +437,8 @@ test "however a car levels, it gets the floors and spots of one that brakes stra
 
   expect_true_motion(wanted, straight)
   expect_true_motion(found, leveled)
-  expect placements(found) == placements(wanted)
-  expect placements(found).all(placement => placement is :assigned(_))
+  expect found.placements() == wanted.placements()
+  expect found.placements().all(placement => placement is :assigned(_))
   [wanted_spot] = wanted.report.rough_spots else panic("there's one fault")
   [spot] = found.report.rough_spots else panic("there's one fault")
   expect spot.trips == wanted_spot.trips and spot.height.is_near(19.0, 0.15)
@@ -462,7 +448,7 @@ test "a hop that's hardly faster than its crawl is still a trip" {
   (speed, seconds) = each((0.27, 4.5), (0.28, 4.7), (0.3, 4.0))
   var car = Lift { ..lift_at_lobby(), leveling: Leveling { speed, seconds } }
   car.visit([11, 10, 11])
-  expect placements(run(car.samples)) == [leg(0, 11), leg(11, 10), leg(10, 11)]
+  expect run(car.samples).placements() == [leg(0, 11), leg(11, 10), leg(10, 11)]
 }
 
 test "a slow start after a short stand isn't taken for the last trip's stop" {
@@ -476,7 +462,7 @@ test "a slow start after a short stand isn't taken for the last trip's stop" {
   car.wait(car.height - lift.block[9] - 1.0)
   car.push(1.0, 2.0)
   car.wait(8.0)
-  expect placements(run(car.samples)) == [leg(0, 11), leg(11, 9)]
+  expect run(car.samples).placements() == [leg(0, 11), leg(11, 9)]
 }
 
 type Event = wait(u8) | push(i8) | shake(u8) | glitch(i16)

@@ -1,4 +1,6 @@
-// A simulated elevator, which knows the true speed and height behind each of its samples.
+// A simulated elevator, which knows the true speed and height behind each of its samples. It
+// moves smoothly, and its sensor is noisy, tilted and drifting. tests/car.tests says when to use
+// it, and when to use the flawless `Car`.
 
 import math { tau }
 import random

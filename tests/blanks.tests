@@ -1,7 +1,8 @@
 // A logger that misses a reading writes 0, 0, 0.
 
 import rides { Options, Sample }
-import ./car { Car, expect_bump, expect_trips, lobby_block, rate, six_rounds }
+import ./car { Car, lobby_block, rate, six_rounds }
+import ./runs { refusal }
 
 const blank = Sample { x: 0.0, y: 0.0, z: 0.0 }
 const route = six_rounds([5, 8, 3, 0])
@@ -12,11 +13,11 @@ test "three blank readings in every thousand lose nothing" {
     if at % 1000 < 3 { car.samples[at] = blank }
   }
 
-  report = car.analyze().report
-  expect_trips(report, route)
-  expect_bump(report, 12)
+  found = car.analyze()
+  found.expect_trips(route)
+  found.expect_spots([19.0], 12)
   for at in car.mid_trips {
-    expect not report.rests.any(rest => rest.start <= at < rest.end)
+    expect not found.report.rests.any(rest => rest.start <= at < rest.end)
   }
 }
 
@@ -24,33 +25,23 @@ test "a tenth of a second of blank readings is filled in" {
   var car = Car.plain(lobby_block(13)).after(route)
   at = car.mid_trips[1]
   car.samples[at..at + 10].fill(blank)
-  report = car.analyze().report
-  expect_trips(report, route)
-  expect_bump(report, 12)
+  found = car.analyze()
+  found.expect_trips(route)
+  found.expect_spots([19.0], 12)
 }
 
 test "a longer run of blank readings isn't filled in" {
   var car = Car.plain(lobby_block(13)).after(route)
   at = car.mid_trips[1]
   car.samples[at..at + 11].fill(blank)
-  report = car.analyze().report
-  expect_trips(report, route, [(2, :too_much_drift), (3, :ambiguous)])
-  expect_bump(report, 10)
+  found = car.analyze()
+  found.expect_trips(route, [(2, :too_much_drift), (3, :ambiguous)])
+  found.expect_spots([19.0], 10)
 }
 
 test "a recording that's all blank is refused" {
   samples = List.filled(each(5, 6000), blank)
-  var speeds = List.filled(samples.size, 7.0), heights = copy speeds
-  floors = lobby_block(13)
-  expect rides.analyze(
-    samples,
-    rate,
-    floors,
-    Options {},
-    edit speeds,
-    edit heights,
-  ) fails :bad_recording(:no_gravity(_))
-  expect speeds.all(speed => speed == 7.0) and heights.all(height => height == 7.0)
+  expect refusal(samples, rate, lobby_block(13), Options {}) is :bad_recording(:no_gravity(_))
 }
 
 // Fills in each sample by itself, as README.md words the rule.
@@ -67,7 +58,7 @@ fn filled_in(samples: [Sample], samples_a_second: Int) -> List<Sample> {
 
 // All that a caller gets back.
 data Answer { outcome: Outcome, speeds: List<F64>, heights: List<F64> }
-type Outcome = report(rides.Report) | refusal(Text)
+type Outcome = report(rides.Report) | refused(Text)
 
 fn answer(samples: [Sample], samples_a_second: Int) -> Answer {
   var speeds = List.filled(samples.size, 7.0), heights = copy speeds
@@ -82,7 +73,7 @@ fn answer(samples: [Sample], samples_a_second: Int) -> Answer {
       edit heights,
     )
   ) catch problem {
-    Outcome.refusal("{problem}")
+    Outcome.refused("{problem}")
   }
 
   Answer { outcome, speeds, heights }

@@ -6,7 +6,8 @@
 // hosts/go/simulate.
 
 import math { tau }
-import rides { Leg, Options, Placement, Report, Sample }
+import rides { Options, Sample }
+import ./runs { Run }
 
 pub const rate = 100.0
 
@@ -139,37 +140,6 @@ pub fn Car.bounce(edit self, start: Size, seconds: F64, hertz: F64, strength: F6
   }
 }
 
-pub data Run { report: Report, speeds: List<F64>, heights: List<F64> }
-
 pub fn Car.analyze(self, options: Options = Options {}) -> Run {
-  var speeds = List.filled(@samples.size, F64.nan()), heights = copy speeds
-  report = rides.analyze(@samples, rate, @floors, options, edit speeds, edit heights)
-  for rest in report.rests {
-    expect speeds[rest.start..rest.end].all(speed => speed == 0.0)
-  }
-
-  Run { report, speeds, heights }
-}
-
-// Expects each of the route's trips to have its true floors, apart from those in `unassigned`,
-// which counts trips from 1.
-pub fn expect_trips(report: Report, route: [Size], unassigned: [(Int, Placement)] = []) {
-  var wanted = List.filled_by(route.size - 1, at => {
-    Placement.assigned(Leg { from: route[at], to: route[at + 1] })
-  })
-
-  for (number, placement) in unassigned { wanted[number - 1] = placement }
-  expect report.trips.map(trip => trip.placement) == wanted
-}
-
-// Expects one spot, which is at the bump, and was felt on every pass.
-pub fn expect_bump(report: Report, passes: Size, height: F64 = 19.0) {
-  expect report.rough_spots.size == 1
-  expect report.rough_spots[0].height.is_near(height, 0.2)
-  expect report.rough_spots[0].trips.size == passes and report.rough_spots[0].passes == passes
-}
-
-// Gives the first letter of each section's verdict, from the lowest up.
-pub fn verdicts(report: Report) -> Text {
-  report.sections.map(section => "{section.verdict.name.first_bytes(1)}").join("")
+  Run(@samples, rate, @floors, options)
 }

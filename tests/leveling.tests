@@ -1,24 +1,8 @@
 // Cars that level, as a caller sees them.
 
-import rides { Leg, Options, Placement, Report }
-import ./car {
-  Car, Leveling, expect_bump, expect_trips, floor_height, lobby_block, rate, the_ride, ticks,
-}
-
-fn expect_route(report: Report, route: [Size]) {
-  expect report.trips.size == route.size - 1 and report.rests.size == route.size
-  for at, trip in report.trips {
-    (from, to) = (route[at], route[at + 1])
-    expect trip.placement == Placement.assigned(Leg { from, to })
-    expect trip.rise.is_near(floor_height(to) - floor_height(from), 0.15)
-  }
-}
-
-fn expect_spot(report: Report, height: F64, trips: [Size]) {
-  expect report.rough_spots.size == 1
-  expect report.rough_spots[0].height.is_near(height, 0.2)
-  expect report.rough_spots[0].trips == trips
-}
+import rides { Options }
+import ./car { Car, Leveling, floor_height, lobby_block, rate, the_ride, ticks }
+import ./runs { leg }
 
 test "leveling is part of the trip, at any speed that a car levels at" {
   (crawl_speed, crawl_seconds) =
@@ -27,8 +11,9 @@ test "leveling is part of the trip, at any speed that a car levels at" {
   leveling = Leveling { speed: crawl_speed, seconds: crawl_seconds }
   car = Car { bumps: [19.0], leveling }.after(route)
   found = car.analyze()
-  expect_route(found.report, route)
-  expect_spot(found.report, 19.0, [0, 1, 2, 3])
+  found.expect_trips(route)
+  found.expect_spots([19.0], 4)
+  expect found.report.rough_spots[0].trips == [0, 1, 2, 3]
   for trip, at in car.mid_crawls {
     expect not found.report.rests.any(rest => rest.start <= at < rest.end)
     expect found.speeds[at].is_near(if trip % 2 == 0 { crawl_speed } else { -crawl_speed }, 0.02)
@@ -38,41 +23,40 @@ test "leveling is part of the trip, at any speed that a car levels at" {
 test "leveling doesn't take a floor off a long trip" {
   car = Car { floors: lobby_block(25), bumps: [60.0], leveling: Leveling {} }
   route: List<Size> = [0, 24, 0, 24, 0]
-  report = car.after(route).analyze().report
-  expect_route(report, route)
-  expect_spot(report, 60.0, [0, 1, 2, 3])
+  found = car.after(route).analyze()
+  found.expect_trips(route)
+  found.expect_spots([60.0], 4)
 }
 
 test "leveling doesn't place a trip that fits in more than one place" {
   car = Car { floors: lobby_block(25), bumps: [50.0], leveling: Leveling { speed: 0.07 } }
-  report = car.after([0, 20, 0, 20, 0]).analyze().report
-  expect report.trips.size == 4 and report.rough_spots.is_empty()
-  expect report.trips.all(trip => trip.placement is :ambiguous)
-  expect report.trips.all(trip => trip.rise.abs().is_near(56.8, 0.15))
+  found = car.after([0, 20, 0, 20, 0]).analyze()
+  expect found.report.trips.size == 4 and found.report.rough_spots.is_empty()
+  expect found.report.trips.all(trip => trip.placement is :ambiguous)
+  expect found.report.trips.all(trip => trip.rise.abs().is_near(56.8, 0.15))
 }
 
 test "a car that levels to a stop between floors matches no spacing" {
   var car = Car { bumps: [10.0], leveling: Leveling {} }.after([0, 12, 0])
   car.go(13.0)
-  report = car.analyze().report
-  expect report.trips.map(trip => trip.placement)
-    == [:assigned(Leg { from: 0, to: 12 }), :assigned(Leg { from: 12, to: 0 }), :no_spacing]
-  expect report.trips[2].rise.is_near(13.0, 0.15)
-  expect report.rough_spots.is_empty()
+  found = car.analyze()
+  expect found.placements() == [leg(0, 12), leg(12, 0), :no_spacing]
+  expect found.report.trips[2].rise.is_near(13.0, 0.15)
+  expect found.report.rough_spots.is_empty()
 }
 
 test "short stands and hops to the next floor survive leveling" {
   car = Car { stand_seconds: 4.0, leveling: Leveling {} }
   route: List<Size> = [0, 12, 11, 10, 11, 0]
-  report = car.after(route).analyze().report
-  expect_route(report, route)
-  expect report.rough_spots.is_empty()
+  found = car.after(route).analyze()
+  found.expect_trips(route)
+  expect found.report.rough_spots.is_empty()
 }
 
 test "a short stand survives the sharp stop from a fast crawl" {
   car = Car { stand_seconds: 4.0, leveling: Leveling { speed: 0.3 } }
   route: List<Size> = [0, 12, 0]
-  expect_route(car.after(route, first_stand: 60.19).analyze().report, route)
+  car.after(route, first_stand: 60.19).analyze().expect_trips(route)
 }
 
 test "a short stand survives a gentle start the other way" {
@@ -85,7 +69,7 @@ test "a short stand survives a gentle start the other way" {
   car.push(0.0, 8.0)
   car.push(0.28, 0.5)
   car.push(0.0, 10.0)
-  expect_route(car.analyze().report, [0, 12, 11])
+  car.analyze().expect_trips([0, 12, 11])
 }
 
 // Samples are judged 25 at a time, so this tries each way that a stop can fall among them.
@@ -99,7 +83,7 @@ test "a stand of four seconds is a rest, whatever the crawl and whenever it ends
 
   route: List<Size> = [0, 2, 0]
   first_stand = 20.0 + F64(each(0..25)) / rate
-  expect_route(car.after(route, first_stand).analyze().report, route)
+  car.after(route, first_stand).analyze().expect_trips(route)
 }
 
 test "a trip that's still leveling when the recording ends is cut off" {
@@ -114,7 +98,7 @@ test "wherever the recording ends, the last trip doesn't get the wrong floor" {
   var car = Car { floors: lobby_block(25), leveling }.after([0, 24, 0, 24])
   car.samples.truncate(car.mid_crawls[2] + ticks(F64(each(-6..16)) / 2.0))
   placement = car.analyze().report.trips[2].placement
-  expect placement is not :assigned(_) or placement == :assigned(Leg { from: 0, to: 24 })
+  expect placement is not :assigned(_) or placement == leg(0, 24)
 
   // By then it has stood for four seconds.
   if car.samples.size >= car.mid_crawls[2] + ticks(7.0) { expect placement is :assigned(_) }
@@ -122,7 +106,9 @@ test "wherever the recording ends, the last trip doesn't get the wrong floor" {
 
 test "a bump is felt by a car that crawls over it" {
   car = Car { bumps: [34.25], leveling: Leveling { seconds: 5.0 } }
-  expect_spot(car.after([0, 12, 0, 12]).analyze().report, 34.25, [0, 1, 2])
+  found = car.after([0, 12, 0, 12]).analyze()
+  expect found.report.trips.size == 3
+  found.expect_spots([34.25], 3)
 }
 
 test "near a landing, any leveling finds the spot that braking straight to a stop does" {
@@ -130,8 +116,9 @@ test "near a landing, any leveling finds the spot that braking straight to a sto
   route: List<Size> = [0, 12, 5, 12, 0, 5, 0, 5]
   leveling = Leveling { speed: each(0.03, 0.07, 0.1, 0.3), seconds: 5.0 }
   straight = Car { bumps: [bump] }.after(route).analyze().report.rough_spots[0]
-  report = Car { bumps: [bump], leveling }.after(route).analyze().report
-  expect_spot(report, bump, straight.trips)
+  found = Car { bumps: [bump], leveling }.after(route).analyze()
+  found.expect_spots([bump], straight.trips.size, straight.passes)
+  expect found.report.rough_spots[0].trips == straight.trips
 }
 
 test "doors that open while the car levels neither make a spot nor move one" {
@@ -139,12 +126,9 @@ test "doors that open while the car levels neither make a spot nor move one" {
   route: List<Size> = [0, 12, 0, 12, 0, 12, 0]
   var car = Car { bumps, leveling: Leveling { speed: each(0.03, 0.07), seconds: 5.0 } }.after(route)
   for at in car.mid_crawls { car.samples[at].x = 3.0 }
-  report = car.analyze().report
-  expect_route(report, route)
-  match car.bumps.first() {
-    some(bump) => expect_spot(report, bump, [0, 1, 2, 3, 4, 5])
-    none => expect report.rough_spots.is_empty()
-  }
+  found = car.analyze()
+  found.expect_trips(route)
+  found.expect_spots(car.bumps, 6)
 }
 
 test "a crawl may end in a sharp stop, after braking that trails off" {
@@ -156,9 +140,9 @@ test "a crawl may end in a sharp stop, after braking that trails off" {
     leveling: Leveling { speed: 0.07, seconds: 3.0, stop_seconds: each(0.1, 0.05, 1.0) },
   }
 
-  report = car.after(route, first_stand: each(60.0, 60.05, 60.1, 60.15, 60.2)).analyze().report
-  expect_trips(report, route)
-  expect_bump(report, 6, 18.2)
+  found = car.after(route, first_stand: each(60.0, 60.05, 60.1, 60.15, 60.2)).analyze()
+  found.expect_trips(route)
+  found.expect_spots([18.2], 6)
 }
 
 test "a crawl may end in a sharp stop, after a cruise that's hardly faster than a crawl" {
@@ -170,9 +154,9 @@ test "a crawl may end in a sharp stop, after a cruise that's hardly faster than 
     leveling: Leveling { speed: 0.07, seconds: 3.0, stop_seconds: 0.1 },
   }
 
-  report = car.after(the_ride).analyze(Options { start_floor: 5 }).report
-  expect_trips(report, the_ride)
-  expect_bump(report, 6, 18.2)
+  found = car.after(the_ride).analyze(Options { start_floor: 5 })
+  found.expect_trips(the_ride)
+  found.expect_spots([18.2], 6)
 }
 
 test "people may bounce the car as it stops, after braking that trails off" {
@@ -184,5 +168,5 @@ test "people may bounce the car as it stops, after braking that trails off" {
   }.after(route)
 
   for at in copy car.mid_crawls { car.bounce(at + ticks(1.0), 2.0, 3.0, 1.0) }
-  expect_route(car.analyze().report, route)
+  car.analyze().expect_trips(route)
 }

@@ -1,7 +1,7 @@
 // A car on a test run stands only briefly, with its doors shut.
 
 import rides { Options }
-import ./car { Car, expect_bump, expect_trips, the_ride }
+import ./car { Car, the_ride }
 
 const whole_shaft: List<Size> = List.filled_by(21, stop => stop % 2 * 12)
 
@@ -13,29 +13,28 @@ fn test_run(route: [Size], seconds: F64) -> Car {
 }
 
 test "stands of three and a half seconds are found" {
-  report = test_run(whole_shaft, 3.5).analyze().report
-  expect report.rests.size == 21
-  expect_trips(report, whole_shaft)
-  expect_bump(report, 20, 18.2)
+  found = test_run(whole_shaft, 3.5).analyze()
+  found.expect_trips(whole_shaft)
+  found.expect_spots([18.2], 20)
 }
 
 test "a short ride may have such stands too" {
-  report = test_run(the_ride, 3.5).analyze(Options { start_floor: 5 }).report
-  expect_trips(report, the_ride)
-  expect_bump(report, 6, 18.2)
+  found = test_run(the_ride, 3.5).analyze(Options { start_floor: 5 })
+  found.expect_trips(the_ride)
+  found.expect_spots([18.2], 6)
 }
 
 test "shorter stands may join trips, but make no cruise a rest" {
   // Hops there and back run together into one push, which ends just where it began.
   route = each(whole_shaft, [5, 6, 5, 6, 5, 6, 5])
   car = test_run(route, each(3.0, 2.5, 2.0))
-  report = car.analyze().report
-  expect report.rests[0].start == 0
-  for rest in report.rests {
+  found = car.analyze()
+  expect found.report.rests[0].start == 0
+  for rest in found.report.rests {
     expect car.speeds[rest.start..rest.end].all(speed => speed.abs() <= 0.1)
   }
 
-  for trip in report.trips {
+  for trip in found.report.trips {
     :assigned(leg) = trip.placement else continue
     expect car.heights[trip.span.start].is_near(car.floors[leg.from], 0.2)
     expect car.heights[trip.span.end].is_near(car.floors[leg.to], 0.2)

@@ -1,7 +1,7 @@
 // A spike is a lone reading that's far above or below both its neighbors.
 
 import rides { Options }
-import ./car { Car, expect_bump, expect_trips, the_ride, verdicts }
+import ./car { Car, the_ride }
 
 const from_floor_6 = Options { start_floor: 5 }
 
@@ -9,10 +9,10 @@ test "spikes in a standing car don't sign off the faulty section" {
   var car = Car.humming().after(the_ride)
   spikes: List<(Size, F32)> = each([(1000, -0.2), (3800, 19.8)], [(2999, 19.8)])
   for (at, reading) in spikes { car.samples[at].z = reading }
-  report = car.analyze(from_floor_6).report
-  expect_trips(report, the_ride)
-  expect_bump(report, 6, 18.2)
-  expect verdicts(report) == "uuuuusrsuuuu"
+  found = car.analyze(from_floor_6)
+  found.expect_trips(the_ride)
+  found.expect_spots([18.2], 6)
+  expect found.verdicts() == "uuuuusrsuuuu"
 }
 
 type Place = (Stand, Moment)
@@ -24,7 +24,7 @@ type Spikes = List<(Place, Excess, Bool)> where it.size <= 4
 // A rest leaves out about a second at each end of its stand, so those are tried the most.
 test "whenever the car stands, a spike is in a rest, and changes no trip's rise" (spikes: Spikes) {
   var car = Car.humming().after([5, 7, 5], first_stand: 10.0)
-  plain = car.analyze(from_floor_6).report
+  plain = car.analyze(from_floor_6)
   standing = List.filled_by(car.samples.size, at => at).split_where(at => {
     at == 0 or at == car.samples.size - 1 or car.speeds[at - 1..at + 1].any(it => it.abs() > 1e-6)
   })
@@ -51,18 +51,20 @@ test "whenever the car stands, a spike is in a rest, and changes no trip's rise"
     spiked.push(at)
   }
 
-  report = car.analyze(from_floor_6).report
-  expect spiked.all(at => report.rests.any(rest => rest.start <= at < rest.end))
-  expect_trips(report, [5, 7, 5])
-  for at, trip in report.trips { expect trip.rise.is_near(plain.trips[at].rise, 0.001) }
+  found = car.analyze(from_floor_6)
+  expect spiked.all(at => found.report.rests.any(rest => rest.start <= at < rest.end))
+  found.expect_trips([5, 7, 5])
+  for at, trip in found.report.trips {
+    expect trip.rise.is_near(plain.report.trips[at].rise, 0.001)
+  }
 }
 
 test "a sideways spike in a trip is still a jolt" {
   var car = Car { ..Car.humming(), bumps: [] }.after(the_ride)
   for at in copy car.mid_trips { car.samples[at].x = 10.0 }
-  report = car.analyze(from_floor_6).report
-  expect_trips(report, the_ride)
-  expect_bump(report, 6, 18.2)
+  found = car.analyze(from_floor_6)
+  found.expect_trips(the_ride)
+  found.expect_spots([18.2], 6)
 }
 
 test "a knock that takes itself back is no spike, whether the car stands or moves" {
@@ -74,5 +76,5 @@ test "a knock that takes itself back is no spike, whether the car stands or move
     for at, change in knock { car.samples[start + at].z += change }
   }
 
-  expect_trips(car.analyze(from_floor_6).report, the_ride)
+  car.analyze(from_floor_6).expect_trips(the_ride)
 }
