@@ -106,8 +106,8 @@ fn stops_of(route: Route) -> List<Int> {
   stops
 }
 
-fn rises_of(stops: [Int]) -> List<F64> {
-  List.filled_by(max(stops.size - 1, 0), at => even[stops[at + 1]] - even[stops[at]])
+fn rises_of(stops: [Int], floors: [F64] = even) -> List<F64> {
+  List.filled_by(max(stops.size - 1, 0), at => floors[stops[at + 1]] - floors[stops[at]])
 }
 
 test "with even floors, a route is placed exactly when it visits the top and the bottom" (
@@ -224,19 +224,32 @@ fn expect_others_right(placements: [Placement], stops: [Int], wrong: Int) {
   }
 }
 
-test "from 20 trips, one wrong rise anywhere never gives another trip the wrong floors" (
+// Puts each rise off by each of the errors in turn, in a report of 20 trips.
+fn try_wrong_rises(
+  stops: [Int],
+  floors: [F64],
+  start_floor: Size?,
+  errors: [F64],
+  gain: F64 = 1.0,
+) {
+  for wrong in 0..stops.size - 1 {
+    for error in errors {
+      var rises = rises_of(stops, floors).map(rise => rise * gain)
+      rises[wrong] += error
+      expect_others_right(placed_from(start_floor, padded(rises, 20), floors), stops, wrong)
+    }
+  }
+}
+
+test "from 20 trips, one wrong rise misplaces no other trip, with the right start floor or none" (
   route: Route,
   lobby: Spacing,
 ) {
   floors = List.filled_by(5, i => if i == 0 { 0.0 } else { F64(lobby + 3 * (i - 1)) })
   stops = stops_of(route)
-  for wrong in 0..stops.size - 1 {
-    for error in -12..=12 {
-      var rises = List.filled_by(stops.size - 1, at => floors[stops[at + 1]] - floors[stops[at]])
-      rises[wrong] += F64(error)
-      expect_others_right(placed(padded(rises, 20), floors), stops, wrong)
-    }
-  }
+  errors = List.filled_by(25, meters => F64(meters - 12))
+  try_wrong_rises(stops, floors, none, errors)
+  if stops.first() is some(first) { try_wrong_rises(stops, floors, first, errors) }
 }
 
 test "trips that aren't placed from both sides don't count toward a poor fit" {
@@ -274,23 +287,18 @@ test "a wrong rise that's assigned doesn't misplace other trips by passing for t
 type TallFloor = Int where 1 <= it <= 59
 type TallVisits = List<TallFloor> where it.size <= 4
 
-test "from 20 trips in a tower, one wrong rise misplaces no other trip, whatever the gain" (
+test "in a tower, one wrong rise misplaces no other trip, whatever the gain and the start floor" (
+  start_floor: TallFloor,
   visits: TallVisits,
   error: GainError,
 ) {
   floors = List.filled_by(60, i => if i == 0 { 0.0 } else { 1.5 + 3.0 * F64(i) })
-  var stops: List<Int> = [0, 1, 0]
+  var stops: List<Int> = [0]
   for floor in visits { stops.extend([floor, 0]) }
   stops.extend([1, 0, 59])
-  gain = 1.0 + F64(error) / 1000.0
-  for wrong in 0..stops.size - 1 {
-    for meters in [-6.0, -3.0, -1.5, 1.5, 3.0, 6.0] {
-      var rises =
-        List.filled_by(stops.size - 1, at => (floors[stops[at + 1]] - floors[stops[at]]) * gain)
-      rises[wrong] += meters
-      expect_others_right(placed(padded(rises, 20), floors), stops, wrong)
-    }
-  }
+  (errors, gain) = ([-6.0, -3.0, -1.5, 1.5, 3.0, 6.0], 1.0 + F64(error) / 1000.0)
+  try_wrong_rises([0, 1] + stops, floors, none, errors, gain)
+  try_wrong_rises([Int(start_floor)] + stops, floors, start_floor, errors, gain)
 }
 
 test "from 20 trips, a tower's long trips are still placed once 100 m has shown the gain" {
@@ -308,11 +316,11 @@ test "a trip that's placed by itself stays so, when its neighbor is tried again 
   expect placements == [leg(0, 5), leg(5, 0)].repeat(10) + [Placement.ambiguous]
 }
 
-fn believed(start_floor: Size, rises: [F64], floors: [F64] = even) -> Size? {
+fn believed(start_floor: Size?, rises: [F64], floors: [F64] = even) -> Size? {
   evidence(moved(rises), floors, start_floor: start_floor).believed_start()
 }
 
-fn placed_from(start_floor: Size, rises: [F64], floors: [F64] = even) -> List<Placement> {
+fn placed_from(start_floor: Size?, rises: [F64], floors: [F64] = even) -> List<Placement> {
   evidence(moved(rises), floors, start_floor: believed(start_floor, rises, floors)).place()
 }
 
@@ -444,41 +452,6 @@ test "a start floor stands exactly when a route from it fits, and then only thos
         } else {
           :ambiguous
         }
-    }
-  }
-}
-
-test "from 20 trips with the right start floor, one wrong rise misplaces no other trip" (
-  route: Route,
-  lobby: Spacing,
-) {
-  floors = List.filled_by(5, i => if i == 0 { 0.0 } else { F64(lobby + 3 * (i - 1)) })
-  stops = stops_of(route)
-  for wrong in 0..stops.size - 1 {
-    for error in -12..=12 {
-      var rises = List.filled_by(stops.size - 1, at => floors[stops[at + 1]] - floors[stops[at]])
-      rises[wrong] += F64(error)
-      expect_others_right(placed_from(stops[0], padded(rises, 20), floors), stops, wrong)
-    }
-  }
-}
-
-test "nor does it in a tower, whatever the gain" (
-  start_floor: TallFloor,
-  visits: TallVisits,
-  error: GainError,
-) {
-  floors = List.filled_by(60, i => if i == 0 { 0.0 } else { 1.5 + 3.0 * F64(i) })
-  var stops: List<Int> = [start_floor, 0]
-  for floor in visits { stops.extend([floor, 0]) }
-  stops.extend([1, 0, 59])
-  gain = 1.0 + F64(error) / 1000.0
-  for wrong in 0..stops.size - 1 {
-    for meters in [-6.0, -3.0, -1.5, 1.5, 3.0, 6.0] {
-      var rises =
-        List.filled_by(stops.size - 1, at => (floors[stops[at + 1]] - floors[stops[at]]) * gain)
-      rises[wrong] += meters
-      expect_others_right(placed_from(start_floor, padded(rises, 20), floors), stops, wrong)
     }
   }
 }
