@@ -12,8 +12,6 @@ import (
 	"elevator/simulate"
 )
 
-var theRide = []int{5, 8, 5, 8, 5, 8, 5}
-
 // between draws small values as often as large ones, by their ratio.
 func between(random *rand.Rand, low, high float64) float64 {
 	return low * math.Pow(high/low, random.Float64())
@@ -49,38 +47,15 @@ func forSeeds(t *testing.T, count uint64, check func(random *rand.Rand)) {
 	}
 }
 
-// analyzeRide gives the library the floor where the car really began.
-func analyzeRide(t *testing.T, elevator simulate.Elevator, truth simulate.Recording) rides.Report {
-	size := len(truth.Samples)
-	report, err := rides.Analyze(truth.Samples, elevator.Rate, elevator.Floors, startingAt(truth.Trips[0].From), dirty(size), dirty(size))
-	if err != nil {
-		t.Error(err)
-	}
-	return report
-}
-
-func movesIn(truth simulate.Recording, span rides.Span, limit float64) bool {
-	return slices.ContainsFunc(truth.Speeds[span.Start:span.End], func(speed float64) bool { return math.Abs(speed) > limit })
-}
-
-// checkStill fails if the car goes faster than the limit in any rest.
-func checkStill(t *testing.T, truth simulate.Recording, report rides.Report, limit float64) {
-	for _, rest := range report.Rests {
-		if movesIn(truth, rest, limit) {
-			t.Errorf("the car moves in the rest %v", rest)
-		}
-	}
-}
-
 // checkRide fails unless each stand is one rest, each trip has its real floors, and all of them felt
 // the bump. In so few trips, passengers may by chance make a lesser spot.
 func checkRide(t *testing.T, elevator simulate.Elevator, truth simulate.Recording) {
-	report := analyzeRide(t, elevator, truth)
-	checkStill(t, truth, report, 0.025)
-	if len(report.Rests) != len(truth.Trips)+1 || len(report.Trips) != len(truth.Trips) ||
-		slices.ContainsFunc(report.Trips, func(trip rides.Trip) bool { return !isReal(truth, trip) }) {
-		t.Errorf("got %+v for the trips %v", report.Trips, truth.Trips)
-	} else if spots := report.RoughSpots; len(spots) == 0 || len(spots[0].Trips) != len(truth.Trips) ||
+	found := analyze(t, elevator, truth.Samples, startingAt(truth.Trips[0].From))
+	checkRests(t, truth, found, slowestCrawl)
+	if len(found.Rests) != len(truth.Trips)+1 || len(found.Trips) != len(truth.Trips) ||
+		slices.ContainsFunc(found.Trips, func(trip rides.Trip) bool { return !isReal(truth, trip) }) {
+		t.Errorf("got %+v for the trips %v", found.Trips, truth.Trips)
+	} else if spots := found.RoughSpots; len(spots) == 0 || len(spots[0].Trips) != len(truth.Trips) ||
 		math.Abs(spots[0].Height-elevator.Faults[0].Height) > 0.3 {
 		t.Errorf("got the spots %+v", spots)
 	}
@@ -126,10 +101,10 @@ func TestNoStandOfTwoSecondsMakesACruiseARest(t *testing.T) {
 	forSeeds(t, 300, func(random *rand.Rand) {
 		elevator := drawTestCar(random, oneOf(random, 2, between(random, 2, 3.5)))
 		truth := elevator.RecordRide(drawStops(random, 30), random.Uint64())
-		report := analyzeRide(t, elevator, truth)
-		checkStill(t, truth, report, 0.05)
-		if len(report.Rests) < 2 || report.Rests[0].Start != 0 || report.Rests[len(report.Rests)-1].End != len(truth.Samples) {
-			t.Errorf("the first or the last stand isn't among the rests %v", report.Rests)
+		found := analyze(t, elevator, truth.Samples, startingAt(truth.Trips[0].From))
+		checkRests(t, truth, found, barelyMoving)
+		if len(found.Rests) < 2 || found.Rests[0].Start != 0 || found.Rests[len(found.Rests)-1].End != len(truth.Samples) {
+			t.Errorf("the first or the last stand isn't among the rests %v", found.Rests)
 		}
 	})
 }
@@ -146,10 +121,10 @@ func TestNoPauseInATripPassesForAStand(t *testing.T) {
 			elevator.Leveling = elevator.Creep
 		}
 		truth := elevator.RecordRide(drawStops(random, 60), random.Uint64())
-		report := analyzeRide(t, elevator, truth)
-		checkStill(t, truth, report, 0.05)
-		if len(report.Rests) != len(truth.Trips)+1 {
-			t.Errorf("got %d rests for %d trips", len(report.Rests), len(truth.Trips))
+		found := analyze(t, elevator, truth.Samples, startingAt(truth.Trips[0].From))
+		checkRests(t, truth, found, barelyMoving)
+		if len(found.Rests) != len(truth.Trips)+1 {
+			t.Errorf("got %d rests for %d trips", len(found.Rests), len(truth.Trips))
 		}
 	})
 }
@@ -183,9 +158,9 @@ func TestSlowCarsShortStandsAreFound(t *testing.T) {
 		stops = append(stops, 5, 4, 3, 2, 1, 0)
 	}
 	truth := elevator.RecordRide(stops, 1)
-	report := analyzeRide(t, elevator, truth)
-	checkStill(t, truth, report, 0.025)
-	if len(report.Rests) != len(stops) {
-		t.Errorf("got %d rests for %d stands", len(report.Rests), len(stops))
+	found := analyze(t, elevator, truth.Samples, startingAt(truth.Trips[0].From))
+	checkRests(t, truth, found, slowestCrawl)
+	if len(found.Rests) != len(stops) {
+		t.Errorf("got %d rests for %d stands", len(found.Rests), len(stops))
 	}
 }

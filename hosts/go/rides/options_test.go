@@ -32,7 +32,7 @@ func TestEveryOptionIsRefusedInPlainWordsJustOutsideItsRange(t *testing.T) {
 	}
 	for _, field := range reflect.VisibleFields(reflect.TypeFor[rides.Options]()) {
 		for _, value := range values {
-			options := rides.DefaultOptions()
+			options := defaults
 			if option := reflect.ValueOf(&options).Elem().FieldByName(field.Name); option.CanFloat() {
 				option.SetFloat(value)
 			} else if option.CanInt() && math.Mod(value, 1) == 0 {

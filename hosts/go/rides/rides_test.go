@@ -10,25 +10,6 @@ import (
 	"elevator/rides"
 )
 
-// oneTrip is a rise of 6 m between two rests, at 100 samples a second.
-func oneTrip() []rides.Sample {
-	var samples []rides.Sample
-	for _, upward := range []float32{0, 0, 0, 0, 0, 1, 0, 0, 0, 0, 0, -1, 0, 0, 0, 0, 0} {
-		for range 100 {
-			samples = append(samples, rides.Sample{Z: 9.8 + upward})
-		}
-	}
-	return samples
-}
-
-func dirty(size int) []float64 {
-	values := make([]float64, size)
-	for i := range values {
-		values[i] = 7
-	}
-	return values
-}
-
 func TestOneTrip(t *testing.T) {
 	samples := oneTrip()
 	speeds, heights := dirty(len(samples)), dirty(len(samples))
@@ -50,7 +31,7 @@ func TestOneTrip(t *testing.T) {
 func TestRoughSpot(t *testing.T) {
 	samples := oneTrip()
 	samples[850].X = 0.8 // The car is 3 m up.
-	options := rides.DefaultOptions()
+	options := defaults
 	options.MinTrips = 1
 	report, err := rides.Analyze(samples, 100, []float64{10, 16}, options, dirty(1700), dirty(1700))
 	if err != nil || len(report.RoughSpots) != 1 {
@@ -74,7 +55,7 @@ func humming(samples []rides.Sample, hum float32) []rides.Sample {
 
 func TestUsualRideAndJoltLevel(t *testing.T) {
 	for contrast, level := range map[float64]float64{0: 0.3, 2: 0.3, 6: 0.6, 100: 10} {
-		options := rides.DefaultOptions()
+		options := defaults
 		options.Contrast = contrast
 		report, err := rides.Analyze(humming(oneTrip(), 0.1), 100, []float64{0, 6}, options, dirty(1700), dirty(1700))
 		if err != nil || math.Abs(report.UsualRide-0.1) > 0.001 || math.Abs(report.JoltLevel-level) > 0.001 {
@@ -102,7 +83,7 @@ func TestVerdicts(t *testing.T) {
 		samples = append(samples, rides.Sample{Z: 2*9.8 - sample.Z}) // The car comes back down.
 	}
 	samples[1000].X = 0.8 // The car is 4.5 m up.
-	options := rides.DefaultOptions()
+	options := defaults
 	options.MinTrips = 1
 	report, err := rides.Analyze(samples, 100, []float64{-4, 0, 3, 6}, options, dirty(3400), dirty(3400))
 	var got []rides.Verdict
@@ -116,7 +97,7 @@ func TestVerdicts(t *testing.T) {
 
 func TestBadContrast(t *testing.T) {
 	for _, contrast := range []float64{-1, 1.99, 100.01, math.NaN(), math.Inf(1)} {
-		options := rides.DefaultOptions()
+		options := defaults
 		options.Contrast = contrast
 		speeds, heights := dirty(1700), dirty(1700)
 		_, err := rides.Analyze(oneTrip(), 100, []float64{0, 6}, options, speeds, heights)
@@ -127,12 +108,6 @@ func TestBadContrast(t *testing.T) {
 			t.Errorf("with a contrast of %v, the arrays were changed", contrast)
 		}
 	}
-}
-
-func startingAt(floor int) rides.Options {
-	options := rides.DefaultOptions()
-	options.StartFloor = &floor
-	return options
 }
 
 func TestStartFloor(t *testing.T) {
@@ -178,7 +153,7 @@ func TestOtherReasonsForNoFloors(t *testing.T) {
 	// This stands for longer at the end, or its drift would pass for a crawl that's cut off.
 	drifting := append(oneTrip(), oneTrip()[:500]...)
 	drifting[550].Z += 10 // This leaves 0.1 m/s over.
-	options := rides.DefaultOptions()
+	options := defaults
 	options.MaxDrift = 0.05
 	for want, samples := range map[rides.Placement][]rides.Sample{
 		rides.CutOff:       oneTrip()[:900],

@@ -18,8 +18,8 @@ func TestShortRideChecksARepair(t *testing.T) {
 		for seed := range uint64(20) {
 			elevator := simulate.Estate()
 			elevator.Floors, elevator.Faults = simulate.Floors(13, 2.8, 2.8), faults
-			truth := elevator.RecordRide([]int{5, 8, 5, 8, 5, 8, 5}, seed)
-			found := analyzeWith(t, elevator, truth.Samples, options)
+			truth := elevator.RecordRide(theRide, seed)
+			found := analyze(t, elevator, truth.Samples, options)
 			checkTrips(t, truth, found, 1)
 			checkMotion(t, truth, found)
 			if section := found.Sections[6]; section.Verdict != want {
@@ -37,7 +37,7 @@ func TestRightStartFloorKeepsTheseDaysTrips(t *testing.T) {
 			elevator := busyEstate()
 			elevator.Floors, elevator.TopSpeed = floors, 2.5
 			truth := elevator.RecordTrips(tripCount, 7)
-			plain, found := analyze(t, elevator, truth.Samples), analyzeWith(t, elevator, truth.Samples, startingAt(0))
+			plain, found := analyze(t, elevator, truth.Samples, defaults), analyze(t, elevator, truth.Samples, startingAt(0))
 			checkTrips(t, truth, found, 0)
 			for i, trip := range plain.Trips {
 				if trip.Placement == rides.Assigned && found.Trips[i] != trip {

@@ -10,7 +10,7 @@ import (
 )
 
 func withContrast(minJolt float64) rides.Options {
-	options := rides.DefaultOptions()
+	options := defaults
 	options.Contrast, options.MinJolt = 6, minJolt
 	return options
 }
@@ -48,7 +48,7 @@ func TestOneContrastSuitsQuietAndLoudCars(t *testing.T) {
 				elevator.Faults = faults
 				truth := elevator.RecordTrips(tripCount, 7)
 				truth.Spoil(simulate.Humming(car.hum, 23), elevator.Rate, 1)
-				found := analyzeWith(t, elevator, truth.Samples, withContrast(0.05))
+				found := analyze(t, elevator, truth.Samples, withContrast(0.05))
 				checkSpots(t, faults, found)
 				checkVerdicts(t, elevator, found)
 			}
@@ -67,12 +67,12 @@ func TestContrastKeepsANoisyDayFast(t *testing.T) {
 	samples := elevator.Record(24, 1).Samples
 	timed := func(options rides.Options) time.Duration {
 		start := time.Now()
-		checkSpots(t, elevator.Faults, analyzeWith(t, elevator, samples, options))
+		checkSpots(t, elevator.Faults, analyze(t, elevator, samples, options))
 		return time.Since(start)
 	}
 	usual, keen := time.Hour, time.Hour
 	for range 3 {
-		usual, keen = min(usual, timed(rides.DefaultOptions())), min(keen, timed(withContrast(0.01)))
+		usual, keen = min(usual, timed(defaults)), min(keen, timed(withContrast(0.01)))
 	}
 	if keen > 3*usual {
 		t.Errorf("it took %v, and %v with the defaults", keen, usual)

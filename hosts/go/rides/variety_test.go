@@ -10,25 +10,6 @@ import (
 	"elevator/simulate"
 )
 
-// With many fewer trips, passengers may by chance bump a fifth of those that reach the top floors.
-const tripCount = 250
-
-// busyEstate has short stands, which are the hardest to find.
-func busyEstate() simulate.Elevator {
-	elevator := simulate.Estate()
-	elevator.MeanIdle = 1
-	return elevator
-}
-
-// checkAll fails unless every trip, rest, speed, height and spot is right, but for one-sided trips.
-func checkAll(t *testing.T, elevator simulate.Elevator, truth simulate.Recording) {
-	found := analyze(t, elevator, truth.Samples)
-	checkTrips(t, truth, found, 1)
-	checkRests(t, truth, found)
-	checkMotion(t, truth, found)
-	checkSpots(t, elevator.Faults, found)
-}
-
 func TestShapesOfStartAndStop(t *testing.T) {
 	shapes := map[string]simulate.Shape{
 		"even": simulate.Even, "soft": simulate.Soft, "fading": simulate.Fading,
@@ -110,9 +91,9 @@ func TestMildFlawsChangeNothing(t *testing.T) {
 // One long trip drifts by enough to put it a floor off, so the trips before it don't place it.
 func TestMildlyWanderingBiasLosesOneTrip(t *testing.T) {
 	withFlaw(t, "wandering bias", simulate.Wandering(0.003, 100), func(t *testing.T, elevator simulate.Elevator, truth simulate.Recording) {
-		found := analyze(t, elevator, truth.Samples)
+		found := analyze(t, elevator, truth.Samples, defaults)
 		checkTrips(t, truth, found, (tripCount-1.0)/tripCount)
-		checkRests(t, truth, found)
+		checkRests(t, truth, found, barelyMoving)
 		checkMotion(t, truth, found)
 		checkSpots(t, elevator.Faults, found)
 	})
@@ -129,18 +110,20 @@ func TestBiasMakesNoSpotsWhereTheCarSpeedsUp(t *testing.T) {
 
 // These lose some trips, and can put a few at the wrong floors, but the faults are still found.
 func TestBadFlawsDontMoveFaults(t *testing.T) {
-	for name, flaw := range map[string]simulate.Flaw{
-		"flicker":        simulate.Wandering(0.005, 10),
-		"wandering bias": simulate.Wandering(0.01, 100),
-		"spikes":         simulate.Spiky(5, 60),
-		"long gaps":      simulate.Sticky(0.5, 120),
+	for name, c := range map[string]struct {
+		flaw simulate.Flaw
+		// A spot on this many trips or fewer may be the flaw's own.
+		strayTrips int
+	}{
+		"flicker":        {flaw: simulate.Wandering(0.005, 10)},
+		"wandering bias": {flaw: simulate.Wandering(0.01, 100)},
+		"long gaps":      {flaw: simulate.Sticky(0.5, 120)},
+		// A sideways spike is a jolt, so by chance a few may make a lesser spot where few trips go.
+		"spikes": {flaw: simulate.Spiky(5, 60), strayTrips: 4},
 	} {
-		withFlaw(t, name, flaw, func(t *testing.T, elevator simulate.Elevator, truth simulate.Recording) {
-			found := analyze(t, elevator, truth.Samples)
-			if name == "spikes" {
-				// A sideways spike is a jolt, so by chance a few may make a lesser spot where few trips go.
-				found.RoughSpots = slices.DeleteFunc(found.RoughSpots, func(spot rides.RoughSpot) bool { return len(spot.Trips) <= 4 })
-			}
+		withFlaw(t, name, c.flaw, func(t *testing.T, elevator simulate.Elevator, truth simulate.Recording) {
+			found := analyze(t, elevator, truth.Samples, defaults)
+			found.RoughSpots = slices.DeleteFunc(found.RoughSpots, func(spot rides.RoughSpot) bool { return len(spot.Trips) <= c.strayTrips })
 			checkSpots(t, elevator.Faults, found)
 			right, wrong := 0, 0
 			for _, trip := range found.Trips {
@@ -162,7 +145,7 @@ func TestSpikesInLongRestsDontHideFaults(t *testing.T) {
 	elevator.MeanIdle = 100
 	truth := elevator.Record(24, 1)
 	truth.Spoil(simulate.Spiky(5, 60), elevator.Rate, 1)
-	checkSpots(t, elevator.Faults, analyze(t, elevator, truth.Samples))
+	checkSpots(t, elevator.Faults, analyze(t, elevator, truth.Samples, defaults))
 }
 
 // A quarter of a second isn't a whole number of samples at most of these rates.
