@@ -1,8 +1,9 @@
 package rides_test
 
-// This file has the inputs that the tests share, and their one way to call the library.
+// This file has the inputs that the tests share, and their ways to call the library.
 
 import (
+	"slices"
 	"testing"
 
 	"elevator/rides"
@@ -41,6 +42,9 @@ func oneTrip() []rides.Sample {
 	return samples
 }
 
+// shaft returns an elevator that has these floors, and the rate of oneTrip.
+func shaft(floors ...float64) simulate.Elevator { return simulate.Elevator{Floors: floors, Rate: 100} }
+
 // dirty returns an array in which a value that was skipped, or wrongly written, shows up.
 func dirty(size int) []float64 {
 	values := make([]float64, size)
@@ -65,4 +69,31 @@ func analyze(t *testing.T, elevator simulate.Elevator, samples []rides.Sample, o
 		t.Error(err)
 	}
 	return analysis{report, speeds, heights}
+}
+
+// call is the arguments of a call that a test may spoil, so that it's refused.
+type call struct {
+	samples         []rides.Sample
+	rate            float64
+	floors          []float64
+	options         rides.Options
+	speeds, heights []float64
+}
+
+func goodCall() call {
+	samples := oneTrip()
+	return call{samples, 100, []float64{0, 6}, defaults, dirty(len(samples)), dirty(len(samples))}
+}
+
+// refusal returns the error's words, or "" if there's none. It fails if a refusal changes the arrays.
+func (c call) refusal(t *testing.T) string {
+	t.Helper()
+	_, err := rides.Analyze(c.samples, c.rate, c.floors, c.options, c.speeds, c.heights)
+	if err == nil {
+		return ""
+	}
+	if !slices.Equal(c.speeds, dirty(len(c.speeds))) || !slices.Equal(c.heights, dirty(len(c.heights))) {
+		t.Errorf("the arrays were changed, though it was refused with %q", err)
+	}
+	return err.Error()
 }

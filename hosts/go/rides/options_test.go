@@ -3,7 +3,6 @@ package rides_test
 import (
 	"math"
 	"reflect"
-	"slices"
 	"testing"
 
 	"elevator/rides"
@@ -26,14 +25,14 @@ var ranges = map[string]struct {
 }
 
 func TestEveryOptionIsRefusedInPlainWordsJustOutsideItsRange(t *testing.T) {
-	values := []float64{math.NaN(), math.Inf(-1), math.Inf(1), 1.5}
+	values := []float64{math.NaN(), math.Inf(-1), math.Inf(1), 1.5, 1.99, 100.01}
 	for _, edge := range []float64{-1, 0, 0.1, 1, 2, 100} {
 		values = append(values, math.Nextafter(edge, -1000), edge, math.Nextafter(edge, 1000))
 	}
 	for _, field := range reflect.VisibleFields(reflect.TypeFor[rides.Options]()) {
 		for _, value := range values {
-			options := defaults
-			if option := reflect.ValueOf(&options).Elem().FieldByName(field.Name); option.CanFloat() {
+			c := goodCall()
+			if option := reflect.ValueOf(&c.options).Elem().FieldByName(field.Name); option.CanFloat() {
 				option.SetFloat(value)
 			} else if option.CanInt() && math.Mod(value, 1) == 0 {
 				option.SetInt(int64(value))
@@ -41,17 +40,14 @@ func TestEveryOptionIsRefusedInPlainWordsJustOutsideItsRange(t *testing.T) {
 				continue
 			}
 
-			speeds, heights := dirty(1700), dirty(1700)
-			_, err := rides.Analyze(oneTrip(), 100, []float64{0, 6}, options, speeds, heights)
-			if rule := ranges[field.Name]; rule.allows(value) {
+			got, rule := c.refusal(t), ranges[field.Name]
+			if rule.allows(value) {
 				// The trip's rests last about 4 s.
-				if isTooLong := field.Name == "MinRestSeconds" && value > 4; err != nil && !(isTooLong && err.Error() == "the car is never at rest") {
-					t.Errorf("a %s of %v got %v", field.Name, value, err)
+				if isTooLong := c.options.MinRestSeconds > 4; got != "" && !(isTooLong && got == "the car is never at rest") {
+					t.Errorf("a %s of %v got %q", field.Name, value, got)
 				}
-			} else if err == nil || err.Error() != field.Name+": "+rule.words {
-				t.Errorf("a %s of %v got %v", field.Name, value, err)
-			} else if !slices.Equal(speeds, dirty(1700)) || !slices.Equal(heights, dirty(1700)) {
-				t.Errorf("a %s of %v changed the arrays", field.Name, value)
+			} else if got != field.Name+": "+rule.words {
+				t.Errorf("a %s of %v got %q", field.Name, value, got)
 			}
 		}
 	}
