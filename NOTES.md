@@ -7,7 +7,7 @@ README.md gives the limits of rules 5 to 9, under "Limits".
 2. A trip that matches no floor spacing, or can't be placed in the shaft, is left unassigned. Rests and unassigned trips never help locate a fault, and never count toward the usual ride, the jolt level or the survey.
 3. A reported rough spot appears on the required number of separate assigned trips, and meets the share of the passes that it reports.
 4. A section is never called smooth unless the required number of separate assigned trips went through it each way, and no rough spot touches it.
-5. A car that's cruising at a steady speed isn't taken to be at rest, so long as its stands last 2 s or more, and it's within the limits under "Short stands". Frequent spikes, coarse readings and frequent long runs of blanks can break this too, and such a day isn't refused.
+5. A car that's cruising at a steady speed isn't taken to be at rest, so long as its stands last 2 s or more, and it's within the limits under "Short stands". Those are on noise, on a creep before each start, and on a car that levels and also rolls back, droops or pauses. Frequent spikes, coarse readings and runs of blanks that last over 0.1 s can break this too, and such a day isn't refused.
 6. With the default options, a stand of 3.5 s or more is found, within the same limits under "Short stands".
 7. Leveling at 0.03 to 0.3 m/s, for up to 5 seconds, neither loses a trip nor moves a rough spot, with a last stop of anything from 0.05 to 1 s. Its limits are under "Leveling".
 8. While the car stands, a lone reading that's over 5 m/s² above both its neighbors, or that far below both, doesn't end the rest.
