@@ -13,6 +13,8 @@ fn Evidence.place_from_both_sides(self) -> List<Placement> {
   var legs = @legs_for_both_sides(placements)
   first_try = keep_two_sided(placements, legs)
   gains = @gain_range(first_try) else return first_try
+
+  // A route from either side has its legs both before the retry and after it.
   prove every route: Itinerary {
     if route.is_one_side(self) { route.is_open_before(legs) or route.is_open_after(legs) }
   }
@@ -29,8 +31,8 @@ fn Evidence.place_from_both_sides(self) -> List<Placement> {
   })
 }
 
-// A wrong rise may have misled step 2 about the gain, so its narrower legs aren't used. But
-// the car's floor is still lost wherever step 3 found no spacing.
+// A wrong rise may have misled step 2 about the gain, so its narrower legs aren't used. But the
+// car's floor is still lost wherever step 3 found no spacing.
 fn Evidence.legs_for_both_sides(self, placements: [Placement]) -> List<List<Leg>> {
   claim result.size == @movements.size
   claim every at in 0..@movements.size {
